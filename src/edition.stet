@@ -1,0 +1,252 @@
+// An edition of the credits, and the check that it meets its brief. The spec functions say what
+// that means in terms of what's on the screen. `meets` is a fast check that's proved to imply them,
+// so the code that arranges an edition doesn't have to be trusted.
+import json { Json }
+import ./brief { Brief, Credit, Frames, Term, Territory, TypeSize }
+
+pub type Frame = Int where 0 <= it <= 1_000_000
+pub type Row = Int where 0 <= it < 100
+pub type Place = card | roll
+
+// One name on the screen. Lines on the same title card have the same `start` and `frames`, and
+// `row` counts from the top of the card. In the roll, `start` and `frames` follow the top of the
+// line as it crosses the screen.
+pub data Line is Json {
+  credit: Credit,
+  place: Place,
+  start: Frame,
+  frames: Frames,
+  row: Row,
+  size: TypeSize,
+}
+
+// The frame by which all of this line has left the screen.
+pub fn Line.end(self, territory: Territory) -> Int {
+  claim result >= @start + @frames
+
+  match @place {
+    :card => @start + @frames
+    :roll => @start + @frames + @size * territory.roll_row_frames
+  }
+}
+
+// ## What an edition has to be
+
+spec fn has_each_credit_once(credits: [Credit], lines: [Line]) -> Bool {
+  every credit in credits {
+    any line in lines { line.credit == credit }
+  }
+    and every line in lines { credits.has(line.credit) }
+    and has_no_repeats(lines)
+}
+
+spec fn has_no_repeats(lines: [Line]) -> Bool {
+  every i in 0..lines.size {
+    every j in 0..lines.size {
+      if lines[i].credit.id == lines[j].credit.id { i == j }
+    }
+  }
+}
+
+spec fn fits(territory: Territory, line: Line) -> Bool {
+  match line.place {
+    :card => line.start + line.frames <= territory.frames
+      and line.frames >= territory.min_card_frames
+      and line.row + line.size <= territory.card_rows
+    :roll => line.start + line.frames + line.size * territory.roll_row_frames <= territory.frames
+      and line.frames == territory.roll_screen_frames
+  }
+}
+
+// Whether `later` is read after `earlier`, and isn't drawn over it.
+spec fn is_clear_of(territory: Territory, earlier: Line, later: Line) -> Bool {
+  match earlier.place {
+    :card => later.start >= earlier.start + earlier.frames
+      or (is_same_card(earlier, later) and later.row >= earlier.row + earlier.size)
+    :roll => later.place is :roll
+      and later.start >= earlier.start + earlier.size * territory.roll_row_frames
+  }
+}
+
+spec fn is_same_card(a: Line, b: Line) -> Bool {
+  a.place is :card and b.place is :card and a.start == b.start and a.frames == b.frames
+}
+
+spec fn has_no_overlaps(territory: Territory, lines: [Line]) -> Bool {
+  every j in 0..lines.size {
+    every i in 0..j { is_clear_of(territory, lines[i], lines[j]) }
+  }
+}
+
+spec fn is_read_before(a: Line, b: Line) -> Bool {
+  a.start < b.start or (a.start == b.start and a.row < b.row)
+}
+
+spec fn is_never_seen_with(a: Line, b: Line) -> Bool {
+  a.start + a.frames <= b.start or b.start + b.frames <= a.start
+}
+
+// Whether the line at `at` gets what `term` promises it.
+spec fn keeps(lines: [Line], at: Int, term: Term) -> Bool {
+  line = lines.get(at) else return false
+  match term {
+    :on_card => line.place is :card
+    :alone => line.place is :card
+      and every i in 0..lines.size { i == at or is_never_seen_with(line, lines[i]) }
+    :first => line.place is :card
+      and every i in 0..lines.size { i == at or is_read_before(line, lines[i]) }
+    :last => line.place is :card and every i in 0..lines.size {
+      i == at or lines[i].place is :roll or is_read_before(lines[i], line)
+    }
+    :before(named) => every other in lines {
+      if other.credit.id == named.other { is_read_before(line, other) }
+    }
+    :same_card_as(named) => every other in lines {
+      if other.credit.id == named.other { is_same_card(line, other) }
+    }
+    :as_long_as(named) => every other in lines {
+      if other.credit.id == named.other { line.frames == other.frames }
+    }
+    :as_large_as(named) => every other in lines {
+      if other.credit.id == named.other { line.size >= other.size }
+    }
+    :min_frames(least) => line.frames >= least.frames
+    :min_size(least) => line.size >= least.size
+  }
+}
+
+// ## The check
+
+pub fn meets(brief: Brief, lines: [Line]) -> Bool {
+  claim if result { has_each_credit_once(brief.credits, lines) }
+  claim if result {
+    every line in lines { fits(brief.territory, line) }
+  }
+
+  claim if result { has_no_overlaps(brief.territory, lines) }
+  claim if result {
+    every condition in brief.conditions {
+      every at in 0..lines.size {
+        if lines[at].credit.id == condition.credit { keeps(lines, at, condition.term) }
+      }
+    }
+  }
+
+  positions = positions_by_id(lines) else return false
+  has_just(brief.credits, lines, positions)
+    and lines.all(line => has_room(brief.territory, line))
+    and is_in_sequence(brief.territory, lines)
+    and brief.conditions.all(condition => {
+      at = positions.get(condition.credit) else return true
+      is_kept(brief.territory, lines, positions, at, condition.term)
+    })
+}
+
+spec fn locates(positions: Map<Text, Int>, lines: [Line]) -> Bool {
+  every i in 0..lines.size { positions.get(lines[i].credit.id) == i }
+    and every id, at in positions { 0 <= at < lines.size and lines[at].credit.id == id }
+}
+
+// Returns none if a credit has two lines.
+fn positions_by_id(lines: [Line]) -> Map<Text, Int>? {
+  claim if result is some(found) { locates(found, lines) }
+
+  var positions = Map<Text, Int>()
+  for at, line in lines {
+    invariant locates(positions, lines[..at])
+
+    if positions.has(line.credit.id) { return none }
+    positions[line.credit.id] = at
+  }
+
+  positions
+}
+
+fn has_just(credits: [Credit], lines: [Line], positions: Map<Text, Int>) -> Bool {
+  proved require locates(positions, lines)
+  claim if result { has_each_credit_once(credits, lines) }
+
+  var is_promised = List.filled(lines.size, false)
+  for done, credit in credits {
+    invariant is_promised.size == lines.size
+    invariant every i in 0..lines.size {
+      if is_promised[i] { credits.has(lines[i].credit) }
+    }
+
+    invariant every i in 0..done {
+      any line in lines { line.credit == credits[i] }
+    }
+
+    at = positions.get(credit.id) else return false
+    if lines[at].credit != credit { return false }
+    is_promised[at] = true
+  }
+
+  not is_promised.has(false)
+}
+
+fn has_room(territory: Territory, line: Line) -> Bool {
+  claim result == fits(territory, line)
+
+  if line.end(territory) > territory.frames { return false }
+  match line.place {
+    :card =>
+      line.frames >= territory.min_card_frames and line.row + line.size <= territory.card_rows
+    :roll => line.frames == territory.roll_screen_frames
+  }
+}
+
+fn is_in_sequence(territory: Territory, lines: [Line]) -> Bool {
+  claim if result { has_no_overlaps(territory, lines) }
+
+  for at, line in lines {
+    invariant has_no_overlaps(territory, lines[..at])
+
+    if at > 0 and not follows(territory, lines[at - 1], line) { return false }
+  }
+
+  true
+}
+
+fn follows(territory: Territory, previous: Line, line: Line) -> Bool {
+  if share_a_card(previous, line) { return line.row == previous.row + previous.size }
+  match previous.place {
+    :card => line.start == previous.start + previous.frames
+    :roll => line.place is :roll
+      and line.start == previous.start + previous.size * territory.roll_row_frames
+  }
+}
+
+fn share_a_card(a: Line, b: Line) -> Bool {
+  a.place is :card and b.place is :card and a.start == b.start and a.frames == b.frames
+}
+
+// The lines are in sequence, so a line's neighbors stand for all of the others.
+fn is_kept(
+  territory: Territory,
+  lines: [Line],
+  positions: Map<Text, Int>,
+  at: Int,
+  term: Term,
+) -> Bool {
+  proved require 0 <= at < lines.size and locates(positions, lines)
+  proved require has_no_overlaps(territory, lines)
+  claim if result { keeps(lines, at, term) }
+
+  line = lines[at]
+  is_last = at == lines.size - 1
+  match term {
+    :on_card => line.place is :card
+    :alone => line.place is :card
+      and (at == 0 or not share_a_card(lines[at - 1], line))
+      and (is_last or not share_a_card(line, lines[at + 1]))
+    :first => line.place is :card and at == 0
+    :last => line.place is :card and (is_last or lines[at + 1].place is :roll)
+    :before(named) => at < (positions.get(named.other) else return true)
+    :same_card_as(named) => share_a_card(line, lines[positions.get(named.other) else return true])
+    :as_long_as(named) => line.frames == lines[positions.get(named.other) else return true].frames
+    :as_large_as(named) => line.size >= lines[positions.get(named.other) else return true].size
+    :min_frames(least) => line.frames >= least.frames
+    :min_size(least) => line.size >= least.size
+  }
+}

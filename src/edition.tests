@@ -1,0 +1,70 @@
+import ./samples {
+  as_large_as, as_long_as, before, brief_of, credit, min_frames, min_size, same_card_as,
+}
+
+const everyone = "ann bo cy di ed"
+
+// Ann has a card, Bo and Cy share one, and Di and Ed are in the roll. It ends at frame 304.
+fn sample_lines() -> List<Line> {
+  [
+    Line { credit: credit("ann"), place: :card, start: 0, frames: 100, row: 0, size: 2 },
+    Line { credit: credit("bo"), place: :card, start: 100, frames: 72, row: 0, size: 1 },
+    Line { credit: credit("cy"), place: :card, start: 100, frames: 72, row: 1, size: 3 },
+    Line { credit: credit("di"), place: :roll, start: 172, frames: 120, row: 0, size: 1 },
+    Line { credit: credit("ed"), place: :roll, start: 178, frames: 120, row: 0, size: 1 },
+  ]
+}
+
+// Returns those who would be satisfied if they'd been promised this.
+fn satisfied_by(term: Term) -> Text {
+  everyone.words().filter(id => meets(brief_of(everyone, [(id, term)]), sample_lines())).join(" ")
+}
+
+test "each term is kept for just the right people" {
+  expect satisfied_by(:on_card) == "ann bo cy"
+  expect satisfied_by(:alone) == "ann"
+  expect satisfied_by(:first) == "ann"
+  expect satisfied_by(:last) == "cy"
+  expect satisfied_by(before("cy")) == "ann bo"
+  expect satisfied_by(same_card_as("bo")) == "bo cy"
+  expect satisfied_by(as_long_as("ed")) == "di ed"
+  expect satisfied_by(as_large_as("ann")) == "ann cy"
+  expect satisfied_by(min_frames(100)) == "ann di ed"
+  expect satisfied_by(min_size(3)) == "cy"
+  expect satisfied_by(before("someone_absent")) == everyone
+}
+
+test "a credit can't be missing, added, repeated or misspelled" {
+  expect not meets(brief_of("ann bo cy di ed flo", []), sample_lines())
+  expect not meets(brief_of("ann bo cy di", []), sample_lines())
+
+  var repeated = sample_lines(), misspelled = sample_lines()
+  repeated[4].credit = credit("di")
+  misspelled[4].credit.name = "Edd"
+  expect not meets(brief_of("ann bo cy di", []), repeated)
+  expect not meets(brief_of(everyone, []), misspelled)
+}
+
+test "an edition fits its territory to the frame" {
+  expect meets(brief_of(everyone, [], Territory { frames: 304 }), sample_lines())
+  territory = each(
+    Territory { frames: 303 },
+    Territory { frames: 304, min_card_frames: 73 },
+    Territory { frames: 304, card_rows: 3 },
+    Territory { frames: 999, roll_row_frames: 7 },
+    Territory { frames: 999, roll_screen_frames: 121 },
+  )
+
+  expect not meets(brief_of(everyone, [], territory), sample_lines())
+}
+
+test "no name is drawn over another" {
+  var lines = sample_lines()
+  match each(0..3) {
+    0 => lines[0].frames = 101
+    1 => lines[2].row = 0
+    else => lines[4].start = 177
+  }
+
+  expect not meets(brief_of(everyone, []), lines)
+}

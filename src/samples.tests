@@ -1,0 +1,22 @@
+// Small briefs for tests, in which a credit's id is also its name.
+import ./brief {
+  Brief, Condition, Credit, Frames, MinFrames, MinSize, Other, Term, Territory, TypeSize,
+}
+
+pub const roomy = Territory { frames: 10_000 }
+
+pub fn credit(id: Str) -> Credit { Credit { id, name: id, role: "Animator" } }
+
+// The conditions' ids are "0", "1" and so on.
+pub fn brief_of(ids: Str, terms: [(Str, Term)], territory: Territory = roomy) -> Brief {
+  var conditions = List<Condition>()
+  for at, (id, term) in terms { conditions.push(Condition { id: "{at}", credit: id, term }) }
+  Brief { territory, credits: ids.words().map(id => credit(id)), conditions }
+}
+
+pub fn before(other: Str) -> Term { :before(Other { other }) }
+pub fn same_card_as(other: Str) -> Term { :same_card_as(Other { other }) }
+pub fn as_long_as(other: Str) -> Term { :as_long_as(Other { other }) }
+pub fn as_large_as(other: Str) -> Term { :as_large_as(Other { other }) }
+pub fn min_frames(frames: Frames) -> Term { :min_frames(MinFrames { frames }) }
+pub fn min_size(size: TypeSize) -> Term { :min_size(MinSize { size }) }
