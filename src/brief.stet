@@ -48,6 +48,14 @@ pub data Other { other: Text }  // the id of another credit
 pub data MinFrames { frames: Frames }
 pub data MinSize { size: TypeSize }
 
+// The other credit that this term names.
+pub fn Term.other(self) -> Str? {
+  match self {
+    :before(named) | :same_card_as(named) | :as_long_as(named) | :as_large_as(named) => named.other
+    :on_card | :alone | :first | :last | :min_frames(_) | :min_size(_) => none
+  }
+}
+
 pub data Condition { id: Text, credit: Text, term: Term }
 
 // All that one territory's edition has to satisfy. A condition that names a credit which isn't in
