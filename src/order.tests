@@ -1,0 +1,63 @@
+import ./brief { Term }
+import ./samples { as_large_as, brief_of, min_size, same_card_as }
+
+fn order_of(brief: Brief) -> Order { find(brief, Needs(brief)) }
+
+fn conflicts_in(terms: [(Str, Term)]) -> List<Conflict> {
+  _ = order_of(brief_of("a b c d", terms)) catch e { return e.found }
+  []
+}
+
+test "credits are grouped by role, in the order that they were entered" {
+  var brief = brief_of("a b c d", [])
+  brief.credits[1].role = "Painter"
+  expect order_of(brief).sequence == [0, 2, 3, 1]
+}
+
+test "conditions come ahead of the order of entry, and cards ahead of the roll" {
+  terms = [("b", Term.last), ("c", :on_card), ("d", :first), ("e", samples.before("a"))]
+  expect order_of(brief_of("a b c d e", terms)).sequence == [3, 2, 1, 4, 0]
+}
+
+test "whoever comes between two names on a card joins them" {
+  terms = [("a", same_card_as("c")), ("c", samples.before("d")), ("d", samples.before("a"))]
+  expect order_of(brief_of("a b c d", terms)).groups == [[2, 3, 0]]
+}
+
+test "a loop is reported with just the conditions that make it" {
+  found = conflicts_in([
+    ("a", samples.before("b")),
+    ("d", samples.before("a")),
+    ("b", samples.before("c")),
+    ("c", samples.before("a")),
+  ])
+
+  expect found == [Conflict(:order_loop, [0, 1, 2], [0, 2, 3])]
+}
+
+test "two credits can't both be first, or both last" {
+  term = each(Term.first, Term.last)
+  expect conflicts_in([("a", term), ("a", term)]).is_empty()
+  expect conflicts_in([("a", term), ("c", term)]) == [Conflict(:order_loop, [0, 2], [0, 1])]
+}
+
+test "a credit can't be alone and share its card" {
+  expect conflicts_in([("a", same_card_as("b")), ("c", :alone), ("b", :alone)])
+    == [Conflict(:not_alone, [1, 0], [0, 2])]
+}
+
+test "an overfull card is traced to the conditions that enlarged its names" {
+  found = conflicts_in([("a", same_card_as("b")), ("b", as_large_as("c")), ("c", min_size(4))])
+  expect found == [Conflict(:card_overfull(Overfull { rows: 5, card_rows: 4 }), [0, 1], [0, 1, 2])]
+}
+
+test "separate conflicts are reported together" {
+  found = conflicts_in([
+    ("a", samples.before("b")),
+    ("b", samples.before("a")),
+    ("c", :alone),
+    ("c", same_card_as("d")),
+  ])
+
+  expect found.map(conflict => conflict.reason) == [:order_loop, :not_alone]
+}
