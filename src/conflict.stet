@@ -7,8 +7,13 @@ pub type Reason =
   | order_loop
   | not_alone  // The first of the credits is the one that was promised a card alone.
   | card_overfull(Overfull)
+  | too_long(Overrun)
 
 pub data Overfull { rows: Int, card_rows: Int }
+
+pub data Overrun { allotted: Int, card_frames: Int, roll_frames: Int }
+
+pub fn Overrun.needed(self) -> Int { @card_frames + @roll_frames }
 
 pub data Conflicts { found: List<Conflict> }
 
@@ -23,5 +28,7 @@ pub fn Reason.explain(self) -> Text {
     :not_alone => "The first of these credits has to be alone on its card, and also to share it."
     :card_overfull(card) =>
       "These credits need {card.rows} rows on one card, and a card has {card.card_rows}."
+    :too_long(time) => "The cards take {time.card_frames} frames and the roll {time.roll_frames}, "
+      + "which is {time.needed() - time.allotted} more than the {time.allotted} allotted."
   }
 }
