@@ -5,9 +5,10 @@ import ./deck { Card, Deck }
 import ./edition { Line }
 import ./needs { Needs }
 import ./order { Order }
+import ./sharing
 
 // Fails with `Conflicts` if it can't meet the brief.
-pub fn arrange(brief: Brief) -> List<Line> {
+pub fn arrange(brief: Brief, effort: Int = sharing.usual_effort) -> List<Line> {
   claim if succeeds { edition.meets(brief, result) }
 
   needs = Needs(brief)
@@ -16,11 +17,19 @@ pub fn arrange(brief: Brief) -> List<Line> {
   roll_frames = roll_length(brief, needs, roll)
 
   titles = Deck(brief.territory, needs, ordered)
-  card_of = titles.unshared()
-  card_frames = titles.total_frames(card_of)
-  if card_frames + roll_frames > brief.territory.frames {
-    overrun = Overrun { allotted: brief.territory.frames, card_frames, roll_frames }
-    fail Conflicts { found: [too_long(needs, ordered, overrun)] }
+  allotted = brief.territory.frames
+
+  // Nobody shares a card unless they were promised to, or time is short.
+  var card_of = titles.unshared()
+  if titles.total_frames(card_of) + roll_frames > allotted {
+    best = sharing.shortest(titles, effort)
+    if best.frames + roll_frames > allotted {
+      fewest_frames = best.fewest_frames + roll_frames
+      overrun = Overrun { allotted, card_frames: best.frames, roll_frames, fewest_frames }
+      fail Conflicts { found: [too_long(needs, ordered, overrun)] }
+    }
+
+    card_of = best.card_of
   }
 
   lines = lay_out(brief, needs, titles.cards(card_of), roll)

@@ -6,8 +6,8 @@ fn shown(brief: Brief) -> Text {
   arrange(brief).map(line => "{line.credit.id} {line.place} {line.start}+{line.frames}").join(", ")
 }
 
-fn conflicts_in(brief: Brief) -> List<Conflict> {
-  _ = arrange(brief) catch e { return e.found }
+fn conflicts_in(brief: Brief, effort: Int = sharing.usual_effort) -> List<Conflict> {
+  _ = arrange(brief, effort) catch e { return e.found }
   []
 }
 
@@ -41,4 +41,44 @@ test "an edition may take the last frame, and no more" {
   expect (found.credits, found.conditions) == ([0, 1], [0, 1])
   expect found.reason.explain()
     == "The cards take 72 frames and the roll 138, which is 1 more than the 209 allotted."
+}
+
+// ## Sharing cards
+
+test "cards are shared only when time is short, and never by someone who is alone" {
+  terms = [("a", Term.on_card), ("b", :alone), ("c", :on_card)]
+  expect shown(brief_of("a b c", terms, Territory { frames: 216 }))
+    == "a card 0+72, b card 72+72, c card 144+72"
+  expect shown(brief_of("a b c", terms, Territory { frames: 215 }))
+    == "a card 0+72, c card 0+72, b card 72+72"
+}
+
+test "two names can't share a card if a solo card has to come between them" {
+  terms = [("a", before("b")), ("b", :alone), ("b", before("c")), ("c", :on_card)]
+  expect conflicts_in(brief_of("a b c", terms, Territory { frames: 215 }))[0].reason
+    == :too_long(Overrun { allotted: 215, card_frames: 216, roll_frames: 0, fewest_frames: 216 })
+}
+
+// Taken in order, the sizes 1, 1, 3, 3 fill three cards. They fit on two.
+fn awkward_brief() -> Brief {
+  terms =
+    ["a", "b", "c", "d"].map(id => (id, Term.on_card)) + [("c", min_size(3)), ("d", min_size(3))]
+  brief_of("a b c d", terms, Territory { frames: 144 })
+}
+
+test "the search goes back on a choice that wastes a card" {
+  expect shown(awkward_brief()) == "a card 0+72, c card 0+72, b card 72+72, d card 72+72"
+}
+
+test "a search that's cut short says so" {
+  expect conflicts_in(awkward_brief(), effort: 300)[0].reason.explain()
+    == "The cards take 216 frames and the roll 0, which is 72 more than the 144 allotted. "
+      + "There were too many ways of sharing cards to try them all, "
+      + "but none takes fewer than 144 frames in all."
+}
+
+test "three hundred names are packed onto full cards" {
+  ids = List.filled_by(300, at => "{at}")
+  terms = ids.map(id => (id[..], Term.on_card))
+  expect arrange(brief_of(ids.join(" "), terms, Territory { frames: 75 * 72 })).size == 300
 }

@@ -11,7 +11,8 @@ pub type Reason =
 
 pub data Overfull { rows: Int, card_rows: Int }
 
-pub data Overrun { allotted: Int, card_frames: Int, roll_frames: Int }
+// The shortest edition that was found. None can be shorter than `fewest_frames`.
+pub data Overrun { allotted: Int, card_frames: Int, roll_frames: Int, fewest_frames: Int }
 
 pub fn Overrun.needed(self) -> Int { @card_frames + @roll_frames }
 
@@ -28,7 +29,14 @@ pub fn Reason.explain(self) -> Text {
     :not_alone => "The first of these credits has to be alone on its card, and also to share it."
     :card_overfull(card) =>
       "These credits need {card.rows} rows on one card, and a card has {card.card_rows}."
-    :too_long(time) => "The cards take {time.card_frames} frames and the roll {time.roll_frames}, "
-      + "which is {time.needed() - time.allotted} more than the {time.allotted} allotted."
+    :too_long(time) => time.explain()
   }
+}
+
+fn Overrun.explain(self) -> Text {
+  found = "The cards take {@card_frames} frames and the roll {@roll_frames}, "
+    + "which is {@needed() - @allotted} more than the {@allotted} allotted."
+  if @fewest_frames == @needed() { return found }
+  "{found} There were too many ways of sharing cards to try them all, "
+    + "but none takes fewer than {@fewest_frames} frames in all."
 }

@@ -1,0 +1,113 @@
+// Saves time by putting several groups on one title card. Finding the shortest way is as hard as
+// bin packing, so this is a branch-and-bound search with a limit on its work. The limit counts
+// steps and not time, so that a brief always gives the same edition.
+import ./deck { Deck }
+import ./order
+
+// This takes about a fifth of a second.
+pub const usual_effort = 5_000_000
+
+// `frames` is how long the cards take. No way of sharing them takes less than `fewest_frames`,
+// which is the same unless the search ran out of effort.
+pub data Sharing { card_of: List<Size>, frames: Int, fewest_frames: Int }
+
+pub fn shortest(deck: Deck, effort: Int) -> Sharing {
+  card_of = deck.unshared()
+  hold_times = deck.hold_times(card_of)
+
+  // Each group is placed after those that come before it, so no later choice could make up for a
+  // card that's out of order. Taking the longest first makes the first try a good one.
+  turns = order
+    .topological(deck.card_graph(card_of), at => -hold_times[at])
+    .filter(at => not deck.groups[at].is_alone)
+  best = Sharing { card_of, frames: hold_times.sum(), fewest_frames: lower_bound(deck, hold_times) }
+  rows = deck.groups.map(group => group.rows)
+
+  var search = Search { deck, turns, card_of, rows, best, effort_left: effort }
+  search.place(0)
+  if search.has_given_up {
+    search.best
+  } else {
+    Sharing { ..search.best, fewest_frames: search.best.frames }
+  }
+}
+
+// How long the cards would take if order didn't matter, and a group could be cut between two cards.
+fn lower_bound(deck: Deck, hold_times: [Int]) -> Int {
+  var total = 0, rows = 0
+  for at in deck.unshared().sorted_by(at => -hold_times[at]) {
+    group = deck.groups[at]
+    cards_before = rows.ceil_div(deck.card_rows)
+    if not group.is_alone { rows += group.rows }
+    if group.is_alone or rows.ceil_div(deck.card_rows) > cards_before { total += hold_times[at] }
+  }
+
+  total
+}
+
+// A group that hasn't had its turn has a card of its own, so `card_of` is always a whole answer.
+type Search {
+  deck: read Deck,
+  turns: List<Size>,
+  card_of: List<Size>,
+  rows: List<Int>,  // in use on each card
+  best: Sharing,
+  effort_left: Int,
+  has_given_up: Bool = false,
+}
+
+fn Search.place(edit self, turn: Size) {
+  group = @turns.get(turn) else return
+  var choices = List<(Int, Size)>()
+  for card in @cards_open_to(turn) + [group] {
+    if not @spend() { return }
+    @card_of[group] = card
+    choices.push((@measure(turn), card))
+    @card_of[group] = group
+  }
+
+  for (committed, card) in choices.sorted_by(choice => choice.0) {
+    if committed >= @best.frames or @best.frames == @best.fewest_frames or @has_given_up { return }
+    added = if card == group { 0 } else { @deck.groups[group].rows }
+    @card_of[group] = card
+    @rows[card] += added
+    @place(turn + 1)
+    @rows[card] -= added
+    @card_of[group] = group
+  }
+}
+
+// The cards of earlier turns that have room for this turn's group, and aren't too early for it.
+fn Search.cards_open_to(self, turn: Size) -> List<Size> {
+  group = @turns[turn]
+  earlier = @deck.card_graph(@card_of).reversed()
+
+  // It may go below a name that it has to follow, but not on a card that's shown before that one.
+  var starts = List<Int>()
+  for card in earlier.successors(group) {
+    for next in earlier.successors(card) { starts.push(next) }
+  }
+
+  is_too_early = earlier.reached(starts)
+
+  room = @deck.card_rows - @deck.groups[group].rows
+  @turns[..turn].filter(
+    card => @card_of[card] == card and @rows[card] <= room and not is_too_early[card]
+  )
+}
+
+// Keeps the current answer if it's the best so far. Returns the frames that its cards take without
+// those that may yet be shared, which later turns can only add to.
+fn Search.measure(edit self, turn: Size) -> Int {
+  hold_times = @deck.hold_times(@card_of)
+  frames = @deck.total_frames(@card_of)
+  if frames < @best.frames { @best = Sharing { ..@best, card_of: @card_of, frames } }
+  frames - @turns[turn + 1..].sum(group => Int(hold_times[group]))
+}
+
+// Pays for trying one card, which takes a pass over the deck and some allocation.
+fn Search.spend(edit self) -> Bool {
+  @effort_left -= @deck.groups.size + @deck.links.size + @deck.ties.size + 50
+  if @effort_left < 0 { @has_given_up = true }
+  not @has_given_up
+}
