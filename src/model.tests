@@ -1,0 +1,180 @@
+// Compares `arrange` with a model that tries every edition of a small brief. `edition.meets` keeps
+// a wrong edition from getting out, so what this looks for is a conflict that isn't real, or one
+// that's badly explained. The model follows README.md, and calls none of the program's code.
+import random
+import ./arrange { arrange }
+import ./brief { Brief, Term, Territory }
+import ./conflict { Conflict }
+import ./samples { as_large_as, as_long_as, before, brief_of, min_frames, min_size, same_card_as }
+
+// The credits' ids are their positions.
+fn number(id: Str) -> Int { id.to_int() else panic("an id is a number") }
+
+// Raises each credit to what its conditions ask for, until nothing changes.
+fn least(brief: Brief, take levels: List<Int>, raise: fn(edit List<Int>, Int, Term)) -> List<Int> {
+  loop {
+    previous = copy levels
+    for condition in brief.conditions {
+      raise(edit levels, number(condition.credit), condition.term)
+    }
+
+    if levels == previous { return levels }
+  }
+}
+
+fn equalize(edit levels: List<Int>, a: Int, b: Int) {
+  levels[a] = max(levels[a], levels[b])
+  levels[b] = levels[a]
+}
+
+fn on_cards(brief: Brief) -> List<Bool> {
+  levels = least(brief, List.filled(brief.credits.size, 0), (is_on, at, term) => match term {
+    :on_card | :alone | :first | :last => is_on[at] = 1
+    :same_card_as(named) => {
+      is_on[at] = 1
+      is_on[number(named.other)] = 1
+    }
+    :min_frames(asked) => if asked.frames > brief.territory.roll_screen_frames { is_on[at] = 1 }
+    :before(named) => is_on[at] = max(is_on[at], is_on[number(named.other)])
+    :as_long_as(named) => equalize(edit is_on, at, number(named.other))
+    else => {}
+  })
+
+  levels.map(level => level == 1)
+}
+
+fn sizes_in(brief: Brief) -> List<Int> {
+  least(brief, List.filled(brief.credits.size, 1), (sizes, at, term) => match term {
+    :min_size(asked) => sizes[at] = max(sizes[at], asked.size)
+    :as_large_as(named) => sizes[at] = max(sizes[at], sizes[number(named.other)])
+    else => {}
+  })
+}
+
+// `card[credit]` is the number of its card, or -1 for the roll. Returns none if that breaks a rule.
+fn length_of(brief: Brief, sizes: [Int], order: [Int], card: [Int]) -> Int? {
+  place = List.filled_by(order.size, at => order.find(at) else panic("it's a permutation"))
+  is_kept = brief.conditions.all(condition => {
+    at = number(condition.credit)
+    match condition.term {
+      :alone => card.count(other => other == card[at]) == 1
+      :first => place[at] == 0
+      :last => place[at] == card.count(other => other >= 0) - 1
+      :before(named) => place[at] < place[number(named.other)]
+      :same_card_as(named) => card[at] == card[number(named.other)]
+      else => true
+    }
+  })
+
+  if not is_kept { return none }
+  territory = brief.territory
+  times = least(brief, List.filled(order.size, territory.min_card_frames), (frames, at, term) => {
+    if term is :min_frames(asked) { frames[at] = max(frames[at], asked.frames) }
+    if term is :as_long_as(named) { equalize(edit frames, at, number(named.other)) }
+    for other in order {
+      if card[other] == card[at] { equalize(edit frames, at, other) }
+    }
+  })
+
+  var total = 0
+  for shared in order.chunks_by(at => card[at]) {
+    rows = shared.sum(at => sizes[at])
+    if card[shared[0]] < 0 {
+      total += territory.roll_screen_frames + rows * territory.roll_row_frames
+    } else {
+      if rows > territory.card_rows { return none }
+      total += times[shared[0]]
+    }
+  }
+
+  total
+}
+
+fn orders_of(count: Int) -> List<List<Int>> {
+  if count == 0 { return [[]] }
+  orders_of(count - 1).flat_map(order => {
+    List.filled_by(count, at => order[..at] + [count - 1] + order[at..])
+  })
+}
+
+// The length of the shortest edition, or none if there's no edition of any length.
+fn shortest_edition(brief: Brief) -> Int? {
+  (is_on_card, sizes) = (on_cards(brief), sizes_in(brief))
+  titled = is_on_card.count(is_on => is_on)
+  var lengths = List<Int>()
+  for order in orders_of(brief.credits.size) {
+    if not order[..titled].all(at => is_on_card[at]) { continue }
+
+    // Each bit says whether a new card begins after one of the names.
+    for cuts in 0..(1 << max(titled - 1, 0)) {
+      var card = List.filled(order.size, -1), current = 0
+      for at in 0..titled {
+        card[order[at]] = current
+        current += (cuts >> at) & 1
+      }
+
+      if length_of(brief, sizes, order, card) is some(length) { lengths.push(length) }
+    }
+  }
+
+  lengths.min()
+}
+
+fn random_brief(edit rng: random.Rng) -> Brief {
+  count = 2 + rng.below(4)
+  ids = List.filled_by(count, at => "{at}")
+  var terms = List<(Str, Term)>()
+  for _ in 0..rng.below(10) {
+    at = rng.below(count)
+    other = ids[(at + 1 + rng.below(count - 1)) % count]
+    term: Term = match rng.below(16) {
+      0..=2 => :on_card
+      3 => :alone
+      4 => :first
+      5 => :last
+      6..=8 => before(other)
+      9 => same_card_as(other)
+      10 => as_long_as(other)
+      11 => as_large_as(other)
+      12 => min_size(2 + rng.below(2))
+      else => min_frames(60 + 30 * rng.below(6))
+    }
+
+    terms.push((ids[at], term))
+  }
+
+  brief_of(ids.join(" "), terms, Territory { frames: 1, card_rows: 2 + rng.below(3) })
+}
+
+fn conflicts_within(take brief: Brief, frames: Int) -> List<Conflict> {
+  brief.territory.frames = frames
+  _ = arrange(brief) catch e { return e.found }
+  []
+}
+
+fn with_just(brief: Brief, cited: Conflict) -> Brief {
+  Brief { ..brief, conditions: cited.conditions.map(at => brief.conditions[at]) }
+}
+
+test "a conflict is reported only if no edition exists, and what it cites is enough to cause it" {
+  set_time_limit(120s)
+  var rng = random.new(2027), contradictory = 0
+  for _ in 0..2_000 {
+    brief = random_brief(edit rng)
+    if shortest_edition(brief) is some(frames) {
+      expect conflicts_within(brief, frames).is_empty()
+      [found] = conflicts_within(brief, frames - 1) else panic("it's a frame too long")
+      expect found.reason is :too_long(time)
+        and time.needed() == frames
+        and time.fewest_frames == frames
+      expect shortest_edition(with_just(brief, found)) == frames
+    } else {
+      contradictory += 1
+      found = conflicts_within(brief, 100_000)
+      expect not found.is_empty()
+      for cited in found { expect shortest_edition(with_just(brief, cited)) is none }
+    }
+  }
+
+  expect 400 < contradictory < 1_600
+}
