@@ -7,10 +7,15 @@ import server/auth
 import server/config
 import server/http
 import server/members
+import server/private_rows
 import server/saved_state
+import ./access
 import ./accounts
 import ./films
 import ./state { database }
+
+// A film's private rows can only be read by way of these.
+claim never uses private_rows.read_as except [access.admit]
 
 fn add_routes(edit router: http.Router<Text>) {
   accounts.add_routes(edit router)

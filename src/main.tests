@@ -1,4 +1,5 @@
 // These tests run the real server on a simulated network, disk and clock.
+import json
 import server/access_test { Customer }
 import server/request_search
 import server/scenarios { TestClient, anonymous, as_user }
@@ -14,6 +15,17 @@ fn log_in(name: Str) -> TestClient {
     .with_login(anonymous().post("/login", "name={name}&password={name}+password", :form))
 }
 
+// A film with a producer and two studios.
+type Crew { film: Text, pat: TestClient, nora: TestClient, sam: TestClient }
+
+fn start_film() -> Crew {
+  (pat, nora, sam) = (sign_up("pat"), sign_up("nora"), sign_up("sam"))
+  film = "/films/{pat.post("/films", `{"title":"Moon Fox"}`).text_at("id")}"
+  expect pat.put("{film}/coordinators/nora", `{"studio":"North"}`).status() == 200
+  expect pat.put("{film}/coordinators/sam", `{"studio":"South"}`).status() == 200
+  Crew { film, pat, nora, sam }
+}
+
 // ## Films
 
 test "a member can start a film, and a stranger can't" with scenarios {
@@ -25,16 +37,47 @@ test "a member can start a film, and a stranger can't" with scenarios {
   })
 }
 
+test "the producer appoints and dismisses coordinators" with scenarios {
+  with_server(() => {
+    Crew { film, pat, nora, sam } = start_film()
+    expect nora.get("/films").text_at("films.0.title") == "Moon Fox"
+    expect nora.get("{film}/coordinators").int_at("coordinators.size") == 2
+    expect nora.put("{film}/coordinators/nora", `{"studio":"South"}`).status() == 403
+    expect nora.delete("{film}/coordinators/sam").status() == 403
+    expect pat.put("{film}/coordinators/nobody", `{"studio":"West"}`).status() == 404
+
+    expect pat.delete("{film}/coordinators/sam").status() == 204
+    expect sam.get("{film}/coordinators").status() == 404
+    expect sam.get("/films").int_at("films.size") == 0
+  })
+}
+
 // ## Every route
 
 fn set_up_customer(name: Str) -> Customer {
   (producer, spare) = (sign_up(name), log_in(name))
-  Customer { people: [producer], leavers: [(spare, spare.new_request("POST", "/logout", ""))] }
+  (coordinator, leaver) = (sign_up("{name}-north"), sign_up("{name}-south"))
+  made = producer.post("/films", json.object().put("title", "The {name}").finish())
+  film = "/films/{made.text_at("id")}"
+  _ = producer.put("{film}/coordinators/{name}-north", `{"studio":"North"}`)
+  _ = producer.put("{film}/coordinators/{name}-south", `{"studio":"South"}`)
+
+  Customer {
+    people: [producer, coordinator],
+    leavers: [
+      (spare, spare.new_request("POST", "/logout", "")),
+      (leaver, producer.new_request("DELETE", "{film}/coordinators/{name}-south", "")),
+    ],
+  }
 }
 
 test "each route keeps films apart" with scenarios {
   set_time_limit(5m)
-  access_test.run(with_server, set_up_customer)
+
+  // Accounts belong to the service and not to a film, so any film may name any of them.
+  access_test.run(with_server, set_up_customer, [
+    :shared_input("PUT /films/:film/coordinators/:account", "account"),
+  ])
 }
 
 test "no sequence of requests breaks a rule" (seed: request_search.Seed) with scenarios {

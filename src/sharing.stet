@@ -88,7 +88,7 @@ fn Search.cards_open_to(self, turn: Size) -> List<Size> {
     for next in earlier.successors(card) { starts.push(next) }
   }
 
-  is_too_early = earlier.reached(starts)
+  is_too_early = earlier.reached(starts)  // allow(slow-guard): the walk costs as much as its check
 
   room = @deck.card_rows - @deck.groups[group].rows
   @turns[..turn].filter(

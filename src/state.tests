@@ -1,14 +1,15 @@
 // These tests break each rule in `State.rules` on purpose. The routes never do, so nothing else
 // would notice if a rule were weakened or removed.
 
-fn production(id: Str, producer: Str) -> Production {
-  Production { producer, film: Private(id, Film { title: "Moon Fox" }) }
-}
+fn film_by(producer: Str) -> Film { Film { title: "Moon Fox", producer } }
+fn seat(studio: Str) -> Seat { Seat { account: "someone", studio } }
 
-// Pat produces the film "fox".
+// Pat produces the film "fox". Nora coordinates for North, and Sam for South.
 fn sample_state() -> State {
   var state = State {}
-  state.films.put("fox", production("fox", "pat"))
+  state.films.put("fox", film_by("pat"))
+  state.seats.put(("fox", "nora"), seat("North"))
+  state.seats.put(("fox", "sam"), seat("South"))
   state
 }
 
@@ -21,17 +22,30 @@ fn is_allowed(user_id: Str, make_edit: fn(edit State)) -> Bool {
 }
 
 test "a film stays with the producer who started it" {
-  expect is_allowed("bo", state => state.films.put("owl", production("owl", "bo")))
-  expect not is_allowed("bo", state => state.films.put("owl", production("owl", "pat")))
-  expect not is_allowed("bo", state => state.films.put("fox", production("fox", "bo")))
+  expect is_allowed("bo", state => state.films.put("owl", film_by("bo")))
+  expect not is_allowed("bo", state => state.films.put("owl", film_by("pat")))
+  expect not is_allowed("bo", state => state.films.put("fox", film_by("bo")))
   expect not is_allowed("pat", state => state.films.remove("fox"))
 }
 
 test "a producer has at most 20 films" {
   count = each(20, 21)
   allowed = is_allowed("bo", state => {
-    for i in 0..count { state.films.put("{i}", production("{i}", "bo")) }
+    for i in 0..count { state.films.put("{i}", film_by("bo")) }
   })
 
   expect allowed == (count == 20)
+}
+
+// Returns those who may make this edit. Ann is a contributor, and Bo is an outsider.
+fn who_may(make_edit: fn(edit State)) -> Text {
+  ["pat", "nora", "sam", "ann", "bo"].filter(user => is_allowed(user, make_edit)).join(" ")
+}
+
+test "only the producer appoints coordinators, up to 200" {
+  expect who_may(state => state.seats.put(("fox", "sam"), seat("North"))) == "pat"
+  expect who_may(state => state.seats.remove(("fox", "sam"))) == "pat"
+  expect who_may(state => for i in 2..200 { state.seats.put(("fox", "{i}"), seat("East")) })
+    == "pat"
+  expect who_may(state => for i in 2..201 { state.seats.put(("fox", "{i}"), seat("East")) }) == ""
 }

@@ -1,0 +1,40 @@
+// Who may do what. Handlers don't test the caller themselves, and can only look inside a film's
+// rows with what they get here.
+import error
+import server/http { SignedIn }
+import server/private_rows { Reader }
+import server/saved_state { Tx }
+import ./state { State }
+
+// The film's producer or one of its coordinators, who may read all of its rows.
+pub check Insider { pub readonly reader: Reader, is_producer: Bool, studio: Text? }
+
+pub fn reading(state: State, caller: SignedIn<Text>, film: Str) -> Insider {
+  admit(state, caller.id, film)
+}
+
+pub fn writing(state: State, tx: Tx, film: Str) -> Insider { admit(state, tx.user_id, film) }
+
+// Anyone else gets 404, as if there were no such film.
+fn admit(state: State, member: Str, film: Str) -> Insider {
+  claim succeeds
+    == (state.films.row(film)?.producer == member or state.seats.row((film, member)) is not none)
+  claim if succeeds { result.reader.owner == film }
+
+  (is_producer, studio) = (state.is_producer(film, member), state.studio_of(film, member))
+  if not is_producer and studio is none { fail error.not_found() }
+  Insider { reader: private_rows.read_as(film), is_producer, studio }
+}
+
+pub fn Insider.must_produce(self) {
+  if not @is_producer {
+    fail error.forbidden("Only the producer may do that.", code: "not_producer")
+  }
+}
+
+// The ids of the films that the caller has a part in.
+pub fn films_of(state: State, caller: SignedIn<Text>) -> List<Text> {
+  var ids = Set.of(state.films.all_with_key(it => it.producer, caller.id).keys())
+  for (film, _) in state.seats.all_with_key(it => it.member, caller.id).keys() { ids.add(film) }
+  ids.keys().sorted()
+}
