@@ -13,6 +13,7 @@ import ./access
 import ./accounts
 import ./films
 import ./state { database }
+import ./territories
 
 // A film's private rows can only be read by way of these.
 claim never uses private_rows.read_as except [access.admit]
@@ -20,6 +21,7 @@ claim never uses private_rows.read_as except [access.admit]
 fn add_routes(edit router: http.Router<Text>) {
   accounts.add_routes(edit router)
   films.add_routes(edit router)
+  territories.add_routes(edit router)
   router.health("/healthz", () => true)
 }
 

@@ -15,7 +15,7 @@ fn log_in(name: Str) -> TestClient {
     .with_login(anonymous().post("/login", "name={name}&password={name}+password", :form))
 }
 
-// A film with a producer and two studios.
+// A film with a producer, two studios and two territories.
 type Crew { film: Text, pat: TestClient, nora: TestClient, sam: TestClient }
 
 fn start_film() -> Crew {
@@ -23,6 +23,8 @@ fn start_film() -> Crew {
   film = "/films/{pat.post("/films", `{"title":"Moon Fox"}`).text_at("id")}"
   expect pat.put("{film}/coordinators/nora", `{"studio":"North"}`).status() == 200
   expect pat.put("{film}/coordinators/sam", `{"studio":"South"}`).status() == 200
+  expect pat.put("{film}/territories/FR", `{"frames":1000}`).status() == 200
+  expect pat.put("{film}/territories/JP", `{"frames":500}`).status() == 200
   Crew { film, pat, nora, sam }
 }
 
@@ -52,6 +54,19 @@ test "the producer appoints and dismisses coordinators" with scenarios {
   })
 }
 
+test "the producer sets each territory's running time" with scenarios {
+  with_server(() => {
+    Crew { film, pat, nora, .. } = start_film()
+    expect pat.put("{film}/territories/JP", `{"frames":600,"card_rows":2}`).status() == 200
+    expect pat.put("{film}/territories/JP", `{"frames":0}`).status() == 400
+    expect pat.put("{film}/territories/jp", `{"frames":700}`).status() == 404
+    expect nora.put("{film}/territories/JP", `{"frames":700}`).status() == 403
+
+    expect nora.get("{film}/territories").json_at("territories.JP")
+      == `{"frames":600,"min_card_frames":72,"card_rows":2,"roll_row_frames":6,"roll_screen_frames":120}`
+  })
+}
+
 // ## Every route
 
 fn set_up_customer(name: Str) -> Customer {
@@ -61,6 +76,7 @@ fn set_up_customer(name: Str) -> Customer {
   film = "/films/{made.text_at("id")}"
   _ = producer.put("{film}/coordinators/{name}-north", `{"studio":"North"}`)
   _ = producer.put("{film}/coordinators/{name}-south", `{"studio":"South"}`)
+  _ = producer.put("{film}/territories/FR", `{"frames":1000}`)
 
   Customer {
     people: [producer, coordinator],

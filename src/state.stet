@@ -1,7 +1,9 @@
-// The stored data, and the rules that every change to it has to follow.
+// The stored data. rules.stet has the rules that every change to it has to follow.
+import server/private_rows { Private, Reader }
 import server/saved_state { Tx }
 import server/store
-import ./brief { Label }
+import ./brief { Label, Territory }
+import ./rules
 
 pub data Film { title: Label, producer: Text }
 pub data FilmIndexes { producer: store.Index<Text> }
@@ -18,15 +20,27 @@ pub SeatIndexes is store.Indexes<(Text, Text), Seat> {
   fn add_keys(edit self, key: (Text, Text), _seat: Seat) { @member.add(key.1) }
 }
 
-// Every key begins with a film's id.
+// Names a territory, as in "FR" or "CA-QC". It has one case, so that none has two spellings.
+pub type Code = Text where is_code(it), "must be 1 to 16 capital letters, digits or hyphens"
+
+fn is_code(text: Str) -> Bool {
+  1 <= text.size <= 16 and text.bytes.all(byte => byte is 'A'..='Z' | '0'..='9' | '-')
+}
+
+// Every key begins with a film's id, and that film is the owner of a `Private` row.
 pub type State {
   pub films: store.Table<Text, Film, store.InMemory, FilmIndexes> = store.Table(),
   pub seats: store.Table<(Text, Text), Seat, store.InMemory, SeatIndexes> = store.Table(),
+  pub territories: store.Table<(Text, Text), Private<Territory>> = store.Table(),
 }
 
 pub State is store.Tables
 
 pub const database = saved_state.Database<State>.new()
+
+pub fn open<T: Copy + Owned>(stored: Private<T>, reader: Reader) -> T {
+  stored.read(reader) else panic("a row is owned by the film in its key")
+}
 
 pub fn State.is_producer(self, film: Str, member: Str) -> Bool {
   @films.get(film)?.producer == member
@@ -39,28 +53,10 @@ pub State is saved_state.Stored {
   keeps_members = true
 
   fn rules(before: State, after: State, edit tx: Tx) {
-    State { films, seats } = after  // A new table won't compile until it's listed here.
+    // A new table won't compile until it's listed here.
+    State { films: _, seats: _, territories: _ } = after
 
-    keeps_producer = films.all_changes(before.films, (_, old_film, new_film) => {
-      old_film is none and new_film?.producer == tx.user_id
-    })
-
-    tx.guard_rule("a film stays with the producer who started it", keeps_producer)
-
-    by_producer =
-      seats.all_changes(before.seats, ((film, _), _, _) => before.is_producer(film, tx.user_id))
-    tx.guard_rule("only the producer appoints coordinators", by_producer)
-
-    tx.guard_rule(
-      "a film has at most 200 coordinators",
-      seats.all_changes(before.seats, ((film, _), _, _) => seats.count_under(film) <= 200),
-      message: "This film has too many coordinators.",
-    )
-
-    tx.guard_rule(
-      "a producer has at most 20 films",
-      films.count_by(it => it.producer, tx.user_id) <= 20,
-      message: "You have too many films.",
-    )
+    rules.guard_films(before, after, edit tx)
+    rules.guard_quotas(before, after, edit tx)
   }
 }

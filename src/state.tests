@@ -10,6 +10,7 @@ fn sample_state() -> State {
   state.films.put("fox", film_by("pat"))
   state.seats.put(("fox", "nora"), seat("North"))
   state.seats.put(("fox", "sam"), seat("South"))
+  allot(edit state, "FR", 1_000)
   state
 }
 
@@ -48,4 +49,15 @@ test "only the producer appoints coordinators, up to 200" {
   expect who_may(state => for i in 2..200 { state.seats.put(("fox", "{i}"), seat("East")) })
     == "pat"
   expect who_may(state => for i in 2..201 { state.seats.put(("fox", "{i}"), seat("East")) }) == ""
+}
+
+fn allot(edit state: State, code: Str, frames: Int) {
+  state.territories.put(("fox", code), Private("fox", Territory { frames }))
+}
+
+test "only the producer sets territories, up to 250, and nobody removes one" {
+  expect who_may(state => allot(edit state, "FR", 1)) == "pat"
+  expect who_may(state => for i in 1..250 { allot(edit state, "{i}", 1) }) == "pat"
+  expect who_may(state => for i in 1..251 { allot(edit state, "{i}", 1) }) == ""
+  expect who_may(state => state.territories.remove(("fox", "FR"))) == ""
 }
