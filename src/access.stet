@@ -32,6 +32,17 @@ pub fn Insider.must_produce(self) {
   }
 }
 
+// The studio in whose name a coordinator makes promises.
+pub fn Insider.own_studio(self) -> Text {
+  @studio else fail error.forbidden("Only a coordinator may do that.", code: "not_coordinator")
+}
+
+pub fn Insider.must_coordinate(self, studio: Str) {
+  if @own_studio() != studio {
+    fail error.forbidden("Another studio promised that.", code: "other_studio")
+  }
+}
+
 // The ids of the films that the caller has a part in.
 pub fn films_of(state: State, caller: SignedIn<Text>) -> List<Text> {
   var ids = Set.of(state.films.all_with_key(it => it.producer, caller.id).keys())

@@ -11,17 +11,19 @@ import server/private_rows
 import server/saved_state
 import ./access
 import ./accounts
+import ./credits
 import ./films
 import ./state { database }
 import ./territories
 
 // A film's private rows can only be read by way of these.
-claim never uses private_rows.read_as except [access.admit]
+claim never uses private_rows.read_as except [access.admit, state.State.rules]
 
 fn add_routes(edit router: http.Router<Text>) {
   accounts.add_routes(edit router)
   films.add_routes(edit router)
   territories.add_routes(edit router)
+  credits.add_routes(edit router)
   router.health("/healthz", () => true)
 }
 

@@ -67,6 +67,45 @@ test "the producer sets each territory's running time" with scenarios {
   })
 }
 
+// ## Credits
+
+// Returns the credit's id.
+fn Crew.enter(self, by: TestClient, body: Str) -> Text {
+  by.post("{@film}/credits", body).text_at("id")
+}
+
+test "a studio's coordinators enter, change and withdraw its credits" with scenarios {
+  with_server(() => {
+    crew = start_film()
+    Crew { film, pat, nora, sam } = crew
+    ann = crew.enter(nora, `{"name":"Ann","role":"Director","territories":["FR"]}`)
+    _ = crew.enter(sam, `{"name":"Bo","role":"Painter"}`)
+
+    expect pat.post("{film}/credits", `{"name":"Cy","role":"Painter"}`).status() == 403
+    expect sam.patch("{film}/credits/{ann}", `{"role":"Runner"}`).text_at("error") == "other_studio"
+    expect sam.delete("{film}/credits/{ann}").status() == 403
+
+    changed = nora.patch("{film}/credits/{ann}", `{"role":"Writer","territories":null}`)
+    expect changed.text_at("name") == "Ann" and changed.text_at("role") == "Writer"
+    expect not changed.contains("territories")
+
+    next = pat.get("{film}/credits?limit=1").text_at("next")
+    expect pat.get("{film}/credits?from={next}").text_at("credits.0.studio") == "South"
+    expect nora.delete("{film}/credits/{ann}").status() == 204
+    expect pat.get("{film}/credits").int_at("credits.size") == 1
+  })
+}
+
+test "a credit can't name an account or a territory that doesn't exist" with scenarios {
+  with_server(() => {
+    Crew { film, nora, .. } = start_film()
+    for field in [`"contributor":"nobody"`, `"territories":["FR","DE"]`, `"territories":[]`] {
+      expect nora.post("{film}/credits", `{"name":"Ann","role":"Director",` + field + "}").status()
+        == 400
+    }
+  })
+}
+
 // ## Every route
 
 fn set_up_customer(name: Str) -> Customer {
@@ -77,6 +116,9 @@ fn set_up_customer(name: Str) -> Customer {
   _ = producer.put("{film}/coordinators/{name}-north", `{"studio":"North"}`)
   _ = producer.put("{film}/coordinators/{name}-south", `{"studio":"South"}`)
   _ = producer.put("{film}/territories/FR", `{"frames":1000}`)
+
+  credit = json.object().put("name", "Ms {name}").put("role", "Director")
+  _ = coordinator.post("{film}/credits", credit.finish())
 
   Customer {
     people: [producer, coordinator],
@@ -93,6 +135,8 @@ test "each route keeps films apart" with scenarios {
   // Accounts belong to the service and not to a film, so any film may name any of them.
   access_test.run(with_server, set_up_customer, [
     :shared_input("PUT /films/:film/coordinators/:account", "account"),
+    :shared_input("POST /films/:film/credits", "contributor"),
+    :shared_input("PATCH /films/:film/credits/:id", "contributor"),
   ])
 }
 

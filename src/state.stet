@@ -4,6 +4,7 @@ import server/saved_state { Tx }
 import server/store
 import ./brief { Label, Territory }
 import ./rules
+import ./scope { Codes }
 
 pub data Film { title: Label, producer: Text }
 pub data FilmIndexes { producer: store.Index<Text> }
@@ -20,11 +21,15 @@ pub SeatIndexes is store.Indexes<(Text, Text), Seat> {
   fn add_keys(edit self, key: (Text, Text), _seat: Seat) { @member.add(key.1) }
 }
 
-// Names a territory, as in "FR" or "CA-QC". It has one case, so that none has two spellings.
-pub type Code = Text where is_code(it), "must be 1 to 16 capital letters, digits or hyphens"
+pub data Account { id: Text, name: Text }
 
-fn is_code(text: Str) -> Bool {
-  1 <= text.size <= 16 and text.bytes.all(byte => byte is 'A'..='Z' | '0'..='9' | '-')
+// A credit that a studio has promised.
+pub data Entry {
+  studio: Text,
+  name: Label,
+  role: Label,
+  contributor: Account?,
+  territories: Codes?,
 }
 
 // Every key begins with a film's id, and that film is the owner of a `Private` row.
@@ -32,6 +37,7 @@ pub type State {
   pub films: store.Table<Text, Film, store.InMemory, FilmIndexes> = store.Table(),
   pub seats: store.Table<(Text, Text), Seat, store.InMemory, SeatIndexes> = store.Table(),
   pub territories: store.Table<(Text, Text), Private<Territory>> = store.Table(),
+  pub credits: store.Table<(Text, Text), Private<Entry>> = store.Table(),
 }
 
 pub State is store.Tables
@@ -54,9 +60,11 @@ pub State is saved_state.Stored {
 
   fn rules(before: State, after: State, edit tx: Tx) {
     // A new table won't compile until it's listed here.
-    State { films: _, seats: _, territories: _ } = after
+    State { films: _, seats: _, territories: _, credits: _ } = after
 
+    // The rules are lent a way to read any film, which they have no means to hand on to a route.
     rules.guard_films(before, after, edit tx)
+    rules.guard_credits(before, after, film => private_rows.read_as(film), edit tx)
     rules.guard_quotas(before, after, edit tx)
   }
 }

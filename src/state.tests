@@ -4,13 +4,15 @@
 fn film_by(producer: Str) -> Film { Film { title: "Moon Fox", producer } }
 fn seat(studio: Str) -> Seat { Seat { account: "someone", studio } }
 
-// Pat produces the film "fox". Nora coordinates for North, and Sam for South.
+// Pat produces the film "fox". Nora coordinates for North, and Sam for South. North has
+// promised Ann the credit "a".
 fn sample_state() -> State {
   var state = State {}
   state.films.put("fox", film_by("pat"))
   state.seats.put(("fox", "nora"), seat("North"))
   state.seats.put(("fox", "sam"), seat("South"))
   allot(edit state, "FR", 1_000)
+  enter(edit state, "a", anns_entry())
   state
 }
 
@@ -60,4 +62,30 @@ test "only the producer sets territories, up to 250, and nobody removes one" {
   expect who_may(state => for i in 1..250 { allot(edit state, "{i}", 1) }) == "pat"
   expect who_may(state => for i in 1..251 { allot(edit state, "{i}", 1) }) == ""
   expect who_may(state => state.territories.remove(("fox", "FR"))) == ""
+}
+
+fn anns_entry() -> Entry {
+  contributor = Account { id: "ann", name: "ann" }
+  Entry { studio: "North", name: "Ann", role: "Director", contributor, territories: none }
+}
+
+fn entry_for(name: Str) -> Entry { Entry { ..anns_entry(), name, contributor: none } }
+
+fn enter(edit state: State, id: Str, entry: Entry) {
+  state.credits.put(("fox", id), Private("fox", entry))
+}
+
+test "only its studio enters, changes or withdraws a credit" {
+  expect who_may(state => enter(edit state, "b", entry_for("Bo"))) == "nora"
+  expect who_may(state => enter(edit state, "a", Entry { ..anns_entry(), role: "Runner" }))
+    == "nora"
+  expect who_may(state => enter(edit state, "a", Entry { ..anns_entry(), studio: "South" })) == ""
+  expect who_may(state => state.credits.remove(("fox", "a"))) == "nora"
+}
+
+test "a film has at most 10,000 credits" {
+  count = each(10_000, 10_001)
+  allowed =
+    is_allowed("nora", state => for i in 1..count { enter(edit state, "{i}", entry_for("{i}")) })
+  expect allowed == (count == 10_000)
 }

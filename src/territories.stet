@@ -1,11 +1,13 @@
 // The routes for a film's territories.
+import error
 import json { Json }
 import server/http { Request, Response, SignedIn }
 import server/private_rows { Private }
 import server/verbs { Verbs }
 import ./access
 import ./brief { Territory }
-import ./state { Code, database, open }
+import ./scope { Code, Codes }
+import ./state { database, open, State }
 
 pub fn add_routes(edit router: http.Router<Text>) {
   router.read("GET /films/:film/territories", list)
@@ -36,4 +38,11 @@ fn put(
     state.territories.put((film, code), Private(film, territory))
     http.json_of(200, territory)
   })
+}
+
+// A misspelled code would silently leave a promise out of its edition.
+pub fn must_exist(state: State, film: Str, scope: Codes?) {
+  if scope is some(codes) and not codes.all(code => state.territories.has((film, code))) {
+    fail error.bad_request("The film has no such territory.", code: "unknown_territory")
+  }
 }

@@ -1,0 +1,111 @@
+// The routes by which coordinators enter credits.
+import error
+import json { Json }
+import server/http { Created, Request, Response, SignedIn }
+import server/private_rows { Private }
+import server/saved_state { Tx }
+import server/verbs { Verbs }
+import ./access
+import ./brief { Label }
+import ./scope { Codes }
+import ./state { Account, database, Entry, open }
+import ./territories
+
+pub fn add_routes(edit router: http.Router<Text>) {
+  router.read("GET /films/:film/credits", list)
+  router.write("POST /films/:film/credits", create)
+  router.write("PATCH /films/:film/credits/:id", change)
+  router.write("DELETE /films/:film/credits/:id", withdraw)
+}
+
+// What a coordinator may set. `contributor` is the name of an account.
+data Form is Json {
+  name: Label,
+  role: Label,
+  contributor: Text? = none,
+  territories: Codes? = none,
+}
+
+pub data CreditReply is Json {
+  id: Text,
+  studio: Text,
+  name: Text,
+  role: Text,
+  contributor: Text?,
+  territories: Codes?,
+}
+
+pub fn reply_for(id: Str, entry: Entry) -> CreditReply {
+  Entry { studio, name, role, contributor, territories: codes } = entry
+  CreditReply { id, studio, name, role, contributor: contributor?.name, territories: codes }
+}
+
+type PageSize = Int where 1 <= it <= 1_000
+pub data Wanted is http.Query { from: Text = "", limit: PageSize = 200 }
+data CreditsReply is Json { credits: List<CreditReply>, next: Text? }
+
+fn list(caller: SignedIn<Text>, request: Request, film: Str, wanted: Wanted) -> CreditsReply {
+  database.read(request, state => {
+    reader = access.reading(state, caller, film).reader
+    page = state.credits.all()
+      .under(film)
+      .page(wanted.from, wanted.limit, ((_, id), row) => { some(reply_for(id, open(row, reader))) })
+
+    CreditsReply { credits: page.items, next: page.next }
+  })
+}
+
+fn create(caller: SignedIn<Text>, request: Request, film: Str, form: Form) -> Response {
+  database.write(request, caller, (state, tx) => {
+    studio = access.writing(state, tx, film).own_studio()
+    territories.must_exist(state, film, form.territories)
+    (id, entry) = (tx.new_id(), entry_from(form, studio, tx))
+    state.credits.insert((film, id), Private(film, entry))
+    Created(reply_for(id, entry)).respond()
+  })
+}
+
+fn change(
+  caller: SignedIn<Text>,
+  request: Request,
+  film: Str,
+  id: Str,
+  patch: http.Patch<Form>,
+) -> Response {
+  database.write(request, caller, (state, tx) => {
+    insider = access.writing(state, tx, film)
+    current = open(error.found(state.credits.get((film, id))), insider.reader)
+    insider.must_coordinate(current.studio)
+
+    form = patch.applied_to(form_of(current))
+    territories.must_exist(state, film, form.territories)
+    entry = entry_from(form, current.studio, tx)
+    state.credits.put((film, id), Private(film, entry))
+    http.json_of(200, reply_for(id, entry))
+  })
+}
+
+fn withdraw(caller: SignedIn<Text>, request: Request, film: Str, id: Str) -> Response {
+  database.write(request, caller, (state, tx) => {
+    insider = access.writing(state, tx, film)
+    current = open(error.found(state.credits.get((film, id))), insider.reader)
+    insider.must_coordinate(current.studio)
+    state.credits.remove((film, id))
+    http.empty(204)
+  })
+}
+
+fn form_of(entry: Entry) -> Form {
+  Entry { name, role, contributor, territories: codes, .. } = entry
+  Form { name, role, contributor: contributor?.name, territories: codes }
+}
+
+fn entry_from(form: Form, studio: Str, tx: Tx) -> Entry {
+  var contributor: Account? = none
+  if form.contributor is some(name) {
+    member = error.check_field("contributor", tx.members.by_name(name), "isn't an account")
+    contributor = Account { id: member.id, name: member.name }
+  }
+
+  Entry { studio, name: form.name, role: form.role, contributor, territories: form.territories }
+}
