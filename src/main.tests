@@ -1,5 +1,6 @@
 // These tests run the real server on a simulated network, disk and clock.
 import json
+import tasks
 import server/access_test { Customer }
 import server/request_search
 import server/scenarios { TestClient, anonymous, as_user }
@@ -103,6 +104,37 @@ test "a credit can't name an account or a territory that doesn't exist" with sce
       expect nora.post("{film}/credits", `{"name":"Ann","role":"Director",` + field + "}").status()
         == 400
     }
+  })
+}
+
+test "one person can't be entered twice for a role, but a namesake can" with scenarios {
+  with_server(() => {
+    crew = start_film()
+    _ = (sign_up("wei1"), sign_up("wei2"))
+    _ = crew.enter(
+      crew.nora,
+      `{"name":"Wei","role":"Painter","contributor":"wei1","territories":["FR"]}`,
+    )
+    for (status, body) in [
+      (409, `{"name":"WEI ","role":"painter"}`),
+      (409, `{"name":"W. Zhang","role":"Painter","contributor":"wei1"}`),
+      (201, `{"name":"Wei","role":"Writer"}`),
+      (201, `{"name":"ウェイ","role":"Painter","contributor":"wei1","territories":["JP"]}`),
+      (201, `{"name":"Wei","role":"Painter","contributor":"wei2"}`),
+    ] {
+      expect crew.sam.post("{crew.film}/credits", body).status() == status
+    }
+  })
+}
+
+test "when two studios enter the same credit at once, one gets it" with scenarios {
+  with_server(() => {
+    Crew { film, nora, sam, .. } = start_film()
+    statuses = simulate(only: [], () => tasks.map([nora, sam], coordinator => {
+      coordinator.post("{film}/credits", `{"name":"Ann","role":"Director"}`).status()
+    }))
+
+    expect statuses.sorted() == [201, 409]
   })
 }
 

@@ -1,9 +1,11 @@
 // The rules that every change to the stored data has to follow, whichever route makes it. A rule
 // with a message is one that a request may break, and gets 409. The others are for the day that a
 // route has a bug, and get 500.
+import unicode
 import server/private_rows { Reader }
 import server/saved_state { Tx }
-import ./state { open, State }
+import ./scope
+import ./state { Entry, open, State }
 
 pub fn guard_films(before: State, after: State, edit tx: Tx) {
   keeps_producer = after.films.all_changes(before.films, (_, old_film, new_film) => {
@@ -33,6 +35,41 @@ pub fn guard_credits(before: State, after: State, reader_for: fn(Str) -> Reader,
   })
 
   tx.guard_rule("only its studio changes a credit", by_right)
+
+  is_unique = after.credits.all_changes(before.credits, ((film, id), _, new_row) => {
+    row = new_row else return true
+    not has_twin(after, id, open(row, reader_for(film)), reader_for(film))
+  })
+
+  tx.guard_rule(
+    "nobody is credited twice for one role in one territory",
+    is_unique,
+    message: "That person already has this role in one of these territories.",
+  )
+}
+
+// Two studios may each promise the same person the same credit. The second has to put its
+// conditions on the first one's entry, or the name would be shown twice.
+fn has_twin(state: State, id: Str, entry: Entry, reader: Reader) -> Bool {
+  film = reader.owner
+  var alike = state.credits.all_with_key(it => it.name, (film, unicode.name_key(entry.name))).keys()
+  if entry.contributor is some(account) {
+    alike += state.credits.all_with_key(it => it.contributor, (film, account.id)).keys()
+  }
+
+  role = unicode.name_key(entry.role)
+  state.credits.get_all(alike).any(((key, row)) => {
+    other = open(row, reader)
+    key.1 != id
+      and not are_namesakes(entry, other)
+      and unicode.name_key(other.role) == role
+      and scope.overlap(entry.territories, other.territories)
+  })
+}
+
+// Only their accounts can show that two people with one name are different people.
+fn are_namesakes(a: Entry, b: Entry) -> Bool {
+  a.contributor is some(one) and b.contributor is some(other) and one.id != other.id
 }
 
 pub fn guard_quotas(before: State, after: State, edit tx: Tx) {

@@ -1,4 +1,5 @@
 // The stored data. rules.stet has the rules that every change to it has to follow.
+import unicode
 import server/private_rows { Private, Reader }
 import server/saved_state { Tx }
 import server/store
@@ -32,12 +33,25 @@ pub data Entry {
   territories: Codes?,
 }
 
+// Both are by film first.
+pub data EntryIndexes { name: store.Index<(Text, Text)>, contributor: store.Index<(Text, Text)> }
+
+pub EntryIndexes is store.Indexes<(Text, Text), Private<Entry>> {
+  fn add_keys(edit self, key: (Text, Text), stored: Private<Entry>) {
+    @name.add((key.0, unicode.name_key(stored.read_for_index(@name).name)))
+    if stored.read_for_index(@contributor).contributor is some(account) {
+      @contributor.add((key.0, account.id))
+    }
+  }
+}
+
 // Every key begins with a film's id, and that film is the owner of a `Private` row.
 pub type State {
   pub films: store.Table<Text, Film, store.InMemory, FilmIndexes> = store.Table(),
   pub seats: store.Table<(Text, Text), Seat, store.InMemory, SeatIndexes> = store.Table(),
   pub territories: store.Table<(Text, Text), Private<Territory>> = store.Table(),
-  pub credits: store.Table<(Text, Text), Private<Entry>> = store.Table(),
+  pub credits: store.Table<(Text, Text), Private<Entry>, store.InMemory, EntryIndexes> =
+    store.Table(),
 }
 
 pub State is store.Tables
