@@ -11,6 +11,7 @@ import server/private_rows
 import server/saved_state
 import ./access
 import ./accounts
+import ./conditions
 import ./credits
 import ./films
 import ./state { database }
@@ -24,6 +25,7 @@ fn add_routes(edit router: http.Router<Text>) {
   films.add_routes(edit router)
   territories.add_routes(edit router)
   credits.add_routes(edit router)
+  conditions.add_routes(edit router)
   router.health("/healthz", () => true)
 }
 

@@ -4,6 +4,8 @@ import tasks
 import server/access_test { Customer }
 import server/request_search
 import server/scenarios { TestClient, anonymous, as_user }
+import ./brief { Term }
+import ./samples { before }
 
 fn with_server(scene: fn()) { scenarios.run(main, scene) }
 
@@ -138,6 +140,56 @@ test "when two studios enter the same credit at once, one gets it" with scenario
   })
 }
 
+// ## Conditions
+
+fn condition(credit: Str, term: Term, codes: List<Text>? = none) -> Text {
+  json.object().put("credit", credit).put("term", term).put("territories", codes).finish()
+}
+
+// Returns the condition's id.
+fn Crew.promise(self, by: TestClient, credit: Str, term: Term, codes: List<Text>? = none) -> Text {
+  by.post("{@film}/conditions", condition(credit, term, codes)).text_at("id")
+}
+
+test "a condition has to be about real credits, in a territory that shows its credit"
+    with scenarios {
+  with_server(() => {
+    crew = start_film()
+    ann = crew.enter(crew.nora, `{"name":"Ann","role":"Director","territories":["FR"]}`)
+    for body in [
+      condition("nobody", :alone),
+      condition(ann, before("nobody")),
+      condition(ann, before(ann)),
+      condition(ann, :alone, ["JP"]),
+      condition(ann, :alone, ["DE"]),
+      condition(ann, :alone).replace("alone", "lonely"),
+    ] {
+      expect crew.nora.post("{crew.film}/conditions", body).status() == 400
+    }
+  })
+}
+
+test "one studio can't undo another's condition, even by way of its own credit" with scenarios {
+  with_server(() => {
+    crew = start_film()
+    Crew { film, pat, nora, sam } = crew
+    ann = crew.enter(nora, `{"name":"Ann","role":"Director"}`)
+    bo = crew.enter(nora, `{"name":"Bo","role":"Director"}`)
+    id = crew.promise(sam, ann, before(bo), ["JP"])
+    expect pat.get("{film}/conditions").text_at("conditions.0.term.other") == bo
+
+    expect nora.delete("{film}/conditions/{id}").status() == 403
+    expect pat.delete("{film}/conditions/{id}").status() == 403
+    expect nora.delete("{film}/credits/{ann}").status() == 409
+    expect nora.delete("{film}/credits/{bo}").status() == 409
+    expect nora.patch("{film}/credits/{ann}", `{"territories":["FR"]}`).status() == 409
+    expect nora.patch("{film}/credits/{ann}", `{"territories":["JP"]}`).status() == 200
+
+    expect sam.delete("{film}/conditions/{id}").status() == 204
+    expect nora.delete("{film}/credits/{ann}").status() == 204
+  })
+}
+
 // ## Every route
 
 fn set_up_customer(name: Str) -> Customer {
@@ -147,10 +199,14 @@ fn set_up_customer(name: Str) -> Customer {
   film = "/films/{made.text_at("id")}"
   _ = producer.put("{film}/coordinators/{name}-north", `{"studio":"North"}`)
   _ = producer.put("{film}/coordinators/{name}-south", `{"studio":"South"}`)
-  _ = producer.put("{film}/territories/FR", `{"frames":1000}`)
+  for code in ["FR", "JP"] {
+    _ = producer.put("{film}/territories/{code}", `{"frames":1000}`)
+  }
 
   credit = json.object().put("name", "Ms {name}").put("role", "Director")
-  _ = coordinator.post("{film}/credits", credit.finish())
+  id = coordinator.post("{film}/credits", credit.finish()).text_at("id")
+  other = coordinator.post("{film}/credits", `{"name":"Bo","role":"Painter"}`).text_at("id")
+  _ = coordinator.post("{film}/conditions", condition(id, before(other), ["FR", "JP"]))
 
   Customer {
     people: [producer, coordinator],

@@ -72,8 +72,53 @@ fn are_namesakes(a: Entry, b: Entry) -> Bool {
   a.contributor is some(one) and b.contributor is some(other) and one.id != other.id
 }
 
+pub fn guard_conditions(before: State, after: State, reader_for: fn(Str) -> Reader, edit tx: Tx) {
+  by_right = after.conditions.all_changes(before.conditions, ((film, _), old_row, new_row) => {
+    (reader, studio) = (reader_for(film), before.studio_of(film, tx.user_id))
+    (was, now) = (old_row.map(row => open(row, reader)), new_row.map(row => open(row, reader)))
+    (was is none or was?.studio == studio) and (now is none or now?.studio == studio)
+  })
+
+  tx.guard_rule("only its studio changes a condition", by_right)
+
+  // Otherwise one studio could undo another's promise by taking away the credit that it's about.
+  still_apply = after.credits.all_changes(before.credits, ((film, id), old_row, new_row) => {
+    was = old_row else return true
+    now = new_row else return not is_named_by_a_condition(after, film, id)
+    reader = reader_for(film)
+    not strands_a_condition(after, id, open(was, reader), open(now, reader), reader)
+  })
+
+  tx.guard_rule(
+    "a credit stays while a condition depends on it",
+    still_apply,
+    message: "A condition depends on this credit. Withdraw that first.",
+  )
+}
+
+fn is_named_by_a_condition(state: State, film: Str, credit: Str) -> Bool {
+  state.conditions.count_by(it => it.credit, (film, credit)) > 0
+    or state.conditions.count_by(it => it.other, (film, credit)) > 0
+}
+
+// Whether the credit has left a territory in which a condition on it applied.
+fn strands_a_condition(state: State, credit: Str, was: Entry, now: Entry, reader: Reader) -> Bool {
+  var dropped = Set<Text>()
+  for (_, code) in state.territories.all().under(reader.owner).keys() {
+    if scope.includes(was.territories, code) and not scope.includes(now.territories, code) {
+      dropped.add(code)
+    }
+  }
+
+  if dropped.is_empty() { return false }
+  state.conditions.all_with_key(it => it.credit, (reader.owner, credit)).values().any(row => {
+    codes = open(row, reader).territories else return true
+    codes.any(code => dropped.has(code))
+  })
+}
+
 pub fn guard_quotas(before: State, after: State, edit tx: Tx) {
-  State { films, seats, territories, credits } = after
+  State { films, seats, territories, credits, conditions } = after
   tx.guard_rule(
     "films per producer",
     films.count_by(it => it.producer, tx.user_id) <= 20,
@@ -99,5 +144,14 @@ pub fn guard_quotas(before: State, after: State, edit tx: Tx) {
     "credits per film",
     credits.all_changes(before.credits, ((film, _), _, _) => credits.count_under(film) <= 10_000),
     message: "A film may have 10,000 credits.",
+  )
+
+  tx.guard_rule(
+    "conditions per film",
+    conditions.all_changes(
+      before.conditions,
+      ((film, _), _, _) => conditions.count_under(film) <= 10_000,
+    ),
+    message: "A film may have 10,000 conditions.",
   )
 }

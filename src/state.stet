@@ -3,7 +3,7 @@ import unicode
 import server/private_rows { Private, Reader }
 import server/saved_state { Tx }
 import server/store
-import ./brief { Label, Territory }
+import ./brief { Label, Term, Territory }
 import ./rules
 import ./scope { Codes }
 
@@ -45,12 +45,27 @@ pub EntryIndexes is store.Indexes<(Text, Text), Private<Entry>> {
   }
 }
 
+// A condition that a studio has agreed to. It may be on a credit that another studio entered.
+pub data Clause { studio: Text, credit: Text, term: Term, territories: Codes? }
+
+// By film, and then by the credit that it's on, or the other one that its term names.
+pub data ClauseIndexes { credit: store.Index<(Text, Text)>, other: store.Index<(Text, Text)> }
+
+pub ClauseIndexes is store.Indexes<(Text, Text), Private<Clause>> {
+  fn add_keys(edit self, key: (Text, Text), stored: Private<Clause>) {
+    @credit.add((key.0, stored.read_for_index(@credit).credit))
+    if stored.read_for_index(@other).term.other() is some(id) { @other.add((key.0, id)) }
+  }
+}
+
 // Every key begins with a film's id, and that film is the owner of a `Private` row.
 pub type State {
   pub films: store.Table<Text, Film, store.InMemory, FilmIndexes> = store.Table(),
   pub seats: store.Table<(Text, Text), Seat, store.InMemory, SeatIndexes> = store.Table(),
   pub territories: store.Table<(Text, Text), Private<Territory>> = store.Table(),
   pub credits: store.Table<(Text, Text), Private<Entry>, store.InMemory, EntryIndexes> =
+    store.Table(),
+  pub conditions: store.Table<(Text, Text), Private<Clause>, store.InMemory, ClauseIndexes> =
     store.Table(),
 }
 
@@ -74,11 +89,12 @@ pub State is saved_state.Stored {
 
   fn rules(before: State, after: State, edit tx: Tx) {
     // A new table won't compile until it's listed here.
-    State { films: _, seats: _, territories: _, credits: _ } = after
+    State { films: _, seats: _, territories: _, credits: _, conditions: _ } = after
 
     // The rules are lent a way to read any film, which they have no means to hand on to a route.
     rules.guard_films(before, after, edit tx)
     rules.guard_credits(before, after, film => private_rows.read_as(film), edit tx)
+    rules.guard_conditions(before, after, film => private_rows.read_as(film), edit tx)
     rules.guard_quotas(before, after, edit tx)
   }
 }

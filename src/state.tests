@@ -5,7 +5,7 @@ fn film_by(producer: Str) -> Film { Film { title: "Moon Fox", producer } }
 fn seat(studio: Str) -> Seat { Seat { account: "someone", studio } }
 
 // Pat produces the film "fox". Nora coordinates for North, and Sam for South. North has
-// promised Ann the credit "a".
+// entered Ann as "a" and Di as "d", and South has promised Di a card alone.
 fn sample_state() -> State {
   var state = State {}
   state.films.put("fox", film_by("pat"))
@@ -13,6 +13,8 @@ fn sample_state() -> State {
   state.seats.put(("fox", "sam"), seat("South"))
   allot(edit state, "FR", 1_000)
   enter(edit state, "a", anns_entry())
+  enter(edit state, "d", entry_for("Di"))
+  promise(edit state, "solo", "South", :alone)
   state
 }
 
@@ -86,6 +88,26 @@ test "only its studio enters, changes or withdraws a credit" {
 test "a film has at most 10,000 credits" {
   count = each(10_000, 10_001)
   allowed =
-    is_allowed("nora", state => for i in 1..count { enter(edit state, "{i}", entry_for("{i}")) })
+    is_allowed("nora", state => for i in 2..count { enter(edit state, "{i}", entry_for("{i}")) })
+  expect allowed == (count == 10_000)
+}
+
+fn promise(edit state: State, id: Str, studio: Str, term: Term) {
+  clause = Clause { studio, credit: "d", term, territories: none }
+  state.conditions.put(("fox", id), Private("fox", clause))
+}
+
+test "only its studio records, changes or withdraws a condition" {
+  expect who_may(state => promise(edit state, "new", "North", :first)) == "nora"
+  expect who_may(state => promise(edit state, "solo", "South", :on_card)) == "sam"
+  expect who_may(state => promise(edit state, "solo", "North", :on_card)) == ""
+  expect who_may(state => state.conditions.remove(("fox", "solo"))) == "sam"
+  expect who_may(state => state.credits.remove(("fox", "d"))) == ""
+}
+
+test "a film has at most 10,000 conditions" {
+  count = each(10_000, 10_001)
+  allowed =
+    is_allowed("sam", state => for i in 1..count { promise(edit state, "{i}", "South", :last) })
   expect allowed == (count == 10_000)
 }
