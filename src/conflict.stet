@@ -22,6 +22,15 @@ pub fn Conflict.new(reason: Reason, credits: [Size], conditions: [Size]) -> Conf
   Conflict { reason, credits, conditions: Set.of(conditions).keys().sorted() }
 }
 
+pub fn Reason.kind(self) -> Text {
+  match self {
+    :order_loop => "order_loop"
+    :not_alone => "not_alone"
+    :card_overfull(_) => "card_overfull"
+    :too_long(_) => "too_long"
+  }
+}
+
 pub fn Reason.explain(self) -> Text {
   match self {
     :order_loop =>

@@ -20,6 +20,9 @@ pub data Line is Json {
   size: TypeSize,
 }
 
+// The lines are in reading order.
+pub data Edition is Json { territory: Territory, lines: List<Line> }
+
 // The frame by which all of this line has left the screen.
 pub fn Line.end(self, territory: Territory) -> Int {
   claim result >= @start + @frames

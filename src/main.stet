@@ -13,6 +13,7 @@ import ./access
 import ./accounts
 import ./conditions
 import ./credits
+import ./drafts
 import ./films
 import ./state { database }
 import ./territories
@@ -26,6 +27,7 @@ fn add_routes(edit router: http.Router<Text>) {
   territories.add_routes(edit router)
   credits.add_routes(edit router)
   conditions.add_routes(edit router)
+  drafts.add_routes(edit router)
   router.health("/healthz", () => true)
 }
 

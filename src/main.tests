@@ -3,9 +3,9 @@ import json
 import tasks
 import server/access_test { Customer }
 import server/request_search
-import server/scenarios { TestClient, anonymous, as_user }
+import server/scenarios { Reply, TestClient, anonymous, as_user }
 import ./brief { Term }
-import ./samples { before }
+import ./samples { before, min_frames }
 
 fn with_server(scene: fn()) { scenarios.run(main, scene) }
 
@@ -187,6 +187,57 @@ test "one studio can't undo another's condition, even by way of its own credit" 
 
     expect sam.delete("{film}/conditions/{id}").status() == 204
     expect nora.delete("{film}/credits/{ann}").status() == 204
+  })
+}
+
+// ## Drafts
+
+fn Crew.draft(self, code: Str) -> Reply { @pat.get("{@film}/territories/{code}/draft") }
+
+test "each territory gets the credits and conditions that apply to it" with scenarios {
+  with_server(() => {
+    crew = start_film()
+    ann = crew.enter(crew.nora, `{"name":"Ann","role":"Director"}`)
+    bo = crew.enter(crew.sam, `{"name":"Bo","role":"Director"}`)
+    _ = crew.enter(crew.sam, `{"name":"Cy","role":"Dubbing","territories":["JP"]}`)
+    _ = crew.promise(crew.nora, ann, :alone)
+    _ = crew.promise(crew.sam, bo, before(ann), ["JP"])
+
+    expect crew.draft("FR").json_at("edition").replace(ann, "A").replace(bo, "B")
+      == `{"frames":198,"allotted_frames":1000,"cards":[{"start":0,"frames":72,"lines":[`
+        + `{"credit":"A","name":"Ann","role":"Director","size":1,"start":0,"frames":72}]}],`
+        + `"roll":{"start":72,"frames":126,"row_frames":6,"lines":[`
+        + `{"credit":"B","name":"Bo","role":"Director","size":1,"start":72,"frames":120}]}}`
+
+    japan = crew.draft("JP")
+    expect japan.text_at("edition.cards.0.lines.0.name") == "Bo"
+    expect japan.text_at("edition.cards.1.lines.0.name") == "Ann"
+    expect japan.text_at("edition.roll.lines.0.name") == "Cy"
+    expect crew.draft("DE").status() == 404
+  })
+}
+
+test "a conflict names its people and studios, and goes when a condition is withdrawn"
+    with scenarios {
+  with_server(() => {
+    crew = start_film()
+    ann = crew.enter(crew.nora, `{"name":"Ann","role":"Director"}`)
+    bo = crew.enter(crew.sam, `{"name":"Bo","role":"Director"}`)
+    _ = crew.promise(crew.nora, ann, :first)
+    rival = crew.promise(crew.sam, bo, :first, ["FR"])
+
+    france = crew.draft("FR")
+    expect france.text_at("status") == "in_conflict"
+    expect france.text_at("conflicts.0.kind") == "order_loop"
+    expect france.text_at("conflicts.0.credits.1.name") == "Bo"
+    expect france.text_at("conflicts.0.conditions.0.studio") == "North"
+    expect france.text_at("conflicts.0.conditions.1.id") == rival
+    expect crew.draft("JP").text_at("status") == "arranged"
+
+    _ = crew.sam.delete("{crew.film}/conditions/{rival}")
+    _ = crew.promise(crew.nora, ann, min_frames(400))
+    expect crew.draft("FR").int_at("edition.frames") == 526
+    expect crew.draft("JP").int_at("conflicts.0.needed_frames") == 526
   })
 }
 

@@ -71,7 +71,7 @@ fn Search.place(edit self, turn: Size) {
     added = if card == group { 0 } else { @deck.groups[group].rows }
     @card_of[group] = card
     @rows[card] += added
-    @place(turn + 1)
+    @place(turn + 1)  // allow(may-not-terminate): each level takes one turn, and spends effort
     @rows[card] -= added
     @card_of[group] = group
   }

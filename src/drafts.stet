@@ -1,0 +1,60 @@
+// The route that shows what a territory's edition would be now, or why there can't be one.
+import error
+import json { Json }
+import server/http { Request, SignedIn }
+import server/private_rows { Reader }
+import server/verbs { Verbs }
+import ./access
+import ./arrange { arrange }
+import ./brief { Brief, Credit }
+import ./briefing { brief_for }
+import ./conditions { ConditionReply }
+import ./conflict { Conflict }
+import ./cue_sheet { CueSheet }
+import ./edition { Edition }
+import ./scope { Code }
+import ./state { database, open, State }
+
+pub fn add_routes(edit router: http.Router<Text>) {
+  router.read("GET /films/:film/territories/:code/draft", show)
+}
+
+type DraftReply = arranged(Arranged) | in_conflict(InConflict)
+DraftReply is Json { tag = :member("status") }
+
+data Arranged { edition: CueSheet }
+data InConflict { conflicts: List<ConflictReply> }
+
+data ConflictReply {
+  kind: Text,
+  message: Text,
+  needed_frames: Int?,
+  credits: List<Credit>,
+  conditions: List<ConditionReply>,
+}
+
+fn show(caller: SignedIn<Text>, request: Request, film: Str, code: Code) -> DraftReply {
+  database.read(request, state => {
+    reader = access.reading(state, caller, film).reader
+    brief = error.found(brief_for(state, reader, code))
+    lines = arrange(brief) catch e {
+      conflicts = e.found.map(found => explain(state, reader, brief, found))
+      return DraftReply.in_conflict(InConflict { conflicts })
+    }
+
+    :arranged(Arranged { edition: CueSheet(Edition { territory: brief.territory, lines }) })
+  })
+}
+
+fn explain(state: State, reader: Reader, brief: Brief, found: Conflict) -> ConflictReply {
+  clauses = state.conditions.get_all(
+    found.conditions.map(at => (copy reader.owner, copy brief.conditions[at].id))
+  )
+  ConflictReply {
+    kind: found.reason.kind(),
+    message: found.reason.explain(),
+    needed_frames: if found.reason is :too_long(time) { time.needed() } else { none },
+    credits: found.credits.map(at => brief.credits[at]),
+    conditions: clauses.map((((_, id), row)) => conditions.reply_for(id, open(row, reader))),
+  }
+}
