@@ -4,7 +4,9 @@ import error
 import server/http { SignedIn }
 import server/private_rows { Reader }
 import server/saved_state { Tx }
-import ./state { State }
+import ./state { Clause, Entry, open, State }
+
+// ## The producer and the coordinators
 
 // The film's producer or one of its coordinators, who may read all of its rows.
 pub check Insider { pub readonly reader: Reader, is_producer: Bool, studio: Text? }
@@ -43,9 +45,49 @@ pub fn Insider.must_coordinate(self, studio: Str) {
   }
 }
 
+// ## Contributors
+// A contributor never gets a Reader, but only their own rows.
+
+// A credit, and the conditions on it with their ids.
+pub data OwnCredit { id: Text, entry: Entry, clauses: List<(Text, Clause)> }
+
+pub fn own_credits(state: State, caller: SignedIn<Text>, film: Str) -> List<OwnCredit> {
+  claim every own in result { own.entry.contributor?.id == caller.id }
+  claim every own in result {
+    every (_, clause) in own.clauses { clause.credit == own.id }
+  }
+
+  reader = private_rows.read_as(film)
+  rows = state.credits.all_with_key(it => it.contributor, (caller.id, film)).to_list()
+  rows.map((((_, id), row)) => {
+    OwnCredit { id, entry: open(row, reader), clauses: clauses_on(state, reader, id) }
+  })
+}
+
+fn clauses_on(state: State, reader: Reader, credit: Str) -> List<(Text, Clause)> {
+  claim every (_, clause) in result { clause.credit == credit }
+
+  rows = state.conditions.all_with_key(it => it.credit, (reader.owner, credit)).to_list()
+  rows.map((((_, id), row)) => (copy id, open(row, reader)))
+}
+
+// Returns none unless the credit is that of whoever is making the change.
+pub fn own_entry(state: State, tx: Tx, film: Str, id: Str) -> Entry? {
+  claim if result is some(entry) { entry.contributor?.id == tx.user_id }
+
+  entry = open(try state.credits.get((film, id)), private_rows.read_as(film))
+  if entry.contributor?.id == tx.user_id { entry } else { none }
+}
+
+// ## Everyone
+
 // The ids of the films that the caller has a part in.
 pub fn films_of(state: State, caller: SignedIn<Text>) -> List<Text> {
   var ids = Set.of(state.films.all_with_key(it => it.producer, caller.id).keys())
   for (film, _) in state.seats.all_with_key(it => it.member, caller.id).keys() { ids.add(film) }
+  for (film, _) in state.credits.all_by(it => it.contributor).under(caller.id).keys() {
+    ids.add(film)
+  }
+
   ids.keys().sorted()
 }

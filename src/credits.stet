@@ -8,7 +8,7 @@ import server/verbs { Verbs }
 import ./access
 import ./brief { Label }
 import ./scope { Codes }
-import ./state { Account, database, Entry, open }
+import ./state { Account, database, Entry, open, Proof }
 import ./territories
 
 pub fn add_routes(edit router: http.Router<Text>) {
@@ -33,11 +33,12 @@ pub data CreditReply is Json {
   role: Text,
   contributor: Text?,
   territories: Codes?,
+  proof: Proof,
 }
 
 pub fn reply_for(id: Str, entry: Entry) -> CreditReply {
-  Entry { studio, name, role, contributor, territories: codes } = entry
-  CreditReply { id, studio, name, role, contributor: contributor?.name, territories: codes }
+  Entry { studio, name, role, contributor, territories: codes, proof } = entry
+  CreditReply { id, studio, name, role, contributor: contributor?.name, territories: codes, proof }
 }
 
 type PageSize = Int where 1 <= it <= 1_000
@@ -79,7 +80,11 @@ fn change(
 
     form = patch.applied_to(form_of(current))
     territories.must_exist(state, film, form.territories)
-    entry = entry_from(form, current.studio, tx)
+    var entry = entry_from(form, current.studio, tx)
+    if entry.name == current.name and entry.contributor == current.contributor {
+      entry.proof = current.proof
+    }
+
     state.credits.put((film, id), Private(film, entry))
     http.json_of(200, reply_for(id, entry))
   })

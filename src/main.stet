@@ -15,11 +15,17 @@ import ./conditions
 import ./credits
 import ./drafts
 import ./films
+import ./proofing
 import ./state { database }
 import ./territories
 
 // A film's private rows can only be read by way of these.
-claim never uses private_rows.read_as except [access.admit, state.State.rules]
+claim never uses private_rows.read_as except [
+  access.admit,
+  access.own_credits,
+  access.own_entry,
+  state.State.rules,
+]
 
 fn add_routes(edit router: http.Router<Text>) {
   accounts.add_routes(edit router)
@@ -28,6 +34,7 @@ fn add_routes(edit router: http.Router<Text>) {
   credits.add_routes(edit router)
   conditions.add_routes(edit router)
   drafts.add_routes(edit router)
+  proofing.add_routes(edit router)
   router.health("/healthz", () => true)
 }
 

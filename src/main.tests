@@ -4,8 +4,9 @@ import tasks
 import server/access_test { Customer }
 import server/request_search
 import server/scenarios { Reply, TestClient, anonymous, as_user }
+import server/two_worlds
 import ./brief { Term }
-import ./samples { before, min_frames }
+import ./samples { as_long_as, before, min_frames }
 
 fn with_server(scene: fn()) { scenarios.run(main, scene) }
 
@@ -241,11 +242,65 @@ test "a conflict names its people and studios, and goes when a condition is with
   })
 }
 
+// ## Proofing
+
+fn spelled(name: Str) -> Text { json.object().put("name", name).finish() }
+
+test "a contributor corrects and approves their name, until a coordinator changes it"
+    with scenarios {
+  with_server(() => {
+    (crew, ann) = (start_film(), sign_up("ann"))
+    Crew { film, nora, .. } = crew
+    id = crew.enter(nora, `{"name":"An","role":"Director","contributor":"ann"}`)
+    expect ann.get("/films").text_at("films.0.title") == "Moon Fox"
+    expect ann.get("{film}/my-credits").text_at("credits.0.proof") == "waiting"
+
+    expect nora.put("{film}/my-credits/{id}/proof", spelled("An")).status() == 404
+    expect ann.put("{film}/my-credits/{id}/proof", spelled("Ann")).text_at("proof") == "approved"
+    expect crew.draft("FR").text_at("edition.roll.lines.0.name") == "Ann"
+
+    expect nora.patch("{film}/credits/{id}", `{"role":"Writer"}`).text_at("proof") == "approved"
+    expect nora.patch("{film}/credits/{id}", spelled("Anne")).text_at("proof") == "waiting"
+    _ = nora.patch("{film}/credits/{id}", `{"contributor":null}`)
+    expect ann.get("{film}/my-credits").status() == 404
+  })
+}
+
+test "the producer can waive the proof of a name that they've seen" with scenarios {
+  with_server(() => {
+    crew = start_film()
+    waiver = "{crew.film}/credits/{crew.enter(crew.nora, `{"name":"Bo","role":"Painter"}`)}/waiver"
+    expect crew.nora.put(waiver, spelled("Bo")).status() == 403
+    expect crew.pat.put(waiver, spelled("Beau")).text_at("error") == "name_changed"
+    expect crew.pat.put(waiver, spelled("Bo")).text_at("proof") == "waived"
+  })
+}
+
+test "a contributor sees their own terms, and can't tell what anyone else's are" with scenarios {
+  set_time_limit(5m)
+  two_worlds.run(with_server, worlds => {
+    (crew, ann) = (start_film(), sign_up("ann"))
+    hers = crew.enter(crew.nora, `{"name":"Ann","role":"Director","contributor":"ann"}`)
+    his = crew.enter(crew.sam, `{"name":"Bo","role":"Director"}`)
+    _ = crew.promise(crew.nora, hers, as_long_as(his))
+
+    _ = worlds.secretly(owner: crew.sam, outsiders: [ann, anonymous()], () => {
+      _ = crew.promise(crew.sam, his, before(hers))
+      crew.sam.post("{crew.film}/conditions", condition(his, min_frames(300)))
+    })
+
+    own = ann.get("{crew.film}/my-credits")
+    expect own.int_at("credits.size") == 1 and own.int_at("credits.0.conditions.size") == 1
+    expect own.text_at("credits.0.conditions.0.term.kind") == "as_long_as"
+  })
+}
+
 // ## Every route
 
 fn set_up_customer(name: Str) -> Customer {
   (producer, spare) = (sign_up(name), log_in(name))
   (coordinator, leaver) = (sign_up("{name}-north"), sign_up("{name}-south"))
+  contributor = sign_up("{name}-artist")
   made = producer.post("/films", json.object().put("title", "The {name}").finish())
   film = "/films/{made.text_at("id")}"
   _ = producer.put("{film}/coordinators/{name}-north", `{"studio":"North"}`)
@@ -254,13 +309,19 @@ fn set_up_customer(name: Str) -> Customer {
     _ = producer.put("{film}/territories/{code}", `{"frames":1000}`)
   }
 
-  credit = json.object().put("name", "Ms {name}").put("role", "Director")
+  credit = json.object()
+    .put("name", "Ms {name}")
+    .put("role", "Director")
+    .put("contributor", "{name}-artist")
   id = coordinator.post("{film}/credits", credit.finish()).text_at("id")
   other = coordinator.post("{film}/credits", `{"name":"Bo","role":"Painter"}`).text_at("id")
   _ = coordinator.post("{film}/conditions", condition(id, before(other), ["FR", "JP"]))
+  _ = contributor.put("{film}/my-credits/{id}/proof", spelled("Ms {name}"))
+  _ = producer.put("{film}/credits/{other}/waiver", spelled("Bo"))
 
   Customer {
-    people: [producer, coordinator],
+    people: [producer, coordinator, contributor],
+    refused: [(contributor, "/films/:film/* except /films/:film/my-credits/*")],
     leavers: [
       (spare, spare.new_request("POST", "/logout", "")),
       (leaver, producer.new_request("DELETE", "{film}/coordinators/{name}-south", "")),

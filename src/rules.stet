@@ -29,12 +29,13 @@ pub fn guard_films(before: State, after: State, edit tx: Tx) {
 
 pub fn guard_credits(before: State, after: State, reader_for: fn(Str) -> Reader, edit tx: Tx) {
   by_right = after.credits.all_changes(before.credits, ((film, _), old_row, new_row) => {
-    (reader, studio) = (reader_for(film), before.studio_of(film, tx.user_id))
+    reader = reader_for(film)
     (was, now) = (old_row.map(row => open(row, reader)), new_row.map(row => open(row, reader)))
-    (was is none or was?.studio == studio) and (now is none or now?.studio == studio)
+    is_studio_edit(before.studio_of(film, tx.user_id), was, now)
+      or (was is some(entry) and is_proofing(before, film, tx.user_id, entry, now))
   })
 
-  tx.guard_rule("only its studio changes a credit", by_right)
+  tx.guard_rule("only its studio changes a credit, apart from proofing", by_right)
 
   is_unique = after.credits.all_changes(before.credits, ((film, id), _, new_row) => {
     row = new_row else return true
@@ -48,13 +49,32 @@ pub fn guard_credits(before: State, after: State, reader_for: fn(Str) -> Reader,
   )
 }
 
+// A studio may keep a proof while the name and the person stay the same, but can't make one.
+fn is_studio_edit(studio: Text?, was: Entry?, now: Entry?) -> Bool {
+  if was is not none and was?.studio != studio { return false }
+  entry = now else return true
+  keeps_proof =
+    was?.proof == entry.proof and was?.name == entry.name and was?.contributor == entry.contributor
+  entry.studio == studio and (entry.proof is :waiting or keeps_proof)
+}
+
+fn is_proofing(state: State, film: Str, member: Str, was: Entry, now: Entry?) -> Bool {
+  entry = now else return false
+  match entry.proof {
+    :waiting => false
+    :approved => was.contributor?.id == member
+      and entry == Entry { ..was, name: entry.name, proof: :approved }
+    :waived => state.is_producer(film, member) and entry == Entry { ..was, proof: :waived }
+  }
+}
+
 // Two studios may each promise the same person the same credit. The second has to put its
 // conditions on the first one's entry, or the name would be shown twice.
 fn has_twin(state: State, id: Str, entry: Entry, reader: Reader) -> Bool {
   film = reader.owner
   var alike = state.credits.all_with_key(it => it.name, (film, unicode.name_key(entry.name))).keys()
   if entry.contributor is some(account) {
-    alike += state.credits.all_with_key(it => it.contributor, (film, account.id)).keys()
+    alike += state.credits.all_with_key(it => it.contributor, (account.id, film)).keys()
   }
 
   role = unicode.name_key(entry.role)

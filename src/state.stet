@@ -24,6 +24,9 @@ pub SeatIndexes is store.Indexes<(Text, Text), Seat> {
 
 pub data Account { id: Text, name: Text }
 
+// A name is approved by its contributor. Or else the producer may waive that.
+pub type Proof = waiting | approved | waived
+
 // A credit that a studio has promised.
 pub data Entry {
   studio: Text,
@@ -31,16 +34,17 @@ pub data Entry {
   role: Label,
   contributor: Account?,
   territories: Codes?,
+  proof: Proof = :waiting,
 }
 
-// Both are by film first.
+// By film and name, and by member and film.
 pub data EntryIndexes { name: store.Index<(Text, Text)>, contributor: store.Index<(Text, Text)> }
 
 pub EntryIndexes is store.Indexes<(Text, Text), Private<Entry>> {
   fn add_keys(edit self, key: (Text, Text), stored: Private<Entry>) {
     @name.add((key.0, unicode.name_key(stored.read_for_index(@name).name)))
     if stored.read_for_index(@contributor).contributor is some(account) {
-      @contributor.add((key.0, account.id))
+      @contributor.add((account.id, key.0))
     }
   }
 }

@@ -19,7 +19,10 @@ fn sample_state() -> State {
 }
 
 fn is_allowed(user_id: Str, make_edit: fn(edit State)) -> Bool {
-  before = sample_state()
+  is_allowed_from(sample_state(), user_id, make_edit)
+}
+
+fn is_allowed_from(before: State, user_id: Str, make_edit: fn(edit State)) -> Bool {
   var after = copy before, tx = saved_state.fake_tx(user_id, Moment.epoch())
   make_edit(edit after)
   saved_state.run_rules(before, after, edit tx)
@@ -110,4 +113,29 @@ test "a film has at most 10,000 conditions" {
   allowed =
     is_allowed("sam", state => for i in 1..count { promise(edit state, "{i}", "South", :last) })
   expect allowed == (count == 10_000)
+}
+
+fn proofed(proof: Proof, name: Str = "Ann") -> Entry { Entry { ..anns_entry(), name, proof } }
+
+test "only its contributor approves a name, and only the producer waives that" {
+  expect who_may(state => enter(edit state, "a", proofed(:approved, "Anne"))) == "ann"
+  expect who_may(state => enter(edit state, "a", proofed(:waived))) == "pat"
+  expect who_may(state => enter(edit state, "a", proofed(:waived, "Anne"))) == ""
+  expect who_may(state => enter(edit state, "a", Entry { ..proofed(:approved), role: "Star" }))
+    == ""
+  expect who_may(state => enter(edit state, "b", Entry { ..entry_for("Bo"), proof: :approved }))
+    == ""
+}
+
+test "a studio can't carry a proof over to another name or person" {
+  approved = proofed(:approved)
+  var before = sample_state()
+  enter(edit before, "a", approved)
+  expect is_allowed_from(before, "nora", state => enter(edit state, "a", Entry {
+    ..approved,
+    role: "Writer",
+  }))
+
+  changed = each(Entry { ..approved, name: "Anne" }, Entry { ..approved, contributor: none })
+  expect not is_allowed_from(before, "nora", state => enter(edit state, "a", changed))
 }
