@@ -1,6 +1,7 @@
-// Gathers a territory's brief from a film's rows.
+// Gathers a territory's brief from a film's rows, and holds an edition up against them.
 import server/private_rows { Reader }
 import ./brief { Brief, Condition, Credit }
+import ./edition { Edition, Line }
 import ./scope { Codes }
 import ./state { Clause, Entry, open, State }
 
@@ -47,4 +48,18 @@ fn conditions_in(code: Str, clauses: [(Text, Clause)]) -> List<Condition> {
   clauses
     .filter(((_, clause)) => scope.includes(clause.territories, code))
     .map(((id, clause)) => Condition { id, credit: clause.credit, term: clause.term })
+}
+
+// Whether this edition meets everything that's on record for the territory.
+pub fn is_met_by(state: State, reader: Reader, code: Str, shown: Edition) -> Bool {
+  brief = brief_for(state, reader, code) else return false
+  shown.territory == brief.territory and edition.meets(brief, shown.lines)
+}
+
+// The credits on these lines whose names are neither approved nor waived. They have to exist.
+pub fn awaiting_proof(state: State, reader: Reader, lines: [Line]) -> List<Credit> {
+  lines.map(line => line.credit).filter(credit => {
+    row = state.credits.get((reader.owner, credit.id)) else panic("the lines meet the brief")
+    open(row, reader).proof is :waiting
+  })
 }

@@ -22,7 +22,7 @@ pub fn add_routes(edit router: http.Router<Text>) {
 type DraftReply = arranged(Arranged) | in_conflict(InConflict)
 DraftReply is Json { tag = :member("status") }
 
-data Arranged { edition: CueSheet }
+data Arranged { fingerprint: Text, awaiting_proof: List<Credit>, edition: CueSheet }
 data InConflict { conflicts: List<ConflictReply> }
 
 data ConflictReply {
@@ -42,7 +42,12 @@ fn show(caller: SignedIn<Text>, request: Request, film: Str, code: Code) -> Draf
       return DraftReply.in_conflict(InConflict { conflicts })
     }
 
-    :arranged(Arranged { edition: CueSheet(Edition { territory: brief.territory, lines }) })
+    draft = Edition { territory: brief.territory, lines }
+    :arranged(Arranged {
+      fingerprint: draft.fingerprint(),
+      awaiting_proof: briefing.awaiting_proof(state, reader, draft.lines),
+      edition: CueSheet(draft),
+    })
   })
 }
 

@@ -1,7 +1,9 @@
 // An edition of the credits, and the check that it meets its brief. The spec functions say what
 // that means in terms of what's on the screen. `meets` is a fast check that's proved to imply them,
 // so the code that arranges an edition doesn't have to be trusted.
+import codec
 import json { Json }
+import sha256
 import ./brief { Brief, Credit, Frames, Term, Territory, TypeSize }
 
 pub type Frame = Int where 0 <= it <= 1_000_000
@@ -22,6 +24,9 @@ pub data Line is Json {
 
 // The lines are in reading order.
 pub data Edition is Json { territory: Territory, lines: List<Line> }
+
+// Names this very edition, so that the producer can say which draft they mean to release.
+pub fn Edition.fingerprint(self) -> Text { codec.hex(sha256.sha256(json.encode(self))) }
 
 // The frame by which all of this line has left the screen.
 pub fn Line.end(self, territory: Territory) -> Int {

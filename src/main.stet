@@ -9,6 +9,7 @@ import server/http
 import server/members
 import server/private_rows
 import server/saved_state
+import server/saved_state_disk
 import ./access
 import ./accounts
 import ./conditions
@@ -16,6 +17,7 @@ import ./credits
 import ./drafts
 import ./films
 import ./proofing
+import ./releases
 import ./state { database }
 import ./territories
 
@@ -35,6 +37,7 @@ fn add_routes(edit router: http.Router<Text>) {
   conditions.add_routes(edit router)
   drafts.add_routes(edit router)
   proofing.add_routes(edit router)
+  releases.add_routes(edit router)
   router.health("/healthz", () => true)
 }
 
@@ -50,7 +53,7 @@ fn main() {
 
   // Check the settings first, since opening the data may upgrade it, and that can't be undone.
   http_config.validate(host)
-  with saved_state.Store = database.open() {
+  with saved_state.Store = saved_state_disk.open(database) {
     cores.each(config.core_count(port), _ => {
       http.serve(
         host,

@@ -295,6 +295,39 @@ test "a contributor sees their own terms, and can't tell what anyone else's are"
   })
 }
 
+// ## Releases
+
+fn approval_of(draft: Reply) -> Text {
+  json.object().put("fingerprint", draft.text_at("fingerprint")).finish()
+}
+
+fn Crew.releases(self) -> Text { "{@film}/territories/FR/releases" }
+fn Crew.release(self, draft: Reply) -> Reply { @pat.post(@releases(), approval_of(draft)) }
+
+test "the producer releases the draft that they saw, once its names are proofed" with scenarios {
+  with_server(() => {
+    (crew, ann) = (start_film(), sign_up("ann"))
+    id = crew.enter(crew.nora, `{"name":"An","role":"Director","contributor":"ann"}`)
+    _ = crew.enter(crew.nora, `{"name":"Cy","role":"Dubbing","territories":["JP"]}`)
+    misspelled = crew.draft("FR")
+    expect misspelled.text_at("awaiting_proof.0.id") == id
+    expect crew.release(misspelled).text_at("error") == "awaiting_proof"
+
+    _ = ann.put("{crew.film}/my-credits/{id}/proof", spelled("Ann"))
+    expect crew.release(misspelled).text_at("error") == "draft_changed"
+
+    draft = crew.draft("FR")
+    expect crew.nora.post(crew.releases(), approval_of(draft)).status() == 403
+    expect crew.release(draft).int_at("number") == 1
+    expect crew.release(draft).text_at("error") == "already_released"
+    expect crew.sam.get("{crew.releases()}/1").json_at("edition") == draft.json_at("edition")
+
+    _ = crew.promise(crew.sam, id, min_frames(1_001))
+    expect crew.release(draft).text_at("error") == "in_conflict"
+    expect crew.sam.get("{crew.releases()}/1").json_at("is_current") == "false"
+  })
+}
+
 // ## Every route
 
 fn set_up_customer(name: Str) -> Customer {
@@ -318,6 +351,10 @@ fn set_up_customer(name: Str) -> Customer {
   _ = coordinator.post("{film}/conditions", condition(id, before(other), ["FR", "JP"]))
   _ = contributor.put("{film}/my-credits/{id}/proof", spelled("Ms {name}"))
   _ = producer.put("{film}/credits/{other}/waiver", spelled("Bo"))
+  for code in ["FR", "JP"] {
+    draft = producer.get("{film}/territories/{code}/draft")
+    _ = producer.post("{film}/territories/{code}/releases", approval_of(draft))
+  }
 
   Customer {
     people: [producer, coordinator, contributor],

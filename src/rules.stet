@@ -4,6 +4,7 @@
 import unicode
 import server/private_rows { Reader }
 import server/saved_state { Tx }
+import ./briefing
 import ./scope
 import ./state { Entry, open, State }
 
@@ -137,8 +138,29 @@ fn strands_a_condition(state: State, credit: Str, was: Entry, now: Entry, reader
   })
 }
 
+pub fn guard_releases(before: State, after: State, reader_for: fn(Str) -> Reader, edit tx: Tx) {
+  is_fixed = after.releases.all_old_rows(before.releases, _ => false)
+    and after.editions.all_old_rows(before.editions, _ => false)
+  tx.guard_rule("a release never changes", is_fixed)
+
+  by_producer = after.releases.all_changes(before.releases, (key, _, _) => {
+    before.is_producer(key.0, tx.user_id) and after.editions.has(key)
+  }) and after.editions.all_changes(before.editions, (key, _, _) => after.releases.has(key))
+
+  tx.guard_rule("only the producer releases, and a release has one edition", by_producer)
+
+  is_sound = after.editions.all_changes(before.editions, ((film, code, _), _, new_row) => {
+    reader = reader_for(film)
+    released = open(new_row else return true, reader)
+    briefing.is_met_by(after, reader, code, released)
+      and briefing.awaiting_proof(after, reader, released.lines).is_empty()
+  })
+
+  tx.guard_rule("a release meets its brief, and its names are proofed", is_sound)
+}
+
 pub fn guard_quotas(before: State, after: State, edit tx: Tx) {
-  State { films, seats, territories, credits, conditions } = after
+  State { films, seats, territories, credits, conditions, releases, editions: _ } = after
   tx.guard_rule(
     "films per producer",
     films.count_by(it => it.producer, tx.user_id) <= 20,
@@ -173,5 +195,14 @@ pub fn guard_quotas(before: State, after: State, edit tx: Tx) {
       ((film, _), _, _) => conditions.count_under(film) <= 10_000,
     ),
     message: "A film may have 10,000 conditions.",
+  )
+
+  tx.guard_rule(
+    "releases per territory",
+    releases.all_changes(
+      before.releases,
+      ((film, code, _), _, _) => releases.count_under((film, code)) <= 100,
+    ),
+    message: "A territory may have 100 releases.",
   )
 }

@@ -4,6 +4,7 @@ import server/private_rows { Private, Reader }
 import server/saved_state { Tx }
 import server/store
 import ./brief { Label, Term, Territory }
+import ./edition { Edition }
 import ./rules
 import ./scope { Codes }
 
@@ -62,6 +63,8 @@ pub ClauseIndexes is store.Indexes<(Text, Text), Private<Clause>> {
   }
 }
 
+pub data Release { at: Moment, fingerprint: Text, note: Label? }
+
 // Every key begins with a film's id, and that film is the owner of a `Private` row.
 pub type State {
   pub films: store.Table<Text, Film, store.InMemory, FilmIndexes> = store.Table(),
@@ -71,6 +74,10 @@ pub type State {
     store.Table(),
   pub conditions: store.Table<(Text, Text), Private<Clause>, store.InMemory, ClauseIndexes> =
     store.Table(),
+
+  // These two are by film, territory and number. Editions are large and kept for good.
+  pub releases: store.Table<(Text, Text, Int), Private<Release>> = store.Table(),
+  pub editions: store.Table<(Text, Text, Int), Private<Edition>, store.OnDisk> = store.Table(),
 }
 
 pub State is store.Tables
@@ -93,12 +100,21 @@ pub State is saved_state.Stored {
 
   fn rules(before: State, after: State, edit tx: Tx) {
     // A new table won't compile until it's listed here.
-    State { films: _, seats: _, territories: _, credits: _, conditions: _ } = after
+    State {
+      films: _,
+      seats: _,
+      territories: _,
+      credits: _,
+      conditions: _,
+      releases: _,
+      editions: _,
+    } = after
 
     // The rules are lent a way to read any film, which they have no means to hand on to a route.
     rules.guard_films(before, after, edit tx)
     rules.guard_credits(before, after, film => private_rows.read_as(film), edit tx)
     rules.guard_conditions(before, after, film => private_rows.read_as(film), edit tx)
+    rules.guard_releases(before, after, film => private_rows.read_as(film), edit tx)
     rules.guard_quotas(before, after, edit tx)
   }
 }

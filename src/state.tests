@@ -1,5 +1,8 @@
 // These tests break each rule in `State.rules` on purpose. The routes never do, so nothing else
 // would notice if a rule were weakened or removed.
+import ./arrange { arrange }
+import ./briefing
+import ./samples
 
 fn film_by(producer: Str) -> Film { Film { title: "Moon Fox", producer } }
 fn seat(studio: Str) -> Seat { Seat { account: "someone", studio } }
@@ -138,4 +141,62 @@ test "a studio can't carry a proof over to another name or person" {
 
   changed = each(Entry { ..approved, name: "Anne" }, Entry { ..approved, contributor: none })
   expect not is_allowed_from(before, "nora", state => enter(edit state, "a", changed))
+}
+
+// ## Releases
+
+// The sample, with both names proofed.
+fn ready_state() -> State {
+  var state = sample_state()
+  enter(edit state, "a", proofed(:approved))
+  enter(edit state, "d", Entry { ..entry_for("Di"), proof: :waived })
+  state
+}
+
+fn draft_of(state: State) -> Edition {
+  brief = briefing.brief_for(state, private_rows.read_as("fox"), "FR") else panic("it has FR")
+  Edition { territory: brief.territory, lines: arrange(brief) }
+}
+
+fn release(edit state: State, number: Int, released: Edition) {
+  summary = Release { at: Moment.epoch(), fingerprint: released.fingerprint(), note: none }
+  state.releases.put(("fox", "FR", number), Private("fox", summary))
+  state.editions.put(("fox", "FR", number), Private("fox", released))
+}
+
+test "only the producer releases, up to 100 times" {
+  (before, draft) = (ready_state(), draft_of(ready_state()))
+  expect is_allowed_from(before, "pat", state => for i in 1..=100 { release(edit state, i, draft) })
+  expect not is_allowed_from(
+    before,
+    "pat",
+    state => for i in 1..=101 { release(edit state, i, draft) },
+  )
+  expect not is_allowed_from(before, each("nora", "ann"), state => release(edit state, 1, draft))
+}
+
+test "an edition can't be released once the film has moved on from it" {
+  draft = draft_of(ready_state())
+  var before = ready_state()
+  match each(0..5) {
+    0 => enter(edit before, "b", Entry { ..entry_for("Bo"), proof: :waived })
+    1 => enter(edit before, "a", proofed(:approved, "Anne"))
+    2 => enter(edit before, "a", proofed(:waiting))
+    3 => promise(edit before, "new", "South", samples.min_size(2))
+    else => allot(edit before, "FR", 197)
+  }
+
+  expect not is_allowed_from(before, "pat", state => release(edit state, 1, draft))
+}
+
+test "a release is never changed or removed" {
+  var before = ready_state()
+  release(edit before, 1, draft_of(before))
+  allot(edit before, "FR", 999)
+  expect is_allowed_from(before, "pat", state => release(edit state, 2, draft_of(before)))
+  expect not is_allowed_from(before, "pat", state => release(edit state, 1, draft_of(before)))
+  expect not is_allowed_from(before, "pat", state => {
+    state.releases.remove(("fox", "FR", 1))
+    state.editions.remove(("fox", "FR", 1))
+  })
 }
