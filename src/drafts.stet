@@ -10,8 +10,10 @@ import ./brief { Brief, Credit }
 import ./briefing { brief_for }
 import ./conditions { ConditionReply }
 import ./conflict { Conflict }
+import ./corrections { Corrections }
 import ./cue_sheet { CueSheet }
 import ./edition { Edition }
+import ./releases
 import ./scope { Code }
 import ./state { database, open, State }
 
@@ -22,7 +24,13 @@ pub fn add_routes(edit router: http.Router<Text>) {
 type DraftReply = arranged(Arranged) | in_conflict(InConflict)
 DraftReply is Json { tag = :member("status") }
 
-data Arranged { fingerprint: Text, awaiting_proof: List<Credit>, edition: CueSheet }
+data Arranged {
+  fingerprint: Text,
+  awaiting_proof: List<Credit>,
+  corrections: Corrections?,
+  edition: CueSheet,
+}
+
 data InConflict { conflicts: List<ConflictReply> }
 
 data ConflictReply {
@@ -43,9 +51,11 @@ fn show(caller: SignedIn<Text>, request: Request, film: Str, code: Code) -> Draf
     }
 
     draft = Edition { territory: brief.territory, lines }
+    latest = state.releases.count_under((film, code))
     :arranged(Arranged {
       fingerprint: draft.fingerprint(),
       awaiting_proof: briefing.awaiting_proof(state, reader, draft.lines),
+      corrections: releases.corrections_to(state, reader, code, latest, draft),
       edition: CueSheet(draft),
     })
   })

@@ -328,6 +328,42 @@ test "the producer releases the draft that they saw, once its names are proofed"
   })
 }
 
+// Enters a credit whose proof is waived, and returns its id.
+fn Crew.enter_waived(self, name: Str) -> Text {
+  id = @enter(@nora, json.object().put("name", name).put("role", "Painter").finish())
+  expect @pat.put("{@film}/credits/{id}/waiver", spelled(name)).status() == 200
+  id
+}
+
+test "a later correction is a new release, and the first stays as it was" with scenarios {
+  with_server(() => {
+    (crew, ann) = (start_film(), sign_up("ann"))
+    id = crew.enter(crew.nora, `{"name":"Ann Lee","role":"Director","contributor":"ann"}`)
+    _ = ann.put("{crew.film}/my-credits/{id}/proof", spelled("Ann Lee"))
+    (bo, _) = (crew.enter_waived("Bo"), crew.enter_waived("Cy"))
+    _ = crew.release(crew.draft("FR"))
+    first = crew.pat.get("{crew.releases()}/1")
+    expect first.json_at("is_current") == "true" and not first.contains("corrections")
+
+    _ = ann.put("{crew.film}/my-credits/{id}/proof", spelled("Ann Li"))
+    _ = crew.nora.delete("{crew.film}/credits/{bo}")
+    di = crew.enter_waived("Di")
+    draft = crew.draft("FR")
+    expect crew.release(draft).int_at("number") == 2
+
+    second = crew.pat.get("{crew.releases()}/2")
+    expect second.json_at("corrections") == draft.json_at("corrections")
+    expect second.json_at("corrections").replace(id, "A").replace(bo, "B").replace(di, "D")
+      == `{"added":[{"id":"D","name":"Di","role":"Painter"}],`
+        + `"removed":[{"id":"B","name":"Bo","role":"Painter"}],`
+        + `"changed":[{"was":{"id":"A","name":"Ann Lee","role":"Director"},`
+        + `"now":{"id":"A","name":"Ann Li","role":"Director"}}]}`
+
+    expect crew.pat.get("{crew.releases()}/1").body
+      == first.body.replace(`"is_current":true`, `"is_current":false`)
+  })
+}
+
 // ## Every route
 
 fn set_up_customer(name: Str) -> Customer {

@@ -9,6 +9,7 @@ import ./access
 import ./arrange { arrange }
 import ./brief { Label }
 import ./briefing { awaiting_proof, brief_for }
+import ./corrections { Corrections }
 import ./cue_sheet { CueSheet }
 import ./edition { Edition }
 import ./scope { Code }
@@ -81,7 +82,12 @@ fn list(caller: SignedIn<Text>, request: Request, film: Str, code: Code) -> Rele
 }
 
 // `is_current` says whether the edition would still meet what's on record today.
-data ReleaseReply is Json { summary: Flat<Summary>, is_current: Bool, edition: CueSheet }
+data ReleaseReply is Json {
+  summary: Flat<Summary>,
+  is_current: Bool,
+  corrections: Corrections?,
+  edition: CueSheet,
+}
 
 fn show(
   caller: SignedIn<Text>,
@@ -97,9 +103,22 @@ fn show(
     ReleaseReply {
       summary: Flat(summary_of(number, release)),
       is_current: briefing.is_met_by(state, reader, code, released),
+      corrections: corrections_to(state, reader, code, number - 1, released),
       edition: CueSheet(released),
     }
   })
+}
+
+// What `later` changes in the release with this number. Number 0 is no release, and gives none.
+pub fn corrections_to(
+  state: State,
+  reader: Reader,
+  code: Str,
+  number: Int,
+  later: Edition,
+) -> Corrections? {
+  if number == 0 { return none }
+  corrections.between(edition_of(state, reader, code, number).lines, later.lines)
 }
 
 fn edition_of(state: State, reader: Reader, code: Str, number: Int) -> Edition {
