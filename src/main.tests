@@ -3,7 +3,7 @@ import json
 import tasks
 import server/access_test { Customer }
 import server/request_search
-import server/scenarios { Reply, TestClient, anonymous, as_user }
+import server/scenarios { Reply, TestClient, anonymous, as_user, power_loss, start }
 import server/two_worlds
 import ./brief { Term }
 import ./samples { as_long_as, before, min_frames }
@@ -361,6 +361,64 @@ test "a later correction is a new release, and the first stays as it was" with s
 
     expect crew.pat.get("{crew.releases()}/1").body
       == first.body.replace(`"is_current":true`, `"is_current":false`)
+  })
+}
+
+// ## Races and failures
+
+test "two releases that race with a new condition make one release at most" with scenarios {
+  with_server(() => {
+    crew = start_film()
+    id = crew.enter_waived("Bo")
+    draft = crew.draft("FR")
+    replies = simulate(only: [], () => tasks.map_index(3, turn => {
+      if turn == 0 {
+        return crew.sam.post("{crew.film}/conditions", condition(id, :alone))
+      }
+
+      crew.release(draft)
+    }))
+
+    statuses = replies[1..].map(reply => reply.status()).sorted()
+    expect replies[0].status() == 201 and (statuses == [201, 409] or statuses == [409, 409])
+    expect crew.pat.get(crew.releases()).int_at("releases.size")
+      == statuses.count(status => status == 201)
+
+    if statuses.has(201) {
+      expect crew.pat.get("{crew.releases()}/1").json_at("edition") == draft.json_at("edition")
+    }
+  })
+}
+
+test "a credit isn't withdrawn while another studio puts a condition on it" with scenarios {
+  with_server(() => {
+    crew = start_film()
+    id = crew.enter_waived("Bo")
+    statuses = simulate(only: [], () => tasks.map_index(2, turn => {
+      if turn == 0 { return crew.nora.delete("{crew.film}/credits/{id}").status() }
+      crew.sam.post("{crew.film}/conditions", condition(id, :alone)).status()
+    }))
+
+    expect statuses == [204, 400] or statuses == [409, 201]
+  })
+}
+
+test "whatever fails, an acknowledged release is kept and a retry doesn't make another"
+    with scenarios {
+  set_time_limit(5m)
+  with_server(() => {
+    crew = start_film()
+    _ = crew.enter_waived("Bo")
+    draft = crew.draft("FR")
+    pat = crew.pat.with_header("idempotency-key", "opening-night")
+    reply = simulate(() => pat.post(crew.releases(), approval_of(draft)))
+    if reply.end is :status(201) { expect crew.pat.get("{crew.releases()}/1").status() == 200 }
+
+    expect pat.post(crew.releases(), approval_of(draft)).int_at("number") == 1
+    power_loss()
+    start([])
+    expect crew.pat.get(crew.releases()).int_at("releases.size") == 1
+    expect crew.pat.get("{crew.releases()}/1").json_at("edition") == draft.json_at("edition")
   })
 }
 
