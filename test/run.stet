@@ -1,10 +1,15 @@
-// Checks the built server, with real sockets and files.
+// Takes the largest film that the limits allow through the built server, with real sockets and
+// files: a conflict, a release, a kill and a correction.
+import error
 import exec
 import json { Json }
 import settings
+import tasks
 import web
 
-data Login is Json { name: Text, password: Text }
+const credit_count = 10_000
+const writers = 50
+
 data Joined is Json { token: Text }
 data Made is Json { id: Text }
 
@@ -17,12 +22,93 @@ fn start() -> exec.Child {
   server
 }
 
+fn put(api: web.Client, path: Url, body: Str) {
+  _ = api.request(path, web.Request { method: "PUT", body: :json(body) })
+}
+
+fn get(api: web.Client, path: Url) -> json.Doc {
+  json.parse(api.request(path, web.Request { max_body: 64 << 20 }).body)
+}
+
+fn must(holds: Bool, what: Literal) {
+  if not holds { panic(what) }
+}
+
+// Calls `write` for each credit, several at a time so that they share the disk's syncs.
+fn for_each_credit(write: concurrent fn(Int) -> Text fails error.Error) -> List<Text> {
+  share = credit_count / writers
+  tasks
+    .map_index(writers, writer => List.filled_by(share, at => write(writer * share + at)))
+    .flat_map(part => part)
+}
+
+// It has 200 characters, and most of them take four bytes.
+fn longest_label(at: Int) -> Text { "𠮷".repeat(195) + at.zero_pad(5) }
+
+fn enter_credit(api: web.Client, film: Str, at: Int) -> Text {
+  name = longest_label(at)
+  credit = json.object().put("name", name).put("role", longest_label(at % 100))
+  id = api.post_json<Made>("/films/{film}/credits", credit.finish()).id
+  put(api, "/films/{film}/credits/{id}/waiver", json.object().put("name", name).finish())
+  id
+}
+
+// Each credit comes before the next, and the last is on a card, so they all are.
+fn enter_condition(api: web.Client, film: Str, ids: [Text], at: Int) -> Text {
+  term = match ids.get(at + 1) {
+    some(next) => json.object().put("kind", "before").put("other", next)
+    none => json.object().put("kind", "last")
+  }
+
+  condition = json.object().put("credit", ids[at]).object("term", term)
+  api.post_json<Made>("/films/{film}/conditions", condition.finish()).id
+}
+
+fn release(api: web.Client, film: Str) {
+  draft = get(api, "/films/{film}/territories/FR/draft")
+  approval = json.object().put("fingerprint", draft.at("fingerprint").text())
+  _ = api.post_json<json.Tree>("/films/{film}/territories/FR/releases", approval.finish())
+}
+
 fn main() {
   url = settings.url("URL") else panic("URL isn't set")
   var api = web.Client { site: web.site(url) }, server = start()
-  login = Login { name: "pat", password: "a long password" }
-  token = api.post_json<Joined>("/join", json.encode(login)).token
+  token = api.post_json<Joined>("/join", `{"name":"pat","password":"a long password"}`).token
   api.auth = web.bearer_from_secret(copy token, url)
-  _ = api.post_json<Made>("/films", `{"title":"Moon Fox"}`)
-  if exec.stop(server, :term, 10s) is not :exited(0) { panic("the server didn't stop cleanly") }
+
+  film = api.post_json<Made>("/films", `{"title":"Moon Fox"}`).id
+  put(api, "/films/{film}/coordinators/pat", `{"studio":"North"}`)
+  ids = for_each_credit(at => enter_credit(api, film, at))
+  _ = for_each_credit(at => enter_condition(api, film, ids, at))
+
+  put(api, "/films/{film}/territories/FR", `{"frames":1000}`)
+  conflict = get(api, "/films/{film}/territories/FR/draft").at("conflicts").item(0).tree()
+  needed = conflict.at("needed_frames").int()
+  put(api, "/films/{film}/territories/FR", json.object().put("frames", needed).finish())
+  release(api, film)
+
+  _ = exec.stop(server, :kill, 0s)
+  server = start()
+  first = get(api, "/films/{film}/territories/FR/releases/1")
+  must(first.at("edition").at("frames").int() == needed, "the release has the wrong length")
+  var shown = List<Text>()
+  for card in first.at("edition").at("cards").items() {
+    for line in card.at("lines").items() { shown.push(line.at("credit").text()) }
+  }
+
+  must(shown == ids, "the release doesn't have each credit once, in order")
+
+  _ = api.request("/films/{film}/credits/{ids[7]}", web.Request {
+    method: "PATCH",
+    body: :json(`{"role":"Painter"}`),
+  })
+
+  release(api, film)
+  change = get(api, "/films/{film}/territories/FR/releases/2")
+    .at("corrections")
+    .at("changed")
+    .item(0)
+    .tree()
+  must(change.at("now").at("role").text() == "Painter", "the correction is missing")
+  must(exec.stop(server, :term, 10s) is :exited(0), "the server didn't stop cleanly")
 }
