@@ -15,39 +15,45 @@ spec fn applies(codes: Codes?, code: Str) -> Bool {
 
 // Returns none if the film has no such territory.
 pub fn brief_for(state: State, reader: Reader, code: Str) -> Brief? {
-  film = reader.owner
-  territory = open(try state.territories.get((film, code)), reader)
-  entries = state.credits.all().under(film).map(row => (row.key().1, open(row.value(), reader)))
-  clauses = state.conditions.all().under(film).map(row => (row.key().1, open(row.value(), reader)))
-  Brief { territory, credits: credits_in(code, entries), conditions: conditions_in(code, clauses) }
+  territory = open(try state.territories.get((reader.owner, code)), reader)
+  credits = credits_in(state, reader, code)
+  Brief { territory, credits, conditions: conditions_in(state, reader, code) }
 }
 
-fn credits_in(code: Str, entries: [(Text, Entry)]) -> List<Credit> {
-  claim every (id, entry) in entries {
-    if applies(entry.territories, code) {
+// This and the next take one row at a time, since a film's rows can be far larger than its brief.
+fn credits_in(state: State, reader: Reader, code: Str) -> List<Credit> {
+  claim every id: Text {
+    if state.credits.row((reader.owner, id))?.read(reader) is some(entry)
+        and applies(entry.territories, code) {
       result.has(Credit { id, name: entry.name, role: entry.role })
     }
   }
 
   claim every credit in result {
-    any (id, entry) in entries { id == credit.id and applies(entry.territories, code) }
+    state.credits.row((reader.owner, credit.id))?.read(reader) is some(entry)
+      and applies(entry.territories, code)
   }
 
-  entries
-    .filter(((_, entry)) => scope.includes(entry.territories, code))
-    .map(((id, entry)) => Credit { id, name: entry.name, role: entry.role })
+  state.credits.all().under(reader.owner).keys().filter_map(key => {
+    entry = open(state.credits.get(key) else panic("the walk gave its key"), reader)
+    if not scope.includes(entry.territories, code) { return none }
+    some(Credit { id: key.1, name: entry.name, role: entry.role })
+  })
 }
 
-fn conditions_in(code: Str, clauses: [(Text, Clause)]) -> List<Condition> {
-  claim every (id, clause) in clauses {
-    if applies(clause.territories, code) {
+fn conditions_in(state: State, reader: Reader, code: Str) -> List<Condition> {
+  claim every id: Text {
+    if state.conditions.row((reader.owner, id))?.read(reader) is some(clause)
+        and applies(clause.territories, code) {
       result.has(Condition { id, credit: clause.credit, term: clause.term })
     }
   }
 
-  clauses
-    .filter(((_, clause)) => scope.includes(clause.territories, code))
-    .map(((id, clause)) => Condition { id, credit: clause.credit, term: clause.term })
+  state.conditions.all().under(reader.owner).keys().filter_map(key => {
+    clause = open(state.conditions.get(key) else panic("the walk gave its key"), reader)
+    if not scope.includes(clause.territories, code) { return none }
+    some(Condition { id: key.1, credit: clause.credit, term: clause.term })
+  })
 }
 
 // Whether this edition meets everything that's on record for the territory.

@@ -6,9 +6,8 @@ import server/private_rows { Reader }
 import server/verbs { Verbs }
 import ./access
 import ./arrange { arrange }
-import ./brief { Brief, Credit }
+import ./brief { Brief, Condition, Credit, Term }
 import ./briefing { brief_for }
-import ./conditions { ConditionReply }
 import ./conflict { Conflict }
 import ./corrections { Corrections }
 import ./cue_sheet { CueSheet }
@@ -38,8 +37,10 @@ data ConflictReply {
   message: Text,
   needed_frames: Int?,
   credits: List<Credit>,
-  conditions: List<ConditionReply>,
+  conditions: List<Citation>,
 }
+
+data Citation { id: Text, studio: Text, credit: Text, term: Term }
 
 fn show(caller: SignedIn<Text>, request: Request, film: Str, code: Code) -> DraftReply {
   database.read(request, state => {
@@ -62,14 +63,17 @@ fn show(caller: SignedIn<Text>, request: Request, film: Str, code: Code) -> Draf
 }
 
 fn explain(state: State, reader: Reader, brief: Brief, found: Conflict) -> ConflictReply {
-  clauses = state.conditions.get_all(
-    found.conditions.map(at => (copy reader.owner, copy brief.conditions[at].id))
-  )
   ConflictReply {
     kind: found.reason.kind(),
     message: found.reason.explain(),
     needed_frames: if found.reason is :too_long(time) { time.needed() } else { none },
     credits: found.credits.map(at => brief.credits[at]),
-    conditions: clauses.map((((_, id), row)) => conditions.reply_for(id, open(row, reader))),
+    conditions: found.conditions.map(at => cite(state, reader, brief.conditions[at])),
   }
+}
+
+fn cite(state: State, reader: Reader, condition: Condition) -> Citation {
+  Condition { id, credit, term } = condition
+  row = state.conditions.get((reader.owner, id)) else panic("the brief is from this state")
+  Citation { id, studio: open(row, reader).studio, credit, term }
 }
