@@ -12,7 +12,11 @@ import ./credits { CreditReply }
 import ./state { database, Entry, open }
 
 pub fn add_routes(edit router: http.Router<Text>) {
-  router.read("GET /films/:film/my-credits", list_own)
+  // At the limits, one account may have all of a film's credits and conditions.
+  router.with(http.Options { memory: 768 << 20 }, group => {
+    group.read("GET /films/:film/my-credits", list_own)
+  })
+
   router.write("PUT /films/:film/my-credits/:id/proof", approve)
   router.write("PUT /films/:film/credits/:id/waiver", waive)
 }

@@ -72,18 +72,16 @@ fn is_proofing(state: State, film: Str, member: Str, was: Entry, now: Entry?) ->
 // Two studios may each promise the same person the same credit. The second has to put its
 // conditions on the first one's entry, or the name would be shown twice.
 fn has_twin(state: State, id: Str, entry: Entry, reader: Reader) -> Bool {
-  film = reader.owner
-  var alike = state.credits.all_with_key(it => it.name, (film, unicode.name_key(entry.name))).keys()
+  (film, role, name) = (reader.owner, unicode.name_key(entry.role), unicode.name_key(entry.name))
+  var alike = state.credits.all_with_key(it => it.role_and_name, (film, role, name)).keys()
   if entry.contributor is some(account) {
-    alike += state.credits.all_with_key(it => it.contributor, (account.id, film)).keys()
+    alike += state.credits.all_with_key(it => it.role_and_member, (film, role, account.id)).keys()
   }
 
-  role = unicode.name_key(entry.role)
   state.credits.get_all(alike).any(((key, row)) => {
     other = open(row, reader)
     key.1 != id
       and not are_namesakes(entry, other)
-      and unicode.name_key(other.role) == role
       and scope.overlap(entry.territories, other.territories)
   })
 }

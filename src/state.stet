@@ -38,14 +38,20 @@ pub data Entry {
   proof: Proof = :waiting,
 }
 
-// By film and name, and by member and film.
-pub data EntryIndexes { name: store.Index<(Text, Text)>, contributor: store.Index<(Text, Text)> }
+pub data EntryIndexes {
+  contributor: store.Index<(Text, Text)>,  // by member and film
+  role_and_name: store.Index<(Text, Text, Text)>,
+  role_and_member: store.Index<(Text, Text, Text)>,
+}
 
 pub EntryIndexes is store.Indexes<(Text, Text), Private<Entry>> {
   fn add_keys(edit self, key: (Text, Text), stored: Private<Entry>) {
-    @name.add((key.0, unicode.name_key(stored.read_for_index(@name).name)))
-    if stored.read_for_index(@contributor).contributor is some(account) {
-      @contributor.add((account.id, key.0))
+    entry = stored.read_for_index(@contributor)
+    (film, role) = (key.0, unicode.name_key(entry.role))
+    @role_and_name.add((film, role, unicode.name_key(entry.name)))
+    if entry.contributor is some(account) {
+      @contributor.add((account.id, film))
+      @role_and_member.add((film, role, account.id))
     }
   }
 }
