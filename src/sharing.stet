@@ -4,8 +4,8 @@
 import ./deck { Deck }
 import ./order
 
-// This takes about a fifth of a second.
-pub const usual_effort = 5_000_000
+// This takes about a tenth of a second.
+pub const usual_effort = 20_000_000
 
 // `frames` is how long the cards take. No way of sharing them takes less than `fewest_frames`,
 // which is the same unless the search ran out of effort.
@@ -24,7 +24,16 @@ pub fn shortest(deck: Deck, effort: Int) -> Sharing {
   rows = deck.groups.map(group => group.rows)
 
   var search = Search { deck, turns, card_of, rows, best, effort_left: effort }
-  search.place(0)
+
+  // Plain backtracking would spend all of its effort on the last few turns. So each pass allows
+  // one more detour from the cheapest choice, at any turn, until a pass has missed nothing.
+  var detours = 0
+  while search.has_missed_some and not search.has_given_up {
+    search.has_missed_some = false
+    search.place(0, detours)
+    detours += 1
+  }
+
   if search.has_given_up {
     search.best
   } else {
@@ -53,10 +62,11 @@ type Search {
   rows: List<Int>,  // in use on each card
   best: Sharing,
   effort_left: Int,
+  has_missed_some: Bool = true,
   has_given_up: Bool = false,
 }
 
-fn Search.place(edit self, turn: Size) {
+fn Search.place(edit self, turn: Size, detours: Int) {
   group = @turns.get(turn) else return
   var choices = List<(Int, Size)>()
   for card in @cards_open_to(turn) + [group] {
@@ -66,12 +76,19 @@ fn Search.place(edit self, turn: Size) {
     @card_of[group] = group
   }
 
-  for (committed, card) in choices.sorted_by(choice => choice.0) {
+  for rank, (committed, card) in choices.sorted_by(choice => choice.0) {
     if committed >= @best.frames or @best.frames == @best.fewest_frames or @has_given_up { return }
+    if rank > 0 and detours == 0 {
+      @has_missed_some = true
+      return
+    }
+
     added = if card == group { 0 } else { @deck.groups[group].rows }
     @card_of[group] = card
     @rows[card] += added
-    @place(turn + 1)  // allow(may-not-terminate): each level takes one turn, and spends effort
+
+    // allow(may-not-terminate): each level takes one turn, and spends effort
+    @place(turn + 1, if rank > 0 { detours - 1 } else { detours })
     @rows[card] -= added
     @card_of[group] = group
   }
