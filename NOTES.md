@@ -15,3 +15,16 @@
 5. Only the producer releases, only the draft that they saw, and only once every name in it is proofed or waived.
 6. A release never changes. A correction is a new release.
 7. Only a studio's own coordinators can change or withdraw what it promised.
+
+## Other rules
+
+- A credit belongs to the studio that entered it. Any studio may put a condition on it.
+- A credit can't be withdrawn while a condition names it, or taken out of a territory in which a condition on it applies.
+- One person can't have the same role twice in a territory. Two entries are the same person if they have the same account, or the same name unless their accounts differ. Case is ignored.
+- A condition that contradicts others is still recorded, since its contract has been signed.
+- A condition that names a credit which a territory doesn't show asks for nothing there. That includes `same_card_as`, which then doesn't earn a card.
+- Changing a credit's name or contributor undoes its proof or waiver. Changing its role or territories doesn't.
+- A contributor may correct their name at any time, even after a waiver or a release. Their studio isn't asked, but the producer sees it in the next draft.
+- A contributor isn't shown drafts or releases, since a name's place, size or time could give away someone else's terms.
+- A producer enters no promises, unless they appoint themselves as a studio's coordinator. A dismissed coordinator's entries stay with their studio.
+- Films, territories and accounts are never removed, and a film keeps its producer.
