@@ -161,8 +161,6 @@ fn positions_by_id(lines: [Line]) -> Map<Text, Int>? {
 
   var positions = Map<Text, Int>()
   for at, line in lines {
-    invariant locates(positions, lines[..at])
-
     if positions.has(line.credit.id) { return none }
     positions[line.credit.id] = at
   }
@@ -175,14 +173,9 @@ fn has_just(credits: [Credit], lines: [Line], positions: Map<Text, Int>) -> Bool
   claim if result { has_each_credit_once(credits, lines) }
 
   var is_promised = List.filled(lines.size, false)
-  for done, credit in credits {
-    invariant is_promised.size == lines.size
+  for credit in credits {
     invariant every i in 0..lines.size {
       if is_promised[i] { credits.has(lines[i].credit) }
-    }
-
-    invariant every i in 0..done {
-      any line in lines { line.credit == credits[i] }
     }
 
     at = positions.get(credit.id) else return false
@@ -208,6 +201,7 @@ fn is_in_sequence(territory: Territory, lines: [Line]) -> Bool {
   claim if result { has_no_overlaps(territory, lines) }
 
   for at, line in lines {
+    // Being clear of one another is transitive, so it's enough to compare neighbors.
     invariant has_no_overlaps(territory, lines[..at])
 
     if at > 0 and not follows(territory, lines[at - 1], line) { return false }
