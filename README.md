@@ -50,7 +50,7 @@ Any member may start a film with `POST /films {title}`, and is then its producer
 | `GET /territories/:code/draft` | staff | See Drafts |
 | `POST /territories/:code/releases` | producer | `{fingerprint, note?}` releases that draft, if it's still current and nobody is `awaiting_proof` |
 | `GET /territories/:code/releases` | staff | |
-| `GET /territories/:code/releases/:number` | staff | The `edition`, its `corrections` to the one before, and `is_current`: whether it meets what's on record today |
+| `GET /territories/:code/releases/:number` | staff | The `edition`, its `corrections` to the one before, and `is_current`: whether it meets today's credits and conditions, with the territory's settings unchanged |
 
 A credit or a condition with no `territories` applies in all of them. A producer may have 20 films. A film may have 200 coordinators, 250 territories, 10,000 credits, 10,000 conditions, and 100 releases in each territory. A name or a role is one line of up to 200 characters.
 
@@ -90,8 +90,8 @@ A draft that's `in_conflict` has up to 20 `conflicts`. Each has a `message`, and
 
 **Proved,** taking the store's library on trust:
 - Any edition that passes the service's check has each credit of the territory's brief exactly once, spelled as recorded, and nobody else. It keeps every term in the brief, ends within the allotted frames, and draws no name over another.
-- A territory's brief has all of the film's credits and conditions that apply there, and no other credits.
-- The lookup behind a contributor's list gives only their own credits and the conditions on those. Apart from the store's own rules and indexes, anything else in a film's territories, credits, conditions and releases can be read only for its producer and coordinators.
+- A territory's brief has its settings, all of the film's credits and conditions that apply there, and no other credits.
+- The lookups that serve a contributor give only their own credits and the conditions on those. Apart from the store's own rules and indexes, anything else in a film's territories, credits, conditions and releases can be read only for its producer and coordinators.
 
 **Checked at run time:** the code that arranges an edition isn't proved, so that check is run on every draft, and again in the change that saves a release. Every change is also checked for who may make it, that a released name was proofed or waived, and that no release is altered.
 

@@ -11,16 +11,25 @@ import ./state { Clause, Entry, open, State }
 // The film's producer or one of its coordinators, who may read all of its rows.
 pub check Insider { pub readonly reader: Reader, is_producer: Bool, studio: Text? }
 
+spec fn is_insider(state: State, member: Str, film: Str) -> Bool {
+  state.films.row(film)?.producer == member or state.seats.row((film, member)) is not none
+}
+
 pub fn reading(state: State, caller: SignedIn<Text>, film: Str) -> Insider {
+  claim if succeeds { is_insider(state, caller.id, result.reader.owner) }
+
   admit(state, caller.id, film)
 }
 
-pub fn writing(state: State, tx: Tx, film: Str) -> Insider { admit(state, tx.user_id, film) }
+pub fn writing(state: State, tx: Tx, film: Str) -> Insider {
+  claim if succeeds { is_insider(state, tx.user_id, result.reader.owner) }
+
+  admit(state, tx.user_id, film)
+}
 
 // Anyone else gets 404, as if there were no such film.
 fn admit(state: State, member: Str, film: Str) -> Insider {
-  claim succeeds
-    == (state.films.row(film)?.producer == member or state.seats.row((film, member)) is not none)
+  claim succeeds == is_insider(state, member, film)
   claim if succeeds { result.reader.owner == film }
 
   (is_producer, studio) = (state.is_producer(film, member), state.studio_of(film, member))

@@ -13,8 +13,41 @@ spec fn applies(codes: Codes?, code: Str) -> Bool {
   }
 }
 
+spec fn has_just_its_credits(state: State, reader: Reader, code: Str, credits: [Credit]) -> Bool {
+  every id: Text {
+    if state.credits.row((reader.owner, id))?.read(reader) is some(entry)
+        and applies(entry.territories, code) {
+      credits.has(Credit { id, name: entry.name, role: entry.role })
+    }
+  }
+    and every credit in credits {
+      state.credits.row((reader.owner, credit.id))?.read(reader) is some(entry)
+        and applies(entry.territories, code)
+    }
+}
+
+spec fn has_all_its_conditions(
+  state: State,
+  reader: Reader,
+  code: Str,
+  conditions: [Condition],
+) -> Bool {
+  every id: Text {
+    if state.conditions.row((reader.owner, id))?.read(reader) is some(clause)
+        and applies(clause.territories, code) {
+      conditions.has(Condition { id, credit: clause.credit, term: clause.term })
+    }
+  }
+}
+
 // Returns none if the film has no such territory.
 pub fn brief_for(state: State, reader: Reader, code: Str) -> Brief? {
+  claim result?.territory == state.territories.row((reader.owner, code))?.read(reader)
+  claim if result is some(brief) { has_just_its_credits(state, reader, code, brief.credits) }
+  claim if result is some(brief) {
+    has_all_its_conditions(state, reader, code, brief.conditions)
+  }
+
   territory = open(try state.territories.get((reader.owner, code)), reader)
   credits = credits_in(state, reader, code)
   Brief { territory, credits, conditions: conditions_in(state, reader, code) }
@@ -22,17 +55,7 @@ pub fn brief_for(state: State, reader: Reader, code: Str) -> Brief? {
 
 // This and the next take one row at a time, since a film's rows can be far larger than its brief.
 fn credits_in(state: State, reader: Reader, code: Str) -> List<Credit> {
-  claim every id: Text {
-    if state.credits.row((reader.owner, id))?.read(reader) is some(entry)
-        and applies(entry.territories, code) {
-      result.has(Credit { id, name: entry.name, role: entry.role })
-    }
-  }
-
-  claim every credit in result {
-    state.credits.row((reader.owner, credit.id))?.read(reader) is some(entry)
-      and applies(entry.territories, code)
-  }
+  claim has_just_its_credits(state, reader, code, result)
 
   state.credits.all().under(reader.owner).keys().filter_map(key => {
     entry = open(state.credits.get(key) else panic("the walk gave its key"), reader)
@@ -42,12 +65,7 @@ fn credits_in(state: State, reader: Reader, code: Str) -> List<Credit> {
 }
 
 fn conditions_in(state: State, reader: Reader, code: Str) -> List<Condition> {
-  claim every id: Text {
-    if state.conditions.row((reader.owner, id))?.read(reader) is some(clause)
-        and applies(clause.territories, code) {
-      result.has(Condition { id, credit: clause.credit, term: clause.term })
-    }
-  }
+  claim has_all_its_conditions(state, reader, code, result)
 
   state.conditions.all().under(reader.owner).keys().filter_map(key => {
     clause = open(state.conditions.get(key) else panic("the walk gave its key"), reader)

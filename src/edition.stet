@@ -161,6 +161,9 @@ fn positions_by_id(lines: [Line]) -> Map<Text, Int>? {
 
   var positions = Map<Text, Int>()
   for at, line in lines {
+    // The map covers just the lines so far.
+    invariant locates(positions, lines[..at])
+
     if positions.has(line.credit.id) { return none }
     positions[line.credit.id] = at
   }

@@ -21,9 +21,11 @@ import ./releases
 import ./state { database }
 import ./territories
 
-// A film's private rows can only be read by way of these.
+// A film's private rows can only be read by way of these. Those in access.stet each claim whom
+// they let in.
 claim never uses private_rows.read_as except [
-  access.admit,
+  access.reading,
+  access.writing,
   access.own_credits,
   access.own_entry,
   state.State.rules,

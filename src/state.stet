@@ -116,11 +116,13 @@ pub State is saved_state.Stored {
       editions: _,
     } = after
 
-    // The rules are lent a way to read any film, which they have no means to hand on to a route.
     rules.guard_films(before, after, edit tx)
+
+    // These are lent a way to read any film, so a route that called them couldn't supply it.
     rules.guard_credits(before, after, film => private_rows.read_as(film), edit tx)
     rules.guard_conditions(before, after, film => private_rows.read_as(film), edit tx)
     rules.guard_releases(before, after, film => private_rows.read_as(film), edit tx)
+
     rules.guard_quotas(before, after, edit tx)
   }
 }
