@@ -4,7 +4,7 @@
 import codec
 import json { Json }
 import sha256
-import ./brief { Brief, Credit, Frames, Term, Territory, TypeSize }
+import ./brief { Brief, Condition, Credit, Frames, Term, Territory, TypeSize }
 
 pub type Frame = Int where 0 <= it <= 1_000_000
 pub type Row = Int where 0 <= it < 100
@@ -123,6 +123,14 @@ spec fn keeps(lines: [Line], at: Int, term: Term) -> Bool {
   }
 }
 
+spec fn keeps_each_condition(conditions: [Condition], lines: [Line]) -> Bool {
+  every condition in conditions {
+    every at in 0..lines.size {
+      if lines[at].credit.id == condition.credit { keeps(lines, at, condition.term) }
+    }
+  }
+}
+
 // ## The check
 
 pub fn meets(brief: Brief, lines: [Line]) -> Bool {
@@ -132,22 +140,13 @@ pub fn meets(brief: Brief, lines: [Line]) -> Bool {
   }
 
   claim if result { has_no_overlaps(brief.territory, lines) }
-  claim if result {
-    every condition in brief.conditions {
-      every at in 0..lines.size {
-        if lines[at].credit.id == condition.credit { keeps(lines, at, condition.term) }
-      }
-    }
-  }
+  claim if result { keeps_each_condition(brief.conditions, lines) }
 
   positions = positions_by_id(lines) else return false
   has_just(brief.credits, lines, positions)
     and lines.all(line => has_room(brief.territory, line))
     and is_in_sequence(brief.territory, lines)
-    and brief.conditions.all(condition => {
-      at = positions.get(condition.credit) else return true
-      is_kept(brief.territory, lines, positions, at, condition.term)
-    })
+    and keeps_all(brief, lines, positions)
 }
 
 spec fn locates(positions: Map<Text, Int>, lines: [Line]) -> Bool {
@@ -224,6 +223,18 @@ fn follows(territory: Territory, previous: Line, line: Line) -> Bool {
 
 fn share_a_card(a: Line, b: Line) -> Bool {
   a.place is :card and b.place is :card and a.start == b.start and a.frames == b.frames
+}
+
+fn keeps_all(brief: Brief, lines: [Line], positions: Map<Text, Int>) -> Bool {
+  proved require locates(positions, lines) and has_no_overlaps(brief.territory, lines)
+  claim if result { keeps_each_condition(brief.conditions, lines) }
+
+  for condition in brief.conditions {
+    at = positions.get(condition.credit) else continue
+    if not is_kept(brief.territory, lines, positions, at, condition.term) { return false }
+  }
+
+  true
 }
 
 // The lines are in sequence, so a line's neighbors stand for all of the others.
