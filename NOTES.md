@@ -20,7 +20,7 @@
 
 - A credit belongs to the studio that entered it. Any studio may put a condition on it.
 - A credit can't be withdrawn while a condition names it, or taken out of a territory in which a condition on it applies.
-- One person can't have the same role twice in a territory. Two entries are the same person if they have the same account, or the same name unless their accounts differ. Case is ignored.
+- One person can't have the same role twice in a territory. Two entries are the same person if they have the same account, or the same name unless their accounts differ. Case is ignored. A studio that enters such a credit is refused. A contributor who makes one by correcting their name isn't, since that would tell them of the other entry. The territory's draft is then in conflict, and can't be released.
 - A condition that contradicts others is still recorded, since its contract has been signed.
 - A condition that names a credit which a territory doesn't show asks for nothing there. That includes `same_card_as`, which then doesn't earn a card.
 - Changing a credit's name or contributor undoes its proof or waiver. Changing its role or territories doesn't.

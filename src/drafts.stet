@@ -15,6 +15,7 @@ import ./edition { Edition }
 import ./releases
 import ./scope { Code }
 import ./state { database, open, State }
+import ./twins
 
 pub fn add_routes(edit router: http.Router<Text>) {
   router.read("GET /films/:film/territories/:code/draft", show)
@@ -46,11 +47,10 @@ fn show(caller: SignedIn<Text>, request: Request, film: Str, code: Code) -> Draf
   database.read(request, state => {
     reader = access.reading(state, caller, film).reader
     brief = error.found(brief_for(state, reader, code))
-    lines = arrange(brief) catch e {
-      conflicts = e.found.map(found => explain(state, reader, brief, found))
-      return DraftReply.in_conflict(InConflict { conflicts })
-    }
+    doubled = twins.among(state, reader, brief.credits)
+    if not doubled.is_empty() { return report(state, reader, brief, doubled) }
 
+    lines = arrange(brief) catch e { return report(state, reader, brief, e.found) }
     draft = Edition { territory: brief.territory, lines }
     latest = state.releases.count_under((film, code))
     :arranged(Arranged {
@@ -59,6 +59,12 @@ fn show(caller: SignedIn<Text>, request: Request, film: Str, code: Code) -> Draf
       corrections: releases.corrections_to(state, reader, code, latest, draft),
       edition: CueSheet(draft),
     })
+  })
+}
+
+fn report(state: State, reader: Reader, brief: Brief, conflicts: [Conflict]) -> DraftReply {
+  :in_conflict(InConflict {
+    conflicts: conflicts.map(found => explain(state, reader, brief, found)),
   })
 }
 

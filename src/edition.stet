@@ -28,6 +28,8 @@ pub data Edition is Json { territory: Territory, lines: List<Line> }
 // Names this very edition, so that the producer can say which draft they mean to release.
 pub fn Edition.fingerprint(self) -> Text { codec.hex(sha256.sha256(json.encode(self))) }
 
+pub fn Edition.credits(self) -> List<Credit> { @lines.map(line => line.credit) }
+
 // The frame by which all of this line has left the screen.
 pub fn Line.end(self, territory: Territory) -> Int {
   claim result >= @start + @frames

@@ -295,6 +295,20 @@ test "a contributor sees their own terms, and can't tell what anyone else's are"
   })
 }
 
+test "a contributor can't tell who else is credited, even by taking their name" with scenarios {
+  set_time_limit(5m)
+  two_worlds.run(with_server, worlds => {
+    (crew, bob) = (start_film(), sign_up("bob"))
+    _ = worlds.secretly(owner: crew.nora, outsiders: [bob, anonymous()], () => {
+      crew.nora.post("{crew.film}/credits", `{"name":"Secret Star","role":"Director"}`)
+    })
+
+    his = crew.enter(crew.sam, `{"name":"Bob","role":"Director","contributor":"bob"}`)
+    _ = crew.promise(crew.sam, his, :alone)
+    expect bob.put("{crew.film}/my-credits/{his}/proof", spelled("secret star")).status() == 200
+  })
+}
+
 // ## Releases
 
 fn approval_of(draft: Reply) -> Text {
@@ -325,6 +339,34 @@ test "the producer releases the draft that they saw, once its names are proofed"
     _ = crew.promise(crew.sam, id, min_frames(1_001))
     expect crew.release(draft).text_at("error") == "in_conflict"
     expect crew.sam.get("{crew.releases()}/1").json_at("is_current") == "false"
+  })
+}
+
+test "a correction that doubles a credit holds up the release, until a studio settles it"
+    with scenarios {
+  remedy = each(`{"contributor":"star"}`, `{"role":"Writer"}`)
+  with_server(() => {
+    (crew, bob, _) = (start_film(), sign_up("bob"), sign_up("star"))
+    Crew { film, pat, nora, sam } = crew
+    star = crew.enter(nora, `{"name":"Star","role":"Director","contributor":"star"}`)
+    his = crew.enter(sam, `{"name":"star","role":"director","contributor":"bob"}`)
+    as_namesakes = crew.draft("FR")
+
+    // These lines are the same as before, so only the accounts show that they may be one person.
+    _ = bob.put("{film}/my-credits/{his}/proof", spelled("Bob"))
+    expect nora.patch("{film}/credits/{star}", `{"contributor":null}`).status() == 200
+    expect bob.put("{film}/my-credits/{his}/proof", spelled("star")).status() == 200
+    expect pat.put("{film}/credits/{star}/waiver", spelled("Star")).status() == 200
+    expect crew.release(as_namesakes).text_at("error") == "in_conflict"
+
+    doubled = crew.draft("FR")
+    expect doubled.text_at("conflicts.0.kind") == "credited_twice"
+    expect doubled.text_at("conflicts.0.credits.0.id") == star
+    expect doubled.text_at("conflicts.0.credits.1.id") == his
+
+    expect nora.patch("{film}/credits/{star}", remedy).status() == 200
+    _ = pat.put("{film}/credits/{star}/waiver", spelled("Star"))
+    expect crew.release(crew.draft("FR")).status() == 201
   })
 }
 

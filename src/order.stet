@@ -4,9 +4,6 @@ import ./brief { Brief }
 import ./conflict { Conflict, Conflicts, Overfull }
 import ./needs { Link, Needs, Promise }
 
-// One conflict can cite most of a brief, so this bounds the size of a report.
-const max_conflicts = 20
-
 pub data Order {
   links: List<Link>,         // Each `from` is read before its `to`.
   sequence: List<Size>,      // every credit, in an order that obeys the links
@@ -140,7 +137,7 @@ fn contradictions(
   }
 
   for component in 0..no_later.components.count {
-    if found.size == max_conflicts { break }
+    if found.size == conflict.max_reported { break }
     group = no_later.components.members(component).map(at => Size(at)).sorted()
     rows = group.sum(at => Int(needs.size(at)))
 

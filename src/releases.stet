@@ -14,6 +14,7 @@ import ./cue_sheet { CueSheet }
 import ./edition { Edition }
 import ./scope { Code }
 import ./state { database, open, Release, State }
+import ./twins
 
 pub fn add_routes(edit router: http.Router<Text>) {
   router.write("POST /films/:film/territories/:code/releases", create)
@@ -58,6 +59,10 @@ fn create(caller: SignedIn<Text>, request: Request, film: Str, code: Code, form:
 fn must_be_ready(state: State, reader: Reader, code: Str, draft: Edition, fingerprint: Str) {
   if draft.fingerprint() != fingerprint or not briefing.is_met_by(state, reader, code, draft) {
     fail error.conflict("The draft has changed. Look at it again.", code: "draft_changed")
+  }
+
+  if not twins.among(state, reader, draft.credits()).is_empty() {
+    fail error.conflict("Someone is credited twice.", code: "in_conflict")
   }
 
   if not awaiting_proof(state, reader, draft.lines).is_empty() {

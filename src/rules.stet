@@ -1,12 +1,12 @@
 // The rules that every change to the stored data has to follow, whichever route makes it. A rule
 // with a message is one that a request may break, and gets 409. The others are for the day that a
 // route has a bug, and get 500.
-import unicode
 import server/private_rows { Reader }
 import server/saved_state { Tx }
 import ./briefing
 import ./scope
 import ./state { Entry, open, State }
+import ./twins
 
 pub fn guard_films(before: State, after: State, edit tx: Tx) {
   keeps_producer = after.films.all_changes(before.films, (_, old_film, new_film) => {
@@ -38,13 +38,17 @@ pub fn guard_credits(before: State, after: State, reader_for: fn(Str) -> Reader,
 
   tx.guard_rule("only its studio changes a credit, apart from proofing", by_right)
 
-  is_unique = after.credits.all_changes(before.credits, ((film, id), _, new_row) => {
-    row = new_row else return true
-    not has_twin(after, id, open(row, reader_for(film)), reader_for(film))
+  // Proofing is let through, or a contributor could learn of other entries by guessing at names.
+  // A twin that they make can't be released.
+  is_unique = after.credits.all_changes(before.credits, ((film, id), old_row, new_row) => {
+    reader = reader_for(film)
+    now = open(new_row else return true, reader)
+    (old_row is some(row) and is_proofing(before, film, tx.user_id, open(row, reader), now))
+      or not twins.has_twin(after, reader, id, now)
   })
 
   tx.guard_rule(
-    "nobody is credited twice for one role in one territory",
+    "no studio credits someone twice for one role in one territory",
     is_unique,
     message: "That person already has this role in one of these territories.",
   )
@@ -67,28 +71,6 @@ fn is_proofing(state: State, film: Str, member: Str, was: Entry, now: Entry?) ->
       and entry == Entry { ..was, name: entry.name, proof: :approved }
     :waived => state.is_producer(film, member) and entry == Entry { ..was, proof: :waived }
   }
-}
-
-// Two studios may each promise the same person the same credit. The second has to put its
-// conditions on the first one's entry, or the name would be shown twice.
-fn has_twin(state: State, id: Str, entry: Entry, reader: Reader) -> Bool {
-  (film, role, name) = (reader.owner, unicode.name_key(entry.role), unicode.name_key(entry.name))
-  var alike = state.credits.all_with_key(it => it.role_and_name, (film, role, name)).keys()
-  if entry.contributor is some(account) {
-    alike += state.credits.all_with_key(it => it.role_and_member, (film, role, account.id)).keys()
-  }
-
-  state.credits.get_all(alike).any(((key, row)) => {
-    other = open(row, reader)
-    key.1 != id
-      and not are_namesakes(entry, other)
-      and scope.overlap(entry.territories, other.territories)
-  })
-}
-
-// Only their accounts can show that two people with one name are different people.
-fn are_namesakes(a: Entry, b: Entry) -> Bool {
-  a.contributor is some(one) and b.contributor is some(other) and one.id != other.id
 }
 
 pub fn guard_conditions(before: State, after: State, reader_for: fn(Str) -> Reader, edit tx: Tx) {
@@ -152,9 +134,10 @@ pub fn guard_releases(before: State, after: State, reader_for: fn(Str) -> Reader
     released = open(new_row else return true, reader)
     briefing.is_met_by(after, reader, code, released)
       and briefing.awaiting_proof(after, reader, released.lines).is_empty()
+      and twins.among(after, reader, released.credits()).is_empty()
   })
 
-  tx.guard_rule("a release meets its brief, and its names are proofed", is_sound)
+  tx.guard_rule("a release meets its brief, and its names are proofed and distinct", is_sound)
 }
 
 pub fn guard_quotas(before: State, after: State, edit tx: Tx) {

@@ -143,6 +143,11 @@ test "a studio can't carry a proof over to another name or person" {
   expect not is_allowed_from(before, "nora", state => enter(edit state, "a", changed))
 }
 
+test "a contributor may take another entry's name, and a studio may not" {
+  expect who_may(state => enter(edit state, "a", proofed(:approved, "di"))) == "ann"
+  expect who_may(state => enter(edit state, "a", proofed(:waiting, "di"))) == ""
+}
+
 // ## Releases
 
 // The sample, with both names proofed.
@@ -187,6 +192,12 @@ test "an edition can't be released once the film has moved on from it" {
   }
 
   expect not is_allowed_from(before, "pat", state => release(edit state, 1, draft))
+}
+
+test "an edition that credits someone twice can't be released" {
+  var before = ready_state()
+  enter(edit before, "a", proofed(:approved, "di"))
+  expect not is_allowed_from(before, "pat", state => release(edit state, 1, draft_of(before)))
 }
 
 test "a release is never changed or removed" {

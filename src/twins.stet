@@ -1,0 +1,49 @@
+// Finds twins: two entries that give one person the same role in one territory. Two studios may
+// each promise the same credit. The second has to put its conditions on the first one's entry, or
+// the name would be shown twice.
+import unicode
+import server/private_rows { Reader }
+import ./brief { Credit }
+import ./conflict { Conflict }
+import ./scope
+import ./state { Entry, open, State }
+
+pub fn has_twin(state: State, reader: Reader, id: Str, entry: Entry) -> Bool {
+  (film, role, name) = (reader.owner, unicode.name_key(entry.role), unicode.name_key(entry.name))
+  var alike = state.credits.all_with_key(it => it.role_and_name, (film, role, name)).keys()
+  if entry.contributor is some(account) {
+    alike += state.credits.all_with_key(it => it.role_and_member, (film, role, account.id)).keys()
+  }
+
+  state.credits.get_all(alike).any(((key, row)) => {
+    other = open(row, reader)
+    key.1 != id
+      and not are_namesakes(entry, other)
+      and scope.overlap(entry.territories, other.territories)
+  })
+}
+
+// Only their accounts can show that two people with one name are different people.
+fn are_namesakes(a: Entry, b: Entry) -> Bool {
+  a.contributor is some(one) and b.contributor is some(other) and one.id != other.id
+}
+
+// The twins among one territory's credits. A studio can't enter one, but a contributor can make one
+// by correcting their name, since refusing that would tell them of the other entry.
+pub fn among(state: State, reader: Reader, credits: [Credit]) -> List<Conflict> {
+  var firsts = Map<(Text, Text), Size>(), found = List<Conflict>()
+  for at, credit in credits {
+    first = firsts.get_or_insert((unicode.name_key(credit.role), unicode.name_key(credit.name)), at)
+    if first == at { continue }
+    if not are_namesakes(entry_of(state, reader, credits[first]), entry_of(state, reader, credit)) {
+      found.push(Conflict(:credited_twice, [first, at], []))
+      if found.size == conflict.max_reported { break }
+    }
+  }
+
+  found
+}
+
+fn entry_of(state: State, reader: Reader, credit: Credit) -> Entry {
+  open(state.credits.get((reader.owner, credit.id)) else panic("the credit is on record"), reader)
+}
