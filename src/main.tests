@@ -6,7 +6,7 @@ import server/request_search
 import server/scenarios { Reply, TestClient, anonymous, as_user, power_loss, start }
 import server/two_worlds
 import ./brief { Term }
-import ./samples { as_long_as, before, min_frames }
+import ./samples { as_long_as, before, min_frames, same_card_as }
 
 fn with_server(scene: fn()) { scenarios.run(main, scene) }
 
@@ -188,6 +188,19 @@ test "one studio can't undo another's condition, even by way of its own credit" 
 
     expect sam.delete("{film}/conditions/{id}").status() == 204
     expect nora.delete("{film}/credits/{ann}").status() == 204
+  })
+}
+
+test "a credit can't leave a territory where another studio's condition names it" with scenarios {
+  with_server(() => {
+    crew = start_film()
+    ann = crew.enter(crew.nora, `{"name":"Ann","role":"Director"}`)
+    bob = crew.enter(crew.sam, `{"name":"Bob","role":"Director"}`)
+    _ = crew.promise(crew.nora, ann, same_card_as(bob), ["FR"])
+
+    expect crew.sam.patch("{crew.film}/credits/{bob}", `{"territories":["JP"]}`).status() == 409
+    expect crew.sam.patch("{crew.film}/credits/{bob}", `{"territories":["FR"]}`).status() == 200
+    expect crew.draft("FR").int_at("edition.cards.0.lines.size") == 2
   })
 }
 

@@ -4,7 +4,7 @@
 import server/private_rows { Reader }
 import server/saved_state { Tx }
 import ./briefing
-import ./scope
+import ./dependents
 import ./state { Entry, open, State }
 import ./twins
 
@@ -82,12 +82,11 @@ pub fn guard_conditions(before: State, after: State, reader_for: fn(Str) -> Read
 
   tx.guard_rule("only its studio changes a condition", by_right)
 
-  // Otherwise one studio could undo another's promise by taking away the credit that it's about.
   still_apply = after.credits.all_changes(before.credits, ((film, id), old_row, new_row) => {
-    was = old_row else return true
-    now = new_row else return not is_named_by_a_condition(after, film, id)
     reader = reader_for(film)
-    not strands_a_condition(after, id, open(was, reader), open(now, reader), reader)
+    was = open(old_row else return true, reader)
+    now = open(new_row else return not dependents.has_any(after, film, id), reader)
+    not dependents.are_stranded(after, reader, id, was.territories, now.territories)
   })
 
   tx.guard_rule(
@@ -95,27 +94,6 @@ pub fn guard_conditions(before: State, after: State, reader_for: fn(Str) -> Read
     still_apply,
     message: "A condition depends on this credit. Withdraw that first.",
   )
-}
-
-fn is_named_by_a_condition(state: State, film: Str, credit: Str) -> Bool {
-  state.conditions.count_by(it => it.credit, (film, credit)) > 0
-    or state.conditions.count_by(it => it.other, (film, credit)) > 0
-}
-
-// Whether the credit has left a territory in which a condition on it applied.
-fn strands_a_condition(state: State, credit: Str, was: Entry, now: Entry, reader: Reader) -> Bool {
-  var dropped = Set<Text>()
-  for (_, code) in state.territories.all().under(reader.owner).keys() {
-    if scope.includes(was.territories, code) and not scope.includes(now.territories, code) {
-      dropped.add(code)
-    }
-  }
-
-  if dropped.is_empty() { return false }
-  state.conditions.all_with_key(it => it.credit, (reader.owner, credit)).values().any(row => {
-    codes = open(row, reader).territories else return true
-    codes.any(code => dropped.has(code))
-  })
 }
 
 pub fn guard_releases(before: State, after: State, reader_for: fn(Str) -> Reader, edit tx: Tx) {

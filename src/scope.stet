@@ -19,3 +19,28 @@ pub fn overlap(a: Codes?, b: Codes?) -> Bool {
   codes = a else return true
   codes.any(code => includes(b, code))
 }
+
+// The territories that a scope has given up, of which there's at least one.
+pub type Loss { was: Set<Text>?, now: Set<Text> }
+
+// Returns none if `now` has all that `was` had. To go from every territory to a list is always a
+// loss, even if the list has all of today's, since it leaves out any that's added later.
+pub fn loss(was: Codes?, now: Codes?) -> Loss? {
+  kept = set_of(try now)
+  codes = was else return Loss { was: none, now: kept }
+  if codes.all(code => kept.has(code)) { return none }
+  Loss { was: set_of(codes), now: kept }
+}
+
+fn set_of(codes: Codes) -> Set<Text> {
+  var set = Set<Text>()
+  for code in codes { set.add(code) }
+  set
+}
+
+fn Loss.has(self, code: Str) -> Bool { (@was?.has(code) else true) and not @now.has(code) }
+
+pub fn Loss.touches(self, scope: Codes?) -> Bool {
+  codes = scope else return true
+  codes.any(code => @has(code))
+}

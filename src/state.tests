@@ -3,6 +3,7 @@
 import ./arrange { arrange }
 import ./briefing
 import ./samples
+import ./scope { Code }
 
 fn film_by(producer: Str) -> Film { Film { title: "Moon Fox", producer } }
 fn seat(studio: Str) -> Seat { Seat { account: "someone", studio } }
@@ -109,6 +110,43 @@ test "only its studio records, changes or withdraws a condition" {
   expect who_may(state => promise(edit state, "solo", "North", :on_card)) == ""
   expect who_may(state => state.conditions.remove(("fox", "solo"))) == "sam"
   expect who_may(state => state.credits.remove(("fox", "d"))) == ""
+}
+
+fn any_scope() -> Codes? {
+  match each("", "FR", "JP", "FR JP") {
+    "" => none
+    listed => Codes.of(listed.words().map(code => Code.of(code) else panic("it's a code")))
+  }
+}
+
+// "DE" stands for a territory that the producer may add later.
+fn codes_in(listed: Codes?) -> List<Text> {
+  codes = listed else return ["DE", "FR", "JP"]
+  codes.map(code => copy code[..])
+}
+
+test "a credit may leave just the territories where no condition depends on it" {
+  (anns, was, now, promised) = (any_scope(), any_scope(), any_scope(), any_scope())
+  is_on_di = each(true, false)
+  (credit, other, its_scope) = if is_on_di { ("d", "a", was) } else { ("a", "d", anns) }
+
+  // The route refuses a condition that lists a territory which doesn't show its credit.
+  if promised is not none and not codes_in(promised).all(code => codes_in(its_scope).has(code)) {
+    return
+  }
+
+  var before = sample_state()
+  allot(edit before, "JP", 1_000)
+  enter(edit before, "a", Entry { ..anns_entry(), territories: anns })
+  enter(edit before, "d", Entry { ..entry_for("Di"), territories: was })
+  clause = Clause { studio: "South", credit, term: samples.before(other), territories: promised }
+  before.conditions.put(("fox", "solo"), Private("fox", clause))
+
+  needed =
+    codes_in(promised).filter(code => codes_in(its_scope).has(code) and codes_in(was).has(code))
+  moved = Entry { ..entry_for("Di"), territories: now }
+  expect is_allowed_from(before, "nora", state => enter(edit state, "d", moved))
+    == needed.all(code => codes_in(now).has(code))
 }
 
 test "a film has at most 10,000 conditions" {
