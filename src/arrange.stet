@@ -9,7 +9,7 @@ import ./sharing
 
 // Fails with `Conflicts` if it can't meet the brief.
 pub fn arrange(brief: Brief, effort: Int = sharing.usual_effort) -> List<Line> {
-  claim if succeeds { edition.meets(brief, result) }
+  claim if succeeds { edition.is_good(brief, result) }
 
   needs = Needs(brief)
   ordered = order.find(brief, needs)

@@ -1,6 +1,6 @@
 // An edition of the credits, and the check that it meets its brief. The spec functions say what
-// that means in terms of what's on the screen. `meets` is a fast check that's proved to imply them,
-// so the code that arranges an edition doesn't have to be trusted.
+// that means in terms of what's on the screen. `meets` is a fast check that's proved to agree
+// with them, so the code that arranges an edition doesn't have to be trusted.
 import codec
 import json { Json }
 import sha256
@@ -41,6 +41,18 @@ pub fn Line.end(self, territory: Territory) -> Int {
 }
 
 // ## What an edition has to be
+
+pub spec fn is_good(brief: Brief, lines: [Line]) -> Bool {
+  has_each_credit_once(brief.credits, lines)
+    and is_laid_out(brief.territory, lines)
+    and keeps_each_condition(brief.conditions, lines)
+}
+
+pub spec fn is_laid_out(territory: Territory, lines: [Line]) -> Bool {
+  every line in lines { fits(territory, line) }
+    and has_no_overlaps(territory, lines)
+    and has_no_gaps(territory, lines)
+}
 
 spec fn has_each_credit_once(credits: [Credit], lines: [Line]) -> Bool {
   every credit in credits {
@@ -86,6 +98,19 @@ spec fn has_no_overlaps(territory: Territory, lines: [Line]) -> Bool {
   every j in 0..lines.size {
     every i in 0..j { is_clear_of(territory, lines[i], lines[j]) }
   }
+}
+
+// Whether `next` leaves no blank rows or frames after `line`.
+spec fn is_close_behind(territory: Territory, line: Line, next: Line) -> Bool {
+  if is_same_card(line, next) { return next.row <= line.row + line.size }
+  match line.place {
+    :card => next.start <= line.start + line.frames
+    :roll => next.start <= line.start + line.size * territory.roll_row_frames
+  }
+}
+
+spec fn has_no_gaps(territory: Territory, lines: [Line]) -> Bool {
+  every i in 1..lines.size { is_close_behind(territory, lines[i - 1], lines[i]) }
 }
 
 spec fn is_read_before(a: Line, b: Line) -> Bool {
@@ -136,13 +161,7 @@ spec fn keeps_each_condition(conditions: [Condition], lines: [Line]) -> Bool {
 // ## The check
 
 pub fn meets(brief: Brief, lines: [Line]) -> Bool {
-  claim if result { has_each_credit_once(brief.credits, lines) }
-  claim if result {
-    every line in lines { fits(brief.territory, line) }
-  }
-
-  claim if result { has_no_overlaps(brief.territory, lines) }
-  claim if result { keeps_each_condition(brief.conditions, lines) }
+  claim result == is_good(brief, lines)
 
   positions = positions_by_id(lines) else return false
   has_just(brief.credits, lines, positions)
@@ -158,7 +177,7 @@ spec fn locates(positions: Map<Text, Int>, lines: [Line]) -> Bool {
 
 // Returns none if a credit has two lines.
 fn positions_by_id(lines: [Line]) -> Map<Text, Int>? {
-  claim if result is some(found) { locates(found, lines) }
+  claim if result is some(found) { locates(found, lines) } else { not has_no_repeats(lines) }
 
   var positions = Map<Text, Int>()
   for at, line in lines {
@@ -174,13 +193,11 @@ fn positions_by_id(lines: [Line]) -> Map<Text, Int>? {
 
 fn has_just(credits: [Credit], lines: [Line], positions: Map<Text, Int>) -> Bool {
   proved require locates(positions, lines)
-  claim if result { has_each_credit_once(credits, lines) }
+  claim result == has_each_credit_once(credits, lines)
 
   var is_promised = List.filled(lines.size, false)
-  for credit in credits {
-    invariant every i in 0..lines.size {
-      if is_promised[i] { credits.has(lines[i].credit) }
-    }
+  for done, credit in credits {
+    invariant every i in 0..lines.size { is_promised[i] == credits[..done].has(lines[i].credit) }
 
     at = positions.get(credit.id) else return false
     if lines[at].credit != credit { return false }
@@ -202,11 +219,11 @@ fn has_room(territory: Territory, line: Line) -> Bool {
 }
 
 fn is_in_sequence(territory: Territory, lines: [Line]) -> Bool {
-  claim if result { has_no_overlaps(territory, lines) }
+  claim result == (has_no_overlaps(territory, lines) and has_no_gaps(territory, lines))
 
   for at, line in lines {
     // Being clear of one another is transitive, so it's enough to compare neighbors.
-    invariant has_no_overlaps(territory, lines[..at])
+    invariant has_no_overlaps(territory, lines[..at]) and has_no_gaps(territory, lines[..at])
 
     if at > 0 and not follows(territory, lines[at - 1], line) { return false }
   }
@@ -229,7 +246,7 @@ fn share_a_card(a: Line, b: Line) -> Bool {
 
 fn keeps_all(brief: Brief, lines: [Line], positions: Map<Text, Int>) -> Bool {
   proved require locates(positions, lines) and has_no_overlaps(brief.territory, lines)
-  claim if result { keeps_each_condition(brief.conditions, lines) }
+  claim result == keeps_each_condition(brief.conditions, lines)
 
   for condition in brief.conditions {
     at = positions.get(condition.credit) else continue
@@ -249,7 +266,7 @@ fn is_kept(
 ) -> Bool {
   proved require 0 <= at < lines.size and locates(positions, lines)
   proved require has_no_overlaps(territory, lines)
-  claim if result { keeps(lines, at, term) }
+  claim result == keeps(lines, at, term)
 
   line = lines[at]
   is_last = at == lines.size - 1
