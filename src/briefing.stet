@@ -2,50 +2,87 @@
 import server/private_rows { Reader }
 import ./brief { Brief, Condition, Credit }
 import ./edition { Edition, Line }
-import ./scope { Codes }
-import ./state { Clause, Entry, open, State }
+import ./scope { applies }
+import ./state { open, State }
 
-spec fn applies(codes: Codes?, code: Str) -> Bool {
-  if codes is some(listed) {
-    any each in listed { each == code }
-  } else {
-    true
-  }
+// ## What's on record for a territory
+
+spec fn is_promised(state: State, reader: Reader, code: Str, credit: Credit) -> Bool {
+  state.entry(reader, credit.id) is some(entry)
+    and applies(entry.territories, code)
+    and (entry.name == credit.name and entry.role == credit.role)
 }
 
 spec fn has_just_its_credits(state: State, reader: Reader, code: Str, credits: [Credit]) -> Bool {
   every id: Text {
-    if state.credits.row((reader.owner, id))?.read(reader) is some(entry)
-        and applies(entry.territories, code) {
+    if state.entry(reader, id) is some(entry) and applies(entry.territories, code) {
       credits.has(Credit { id, name: entry.name, role: entry.role })
     }
-  }
-    and every credit in credits {
-      state.credits.row((reader.owner, credit.id))?.read(reader) is some(entry)
-        and applies(entry.territories, code)
-    }
+  } and every credit in credits { is_promised(state, reader, code, credit) }
 }
 
-spec fn has_all_its_conditions(
+spec fn has_just_its_conditions(
   state: State,
   reader: Reader,
   code: Str,
   conditions: [Condition],
 ) -> Bool {
   every id: Text {
-    if state.conditions.row((reader.owner, id))?.read(reader) is some(clause)
-        and applies(clause.territories, code) {
+    if state.clause(reader, id) is some(clause) and applies(clause.territories, code) {
       conditions.has(Condition { id, credit: clause.credit, term: clause.term })
     }
   }
+    and every condition in conditions {
+      state.clause(reader, condition.id) is some(clause)
+        and applies(clause.territories, code)
+        and (clause.credit == condition.credit and clause.term == condition.term)
+    }
 }
+
+// Rule 1 of NOTES.md, in terms of the stored rows.
+spec fn credits_each_once(state: State, reader: Reader, code: Str, lines: [Line]) -> Bool {
+  every id: Text {
+    if state.entry(reader, id) is some(entry) and applies(entry.territories, code) {
+      any line in lines { line.credit.id == id }
+    }
+  }
+    and every line in lines { is_promised(state, reader, code, line.credit) }
+    and edition.has_no_repeats(lines)
+}
+
+// Rule 2.
+spec fn keeps_each_clause(state: State, reader: Reader, code: Str, lines: [Line]) -> Bool {
+  every id: Text {
+    if state.clause(reader, id) is some(clause) and applies(clause.territories, code) {
+      edition.gives(lines, clause.credit, clause.term)
+    }
+  }
+}
+
+// Rule 3.
+spec fn fits_its_territory(state: State, reader: Reader, code: Str, shown: Edition) -> Bool {
+  state.territories.row((reader.owner, code))?.read(reader) == shown.territory
+    and edition.is_laid_out(shown.territory, shown.lines)
+}
+
+pub spec fn is_true_to_record(state: State, reader: Reader, code: Str, shown: Edition) -> Bool {
+  credits_each_once(state, reader, code, shown.lines)
+    and keeps_each_clause(state, reader, code, shown.lines)
+    and fits_its_territory(state, reader, code, shown)
+}
+
+pub spec fn is_proofed(state: State, reader: Reader, id: Str) -> Bool {
+  state.entry(reader, id)?.proof is some(:approved | :waived)
+}
+
+// ## Gathering it
 
 // Returns none if the film has no such territory.
 pub fn brief_for(state: State, reader: Reader, code: Str) -> Brief? {
   claim result?.territory == state.territories.row((reader.owner, code))?.read(reader)
   claim if result is some(brief) { has_just_its_credits(state, reader, code, brief.credits) }
   claim if result is some(brief) {
-    has_all_its_conditions(state, reader, code, brief.conditions)
+    has_just_its_conditions(state, reader, code, brief.conditions)
   }
 
   territory = open(try state.territories.get((reader.owner, code)), reader)
@@ -65,7 +102,7 @@ fn credits_in(state: State, reader: Reader, code: Str) -> List<Credit> {
 }
 
 fn conditions_in(state: State, reader: Reader, code: Str) -> List<Condition> {
-  claim has_all_its_conditions(state, reader, code, result)
+  claim has_just_its_conditions(state, reader, code, result)
 
   state.conditions.all().under(reader.owner).keys().filter_map(key => {
     clause = open(state.conditions.get(key) else panic("the walk gave its key"), reader)
@@ -76,12 +113,22 @@ fn conditions_in(state: State, reader: Reader, code: Str) -> List<Condition> {
 
 // Whether this edition meets everything that's on record for the territory.
 pub fn is_met_by(state: State, reader: Reader, code: Str, shown: Edition) -> Bool {
+  claim result == is_true_to_record(state, reader, code, shown)
+
   brief = brief_for(state, reader, code) else return false
   shown.territory == brief.territory and edition.meets(brief, shown.lines)
 }
 
 // The credits on these lines whose names are neither approved nor waived. They have to exist.
 pub fn awaiting_proof(state: State, reader: Reader, lines: [Line]) -> List<Credit> {
+  claim every line in lines {
+    result.has(line.credit) != is_proofed(state, reader, line.credit.id)
+  }
+
+  claim every credit in result {
+    any line in lines { line.credit == credit }
+  }
+
   lines.map(line => line.credit).filter(credit => {
     row = state.credits.get((reader.owner, credit.id)) else panic("the lines meet the brief")
     open(row, reader).proof is :waiting

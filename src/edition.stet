@@ -62,7 +62,7 @@ spec fn has_each_credit_once(credits: [Credit], lines: [Line]) -> Bool {
     and has_no_repeats(lines)
 }
 
-spec fn has_no_repeats(lines: [Line]) -> Bool {
+pub spec fn has_no_repeats(lines: [Line]) -> Bool {
   every i in 0..lines.size {
     every j in 0..lines.size {
       if lines[i].credit.id == lines[j].credit.id { i == j }
@@ -150,12 +150,14 @@ spec fn keeps(lines: [Line], at: Int, term: Term) -> Bool {
   }
 }
 
-spec fn keeps_each_condition(conditions: [Condition], lines: [Line]) -> Bool {
-  every condition in conditions {
-    every at in 0..lines.size {
-      if lines[at].credit.id == condition.credit { keeps(lines, at, condition.term) }
-    }
+pub spec fn gives(lines: [Line], credit: Str, term: Term) -> Bool {
+  every at in 0..lines.size {
+    if lines[at].credit.id == credit { keeps(lines, at, term) }
   }
+}
+
+spec fn keeps_each_condition(conditions: [Condition], lines: [Line]) -> Bool {
+  every condition in conditions { gives(lines, condition.credit, condition.term) }
 }
 
 // ## The check

@@ -10,7 +10,17 @@ fn is_code(text: Str) -> Bool {
 // A scope is a `Codes?`, where none means every territory, including any that's added later.
 pub type Codes = List<Code> where 1 <= it.size <= 250, "must list 1 to 250 territories"
 
+pub spec fn applies(scope: Codes?, code: Str) -> Bool {
+  if scope is some(listed) {
+    any each in listed { each == code }
+  } else {
+    true
+  }
+}
+
 pub fn includes(scope: Codes?, code: Str) -> Bool {
+  claim result == applies(scope, code)
+
   codes = scope else return true
   codes.any(listed => listed == code)
 }

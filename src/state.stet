@@ -94,6 +94,15 @@ pub fn open<T: Copy + Owned>(stored: Private<T>, reader: Reader) -> T {
   stored.read(reader) else panic("a row is owned by the film in its key")
 }
 
+// For claims: a credit or a condition of the reader's film.
+pub spec fn State.entry(self, reader: Reader, id: Str) -> Entry? {
+  @credits.row((reader.owner, id))?.read(reader)
+}
+
+pub spec fn State.clause(self, reader: Reader, id: Str) -> Clause? {
+  @conditions.row((reader.owner, id))?.read(reader)
+}
+
 pub fn State.is_producer(self, film: Str, member: Str) -> Bool {
   @films.get(film)?.producer == member
 }
