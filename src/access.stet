@@ -60,10 +60,36 @@ pub fn Insider.must_coordinate(self, studio: Str) {
 // A credit, and the conditions on it with their ids.
 pub data OwnCredit { id: Text, entry: Entry, clauses: List<(Text, Clause)> }
 
+spec fn is_own(state: State, member: Str, film: Str, id: Str) -> Bool {
+  state.credits.row((film, id)) is some(row)
+    and row.read(private_rows.read_as(row.owner))?.contributor?.id == member
+}
+
+spec fn are_just_those_on(
+  state: State,
+  reader: Reader,
+  credit: Str,
+  clauses: [(Text, Clause)],
+) -> Bool {
+  every (id, clause) in clauses {
+    state.clause(reader, id) == clause and clause.credit == credit
+  }
+    and every id: Text {
+      if state.clause(reader, id)?.credit == credit {
+        any (listed, _) in clauses { listed == id }
+      }
+    }
+}
+
 pub fn own_credits(state: State, caller: SignedIn<Text>, film: Str) -> List<OwnCredit> {
+  spec rows_of_film = private_rows.read_as(film)
   claim every own in result { own.entry.contributor?.id == caller.id }
-  claim every own in result {
-    every (_, clause) in own.clauses { clause.credit == own.id }
+  claim every own in result { state.entry(rows_of_film, own.id) == own.entry }
+  claim every own in result { are_just_those_on(state, rows_of_film, own.id, own.clauses) }
+  claim every id: Text {
+    if is_own(state, caller.id, film, id) {
+      any own in result { own.id == id }
+    }
   }
 
   reader = private_rows.read_as(film)
@@ -74,15 +100,33 @@ pub fn own_credits(state: State, caller: SignedIn<Text>, film: Str) -> List<OwnC
 }
 
 fn clauses_on(state: State, reader: Reader, credit: Str) -> List<(Text, Clause)> {
-  claim every (_, clause) in result { clause.credit == credit }
+  claim are_just_those_on(state, reader, credit, result)
 
   rows = state.conditions.all_with_key(it => it.credit, (reader.owner, credit)).to_list()
-  rows.map((((_, id), row)) => (copy id, open(row, reader)))
+  prove every (key, row) in rows { key.0 == reader.owner and state.conditions.row(key) == row }
+  prove every (_, row) in rows {
+    if row.read(reader) is some(clause) { clause.credit == credit }
+  }
+
+  prove every id: Text {
+    if state.clause(reader, id)?.credit == credit {
+      any (key, _) in rows { key.1 == id }
+    }
+  }
+
+  clauses = rows.map((((_, id), row)) => (copy id, open(row, reader)))
+  prove every i in 0..rows.size {
+    clauses[i].0 == rows[i].0.1 and rows[i].1.read(reader) == clauses[i].1
+  }
+
+  clauses
 }
 
 // Returns none unless the credit is that of whoever is making the change.
 pub fn own_entry(state: State, tx: Tx, film: Str, id: Str) -> Entry? {
-  claim if result is some(entry) { entry.contributor?.id == tx.user_id }
+  spec rows_of_film = private_rows.read_as(film)
+  claim result
+    == if is_own(state, tx.user_id, film, id) { state.entry(rows_of_film, id) } else { none }
 
   entry = open(try state.credits.get((film, id)), private_rows.read_as(film))
   if entry.contributor?.id == tx.user_id { entry } else { none }
@@ -90,13 +134,22 @@ pub fn own_entry(state: State, tx: Tx, film: Str, id: Str) -> Entry? {
 
 // ## Everyone
 
+spec fn has_part(state: State, member: Str, film: Str) -> Bool {
+  is_insider(state, member, film) or any id: Text { is_own(state, member, film, id) }
+}
+
 // The ids of the films that the caller has a part in.
 pub fn films_of(state: State, caller: SignedIn<Text>) -> List<Text> {
-  var ids = Set.of(state.films.all_with_key(it => it.producer, caller.id).keys())
-  for (film, _) in state.seats.all_with_key(it => it.member, caller.id).keys() { ids.add(film) }
-  for (film, _) in state.credits.all_by(it => it.contributor).under(caller.id).keys() {
-    ids.add(film)
-  }
+  claim every film in result { has_part(state, caller.id, film) }
 
-  ids.keys().sorted()
+  produced = state.films.all_with_key(it => it.producer, caller.id).keys()
+  seats = state.seats.all_with_key(it => it.member, caller.id).keys()
+  credits = state.credits.all_by(it => it.contributor).under(caller.id).keys()
+  prove every film in produced { has_part(state, caller.id, film) }
+  prove every key in seats { has_part(state, caller.id, key.0) }
+  prove every key in credits { is_own(state, caller.id, key.0, key.1) }
+  prove every key in credits { has_part(state, caller.id, key.0) }
+  ids = produced + (seats + credits).map(key => key.0)
+  prove every film in ids { has_part(state, caller.id, film) }
+  Set.of(ids).keys().sorted()
 }
