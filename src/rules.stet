@@ -1,6 +1,6 @@
-// The rules that every change to the stored data has to follow, whichever route makes it. A rule
-// with a message is one that a request may break, and gets 409. The others are for the day that a
-// route has a bug, and get 500.
+// The rules that every change to the stored data has to follow, whichever route makes it.
+// `State.rules` applies them. Those that look inside rows are lent a way to read any film, so a
+// route that called them couldn't supply it.
 import server/private_rows { Reader }
 import server/saved_state { Tx }
 import ./briefing
@@ -8,50 +8,54 @@ import ./dependents
 import ./state { Entry, open, State }
 import ./twins
 
-pub fn guard_films(before: State, after: State, edit tx: Tx) {
-  keeps_producer = after.films.all_changes(before.films, (_, old_film, new_film) => {
-    old_film is none and new_film?.producer == tx.user_id
+// ## Films
+
+pub fn films_keep_producer(before: State, after: State, member: Str) -> Bool {
+  after.films.all_changes(before.films, (_, old_film, new_film) => {
+    old_film is none and new_film?.producer == member
   })
-
-  tx.guard_rule("a film stays with the producer who started it", keeps_producer)
-
-  appointed = after.seats.all_changes(before.seats, ((film, _), _, _) => {
-    before.is_producer(film, tx.user_id)
-  })
-
-  tx.guard_rule("only the producer appoints coordinators", appointed)
-
-  allotted = after.territories.all_changes(before.territories, ((film, _), _, territory) => {
-    before.is_producer(film, tx.user_id) and territory?.owner == film
-  })
-
-  tx.guard_rule("only the producer sets a territory, and none is removed", allotted)
 }
 
-pub fn guard_credits(before: State, after: State, reader_for: fn(Str) -> Reader, edit tx: Tx) {
-  by_right = after.credits.all_changes(before.credits, ((film, _), old_row, new_row) => {
+pub fn producer_appoints(before: State, after: State, member: Str) -> Bool {
+  after.seats.all_changes(before.seats, ((film, _), _, _) => before.is_producer(film, member))
+}
+
+pub fn producer_allots(before: State, after: State, member: Str) -> Bool {
+  after.territories.all_changes(before.territories, ((film, _), _, territory) => {
+    before.is_producer(film, member) and territory?.owner == film
+  })
+}
+
+// ## Credits
+
+pub fn studio_edits_credits(
+  before: State,
+  after: State,
+  member: Str,
+  reader_for: fn(Str) -> Reader,
+) -> Bool {
+  after.credits.all_changes(before.credits, ((film, _), old_row, new_row) => {
     reader = reader_for(film)
     (was, now) = (old_row.map(row => open(row, reader)), new_row.map(row => open(row, reader)))
-    is_studio_edit(before.studio_of(film, tx.user_id), was, now)
-      or (was is some(entry) and is_proofing(before, film, tx.user_id, entry, now))
+    is_studio_edit(before.studio_of(film, member), was, now)
+      or (was is some(entry) and is_proofing(before, film, member, entry, now))
   })
+}
 
-  tx.guard_rule("only its studio changes a credit, apart from proofing", by_right)
-
-  // Proofing is let through, or a contributor could learn of other entries by guessing at names.
-  // A twin that they make can't be released.
-  is_unique = after.credits.all_changes(before.credits, ((film, id), old_row, new_row) => {
+// Proofing is let through, or a contributor could learn of other entries by guessing at names. A
+// twin that they make can't be released.
+pub fn studios_enter_no_twins(
+  before: State,
+  after: State,
+  member: Str,
+  reader_for: fn(Str) -> Reader,
+) -> Bool {
+  after.credits.all_changes(before.credits, ((film, id), old_row, new_row) => {
     reader = reader_for(film)
     now = open(new_row else return true, reader)
-    (old_row is some(row) and is_proofing(before, film, tx.user_id, open(row, reader), now))
+    (old_row is some(row) and is_proofing(before, film, member, open(row, reader), now))
       or not twins.has_twin(after, reader, id, now)
   })
-
-  tx.guard_rule(
-    "no studio credits someone twice for one role in one territory",
-    is_unique,
-    message: "That person already has this role in one of these territories.",
-  )
 }
 
 // A studio may keep a proof while the name and the person stay the same, but can't make one.
@@ -73,50 +77,55 @@ fn is_proofing(state: State, film: Str, member: Str, was: Entry, now: Entry?) ->
   }
 }
 
-pub fn guard_conditions(before: State, after: State, reader_for: fn(Str) -> Reader, edit tx: Tx) {
-  by_right = after.conditions.all_changes(before.conditions, ((film, _), old_row, new_row) => {
-    (reader, studio) = (reader_for(film), before.studio_of(film, tx.user_id))
+// ## Conditions
+
+pub fn studio_edits_conditions(
+  before: State,
+  after: State,
+  member: Str,
+  reader_for: fn(Str) -> Reader,
+) -> Bool {
+  after.conditions.all_changes(before.conditions, ((film, _), old_row, new_row) => {
+    (reader, studio) = (reader_for(film), before.studio_of(film, member))
     (was, now) = (old_row.map(row => open(row, reader)), new_row.map(row => open(row, reader)))
     (was is none or was?.studio == studio) and (now is none or now?.studio == studio)
   })
+}
 
-  tx.guard_rule("only its studio changes a condition", by_right)
-
-  still_apply = after.credits.all_changes(before.credits, ((film, id), old_row, new_row) => {
+pub fn conditions_still_apply(before: State, after: State, reader_for: fn(Str) -> Reader) -> Bool {
+  after.credits.all_changes(before.credits, ((film, id), old_row, new_row) => {
     reader = reader_for(film)
     was = open(old_row else return true, reader)
     now = open(new_row else return not dependents.has_any(after, film, id), reader)
     not dependents.are_stranded(after, reader, id, was.territories, now.territories)
   })
-
-  tx.guard_rule(
-    "a credit stays while a condition depends on it",
-    still_apply,
-    message: "A condition depends on this credit. Withdraw that first.",
-  )
 }
 
-pub fn guard_releases(before: State, after: State, reader_for: fn(Str) -> Reader, edit tx: Tx) {
-  is_fixed = after.releases.all_old_rows(before.releases, _ => false)
+// ## Releases
+
+pub fn releases_are_fixed(before: State, after: State) -> Bool {
+  after.releases.all_old_rows(before.releases, _ => false)
     and after.editions.all_old_rows(before.editions, _ => false)
-  tx.guard_rule("a release never changes", is_fixed)
+}
 
-  by_producer = after.releases.all_changes(before.releases, (key, _, _) => {
-    before.is_producer(key.0, tx.user_id) and after.editions.has(key)
+pub fn producer_releases(before: State, after: State, member: Str) -> Bool {
+  after.releases.all_changes(before.releases, (key, _, _) => {
+    before.is_producer(key.0, member) and after.editions.has(key)
   }) and after.editions.all_changes(before.editions, (key, _, _) => after.releases.has(key))
+}
 
-  tx.guard_rule("only the producer releases, and a release has one edition", by_producer)
-
-  is_sound = after.editions.all_changes(before.editions, ((film, code, _), _, new_row) => {
+pub fn releases_are_sound(before: State, after: State, reader_for: fn(Str) -> Reader) -> Bool {
+  after.editions.all_changes(before.editions, ((film, code, _), _, new_row) => {
     reader = reader_for(film)
     released = open(new_row else return true, reader)
     briefing.is_met_by(after, reader, code, released)
       and briefing.awaiting_proof(after, reader, released.lines).is_empty()
       and twins.among(after, reader, released.credits()).is_empty()
   })
-
-  tx.guard_rule("a release meets its brief, and its names are proofed and distinct", is_sound)
 }
+
+// ## Quotas
+// An honest request may break one of these, and gets 409.
 
 pub fn guard_quotas(before: State, after: State, edit tx: Tx) {
   State { films, seats, territories, credits, conditions, releases, editions: _ } = after

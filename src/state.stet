@@ -1,6 +1,6 @@
 // The stored data. rules.stet has the rules that every change to it has to follow.
 import unicode
-import server/private_rows { Private, Reader }
+import server/private_rows { Private, read_as, Reader }
 import server/saved_state { Tx }
 import server/store
 import ./brief { Label, Term, Territory }
@@ -125,12 +125,62 @@ pub State is saved_state.Stored {
       editions: _,
     } = after
 
-    rules.guard_films(before, after, edit tx)
+    member = copy tx.user_id
+    kept_producers = tx.keeps_rule(
+      "a film stays with the producer who started it",
+      rules.films_keep_producer(before, after, member),
+    )
+    proved require kept_producers
 
-    // These are lent a way to read any film, so a route that called them couldn't supply it.
-    rules.guard_credits(before, after, film => private_rows.read_as(film), edit tx)
-    rules.guard_conditions(before, after, film => private_rows.read_as(film), edit tx)
-    rules.guard_releases(before, after, film => private_rows.read_as(film), edit tx)
+    kept_seats = tx.keeps_rule(
+      "only the producer appoints coordinators",
+      rules.producer_appoints(before, after, member),
+    )
+    proved require kept_seats
+
+    kept_territories = tx.keeps_rule(
+      "only the producer sets a territory, and none is removed",
+      rules.producer_allots(before, after, member),
+    )
+    proved require kept_territories
+
+    kept_credits = tx.keeps_rule(
+      "only its studio changes a credit, apart from proofing",
+      rules.studio_edits_credits(before, after, member, film => read_as(film)),
+    )
+    proved require kept_credits
+
+    tx.guard_rule(
+      "no studio credits someone twice for one role in one territory",
+      rules.studios_enter_no_twins(before, after, member, film => read_as(film)),
+      message: "That person already has this role in one of these territories.",
+    )
+
+    kept_conditions = tx.keeps_rule(
+      "only its studio changes a condition",
+      rules.studio_edits_conditions(before, after, member, film => read_as(film)),
+    )
+    proved require kept_conditions
+
+    tx.guard_rule(
+      "a credit stays while a condition depends on it",
+      rules.conditions_still_apply(before, after, film => read_as(film)),
+      message: "A condition depends on this credit. Withdraw that first.",
+    )
+
+    kept_fixed = tx.keeps_rule("a release never changes", rules.releases_are_fixed(before, after))
+    proved require kept_fixed
+
+    kept_releaser = tx.keeps_rule(
+      "only the producer releases, and a release has one edition",
+      rules.producer_releases(before, after, member),
+    )
+    proved require kept_releaser
+
+    tx.guard_rule(
+      "a release meets its brief, and its names are proofed and distinct",
+      rules.releases_are_sound(before, after, film => read_as(film)),
+    )
 
     rules.guard_quotas(before, after, edit tx)
   }
