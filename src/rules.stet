@@ -124,6 +124,17 @@ pub fn releases_are_sound(before: State, after: State, reader_for: fn(Str) -> Re
   })
 }
 
+pub fn releases_are_labeled(before: State, after: State, reader_for: fn(Str) -> Reader) -> Bool {
+  after.releases.all_changes(before.releases, (key, _, new_row) => {
+    (film, code, number) = key
+    reader = reader_for(film)
+    release = open(new_row else return true, reader)
+    released = open(after.editions.get(key) else return false, reader)
+    before.releases.count_under((film, code)) < number <= after.releases.count_under((film, code))
+      and release.fingerprint == released.fingerprint()
+  })
+}
+
 // ## Quotas
 // An honest request may break one of these, and gets 409.
 

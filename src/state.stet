@@ -104,11 +104,18 @@ pub spec fn State.clause(self, reader: Reader, id: Str) -> Clause? {
 }
 
 pub fn State.is_producer(self, film: Str, member: Str) -> Bool {
+  // The rules and the routes both call this and the next, so only these claims would show a slip.
+  claim result == (@films.row(film) is some(row) and row.producer == member)
+
   @films.get(film)?.producer == member
 }
 
 // Returns none unless the member is one of the film's coordinators.
-pub fn State.studio_of(self, film: Str, member: Str) -> Text? { @seats.get((film, member))?.studio }
+pub fn State.studio_of(self, film: Str, member: Str) -> Text? {
+  claim result == @seats.row((film, member))?.studio
+
+  @seats.get((film, member))?.studio
+}
 
 pub State is saved_state.Stored {
   keeps_members = true
@@ -177,10 +184,17 @@ pub State is saved_state.Stored {
     )
     proved require kept_releaser
 
-    tx.guard_rule(
+    kept_sound = tx.keeps_rule(
       "a release meets its brief, and its names are proofed and distinct",
       rules.releases_are_sound(before, after, film => read_as(film)),
     )
+    proved require kept_sound
+
+    kept_in_turn = tx.keeps_rule(
+      "a release has the next number, and its edition's fingerprint",
+      rules.releases_are_labeled(before, after, film => read_as(film)),
+    )
+    proved require kept_in_turn
 
     rules.guard_quotas(before, after, edit tx)
   }

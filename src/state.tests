@@ -238,6 +238,25 @@ test "an edition that credits someone twice can't be released" {
   expect not is_allowed_from(before, "pat", state => release(edit state, 1, draft_of(before)))
 }
 
+test "a release takes the next number, and the fingerprint of its own edition" {
+  (before, draft) = (ready_state(), draft_of(ready_state()))
+  expect is_allowed_from(before, "pat", state => release(edit state, 1, draft))
+  expect not is_allowed_from(before, "pat", state => release(edit state, each(0, 2), draft))
+  expect not is_allowed_from(before, "pat", state => {
+    release(edit state, 1, draft)
+    summary = Release { at: Moment.epoch(), fingerprint: "of another draft", note: none }
+    state.releases.put(("fox", "FR", 1), Private("fox", summary))
+  })
+}
+
+test "a release and its edition are saved together" {
+  expect not is_allowed_from(ready_state(), "pat", state => {
+    release(edit state, 1, draft_of(state))
+    key = ("fox", "FR", 1)
+    if each(true, false) { state.releases.remove(key) } else { state.editions.remove(key) }
+  })
+}
+
 test "a release is never changed or removed" {
   var before = ready_state()
   release(edit before, 1, draft_of(before))

@@ -28,14 +28,38 @@ fn are_namesakes(a: Entry, b: Entry) -> Bool {
   a.contributor is some(one) and b.contributor is some(other) and one.id != other.id
 }
 
+fn billing_of(credit: Credit) -> (Text, Text) {
+  (unicode.name_key(credit.role), unicode.name_key(credit.name))
+}
+
+spec fn are_told_apart(state: State, reader: Reader, a: Credit, b: Credit) -> Bool {
+  billing_of(a) != billing_of(b)
+    or (state.entry(reader, a.id)?.contributor is not none
+      and state.entry(reader, b.id)?.contributor is not none)
+}
+
 // The twins among one territory's credits. A studio can't enter one, but a contributor can make one
-// by correcting their name, since refusing that would tell them of the other entry.
+// by correcting their name, since refusing that would tell them of the other entry. One of the two
+// then has no account, since a correction can't give an account a second entry.
 pub fn among(state: State, reader: Reader, credits: [Credit]) -> List<Conflict> {
+  claim result.is_empty() == every j in 0..credits.size {
+    every i in 0..j { are_told_apart(state, reader, credits[i], credits[j]) }
+  }
+
   var firsts = Map<(Text, Text), Size>(), found = List<Conflict>()
   for at, credit in credits {
-    first = firsts.get_or_insert((unicode.name_key(credit.role), unicode.name_key(credit.name)), at)
+    invariant every billing, i in firsts { i < at and billing_of(credits[i]) == billing }
+    invariant every i in 0..at {
+      firsts.get(billing_of(credits[i])) is some(first) and first <= i
+    }
+
+    invariant found.is_empty() == every j in 0..at {
+      every i in 0..j { are_told_apart(state, reader, credits[i], credits[j]) }
+    }
+
+    first = firsts.get_or_insert(billing_of(credit), at)
     if first == at { continue }
-    if not are_namesakes(entry_of(state, reader, credits[first]), entry_of(state, reader, credit)) {
+    if not has_account(state, reader, credits[first]) or not has_account(state, reader, credit) {
       found.push(Conflict(:credited_twice, [first, at], []))
       if found.size == conflict.max_reported { break }
     }
@@ -44,6 +68,9 @@ pub fn among(state: State, reader: Reader, credits: [Credit]) -> List<Conflict> 
   found
 }
 
-fn entry_of(state: State, reader: Reader, credit: Credit) -> Entry {
-  open(state.credits.get((reader.owner, credit.id)) else panic("the credit is on record"), reader)
+fn has_account(state: State, reader: Reader, credit: Credit) -> Bool {
+  claim result == (state.entry(reader, credit.id)?.contributor is not none)
+
+  row = state.credits.get((reader.owner, credit.id)) else panic("the credit is on record")
+  open(row, reader).contributor is not none
 }
