@@ -125,8 +125,8 @@ fn clauses_on(state: State, reader: Reader, credit: Str) -> List<(Text, Clause)>
 // Returns none unless the credit is that of whoever is making the change.
 pub fn own_entry(state: State, tx: Tx, film: Str, id: Str) -> Entry? {
   spec rows_of_film = private_rows.read_as(film)
-  claim result
-    == if is_own(state, tx.user_id, film, id) { state.entry(rows_of_film, id) } else { none }
+  claim (result is not none) == is_own(state, tx.user_id, film, id)
+  claim if result is not none { identical(result, state.entry(rows_of_film, id)) }
 
   entry = open(try state.credits.get((film, id)), private_rows.read_as(film))
   if entry.contributor?.id == tx.user_id { entry } else { none }

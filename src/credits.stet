@@ -7,6 +7,7 @@ import server/saved_state { Tx }
 import server/verbs { Verbs }
 import ./access
 import ./brief { Label }
+import ./dependents
 import ./scope { Codes }
 import ./state { Account, database, Entry, open, Proof }
 import ./territories
@@ -86,6 +87,10 @@ fn change(
     }
 
     state.credits.put((film, id), Private(film, entry))
+    if dependents.are_stranded(state, insider.reader, id, current.territories, entry.territories) {
+      fail still_needed()
+    }
+
     http.json_of(200, reply_for(id, entry))
   })
 }
@@ -96,8 +101,13 @@ fn withdraw(caller: SignedIn<Text>, request: Request, film: Str, id: Str) -> Res
     current = open(error.found(state.credits.get((film, id))), insider.reader)
     insider.must_coordinate(current.studio)
     state.credits.remove((film, id))
+    if dependents.has_any(state, insider.reader, id) { fail still_needed() }
     http.empty(204)
   })
+}
+
+fn still_needed() -> error.Error {
+  error.conflict("A condition depends on this credit. Withdraw that first.")
 }
 
 fn form_of(entry: Entry) -> Form {

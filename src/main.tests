@@ -198,7 +198,8 @@ test "a credit can't leave a territory where another studio's condition names it
     bob = crew.enter(crew.sam, `{"name":"Bob","role":"Director"}`)
     _ = crew.promise(crew.nora, ann, same_card_as(bob), ["FR"])
 
-    expect crew.sam.patch("{crew.film}/credits/{bob}", `{"territories":["JP"]}`).status() == 409
+    refused = crew.sam.patch("{crew.film}/credits/{bob}", `{"territories":["JP"]}`)
+    expect refused.status() == 409 and refused.text_at("error") == "conflict"
     expect crew.sam.patch("{crew.film}/credits/{bob}", `{"territories":["FR"]}`).status() == 200
     expect crew.draft("FR").int_at("edition.cards.0.lines.size") == 2
   })

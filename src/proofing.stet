@@ -4,12 +4,13 @@ import format { Flat }
 import json { Json }
 import server/http { Request, Response, SignedIn }
 import server/private_rows { Private }
+import server/saved_state { Tx }
 import server/verbs { Verbs }
 import ./access
 import ./brief { Label }
 import ./conditions { ConditionReply }
 import ./credits { CreditReply }
-import ./state { database, Entry, open }
+import ./state { database, Entry, open, State }
 
 pub fn add_routes(edit router: http.Router<Text>) {
   // At the limits, one account may have all of a film's credits and conditions.
@@ -52,11 +53,19 @@ fn approve(
   spelling: Spelling,
 ) -> Response {
   database.write(request, caller, (state, tx) => {
-    current = error.found(access.own_entry(state, tx, film, id))
-    entry = Entry { ..current, name: spelling.name, proof: :approved }
-    state.credits.put((film, id), Private(film, entry))
-    http.json_of(200, credits.reply_for(id, entry))
+    http.json_of(200, approve_own(edit state, tx, film, id, spelling.name))
   })
+}
+
+pub fn approve_own(edit state: State, tx: Tx, film: Str, id: Str, name: Label) -> CreditReply {
+  spec reader = private_rows.read_as(film)
+  claim state.credits.differs_only_at((old state).credits, (film, id))
+  claim identical(state.entry(reader, id)?.territories, (old state).entry(reader, id)?.territories)
+
+  current = access.own_entry(state, tx, film, id) else fail error.not_found()
+  entry = Entry { ..current, name, proof: :approved }
+  state.credits.put((film, id), Private(film, entry))
+  credits.reply_for(id, entry)
 }
 
 // For someone who has no account, or can't be reached.

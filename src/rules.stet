@@ -44,7 +44,7 @@ pub fn studio_edits_credits(
 
 // Proofing is let through, or a contributor could learn of other entries by guessing at names. A
 // twin that they make can't be released.
-pub fn studios_enter_no_twins(
+fn studios_enter_no_twins(
   before: State,
   after: State,
   member: Str,
@@ -92,13 +92,39 @@ pub fn studio_edits_conditions(
   })
 }
 
-pub fn conditions_still_apply(before: State, after: State, reader_for: fn(Str) -> Reader) -> Bool {
+pub fn conditions_keep_credits(before: State, after: State, reader_for: fn(Str) -> Reader) -> Bool {
+  after.credits.all_changes(before.credits, ((film, id), _, new_row) => {
+    new_row is not none or not dependents.has_any(after, reader_for(film), id)
+  })
+}
+
+pub fn conditions_keep_scopes(before: State, after: State, reader_for: fn(Str) -> Reader) -> Bool {
   after.credits.all_changes(before.credits, ((film, id), old_row, new_row) => {
     reader = reader_for(film)
-    was = open(old_row else return true, reader)
-    now = open(new_row else return not dependents.has_any(after, film, id), reader)
-    not dependents.are_stranded(after, reader, id, was.territories, now.territories)
+    was = open(old_row else return true, reader).territories
+    now = open(new_row else return true, reader).territories
+    was == now or not dependents.are_stranded(after, reader, id, was, now)
   })
+}
+
+// A condition that's in force in a territory stays so, word for word, unless the member is one of
+// its studio's coordinators.
+pub spec fn keeps_others_promises(
+  before: State,
+  after: State,
+  member: Str,
+  reader: Reader,
+) -> Bool {
+  every id: Text {
+    every code: Text {
+      if dependents.is_in_force(before, reader, id, code)
+          and before.clause(reader, id)?.studio
+            != before.seats.row((reader.owner, member))?.studio {
+        dependents.is_in_force(after, reader, id, code)
+          and after.clause(reader, id) == before.clause(reader, id)
+      }
+    }
+  }
 }
 
 // ## Releases
@@ -135,10 +161,20 @@ pub fn releases_are_labeled(before: State, after: State, reader_for: fn(Str) -> 
   })
 }
 
-// ## Quotas
-// An honest request may break one of these, and gets 409.
+// ## Refusals
 
-pub fn guard_quotas(before: State, after: State, edit tx: Tx) {
+// An honest request may break one of these rules, and gets 409.
+pub fn guard_requests(before: State, after: State, reader_for: fn(Str) -> Reader, edit tx: Tx) {
+  tx.guard_rule(
+    "no studio credits someone twice for one role in one territory",
+    studios_enter_no_twins(before, after, tx.user_id, reader_for),
+    message: "That person already has this role in one of these territories.",
+  )
+
+  guard_quotas(before, after, edit tx)
+}
+
+fn guard_quotas(before: State, after: State, edit tx: Tx) {
   State { films, seats, territories, credits, conditions, releases, editions: _ } = after
   tx.guard_rule(
     "films per producer",

@@ -36,6 +36,10 @@ pub type Loss { was: Set<Text>?, now: Set<Text> }
 // Returns none if `now` has all that `was` had. To go from every territory to a list is always a
 // loss, even if the list has all of today's, since it leaves out any that's added later.
 pub fn loss(was: Codes?, now: Codes?) -> Loss? {
+  claim every code: Text {
+    (applies(was, code) and not applies(now, code)) == (result is some(lost) and lost.has(code))
+  }
+
   kept = set_of(try now)
   codes = was else return Loss { was: none, now: kept }
   if codes.all(code => kept.has(code)) { return none }
@@ -43,14 +47,20 @@ pub fn loss(was: Codes?, now: Codes?) -> Loss? {
 }
 
 fn set_of(codes: Codes) -> Set<Text> {
+  claim every code: Text { result.has(code) == applies(codes, code) }
+
   var set = Set<Text>()
   for code in codes { set.add(code) }
   set
 }
 
-fn Loss.has(self, code: Str) -> Bool { (@was?.has(code) else true) and not @now.has(code) }
+pub fn Loss.has(self, code: Str) -> Bool { (@was?.has(code) else true) and not @now.has(code) }
 
 pub fn Loss.touches(self, scope: Codes?) -> Bool {
+  claim every code: Text {
+    if applies(scope, code) and @has(code) { result }
+  }
+
   codes = scope else return true
   codes.any(code => @has(code))
 }

@@ -157,23 +157,30 @@ pub State is saved_state.Stored {
     )
     proved require kept_credits
 
-    tx.guard_rule(
-      "no studio credits someone twice for one role in one territory",
-      rules.studios_enter_no_twins(before, after, member, film => read_as(film)),
-      message: "That person already has this role in one of these territories.",
-    )
-
     kept_conditions = tx.keeps_rule(
       "only its studio changes a condition",
       rules.studio_edits_conditions(before, after, member, film => read_as(film)),
     )
     proved require kept_conditions
 
-    tx.guard_rule(
+    kept_dependents = tx.keeps_rule(
       "a credit stays while a condition depends on it",
-      rules.conditions_still_apply(before, after, film => read_as(film)),
-      message: "A condition depends on this credit. Withdraw that first.",
+      rules.conditions_keep_credits(before, after, film => read_as(film)),
     )
+    proved require kept_dependents
+
+    kept_scopes = tx.keeps_rule(
+      "a credit stays in the territories where a condition depends on it",
+      rules.conditions_keep_scopes(before, after, film => read_as(film)),
+    )
+    proved require kept_scopes
+
+    // The harm that the last three rules are against, without reference to how they test for it.
+    if not tx.skips_proof {
+      proved require every film: Text {
+        rules.keeps_others_promises(before, after, member, read_as(film))
+      }
+    }
 
     kept_fixed = tx.keeps_rule("a release never changes", rules.releases_are_fixed(before, after))
     proved require kept_fixed
@@ -196,6 +203,6 @@ pub State is saved_state.Stored {
     )
     proved require kept_in_turn
 
-    rules.guard_quotas(before, after, edit tx)
+    rules.guard_requests(before, after, film => read_as(film), edit tx)
   }
 }
