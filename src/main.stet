@@ -16,6 +16,7 @@ import ./conditions
 import ./credits
 import ./drafts
 import ./films
+import ./privacy
 import ./proofing
 import ./releases
 import ./state { database }

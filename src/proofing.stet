@@ -59,6 +59,12 @@ fn approve(
 
 pub fn approve_own(edit state: State, tx: Tx, film: Str, id: Str, name: Label) -> CreditReply {
   spec reader = private_rows.read_as(film)
+  claim succeeds == ((old state).entry(reader, id)?.contributor?.id == tx.user_id)
+  claim if fails { identical(state, old state) }
+  claim if succeeds and (old state).entry(reader, id) is some(was) {
+    identical(state.entry(reader, id), some(Entry { ..was, name, proof: :approved }))
+  }
+
   claim state.credits.differs_only_at((old state).credits, (film, id))
   claim identical(state.entry(reader, id)?.territories, (old state).entry(reader, id)?.territories)
 

@@ -163,7 +163,8 @@ pub fn releases_are_labeled(before: State, after: State, reader_for: fn(Str) -> 
 
 // ## Refusals
 
-// An honest request may break one of these rules, and gets 409.
+// An honest request may break one of these rules, and gets 409. Put any new one here, where
+// privacy.stet proves that it never refuses a contributor.
 pub fn guard_requests(before: State, after: State, reader_for: fn(Str) -> Reader, edit tx: Tx) {
   tx.guard_rule(
     "no studio credits someone twice for one role in one territory",
@@ -174,11 +175,22 @@ pub fn guard_requests(before: State, after: State, reader_for: fn(Str) -> Reader
   guard_quotas(before, after, edit tx)
 }
 
+spec fn only_edits_credits(before: State, after: State) -> Bool {
+  identical(after, State { ..before, credits: after.credits }) and every key: (Text, Text) {
+    if after.credits.row(key) is not none { before.credits.row(key) is not none }
+  }
+}
+
 fn guard_quotas(before: State, after: State, edit tx: Tx) {
+  claim if only_edits_credits(before, after) and (old tx).broken_rule is none {
+    tx.broken_rule is none
+  }
+
   State { films, seats, territories, credits, conditions, releases, editions: _ } = after
+  member = copy tx.user_id
   tx.guard_rule(
     "films per producer",
-    films.count_by(it => it.producer, tx.user_id) <= 20,
+    films.all_changes(before.films, (_, _, _) => films.count_by(it => it.producer, member) <= 20),
     message: "A producer may have 20 films.",
   )
 
@@ -199,7 +211,9 @@ fn guard_quotas(before: State, after: State, edit tx: Tx) {
 
   tx.guard_rule(
     "credits per film",
-    credits.all_changes(before.credits, ((film, _), _, _) => credits.count_under(film) <= 10_000),
+    credits.all_changes(before.credits, ((film, _), old_row, _) => {
+      old_row is not none or credits.count_under(film) <= 10_000
+    }),
     message: "A film may have 10,000 credits.",
   )
 
