@@ -1,12 +1,14 @@
 // These tests run the real server on a simulated network, disk and clock.
 import json
+import random
 import tasks
 import server/access_test { Customer }
 import server/request_search
 import server/scenarios { Reply, TestClient, anonymous, as_user, power_loss, start }
 import server/two_worlds
+import ./audience { Screening }
 import ./brief { Term }
-import ./samples { as_long_as, before, min_frames, same_card_as }
+import ./samples { as_long_as, before, min_frames, random_term, same_card_as }
 
 fn with_server(scene: fn()) { scenarios.run(main, scene) }
 
@@ -25,11 +27,16 @@ type Crew { film: Text, pat: TestClient, nora: TestClient, sam: TestClient }
 fn start_film() -> Crew {
   (pat, nora, sam) = (sign_up("pat"), sign_up("nora"), sign_up("sam"))
   film = "/films/{pat.post("/films", `{"title":"Moon Fox"}`).text_at("id")}"
-  expect pat.put("{film}/coordinators/nora", `{"studio":"North"}`).status() == 200
-  expect pat.put("{film}/coordinators/sam", `{"studio":"South"}`).status() == 200
-  expect pat.put("{film}/territories/FR", `{"frames":1000}`).status() == 200
-  expect pat.put("{film}/territories/JP", `{"frames":500}`).status() == 200
-  Crew { film, pat, nora, sam }
+  crew = Crew { film, pat, nora, sam }
+  crew.set_up()
+  crew
+}
+
+fn Crew.set_up(self) {
+  expect @pat.put("{@film}/coordinators/nora", `{"studio":"North"}`).status() == 200
+  expect @pat.put("{@film}/coordinators/sam", `{"studio":"South"}`).status() == 200
+  expect @pat.put("{@film}/territories/FR", `{"frames":1000}`).status() == 200
+  expect @pat.put("{@film}/territories/JP", `{"frames":500}`).status() == 200
 }
 
 // ## Films
@@ -418,6 +425,92 @@ test "a later correction is a new release, and the first stays as it was" with s
     expect crew.pat.get("{crew.releases()}/1").body
       == first.body.replace(`"is_current":true`, `"is_current":false`)
   })
+}
+
+// ## Whole films
+
+data Promised { credit: Text, term: Term, other: Text }
+
+// What was entered for one territory.
+data Ledger { credits: List<(Text, Text, Text)> = [], promises: List<Promised> = [] }
+
+fn random_scope(edit rng: random.Rng) -> List<Text>? {
+  match rng.below(6) {
+    0 => ["FR"]
+    1 => ["JP"]
+    else => none
+  }
+}
+
+// Enters eight credits and some conditions, and returns what applies in France.
+fn Crew.fill_at_random(self, edit rng: random.Rng) -> Ledger {
+  var france = Ledger {}, entered = List<(Text, List<Text>?)>()
+  for at in 0..8 {
+    (name, role, codes) = ("Name {at}", "Role {rng.below(3)}", random_scope(edit rng))
+    form = json.object().put("name", name).put("role", role).put("territories", codes)
+    id = @enter(@nora, form.finish())
+    _ = @pat.put("{@film}/credits/{id}/waiver", spelled(name))
+    if codes?.has("FR") else true { france.credits.push((id, name, role)) }
+    entered.push((id, codes))
+  }
+
+  for _ in 0..4 + rng.below(6) {
+    at = rng.below(8)
+    ((credit, shown_in), (other, _)) = (entered[at], entered[(at + 1 + rng.below(7)) % 8])
+    term = random_term(edit rng, other)
+    codes = if shown_in is none { random_scope(edit rng) } else { none }
+    _ = @promise(@sam, credit, term, codes)
+    if codes?.has("FR") else true { france.promises.push(Promised { credit, term, other }) }
+  }
+
+  france
+}
+
+test "what a release sends has each credit once, keeps each promise and fits" with scenarios {
+  seed = each(0..6)
+  with_server(() => {
+    var rng = random.new(seed), crew = start_film(), released = 0
+    for _ in 0..8 {
+      crew.film = "/films/{crew.pat.post("/films", `{"title":"Sequel"}`).text_at("id")}"
+      crew.set_up()
+      ledger = crew.fill_at_random(edit rng)
+
+      // With too little time at first, it's given just what it asks for, and so shares cards.
+      var frames = if rng.below(2) == 0 { 1 } else { 5_000 }
+      crew.allot_france(frames)
+      if crew.draft("FR").contains("too_long") {
+        frames = crew.draft("FR").int_at("conflicts.0.needed_frames")
+        crew.allot_france(frames)
+      }
+
+      draft = crew.draft("FR")
+      if draft.text_at("status") == "in_conflict" {
+        expect not draft.contains("too_long")
+        continue
+      }
+
+      expect crew.release(draft).status() == 201
+      release = crew.sam.get("{crew.releases()}/1")
+      expect release.json_at("edition") == draft.json_at("edition")
+      expect release.json_at("is_current") == "true"
+
+      screening = Screening(release.json_at("edition"))
+      expect screening.credits() == ledger.credits
+      screening.expect_to_fit(frames, card_rows: 4)
+      for Promised { credit, term, other } in ledger.promises {
+        expect screening.honors(credit, term, other)
+      }
+
+      released += 1
+    }
+
+    expect released >= 4
+  })
+}
+
+fn Crew.allot_france(self, frames: Int) {
+  settings = json.object().put("frames", frames).finish()
+  expect @pat.put("{@film}/territories/FR", settings).status() == 200
 }
 
 // ## Races and failures

@@ -5,7 +5,7 @@ import random
 import ./arrange { arrange }
 import ./brief { Brief, Term, Territory }
 import ./conflict { Conflict }
-import ./samples { as_large_as, as_long_as, before, brief_of, min_frames, min_size, same_card_as }
+import ./samples { brief_of, random_term }
 
 // The credits' ids are their positions.
 fn number(id: Str) -> Int { id.to_int() else panic("an id is a number") }
@@ -127,20 +127,7 @@ fn random_brief(edit rng: random.Rng) -> Brief {
   for _ in 0..rng.below(10) {
     at = rng.below(count)
     other = ids[(at + 1 + rng.below(count - 1)) % count]
-    term: Term = match rng.below(16) {
-      0..=2 => :on_card
-      3 => :alone
-      4 => :first
-      5 => :last
-      6..=8 => before(other)
-      9 => same_card_as(other)
-      10 => as_long_as(other)
-      11 => as_large_as(other)
-      12 => min_size(2 + rng.below(2))
-      else => min_frames(60 + 30 * rng.below(6))
-    }
-
-    terms.push((ids[at], term))
+    terms.push((ids[at], random_term(edit rng, other)))
   }
 
   brief_of(ids.join(" "), terms, Territory { frames: 1, card_rows: 2 + rng.below(3) })

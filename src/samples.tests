@@ -1,4 +1,5 @@
 // Small briefs for tests, in which a credit's id is also its name.
+import random
 import ./brief {
   Brief, Condition, Credit, Frames, MinFrames, MinSize, Other, Term, Territory, TypeSize,
 }
@@ -20,3 +21,18 @@ pub fn as_long_as(other: Str) -> Term { :as_long_as(Other { other }) }
 pub fn as_large_as(other: Str) -> Term { :as_large_as(Other { other }) }
 pub fn min_frames(frames: Frames) -> Term { :min_frames(MinFrames { frames }) }
 pub fn min_size(size: TypeSize) -> Term { :min_size(MinSize { size }) }
+
+pub fn random_term(edit rng: random.Rng, other: Str) -> Term {
+  match rng.below(16) {
+    0..=2 => :on_card
+    3 => :alone
+    4 => :first
+    5 => :last
+    6..=8 => before(other)
+    9 => same_card_as(other)
+    10 => as_long_as(other)
+    11 => as_large_as(other)
+    12 => min_size(2 + rng.below(2))
+    else => min_frames(60 + 30 * rng.below(6))
+  }
+}
