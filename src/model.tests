@@ -51,7 +51,18 @@ fn sizes_in(brief: Brief) -> List<Int> {
   })
 }
 
-// `card[credit]` is the number of its card, or -1 for the roll. Returns none if that breaks a rule.
+// How long each credit's card is held. `card[credit]` is its card's number, or -1 for the roll.
+fn hold_times(brief: Brief, card: [Int]) -> List<Int> {
+  least(brief, List.filled(card.size, brief.territory.min_card_frames), (frames, at, term) => {
+    if term is :min_frames(asked) { frames[at] = max(frames[at], asked.frames) }
+    if term is :as_long_as(named) { equalize(edit frames, at, number(named.other)) }
+    for other in 0..card.size {
+      if card[other] == card[at] { equalize(edit frames, at, other) }
+    }
+  })
+}
+
+// Returns none if these cards, in this order, break a rule.
 fn length_of(brief: Brief, sizes: [Int], order: [Int], card: [Int]) -> Int? {
   place = List.filled_by(order.size, at => order.find(at) else panic("it's a permutation"))
   is_kept = brief.conditions.all(condition => {
@@ -67,15 +78,7 @@ fn length_of(brief: Brief, sizes: [Int], order: [Int], card: [Int]) -> Int? {
   })
 
   if not is_kept { return none }
-  territory = brief.territory
-  times = least(brief, List.filled(order.size, territory.min_card_frames), (frames, at, term) => {
-    if term is :min_frames(asked) { frames[at] = max(frames[at], asked.frames) }
-    if term is :as_long_as(named) { equalize(edit frames, at, number(named.other)) }
-    for other in order {
-      if card[other] == card[at] { equalize(edit frames, at, other) }
-    }
-  })
-
+  (territory, times) = (brief.territory, hold_times(brief, card))
   var total = 0
   for shared in order.chunks_by(at => card[at]) {
     rows = shared.sum(at => sizes[at])
@@ -130,7 +133,18 @@ fn random_brief(edit rng: random.Rng) -> Brief {
     terms.push((ids[at], random_term(edit rng, other)))
   }
 
-  brief_of(ids.join(" "), terms, Territory { frames: 1, card_rows: 2 + rng.below(3) })
+  // Each time is sometimes below, at and above those that a term asks for.
+  territory = Territory {
+    frames: 1,
+    min_card_frames: rng.choice([1, 72, 90, 120, 300]) else panic("there's a choice"),
+    card_rows: 1 + rng.below(5),
+    roll_row_frames: rng.choice([1, 6, 200]) else panic("there's a choice"),
+    roll_screen_frames: rng.choice([1, 60, 120, 149, 150, 400]) else panic("there's a choice"),
+  }
+
+  var brief = brief_of(ids.join(" "), terms, territory)
+  for edit credit in brief.credits { credit.role = "Role {rng.below(3)}" }
+  brief
 }
 
 fn conflicts_within(take brief: Brief, frames: Int) -> List<Conflict> {
@@ -146,10 +160,11 @@ fn with_just(brief: Brief, cited: Conflict) -> Brief {
 test "a conflict is reported only if no edition exists, and what it cites is enough to cause it" {
   set_time_limit(120s)
   var rng = random.new(2027), contradictory = 0
-  for _ in 0..2_000 {
+  for _ in 0..4_000 {
     brief = random_brief(edit rng)
     if shortest_edition(brief) is some(frames) {
       expect conflicts_within(brief, frames).is_empty()
+      if frames == 1 { continue }  // No territory allots less.
       [found] = conflicts_within(brief, frames - 1) else panic("it's a frame too long")
       expect found.reason is :too_long(time)
         and time.needed() == frames
@@ -163,5 +178,51 @@ test "a conflict is reported only if no edition exists, and what it cites is eno
     }
   }
 
-  expect 400 < contradictory < 1_600
+  expect 800 < contradictory < 3_200
+}
+
+// Roles come in the order that they were first entered, and so do the credits within each.
+fn rank_of(brief: Brief, at: Int) -> (Int, Int) {
+  (brief.credits.find_where(credit => credit.role == brief.credits[at].role) else at, at)
+}
+
+// Of the orders that keep the terms with these cards, the one that puts the best ranks first.
+fn best_order(brief: Brief, card: [Int]) -> List<Int>? {
+  titled = card.count(number => number >= 0)
+  orders_of(card.size)
+    .filter(order => order[..titled].all(at => card[at] >= 0))
+    .filter(order => length_of(brief, sizes_in(brief), order, card) is not none)
+    .min_by(order => order.map(at => rank_of(brief, at)))
+}
+
+test "an edition gives no more than the terms ask, and groups by role where they leave it open" {
+  set_time_limit(120s)
+  var rng = random.new(1928), checked = 0
+  for _ in 0..3_000 {
+    var brief = random_brief(edit rng)
+    shortest = shortest_edition(brief) else continue
+    is_roomy = rng.below(2) == 0
+    brief.territory.frames = if is_roomy { 100_000 } else { shortest }
+
+    lines = arrange(brief)
+    order = lines.map(line => number(line.credit.id))
+    by_entry = lines.sorted_by(line => number(line.credit.id))
+    card = by_entry.map(line => if line.place is :card { Int(line.start) } else { -1 })
+    expect card.map(start => start >= 0) == on_cards(brief)
+    expect by_entry.map(line => Int(line.size)) == sizes_in(brief)
+    for at, frames in hold_times(brief, card) {
+      if card[at] >= 0 { expect by_entry[at].frames == frames }
+    }
+
+    roll = order.filter(at => card[at] < 0)
+    expect best_order(brief, card)?.last_items(roll.size) == roll
+
+    if is_roomy and not brief.conditions.any(condition => condition.term is :same_card_as(_)) {
+      expect lines.all(line => line.row == 0)
+      expect best_order(brief, card) == order
+      checked += 1
+    }
+  }
+
+  expect checked > 400
 }
