@@ -68,3 +68,23 @@ test "no name is drawn over another" {
 
   expect not meets(brief_of(everyone, []), lines)
 }
+
+test "any change to an edition changes its fingerprint" {
+  seen = Edition { territory: samples.roomy, lines: sample_lines() }
+  var changed = copy seen
+  match each(0..11) {
+    0 => changed.territory.frames += 1
+    1 => changed.territory.roll_row_frames += 1
+    2 => changed.lines.swap(3, 4)
+    3 => changed.lines.truncate(4)
+    4 => changed.lines[4].credit.id = "flo"
+    5 => changed.lines[4].credit.name = "Ed"
+    6 => changed.lines[4].credit.role = "Director"
+    7 => changed.lines[4].place = :card
+    8 => changed.lines[4].start += 1
+    9 => changed.lines[4].frames += 1
+    else => changed.lines[4].size += 1
+  }
+
+  expect changed.fingerprint() != seen.fingerprint()
+}
