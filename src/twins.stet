@@ -28,7 +28,7 @@ fn are_namesakes(a: Entry, b: Entry) -> Bool {
   a.contributor is some(one) and b.contributor is some(other) and one.id != other.id
 }
 
-fn billing_of(credit: Credit) -> (Text, Text) {
+spec fn billing_of(credit: Credit) -> (Text, Text) {
   (unicode.name_key(credit.role), unicode.name_key(credit.name))
 }
 
@@ -47,7 +47,9 @@ pub fn among(state: State, reader: Reader, credits: [Credit]) -> List<Conflict> 
   }
 
   var firsts = Map<(Text, Text), Size>(), found = List<Conflict>()
+  var role_keys = Map<Text, Text>()  // since a key is slow to make, and most roles recur
   for at, credit in credits {
+    invariant every role, key in role_keys { key == unicode.name_key(role) }
     invariant every billing, i in firsts { i < at and billing_of(credits[i]) == billing }
     invariant every i in 0..at {
       firsts.get(billing_of(credits[i])) is some(first) and first <= i
@@ -57,7 +59,8 @@ pub fn among(state: State, reader: Reader, credits: [Credit]) -> List<Conflict> 
       every i in 0..j { are_told_apart(state, reader, credits[i], credits[j]) }
     }
 
-    first = firsts.get_or_insert(billing_of(credit), at)
+    role = role_keys.get_or_insert_by(credit.role, () => unicode.name_key(credit.role))
+    first = firsts.get_or_insert((role, unicode.name_key(credit.name)), at)
     if first == at { continue }
     if not has_account(state, reader, credits[first]) or not has_account(state, reader, credit) {
       found.push(Conflict(:credited_twice, [first, at], []))
