@@ -92,6 +92,14 @@ pub fn studio_edits_conditions(
   })
 }
 
+pub fn conditions_name_credits(before: State, after: State, reader_for: fn(Str) -> Reader) -> Bool {
+  after.conditions.all_changes(before.conditions, ((film, _), _, new_row) => {
+    clause = open(new_row else return true, reader_for(film))
+    after.credits.has((film, clause.credit))
+      and after.credits.has((film, clause.term.other() else clause.credit))
+  })
+}
+
 pub fn conditions_keep_credits(before: State, after: State, reader_for: fn(Str) -> Reader) -> Bool {
   after.credits.all_changes(before.credits, ((film, id), _, new_row) => {
     new_row is not none or not dependents.has_any(after, reader_for(film), id)

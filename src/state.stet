@@ -182,6 +182,12 @@ pub State is saved_state.Stored {
       }
     }
 
+    kept_references = tx.keeps_rule(
+      "a condition names credits that exist",
+      rules.conditions_name_credits(before, after, film => read_as(film)),
+    )
+    proved require kept_references
+
     kept_fixed = tx.keeps_rule("a release never changes", rules.releases_are_fixed(before, after))
     proved require kept_fixed
 

@@ -112,6 +112,20 @@ test "only its studio records, changes or withdraws a condition" {
   expect who_may(state => state.credits.remove(("fox", "d"))) == ""
 }
 
+test "a condition names credits that exist" {
+  expect who_may(state => promise(edit state, "new", "South", samples.before("a"))) == "sam"
+  expect who_may(state => promise(edit state, "new", "South", samples.before("nobody"))) == ""
+
+  orphan = Clause { studio: "South", credit: "nobody", term: :alone, territories: none }
+  expect who_may(state => state.conditions.put(("fox", "new"), Private("fox", orphan))) == ""
+}
+
+test "a credit that a condition names as the other can't be withdrawn" {
+  var before = sample_state()
+  promise(edit before, "new", "South", samples.before("a"))
+  expect not is_allowed_from(before, "nora", state => state.credits.remove(("fox", "a")))
+}
+
 fn any_scope() -> Codes? {
   match each("", "FR", "JP", "FR JP") {
     "" => none
