@@ -145,11 +145,9 @@ pub fn films_of(state: State, caller: SignedIn<Text>) -> List<Text> {
   produced = state.films.all_with_key(it => it.producer, caller.id).keys()
   seats = state.seats.all_with_key(it => it.member, caller.id).keys()
   credits = state.credits.all_by(it => it.contributor).under(caller.id).keys()
-  prove every film in produced { has_part(state, caller.id, film) }
   prove every key in seats { has_part(state, caller.id, key.0) }
   prove every key in credits { is_own(state, caller.id, key.0, key.1) }
   prove every key in credits { has_part(state, caller.id, key.0) }
   ids = produced + (seats + credits).map(key => key.0)
-  prove every film in ids { has_part(state, caller.id, film) }
   Set.of(ids).keys().sorted()
 }

@@ -86,6 +86,7 @@ fn cards_for(lines: [Line]) -> List<Card> {
 
   var cards = List<Card>(), from = 0
   for at, line in lines {
+    // The lines before `from` are on finished cards, and the rest so far belong on the next.
     invariant 0 <= from <= at
     invariant if at == lines.size { from == at }
     invariant if are_back_to_back(lines) { are_cards_for(cards, lines[..from]) }
@@ -102,9 +103,7 @@ fn cards_for(lines: [Line]) -> List<Card> {
 
     if lines.get(at + 1)?.start == line.start { continue }
     cues = lines[from..at + 1].map(each => cue_for(each))
-    card = Card { start: line.start, frames: line.frames, lines: cues }
-    proof flat_map_join(cards, [card], each => each.lines)
-    cards.push(card)
+    cards.push(Card { start: line.start, frames: line.frames, lines: cues })
     from = at + 1
   }
 
