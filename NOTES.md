@@ -5,13 +5,14 @@
 - **Who approves an edition?** SPEC.md doesn't say. Here an edition is approved when each of its names has been proofed, and the producer releases the very draft that they looked at. The producer may waive the proof of someone who can't be reached. The studios don't sign off.
 - **May one studio see another's terms?** SPEC.md hides terms only from contributors. Here the producer and every coordinator see them all, since a conflict between two studios can't be explained otherwise.
 - **What of a condition that's recorded after a release?** Here the release stays as it was, and is shown as out of date until the producer releases a correction.
+- **May a studio give a credit to someone else while another studio's condition depends on it?** Here it may change the name, the contributor or the role, and the condition stays with the entry. The service can't tell a new person from a new spelling. A new name or contributor has to be proofed again.
 
 ## Rules that must always hold
 
 1. Everyone who was promised a credit in a territory is in its edition exactly once, and nobody else is.
 2. A release meets every condition that was on record for its territory when it was made.
 3. A release fits in the frames that its territory allotted.
-4. A contributor sees their own entries and terms, and nobody else's. An outsider sees nothing.
+4. A contributor sees their own entries and terms, and nobody else's, even by way of a refusal. An outsider sees nothing.
 5. Only the producer releases, only the draft that they saw, and only once every name in it is proofed or waived.
 6. A release never changes. A correction is a new release.
 7. Only a studio's own coordinators can change or withdraw what it promised.

@@ -88,11 +88,27 @@ A draft that's `in_conflict` has up to 20 `conflicts`. Each has a `message`, and
 
 ## What's proved, and what's tested
 
-**Proved,** taking the store's library on trust:
-- Any edition that passes the service's check has each credit of the territory's brief exactly once, spelled as recorded, and nobody else. It keeps every term in the brief, ends within the allotted frames, and draws no name over another.
-- A territory's brief has its settings, all of the film's credits and conditions that apply there, and no other credits.
-- The lookups that serve a contributor give only their own credits and the conditions on those. Apart from the store's own rules and indexes, anything else in a film's territories, credits, conditions and releases can be read only for its producer and coordinators.
+The proofs take the store's library on trust, and say nothing of a request that panics, which saves nothing.
 
-**Checked at run time:** the code that arranges an edition isn't proved, so that check is run on every draft, and again in the change that saves a release. Every change is also checked for who may make it, that a released name was proofed or waived, and that no release is altered.
+**Proved of every route,** including any that's added later. Most of these are also checked at each change.
+- A release has each credit that's on record for its territory exactly once, spelled as recorded, and nobody else. It keeps every condition on record there, ends within the allotted frames, and draws no name over another.
+- Each name in a release was proofed or waived. No two have the same name and role, unless both have accounts.
+- Only the producer releases. A release takes the next number, has the fingerprint of its own edition, and is never changed or removed.
+- Only a studio's coordinators enter, change or withdraw its credits and conditions, apart from proofing. Only a name's contributor approves it, and only the producer waives that, appoints coordinators or sets a territory.
+- A condition names credits that exist. Once it's in force in a territory, nobody but its own studio can end that, whichever credit they change or withdraw. This is about entries, and not about whose name an entry has.
 
-**Only tested:** that a reported conflict is real, and that the conditions it cites cause it, against a model that tries every edition of up to five credits. So are turning an edition into cards and a roll in JSON, the list of corrections, the fingerprint, refusing duplicates, what each route sends to whom, races, and crashes. test/run.stet takes a film of 10,000 credits through the built server.
+**Proved of the functions that routes call.** That a route passes them the right things, and sends what they return, is only tested.
+- A territory's brief has its settings, and just the credits and conditions that apply there.
+- The service's check passes every edition that keeps the first rule above and has no gaps, and no other. `is_current` is that check against today's rows. `awaiting_proof` has just the names that are neither proofed nor waived.
+- For an edition that passed the check, the cards and the roll have each line once, in order, with its name, role, size and times. Names are in one card exactly if they're on the screen together, and the total is when the last has gone. The JSON of that part of a reply reads back as it was written.
+- A contributor's list has all of their own credits and all the conditions on those, and nothing else. They can always proof their own name, and the reply depends on no other entry or condition. That doesn't cover how long it takes.
+- Apart from those two, and the store's own rules and indexes, a film's territories, credits, conditions and releases can be read only for its producer and coordinators. `GET /films` lists only films that the caller has a part in.
+
+**Checked at run time:** the code that arranges an edition isn't proved, so the check is run on every draft. Each change is checked for the quotas, and that no studio enters the same person twice in a role, which is also all that keeps one account from having a role twice.
+
+**Only tested:**
+- The arranger, against a model that tries every edition of up to five credits, with various roles and timings. That covers that a reported conflict is real and the conditions it cites cause it, that sizes and times are the least, and the grouping by role. Like the arranger, the model gives a card to nobody whose terms don't lead to one.
+- That valid requests are accepted, and that a credit may leave any territory where no condition depends on it.
+- That a release has the fingerprint that the producer sent, and that different editions have different fingerprints.
+- Whole replies. Random films are released, and their JSON is judged by the table of terms above. Every route is tried for whether a contributor can tell that someone else's entry or condition exists, and for whether it keeps films apart.
+- The list of corrections, races, and crashes. test/run.stet takes a film of 10,000 credits through the built server.
