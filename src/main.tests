@@ -212,6 +212,26 @@ test "a credit can't leave a territory where another studio's condition names it
   })
 }
 
+test "a studio can't hand someone else the terms that another studio promised" with scenarios {
+  with_server(() => {
+    (crew, ann, bob) = (start_film(), sign_up("ann"), sign_up("bob"))
+    Crew { film, nora, sam, .. } = crew
+    id = crew.enter(nora, `{"name":"Ann","role":"Director","contributor":"ann"}`)
+    term = crew.promise(sam, id, min_frames(333))
+
+    handover = `{"name":"Bob","contributor":"bob"}`
+    for body in [handover, `{"contributor":null}`] {
+      expect nora.patch("{film}/credits/{id}", body).status() == 409
+    }
+
+    expect bob.get("{film}/my-credits").status() == 404
+    expect ann.get("{film}/my-credits").text_at("credits.0.conditions.0.id") == term
+
+    expect sam.delete("{film}/conditions/{term}").status() == 204
+    expect nora.patch("{film}/credits/{id}", handover).status() == 200
+  })
+}
+
 // ## Drafts
 
 fn Crew.draft(self, code: Str) -> Reply { @pat.get("{@film}/territories/{code}/draft") }
