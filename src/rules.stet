@@ -135,6 +135,24 @@ pub spec fn keeps_others_promises(
   }
 }
 
+spec fn has_same_person(before: State, after: State, reader: Reader, credit: Str) -> Bool {
+  if before.entry(reader, credit)?.contributor is some(account) {
+    after.entry(reader, credit)?.contributor?.id == account.id
+  }
+}
+
+// A condition stays about the same accounts, unless the member is one of its studio's coordinators.
+// Or else its person would lose their credit, and whoever got that would be shown their terms.
+pub spec fn keeps_others_people(before: State, after: State, member: Str, reader: Reader) -> Bool {
+  every id: Text {
+    if before.clause(reader, id) is some(clause)
+        and clause.studio != before.seats.row((reader.owner, member))?.studio {
+      has_same_person(before, after, reader, clause.credit)
+        and has_same_person(before, after, reader, clause.term.other() else clause.credit)
+    }
+  }
+}
+
 // ## Releases
 
 pub fn releases_are_fixed(before: State, after: State) -> Bool {
