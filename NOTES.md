@@ -5,7 +5,7 @@
 - **Who approves an edition?** SPEC.md doesn't say. Here an edition is approved when each of its names has been proofed, and the producer releases the very draft that they looked at. The producer may waive the proof of someone who can't be reached. The studios don't sign off.
 - **May one studio see another's terms?** SPEC.md hides terms only from contributors. Here the producer and every coordinator see them all, since a conflict between two studios can't be explained otherwise.
 - **What of a condition that's recorded after a release?** Here the release stays as it was, and is shown as out of date until the producer releases a correction.
-- **May a studio give a credit to someone else while another studio's condition depends on it?** Here it may change the name, the contributor or the role, and the condition stays with the entry. The service can't tell a new person from a new spelling. A new name or contributor has to be proofed again.
+- **May a studio change the name or role of a credit while another studio's condition depends on it?** Here it may, and may give it an account if it has none, since the service can't tell a new person from a new spelling. So it could turn Ann's entry into Bob's, with her terms, and Bob would see them if he were given its first account. The new name has to be proofed or waived. A studio's own conditions also stay with an entry that it gives to another account. The alternative is to refuse each such change until the conditions are withdrawn, even for a typo.
 
 ## Rules that must always hold
 
@@ -21,6 +21,7 @@
 
 - A credit belongs to the studio that entered it. Any studio may put a condition on it.
 - A credit can't be withdrawn while a condition names it, or taken out of a territory in which a condition that's on it, or names it as the `other`, applies. That includes territories which may be added later, so a credit can't go from all territories to a list while a condition depends on it in all of them.
+- A credit's contributor can't be changed or removed while another studio's condition is on it, or names it. A credit that has no contributor may always be given one.
 - One person can't have the same role twice in a territory. Two entries are the same person if they have the same account, or the same name unless their accounts differ. Case is ignored. A studio that enters such a credit is refused. A contributor who makes one by correcting their name isn't, since that would tell them of the other entry. The territory's draft is then in conflict, and can't be released.
 - A condition that contradicts others is still recorded, since its contract has been signed.
 - A condition that names a credit which a territory doesn't show asks for nothing there. That includes `same_card_as`, which then doesn't earn a card.

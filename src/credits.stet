@@ -91,6 +91,10 @@ fn change(
       fail still_needed()
     }
 
+    if dependents.lose_their_person(state, insider.reader, id, current, entry) {
+      fail error.conflict("Another studio's condition depends on this credit's contributor.")
+    }
+
     http.json_of(200, reply_for(id, entry))
   })
 }

@@ -1,8 +1,9 @@
 // The conditions that depend on a credit: those that are on it, and those whose term names it. One
-// studio could undo another's promise by taking that credit away, wholly or from a territory.
+// studio could undo another's promise by taking that credit away: wholly, from a territory, or from
+// its contributor.
 import server/private_rows { Reader }
 import ./scope { applies, Codes }
-import ./state { Clause, open, State }
+import ./state { Clause, Entry, open, State }
 
 spec fn is_shown(state: State, reader: Reader, credit: Str, code: Str) -> Bool {
   state.entry(reader, credit) is some(entry) and applies(entry.territories, code)
@@ -49,21 +50,53 @@ pub fn are_stranded(state: State, reader: Reader, credit: Str, was: Codes?, now:
   }
 
   loss = scope.loss(was, now) else return false
-  key = (reader.owner, credit)
-  on_it = state.conditions.all_with_key(it => it.credit, key).keys()
-  naming_it = state.conditions.all_with_key(it => it.other, key).keys()
-  prove every id: Text {
-    if state.clause(reader, id)?.credit == credit { on_it.has((reader.owner, id)) }
-  }
+  (on_it, naming_it) = (keys_on(state, reader, credit), keys_naming(state, reader, credit))
+  on_it.any(id => loss.touches(clause_at(state, reader, id).territories))
+    or naming_it.any(id => loss.touches(reach_of(state, reader, clause_at(state, reader, id))))
+}
 
-  prove every id: Text {
-    if state.clause(reader, id) is some(clause) and clause.term.other() == credit {
-      naming_it.has((reader.owner, id))
+// Whether a change takes a credit from its contributor while another studio's condition depends on
+// it. A studio's own conditions don't hold it back, so it can mend a wrong choice of account.
+pub fn lose_their_person(
+  state: State,
+  reader: Reader,
+  credit: Str,
+  was: Entry,
+  now: Entry,
+) -> Bool {
+  claim every id: Text {
+    if state.clause(reader, id) is some(clause)
+        and (clause.credit == credit or clause.term.other() == credit)
+        and clause.studio != was.studio
+        and was.contributor is some(account)
+        and now.contributor?.id != account.id {
+      result
     }
   }
 
-  on_it.any(id => loss.touches(clause_at(state, reader, id).territories))
-    or naming_it.any(id => loss.touches(reach_of(state, reader, clause_at(state, reader, id))))
+  account = was.contributor else return false
+  if now.contributor?.id == account.id { return false }
+  (on_it, naming_it) = (keys_on(state, reader, credit), keys_naming(state, reader, credit))
+  on_it.any(id => clause_at(state, reader, id).studio != was.studio)
+    or naming_it.any(id => clause_at(state, reader, id).studio != was.studio)
+}
+
+fn keys_on(state: State, reader: Reader, credit: Str) -> List<(Text, Text)> {
+  claim every id: Text {
+    if state.clause(reader, id)?.credit == credit { result.has((reader.owner, id)) }
+  }
+
+  state.conditions.all_with_key(it => it.credit, (reader.owner, credit)).keys()
+}
+
+fn keys_naming(state: State, reader: Reader, credit: Str) -> List<(Text, Text)> {
+  claim every id: Text {
+    if state.clause(reader, id) is some(clause) and clause.term.other() == credit {
+      result.has((reader.owner, id))
+    }
+  }
+
+  state.conditions.all_with_key(it => it.other, (reader.owner, credit)).keys()
 }
 
 fn clause_at(state: State, reader: Reader, key: (Text, Text)) -> Clause {

@@ -115,6 +115,15 @@ pub fn conditions_keep_scopes(before: State, after: State, reader_for: fn(Str) -
   })
 }
 
+pub fn conditions_keep_people(before: State, after: State, reader_for: fn(Str) -> Reader) -> Bool {
+  after.credits.all_changes(before.credits, ((film, id), old_row, new_row) => {
+    reader = reader_for(film)
+    was = open(old_row else return true, reader)
+    now = open(new_row else return true, reader)
+    not dependents.lose_their_person(after, reader, id, was, now)
+  })
+}
+
 // A condition that's in force in a territory stays so, word for word, unless the member is one of
 // its studio's coordinators.
 pub spec fn keeps_others_promises(

@@ -175,7 +175,13 @@ pub State is saved_state.Stored {
     )
     proved require kept_scopes
 
-    // The harm that the last three rules are against, without reference to how they test for it.
+    kept_people = tx.keeps_rule(
+      "a credit keeps its contributor while another studio's condition depends on it",
+      rules.conditions_keep_people(before, after, film => read_as(film)),
+    )
+    proved require kept_people
+
+    // The harms that the last four rules are against, without reference to how they test for it.
     if not tx.skips_proof {
       proved require every film: Text {
         rules.keeps_others_promises(before, after, member, read_as(film))

@@ -163,6 +163,24 @@ test "a credit may leave just the territories where no condition depends on it" 
     == needed.all(code => codes_in(now).has(code))
 }
 
+test "a credit keeps its contributor just while another studio's condition depends on it" {
+  (studio, is_on_ann) = (each("North", "South"), each(true, false))
+  (was, now) = (each("", "ann"), each("", "ann", "bob"))
+  (credit, other) = if is_on_ann { ("a", "d") } else { ("d", "a") }
+
+  var before = sample_state()
+  enter(edit before, "a", anns_entry_for(was))
+  clause = Clause { studio, credit, term: samples.before(other), territories: none }
+  before.conditions.put(("fox", "new"), Private("fox", clause))
+  expect is_allowed_from(before, "nora", state => enter(edit state, "a", anns_entry_for(now)))
+    == (studio == "North" or was == "" or was == now)
+}
+
+// An empty id is no account.
+fn anns_entry_for(id: Str) -> Entry {
+  Entry { ..anns_entry(), contributor: if id == "" { none } else { Account { id, name: id } } }
+}
+
 test "a film has at most 10,000 conditions" {
   count = each(10_000, 10_001)
   allowed =
