@@ -80,6 +80,10 @@ test "the producer sets each territory's running time" with scenarios {
 
 // ## Credits
 
+fn credit_form(name: Str, role: Str) -> Text {
+  json.object().put("name", name).put("role", role).finish()
+}
+
 // Returns the credit's id.
 fn Crew.enter(self, by: TestClient, body: Str) -> Text {
   by.post("{@film}/credits", body).text_at("id")
@@ -133,6 +137,21 @@ test "one person can't be entered twice for a role, but a namesake can" with sce
       (201, `{"name":"Wei","role":"Painter","contributor":"wei2"}`),
     ] {
       expect crew.sam.post("{crew.film}/credits", body).status() == status
+    }
+  })
+}
+
+test "a name that's pasted with other spaces is still the same name" with scenarios {
+  with_server(() => {
+    crew = start_film()
+    for (typed, pasted) in [
+      ("Ann Lee", "Ann\u{a0}Lee"),
+      ("Bo Ek", "Bo  Ek"),
+      ("Cy Roy", "Cy Roy\u{200b}"),
+      ("宮崎 葵", "宮崎\u{3000}葵"),
+    ] {
+      _ = crew.enter(crew.nora, credit_form(typed, "Director"))
+      expect crew.sam.post("{crew.film}/credits", credit_form(pasted, "Director")).status() == 409
     }
   })
 }
@@ -413,7 +432,7 @@ test "a correction that doubles a credit holds up the release, until a studio se
 
 // Enters a credit whose proof is waived, and returns its id.
 fn Crew.enter_waived(self, name: Str) -> Text {
-  id = @enter(@nora, json.object().put("name", name).put("role", "Painter").finish())
+  id = @enter(@nora, credit_form(name, "Painter"))
   expect @pat.put("{@film}/credits/{id}/waiver", spelled(name)).status() == 200
   id
 }
