@@ -1,7 +1,8 @@
 // Small briefs for tests, in which a credit's id is also its name.
 import random
+import unicode
 import ./brief {
-  Brief, Condition, Credit, Frames, MinFrames, MinSize, Other, Term, Territory, TypeSize,
+  Brief, Condition, Credit, Frames, Label, MinFrames, MinSize, Other, Term, Territory, TypeSize,
 }
 
 pub const roomy = Territory { frames: 10_000 }
@@ -36,3 +37,20 @@ pub fn random_term(edit rng: random.Rng, other: Str) -> Term {
     else => min_frames(60 + 30 * rng.below(6))
   }
 }
+
+// Each character that a label may have, and for which Unicode has this property.
+fn chars_that_are(property: Str) -> List<Text> {
+  bounds = unicode.property_ranges(property) else panic("Unicode has that property")
+  var found = List<Text>()
+  for range in bounds.chunks(2) {
+    for code in range[0]..=range[1] {
+      char = Char.of(u32(code)) else panic("it's a character")
+      if Label.of("a{char}") is not none { found.push("{char}") }
+    }
+  }
+
+  found
+}
+
+pub fn spaces() -> List<Text> { chars_that_are("White_Space") }
+pub fn invisibles() -> List<Text> { chars_that_are("Default_Ignorable_Code_Point") }

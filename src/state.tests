@@ -270,6 +270,34 @@ test "an edition that credits someone twice can't be released" {
   expect not is_allowed_from(before, "pat", state => release(edit state, 1, draft_of(before)))
 }
 
+// Other ways to type two words, which an audience would read as the same.
+fn lookalikes(first: Str, second: Str) -> List<Text> {
+  samples.spaces().flat_map(space => ["{first}{space}{second}", "{space}{first} {space}{second} "])
+    + samples.invisibles().map(mark => "{mark} {first}{mark} {mark} {second}")
+}
+
+test "no space or invisible character lets someone be entered or released twice" {
+  entry = Entry { ..entry_for("Di Lu"), role: "Key Animator", proof: :waived }
+  var alone = ready_state()
+  enter(edit alone, "d", entry)
+
+  copies = lookalikes("Di", "Lu").map(name => Entry { ..entry, name })
+    + lookalikes("Key", "Animator").map(role => Entry { ..entry, role })
+  expect copies.size > 8_000
+  for twin in copies {
+    waiting = Entry { ..twin, proof: :waiting }
+    expect not is_allowed_from(alone, "nora", state => enter(edit state, "b", waiting))
+
+    var doubled = copy alone
+    enter(edit doubled, "b", twin)
+    expect not is_allowed_from(doubled, "pat", state => release(edit state, 1, draft_of(doubled)))
+  }
+
+  // A difference that can be seen makes another person.
+  other = Entry { ..entry, name: each("DiLu", "Di Lú", "Di-Lu", "Lu Di"), proof: :waiting }
+  expect is_allowed_from(alone, "nora", state => enter(edit state, "b", other))
+}
+
 test "a release takes the next number, and the fingerprint of its own edition" {
   (before, draft) = (ready_state(), draft_of(ready_state()))
   expect is_allowed_from(before, "pat", state => release(edit state, 1, draft))
