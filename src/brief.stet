@@ -11,6 +11,13 @@ fn is_label(text: Str) -> Bool {
     and not text.chars.any(char => char.is_unsafe_to_print())
 }
 
+// Labels with one key are the same name or role. They differ at most in case, in the kind and
+// number of spaces, and in characters that can't be seen, which pasted text often has.
+pub fn label_key(label: Str) -> Text {
+  visible = unicode.split_where(label, char => unicode.is_default_ignorable(char)).join("")
+  unicode.name_key(unicode.words(visible).join(" "))
+}
+
 // The limit is over eleven hours at 24 frames a second.
 pub type Frames = Int where 1 <= it <= 1_000_000
 

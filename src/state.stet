@@ -1,9 +1,8 @@
 // The stored data. rules.stet has the rules that every change to it has to follow.
-import unicode
 import server/private_rows { Private, read_as, Reader }
 import server/saved_state { Tx }
 import server/store
-import ./brief { Label, Term, Territory }
+import ./brief { Label, label_key, Term, Territory }
 import ./edition { Edition }
 import ./rules
 import ./scope { Codes }
@@ -47,8 +46,8 @@ pub data EntryIndexes {
 pub EntryIndexes is store.Indexes<(Text, Text), Private<Entry>> {
   fn add_keys(edit self, key: (Text, Text), stored: Private<Entry>) {
     entry = stored.read_for_index(@contributor)
-    (film, role) = (key.0, unicode.name_key(entry.role))
-    @role_and_name.add((film, role, unicode.name_key(entry.name)))
+    (film, role) = (key.0, label_key(entry.role))
+    @role_and_name.add((film, role, label_key(entry.name)))
     if entry.contributor is some(account) {
       @contributor.add((account.id, film))
       @role_and_member.add((film, role, account.id))

@@ -1,15 +1,14 @@
 // Finds twins: two entries that give one person the same role in one territory. Two studios may
 // each promise the same credit. The second has to put its conditions on the first one's entry, or
 // the name would be shown twice.
-import unicode
 import server/private_rows { Reader }
-import ./brief { Credit }
+import ./brief { Credit, label_key }
 import ./conflict { Conflict }
 import ./scope
 import ./state { Entry, open, State }
 
 pub fn has_twin(state: State, reader: Reader, id: Str, entry: Entry) -> Bool {
-  (film, role, name) = (reader.owner, unicode.name_key(entry.role), unicode.name_key(entry.name))
+  (film, role, name) = (reader.owner, label_key(entry.role), label_key(entry.name))
   var alike = state.credits.all_with_key(it => it.role_and_name, (film, role, name)).keys()
   if entry.contributor is some(account) {
     alike += state.credits.all_with_key(it => it.role_and_member, (film, role, account.id)).keys()
@@ -29,7 +28,7 @@ fn are_namesakes(a: Entry, b: Entry) -> Bool {
 }
 
 spec fn billing_of(credit: Credit) -> (Text, Text) {
-  (unicode.name_key(credit.role), unicode.name_key(credit.name))
+  (label_key(credit.role), label_key(credit.name))
 }
 
 spec fn are_told_apart(state: State, reader: Reader, a: Credit, b: Credit) -> Bool {
@@ -49,7 +48,7 @@ pub fn among(state: State, reader: Reader, credits: [Credit]) -> List<Conflict> 
   var firsts = Map<(Text, Text), Size>(), found = List<Conflict>()
   var role_keys = Map<Text, Text>()  // since a key is slow to make, and most roles recur
   for at, credit in credits {
-    invariant every role, key in role_keys { key == unicode.name_key(role) }
+    invariant every role, key in role_keys { key == label_key(role) }
     invariant every billing, i in firsts { i < at and billing_of(credits[i]) == billing }
     invariant every i in 0..at {
       firsts.get(billing_of(credits[i])) is some(first) and first <= i
@@ -59,8 +58,8 @@ pub fn among(state: State, reader: Reader, credits: [Credit]) -> List<Conflict> 
       every i in 0..j { are_told_apart(state, reader, credits[i], credits[j]) }
     }
 
-    role = role_keys.get_or_insert_by(credit.role, () => unicode.name_key(credit.role))
-    first = firsts.get_or_insert((role, unicode.name_key(credit.name)), at)
+    role = role_keys.get_or_insert_by(credit.role, () => label_key(credit.role))
+    first = firsts.get_or_insert((role, label_key(credit.name)), at)
     if first == at { continue }
     if not has_account(state, reader, credits[first]) or not has_account(state, reader, credit) {
       found.push(Conflict(:credited_twice, [first, at], []))
