@@ -14,6 +14,12 @@ test "credits are grouped by role, in the order that they were entered" {
   expect order_of(brief).sequence == [0, 2, 3, 1]
 }
 
+test "a role that two studios typed differently is still one group" {
+  var brief = brief_of("a b c", [])
+  for at, role in ["Painter", "Writer", "painter "] { brief.credits[at].role = role }
+  expect order_of(brief).sequence == [0, 2, 1]
+}
+
 test "conditions come ahead of the order of entry, and cards ahead of the roll" {
   terms = [("b", Term.last), ("c", :on_card), ("d", :first), ("e", samples.before("a"))]
   expect order_of(brief_of("a b c d e", terms)).sequence == [3, 2, 1, 4, 0]
