@@ -3,7 +3,7 @@
 // that's badly explained. The model follows README.md, and calls none of the program's code.
 import random
 import ./arrange { arrange }
-import ./brief { Brief, Term, Territory }
+import ./brief { Brief, Credit, Term, Territory }
 import ./conflict { Conflict }
 import ./samples { brief_of, random_term }
 
@@ -143,7 +143,12 @@ fn random_brief(edit rng: random.Rng) -> Brief {
   }
 
   var brief = brief_of(ids.join(" "), terms, territory)
-  for edit credit in brief.credits { credit.role = "Role {rng.below(3)}" }
+  for edit credit in brief.credits {
+    typed =
+      rng.choice(["Role ", "role ", " ROLE\u{a0}", "Role\u{200b}  "]) else panic("there's a choice")
+    credit.role = "{typed}{rng.below(3)}"
+  }
+
   brief
 }
 
@@ -181,9 +186,12 @@ test "a conflict is reported only if no edition exists, and what it cites is eno
   expect 800 < contradictory < 3_200
 }
 
+// However a role is typed, its last character says which it is.
+fn role_of(credit: Credit) -> Str { credit.role.last_bytes(1) }
+
 // Roles come in the order that they were first entered, and so do the credits within each.
 fn rank_of(brief: Brief, at: Int) -> (Int, Int) {
-  (brief.credits.find_where(credit => credit.role == brief.credits[at].role) else at, at)
+  (brief.credits.find_where(credit => role_of(credit) == role_of(brief.credits[at])) else at, at)
 }
 
 // Of the orders that keep the terms with these cards, the one that puts the best ranks first.
