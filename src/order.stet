@@ -1,6 +1,6 @@
 // Puts the credits in order, and finds the contradictions that no amount of time would cure.
 import graph { Graph }
-import ./brief { Brief }
+import ./brief { Brief, label_key }
 import ./conflict { Conflict, Conflicts, Overfull }
 import ./needs { Link, Needs, Promise }
 
@@ -23,15 +23,24 @@ pub fn find(brief: Brief, needs: Needs) -> Order {
   if not found.is_empty() { fail Conflicts { found } }
 
   // Where the conditions leave it open, roles come in the order that they were first entered.
-  var role_ranks = Map<Text, Size>()
-  for at, credit in brief.credits { _ = role_ranks.get_or_insert(credit.role, at) }
+  ranks = role_ranks(brief)
   sequence = topological(before.graph, at => {
-    role_ranks[brief.credits[at].role] + if needs.is_on_card(at) { 0 } else { count }
+    ranks[brief.credits[at].role] + if needs.is_on_card(at) { 0 } else { count }
   })
 
   groups =
     sequence.filter(at => needs.is_on_card(at)).group_by(at => no_later.components.labels[at])
   Order { links, sequence, groups: groups.values() }
+}
+
+// For each way that a role was typed, the position of the first credit that has the role.
+fn role_ranks(brief: Brief) -> Map<Text, Size> {
+  var by_key = Map<Text, Size>(), ranks = Map<Text, Size>()
+  for at, credit in brief.credits {
+    _ = ranks.get_or_insert_by(credit.role, () => by_key.get_or_insert(label_key(credit.role), at))
+  }
+
+  ranks
 }
 
 // Returns the nodes of a graph that has no cycles, with each before its successors. Of those that
