@@ -326,6 +326,25 @@ test "a contributor corrects and approves their name, until a coordinator change
   })
 }
 
+test "a name or a role can't be invisible, whoever types it" with scenarios {
+  with_server(() => {
+    (crew, ann) = (start_film(), sign_up("ann"))
+    Crew { film, nora, .. } = crew
+    id = crew.enter(nora, `{"name":"Ann","role":"Director","contributor":"ann"}`)
+    for blank in ["\u{200b}", "\u{3164}", "\u{feff} \u{ad}"] {
+      expect ann.put("{film}/my-credits/{id}/proof", spelled(blank)).status() == 400
+      for form in [credit_form(blank, "Director"), credit_form("Bo", blank)] {
+        expect nora.post("{film}/credits", form).status() == 400
+        expect nora.patch("{film}/credits/{id}", form).status() == 400
+      }
+    }
+
+    // Persian needs the non-joiner, so a name keeps what can't be seen of it.
+    name = "علی\u{200c}رضا"
+    expect ann.put("{film}/my-credits/{id}/proof", spelled(name)).text_at("name") == name
+  })
+}
+
 test "the producer can waive the proof of a name that they've seen" with scenarios {
   with_server(() => {
     crew = start_film()
