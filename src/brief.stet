@@ -18,6 +18,11 @@ pub fn label_key(label: Str) -> Text {
   unicode.name_key(unicode.words(visible).join(" "))
 }
 
+// `Label` doesn't ask for this, since labels that are already stored have to stay readable.
+pub fn can_be_seen(label: Str) -> Bool {
+  label.chars.any(char => not char.is_space() and not unicode.is_default_ignorable(char))
+}
+
 // The limit is over eleven hours at 24 frames a second.
 pub type Frames = Int where 1 <= it <= 1_000_000
 

@@ -3,6 +3,7 @@
 // route that called them couldn't supply it.
 import server/private_rows { Reader }
 import server/saved_state { Tx }
+import ./brief { can_be_seen }
 import ./briefing
 import ./dependents
 import ./state { Entry, open, State }
@@ -39,6 +40,15 @@ pub fn studio_edits_credits(
     (was, now) = (old_row.map(row => open(row, reader)), new_row.map(row => open(row, reader)))
     is_studio_edit(before.studio_of(film, member), was, now)
       or (was is some(entry) and is_proofing(before, film, member, entry, now))
+  })
+}
+
+pub fn new_labels_can_be_seen(before: State, after: State, reader_for: fn(Str) -> Reader) -> Bool {
+  after.credits.all_changes(before.credits, ((film, _), old_row, new_row) => {
+    reader = reader_for(film)
+    (was, now) = (old_row.map(row => open(row, reader)), open(new_row else return true, reader))
+    (was?.name == now.name or can_be_seen(now.name))
+      and (was?.role == now.role or can_be_seen(now.role))
   })
 }
 

@@ -156,6 +156,12 @@ pub State is saved_state.Stored {
     )
     proved require kept_credits
 
+    kept_visible = tx.keeps_rule(
+      "a credit is only given a name or a role that can be seen",
+      rules.new_labels_can_be_seen(before, after, film => read_as(film)),
+    )
+    proved require kept_visible
+
     kept_conditions = tx.keeps_rule(
       "only its studio changes a condition",
       rules.studio_edits_conditions(before, after, member, film => read_as(film)),

@@ -92,6 +92,15 @@ test "only its studio enters, changes or withdraws a credit" {
   expect who_may(state => state.credits.remove(("fox", "a"))) == "nora"
 }
 
+test "nobody gives a credit a name or a role that can't be seen" {
+  for mark in samples.invisibles() {
+    blank = "{mark} {mark}"
+    expect who_may(state => enter(edit state, "a", proofed(:approved, blank))) == ""
+    expect who_may(state => enter(edit state, "b", Entry { ..entry_for("Bo"), role: blank })) == ""
+    expect who_may(state => enter(edit state, "b", entry_for("{mark}B"))) == "nora"
+  }
+}
+
 test "a film has at most 10,000 credits" {
   count = each(10_000, 10_001)
   allowed =
