@@ -52,7 +52,7 @@ Any member may start a film with `POST /films {title}`, and is then its producer
 | `GET /territories/:code/releases` | staff | |
 | `GET /territories/:code/releases/:number` | staff | The `edition`, its `corrections` to the one before, and `is_current`: whether it meets today's credits and conditions, with the territory's settings unchanged |
 
-A credit or a condition with no `territories` applies in all of them. A producer may have 20 films. A film may have 200 coordinators, 250 territories, 10,000 credits, 10,000 conditions, and 100 releases in each territory. A name or a role is one line of up to 200 characters.
+A credit or a condition with no `territories` applies in all of them. A producer may have 20 films. A film may have 200 coordinators, 250 territories, 10,000 credits, 10,000 conditions, and 100 releases in each territory. A name or a role is one line of up to 200 characters, at least one of which can be seen.
 
 ## Terms
 
@@ -95,13 +95,14 @@ The proofs take the store's library on trust, and say nothing of a request that 
 - Each name in a release was proofed or waived. No two have the same name and role, unless both have accounts.
 - Only the producer releases. A release takes the next number, has the fingerprint of its own edition, and is never changed or removed.
 - Only a studio's coordinators enter, change or withdraw its credits and conditions, apart from proofing. Only a name's contributor approves it, and only the producer waives that, appoints coordinators or sets a territory.
+- No credit is given a name or a role of only spaces and characters that Unicode calls invisible.
 - A condition names credits that exist. Once it's in force in a territory, nobody but its own studio can end that, whichever credit they change or withdraw. Nor can another studio take either credit from the account that it has. An entry's name and role aren't covered, and neither is the first account that it's given.
 
 **Proved of the functions that routes call.** That a route passes them the right things, and sends what they return, is only tested.
 - A territory's brief has its settings, and just the credits and conditions that apply there.
 - The service's check passes every edition that keeps the first rule above and has no gaps, and no other. `is_current` is that check against today's rows. `awaiting_proof` has just the names that are neither proofed nor waived.
 - For an edition that passed the check, the cards and the roll have each line once, in order, with its name, role, size and times. Names are in one card exactly if they're on the screen together, and the total is when the last has gone. The JSON of that part of a reply reads back as it was written.
-- A contributor's list has all of their own credits and all the conditions on those, and nothing else. They can always proof their own name, and the reply depends on no other entry or condition. That doesn't cover how long it takes.
+- A contributor's list has all of their own credits and all the conditions on those, and nothing else. They can always proof their own name, in any spelling that a name may have, and the reply depends on no other entry or condition. That doesn't cover how long it takes.
 - Apart from those two, and the store's own rules and indexes, a film's territories, credits, conditions and releases can be read only for its producer and coordinators. `GET /films` lists only films that the caller has a part in.
 
 **Checked at run time:** the code that arranges an edition isn't proved, so the check is run on every draft. Each change is checked for the quotas, and that no studio enters the same person twice in a role, which is also all that keeps one account from having a role twice.

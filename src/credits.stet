@@ -6,7 +6,7 @@ import server/private_rows { Private }
 import server/saved_state { Tx }
 import server/verbs { Verbs }
 import ./access
-import ./brief { Label }
+import ./brief { can_be_seen, Label }
 import ./dependents
 import ./scope { Codes }
 import ./state { Account, database, Entry, open, Proof }
@@ -120,6 +120,9 @@ fn form_of(entry: Entry) -> Form {
 }
 
 fn entry_from(form: Form, studio: Str, tx: Tx) -> Entry {
+  must_be_seen(form.name)
+  must_be_seen(form.role)
+
   var contributor: Account? = none
   if form.contributor is some(name) {
     member = error.check_field("contributor", tx.members.by_name(name), "isn't an account")
@@ -127,4 +130,8 @@ fn entry_from(form: Form, studio: Str, tx: Tx) -> Entry {
   }
 
   Entry { studio, name: form.name, role: form.role, contributor, territories: form.territories }
+}
+
+pub fn must_be_seen(label: Str) {
+  error.check(can_be_seen(label), "A name or a role can't be invisible.", code: "invisible")
 }

@@ -53,6 +53,7 @@ fn approve(
   spelling: Spelling,
 ) -> Response {
   database.write(request, caller, (state, tx) => {
+    credits.must_be_seen(spelling.name)
     http.json_of(200, approve_own(edit state, tx, film, id, spelling.name))
   })
 }
