@@ -1,5 +1,5 @@
 // Takes the largest film that the limits allow through the built server, with real sockets and
-// files: a conflict, a release, a kill and a correction.
+// files: a conflict, a release, a kill, a correction, and the longest report.
 import error
 import exec
 import json { Json }
@@ -60,8 +60,25 @@ fn enter_condition(api: web.Client, film: Str, ids: [Text], at: Int) -> Text {
     none => json.object().put("kind", "last")
   }
 
-  condition = json.object().put("credit", ids[at]).object("term", term)
+  promise(api, film, ids[at], term)
+}
+
+fn promise(api: web.Client, film: Str, credit: Str, take term: json.Writer) -> Text {
+  condition = json.object().put("credit", credit).object("term", term)
   api.post_json<Made>("/films/{film}/conditions", condition.finish()).id
+}
+
+// Makes twenty names too tall for their cards. Each is on one because of nearly the whole chain.
+fn make_long_conflicts(api: web.Client, film: Str, ids: [Text], links: [Text]) {
+  put(api, "/films/{film}/territories/FR", `{"frames":1000,"card_rows":1}`)
+  for at in 0..40 {
+    _ = api.request("/films/{film}/conditions/{links[at]}", web.Request { method: "DELETE" })
+  }
+
+  for at in 0..20 {
+    _ = promise(api, film, ids[at], json.object().put("kind", "before").put("other", ids[40]))
+    _ = promise(api, film, ids[at], json.object().put("kind", "min_size").put("size", 2))
+  }
 }
 
 fn release(api: web.Client, film: Str) {
@@ -77,9 +94,9 @@ fn main() {
   api.auth = web.bearer_from_secret(copy token, url)
 
   film = api.post_json<Made>("/films", `{"title":"Moon Fox"}`).id
-  put(api, "/films/{film}/coordinators/pat", `{"studio":"North"}`)
+  put(api, "/films/{film}/coordinators/pat", json.object().put("studio", longest_label(0)).finish())
   ids = for_each_credit(at => enter_credit(api, film, at))
-  _ = for_each_credit(at => enter_condition(api, film, ids, at))
+  links = for_each_credit(at => enter_condition(api, film, ids, at))
 
   put(api, "/films/{film}/territories/FR", `{"frames":1000}`)
   conflict = get(api, "/films/{film}/territories/FR/draft").at("conflicts").item(0).tree()
@@ -110,5 +127,9 @@ fn main() {
     .item(0)
     .tree()
   must(change.at("now").at("role").text() == "Painter", "the correction is missing")
+
+  make_long_conflicts(api, film, ids, links)
+  report = get(api, "/films/{film}/territories/FR/draft").at("conflicts").item(0).tree()
+  must(report.at("conditions").items().count() > 9_900, "a conflict isn't traced to its cause")
   must(exec.stop(server, :term, 10s) is :exited(0), "the server didn't stop cleanly")
 }
