@@ -67,3 +67,34 @@ test "separate conflicts are reported together" {
 
   expect found.map(conflict => conflict.reason) == [:order_loop, :not_alone]
 }
+
+// Twenty pairs of credits are each in conflict, and one chain of conditions leads to them all.
+fn with_common_cause(length: Int, is_about_size: Bool) -> Brief {
+  ids = List.filled_by(length + 40, at => "{at}")
+  var terms: List<(Str, Term)> = [(ids[0], :on_card), (ids[0], min_size(4))]
+  for at in 1..length + 20 {
+    source = ids[min(at, length) - 1]
+    terms.push((ids[at], if is_about_size { as_large_as(source) } else { samples.before(source) }))
+  }
+
+  for at in length..length + 20 {
+    (one, other) = (ids[at], ids[at + 20])
+    if is_about_size {
+      terms.push((one, same_card_as(other)))
+    } else {
+      terms.extend([(one, samples.before(other)), (other, samples.before(one))])
+    }
+  }
+
+  brief_of(ids.join(" "), terms)
+}
+
+test "a report cites at most twice the conditions that a film may have, and is whole if it's short" {
+  length = each(1, 400, 1_100, 4_000, 9_900)
+  var found = List<Conflict>()
+  _ = order_of(with_common_cause(length, each(true, false))) catch e { found = e.found }
+
+  expect found.sum(cited => cited.conditions.size) <= 20_000
+  expect found.all(cited => cited.conditions.size > length)
+  expect if length <= 400 { found.size == 20 } else { found.size >= 1 }
+}
