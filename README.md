@@ -84,7 +84,7 @@ Title cards come first, and then the roll. A credit gets a card only if a term a
 
 A draft whose `status` is `arranged` has the `edition`, with each name's start, frames and size. It also has a `fingerprint`, the credits `awaiting_proof`, and its `corrections` to the latest release: the credits added, removed, or changed in name or role.
 
-A draft that's `in_conflict` has up to 20 `conflicts`. Each has a `message`, and lists the credits and the conditions involved, with their studios. Its `kind` is `credited_twice`, if a contributor's correction gave two entries the same name and role. Otherwise it's `order_loop`, `not_alone`, `card_overfull`, or, once those are settled, `too_long`, whose `needed_frames` would be enough. The search for the shortest way to share cards is limited, so with dozens of them it may miss an edition that fits. The message then says so, and gives a length that no arrangement can beat. `same_card_as` settles a card by hand.
+A draft that's `in_conflict` has up to 20 `conflicts`, or fewer once they've cited 10,000 conditions. Each has a `message`, and lists the credits and the conditions involved, with their studios. Its `kind` is `credited_twice`, if a contributor's correction gave two entries the same name and role. Otherwise it's `order_loop`, `not_alone`, `card_overfull`, or, once those are settled, `too_long`, whose `needed_frames` would be enough. The search for the shortest way to share cards is limited, so with dozens of them it may miss an edition that fits. The message then says so, and gives a length that no arrangement can beat. `same_card_as` settles a card by hand.
 
 ## What's proved, and what's tested
 

@@ -1,7 +1,9 @@
 // Why a territory has no edition.
 
-// One conflict can cite most of a brief, so this bounds the size of a report.
-pub const max_reported = 20
+// Each conflict can cite most of a brief, so a report ends once it has this many conflicts, or has
+// cited this many conditions.
+const max_reported = 20
+const max_cited = 10_000
 
 // The credits and conditions that are involved, by their positions in the brief.
 pub data Conflict { reason: Reason, credits: List<Size>, conditions: List<Size> }
@@ -21,6 +23,10 @@ pub data Overrun { allotted: Int, card_frames: Int, roll_frames: Int, fewest_fra
 pub fn Overrun.needed(self) -> Int { @card_frames + @roll_frames }
 
 pub data Conflicts { found: List<Conflict> }
+
+pub fn fill_a_report(found: [Conflict]) -> Bool {
+  found.size >= max_reported or found.sum(each => each.conditions.size) >= max_cited
+}
 
 pub fn Conflict.new(reason: Reason, credits: [Size], conditions: [Size]) -> Conflict {
   Conflict { reason, credits, conditions: Set.of(conditions).keys().sorted() }

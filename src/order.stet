@@ -146,7 +146,7 @@ fn contradictions(
   }
 
   for component in 0..no_later.components.count {
-    if found.size == conflict.max_reported { break }
+    if conflict.fill_a_report(found) { break }
     group = no_later.components.members(component).map(at => Size(at)).sorted()
     rows = group.sum(at => Int(needs.size(at)))
 

@@ -63,7 +63,7 @@ pub fn among(state: State, reader: Reader, credits: [Credit]) -> List<Conflict> 
     if first == at { continue }
     if not has_account(state, reader, credits[first]) or not has_account(state, reader, credit) {
       found.push(Conflict(:credited_twice, [first, at], []))
-      if found.size == conflict.max_reported { break }
+      if conflict.fill_a_report(found) { break }
     }
   }
 
