@@ -190,6 +190,15 @@ fn anns_entry_for(id: Str) -> Entry {
   Entry { ..anns_entry(), contributor: if id == "" { none } else { Account { id, name: id } } }
 }
 
+test "an account can have a role twice just if no territory shows both" {
+  (first, second) = (any_scope(), any_scope())
+  var before = sample_state()
+  enter(edit before, "a", Entry { ..anns_entry(), territories: first })
+  again = Entry { ..anns_entry(), name: "アン", territories: second }
+  expect is_allowed_from(before, "nora", state => enter(edit state, "b", again))
+    == not codes_in(first).any(code => codes_in(second).has(code))
+}
+
 test "a film has at most 10,000 conditions" {
   count = each(10_000, 10_001)
   allowed =
