@@ -26,7 +26,7 @@
 - A credit belongs to the studio that entered it. Any studio may put a condition on it. A studio that has promised the same credit has no hold on the entry until it does.
 - A studio is known by its exact spelling in its coordinators' appointments.
 - A credit can't be withdrawn while a condition names it, or taken out of a territory in which a condition that's on it, or names it as the `other`, applies. That includes territories which may be added later, so a credit can't go from all territories to a list while a condition depends on it in all of them.
-- A credit's contributor can't be changed or removed while another studio's condition is on it, or names it. A credit that has no contributor may always be given one.
+- A credit's contributor can't be changed or removed while another studio's condition is on it, or names it. That doesn't stop a credit from being given its first.
 - One person can't have the same role twice in a territory. Two entries are the same person if they have the same account, or the same name unless their accounts differ. Case is ignored in names and roles, and so are invisible characters and the kind and number of spaces between words. A studio that enters such a credit is refused. A contributor who makes one by correcting their name isn't, since that would tell them of the other entry. The territory's draft is then in conflict, and can't be released.
 - A condition that contradicts others is still recorded, since its contract has been signed.
 - A condition that names a credit which a territory doesn't show asks for nothing there. That includes `same_card_as`, which then doesn't earn a card.
