@@ -108,7 +108,7 @@ The proofs take the store's library on trust, and say nothing of a request that 
 **Checked at run time:** the code that arranges an edition isn't proved, so the check is run on every draft. Each change is checked for the quotas, and that no studio enters the same person twice in a role, which is also all that keeps one account from having a role twice.
 
 **Only tested:**
-- The arranger, against a model that tries every edition of up to five credits, with various roles and timings. That covers that a reported conflict is real and the conditions it cites cause it, that sizes and times are the least, and the grouping by role. The model shares the arranger's rule for who gets a card, so a conflict is only real under that rule. NOTES.md has two that another choice of cards would avoid.
+- The arranger, against a model that tries every edition of up to five credits, with various roles and timings. That covers that a reported conflict is real and the conditions it cites cause it, that sizes and times are the least, and the grouping by role. The model shares the arranger's rule for who gets a card, so a conflict is only real under that rule.
 - Which spellings count as the same name or role, and the size of a report of conflicts.
 - That valid requests are accepted, and that a credit may leave any territory where no condition depends on it.
 - That a release has the fingerprint that the producer sent, and that different editions have different fingerprints.
