@@ -302,6 +302,61 @@ test "a conflict names its people and studios, and goes when a condition is with
   })
 }
 
+// Each card's names, run together, and then how long the edition is.
+fn Crew.cards_within(self, frames: Int) -> Text {
+  @allot_france(frames)
+  draft = @draft("FR")
+  cards = List.filled_by(draft.int_at("edition.cards.size"), card => {
+    lines = "edition.cards.{card}.lines"
+    List.filled_by(draft.int_at("{lines}.size"), at => draft.text_at("{lines}.{at}.name")).join("")
+  })
+
+  "{cards.join(" ")} in {draft.int_at("edition.frames")}"
+}
+
+// Promises each name a card, and returns the credits' ids.
+fn Crew.enter_on_cards(self, names: Str) -> List<Text> {
+  ids = names.words().list().map(name => @enter(@nora, credit_form(name, "Painter")))
+  for id in ids { _ = @promise(@nora, id, :on_card) }
+  ids
+}
+
+test "one frame too few costs just two people a card of their own" with scenarios {
+  with_server(() => {
+    crew = start_film()
+    _ = crew.enter_on_cards("A B C D E F G H")
+    expect crew.cards_within(576) == "A B C D E F G H in 576"
+    expect crew.cards_within(575) == "A B C D E F GH in 504"
+    expect crew.cards_within(504) == "A B C D E F GH in 504"
+    expect crew.cards_within(503) == "A B C D E FGH in 432"
+    expect crew.cards_within(144) == "ABCD EFGH in 144"
+
+    crew.allot_france(143)
+    expect crew.draft("FR").text_at("conflicts.0.kind") == "too_long"
+    expect crew.draft("FR").int_at("conflicts.0.needed_frames") == 144
+  })
+}
+
+test "a card is cut between later names if only that fits" with scenarios {
+  with_server(() => {
+    crew = start_film()
+    ids = crew.enter_on_cards("A B C")
+    for id in ids[..2] { _ = crew.promise(crew.nora, id, min_frames(120)) }
+    expect crew.cards_within(239) == "AB C in 192"
+    expect crew.cards_within(191) == "ABC in 120"
+  })
+}
+
+test "a card isn't cut between names that were promised the same one" with scenarios {
+  with_server(() => {
+    crew = start_film()
+    ids = crew.enter_on_cards("A B C D")
+    _ = crew.promise(crew.nora, ids[2], same_card_as(ids[3]))
+    expect crew.cards_within(216) == "A B CD in 216"
+    expect crew.cards_within(215) == "A BCD in 144"
+  })
+}
+
 // ## Proofing
 
 fn spelled(name: Str) -> Text { json.object().put("name", name).finish() }
