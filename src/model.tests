@@ -5,6 +5,7 @@ import random
 import ./arrange { arrange }
 import ./brief { Brief, Credit, Term, Territory }
 import ./conflict { Conflict }
+import ./edition { Line }
 import ./samples { brief_of, random_term }
 
 // The credits' ids are their positions.
@@ -233,4 +234,105 @@ test "an edition gives no more than the terms ask, and groups by role where they
   }
 
   expect checked > 400
+}
+
+// ## Sharing cards
+
+// Most names have one of a few contracts, so that many are alike. Those name only the first few.
+fn crowded_brief(edit rng: random.Rng, count: Int) -> Brief {
+  (ids, named) = (List.filled_by(count, at => "{at}"), 1 + rng.below(min(count - 1, 4)))
+  contracts = List.filled_by(1 + rng.below(4), _ => {
+    List
+      .filled_by(rng.below(3), _ => random_term(edit rng, ids[rng.below(named)]))
+      .filter(term => term is not :first | :last | :same_card_as(_))
+  })
+
+  var terms = List<(Str, Term)>()
+  for at, id in ids {
+    terms.push((id, :on_card))
+    if at >= named {
+      terms += contracts[rng.below(contracts.size)].map(term => (id[..], term))
+    }
+  }
+
+  for _ in 0..rng.below(2 + count / 3) {
+    at = rng.below(count)
+    term = random_term(edit rng, ids[(at + 1 + rng.below(count - 1)) % count])
+    if count < 10 or term is not :first | :last { terms.push((ids[at], term)) }
+  }
+
+  var brief = brief_of(ids.join(" "), terms, Territory { frames: 1, card_rows: 3 + rng.below(6) })
+  roles = 1 + rng.below(2)
+  for edit credit in brief.credits { credit.role = "Role {rng.below(roles)}" }
+  brief
+}
+
+// Allots anything from the least that fits to a frame less than a card for each name would take.
+// Returns none if the terms contradict each other, or sharing saves no time.
+fn short_of_time(edit rng: random.Rng, take brief: Brief) -> Brief? {
+  :too_long(time) = conflicts_within(brief, 1)[0].reason else return none
+  brief.territory.frames = 1_000_000
+  last = arrange(brief).last() else panic("the brief has credits")
+  spare = last.end(brief.territory) - time.needed()
+  if spare <= 0 { return none }
+  brief.territory.frames = time.needed() + if rng.below(4) == 0 { 0 } else { rng.below(spare) }
+  brief
+}
+
+// Each credit's card is numbered by the frame at which it starts.
+fn cards_of(lines: [Line]) -> List<Int> {
+  lines.sorted_by(line => number(line.credit.id)).map(line => Int(line.start))
+}
+
+fn has_own_card(card: [Int], at: Int) -> Bool { card.count(other => other == card[at]) == 1 }
+
+// What's promised to a credit, and what's promised to others about it.
+fn terms_of(brief: Brief, id: Str) -> List<Text> {
+  brief.conditions
+    .filter(condition => condition.credit == id or condition.term.other() == id)
+    .map(
+      condition => "{if condition.credit == id { "" } else { condition.credit }}{condition.term}"
+    )
+    .map(said => said.replace("\"{id}\"", "it"))
+    .sorted()
+}
+
+fn expect_no_needless_sharing(brief: Brief) {
+  lines = arrange(brief)
+  (order, card) = (lines.map(line => number(line.credit.id)), cards_of(lines))
+  (sizes, times) = (sizes_in(brief), hold_times(brief, card))
+  expect lines.all(line => line.frames == times[number(line.credit.id)])
+
+  for gap in 1..order.size {
+    if card[order[gap - 1]] != card[order[gap]] { continue }
+    var cut = copy card
+    for at in order[gap..] { cut[at] += 1 }  // No card starts a frame after another.
+    if length_of(brief, sizes, order, cut) is some(length) {
+      expect length > brief.territory.frames
+    }
+  }
+
+  var have_to_share = Set<List<Text>>()
+  for at in order.sorted_by(at => rank_of(brief, at)) {
+    terms = terms_of(brief, "{at}")
+    if has_own_card(card, at) {
+      expect not have_to_share.has(terms)
+    } else {
+      have_to_share.add(terms)
+    }
+  }
+}
+
+test "no shared card could be cut in two, and of names that are alike the earliest don't share" {
+  set_time_limit(120s)
+  (fewest, most, tries) = each((2, 8, 3_000), (9, 30, 200), (95, 100, 25))
+  var rng = random.new(most), checked = 0
+  for _ in 0..tries {
+    count = fewest + rng.below(most - fewest + 1)
+    crowded = crowded_brief(edit rng, count)
+    expect_no_needless_sharing(short_of_time(edit rng, crowded) else continue)
+    checked += 1
+  }
+
+  expect checked > tries / 3
 }
