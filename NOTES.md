@@ -4,7 +4,7 @@
 
 - **Who may sign up and start a film?** Here anyone who can reach the service may, and the quotas bound one film but not the machine. Each release keeps a whole edition for good, so 40 small requests on the largest film took 2 GB of disk, and one account may make 500,000. Such a film can also take 300 MB of memory, twice that for one `my-credits`, and hold up other writers for most of a second with each release or clashing credit. Any film may name any account, which puts it in their list. A quota wouldn't help while accounts are free, so the alternative is sign-up by invitation. Until then, let only the studios reach it.
 - **May a studio change the role of a credit while another studio's condition depends on it?** Here it may.
-- **When time is short, should as few cards be shared as possible?** Here they're packed as tightly as was found, so eight cards that are one frame too long become two.
+- **Who is "earliest" when cards have to be shared?** Here it's whoever would be shown first if there were time for all, so roles stay together. Within one role, that's the order of entry. The alternative is the order of entry across roles.
 
 ## Rules that must always hold
 
@@ -15,6 +15,7 @@
 5. Only the producer releases, only the draft that they saw, and only once every name in it is proofed or waived.
 6. A release never changes. A correction is a new release.
 7. Only a studio's own coordinators can change or withdraw what it promised.
+8. Nobody shares a card that wasn't promised if there's time to cut it in two, within the limit that README.md gives.
 
 ## Other rules
 
@@ -30,6 +31,7 @@
 - A condition that contradicts others is still recorded, since its contract has been signed.
 - A condition that names a credit which a territory doesn't show asks for nothing there. That includes `same_card_as`, which then doesn't earn a card.
 - Whoever must last as long as a name on a card gets a card. Nobody gets one merely to save time. So a conflict is reported even if another choice of who gets a card would avoid it.
+- With up to 100 names on cards, later names may be packed more tightly, or out of their usual order, so that an earlier one has its own card. That search is limited, so it may miss a way that takes more than a cut.
 - There's no term for coming after someone.
 - Changing a credit's name or contributor undoes its proof or waiver. Changing its role or territories doesn't.
 - A contributor may correct their name at any time, even after a waiver or a release. Their studio isn't asked, but the producer sees it in the next draft.

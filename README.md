@@ -72,7 +72,9 @@ A term is an object such as `{"kind":"before","other":"<credit id>"}`.
 
 ## Drafts
 
-Title cards come first, and then the roll. A credit gets a card only if a term asks for one, if it needs more time than the roll gives, or if it has to come before a credit on a card or last as long as one. Sizes and times are the least that the terms allow. Where they leave the order open, credits are grouped by role, in the order of entry. Cards are shared only where that was promised, unless the edition wouldn't fit otherwise. Then they're shared in the shortest way that's found, which may save more time than was needed.
+Title cards come first, and then the roll. A credit gets a card only if a term asks for one, if it needs more time than the roll gives, or if it has to come before a credit on a card or last as long as one. Sizes and times are the least that the terms allow. Where they leave the order open, credits are grouped by role, in the order of entry.
+
+Cards are shared only where that was promised, or as far as time demands. No card stays shared if it could be cut in two, between any two of its names, with every term kept and the edition still fitting. Among names whose terms are alike, the earliest get their own cards first. That's exact with up to 100 names on cards. With more, the search for cuts ends after 20 million steps, where trying one takes a step for each name on a card and each order or equal time between two of them. So it tries about 1,000 cuts in a chain of 10,000 names.
 
 | Territory's setting | Default | Meaning |
 |-|-|-|
@@ -109,6 +111,7 @@ The proofs take the store's library on trust, and say nothing of a request that 
 
 **Only tested:**
 - The arranger, against a model that tries every edition of up to five credits, with various roles and timings. That covers that a reported conflict is real and the conditions it cites cause it, that sizes and times are the least, and the grouping by role. The model shares the arranger's rule for who gets a card, so a conflict is only real under that rule.
+- That cards are shared only as far as time demands. The model tries every cut in random editions of up to 105 names, and compares the names whose terms are alike.
 - Which spellings count as the same name or role, and the size of a report of conflicts.
 - That valid requests are accepted, and that a credit may leave any territory where no condition depends on it.
 - That a release has the fingerprint that the producer sent, and that different editions have different fingerprints.

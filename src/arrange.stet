@@ -1,6 +1,7 @@
 // Turns a brief into an edition: title cards, and then the roll.
 import ./brief { Brief }
 import ./conflict { Conflict, Conflicts, Overrun }
+import ./cutting
 import ./deck { Card, Deck }
 import ./edition { Line }
 import ./needs { Needs }
@@ -29,7 +30,7 @@ pub fn arrange(brief: Brief, effort: Int = sharing.usual_effort) -> List<Line> {
       fail Conflicts { found: [too_long(needs, ordered, overrun)] }
     }
 
-    card_of = best.card_of
+    card_of = cutting.loosen(titles, best.card_of, allotted - roll_frames, effort)
   }
 
   lines = lay_out(brief, needs, titles.cards(card_of), roll)

@@ -82,3 +82,50 @@ test "three hundred names are packed onto full cards" {
   terms = ids.map(id => (id[..], Term.on_card))
   expect arrange(brief_of(ids.join(" "), terms, Territory { frames: 75 * 72 })).size == 300
 }
+
+fn all_on_cards(ids: Str, frames: Int, others: [(Str, Term)] = []) -> Brief {
+  brief_of(ids, ids.words().map(id => (id, Term.on_card)) + others, Territory { frames })
+}
+
+fn cards_in(brief: Brief, effort: Int = sharing.usual_effort) -> List<Text> {
+  lines = arrange(brief, effort)
+  lines.chunks_by(line => line.start).map(card => card.map(line => line.credit.id).join(""))
+}
+
+test "later names are packed more tightly so that an earlier one has its own card" {
+  expect cards_in(all_on_cards("a b c d e", 144)) == ["a", "bcde"]
+  expect cards_in(all_on_cards("a b c d e f", 216)) == ["a", "b", "cdef"]
+
+  chain = [("a", before("b")), ("b", before("c")), ("c", before("d")), ("d", before("e"))]
+  expect cards_in(all_on_cards("a b c d e", 144, chain)) == ["a", "bcde"]
+}
+
+test "the earliest names are those that would be shown first, so roles stay together" {
+  var brief = all_on_cards("a b c d", 216)
+  for at in [1, 3] { brief.credits[at].role = "Painter" }
+  expect cards_in(brief) == ["a", "c", "bd"]
+}
+
+test "a name leaves the middle of a card, unless it has to come between the others" {
+  long = [("a", min_frames(120)), ("c", min_frames(120))]
+  expect cards_in(all_on_cards("a b c", 239, long)) == ["ac", "b"]
+
+  chain = [("a", before("b")), ("b", before("c"))]
+  expect cards_in(all_on_cards("a b c", 239, long[..] + chain)) == ["abc"]
+}
+
+fn numbers_to(count: Int) -> Text { List.filled_by(count, at => "{at}").join(" ") }
+
+test "a hundred names get as many cards of their own as there's time for" {
+  count = each(25, 26, 27, 60, 99)
+  cards = cards_in(all_on_cards(numbers_to(100), count * 72 + 71))
+  own = (4 * count - 100) / 3
+  expect cards.size == count and cards.join("") == numbers_to(100).replace(" ", "")
+  expect cards[..own].join(" ") == numbers_to(own)
+}
+
+test "only the last two share if thousands of names are a frame too long" {
+  count = each(101, 1_000, 10_000)
+  cards = cards_in(all_on_cards(numbers_to(count), count * 72 - 1))
+  expect cards.size == count - 1 and cards.last() == "{count - 2}{count - 1}"
+}

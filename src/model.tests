@@ -6,7 +6,7 @@ import ./arrange { arrange }
 import ./brief { Brief, Credit, Term, Territory }
 import ./conflict { Conflict }
 import ./edition { Line }
-import ./samples { brief_of, random_term }
+import ./samples { as_long_as, brief_of, random_term }
 
 // The credits' ids are their positions.
 fn number(id: Str) -> Int { id.to_int() else panic("an id is a number") }
@@ -261,6 +261,11 @@ fn crowded_brief(edit rng: random.Rng, count: Int) -> Brief {
     if count < 10 or term is not :first | :last { terms.push((ids[at], term)) }
   }
 
+  // Neighbors who last equally long may have time for a card together, and not for one each.
+  if rng.below(3) == 0 {
+    for at in 1..count by 2 { terms.push((ids[at], as_long_as(ids[at - 1]))) }
+  }
+
   var brief = brief_of(ids.join(" "), terms, Territory { frames: 1, card_rows: 3 + rng.below(6) })
   roles = 1 + rng.below(2)
   for edit credit in brief.credits { credit.role = "Role {rng.below(roles)}" }
@@ -325,7 +330,7 @@ fn expect_no_needless_sharing(brief: Brief) {
 
 test "no shared card could be cut in two, and of names that are alike the earliest don't share" {
   set_time_limit(120s)
-  (fewest, most, tries) = each((2, 8, 3_000), (9, 30, 200), (95, 100, 25))
+  (fewest, most, tries) = each((2, 8, 3_000), (9, 30, 200), (95, 105, 25))
   var rng = random.new(most), checked = 0
   for _ in 0..tries {
     count = fewest + rng.below(most - fewest + 1)

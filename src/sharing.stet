@@ -122,9 +122,13 @@ fn Search.measure(edit self, turn: Size) -> Int {
   frames - @turns[turn + 1..].sum(group => Int(hold_times[group]))
 }
 
-// Pays for trying one card, which takes a pass over the deck and some allocation.
+// Trying one way of sharing takes a pass over the deck and some allocation.
+pub fn effort_per_try(deck: Deck) -> Int {
+  deck.groups.size + deck.links.size + deck.ties.size + 50
+}
+
 fn Search.spend(edit self) -> Bool {
-  @effort_left -= @deck.groups.size + @deck.links.size + @deck.ties.size + 50
+  @effort_left -= effort_per_try(@deck)
   if @effort_left < 0 { @has_given_up = true }
   not @has_given_up
 }
