@@ -251,6 +251,28 @@ test "a studio can't hand someone else the terms that another studio promised" w
   })
 }
 
+test "a studio can't take away the role that another studio promised" with scenarios {
+  with_server(() => {
+    crew = start_film()
+    Crew { film, nora, sam, .. } = crew
+    ann = crew.enter(nora, `{"name":"Ann","role":"Director"}`)
+    (hers, demotion) = ("{film}/credits/{ann}", `{"name":"Anne","role":"Caterer"}`)
+    solo = crew.promise(sam, ann, :alone)
+    credits = nora.get("{film}/credits").body
+    expect nora.patch(hers, demotion).status() == 409
+    expect nora.get("{film}/credits").body == credits
+    expect nora.patch(hers, `{"role":"director"}`).text_at("role") == "director"
+
+    expect sam.delete("{film}/conditions/{solo}").status() == 204
+    ahead = crew.promise(sam, crew.enter(sam, `{"name":"Bo","role":"Writer"}`), before(ann))
+    expect nora.patch(hers, `{"role":"Caterer"}`).status() == 409
+
+    expect sam.delete("{film}/conditions/{ahead}").status() == 204
+    _ = crew.promise(nora, ann, :alone)
+    expect nora.patch(hers, `{"role":"Caterer"}`).text_at("role") == "Caterer"
+  })
+}
+
 // ## Drafts
 
 fn Crew.draft(self, code: Str) -> Reply { @pat.get("{@film}/territories/{code}/draft") }
