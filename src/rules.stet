@@ -3,7 +3,7 @@
 // route that called them couldn't supply it.
 import server/private_rows { Reader }
 import server/saved_state { Tx }
-import ./brief { can_be_seen }
+import ./brief { can_be_seen, label_key }
 import ./briefing
 import ./dependents
 import ./state { Entry, open, State }
@@ -168,6 +168,25 @@ pub spec fn keeps_others_people(before: State, after: State, member: Str, reader
         and clause.studio != before.seats.row((reader.owner, member))?.studio {
       has_same_person(before, after, reader, clause.credit)
         and has_same_person(before, after, reader, clause.term.other() else clause.credit)
+    }
+  }
+}
+
+spec fn has_same_role(before: State, after: State, reader: Reader, credit: Str) -> Bool {
+  if before.entry(reader, credit) is some(was) {
+    after.entry(reader, credit) is some(now)
+      and (now.role == was.role or label_key(now.role) == label_key(was.role))
+  }
+}
+
+// A condition stays about the same roles, unless the member is one of its studio's coordinators.
+// Or else the card that was promised to a director could go to a caterer.
+pub spec fn keeps_others_roles(before: State, after: State, member: Str, reader: Reader) -> Bool {
+  every id: Text {
+    if before.clause(reader, id) is some(clause)
+        and clause.studio != before.seats.row((reader.owner, member))?.studio {
+      has_same_role(before, after, reader, clause.credit)
+        and has_same_role(before, after, reader, clause.term.other() else clause.credit)
     }
   }
 }

@@ -195,6 +195,10 @@ pub State is saved_state.Stored {
       proved require every film: Text {
         rules.keeps_others_people(before, after, member, read_as(film))
       }
+
+      proved require every film: Text {
+        rules.keeps_others_roles(before, after, member, read_as(film))
+      }
     }
 
     kept_references = tx.keeps_rule(
