@@ -3,7 +3,6 @@
 ## Open questions for the owner
 
 - **Who may sign up and start a film?** Here anyone who can reach the service may, and the quotas bound one film but not the machine. Each release keeps a whole edition for good, so 40 small requests on the largest film took 2 GB of disk, and one account may make 500,000. Such a film can also take 300 MB of memory, twice that for one `my-credits`, and hold up other writers for most of a second with each release or clashing credit. Any film may name any account, which puts it in their list. A quota wouldn't help while accounts are free, so the alternative is sign-up by invitation. Until then, let only the studios reach it.
-- **May a studio change the role of a credit while another studio's condition depends on it?** Here it may.
 - **Who is "earliest" when cards have to be shared?** Here it's whoever would be shown first if there were time for all, so roles stay together. Within one role, that's the order of entry. The alternative is the order of entry across roles.
 
 ## Rules that must always hold
@@ -16,6 +15,7 @@
 6. A release never changes. A correction is a new release.
 7. Only a studio's own coordinators can change or withdraw what it promised.
 8. Nobody shares a card that wasn't promised if there's time to cut it in two, within the limit that README.md gives.
+9. No studio can change the role that another studio's condition depends on.
 
 ## Other rules
 
@@ -25,7 +25,7 @@
 - A credit belongs to the studio that entered it. Any studio may put a condition on it. A studio that has promised the same credit has no hold on the entry until it does.
 - A studio is known by its exact spelling in its coordinators' appointments.
 - A credit can't be withdrawn while a condition names it, or taken out of a territory in which a condition that's on it, or names it as the `other`, applies. That includes territories which may be added later, so a credit can't go from all territories to a list while a condition depends on it in all of them.
-- A credit's contributor can't be changed or removed while another studio's condition is on it, or names it.
+- A credit's role can't be changed, nor its contributor changed or removed, while another studio's condition is on it, or names it. The same role may be retyped, in another case or spacing.
 - A studio may rename its credit, or give it a first account, under another studio's condition. Its own conditions stay with an entry that it gives to another account.
 - One person can't have the same role twice in a territory. Two entries are the same person if they have the same account, or the same name unless their accounts differ. Case is ignored in names and roles, and so are invisible characters and the kind and number of spaces between words. A studio that enters such a credit is refused. A contributor who makes one by correcting their name isn't, since that would tell them of the other entry. The territory's draft is then in conflict, and can't be released.
 - A condition that contradicts others is still recorded, since its contract has been signed.

@@ -98,7 +98,7 @@ The proofs take the store's library on trust, and say nothing of a request that 
 - Only the producer releases. A release takes the next number, has the fingerprint of its own edition, and is never changed or removed.
 - Only a studio's coordinators enter, change or withdraw its credits and conditions, apart from proofing. Only a name's contributor approves it, and only the producer waives that, appoints coordinators or sets a territory.
 - No credit is given a name or a role of only spaces and characters that Unicode calls invisible.
-- A condition names credits that exist. Once it's in force in a territory, nobody but its own studio can end that, whichever credit they change or withdraw. Nor can another studio take either credit from the account that it has. An entry's name and role aren't covered, and neither is the first account that it's given.
+- A condition names credits that exist. Once it's in force in a territory, nobody but its own studio can end that, whichever credit they change or withdraw. Nor can another studio take either credit from the account that it has, or change its role, apart from retyping it. An entry's name isn't covered, and neither is the first account that it's given.
 
 **Proved of the functions that routes call.** That a route passes them the right things, and sends what they return, is only tested.
 - A territory's brief has its settings, and just the credits and conditions that apply there.

@@ -95,6 +95,10 @@ fn change(
       fail error.conflict("Another studio's condition depends on this credit's contributor.")
     }
 
+    if dependents.lose_their_role(state, insider.reader, id, current, entry) {
+      fail error.conflict("Another studio's condition depends on this credit's role.")
+    }
+
     http.json_of(200, reply_for(id, entry))
   })
 }

@@ -1,7 +1,8 @@
 // The conditions that depend on a credit: those that are on it, and those whose term names it. One
-// studio could undo another's promise by taking that credit away: wholly, from a territory, or from
-// its contributor.
+// studio could undo another's promise by taking that credit away: wholly, from a territory, from
+// its contributor, or from its role.
 import server/private_rows { Reader }
+import ./brief { label_key }
 import ./scope { applies, Codes }
 import ./state { Clause, Entry, open, State }
 
@@ -75,10 +76,28 @@ pub fn lose_their_person(
   }
 
   account = was.contributor else return false
-  if now.contributor?.id == account.id { return false }
+  now.contributor?.id != account.id and has_any_from_others(state, reader, credit, was.studio)
+}
+
+// The same for a change of role. A role that's only retyped hasn't changed.
+pub fn lose_their_role(state: State, reader: Reader, credit: Str, was: Entry, now: Entry) -> Bool {
+  was.role != now.role
+    and label_key(was.role) != label_key(now.role)
+    and has_any_from_others(state, reader, credit, was.studio)
+}
+
+fn has_any_from_others(state: State, reader: Reader, credit: Str, studio: Str) -> Bool {
+  claim every id: Text {
+    if state.clause(reader, id) is some(clause)
+        and (clause.credit == credit or clause.term.other() == credit)
+        and clause.studio != studio {
+      result
+    }
+  }
+
   (on_it, naming_it) = (keys_on(state, reader, credit), keys_naming(state, reader, credit))
-  on_it.any(id => clause_at(state, reader, id).studio != was.studio)
-    or naming_it.any(id => clause_at(state, reader, id).studio != was.studio)
+  on_it.any(id => clause_at(state, reader, id).studio != studio)
+    or naming_it.any(id => clause_at(state, reader, id).studio != studio)
 }
 
 fn keys_on(state: State, reader: Reader, credit: Str) -> List<(Text, Text)> {

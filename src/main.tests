@@ -674,6 +674,24 @@ test "two releases that race with a new condition make one release at most" with
   })
 }
 
+test "a role that's changed as another studio puts a condition on it gets one answer"
+    with scenarios {
+  with_server(() => {
+    crew = start_film()
+    id = crew.enter_waived("Bo")
+    statuses = simulate(only: [], () => tasks.map_index(2, turn => {
+      if turn == 0 {
+        return crew.nora.patch("{crew.film}/credits/{id}", `{"role":"Caterer"}`).status()
+      }
+
+      crew.sam.post("{crew.film}/conditions", condition(id, :alone)).status()
+    }))
+
+    role = crew.draft("FR").text_at("edition.cards.0.lines.0.role")
+    expect statuses == [if role == "Painter" { 409 } else { 200 }, 201]
+  })
+}
+
 test "a credit isn't withdrawn while another studio puts a condition on it" with scenarios {
   with_server(() => {
     crew = start_film()

@@ -125,12 +125,17 @@ pub fn conditions_keep_scopes(before: State, after: State, reader_for: fn(Str) -
   })
 }
 
-pub fn conditions_keep_people(before: State, after: State, reader_for: fn(Str) -> Reader) -> Bool {
+pub fn conditions_keep_people_and_roles(
+  before: State,
+  after: State,
+  reader_for: fn(Str) -> Reader,
+) -> Bool {
   after.credits.all_changes(before.credits, ((film, id), old_row, new_row) => {
     reader = reader_for(film)
     was = open(old_row else return true, reader)
     now = open(new_row else return true, reader)
     not dependents.lose_their_person(after, reader, id, was, now)
+      and not dependents.lose_their_role(after, reader, id, was, now)
   })
 }
 

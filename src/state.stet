@@ -181,8 +181,8 @@ pub State is saved_state.Stored {
     proved require kept_scopes
 
     kept_people = tx.keeps_rule(
-      "a credit keeps its contributor while another studio's condition depends on it",
-      rules.conditions_keep_people(before, after, film => read_as(film)),
+      "a credit keeps its contributor and role while another studio's condition depends on it",
+      rules.conditions_keep_people_and_roles(before, after, film => read_as(film)),
     )
     proved require kept_people
 

@@ -185,6 +185,20 @@ test "a credit keeps its contributor just while another studio's condition depen
     == (studio == "North" or was == "" or was == now)
 }
 
+test "a credit keeps its role just while another studio's condition depends on it" {
+  (studio, is_on_ann) = (each("North", "South"), each(true, false))
+  (role, is_retyped) =
+    each(("Caterer", false), ("Art Director", false), (" DIRECTOR\u{a0}", true), ("Director", true))
+  (credit, other) = if is_on_ann { ("a", "d") } else { ("d", "a") }
+
+  var before = sample_state()
+  clause = Clause { studio, credit, term: samples.before(other), territories: none }
+  before.conditions.put(("fox", "new"), Private("fox", clause))
+  changed = Entry { ..anns_entry(), name: each("Ann", "Anne"), role }
+  expect is_allowed_from(before, "nora", state => enter(edit state, "a", changed))
+    == (studio == "North" or is_retyped)
+}
+
 // An empty id is no account.
 fn anns_entry_for(id: Str) -> Entry {
   Entry { ..anns_entry(), contributor: if id == "" { none } else { Account { id, name: id } } }
