@@ -526,6 +526,18 @@ test "a correction that doubles a credit holds up the release, until a studio se
   })
 }
 
+test "two accounts with one name may have the same role" with scenarios {
+  with_server(() => {
+    crew = start_film()
+    for account in ["nora", "sam"] {
+      form = json.object().put("name", "Ann Lee").put("role", "Painter").put("contributor", account)
+      _ = crew.enter(crew.nora, form.finish())
+    }
+
+    expect crew.draft("FR").text_at("status") == "arranged"
+  })
+}
+
 // Enters a credit whose proof is waived, and returns its id.
 fn Crew.enter_waived(self, name: Str) -> Text {
   id = @enter(@nora, credit_form(name, "Painter"))

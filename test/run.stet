@@ -6,33 +6,12 @@ import json { Json }
 import settings
 import tasks
 import web
+import ./harness { get, Joined, must, put, start }
 
 const credit_count = 10_000
 const writers = 50
 
-data Joined is Json { token: Text }
 data Made is Json { id: Text }
-
-// Starts the server, and waits until it says that it's ready.
-fn start() -> exec.Child {
-  program = settings.program("PROGRAM") else panic("PROGRAM isn't set")
-  options = exec.Start { output: :pipe, error: :inherit, overrides: exec.any_environment() }
-  :started(server) = exec.start(program, options) else panic("the server didn't start")
-  if Exec.stream(server, :output)?.next() is none { panic("the server didn't start") }
-  server
-}
-
-fn put(api: web.Client, path: Url, body: Str) {
-  _ = api.request(path, web.Request { method: "PUT", body: :json(body) })
-}
-
-fn get(api: web.Client, path: Url) -> json.Doc {
-  json.parse(api.request(path, web.Request { max_body: 64 << 20 }).body)
-}
-
-fn must(holds: Bool, what: Literal) {
-  if not holds { panic(what) }
-}
 
 // Calls `write` for each credit, several at a time so that they share the disk's syncs.
 fn for_each_credit(write: concurrent fn(Int) -> Text fails error.Error) -> List<Text> {

@@ -1,0 +1,1 @@
+|Я)у¶»oС6ПрњТ‘5СXmЗQЃ(Щ“%+Mш«ujлВЂ
