@@ -302,6 +302,25 @@ test "an edition that credits someone twice can't be released" {
   expect not is_allowed_from(before, "pat", state => release(edit state, 1, draft_of(before)))
 }
 
+fn any_stored_entry() -> Entry {
+  role = each("Writer", "Key Animator", "key\u{a0}animator")
+  Entry { ..anns_entry_for(each("", "ann", "bob")), name: each("Ann", "Bo"), role, proof: :waived }
+}
+
+fn are_twins(a: Entry, b: Entry) -> Bool {
+  have_accounts = a.contributor is not none and b.contributor is not none
+  (a.role == "Writer") == (b.role == "Writer")
+    and if have_accounts { a.contributor == b.contributor } else { a.name == b.name }
+}
+
+test "whatever entries are stored, they can be released just if nobody has a role twice" {
+  (a, b, c) = (any_stored_entry(), any_stored_entry(), any_stored_entry())
+  var before = ready_state()
+  for (id, entry) in [("a", a), ("b", b), ("c", c)] { enter(edit before, id, entry) }
+  expect is_allowed_from(before, "pat", state => release(edit state, 1, draft_of(before)))
+    == not (are_twins(a, b) or are_twins(a, c) or are_twins(b, c))
+}
+
 // Other ways to type two words, which an audience would read as the same.
 fn lookalikes(first: Str, second: Str) -> List<Text> {
   samples.spaces().flat_map(space => ["{first}{space}{second}", "{space}{first} {space}{second} "])

@@ -31,10 +31,18 @@ spec fn billing_of(credit: Credit) -> (Text, Text) {
   (label_key(credit.role), label_key(credit.name))
 }
 
+spec fn account_of(state: State, reader: Reader, credit: Credit) -> Text? {
+  state.entry(reader, credit.id)?.contributor?.id
+}
+
+// Whether two credits are for different roles or different people, by their accounts if both have
+// one, and otherwise by their names.
 spec fn are_told_apart(state: State, reader: Reader, a: Credit, b: Credit) -> Bool {
-  billing_of(a) != billing_of(b)
-    or (state.entry(reader, a.id)?.contributor is not none
-      and state.entry(reader, b.id)?.contributor is not none)
+  if account_of(state, reader, a) is some(one) and account_of(state, reader, b) is some(other) {
+    billing_of(a).0 != billing_of(b).0 or one != other
+  } else {
+    billing_of(a) != billing_of(b)
+  }
 }
 
 // The twins among one territory's credits. A studio can't enter one, but a contributor can make one
