@@ -16,6 +16,7 @@
 7. Only a studio's own coordinators can change or withdraw what it promised.
 8. Nobody shares a card that wasn't promised if there's time to cut it in two, within the limit that README.md gives.
 9. No studio can change the role that another studio's condition depends on.
+10. No release has one account twice in a role.
 
 ## Other rules
 
@@ -27,7 +28,7 @@
 - A credit can't be withdrawn while a condition names it, or taken out of a territory in which a condition that's on it, or names it as the `other`, applies. That includes territories which may be added later, so a credit can't go from all territories to a list while a condition depends on it in all of them.
 - A credit's role can't be changed, nor its contributor changed or removed, while another studio's condition is on it, or names it. The same role may be retyped, in another case or spacing.
 - A studio may rename its credit, or give it a first account, under another studio's condition. Its own conditions stay with an entry that it gives to another account.
-- One person can't have the same role twice in a territory. Two entries are the same person if they have the same account, or the same name unless their accounts differ. Case is ignored in names and roles, and so are invisible characters and the kind and number of spaces between words. A studio that enters such a credit is refused. A contributor who makes one by correcting their name isn't, since that would tell them of the other entry. The territory's draft is then in conflict, and can't be released.
+- One person can't have the same role twice in a territory. Two entries are the same person if they have the same account, or the same name unless their accounts differ. Case is ignored in names and roles, and so are invisible characters and the kind and number of spaces between words. A studio that enters such a credit is refused. A contributor who makes one by correcting their name isn't, since that would tell them of the other entry. However two such entries came to be stored, the territory's draft is in conflict, and can't be released.
 - A condition that contradicts others is still recorded, since its contract has been signed.
 - A condition that names a credit which a territory doesn't show asks for nothing there. That includes `same_card_as`, which then doesn't earn a card.
 - Whoever must last as long as a name on a card gets a card. Nobody gets one merely to save time. So a conflict is reported even if another choice of who gets a card would avoid it.

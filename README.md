@@ -86,7 +86,7 @@ Cards are shared only where that was promised, or as far as time demands. No car
 
 A draft whose `status` is `arranged` has the `edition`, with each name's start, frames and size. It also has a `fingerprint`, the credits `awaiting_proof`, and its `corrections` to the latest release: the credits added, removed, or changed in name or role.
 
-A draft that's `in_conflict` has up to 20 `conflicts`, or fewer once they've cited 10,000 conditions. Each has a `message`, and lists the credits and the conditions involved, with their studios. Its `kind` is `credited_twice`, if a contributor's correction gave two entries the same name and role. Otherwise it's `order_loop`, `not_alone`, `card_overfull`, or, once those are settled, `too_long`, whose `needed_frames` would be enough. The search for the shortest way to share cards is limited, so with dozens of them it may miss an edition that fits. The message then says so, and gives a length that no way of sharing those cards can beat. `same_card_as` settles a card by hand.
+A draft that's `in_conflict` has up to 20 `conflicts`, or fewer once they've cited 10,000 conditions. Each has a `message`, and lists the credits and the conditions involved, with their studios. Its `kind` is `credited_twice`, if two entries have the same role and the same account, or the same role and name while either has no account. Otherwise it's `order_loop`, `not_alone`, `card_overfull`, or, once those are settled, `too_long`, whose `needed_frames` would be enough. The search for the shortest way to share cards is limited, so with dozens of them it may miss an edition that fits. The message then says so, and gives a length that no way of sharing those cards can beat. `same_card_as` settles a card by hand.
 
 ## What's proved, and what's tested
 
@@ -94,7 +94,7 @@ The proofs take the store's library on trust, and say nothing of a request that 
 
 **Proved of every route,** including any that's added later. Most of these are also checked at each change.
 - A release has each credit that's on record for its territory exactly once, spelled as recorded, and nobody else. It keeps every condition on record there, ends within the allotted frames, and draws no name over another.
-- Each name in a release was proofed or waived. No two have the same name and role, unless both have accounts, which the proof doesn't compare.
+- Each name in a release was proofed or waived. No two in one role have the same account, or the same name unless both have accounts.
 - Only the producer releases. A release takes the next number, has the fingerprint of its own edition, and is never changed or removed.
 - Only a studio's coordinators enter, change or withdraw its credits and conditions, apart from proofing. Only a name's contributor approves it, and only the producer waives that, appoints coordinators or sets a territory.
 - No credit is given a name or a role of only spaces and characters that Unicode calls invisible.
@@ -107,7 +107,7 @@ The proofs take the store's library on trust, and say nothing of a request that 
 - A contributor's list has all of their own credits and all the conditions on those, and nothing else. They can always proof their own name, in any spelling that a name may have, and the reply depends on no other entry or condition. That doesn't cover how long it takes.
 - Apart from those two, and the store's own rules and indexes, a film's territories, credits, conditions and releases can be read only for its producer and coordinators. `GET /films` lists only films that the caller has a part in.
 
-**Checked at run time:** the code that arranges an edition isn't proved, so the check is run on every draft. Each change is checked for the quotas, and that no studio enters the same person twice in a role, which is also all that keeps one account from having a role twice.
+**Checked at run time:** the code that arranges an edition isn't proved, so the check is run on every draft. Each change is checked for the quotas, and that no studio enters the same person twice in a role.
 
 **Only tested:**
 - The arranger, against a model that tries every edition of up to five credits, with various roles and timings. That covers that a reported conflict is real and the conditions it cites cause it, that sizes and times are the least, and the grouping by role. The model shares the arranger's rule for who gets a card, so a conflict is only real under that rule.
@@ -116,4 +116,4 @@ The proofs take the store's library on trust, and say nothing of a request that 
 - That valid requests are accepted, and that a credit may leave any territory where no condition depends on it.
 - That a release has the fingerprint that the producer sent, and that different editions have different fingerprints.
 - Whole replies. Random films are released, and their JSON is judged by the table of terms above. Every route is tried for whether a contributor can tell that someone else's entry or condition exists, and for whether it keeps films apart.
-- The list of corrections, races, and crashes. test/run.stet takes a film of 10,000 credits through the built server.
+- The list of corrections, races, and crashes. test/run.stet takes a film of 10,000 credits through the built server, and test/upgrade.stet starts it on data that an earlier build saved.

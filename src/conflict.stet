@@ -10,6 +10,7 @@ pub data Conflict { reason: Reason, credits: List<Size>, conditions: List<Size> 
 
 pub type Reason =
   | credited_twice
+  | account_twice
   | order_loop
   | not_alone  // The first of the credits is the one that was promised a card alone.
   | card_overfull(Overfull)
@@ -34,7 +35,7 @@ pub fn Conflict.new(reason: Reason, credits: [Size], conditions: [Size]) -> Conf
 
 pub fn Reason.kind(self) -> Text {
   match self {
-    :credited_twice => "credited_twice"
+    :credited_twice | :account_twice => "credited_twice"
     :order_loop => "order_loop"
     :not_alone => "not_alone"
     :card_overfull(_) => "card_overfull"
@@ -46,6 +47,7 @@ pub fn Reason.explain(self) -> Text {
   match self {
     :credited_twice => "These credits have the same name and role. If they're for one person, "
       + "withdraw one. If they're for two, give each an account."
+    :account_twice => "These credits have the same account and role. Withdraw one."
     :order_loop =>
       "Each of these credits has to come before the next, and the last before the first."
     :not_alone => "The first of these credits has to be alone on its card, and also to share it."

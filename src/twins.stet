@@ -46,15 +46,17 @@ spec fn are_told_apart(state: State, reader: Reader, a: Credit, b: Credit) -> Bo
 }
 
 // The twins among one territory's credits. A studio can't enter one, but a contributor can make one
-// by correcting their name, since refusing that would tell them of the other entry. One of the two
-// then has no account, since a correction can't give an account a second entry.
+// by correcting their name, since refusing that would tell them of the other entry. Stored entries
+// may also be older than today's rule for which roles are the same.
 pub fn among(state: State, reader: Reader, credits: [Credit]) -> List<Conflict> {
   claim result.is_empty() == every j in 0..credits.size {
     every i in 0..j { are_told_apart(state, reader, credits[i], credits[j]) }
   }
 
-  var firsts = Map<(Text, Text), Size>(), found = List<Conflict>()
+  // The first credit with each role and name, and with each role and account.
+  var firsts = Map<(Text, Text), Size>(), holders = Map<(Text, Text), Size>()
   var role_keys = Map<Text, Text>()  // since a key is slow to make, and most roles recur
+  var found = List<Conflict>()
   for at, credit in credits {
     invariant every role, key in role_keys { key == label_key(role) }
     invariant every billing, i in firsts { i < at and billing_of(credits[i]) == billing }
@@ -62,15 +64,31 @@ pub fn among(state: State, reader: Reader, credits: [Credit]) -> List<Conflict> 
       firsts.get(billing_of(credits[i])) is some(first) and first <= i
     }
 
+    invariant every (role, id), i in holders {
+      i < at and billing_of(credits[i]).0 == role and account_of(state, reader, credits[i]) == id
+    }
+
+    invariant every i in 0..at {
+      if account_of(state, reader, credits[i]) is some(id) {
+        holders.has((billing_of(credits[i]).0, id))
+      }
+    }
+
     invariant found.is_empty() == every j in 0..at {
       every i in 0..j { are_told_apart(state, reader, credits[i], credits[j]) }
     }
 
     role = role_keys.get_or_insert_by(credit.role, () => label_key(credit.role))
+    account = account_id(state, reader, credit)
     first = firsts.get_or_insert((role, label_key(credit.name)), at)
-    if first == at { continue }
-    if not has_account(state, reader, credits[first]) or not has_account(state, reader, credit) {
+    if first != at and (account is none or account_id(state, reader, credits[first]) is none) {
       found.push(Conflict(:credited_twice, [first, at], []))
+      if conflict.fill_a_report(found) { break }
+    }
+
+    holder = holders.get_or_insert((role, account else continue), at)
+    if holder != at {
+      found.push(Conflict(:account_twice, [holder, at], []))
       if conflict.fill_a_report(found) { break }
     }
   }
@@ -78,9 +96,12 @@ pub fn among(state: State, reader: Reader, credits: [Credit]) -> List<Conflict> 
   found
 }
 
-fn has_account(state: State, reader: Reader, credit: Credit) -> Bool {
-  claim result == (state.entry(reader, credit.id)?.contributor is not none)
+fn account_id(state: State, reader: Reader, credit: Credit) -> Text? {
+  claim result == account_of(state, reader, credit)
 
-  row = state.credits.get((reader.owner, credit.id)) else panic("the credit is on record")
-  open(row, reader).contributor is not none
+  // A release calls this for every credit while other writers wait, and `open` would copy the row.
+  state.credits.read((reader.owner, credit.id), row => {
+    entry = row.read(reader) else panic("a row is owned by the film in its key")
+    copy entry.contributor?.id
+  }) else panic("the credit is on record")
 }
