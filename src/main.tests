@@ -408,7 +408,14 @@ test "a name or a role can't be invisible, whoever types it" with scenarios {
     (crew, ann) = (start_film(), sign_up("ann"))
     Crew { film, nora, .. } = crew
     id = crew.enter(nora, `{"name":"Ann","role":"Director","contributor":"ann"}`)
-    for blank in ["\u{200b}", "\u{3164}", "\u{feff} \u{ad}"] {
+    for blank in [
+      "\u{200b}",
+      "\u{3164}",
+      "\u{feff} \u{ad}",
+      "\u{2800}",
+      "\u{301}",
+      "\u{2800} \u{301}",
+    ] {
       expect ann.put("{film}/my-credits/{id}/proof", spelled(blank)).status() == 400
       for form in [credit_form(blank, "Director"), credit_form("Bo", blank)] {
         expect nora.post("{film}/credits", form).status() == 400
@@ -417,8 +424,16 @@ test "a name or a role can't be invisible, whoever types it" with scenarios {
     }
 
     // Persian needs the non-joiner, so a name keeps what can't be seen of it.
-    name = "علی\u{200c}رضا"
-    expect ann.put("{film}/my-credits/{id}/proof", spelled(name)).text_at("name") == name
+    for label in ["علی\u{200c}رضا", "e\u{301}", "李", "…"] {
+      expect ann.put("{film}/my-credits/{id}/proof", spelled(label)).text_at("name") == label
+
+      form = credit_form(label, label)
+      patched = nora.patch("{film}/credits/{id}", form)
+      _ = nora.patch("{film}/credits/{id}", credit_form("Ann", "Director"))
+      for reply in [patched, nora.post("{film}/credits", form)] {
+        expect reply.text_at("name") == label and reply.text_at("role") == label
+      }
+    }
   })
 }
 

@@ -31,6 +31,10 @@ fn try_old_data(withdrawn: Int) {
   api.auth = web.bearer_from_secret(copy token, url)
   film = get(api, "/films").at("films").item(0).at("id").text()
 
+  blank = get(api, "/films/{film}/credits").at("credits").item(2).tree()
+  must(blank.at("name").text() == "\u{2800}", "a stored name has changed")
+  must(blank.at("role").text() == "\u{301}", "a stored role has changed")
+
   draft = get(api, "/films/{film}/territories/FR/draft")
   must(draft.at("status").text() == "in_conflict", "one account has a role twice")
   must(draft.at("conflicts").items().count() == 1, "there isn't just one conflict")
