@@ -38,9 +38,8 @@ pub fn random_term(edit rng: random.Rng, other: Str) -> Term {
   }
 }
 
-// Each character that a label may have, and for which Unicode has this property.
-fn chars_that_are(property: Str) -> List<Text> {
-  bounds = unicode.property_ranges(property) else panic("Unicode has that property")
+// Each character that a label may have, in ranges that are given by their first and last.
+fn chars_in(bounds: [Int]) -> List<Text> {
   var found = List<Text>()
   for range in bounds.chunks(2) {
     for code in range[0]..=range[1] {
@@ -52,5 +51,16 @@ fn chars_that_are(property: Str) -> List<Text> {
   found
 }
 
+fn chars_that_are(property: Str) -> List<Text> {
+  chars_in(unicode.property_ranges(property) else panic("Unicode has that property"))
+}
+
+pub fn chars_in_category(name: Str) -> List<Text> {
+  chars_in(unicode.category_ranges(name) else panic("Unicode has that category"))
+}
+
 pub fn spaces() -> List<Text> { chars_that_are("White_Space") }
 pub fn invisibles() -> List<Text> { chars_that_are("Default_Ignorable_Code_Point") }
+
+// All that README.md says can't be seen, apart from spaces.
+pub fn blanks() -> List<Text> { invisibles() + chars_in_category("M") + ["\u{2800}"] }

@@ -93,7 +93,8 @@ test "only its studio enters, changes or withdraws a credit" {
 }
 
 test "nobody gives a credit a name or a role that can't be seen" {
-  for mark in samples.invisibles() {
+  set_time_limit(120s)
+  for mark in samples.blanks() {
     blank = "{mark} {mark}"
     expect who_may(state => enter(edit state, "a", proofed(:approved, blank))) == ""
     expect who_may(state => enter(edit state, "b", Entry { ..entry_for("Bo"), role: blank })) == ""
