@@ -34,6 +34,7 @@
 - Whoever must last as long as a name on a card gets a card. Nobody gets one merely to save time. So a conflict is reported even if another choice of who gets a card would avoid it.
 - With up to 100 names on cards, later names may be packed more tightly, or out of their usual order, so that an earlier one has its own card. That search is limited, so it may miss a way that takes more than a cut.
 - There's no term for coming after someone.
+- An entry that's stored with a name or a role that can't be seen stays readable, and a PATCH of it has to mend that.
 - Changing a credit's name or contributor undoes its proof or waiver. Changing its role or territories doesn't.
 - A contributor may correct their name at any time, even after a waiver or a release. Their studio isn't asked, but the producer sees it in the next draft.
 - A contributor isn't shown drafts or releases, since a name's place, size or time could give away someone else's terms.

@@ -52,7 +52,7 @@ Any member may start a film with `POST /films {title}`, and is then its producer
 | `GET /territories/:code/releases` | staff | |
 | `GET /territories/:code/releases/:number` | staff | The `edition`, its `corrections` to the one before, and `is_current`: whether it meets today's credits and conditions, with the territory's settings unchanged |
 
-A credit or a condition with no `territories` applies in all of them. A producer may have 20 films. A film may have 200 coordinators, 250 territories, 10,000 credits, 10,000 conditions, and 100 releases in each territory. A name or a role is one line of up to 200 characters, at least one of which can be seen.
+A credit or a condition with no `territories` applies in all of them. A producer may have 20 films. A film may have 200 coordinators, 250 territories, 10,000 credits, 10,000 conditions, and 100 releases in each territory. A name or a role is one line of up to 200 characters, at least one of which can be seen. Spaces, the characters that Unicode calls invisible, combining marks and U+2800, the braille blank, don't count as that. Any other character does, even if a font draws nothing for it.
 
 ## Terms
 
@@ -97,7 +97,7 @@ The proofs take the store's library on trust, and say nothing of a request that 
 - Each name in a release was proofed or waived. No two in one role have the same account, or the same name unless both have accounts.
 - Only the producer releases. A release takes the next number, has the fingerprint of its own edition, and is never changed or removed.
 - Only a studio's coordinators enter, change or withdraw its credits and conditions, apart from proofing. Only a name's contributor approves it, and only the producer waives that, appoints coordinators or sets a territory.
-- No credit is given a name or a role of only spaces and characters that Unicode calls invisible.
+- No credit is given a name or a role without a character that can be seen. Which characters those are is only tested.
 - A condition names credits that exist. Once it's in force in a territory, nobody but its own studio can end that, whichever credit they change or withdraw. Nor can another studio take either credit from the account that it has, or change its role, apart from retyping it. An entry's name isn't covered, and neither is the first account that it's given.
 
 **Proved of the functions that routes call.** That a route passes them the right things, and sends what they return, is only tested.

@@ -19,8 +19,13 @@ pub fn label_key(label: Str) -> Text {
 }
 
 // `Label` doesn't ask for this, since labels that are already stored have to stay readable.
-pub fn can_be_seen(label: Str) -> Bool {
-  label.chars.any(char => not char.is_space() and not unicode.is_default_ignorable(char))
+pub fn can_be_seen(label: Str) -> Bool { label.chars.any(char => not is_blank(char)) }
+
+fn is_blank(char: Char) -> Bool {
+  char.is_space()
+    or unicode.is_default_ignorable(char)
+    or char == '\u{2800}'  // the braille blank
+    or unicode.category(char) is :nonspacing_mark | :spacing_mark | :enclosing_mark
 }
 
 // The limit is over eleven hours at 24 frames a second.
