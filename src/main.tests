@@ -50,6 +50,24 @@ test "a member can start a film, and a stranger can't" with scenarios {
   })
 }
 
+fn status_of_new_film(by: TestClient) -> Int { by.post("/films", `{"title":"Sequel"}`).status() }
+
+test "only the accounts in PRODUCERS may start a film, and films that exist go on" with scenarios {
+  with_server(() => {
+    (pat, lee, nora) = (sign_up("pat"), sign_up("lee"), sign_up("nora"))
+    hers = "/films/{nora.post("/films", `{"title":"Moon Fox"}`).text_at("id")}"
+
+    start(["PRODUCERS=pat,lee"])
+    expect [pat, lee, nora].map(member => status_of_new_film(member)) == [201, 201, 403]
+    expect nora.get("/films").int_at("films.size") == 1
+    expect nora.put("{hers}/territories/FR", `{"frames":1000}`).status() == 200
+    expect status_of_new_film(sign_up("ann")) == 403
+
+    start(["PRODUCERS="])
+    expect status_of_new_film(pat) == 403
+  })
+}
+
 test "the producer appoints and dismisses coordinators" with scenarios {
   with_server(() => {
     Crew { film, pat, nora, sam } = start_film()
