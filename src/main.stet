@@ -17,6 +17,7 @@ import ./credits
 import ./drafts
 import ./films
 import ./privacy
+import ./producers { Producers }
 import ./proofing
 import ./releases
 import ./state { database }
@@ -52,11 +53,12 @@ fn main() {
   system.private_file_modes()  // so that this machine's other users can't read the contracts
   host = settings.host("HOST") else "127.0.0.1"
   port = settings.port("PORT") else 8080
+  listed = Producers.from_settings()
   http_config = http.Config { max_body: 65_536, logged_params: ["film", "id"] }
 
   // Check the settings first, since opening the data may upgrade it, and that can't be undone.
   http_config.validate(host)
-  with saved_state.Store = saved_state_disk.open(database) {
+  with settings.Given = settings.give(listed), saved_state.Store = saved_state_disk.open(database) {
     cores.each(config.core_count(port), _ => {
       http.serve(
         host,

@@ -68,6 +68,25 @@ test "only the accounts in PRODUCERS may start a film, and films that exist go o
   })
 }
 
+fn send_login(path: Str, name: Str) -> Reply {
+  anonymous().post(path, json.object().put("name", name).put("password", "a long secret").finish())
+}
+
+test "a name in PRODUCERS stands for just the account that it logs in to" with scenarios {
+  typed =
+    each("PAT", " pat ", "pa", "pat2", "ｐａｔ", "ZOE\u{308}", "zoe", "Lee@North.example", " ")
+  with_server(() => {
+    start(["PRODUCERS=nobody,{typed},"])
+    for name in ["pat", "pat2", "Zoë", "lee@north.example"] {
+      member = as_user(name).with_login(send_login("/join", name))
+      login = send_login("/login", typed)
+      is_listed = login.status() == 200 and login.text_at("name") == name
+      expect status_of_new_film(member) == if is_listed { 201 } else { 403 }
+      expect member.post("/films", `{"title":" "}`).status() == if is_listed { 400 } else { 403 }
+    }
+  })
+}
+
 test "the producer appoints and dismisses coordinators" with scenarios {
   with_server(() => {
     Crew { film, pat, nora, sam } = start_film()

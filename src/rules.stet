@@ -6,6 +6,7 @@ import server/saved_state { Tx }
 import ./brief { can_be_seen, label_key }
 import ./briefing
 import ./dependents
+import ./producers
 import ./state { Entry, open, State }
 import ./twins
 
@@ -15,6 +16,13 @@ pub fn films_keep_producer(before: State, after: State, member: Str) -> Bool {
   after.films.all_changes(before.films, (_, old_film, new_film) => {
     old_film is none and new_film?.producer == member
   })
+}
+
+pub fn listed_producers_start_films(before: State, after: State, tx: Tx) -> Bool {
+  after.films.all_changes(
+    before.films,
+    (_, old_film, _) => old_film is not none or producers.include(tx),
+  )
 }
 
 pub fn producer_appoints(before: State, after: State, member: Str) -> Bool {

@@ -138,6 +138,12 @@ pub State is saved_state.Stored {
     )
     proved require kept_producers
 
+    kept_founders = tx.keeps_rule(
+      "only an account in PRODUCERS starts a film",
+      rules.listed_producers_start_films(before, after, tx),
+    )
+    proved require kept_founders
+
     kept_seats = tx.keeps_rule(
       "only the producer appoints coordinators",
       rules.producer_appoints(before, after, member),

@@ -1,9 +1,13 @@
 // These tests break each rule in `State.rules` on purpose. The routes never do, so nothing else
 // would notice if a rule were weakened or removed.
+import settings { Given }
 import ./arrange { arrange }
 import ./briefing
+import ./producers { Producers }
 import ./samples
 import ./scope { Code }
+
+with Given = settings.give(Producers { names: none })
 
 fn film_by(producer: Str) -> Film { Film { title: "Moon Fox", producer } }
 fn seat(studio: Str) -> Seat { Seat { account: "someone", studio } }
@@ -38,6 +42,12 @@ test "a film stays with the producer who started it" {
   expect not is_allowed("bo", state => state.films.put("owl", film_by("pat")))
   expect not is_allowed("bo", state => state.films.put("fox", film_by("bo")))
   expect not is_allowed("pat", state => state.films.remove("fox"))
+}
+
+test "an account that isn't listed starts no film, and keeps those that it has"
+    with Given = settings.give(Producers { names: ["lee"] }) {
+  expect not is_allowed("pat", state => state.films.put("owl", film_by("pat")))
+  expect is_allowed("pat", state => allot(edit state, "JP", 1_000))
 }
 
 test "a producer has at most 20 films" {
