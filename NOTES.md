@@ -2,7 +2,6 @@
 
 ## Open questions for the owner
 
-- **Who may sign up and start a film?** Here anyone who can reach the service may, and the quotas bound one film but not the machine. Each release keeps a whole edition for good, so 40 small requests on the largest film took 2 GB of disk, and one account may make 500,000. Such a film can also take 300 MB of memory, twice that for one `my-credits`, and hold up other writers for most of a second with each release or clashing credit. Any film may name any account, which puts it in their list. A quota wouldn't help while accounts are free, so the alternative is sign-up by invitation. Until then, let only the studios reach it.
 - **Who is "earliest" when cards have to be shared?** Here it's whoever would be shown first if there were time for all, so roles stay together. Within one role, that's the order of entry. The alternative is the order of entry across roles.
 
 ## Rules that must always hold
@@ -20,6 +19,7 @@
 
 ## Other rules
 
+- Anyone may sign up, and only the accounts in `PRODUCERS` may start a film, if that's set. The quotas bound a film and not the machine, so those accounts are trusted with its disk and memory. Any film may name any account, which puts it in their list.
 - An edition is approved when each name is proofed or waived and the producer releases it. The studios don't sign off.
 - All staff see all terms, whichever studio promised them.
 - A later condition leaves a release as it was, and out of date.

@@ -7,7 +7,11 @@ An HTTP service that builds and releases an animated film's credits for each ter
     stet build
     tmp/main
 
-It listens on 127.0.0.1:8080 and saves in data/. Set `HOST`, `PORT` or `DATA` to change that. Here one person takes a film from nothing to a release:
+It listens on 127.0.0.1:8080 and saves in data/. Set `HOST`, `PORT` or `DATA` to change that.
+
+**Before you open it to the world, sign up the producers' accounts, and set `PRODUCERS`.** Anyone may sign up, so that contributors can proof from home, and whoever has a film can fill the machine: 40 releases of the largest take 2 GB of disk. `PRODUCERS=pat,lee` lists the accounts that may start a film, matched as at login. If it's unset anyone may, and if it's empty nobody may. A listed name that nobody has signed up goes to whoever takes it first, and a name with a comma can't be listed. Films that exist are unaffected.
+
+Here one person takes a film from nothing to a release:
 
 ```sh
 field() { python3 -c "import json, sys; print(json.load(sys.stdin)['$1'])"; }
@@ -31,7 +35,7 @@ call GET $film/territories/FR/releases/1
 
 `POST /join` and `POST /login` take a `name` and a `password`, and return a bearer `token`. `POST /logout` ends it. A write may have an `idempotency-key` header, which makes it safe to retry. An error is `{"error": code, "message": text}`.
 
-Any member may start a film with `POST /films {title}`, and is then its producer. `GET /films` lists the films that they have a part in. The routes below begin with `/films/:film`, and "staff" means the producer and the coordinators.
+A member whom `PRODUCERS` allows may start a film with `POST /films {title}`, and is then its producer. Anyone else gets 403. `GET /films` lists the films that they have a part in. The routes below begin with `/films/:film`, and "staff" means the producer and the coordinators.
 
 | Route | Who | Body, or what it does |
 |-|-|-|
@@ -95,6 +99,7 @@ The proofs take the store's library on trust, and say nothing of a request that 
 **Proved of every route,** including any that's added later. Most of these are also checked at each change.
 - A release has each credit that's on record for its territory exactly once, spelled as recorded, and nobody else. It keeps every condition on record there, ends within the allotted frames, and draws no name over another.
 - Each name in a release was proofed or waived. No two in one role have the same account, or the same name unless both have accounts.
+- If there's a list of producers, only an account on it starts a film. Reading the list from `PRODUCERS`, and matching its names as at login, are only tested.
 - Only the producer releases. A release takes the next number, has the fingerprint of its own edition, and is never changed or removed.
 - Only a studio's coordinators enter, change or withdraw its credits and conditions, apart from proofing. Only a name's contributor approves it, and only the producer waives that, appoints coordinators or sets a territory.
 - No credit is given a name or a role without a character that can be seen. Which characters those are is only tested.

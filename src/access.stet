@@ -4,9 +4,16 @@ import error
 import server/http { SignedIn }
 import server/private_rows { Reader }
 import server/saved_state { Tx }
+import ./producers
 import ./state { Clause, Entry, open, State }
 
 // ## The producer and the coordinators
+
+pub fn must_be_listed_producer(tx: Tx) {
+  if not producers.include(tx) {
+    fail error.forbidden("This account may not start a film.", code: "not_producer")
+  }
+}
 
 // The film's producer or one of its coordinators, who may read all of its rows.
 pub check Insider { pub readonly reader: Reader, is_producer: Bool, studio: Text? }

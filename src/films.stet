@@ -19,8 +19,10 @@ data NewFilm is Json { title: Label }
 data FilmReply is Json { id: Text, title: Text }
 data FilmsReply is Json { films: List<FilmReply> }
 
-fn create(caller: SignedIn<Text>, request: Request, new: NewFilm) -> Response {
+fn create(caller: SignedIn<Text>, request: Request, form: http.Later<NewFilm>) -> Response {
   database.write(request, caller, (state, tx) => {
+    access.must_be_listed_producer(tx)
+    new = form.read()
     id = tx.new_id()
     state.films.insert(id, Film { title: new.title, producer: tx.user_id })
     Created(FilmReply { id, title: new.title }).respond()

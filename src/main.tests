@@ -63,8 +63,11 @@ test "only the accounts in PRODUCERS may start a film, and films that exist go o
     expect nora.put("{hers}/territories/FR", `{"frames":1000}`).status() == 200
     expect status_of_new_film(sign_up("ann")) == 403
 
-    start(["PRODUCERS="])
+    start(["PRODUCERS=,"])
     expect status_of_new_film(pat) == 403
+
+    start(["PRODUCERS="])  // This unsets it. test/no_producers.stet tries an empty value.
+    expect status_of_new_film(nora) == 201
   })
 }
 
