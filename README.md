@@ -99,7 +99,7 @@ The proofs take the store's library on trust, and say nothing of a request that 
 **Proved of every route,** including any that's added later. Most of these are also checked at each change.
 - A release has each credit that's on record for its territory exactly once, spelled as recorded, and nobody else. It keeps every condition on record there, ends within the allotted frames, and draws no name over another.
 - Each name in a release was proofed or waived. No two in one role have the same account, or the same name unless both have accounts.
-- If there's a list of producers, only an account on it starts a film. Reading the list from `PRODUCERS`, and matching its names as at login, are only tested.
+- No film is started by an account that fails the check against `PRODUCERS`. That the check reads the setting rightly, and passes just the accounts that it names, is only tested.
 - Only the producer releases. A release takes the next number, has the fingerprint of its own edition, and is never changed or removed.
 - Only a studio's coordinators enter, change or withdraw its credits and conditions, apart from proofing. Only a name's contributor approves it, and only the producer waives that, appoints coordinators or sets a territory.
 - No credit is given a name or a role without a character that can be seen. Which characters those are is only tested.

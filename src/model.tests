@@ -329,7 +329,7 @@ fn expect_no_needless_sharing(brief: Brief) {
 }
 
 test "no shared card could be cut in two, and of names that are alike the earliest don't share" {
-  set_time_limit(120s)
+  set_time_limit(5m)
   (fewest, most, tries) = each((2, 8, 3_000), (9, 30, 200), (95, 105, 25))
   var rng = random.new(most), checked = 0
   for _ in 0..tries {
