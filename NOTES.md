@@ -2,7 +2,7 @@
 
 ## Open questions for the owner
 
-- **Who is "earliest" when cards have to be shared?** Here it's whoever would be shown first if there were time for all, so roles stay together. Within one role, that's the order of entry. The alternative is the order of entry across roles.
+None.
 
 ## Rules that must always hold
 
@@ -32,6 +32,7 @@
 - A condition that contradicts others is still recorded, since its contract has been signed.
 - A condition that names a credit which a territory doesn't show asks for nothing there. That includes `same_card_as`, which then doesn't earn a card.
 - Whoever must last as long as a name on a card gets a card. Nobody gets one merely to save time. So a conflict is reported even if another choice of who gets a card would avoid it.
+- When cards have to be shared, "earliest" means whoever would be shown first if there were time for all, so roles stay together. Within one role, that's the order of entry.
 - With up to 100 names on cards, later names may be packed more tightly, or out of their usual order, so that an earlier one has its own card. That search is limited, so it may miss a way that takes more than a cut.
 - There's no term for coming after someone.
 - An entry that's stored with a name or a role that can't be seen stays readable, and a PATCH of it has to mend that.
