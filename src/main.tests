@@ -21,6 +21,10 @@ fn log_in(name: Str) -> TestClient {
     .with_login(anonymous().post("/login", "name={name}&password={name}+password", :form))
 }
 
+fn send_login(path: Str, name: Str) -> Reply {
+  anonymous().post(path, json.object().put("name", name).put("password", "a long secret").finish())
+}
+
 // A film with a producer, two studios and two territories.
 type Crew { film: Text, pat: TestClient, nora: TestClient, sam: TestClient }
 
@@ -69,10 +73,6 @@ test "only the accounts in PRODUCERS may start a film, and films that exist go o
     start(["PRODUCERS="])  // This unsets it. test/no_producers.stet tries an empty value.
     expect status_of_new_film(nora) == 201
   })
-}
-
-fn send_login(path: Str, name: Str) -> Reply {
-  anonymous().post(path, json.object().put("name", name).put("password", "a long secret").finish())
 }
 
 test "a name in PRODUCERS stands for just the account that it logs in to" with scenarios {
@@ -310,6 +310,46 @@ test "a studio can't take away the role that another studio promised" with scena
     expect sam.delete("{film}/conditions/{ahead}").status() == 204
     _ = crew.promise(nora, ann, :alone)
     expect nora.patch(hers, `{"role":"Caterer"}`).text_at("role") == "Caterer"
+  })
+}
+
+// ## Accounts' names
+
+test "nobody can sign up with an @ in their name" with scenarios {
+  with_server(() => {
+    nobody = send_login("/login", "nobody")
+    for name in ["ann@example.org", "ann@north", "ann@", "@ann"] {
+      as_form = "name={name.percent_encode()}&password=a+long+secret"
+      for refusal in [send_login("/join", name), anonymous().post("/join", as_form, :form)] {
+        expect refusal.status() == 400 and refusal.text_at("error") == "bad_name"
+        expect refusal.text_at("message").contains("a name without an @")
+      }
+
+      login = send_login("/login", name)
+      expect login.status() == 401 and login.body == nobody.body
+    }
+  })
+}
+
+// Credits an account by this name and appoints it, and sees that `member` gets both parts.
+fn Crew.expect_to_reach(self, member: TestClient, name: Str) {
+  form = json.object().put("name", "Ann").put("role", "Painter").put("contributor", name)
+  credit = @nora.post("{@film}/credits", form.finish())
+  expect credit.status() == 201
+  proof = "{@film}/my-credits/{credit.text_at("id")}/proof"
+  expect member.put(proof, spelled("Ann Lee")).status() == 200
+
+  seat = "{@film}/coordinators/{name.percent_encode()}"
+  expect @pat.put(seat, `{"studio":"West"}`).status() == 200
+  expect member.get("{@film}/coordinators").status() == 200
+}
+
+test "a name may have spaces, accents, punctuation or any script" with scenarios {
+  with_server(() => {
+    crew = start_film()
+    for name in ["Ann Lee", "Zoë", "李明", "a.lee", "o'neil", "ann+x"] {
+      crew.expect_to_reach(as_user(name).with_login(send_login("/join", name)), name)
+    }
   })
 }
 

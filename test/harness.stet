@@ -1,5 +1,6 @@
 // What the scripts share.
 import exec
+import io
 import json { Json }
 import settings
 import web
@@ -19,6 +20,12 @@ pub fn start(variables: [exec.EnvVar] = []) -> exec.Child {
   :started(server) = exec.start(program, options) else panic("the server didn't start")
   if Exec.stream(server, :output)?.next() is none { panic("the server didn't start") }
   server
+}
+
+// Gives the server these files as its data.
+pub fn restore(files: [(Str, [u8])]) {
+  io.make_folders("data")
+  for (name, contents) in files { io.save("data/{name}", contents) }
 }
 
 pub fn put(api: web.Client, path: Url, body: Str) {

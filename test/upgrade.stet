@@ -8,7 +8,7 @@ import io
 import json
 import settings
 import web
-import ./harness { get, Joined, must, start }
+import ./harness { get, Joined, must, restore, start }
 
 const old_data = embed "old_data/"
 
@@ -22,9 +22,7 @@ fn release_status(api: web.Client, film: Str, fingerprint: Str) -> Int {
 const doubled_draft = "2e461732204329b4482d000e6df4fe84a8451cd8f49d1a3b60ace09daf7605cf"
 
 fn try_old_data(withdrawn: Int) {
-  io.make_folders("data")
-  for (name, contents) in old_data { io.save("data/{name}", contents) }
-
+  restore(old_data)
   url = settings.url("URL") else panic("URL isn't set")
   var api = web.Client { site: web.site(url) }, server = start()
   token = api.post_json<Joined>("/login", `{"name":"pat","password":"pat password"}`).token

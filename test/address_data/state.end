@@ -1,0 +1,2 @@
+
+1326018410 13380 25 2 8487

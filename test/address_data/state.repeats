@@ -1,0 +1,1 @@
+Bֽ1־jXנ›˜¢ןÞ&דÙ’₪!ִk?a÷Fתצƒגתְ
