@@ -33,6 +33,9 @@ claim never uses private_rows.read_as except [
   state.State.rules,
 ]
 
+// An account whose name is an email address may be a stranger's, so only the operator can name one.
+claim never uses members.Members.any_by_name except [members.Members.by_name, producers.include]
+
 fn add_routes(edit router: http.Router<Text>) {
   accounts.add_routes(edit router)
   films.add_routes(edit router)

@@ -353,6 +353,32 @@ test "a name may have spaces, accents, punctuation or any script" with scenarios
   })
 }
 
+// Every printable ASCII character but the capitals, and some that a path or a lookup might change.
+fn name_pieces() -> List<Text> {
+  ascii = List.filled_by(95, at => "{Char(u8(32 + at))}").filter(it => it == it.lower_ascii())
+  ascii + ["..", "%2F", "%40", "É", "o\u{308}", "İ", "ß", "Σ", "\u{a0}", "＠", "\u{ff0f}", "😀"]
+}
+
+test "whoever can sign up can be credited and appointed by that name" with scenarios {
+  (prefix, suffix) = (each("", "ann"), each("", "north.example"))
+  with_server(() => {
+    crew = start_film()
+    var joined = 0
+    for piece in name_pieces() {
+      name = "{prefix}{piece}{suffix}"
+      reply = send_login("/join", name)
+      if reply.status() == 200 {
+        crew.expect_to_reach(as_user("member {joined}").with_login(reply), name)
+        joined += 1
+      } else {
+        expect reply.status() == 400 and reply.text_at("error") == "bad_name"
+      }
+    }
+
+    expect joined >= 70
+  })
+}
+
 // ## Drafts
 
 fn Crew.draft(self, code: Str) -> Reply { @pat.get("{@film}/territories/{code}/draft") }
