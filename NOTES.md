@@ -2,7 +2,7 @@
 
 ## Open questions for the owner
 
-None.
+- **Should a name be refused for a character that only looks like an `@`?** Here it isn't, so `ann＠example.org`, with the full-width sign of a Japanese keyboard, can be signed up and named. It's never matched with `ann@example.org`, but a coordinator who copied the full-width spelling from a contract would name whoever took it. The alternative is to refuse U+FF20 and U+FE6B as well.
 
 ## Rules that must always hold
 
@@ -16,6 +16,8 @@ None.
 8. Nobody shares a card that wasn't promised if there's time to cut it in two, within the limit that README.md gives.
 9. No studio can change the role that another studio's condition depends on.
 10. No release has one account twice in a role.
+11. Anyone who signs up can be named as a contributor, and appointed as a coordinator, by the name that they signed up with. Older accounts with an `@` are as README.md says.
+12. Nobody gets a part in a film by having signed up with someone else's email address.
 
 ## Other rules
 

@@ -9,7 +9,7 @@ An HTTP service that builds and releases an animated film's credits for each ter
 
 It listens on 127.0.0.1:8080 and saves in data/. Set `HOST`, `PORT` or `DATA` to change that.
 
-**Before you open it to the world, sign up the producers' accounts, and set `PRODUCERS`.** Anyone may sign up, so that contributors can proof from home, and whoever has a film can fill the machine: 40 releases of the largest take 2 GB of disk. `PRODUCERS=pat,lee` lists the accounts that may start a film, matched as at login. If it's unset anyone may, and if it's empty nobody may. A listed name that nobody has signed up goes to whoever takes it first, and a name with a comma can't be listed. Films that exist are unaffected.
+**Before you open it to the world, sign up the producers' accounts, and set `PRODUCERS`.** Anyone may sign up, so that contributors can proof from home, and whoever has a film can fill the machine: 40 releases of the largest take 2 GB of disk. `PRODUCERS=pat,lee` lists the accounts that may start a film, matched as at login. If it's unset anyone may, and if it's empty nobody may. A listed name that nobody has signed up goes to whoever takes it first, unless it has an `@`, and a name with a comma can't be listed. Films that exist are unaffected.
 
 Here one person takes a film from nothing to a release:
 
@@ -34,6 +34,8 @@ call GET $film/territories/FR/releases/1
 ## Routes
 
 `POST /join` and `POST /login` take a `name` and a `password`, and return a bearer `token`. `POST /logout` ends it. A write may have an `idempotency-key` header, which makes it safe to retry. An error is `{"error": code, "message": text}`.
+
+**Sign up with a name, and not an email address.** The service sends no mail, so it can't know whose address that is. `POST /join` refuses any name with an `@` in it, with 400 and `bad_name`. Older accounts that have one still log in, keep their films and parts, and may be listed in `PRODUCERS`. But they can't be made a contributor or appointed as a coordinator, unless the name begins with the `@`, as `@ann` does. The refusal says that the person should sign up under another name, and is the same whether or not someone has that account.
 
 A member whom `PRODUCERS` allows may start a film with `POST /films {title}`, and is then its producer. Anyone else gets 403. `GET /films` lists the films that they have a part in. The routes below begin with `/films/:film`, and "staff" means the producer and the coordinators.
 
@@ -118,7 +120,8 @@ The proofs take the store's library on trust, and say nothing of a request that 
 - The arranger, against a model that tries every edition of up to five credits, with various roles and timings. That covers that a reported conflict is real and the conditions it cites cause it, that sizes and times are the least, and the grouping by role. The model shares the arranger's rule for who gets a card, so a conflict is only real under that rule.
 - That cards are shared only as far as time demands. The model tries every cut in random editions of up to 105 names, and compares the names whose terms are alike.
 - Which spellings count as the same name or role, and the size of a report of conflicts.
+- That a name with an `@` can't sign up, that any name which can may be credited and appointed, and that an older account with an address gets no new part. The compiler checks only that the lookup which finds such accounts is kept to `PRODUCERS`.
 - That valid requests are accepted, and that a credit may leave any territory where no condition depends on it.
 - That a release has the fingerprint that the producer sent, and that different editions have different fingerprints.
 - Whole replies. Random films are released, and their JSON is judged by the table of terms above. Every route is tried for whether a contributor can tell that someone else's entry or condition exists, and for whether it keeps films apart.
-- The list of corrections, races, and crashes. test/run.stet takes a film of 10,000 credits through the built server, and test/upgrade.stet starts it on data that an earlier build saved.
+- The list of corrections, races, and crashes. test/run.stet takes a film of 10,000 credits through the built server, and test/upgrade.stet and test/addresses.stet start it on data that earlier builds saved.

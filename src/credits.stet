@@ -6,6 +6,7 @@ import server/private_rows { Private }
 import server/saved_state { Tx }
 import server/verbs { Verbs }
 import ./access
+import ./accounts { looks_like_address, no_address }
 import ./brief { can_be_seen, Label }
 import ./dependents
 import ./scope { Codes }
@@ -129,7 +130,8 @@ fn entry_from(form: Form, studio: Str, tx: Tx) -> Entry {
 
   var contributor: Account? = none
   if form.contributor is some(name) {
-    member = error.check_field("contributor", tx.members.by_name(name), "isn't an account")
+    why: Literal = if looks_like_address(name) { no_address } else { "isn't an account" }
+    member = error.check_field("contributor", tx.members.by_name(name), why)
     contributor = Account { id: member.id, name: member.name }
   }
 

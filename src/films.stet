@@ -4,6 +4,7 @@ import json { Json }
 import server/http { Created, Request, Response, SignedIn }
 import server/verbs { Verbs }
 import ./access
+import ./accounts { looks_like_address, no_address }
 import ./brief { Label }
 import ./state { database, Film, Seat }
 
@@ -61,7 +62,9 @@ fn appoint(
 ) -> Response {
   database.write(request, caller, (state, tx) => {
     access.writing(state, tx, film).must_produce()
-    member = error.found(tx.members.by_name(account))
+    named = tx.members.by_name(account)
+    if named is none and looks_like_address(account) { fail error.not_found("{no_address}") }
+    member = error.found(named)
     seat = Seat { account: member.name, studio: appointment.studio }
     state.seats.put((film, member.id), seat)
     http.json_of(200, reply_for(seat))

@@ -80,7 +80,7 @@ test "a name in PRODUCERS stands for just the account that it logs in to" with s
     each("PAT", " pat ", "pa", "pat2", "ｐａｔ", "ZOE\u{308}", "zoe", "Lee@North.example", " ")
   with_server(() => {
     start(["PRODUCERS=nobody,{typed},"])
-    for name in ["pat", "pat2", "Zoë", "lee@north.example"] {
+    for name in ["pat", "pat2", "Zoë", "lee"] {
       member = as_user(name).with_login(send_login("/join", name))
       login = send_login("/login", typed)
       is_listed = login.status() == 200 and login.text_at("name") == name
@@ -327,6 +327,22 @@ test "nobody can sign up with an @ in their name" with scenarios {
 
       login = send_login("/login", name)
       expect login.status() == 401 and login.body == nobody.body
+    }
+  })
+}
+
+test "a sign-up's name is refused as a bad name, whatever else is wrong" with scenarios {
+  with_server(() => {
+    for body in [
+      `{"name":"ann@north"}`,
+      `{"name":"ann@north","password":"short"}`,
+      `{"name":"ann","name":"ann@north","password":"a long secret"}`,
+      `{"name":"ann\u0000@north","password":"a long secret"}`,
+      `{"password":"a long secret"}`,
+      "not JSON",
+    ] {
+      refusal = anonymous().post("/join", body)
+      expect refusal.status() == 400 and refusal.text_at("error") == "bad_name"
     }
   })
 }

@@ -61,7 +61,7 @@ fn Crew.parts(self) -> List<json.Tree> {
 }
 
 const no_address =
-  "an email address can't be used, so they should sign up under a name without an @"
+  "an email address can't be used, so the person should sign up under a name without an @"
 
 const not_found = `404 {"error":"not_found","message":"it wasn't found"}`
 
