@@ -446,6 +446,67 @@ test "a conflict names its people and studios, and goes when a condition is with
   })
 }
 
+// The `field` and the studio of each item in one of a conflict's lists.
+fn with_studios(draft: Reply, list: Str, field: Str) -> List<Text> {
+  List.filled_by(draft.int_at("{list}.size"), at => {
+    "{draft.text_at("{list}.{at}.{field}")} of {draft.text_at("{list}.{at}.studio")}"
+  })
+}
+
+// France's one conflict: its kind, its credits and its conditions.
+fn Crew.sole_conflict(self) -> Text {
+  draft = @draft("FR")
+  expect draft.int_at("conflicts.size") == 1
+  cited = with_studios(draft, "conflicts.0.credits", "name")
+    + with_studios(draft, "conflicts.0.conditions", "term.kind")
+  "{draft.text_at("conflicts.0.kind")}: {cited.join(", ")}"
+}
+
+// Returns a coordinator for a third studio.
+fn Crew.add_west(self) -> TestClient {
+  wes = sign_up("wes")
+  expect @pat.put("{@film}/coordinators/wes", `{"studio":"West"}`).status() == 200
+  wes
+}
+
+test "a doubled credit is listed with the studio of each entry" with scenarios {
+  with_server(() => {
+    (crew, ann) = (start_film(), sign_up("ann"))
+    _ = crew.enter(crew.nora, credit_form("Ann Lee", "Painter"))
+    hers = crew.enter(crew.sam, `{"name":"A. Lee","role":"Painter","contributor":"ann"}`)
+    expect ann.put("{crew.film}/my-credits/{hers}/proof", spelled("Ann Lee")).status() == 200
+    expect crew.sole_conflict() == "credited_twice: Ann Lee of North, Ann Lee of South"
+  })
+}
+
+test "a loop's credits have their own studios, and not that of its conditions" with scenarios {
+  with_server(() => {
+    crew = start_film()
+    wes = crew.add_west()
+    ann = crew.enter(crew.nora, credit_form("Ann", "Painter"))
+    bob = crew.enter(crew.sam, credit_form("Bob", "Painter"))
+    _ = (crew.promise(wes, ann, before(bob)), crew.promise(wes, bob, before(ann)))
+    expect crew.sole_conflict()
+      == "order_loop: Ann of North, Bob of South, before of West, before of West"
+  })
+}
+
+test "an overrun lists its credits' studios, and an arranged draft has none" with scenarios {
+  with_server(() => {
+    crew = start_film()
+    ann = crew.enter(crew.nora, credit_form("Ann", "Painter"))
+    _ = crew.promise(crew.sam, ann, :on_card)
+    crew.allot_france(71)
+    expect crew.sole_conflict() == "too_long: Ann of North, on_card of South"
+    expect crew.draft("FR").int_at("conflicts.0.needed_frames") == 72
+
+    crew.allot_france(72)
+    draft = crew.draft("FR")
+    expect draft.text_at("status") == "arranged" and draft.int_at("awaiting_proof.size") == 1
+    expect not draft.contains("studio")
+  })
+}
+
 // Each card's names, run together, and then how long the edition is.
 fn Crew.cards_within(self, frames: Int) -> Text {
   @allot_france(frames)

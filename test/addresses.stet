@@ -104,6 +104,17 @@ fn old_accounts_go_on(crew: Crew) {
   must(statuses == ["201", "200", "200"], "Bob can't be named")
 }
 
+// This is what the old build called France's draft.
+const old_fingerprint = "47b9c3a97fe9a1507212745b1c552be4ae2e3db22d070f8837d3f56995e4521a"
+
+fn france_is_as_it_was(crew: Crew) {
+  france: Url = "/films/{crew.film}/territories/FR"
+  (draft, release) = (get(crew.ann, "{france}/draft"), get(crew.ann, "{france}/releases/1"))
+  must(draft.at("fingerprint").text() == old_fingerprint, "the draft has a new fingerprint")
+  must(release.at("fingerprint").text() == old_fingerprint, "the release has a new fingerprint")
+  must(release.at("edition").tree() == draft.at("edition").tree(), "the edition has changed")
+}
+
 fn try_address_data(listed: Setting) {
   restore(address_data)
   server = start([exec.EnvVar { name: "PRODUCERS", value: listed }])
@@ -111,6 +122,7 @@ fn try_address_data(listed: Setting) {
   film = get(ann, "/films").at("films").item(0).at("id").text()
   crew = Crew { film, ann, nora: sign_in("/login", "nora"), sam: sign_in("/login", "sam") }
 
+  france_is_as_it_was(crew)
   old_accounts_go_on(crew)
   an_address_gets_no_part(crew)
   must(exec.stop(server, :term, 10s) is :exited(0), "the server didn't stop cleanly")
