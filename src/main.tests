@@ -858,6 +858,67 @@ fn Crew.allot_france(self, frames: Int) {
   expect @pat.put("{@film}/territories/FR", settings).status() == 200
 }
 
+// Has any of the studios enter each of six credits and some conditions, and returns their ids with
+// their studios, as `with_studios` gives them. Now and then Pat's proof doubles a credit.
+fn Crew.quarrel_at_random(self, studios: [(Str, TestClient)], edit rng: random.Rng) -> List<Text> {
+  var ids = List<Text>(), entered = List<Text>()
+  for at in 0..6 {
+    (studio, by) = studios[rng.below(studios.size)]
+    var form = json.object().put("name", "Name {at}").put("role", "Painter")
+    if at == 5 { form = form.put("contributor", "pat") }
+    ids.push(@enter(by, form.put("territories", random_scope(edit rng)).finish()))
+    entered.push("{ids[at]} of {studio}")
+  }
+
+  for _ in 0..8 {
+    ((studio, by), at) = (studios[rng.below(studios.size)], rng.below(6))
+    term = random_term(edit rng, ids[(at + 1 + rng.below(5)) % 6])
+    entered.push("{@promise(by, ids[at], term)} of {studio}")
+    if rng.below(6) == 0 {
+      entered.push("{@promise(by, ids[at], same_card_as(ids[(at + 1) % 6]))} of {studio}")
+    }
+  }
+
+  if rng.below(6) == 0 {
+    expect @pat.put("{@film}/my-credits/{ids[5]}/proof", spelled("Name 1")).status() == 200
+  }
+
+  entered
+}
+
+test "all that a conflict of any kind lists has the studio that entered it" with scenarios {
+  with_server(() => {
+    var rng = random.new(0), crew = start_film(), kinds = Set<Text>()
+    studios: List<(Str, TestClient)> = [
+      ("North", crew.nora),
+      ("South", crew.sam),
+      ("West", crew.add_west()),
+    ]
+    for _ in 0..19 {
+      crew.film = "/films/{crew.pat.post("/films", `{"title":"Sequel"}`).text_at("id")}"
+      crew.set_up()
+      _ = crew.pat.put("{crew.film}/coordinators/wes", `{"studio":"West"}`)
+      entered = crew.quarrel_at_random(studios, edit rng)
+
+      // A studio keeps its entries when their coordinator moves to another.
+      expect crew.pat.put("{crew.film}/coordinators/nora", `{"studio":"South"}`).status() == 200
+      _ = crew.pat.put("{crew.film}/territories/FR", `{"frames":1,"card_rows":2}`)
+      for draft in [crew.draft("FR"), crew.draft("JP")] {
+        if draft.text_at("status") == "arranged" { continue }
+        for at in 0..draft.int_at("conflicts.size") {
+          kinds.add(draft.text_at("conflicts.{at}.kind"))
+          for list in ["credits", "conditions"] {
+            expect with_studios(draft, "conflicts.{at}.{list}", "id").all(it => entered.has(it))
+          }
+        }
+      }
+    }
+
+    expect kinds.keys().sorted()
+      == ["card_overfull", "credited_twice", "not_alone", "order_loop", "too_long"]
+  })
+}
+
 // ## Races and failures
 
 test "two releases that race with a new condition make one release at most" with scenarios {
