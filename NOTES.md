@@ -18,6 +18,7 @@
 10. No release has one account twice in a role.
 11. Anyone who signs up can be named as a contributor, and appointed as a coordinator, by the name that they signed up with. Older accounts with an `@` are as README.md says.
 12. Nobody gets a part in a film by having signed up with someone else's email address.
+13. Every credit and condition that a conflict lists has its own studio.
 
 ## Other rules
 

@@ -92,7 +92,7 @@ Cards are shared only where that was promised, or as far as time demands. No car
 
 A draft whose `status` is `arranged` has the `edition`, with each name's start, frames and size. It also has a `fingerprint`, the credits `awaiting_proof`, and its `corrections` to the latest release: the credits added, removed, or changed in name or role.
 
-A draft that's `in_conflict` has up to 20 `conflicts`, or fewer once they've cited 10,000 conditions. Each has a `message`, and lists the credits and the conditions involved, with their studios. Its `kind` is `credited_twice`, if two entries have the same role and the same account, or the same role and name while either has no account. Otherwise it's `order_loop`, `not_alone`, `card_overfull`, or, once those are settled, `too_long`, whose `needed_frames` would be enough. The search for the shortest way to share cards is limited, so with dozens of them it may miss an edition that fits. The message then says so, and gives a length that no way of sharing those cards can beat. `same_card_as` settles a card by hand.
+A draft that's `in_conflict` has up to 20 `conflicts`, or fewer once they've cited 10,000 conditions. Each has a `message`, and lists the credits and the conditions involved, each with the `studio` that entered it. Its `kind` is `credited_twice`, if two entries have the same role and the same account, or the same role and name while either has no account. Otherwise it's `order_loop`, `not_alone`, `card_overfull`, or, once those are settled, `too_long`, whose `needed_frames` would be enough. The search for the shortest way to share cards is limited, so with dozens of them it may miss an edition that fits. The message then says so, and gives a length that no way of sharing those cards can beat. `same_card_as` settles a card by hand.
 
 ## What's proved, and what's tested
 
@@ -111,6 +111,7 @@ The proofs take the store's library on trust, and say nothing of a request that 
 - A territory's brief has its settings, and just the credits and conditions that apply there.
 - The service's check passes every edition that keeps the first rule above, follows the territory's settings and has no gap between one name and the next, and no other. That the first name starts at frame 0, and at the top of its card, is only tested. `is_current` is that check against today's rows. `awaiting_proof` has just the names that are neither proofed nor waived.
 - For an edition that passed the check, the cards and the roll have each line once, in order, with its name, role, size and times. Names are in one card exactly if they're on the screen together, and the total is when the last has gone. The JSON of that part of a reply reads back as it was written.
+- Each credit and condition that a report of conflicts lists has the studio that entered it. That it lists the right ones is only tested.
 - A contributor's list has all of their own credits and all the conditions on those, and nothing else. They can always proof their own name, in any spelling that a name may have, and the reply depends on no other entry or condition. That doesn't cover how long it takes.
 - Apart from those two, and the store's own rules and indexes, a film's territories, credits, conditions and releases can be read only for its producer and coordinators. `GET /films` lists only films that the caller has a part in.
 

@@ -37,11 +37,12 @@ data ConflictReply {
   kind: Text,
   message: Text,
   needed_frames: Int?,
-  credits: List<Credit>,
-  conditions: List<Citation>,
+  credits: List<CitedCredit>,
+  conditions: List<CitedCondition>,
 }
 
-data Citation { id: Text, studio: Text, credit: Text, term: Term }
+data CitedCredit { id: Text, studio: Text, name: Text, role: Text }
+data CitedCondition { id: Text, studio: Text, credit: Text, term: Term }
 
 fn show(caller: SignedIn<Text>, request: Request, film: Str, code: Code) -> DraftReply {
   database.read(request, state => {
@@ -62,7 +63,15 @@ fn show(caller: SignedIn<Text>, request: Request, film: Str, code: Code) -> Draf
   })
 }
 
+spec fn has_own_studios(state: State, reader: Reader, reply: ConflictReply) -> Bool {
+  every cited in reply.credits { state.entry(reader, cited.id)?.studio == cited.studio }
+    and every cited in reply.conditions { state.clause(reader, cited.id)?.studio == cited.studio }
+}
+
 fn report(state: State, reader: Reader, brief: Brief, conflicts: [Conflict]) -> DraftReply {
+  claim result is :in_conflict(sent)
+    and every reply in sent.conflicts { has_own_studios(state, reader, reply) }
+
   :in_conflict(InConflict {
     conflicts: conflicts.map(found => explain(state, reader, brief, found)),
   })
@@ -73,13 +82,19 @@ fn explain(state: State, reader: Reader, brief: Brief, found: Conflict) -> Confl
     kind: found.reason.kind(),
     message: found.reason.explain(),
     needed_frames: if found.reason is :too_long(time) { time.needed() } else { none },
-    credits: found.credits.map(at => brief.credits[at]),
-    conditions: found.conditions.map(at => cite(state, reader, brief.conditions[at])),
+    credits: found.credits.map(at => cite_credit(state, reader, brief.credits[at])),
+    conditions: found.conditions.map(at => cite_condition(state, reader, brief.conditions[at])),
   }
 }
 
-fn cite(state: State, reader: Reader, condition: Condition) -> Citation {
+fn cite_credit(state: State, reader: Reader, credit: Credit) -> CitedCredit {
+  Credit { id, name, role } = credit
+  row = state.credits.get((reader.owner, id)) else panic("the brief is from this state")
+  CitedCredit { id, studio: open(row, reader).studio, name, role }
+}
+
+fn cite_condition(state: State, reader: Reader, condition: Condition) -> CitedCondition {
   Condition { id, credit, term } = condition
   row = state.conditions.get((reader.owner, id)) else panic("the brief is from this state")
-  Citation { id, studio: open(row, reader).studio, credit, term }
+  CitedCondition { id, studio: open(row, reader).studio, credit, term }
 }
