@@ -121,7 +121,7 @@ The proofs take the store's library on trust, and say nothing of a request that 
 - The arranger, against a model that tries every edition of up to five credits, with various roles and timings. That covers that a reported conflict is real and the conditions it cites cause it, that sizes and times are the least, and the grouping by role. The model shares the arranger's rule for who gets a card, so a conflict is only real under that rule.
 - That cards are shared only as far as time demands. The model tries every cut in random editions of up to 105 names, and compares the names whose terms are alike.
 - Which spellings count as the same name or role, and the size of a report of conflicts.
-- That a name with an `@` can't sign up, that any name which can may be credited and appointed, and that an older account with an address gets no new part. The compiler checks only that the lookup which finds such accounts is kept to `PRODUCERS`.
+- That a name with an `@` can't sign up, that whoever does sign up can be credited and appointed, and that an older account with an address can't be. The compiler checks just that only `PRODUCERS` is matched by `any_by_name`, the lookup that finds such an account.
 - That valid requests are accepted, and that a credit may leave any territory where no condition depends on it.
 - That a release has the fingerprint that the producer sent, and that different editions have different fingerprints.
 - Whole replies. Random films are released, and their JSON is judged by the table of terms above. Every route is tried for whether a contributor can tell that someone else's entry or condition exists, and for whether it keeps films apart.
