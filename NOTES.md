@@ -2,13 +2,13 @@
 
 ## Open questions for the owner
 
-- **Should a name be refused for a character that only looks like an `@`?** Here it isn't, so `ann＠example.org`, with the full-width sign of a Japanese keyboard, can be signed up and named. It's never matched with `ann@example.org`, but a coordinator who copied the full-width spelling from a contract would name whoever took it. The alternative is to refuse U+FF20 and U+FE6B as well.
+- **Should withdrawing a condition end `is_current`, if it had taken a name out of the running order?** Here it doesn't, just as before there were departments. The release still meets every contract, though the new draft is in another order, and may be released. The alternative is that a film with departments is current only while its release equals its draft.
 
 ## Rules that must always hold
 
 1. Everyone who was promised a credit in a territory is in its edition exactly once, and nobody else is.
-2. A release meets every condition that was on record for its territory when it was made.
-3. A release fits in the frames that its territory allotted.
+2. A release meets every condition that was on record for its territory when it was made, whatever the running order.
+3. A release fits in the frames that its territory allotted, headings included.
 4. A contributor sees their own entries and terms, and nobody else's, even by way of a refusal. An outsider sees nothing.
 5. Only the producer releases, only the draft that they saw, and only once every name in it is proofed or waived.
 6. A release never changes. A correction is a new release.
@@ -19,13 +19,18 @@
 11. Anyone who signs up can be named as a contributor, and appointed as a coordinator, by the name that they signed up with. Older accounts with an `@` are as README.md says.
 12. Nobody gets a part in a film by having signed up with someone else's email address.
 13. Every credit and condition that a conflict lists has its own studio.
+14. With departments, every name in the roll is under its own department's heading, and every heading has a name directly under it.
+15. Only the producer sets the running order, and only staff see it.
+16. A release that the running order or a surname has put out of date is never refused a replacement as `already_released`.
 
 ## Other rules
 
 - Anyone may sign up, and only the accounts in `PRODUCERS` may start a film, if that's set. The quotas bound a film and not the machine, so those accounts are trusted with its disk and memory. Any film may name any account, which puts it in their list.
+- Only `@` itself is refused at sign-up. `ann＠example.org`, with a full-width sign, may sign up and be named, and is never matched with `ann@example.org`.
 - An edition is approved when each name is proofed or waived and the producer releases it. The studios don't sign off.
 - All staff see all terms, whichever studio promised them.
 - A later condition leaves a release as it was, and out of date.
+- Whether a change of running order or surname has moved a name is judged under today's conditions. So a change that the contracts overrule leaves a release current, and so does one that's undone. If the draft is in conflict, any change in where the running order alone would put the names ends `is_current`.
 - A credit belongs to the studio that entered it. Any studio may put a condition on it. A studio that has promised the same credit has no hold on the entry until it does.
 - A studio is known by its exact spelling in its coordinators' appointments.
 - A credit can't be withdrawn while a condition names it, or taken out of a territory in which a condition that's on it, or names it as the `other`, applies. That includes territories which may be added later, so a credit can't go from all territories to a list while a condition depends on it in all of them.
@@ -35,11 +40,15 @@
 - A condition that contradicts others is still recorded, since its contract has been signed.
 - A condition that names a credit which a territory doesn't show asks for nothing there. That includes `same_card_as`, which then doesn't earn a card.
 - Whoever must last as long as a name on a card gets a card. Nobody gets one merely to save time. So a conflict is reported even if another choice of who gets a card would avoid it.
-- When cards have to be shared, "earliest" means whoever would be shown first if there were time for all, so roles stay together. Within one role, that's the order of entry.
+- When cards have to be shared, "earliest" means whoever would be shown first if there were time for all, so it follows the running order, and roles stay together. Within one role, that's the order of entry, or of the alphabet if its department says so.
 - With up to 100 names on cards, later names may be packed more tightly, or out of their usual order, so that an earlier one has its own card. That search is limited, so it may miss a way that takes more than a cut.
 - There's no term for coming after someone.
+- A running order has to have `departments`, even if that's empty. A department may list no roles, and a heading may be the same as a role.
+- A heading is shown as the producer typed it, and a role as its studio did.
+- For `overrides`, the running order alone still puts the cards before the roll, with the same people on them, and takes no account of who shares one.
 - An entry that's stored with a name or a role that can't be seen stays readable, and a PATCH of it has to mend that.
-- Changing a credit's name or contributor undoes its proof or waiver. Changing its role or territories doesn't.
+- Changing a credit's name or contributor undoes its proof or waiver. Changing its role, surname or territories doesn't.
+- A `surname` needn't be part of the name, and stays when the name is changed or corrected. Its contributor sees it, and can't set it. Another studio's condition doesn't hold it.
 - A contributor may correct their name at any time, even after a waiver or a release. Their studio isn't asked, but the producer sees it in the next draft.
 - A contributor isn't shown drafts or releases, since a name's place, size or time could give away someone else's terms.
 - A producer enters no promises, unless they appoint themselves as a studio's coordinator. A dismissed coordinator's entries stay with their studio.
