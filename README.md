@@ -45,6 +45,8 @@ A member whom `PRODUCERS` allows may start a film with `POST /films {title}`, an
 | `PUT`, `DELETE /coordinators/:account` | producer | `{studio}` |
 | `GET /territories` | staff | |
 | `PUT /territories/:code` | producer | `{frames}`, and any of the settings below. A code looks like `FR` or `CA-QC` |
+| `GET /running-order` | staff | |
+| `PUT /running-order` | producer | `{departments, others?}`. See The running order |
 | `GET /credits`, `GET /conditions` | staff | Pages take `limit`, and `from`, which is the last page's `next` |
 | `POST /credits` | coordinator | `{name, role, contributor?, territories?}`. `contributor` is an account's name |
 | `PATCH`, `DELETE /credits/:id` | its studio | Any of the same fields |
@@ -93,6 +95,12 @@ Cards are shared only where that was promised, or as far as time demands. No car
 A draft whose `status` is `arranged` has the `edition`, with each name's start, frames and size. It also has a `fingerprint`, the credits `awaiting_proof`, and its `corrections` to the latest release: the credits added, removed, or changed in name or role.
 
 A draft that's `in_conflict` has up to 20 `conflicts`, or fewer once they've cited 10,000 conditions. Each has a `message`, and lists the credits and the conditions involved, each with the `studio` that entered it. Its `kind` is `credited_twice`, if two entries have the same role and the same account, or the same role and name while either has no account. Otherwise it's `order_loop`, `not_alone`, `card_overfull`, or, once those are settled, `too_long`, whose `needed_frames` would be enough. The search for the shortest way to share cards is limited, so with dozens of them it may miss an edition that fits. The message then says so, and gives a length that no way of sharing those cards can beat. `same_card_as` settles a card by hand.
+
+## The running order
+
+    {"departments": [{"heading": "Story", "roles": ["Writer", "Story Artist"]}], "others": "Additional Credits"}
+
+A `PUT` replaces the film's running order, for all territories. `others` defaults to "Additional Credits". Headings and roles follow the rules for a role, and match as roles do. A role that nobody has yet is allowed. It gets 400 for a role or a heading that's given twice, counting `others` (`role_twice`, `heading_twice`), and for more than 100 departments or 1,000 roles (`too_many`). A film starts with no departments.
 
 ## What's proved, and what's tested
 

@@ -1,6 +1,7 @@
 // Gathers a territory's brief from a film's rows, and holds an edition up against them.
 import server/private_rows { Reader }
 import ./brief { Brief, Condition, Credit }
+import ./departments { no_departments, RunningOrder }
 import ./edition { Edition, Line }
 import ./scope { applies }
 import ./state { open, State }
@@ -88,6 +89,10 @@ pub fn brief_for(state: State, reader: Reader, code: Str) -> Brief? {
   territory = open(try state.territories.get((reader.owner, code)), reader)
   credits = credits_in(state, reader, code)
   Brief { territory, credits, conditions: conditions_in(state, reader, code) }
+}
+
+pub fn running_order_of(state: State, reader: Reader) -> RunningOrder {
+  open(state.running_orders.get(reader.owner) else return no_departments, reader)
 }
 
 // This and the next take one row at a time, since a film's rows can be far larger than its brief.

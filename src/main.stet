@@ -20,6 +20,7 @@ import ./privacy
 import ./producers { Producers }
 import ./proofing
 import ./releases
+import ./running_orders
 import ./state { database }
 import ./territories
 
@@ -40,6 +41,7 @@ fn add_routes(edit router: http.Router<Text>) {
   accounts.add_routes(edit router)
   films.add_routes(edit router)
   territories.add_routes(edit router)
+  running_orders.add_routes(edit router)
   credits.add_routes(edit router)
   conditions.add_routes(edit router)
   drafts.add_routes(edit router)

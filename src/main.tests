@@ -8,6 +8,7 @@ import server/scenarios { Reply, TestClient, anonymous, as_user, power_loss, sta
 import server/two_worlds
 import ./audience { Screening }
 import ./brief { Term }
+import ./departments { Department, RunningOrder }
 import ./samples { as_long_as, before, min_frames, random_term, same_card_as }
 
 fn with_server(scene: fn()) { scenarios.run(main, scene) }
@@ -772,6 +773,71 @@ test "a later correction is a new release, and the first stays as it was" with s
   })
 }
 
+// ## The running order
+
+const usual_order = `{"departments":[{"heading":"Direction","roles":["Director"]},`
+  + `{"heading":"Story","roles":["Writer","Story Artist"]},{"heading":"Sound","roles":["Mixer"]}]}`
+
+fn Crew.order_path(self) -> Text { "{@film}/running-order" }
+fn Crew.set_order(self, body: Str) { expect @pat.put(@order_path(), body).status() == 200 }
+
+test "the producer sets the running order, and only staff see it" with scenarios {
+  with_server(() => {
+    (crew, ann, oz) = (start_film(), sign_up("ann"), sign_up("oz"))
+    _ = crew.enter(crew.nora, `{"name":"Ann","role":"Director","contributor":"ann"}`)
+    path = crew.order_path()
+    expect crew.nora.get(path).body == `{"departments":[],"others":"Additional Credits"}`
+
+    saved = crew.pat.put(path, usual_order)
+    expect saved.status() == 200 and saved.text_at("departments.1.roles.1") == "Story Artist"
+    for body in [`{"departments":[]}`, "not JSON"] {
+      expect [crew.nora, ann, oz].map(member => member.put(path, body).status()) == [403, 404, 404]
+    }
+
+    expect [ann, oz, anonymous()].map(member => member.get(path).status()) == [404, 404, 401]
+    expect crew.nora.get(path).body == saved.body
+
+    crew.set_order(`{"departments":[],"others":"Crew"}`)
+    expect crew.sam.get(path).body == `{"departments":[],"others":"Crew"}`
+  })
+}
+
+// The roles are dealt out among the departments.
+fn order_with(department_count: Int, role_count: Int) -> Text {
+  var listed = List.filled_by(department_count, at => Department { heading: "{at}", roles: [] })
+  for at in 0..role_count { listed[at % department_count].roles.push("Role {at}") }
+  json.encode(RunningOrder { departments: listed })
+}
+
+test "a running order is refused if it repeats itself, can't be seen or is too long"
+    with scenarios {
+  with_server(() => {
+    crew = start_film()
+    crew.set_order(order_with(100, 1_000))
+    saved = crew.pat.get(crew.order_path()).body
+    for (code, body) in [
+      ("role_twice", usual_order.replace("Writer", "MIXER")),
+      ("role_twice", usual_order.replace("Writer", "story\u{a0} artist\u{200b}")),
+      ("heading_twice", usual_order.replace(`"Story"`, `"sound"`)),
+      ("heading_twice", usual_order.replace("Sound", "Additional Credits")),
+      ("heading_twice", usual_order.replace("]}]", `]}],"others":"SOUND"`)),
+      ("invisible", usual_order.replace("Sound", "\u{200b}")),
+      ("invisible", usual_order.replace("Mixer", "\u{2800}")),
+      ("invisible", usual_order.replace("]}]", `]}],"others":"\u0301"`)),
+      ("too_many", order_with(101, 101)),
+      ("too_many", order_with(100, 1_001)),
+      ("bad_request", usual_order.replace("Sound", "é".repeat(201))),
+      ("bad_request", usual_order.replace("Mixer", `Two\nlines`)),
+      ("bad_request", `{"others":"Crew"}`),
+    ] {
+      refusal = crew.pat.put(crew.order_path(), body)
+      expect refusal.status() == 400 and refusal.text_at("error") == code
+    }
+
+    expect crew.pat.get(crew.order_path()).body == saved
+  })
+}
+
 // ## Whole films
 
 data Promised { credit: Text, term: Term, other: Text }
@@ -1009,6 +1075,8 @@ fn set_up_customer(name: Str) -> Customer {
     _ = producer.put("{film}/territories/{code}", `{"frames":1000}`)
   }
 
+  direction = Department { heading: "Led by {name}", roles: ["Director"] }
+  _ = producer.put("{film}/running-order", json.encode(RunningOrder { departments: [direction] }))
   credit = json.object()
     .put("name", "Ms {name}")
     .put("role", "Director")

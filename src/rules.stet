@@ -35,6 +35,12 @@ pub fn producer_allots(before: State, after: State, member: Str) -> Bool {
   })
 }
 
+pub fn producer_orders(before: State, after: State, member: Str) -> Bool {
+  after.running_orders.all_changes(before.running_orders, (film, _, order) => {
+    before.is_producer(film, member) and order?.owner == film
+  })
+}
+
 // ## Credits
 
 pub fn studio_edits_credits(
@@ -263,7 +269,17 @@ fn guard_quotas(before: State, after: State, edit tx: Tx) {
     tx.broken_rule is none
   }
 
-  State { films, seats, territories, credits, conditions, releases, editions: _ } = after
+  State {
+    films,
+    seats,
+    territories,
+    credits,
+    conditions,
+    releases,
+    running_orders: _,
+    editions: _,
+  } = after
+
   member = copy tx.user_id
   tx.guard_rule(
     "films per producer",

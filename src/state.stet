@@ -3,6 +3,7 @@ import server/private_rows { Private, read_as, Reader }
 import server/saved_state { Tx }
 import server/store
 import ./brief { Label, label_key, Term, Territory }
+import ./departments { RunningOrder }
 import ./edition { Edition }
 import ./rules
 import ./scope { Codes }
@@ -75,6 +76,7 @@ pub type State {
   pub films: store.Table<Text, Film, store.InMemory, FilmIndexes> = store.Table(),
   pub seats: store.Table<(Text, Text), Seat, store.InMemory, SeatIndexes> = store.Table(),
   pub territories: store.Table<(Text, Text), Private<Territory>> = store.Table(),
+  pub running_orders: store.Table<Text, Private<RunningOrder>> = store.Table(),
   pub credits: store.Table<(Text, Text), Private<Entry>, store.InMemory, EntryIndexes> =
     store.Table(),
   pub conditions: store.Table<(Text, Text), Private<Clause>, store.InMemory, ClauseIndexes> =
@@ -125,6 +127,7 @@ pub State is saved_state.Stored {
       films: _,
       seats: _,
       territories: _,
+      running_orders: _,
       credits: _,
       conditions: _,
       releases: _,
@@ -155,6 +158,12 @@ pub State is saved_state.Stored {
       rules.producer_allots(before, after, member),
     )
     proved require kept_territories
+
+    kept_orders = tx.keeps_rule(
+      "only the producer sets the running order",
+      rules.producer_orders(before, after, member),
+    )
+    proved require kept_orders
 
     kept_credits = tx.keeps_rule(
       "only its studio changes a credit, apart from proofing",

@@ -3,6 +3,7 @@
 import settings { Given }
 import ./arrange { arrange }
 import ./briefing
+import ./departments { Department }
 import ./producers { Producers }
 import ./samples
 import ./scope { Code }
@@ -81,6 +82,18 @@ test "only the producer sets territories, up to 250, and nobody removes one" {
   expect who_may(state => for i in 1..250 { allot(edit state, "{i}", 1) }) == "pat"
   expect who_may(state => for i in 1..251 { allot(edit state, "{i}", 1) }) == ""
   expect who_may(state => state.territories.remove(("fox", "FR"))) == ""
+}
+
+fn head_directors(edit state: State, heading: Str) {
+  order = RunningOrder { departments: [Department { heading, roles: ["Director"] }] }
+  state.running_orders.put("fox", Private("fox", order))
+}
+
+test "only the producer sets the running order, and no other film can be made its owner" {
+  expect who_may(state => head_directors(edit state, "Direction")) == "pat"
+  expect who_may(state => {
+    state.running_orders.put("fox", Private("owl", departments.no_departments))
+  }) == ""
 }
 
 fn anns_entry() -> Entry {
