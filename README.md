@@ -80,7 +80,7 @@ A term is an object such as `{"kind":"before","other":"<credit id>"}`.
 
 ## Drafts
 
-Title cards come first, and then the roll. A credit gets a card only if a term asks for one, if it needs more time than the roll gives, or if it has to come before a credit on a card or last as long as one. Sizes and times are the least that the terms allow. Where they leave the order open, credits are grouped by role, in the order of entry.
+Title cards come first, and then the roll. A credit gets a card only if a term asks for one, if it needs more time than the roll gives, or if it has to come before a credit on a card or last as long as one. Sizes and times are the least that the terms allow. Where they leave the order open, credits follow the running order.
 
 Cards are shared only where that was promised, or as far as time demands. No card stays shared if it could be cut in two, between any two of its names, with every term kept and the edition still fitting. Among names whose terms are alike, the earliest get their own cards first. That's exact with up to 100 names on cards. With more, the search for cuts ends after 20 million steps, where trying one takes a step for each name on a card and each order or equal time between two of them. So it tries about 1,000 cuts in a chain of 10,000 names.
 
@@ -101,6 +101,8 @@ A draft that's `in_conflict` has up to 20 `conflicts`, or fewer once they've cit
     {"departments": [{"heading": "Story", "roles": ["Writer", "Story Artist"]}], "others": "Additional Credits"}
 
 A `PUT` replaces the film's running order, for all territories. `others` defaults to "Additional Credits". Headings and roles follow the rules for a role, and match as roles do. A role that nobody has yet is allowed. It gets 400 for a role or a heading that's given twice, counting `others` (`role_twice`, `heading_twice`), and for more than 100 departments or 1,000 roles (`too_many`). A film starts with no departments.
+
+On the cards, and then in the roll, roles come as listed. Unlisted roles follow, in the order that they were first entered. Within a role, names keep their order of entry. Contracts win: a name that must come later waits, and each place goes to the earliest in the running order of those who may come next.
 
 ## What's proved, and what's tested
 

@@ -1,6 +1,7 @@
 // What the studios have promised, and the room that a territory has for it.
 import json { Json }
 import unicode
+import ./departments { no_departments, RunningOrder }
 
 // Text that goes on the screen or in a list, such as a name or a role.
 pub type Label = Text where is_label(it), "must be one line of 1 to 200 characters"
@@ -77,4 +78,9 @@ pub data Condition { id: Text, credit: Text, term: Term }
 
 // All that one territory's edition has to satisfy. A condition that names a credit which isn't in
 // the brief asks for nothing.
-pub data Brief { territory: Territory, credits: List<Credit>, conditions: List<Condition> }
+pub data Brief {
+  territory: Territory,
+  credits: List<Credit>,
+  conditions: List<Condition>,
+  running_order: RunningOrder = no_departments,
+}

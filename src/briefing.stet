@@ -88,7 +88,8 @@ pub fn brief_for(state: State, reader: Reader, code: Str) -> Brief? {
 
   territory = open(try state.territories.get((reader.owner, code)), reader)
   credits = credits_in(state, reader, code)
-  Brief { territory, credits, conditions: conditions_in(state, reader, code) }
+  conditions = conditions_in(state, reader, code)
+  Brief { territory, credits, conditions, running_order: running_order_of(state, reader) }
 }
 
 pub fn running_order_of(state: State, reader: Reader) -> RunningOrder {

@@ -838,6 +838,20 @@ test "a running order is refused if it repeats itself, can't be seen or is too l
   })
 }
 
+test "cards follow the running order, and so does the choice of who has their own" with scenarios {
+  with_server(() => {
+    crew = start_film()
+    for (name, role) in [("Al", "Voice"), ("Bo", "Voice"), ("Dee", "Director")] {
+      _ = crew.promise(crew.nora, crew.enter(crew.nora, credit_form(name, role)), :on_card)
+    }
+
+    expect crew.cards_within(144) == "Al BoDee in 144"
+    crew.set_order(usual_order)
+    expect crew.cards_within(144) == "Dee AlBo in 144"
+    expect not crew.draft("FR").contains(`"roll"`)
+  })
+}
+
 // ## Whole films
 
 data Promised { credit: Text, term: Term, other: Text }

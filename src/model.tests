@@ -5,6 +5,7 @@ import random
 import ./arrange { arrange }
 import ./brief { Brief, Credit, Term, Territory }
 import ./conflict { Conflict }
+import ./departments { Department, RunningOrder }
 import ./edition { Line }
 import ./samples { as_long_as, brief_of, random_term }
 
@@ -124,6 +125,19 @@ fn shortest_edition(brief: Brief) -> Int? {
   lengths.min()
 }
 
+// Half have no departments. In the rest, each role may be listed by any of three, or by none.
+fn random_running_order(edit rng: random.Rng) -> RunningOrder {
+  if rng.below(2) == 0 { return RunningOrder { departments: [] } }
+  var listed = List.filled_by(3, at => Department { heading: "Department {at}", roles: [] })
+  var numbers: List<Int> = [0, 1, 2, 3]  // Nobody has the last.
+  rng.shuffle(edit numbers)
+  for role in numbers {
+    if edit listed.get(rng.below(4)) is some(department) { department.roles.push("rOLE  {role}") }
+  }
+
+  RunningOrder { departments: listed }
+}
+
 fn random_brief(edit rng: random.Rng) -> Brief {
   count = 2 + rng.below(4)
   ids = List.filled_by(count, at => "{at}")
@@ -150,6 +164,7 @@ fn random_brief(edit rng: random.Rng) -> Brief {
     credit.role = "{typed}{rng.below(3)}"
   }
 
+  brief.running_order = random_running_order(edit rng)
   brief
 }
 
@@ -190,9 +205,13 @@ test "a conflict is reported only if no edition exists, and what it cites is eno
 // However a role is typed, its last character says which it is.
 fn role_of(credit: Credit) -> Str { credit.role.last_bytes(1) }
 
-// Roles come in the order that they were first entered, and so do the credits within each.
-fn rank_of(brief: Brief, at: Int) -> (Int, Int) {
-  (brief.credits.find_where(credit => role_of(credit) == role_of(brief.credits[at])) else at, at)
+// Roles come as listed, and then in the order that they were first entered. So do the credits
+// within each.
+fn rank_of(brief: Brief, at: Int) -> (Int, Int, Int) {
+  role = role_of(brief.credits[at])
+  listed = brief.running_order.departments.flat_map(department => department.roles)
+  place = listed.find_where(label => label.ends_with(role)) else listed.size
+  (place, brief.credits.find_where(credit => role_of(credit) == role) else at, at)
 }
 
 // Of the orders that keep the terms with these cards, the one that puts the best ranks first.
@@ -204,7 +223,7 @@ fn best_order(brief: Brief, card: [Int]) -> List<Int>? {
     .min_by(order => order.map(at => rank_of(brief, at)))
 }
 
-test "an edition gives no more than the terms ask, and groups by role where they leave it open" {
+test "an edition gives no more than the terms ask, and keeps the running order where they allow" {
   set_time_limit(120s)
   var rng = random.new(1928), checked = 0
   for _ in 0..3_000 {
@@ -269,6 +288,7 @@ fn crowded_brief(edit rng: random.Rng, count: Int) -> Brief {
   var brief = brief_of(ids.join(" "), terms, Territory { frames: 1, card_rows: 3 + rng.below(6) })
   roles = 1 + rng.below(2)
   for edit credit in brief.credits { credit.role = "Role {rng.below(roles)}" }
+  brief.running_order = random_running_order(edit rng)
   brief
 }
 

@@ -1,8 +1,9 @@
 // Puts the credits in order, and finds the contradictions that no amount of time would cure.
 import graph { Graph }
-import ./brief { Brief, label_key }
+import ./brief { Brief }
 import ./conflict { Conflict, Conflicts, Overfull }
 import ./needs { Link, Needs, Promise }
+import ./ranking
 
 pub data Order {
   links: List<Link>,         // Each `from` is read before its `to`.
@@ -22,25 +23,14 @@ pub fn find(brief: Brief, needs: Needs) -> Order {
   found = contradictions(brief, needs, before, no_later)
   if not found.is_empty() { fail Conflicts { found } }
 
-  // Where the conditions leave it open, roles come in the order that they were first entered.
-  ranks = role_ranks(brief)
-  sequence = topological(before.graph, at => {
-    ranks[brief.credits[at].role] + if needs.is_on_card(at) { 0 } else { count }
-  })
+  // Where the conditions leave it open, the running order decides.
+  ranks = ranking.ranks(brief)
+  sequence =
+    topological(before.graph, at => ranks[at] + if needs.is_on_card(at) { 0 } else { count })
 
   groups =
     sequence.filter(at => needs.is_on_card(at)).group_by(at => no_later.components.labels[at])
   Order { links, sequence, groups: groups.values() }
-}
-
-// For each way that a role was typed, the position of the first credit that has the role.
-fn role_ranks(brief: Brief) -> Map<Text, Size> {
-  var by_key = Map<Text, Size>(), ranks = Map<Text, Size>()
-  for at, credit in brief.credits {
-    _ = ranks.get_or_insert_by(credit.role, () => by_key.get_or_insert(label_key(credit.role), at))
-  }
-
-  ranks
 }
 
 // Returns the nodes of a graph that has no cycles, with each before its successors. Of those that
