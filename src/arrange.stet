@@ -1,12 +1,13 @@
 // Turns a brief into an edition: title cards, and then the roll.
-import ./brief { Brief }
+import ./brief { Brief, Label }
 import ./conflict { Conflict, Conflicts, Overrun }
 import ./cutting
 import ./deck { Card, Deck }
 import ./edition { Line }
-import ./needs { Needs }
+import ./needs { Link, Needs }
 import ./order { Order }
 import ./sharing
+import ./splits
 
 // Fails with `Conflicts` if it can't meet the brief.
 pub fn arrange(brief: Brief, effort: Int = sharing.usual_effort) -> List<Line> {
@@ -15,7 +16,8 @@ pub fn arrange(brief: Brief, effort: Int = sharing.usual_effort) -> List<Line> {
   needs = Needs(brief)
   ordered = order.find(brief, needs)
   roll = ordered.sequence.filter(credit => not needs.is_on_card(credit))
-  roll_frames = roll_length(brief, needs, roll)
+  headings = headings_over(brief, roll)
+  roll_frames = roll_length(brief, needs, roll, headings)
 
   titles = Deck(brief.territory, needs, ordered)
   allotted = brief.territory.frames
@@ -27,36 +29,61 @@ pub fn arrange(brief: Brief, effort: Int = sharing.usual_effort) -> List<Line> {
     if best.frames + roll_frames > allotted {
       fewest_frames = best.fewest_frames + roll_frames
       overrun = Overrun { allotted, card_frames: best.frames, roll_frames, fewest_frames }
-      fail Conflicts { found: [too_long(needs, ordered, overrun)] }
+      fail Conflicts {
+        found: [too_long(needs, ordered, splits.causes(brief, ordered, roll), overrun)],
+      }
     }
 
     card_of = cutting.loosen(titles, best.card_of, allotted - roll_frames, effort)
   }
 
-  lines = lay_out(brief, needs, titles.cards(card_of), roll)
+  lines = lay_out(brief, needs, titles.cards(card_of), roll, headings)
   if not edition.meets(brief, lines) { panic("the arrangement doesn't meet its brief") }
   lines
 }
 
-// From when the first line of the roll appears until the last has gone.
-fn roll_length(brief: Brief, needs: Needs, roll: [Size]) -> Int {
+// For each line of the roll, the heading above it, if it begins a stretch of one department.
+fn headings_over(brief: Brief, roll: [Size]) -> List<Label?> {
+  running_order = brief.running_order
+  if running_order.departments.is_empty() { return List.filled(roll.size, none) }
+  department_of = running_order.departments_of(roll.map(at => brief.credits[at].role[..]))
+  List.filled_by(roll.size, at => {
+    if department_of.get(at - 1) == department_of[at] { return none }
+    some(running_order.heading_of(department_of[at]))
+  })
+}
+
+// From when the first row of the roll appears until the last has gone.
+fn roll_length(brief: Brief, needs: Needs, roll: [Size], headings: [Label?]) -> Int {
   if roll.is_empty() { return 0 }
-  rows = roll.sum(credit => Int(needs.size(credit)))
+  rows = roll.sum(credit => Int(needs.size(credit))) + headings.count(it => it is not none)
   brief.territory.roll_screen_frames + rows * brief.territory.roll_row_frames
 }
 
-// Cites what takes more time than a plain line of the roll would.
-fn too_long(needs: Needs, ordered: Order, overrun: Overrun) -> Conflict {
-  costly = ordered.sequence.filter(credit => needs.is_on_card(credit) or needs.size(credit) > 1)
+// Cites what takes more time than a plain line of the roll would, and what costs an extra heading.
+fn too_long(needs: Needs, ordered: Order, splitting: [Link], overrun: Overrun) -> Conflict {
+  in_splits = Set.of(splitting.map(link => link.from) + splitting.map(link => link.to))
+  costly = ordered.sequence.filter(credit => {
+    needs.is_on_card(credit) or needs.size(credit) > 1 or in_splits.has(credit)
+  })
+
   among_cards = needs.promises.filter(promise => {
     needs.is_on_card(promise.credit) and needs.is_on_card(promise.other)
   })
 
-  conditions = among_cards.map(promise => promise.condition) + needs.why_large(costly)
+  conditions = among_cards.map(promise => promise.condition)
+    + needs.why_large(costly)
+    + splitting.map(link => link.condition)
   Conflict(:too_long(overrun), costly, conditions)
 }
 
-fn lay_out(brief: Brief, needs: Needs, cards: [Card], roll: [Size]) -> List<Line> {
+fn lay_out(
+  brief: Brief,
+  needs: Needs,
+  cards: [Card],
+  roll: [Size],
+  headings: [Label?],
+) -> List<Line> {
   var lines = List<Line>(), start = 0
   for card in cards {
     var row = 0
@@ -70,9 +97,10 @@ fn lay_out(brief: Brief, needs: Needs, cards: [Card], roll: [Size]) -> List<Line
   }
 
   frames = brief.territory.roll_screen_frames
-  for at in roll {
-    (credit, size) = (brief.credits[at], needs.size(at))
-    lines.push(Line { credit, place: :roll, start, frames, row: 0, size })
+  for turn, at in roll {
+    (credit, size, heading) = (brief.credits[at], needs.size(at), headings[turn])
+    if heading is not none { start += brief.territory.roll_row_frames }
+    lines.push(Line { credit, place: :roll, start, frames, row: 0, size, heading })
     start += size * brief.territory.roll_row_frames
   }
 

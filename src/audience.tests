@@ -5,7 +5,16 @@ import ./brief { Term }
 
 data Sheet is Json { frames: Int, allotted_frames: Int, cards: List<Card>, roll: Roll? }
 data Card { start: Int, frames: Int, lines: List<Name> }
-data Roll { start: Int, frames: Int, row_frames: Int, lines: List<Name> }
+
+data Roll {
+  start: Int,
+  frames: Int,
+  row_frames: Int,
+  lines: List<Name>,
+  headings: List<Heading> = [],
+}
+
+data Heading { text: Text, start: Int, frames: Int }
 data Name { credit: Text, name: Text, role: Text, size: Int, start: Int, frames: Int }
 
 // Each name in the order that it's read, and the number of its card.
@@ -41,16 +50,43 @@ pub fn Screening.expect_to_fit(self, frames: Int, card_rows: Int) {
 
   if @sheet.roll is some(roll) {
     expect roll.start == clock
+    var headings_seen = 0
     for name in roll.lines {
+      if roll.headings.get(headings_seen) is some(heading) and heading.start == clock {
+        expect heading.frames == name.frames
+        headings_seen += 1
+        clock += roll.row_frames
+      }
+
       expect name.start == clock and name.frames == roll.lines[0].frames
       clock += name.size * roll.row_frames
     }
 
+    expect headings_seen == roll.headings.size  // So each has a name directly under it.
     clock += roll.lines[0].frames
     expect roll.start + roll.frames == clock
   }
 
   expect @sheet.frames == clock and clock <= frames and @sheet.allotted_frames == frames
+}
+
+// Each name in the roll has its role's heading as the nearest above, and none is given twice
+// running.
+pub fn Screening.expect_headings(self, heading_for: fn(Str) -> Text?) {
+  roll = @sheet.roll else return
+  for name in roll.lines {
+    expect roll.headings.last_where(it => it.start < name.start)?.text == heading_for(name.role)
+  }
+
+  for at in 1..roll.headings.size { expect roll.headings[at].text != roll.headings[at - 1].text }
+}
+
+// The roll's headings, in brackets, and its names, as they go by.
+pub fn Screening.roll(self) -> Text {
+  roll = @sheet.roll else return ""
+  rows = roll.headings.map(it => (it.start, "[{it.text}]"))
+    + roll.lines.map(it => (it.start, copy it.name))
+  rows.sorted().map(row => row.1).join(", ")
 }
 
 // A term asks for nothing unless both of its credits are shown.

@@ -66,10 +66,15 @@ spec fn fits_its_territory(state: State, reader: Reader, code: Str, shown: Editi
     and edition.is_laid_out(shown.territory, shown.lines)
 }
 
+spec fn order_on_record(state: State, reader: Reader) -> RunningOrder {
+  state.running_orders.row(reader.owner)?.read(reader) else no_departments
+}
+
 pub spec fn is_true_to_record(state: State, reader: Reader, code: Str, shown: Edition) -> Bool {
   credits_each_once(state, reader, code, shown.lines)
     and keeps_each_clause(state, reader, code, shown.lines)
     and fits_its_territory(state, reader, code, shown)
+    and edition.is_headed(order_on_record(state, reader), shown.lines)
 }
 
 pub spec fn is_proofed(state: State, reader: Reader, id: Str) -> Bool {
@@ -81,6 +86,10 @@ pub spec fn is_proofed(state: State, reader: Reader, id: Str) -> Bool {
 // Returns none if the film has no such territory.
 pub fn brief_for(state: State, reader: Reader, code: Str) -> Brief? {
   claim result?.territory == state.territories.row((reader.owner, code))?.read(reader)
+  claim if result is some(brief) {
+    identical(brief.running_order, order_on_record(state, reader))
+  }
+
   claim if result is some(brief) { has_just_its_credits(state, reader, code, brief.credits) }
   claim if result is some(brief) {
     has_just_its_conditions(state, reader, code, brief.conditions)

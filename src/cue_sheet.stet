@@ -1,11 +1,21 @@
 // An edition as it's sent to clients, with its lines gathered into cards and a roll.
 import json { Json }
+import ./brief { Territory }
 import ./edition { Edition, Line }
 
 pub data CueSheet is Json { frames: Int, allotted_frames: Int, cards: List<Card>, roll: Roll? }
 pub data Card { start: Int, frames: Int, lines: List<Cue> }
-pub data Roll { start: Int, frames: Int, row_frames: Int, lines: List<Cue> }
 pub data Cue { credit: Text, name: Text, role: Text, size: Int, start: Int, frames: Int }
+pub data Heading { text: Text, start: Int, frames: Int }
+
+// Without departments, a roll has no `headings` at all, so older releases are sent as they were.
+pub data Roll {
+  start: Int,
+  frames: Int,
+  row_frames: Int,
+  lines: List<Cue>,
+  headings: List<Heading>?,
+}
 
 // ## What a sheet has to say
 
@@ -17,6 +27,16 @@ spec fn are_cues_for(cues: [Cue], lines: [Line]) -> Bool {
       and cues[i].size == lines[i].size
       and cues[i].start == lines[i].start
       and cues[i].frames == lines[i].frames
+  }
+}
+
+// Each line's heading is listed, in order, one row above it, and there are no others.
+spec fn are_headings_for(headings: [Heading], lines: [Line], row_frames: Int) -> Bool {
+  headed = lines.filter(line => line.heading is not none)
+  headings.size == headed.size and every i in 0..headed.size {
+    headed[i].heading == headings[i].text
+      and headings[i].start + row_frames == headed[i].start
+      and headings[i].frames == headed[i].frames
   }
 }
 
@@ -39,7 +59,8 @@ spec fn CueSheet.shows(self, shown: Edition) -> Bool {
     and if @roll is some(roll) {
       roll_at < lines.size
         and are_cues_for(roll.lines, lines[roll_at..])
-        and roll.start == lines[roll_at].start
+        and are_headings_for(roll.headings else [], lines[roll_at..], roll.row_frames)
+        and roll.start == lines[roll_at].top(territory)
         and roll.start + roll.frames == @frames
         and roll.row_frames == territory.roll_row_frames
     }
@@ -63,11 +84,12 @@ pub fn CueSheet.new(shown: Edition) -> CueSheet {
   frames = lines.last()?.end(territory) else 0
   roll_at = lines.find_where(line => line.place is :roll) else lines.size
   cards = cards_for(lines[..roll_at])
-  roll = lines.get(roll_at).map(top => Roll {
-    start: top.start,
-    frames: frames - top.start,
+  roll = lines.get(roll_at).map(first => Roll {
+    start: first.top(territory),
+    frames: frames - first.top(territory),
     row_frames: territory.roll_row_frames,
     lines: lines[roll_at..].map(line => cue_for(line)),
+    headings: headings_for(territory, lines[roll_at..]),
   })
 
   CueSheet { frames, allotted_frames: territory.frames, cards, roll }
@@ -108,6 +130,18 @@ fn cards_for(lines: [Line]) -> List<Card> {
   }
 
   cards
+}
+
+fn headings_for(territory: Territory, lines: [Line]) -> List<Heading>? {
+  claim are_headings_for(result else [], lines, territory.roll_row_frames)
+
+  headed = lines.filter(line => line.heading is not none)
+  if headed.is_empty() { return none }
+  headed.map(line => Heading {
+    text: line.heading else panic("these lines have headings"),
+    start: line.start - territory.roll_row_frames,
+    frames: line.frames,
+  })
 }
 
 fn cue_for(line: Line) -> Cue {

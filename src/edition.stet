@@ -4,7 +4,8 @@
 import codec
 import json { Json }
 import sha256
-import ./brief { Brief, Condition, Credit, Frames, Term, Territory, TypeSize }
+import ./brief { Brief, Condition, Credit, Frames, Label, Term, Territory, TypeSize }
+import ./departments { RunningOrder }
 
 pub type Frame = Int where 0 <= it <= 1_000_000
 pub type Row = Int where 0 <= it < 100
@@ -20,6 +21,7 @@ pub data Line is Json {
   frames: Frames,
   row: Row,
   size: TypeSize,
+  heading: Label? = none,  // in the row of the roll that's directly above this line
 }
 
 // The lines are in reading order.
@@ -29,6 +31,13 @@ pub data Edition is Json { territory: Territory, lines: List<Line> }
 pub fn Edition.fingerprint(self) -> Text { codec.hex(sha256.sha256(json.encode(self))) }
 
 pub fn Edition.credits(self) -> List<Credit> { @lines.map(line => line.credit) }
+
+// The frame at which this line's heading appears, or the line itself if it has none.
+pub fn Line.top(self, territory: Territory) -> Int {
+  claim result == top_of(territory, self)
+
+  if @place is :roll and @heading is not none { @start - territory.roll_row_frames } else { @start }
+}
 
 // The frame by which all of this line has left the screen.
 pub fn Line.end(self, territory: Territory) -> Int {
@@ -46,6 +55,7 @@ pub spec fn is_good(brief: Brief, lines: [Line]) -> Bool {
   has_each_credit_once(brief.credits, lines)
     and is_laid_out(brief.territory, lines)
     and keeps_each_condition(brief.conditions, lines)
+    and is_headed(brief.running_order, lines)
 }
 
 pub spec fn is_laid_out(territory: Territory, lines: [Line]) -> Bool {
@@ -70,6 +80,12 @@ pub spec fn has_no_repeats(lines: [Line]) -> Bool {
   }
 }
 
+// A heading takes one row.
+spec fn top_of(territory: Territory, line: Line) -> Int {
+  line.start
+    - if line.place is :roll and line.heading is not none { territory.roll_row_frames } else { 0 }
+}
+
 spec fn fits(territory: Territory, line: Line) -> Bool {
   match line.place {
     :card => line.start + line.frames <= territory.frames
@@ -77,16 +93,17 @@ spec fn fits(territory: Territory, line: Line) -> Bool {
       and line.row + line.size <= territory.card_rows
     :roll => line.start + line.frames + line.size * territory.roll_row_frames <= territory.frames
       and line.frames == territory.roll_screen_frames
+      and top_of(territory, line) >= 0
   }
 }
 
-// Whether `later` is read after `earlier`, and isn't drawn over it.
+// Whether `later` is read after `earlier`, and neither it nor its heading is drawn over that.
 spec fn is_clear_of(territory: Territory, earlier: Line, later: Line) -> Bool {
   match earlier.place {
-    :card => later.start >= earlier.start + earlier.frames
+    :card => top_of(territory, later) >= earlier.start + earlier.frames
       or (is_same_card(earlier, later) and later.row >= earlier.row + earlier.size)
     :roll => later.place is :roll
-      and later.start >= earlier.start + earlier.size * territory.roll_row_frames
+      and top_of(territory, later) >= earlier.start + earlier.size * territory.roll_row_frames
   }
 }
 
@@ -104,13 +121,33 @@ spec fn has_no_overlaps(territory: Territory, lines: [Line]) -> Bool {
 spec fn is_close_behind(territory: Territory, line: Line, next: Line) -> Bool {
   if is_same_card(line, next) { return next.row <= line.row + line.size }
   match line.place {
-    :card => next.start <= line.start + line.frames
-    :roll => next.start <= line.start + line.size * territory.roll_row_frames
+    :card => top_of(territory, next) <= line.start + line.frames
+    :roll => top_of(territory, next) <= line.start + line.size * territory.roll_row_frames
   }
 }
 
 spec fn has_no_gaps(territory: Territory, lines: [Line]) -> Bool {
   every i in 1..lines.size { is_close_behind(territory, lines[i - 1], lines[i]) }
+}
+
+// Whether the line at `at` begins an unbroken stretch of one department in the roll.
+spec fn opens_a_stretch(order: RunningOrder, lines: [Line], at: Int) -> Bool {
+  line = lines.get(at) else return false
+  if order.departments.is_empty() or line.place is :card { return false }
+  above = lines.get(at - 1) else return true
+  above.place is :card
+    or order.department_of(above.credit.role) != order.department_of(line.credit.role)
+}
+
+// Each stretch has its department's heading, and there are no others.
+pub spec fn is_headed(order: RunningOrder, lines: [Line]) -> Bool {
+  every at in 0..lines.size {
+    if opens_a_stretch(order, lines, at) {
+      lines[at].heading == order.heading_of(order.department_of(lines[at].credit.role))
+    } else {
+      lines[at].heading is none
+    }
+  }
 }
 
 spec fn is_read_before(a: Line, b: Line) -> Bool {
@@ -170,6 +207,7 @@ pub fn meets(brief: Brief, lines: [Line]) -> Bool {
     and lines.all(line => has_room(brief.territory, line))
     and is_in_sequence(brief.territory, lines)
     and keeps_all(brief, lines, positions)
+    and has_its_headings(brief.running_order, lines)
 }
 
 spec fn locates(positions: Map<Text, Int>, lines: [Line]) -> Bool {
@@ -216,7 +254,7 @@ fn has_room(territory: Territory, line: Line) -> Bool {
   match line.place {
     :card =>
       line.frames >= territory.min_card_frames and line.row + line.size <= territory.card_rows
-    :roll => line.frames == territory.roll_screen_frames
+    :roll => line.frames == territory.roll_screen_frames and line.top(territory) >= 0
   }
 }
 
@@ -236,14 +274,31 @@ fn is_in_sequence(territory: Territory, lines: [Line]) -> Bool {
 fn follows(territory: Territory, previous: Line, line: Line) -> Bool {
   if share_a_card(previous, line) { return line.row == previous.row + previous.size }
   match previous.place {
-    :card => line.start == previous.start + previous.frames
+    :card => line.top(territory) == previous.start + previous.frames
     :roll => line.place is :roll
-      and line.start == previous.start + previous.size * territory.roll_row_frames
+      and line.top(territory) == previous.start + previous.size * territory.roll_row_frames
   }
 }
 
 fn share_a_card(a: Line, b: Line) -> Bool {
   a.place is :card and b.place is :card and a.start == b.start and a.frames == b.frames
+}
+
+fn has_its_headings(order: RunningOrder, lines: [Line]) -> Bool {
+  claim result == is_headed(order, lines)
+
+  if order.departments.is_empty() { return lines.all(line => line.heading is none) }
+  department_of = order.departments_of(lines.map(line => line.credit.role[..]))
+  for at, line in lines {
+    goes_on = at > 0 and lines[at - 1].place is :roll and department_of[at - 1] == department_of[at]
+    if line.place is :card or goes_on {
+      if line.heading is not none { return false }
+    } else if line.heading != order.heading_of(department_of[at]) {
+      return false
+    }
+  }
+
+  true
 }
 
 fn keeps_all(brief: Brief, lines: [Line], positions: Map<Text, Int>) -> Bool {

@@ -1,3 +1,4 @@
+import ./departments { Department }
 import ./samples {
   as_large_as, as_long_as, before, brief_of, credit, min_frames, min_size, same_card_as,
 }
@@ -69,10 +70,59 @@ test "no name is drawn over another" {
   expect not meets(brief_of(everyone, []), lines)
 }
 
+// Everyone is an Animator, apart from Ed, whose role is unlisted.
+fn headed_brief(frames: Frames) -> Brief {
+  var brief = brief_of(everyone, [], Territory { frames })
+  brief.running_order.departments = [Department { heading: "Art", roles: ["ANIMATOR"] }]
+  brief.credits[4].role = "Caterer"
+  brief
+}
+
+// The sample with these headings over Di and Ed, and a row made for each.
+fn headed_lines(over_di: Label?, over_ed: Label?) -> List<Line> {
+  var lines = sample_lines()
+  lines[4].credit.role = "Caterer"
+  for (at, heading) in [(3, over_di), (4, over_ed)] {
+    lines[at].heading = heading
+    if heading is not none {
+      for edit line in lines[at..] { line.start += 6 }
+    }
+  }
+
+  lines
+}
+
+test "each stretch of the roll has to have its own department's heading" {
+  headings: List<Label?> = [none, "Art", "art", "Additional Credits"]
+  (over_di, over_ed) = (each(headings), each(headings))
+  expect meets(headed_brief(999), headed_lines(over_di, over_ed))
+    == (over_di == "Art" and over_ed == "Additional Credits")
+
+  var one_department = headed_brief(999), undivided = headed_brief(999)
+  one_department.running_order.departments[0].roles.push("Caterer")
+  undivided.running_order.departments = []
+  expect meets(one_department, headed_lines(over_di, over_ed))
+    == (over_di == "Art" and over_ed is none)
+  expect meets(undivided, headed_lines(over_di, over_ed)) == (over_di is none and over_ed is none)
+}
+
+test "a heading takes one row of the allotted time, and is never on a card" {
+  var lines = headed_lines("Art", "Additional Credits")
+  expect meets(headed_brief(316), lines) and not meets(headed_brief(315), lines)
+  match each(0..4) {
+    0 => lines[4].start -= 1
+    1 => lines[4].start += 1
+    2 => for edit line in lines[3..] { line.start -= 6 }
+    else => lines[0].heading = "Art"
+  }
+
+  expect not meets(headed_brief(999), lines)
+}
+
 test "any change to an edition changes its fingerprint" {
   seen = Edition { territory: samples.roomy, lines: sample_lines() }
   var changed = copy seen
-  match each(0..11) {
+  match each(0..12) {
     0 => changed.territory.frames += 1
     1 => changed.territory.roll_row_frames += 1
     2 => changed.lines.swap(3, 4)
@@ -83,6 +133,7 @@ test "any change to an edition changes its fingerprint" {
     7 => changed.lines[4].place = :card
     8 => changed.lines[4].start += 1
     9 => changed.lines[4].frames += 1
+    10 => changed.lines[4].heading = "Story"
     else => changed.lines[4].size += 1
   }
 

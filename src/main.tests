@@ -738,8 +738,8 @@ test "two accounts with one name may have the same role" with scenarios {
 }
 
 // Enters a credit whose proof is waived, and returns its id.
-fn Crew.enter_waived(self, name: Str) -> Text {
-  id = @enter(@nora, credit_form(name, "Painter"))
+fn Crew.enter_waived(self, name: Str, role: Str = "Painter") -> Text {
+  id = @enter(@nora, credit_form(name, role))
   expect @pat.put("{@film}/credits/{id}/waiver", spelled(name)).status() == 200
   id
 }
@@ -838,6 +838,95 @@ test "a running order is refused if it repeats itself, can't be seen or is too l
   })
 }
 
+type UsualCredits { mia: Text, sam: Text, uma: Text, wes: Text }
+
+fn Crew.enter_usual(self) -> UsualCredits {
+  for code in ["FR", "JP"] {
+    _ = @pat.put("{@film}/territories/{code}", `{"frames":2400}`)
+  }
+
+  UsualCredits {
+    mia: @enter_waived("Mia Ek", "Mixer"),
+    sam: @enter_waived("Sam Orr", "story artist"),
+    uma: @enter_waived("Uma Li", "Caterer"),
+    wes: @enter_waived("Wes Poe", "Writer"),
+  }
+}
+
+// The roll of a draft or a release, and then how long the edition is.
+fn roll_of(reply: Reply) -> Text {
+  (screening, frames) = (Screening(reply.json_at("edition")), reply.int_at("edition.frames"))
+  screening.expect_to_fit(reply.int_at("edition.allotted_frames"), card_rows: 4)
+  "{screening.roll()} in {frames}"
+}
+
+const usual_roll = "[Story], Wes Poe, Sam Orr, [Sound], Mia Ek, [Additional Credits], Uma Li"
+
+test "each department is headed in the roll, and its heading takes time" with scenarios {
+  with_server(() => {
+    crew = start_film()
+    _ = crew.enter_usual()
+    plain = crew.draft("FR")
+    expect roll_of(plain) == "Mia Ek, Sam Orr, Uma Li, Wes Poe in 144"
+    expect not plain.contains("headings")
+
+    crew.set_order(usual_order)
+    headed = crew.draft("FR")
+    expect roll_of(headed) == "{usual_roll} in 162"
+    expect headed.json_at("edition.roll.headings")
+      == `[{"text":"Story","start":0,"frames":120},{"text":"Sound","start":18,"frames":120},`
+        + `{"text":"Additional Credits","start":30,"frames":120}]`
+
+    crew.set_order(`{"departments":[]}`)
+    expect crew.draft("FR").body == plain.body
+
+    crew.set_order(usual_order)
+    crew.allot_france(161)
+    expect crew.sole_conflict() == "too_long: "
+    expect crew.draft("FR").int_at("conflicts.0.needed_frames") == 162
+  })
+}
+
+test "a department that a contract splits is headed again, and an overrun cites that contract"
+    with scenarios {
+  with_server(() => {
+    crew = start_film()
+    UsualCredits { mia, sam, uma, wes } = crew.enter_usual()
+    crew.set_order(usual_order)
+    splitter = crew.promise(crew.sam, mia, before(sam))
+    _ = crew.promise(crew.sam, wes, before(uma))
+    expect roll_of(crew.draft("FR"))
+      == "[Story], Wes Poe, [Sound], Mia Ek, [Story], Sam Orr, [Additional Credits], Uma Li in 168"
+
+    crew.allot_france(167)
+    expect crew.sole_conflict() == "too_long: Mia Ek of North, Sam Orr of North, before of South"
+    expect crew.draft("FR").int_at("conflicts.0.needed_frames") == 168
+
+    // This one reorders a department, which takes no time.
+    _ = crew.promise(crew.nora, crew.enter_waived("Zed", "Caterer"), before(uma))
+    crew.allot_france(173)
+    expect crew.draft("FR").int_at("conflicts.0.conditions.size") == 1
+    expect crew.draft("FR").text_at("conflicts.0.conditions.0.id") == splitter
+  })
+}
+
+test "cards have no headings, and a department that's all on cards isn't shown" with scenarios {
+  with_server(() => {
+    crew = start_film()
+    _ = crew.enter_usual()
+    crew.set_order(usual_order)
+    (vi, dee) = (crew.enter_waived("Vi Day", "Voice"), crew.enter_waived("Dee Fox", "Director"))
+    for id in [vi, dee] { _ = crew.promise(crew.nora, id, :on_card) }
+    expect crew.cards_within(2_400) == "Dee Fox Vi Day in 306"
+    draft = crew.draft("FR")
+    expect roll_of(draft) == "{usual_roll} in 306" and draft.int_at("edition.roll.start") == 144
+
+    _ = crew.promise(crew.sam, vi, :first)
+    expect crew.cards_within(2_400) == "Vi Day Dee Fox in 306"
+    expect crew.cards_within(305) == "Vi DayDee Fox in 234"
+  })
+}
+
 test "cards follow the running order, and so does the choice of who has their own" with scenarios {
   with_server(() => {
     crew = start_film()
@@ -891,14 +980,18 @@ fn Crew.fill_at_random(self, edit rng: random.Rng) -> Ledger {
   france
 }
 
+const two_departments = `{"departments":[{"heading":"Two","roles":["role 2"]},`
+  + `{"heading":"Zero","roles":["Role 9","ROLE 0"]}],"others":"One"}`
+
 test "what a release sends has each credit once, keeps each promise and fits" with scenarios {
-  seed = each(0..6)
+  (seed, has_departments) = (each(0..6), each(false, true))
   with_server(() => {
     var rng = random.new(seed), crew = start_film(), released = 0
     for _ in 0..8 {
       crew.film = "/films/{crew.pat.post("/films", `{"title":"Sequel"}`).text_at("id")}"
       crew.set_up()
       ledger = crew.fill_at_random(edit rng)
+      if has_departments { crew.set_order(two_departments) }
 
       // With too little time at first, it's given just what it asks for, and so shares cards.
       var frames = if rng.below(2) == 0 { 1 } else { 5_000 }
@@ -922,6 +1015,11 @@ test "what a release sends has each credit once, keeps each promise and fits" wi
       screening = Screening(release.json_at("edition"))
       expect screening.credits() == ledger.credits
       screening.expect_to_fit(frames, card_rows: 4)
+      screening.expect_headings(role => {
+        if not has_departments { return none }
+        some(if role == "Role 0" { "Zero" } else if role == "Role 1" { "One" } else { "Two" })
+      })
+
       for Promised { credit, term, other } in ledger.promises {
         expect screening.honors(credit, term, other)
       }

@@ -3,7 +3,7 @@
 // that's badly explained. The model follows README.md, and calls none of the program's code.
 import random
 import ./arrange { arrange }
-import ./brief { Brief, Credit, Term, Territory }
+import ./brief { Brief, Condition, Credit, Label, Term, Territory }
 import ./conflict { Conflict }
 import ./departments { Department, RunningOrder }
 import ./edition { Line }
@@ -64,6 +64,21 @@ fn hold_times(brief: Brief, card: [Int]) -> List<Int> {
   })
 }
 
+// Returns none if the film has no departments.
+fn heading_for(brief: Brief, at: Int) -> Label? {
+  RunningOrder { departments: listed, others } = brief.running_order
+  if listed.is_empty() { return none }
+  role = role_of(brief.credits[at])
+  listed.first_where(it => it.roles.any(label => label.ends_with(role)))?.heading else others
+}
+
+// What's above each of the roll's names, apart from the name before it.
+fn headings_in(brief: Brief, roll: [Int]) -> List<Label?> {
+  roll.chunks_by(at => heading_for(brief, at)).flat_map(stretch => {
+    List.filled_by(stretch.size, at => if at == 0 { heading_for(brief, stretch[0]) } else { none })
+  })
+}
+
 // Returns none if these cards, in this order, break a rule.
 fn length_of(brief: Brief, sizes: [Int], order: [Int], card: [Int]) -> Int? {
   place = List.filled_by(order.size, at => order.find(at) else panic("it's a permutation"))
@@ -85,7 +100,8 @@ fn length_of(brief: Brief, sizes: [Int], order: [Int], card: [Int]) -> Int? {
   for shared in order.chunks_by(at => card[at]) {
     rows = shared.sum(at => sizes[at])
     if card[shared[0]] < 0 {
-      total += territory.roll_screen_frames + rows * territory.roll_row_frames
+      headings = headings_in(brief, shared).count(heading => heading is not none)
+      total += territory.roll_screen_frames + (rows + headings) * territory.roll_row_frames
     } else {
       if rows > territory.card_rows { return none }
       total += times[shared[0]]
@@ -102,11 +118,13 @@ fn orders_of(count: Int) -> List<List<Int>> {
   })
 }
 
-// The length of the shortest edition, or none if there's no edition of any length.
+// The length of the shortest edition, or none if there's no edition of any length. The roll isn't
+// reordered to save time, so of the rolls that keep the terms, only that with the best ranks
+// counts.
 fn shortest_edition(brief: Brief) -> Int? {
   (is_on_card, sizes) = (on_cards(brief), sizes_in(brief))
   titled = is_on_card.count(is_on => is_on)
-  var lengths = List<Int>()
+  var editions = List<(List<(Int, Int, Int)>, Int)>()
   for order in orders_of(brief.credits.size) {
     if not order[..titled].all(at => is_on_card[at]) { continue }
 
@@ -118,11 +136,12 @@ fn shortest_edition(brief: Brief) -> Int? {
         current += (cuts >> at) & 1
       }
 
-      if length_of(brief, sizes, order, card) is some(length) { lengths.push(length) }
+      length = length_of(brief, sizes, order, card) else continue
+      editions.push((order[titled..].map(at => rank_of(brief, at)), length))
     }
   }
 
-  lengths.min()
+  editions.min()?.1
 }
 
 // Half have no departments. In the rest, each role may be listed by any of three, or by none.
@@ -244,6 +263,7 @@ test "an edition gives no more than the terms ask, and keeps the running order w
 
     roll = order.filter(at => card[at] < 0)
     expect best_order(brief, card)?.last_items(roll.size) == roll
+    expect lines.last_items(roll.size).map(line => line.heading) == headings_in(brief, roll)
 
     if is_roomy and not brief.conditions.any(condition => condition.term is :same_card_as(_)) {
       expect lines.all(line => line.row == 0)
@@ -253,6 +273,35 @@ test "an edition gives no more than the terms ask, and keeps the running order w
   }
 
   expect checked > 400
+}
+
+fn frames_needed(brief: Brief) -> Int {
+  :too_long(time) = conflicts_within(brief, 1)[0].reason else panic("its terms don't loop")
+  time.needed()
+}
+
+test "in a long roll, an overrun cites enough conditions to split the departments as often" {
+  var rng = random.new(826), split = 0
+  for _ in 0..2_000 {
+    var ids = List.filled_by(6 + rng.below(10), at => "{at}")
+    var brief = brief_of(ids.join(" "), [])
+    for edit credit in brief.credits { credit.role = "Role {rng.below(5)}" }
+    brief.running_order = random_running_order(edit rng)
+    unhindered = frames_needed(brief)
+
+    rng.shuffle(edit ids)
+    brief.conditions = List.filled_by(rng.below(12), id => {
+      at = 1 + rng.below(ids.size - 1)
+      Condition { id: "{id}", credit: ids[rng.below(at)], term: samples.before(ids[at]) }
+    })
+
+    cited = conflicts_within(brief, 1)[0]
+    expect frames_needed(with_just(brief, cited)) == frames_needed(brief)
+    expect cited.conditions.is_empty() == (frames_needed(brief) == unhindered)
+    if not cited.conditions.is_empty() { split += 1 }
+  }
+
+  expect split > 400
 }
 
 // ## Sharing cards

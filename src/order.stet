@@ -6,6 +6,7 @@ import ./needs { Link, Needs, Promise }
 import ./ranking
 
 pub data Order {
+  ranks: List<Size>,         // each credit's place in the running order
   links: List<Link>,         // Each `from` is read before its `to`.
   sequence: List<Size>,      // every credit, in an order that obeys the links
   groups: List<List<Size>>,  // those on title cards, in the sets that can't be split between cards
@@ -30,7 +31,7 @@ pub fn find(brief: Brief, needs: Needs) -> Order {
 
   groups =
     sequence.filter(at => needs.is_on_card(at)).group_by(at => no_later.components.labels[at])
-  Order { links, sequence, groups: groups.values() }
+  Order { ranks, links, sequence, groups: groups.values() }
 }
 
 // Returns the nodes of a graph that has no cycles, with each before its successors. Of those that

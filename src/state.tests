@@ -309,11 +309,12 @@ test "only the producer releases, up to 100 times" {
 test "an edition can't be released once the film has moved on from it" {
   draft = draft_of(ready_state())
   var before = ready_state()
-  match each(0..5) {
+  match each(0..6) {
     0 => enter(edit before, "b", Entry { ..entry_for("Bo"), proof: :waived })
     1 => enter(edit before, "a", proofed(:approved, "Anne"))
     2 => enter(edit before, "a", proofed(:waiting))
     3 => promise(edit before, "new", "South", samples.min_size(2))
+    4 => head_directors(edit before, "Direction")
     else => allot(edit before, "FR", 197)
   }
 
