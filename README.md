@@ -48,7 +48,7 @@ A member whom `PRODUCERS` allows may start a film with `POST /films {title}`, an
 | `GET /running-order` | staff | |
 | `PUT /running-order` | producer | `{departments, others?}`. See The running order |
 | `GET /credits`, `GET /conditions` | staff | Pages take `limit`, and `from`, which is the last page's `next` |
-| `POST /credits` | coordinator | `{name, role, contributor?, territories?}`. `contributor` is an account's name |
+| `POST /credits` | coordinator | `{name, role, surname?, contributor?, territories?}`. `contributor` is an account's name |
 | `PATCH`, `DELETE /credits/:id` | its studio | Any of the same fields |
 | `POST /conditions` | coordinator | `{credit, term, territories?}` |
 | `DELETE /conditions/:id` | its studio | |
@@ -98,11 +98,16 @@ A draft that's `in_conflict` has up to 20 `conflicts`, or fewer once they've cit
 
 ## The running order
 
-    {"departments": [{"heading": "Story", "roles": ["Writer", "Story Artist"]}], "others": "Additional Credits"}
+    {"departments": [{"heading": "Story", "roles": ["Writer", "Story Artist"], "alphabetical": true}], "others": "Additional Credits"}
 
-A `PUT` replaces the film's running order, for all territories. `others` defaults to "Additional Credits". Headings and roles follow the rules for a role, and match as roles do. A role that nobody has yet is allowed. It gets 400 for a role or a heading that's given twice, counting `others` (`role_twice`, `heading_twice`), and for more than 100 departments or 1,000 roles (`too_many`). A film starts with no departments.
+A `PUT` replaces the film's running order, for all territories. `alphabetical` defaults to false, and `others` to "Additional Credits". Headings and roles follow the rules for a role, and match as roles do. A role that nobody has yet is allowed. It gets 400 for a role or a heading that's given twice, counting `others` (`role_twice`, `heading_twice`), and for more than 100 departments or 1,000 roles (`too_many`). A film starts with no departments.
 
 On the cards, and then in the roll, roles come as listed. Unlisted roles follow, in the order that they were first entered. Within a role, names keep their order of entry. Contracts win: a name that must come later waits, and each place goes to the earliest in the running order of those who may come next.
+
+An `alphabetical` department instead sorts each role's names by surname, then whole name, then entry. The surname is the name's last word, unless the credit has a `surname`, which has the rules of a name. Its studio sets that, or clears it with null, and the proof is kept. It appears with the entry, and never on screen. Sorting ignores case, accents, invisible characters and extra spaces, and it has these limits:
+- There's one order for every language, that of Unicode's code points. So Å sorts as A and Ñ as N, Æ and Þ come after Z, each script stays together, and Chinese characters don't sort by their sound. A `surname` such as "Miyazaki" puts any name where it's wanted.
+- The accents are the marks that scripts share, and the strokes of Đ, Ħ, Ł and Ø. Turkish ı is i, and ß is ss. A script's own marks count, such as Hindi's vowel signs and Hebrew's points. Full-width letters come after ordinary ones.
+- Punctuation and spaces count, so O'Neill comes before Oakes. Only spaces divide words, so without a `surname`, "Jo de la Cruz" sorts by "Cruz", and "Al Day Jr." by "Jr.".
 
 With departments, each unbroken stretch of one in the roll has its heading in the row directly above it, and unlisted roles are under `others`. So a department that a contract splits is headed again, and one with nobody in the roll isn't shown. Cards have no headings. The roll then has `headings`, a list of `{text, start, frames}` that are timed like lines of size 1, and it starts with the first. Its `lines` hold only credits. Headings count against the allotted frames. None is dropped, nor the roll reordered, to save time. If contracts split a department, a `too_long` conflict also cites the `before` conditions that do it, and may cite others that move names at the same place.
 

@@ -83,4 +83,5 @@ pub data Brief {
   credits: List<Credit>,
   conditions: List<Condition>,
   running_order: RunningOrder = no_departments,
+  surnames: Map<Text, Text> = Map(),  // by id, for the credits that were given one
 }

@@ -98,11 +98,24 @@ pub fn brief_for(state: State, reader: Reader, code: Str) -> Brief? {
   territory = open(try state.territories.get((reader.owner, code)), reader)
   credits = credits_in(state, reader, code)
   conditions = conditions_in(state, reader, code)
-  Brief { territory, credits, conditions, running_order: running_order_of(state, reader) }
+  running_order = running_order_of(state, reader)
+  is_sorted = running_order.departments.any(department => department.alphabetical)
+  surnames = if is_sorted { surnames_of(state, reader, credits) } else { Map<Text, Text>() }
+  Brief { territory, credits, conditions, running_order, surnames }
 }
 
 pub fn running_order_of(state: State, reader: Reader) -> RunningOrder {
   open(state.running_orders.get(reader.owner) else return no_departments, reader)
+}
+
+fn surnames_of(state: State, reader: Reader, credits: [Credit]) -> Map<Text, Text> {
+  var surnames = Map<Text, Text>()
+  for credit in credits {
+    row = state.credits.get((reader.owner, credit.id)) else panic("the credit is on record")
+    surnames[credit.id] = open(row, reader).surname else continue
+  }
+
+  surnames
 }
 
 // This and the next take one row at a time, since a film's rows can be far larger than its brief.

@@ -23,6 +23,7 @@ pub fn add_routes(edit router: http.Router<Text>) {
 // What a coordinator may set. `contributor` is the name of an account.
 data Form is Json {
   name: Label,
+  surname: Label? = none,
   role: Label,
   contributor: Text? = none,
   territories: Codes? = none,
@@ -32,6 +33,7 @@ pub data CreditReply is Json {
   id: Text,
   studio: Text,
   name: Text,
+  surname: Text?,
   role: Text,
   contributor: Text?,
   territories: Codes?,
@@ -39,8 +41,17 @@ pub data CreditReply is Json {
 }
 
 pub fn reply_for(id: Str, entry: Entry) -> CreditReply {
-  Entry { studio, name, role, contributor, territories: codes, proof } = entry
-  CreditReply { id, studio, name, role, contributor: contributor?.name, territories: codes, proof }
+  Entry { studio, name, surname, role, contributor, territories: codes, proof } = entry
+  CreditReply {
+    id,
+    studio,
+    name,
+    surname,
+    role,
+    contributor: contributor?.name,
+    territories: codes,
+    proof,
+  }
 }
 
 type PageSize = Int where 1 <= it <= 1_000
@@ -120,13 +131,14 @@ fn still_needed() -> error.Error {
 }
 
 fn form_of(entry: Entry) -> Form {
-  Entry { name, role, contributor, territories: codes, .. } = entry
-  Form { name, role, contributor: contributor?.name, territories: codes }
+  Entry { name, surname, role, contributor, territories: codes, .. } = entry
+  Form { name, surname, role, contributor: contributor?.name, territories: codes }
 }
 
 fn entry_from(form: Form, studio: Str, tx: Tx) -> Entry {
   must_be_seen(form.name)
   must_be_seen(form.role)
+  if form.surname is some(surname) { must_be_seen(surname) }
 
   var contributor: Account? = none
   if form.contributor is some(name) {
@@ -135,7 +147,14 @@ fn entry_from(form: Form, studio: Str, tx: Tx) -> Entry {
     contributor = Account { id: member.id, name: member.name }
   }
 
-  Entry { studio, name: form.name, role: form.role, contributor, territories: form.territories }
+  Entry {
+    studio,
+    name: form.name,
+    surname: form.surname,
+    role: form.role,
+    contributor,
+    territories: form.territories,
+  }
 }
 
 pub fn must_be_seen(label: Str) {

@@ -2,7 +2,7 @@
 import json { Json }
 import ./brief { Label, label_key }
 
-pub data Department { heading: Label, roles: List<Label> }
+pub data Department { heading: Label, roles: List<Label>, alphabetical: Bool = false }
 
 // `others` heads the roles that no department lists.
 pub data RunningOrder is Json {

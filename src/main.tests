@@ -941,6 +941,42 @@ test "cards follow the running order, and so does the choice of who has their ow
   })
 }
 
+const paint_order = `{"departments":[{"heading":"Paint","roles":["Painter"],"alphabetical":true}]}`
+
+test "an alphabetical department sorts by surname, which a studio may set or clear" with scenarios {
+  with_server(() => {
+    (crew, wang) = (start_film(), sign_up("wang"))
+    Crew { film, nora, sam, .. } = crew
+    crew.set_order(paint_order)
+    _ = crew.enter_waived("Zoë Young")
+    id = crew.enter(
+      nora,
+      `{"name":"Wang Wei","surname":"Wang","role":"Painter","contributor":"wang"}`,
+    )
+    for name in ["Bo eng", "Cy Webb", "Ana Émond", "Al Young"] { _ = crew.enter_waived(name) }
+    expect wang.put("{film}/my-credits/{id}/proof", spelled("Wang Wei")).text_at("surname")
+      == "Wang"
+
+    his = "{film}/credits/{id}"
+    expect nora.patch(his, `{"role":"painter"}`).text_at("surname") == "Wang"
+    expect sam.get("{film}/credits").text_at("credits.1.surname") == "Wang"
+    expect wang.get("{film}/my-credits").text_at("credits.0.surname") == "Wang"
+    expect not crew.draft("FR").contains("surname")
+    expect roll_of(crew.draft("FR"))
+      == "[Paint], Ana Émond, Bo eng, Wang Wei, Cy Webb, Al Young, Zoë Young in 162"
+
+    expect sam.patch(his, `{"surname":null}`).status() == 403
+    for surname in ["", "\u{200b}", "é".repeat(201)] {
+      expect nora.patch(his, json.object().put("surname", surname).finish()).status() == 400
+    }
+
+    cleared = nora.patch(his, `{"surname":null}`)
+    expect cleared.text_at("proof") == "approved" and not cleared.contains("surname")
+    expect roll_of(crew.draft("FR"))
+      == "[Paint], Ana Émond, Bo eng, Cy Webb, Wang Wei, Al Young, Zoë Young in 162"
+  })
+}
+
 // ## Whole films
 
 data Promised { credit: Text, term: Term, other: Text }

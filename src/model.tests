@@ -124,7 +124,8 @@ fn orders_of(count: Int) -> List<List<Int>> {
 fn shortest_edition(brief: Brief) -> Int? {
   (is_on_card, sizes) = (on_cards(brief), sizes_in(brief))
   titled = is_on_card.count(is_on => is_on)
-  var editions = List<(List<(Int, Int, Int)>, Int)>()
+  ranks = List.filled_by(sizes.size, at => rank_of(brief, at))
+  var editions = List<(List<List<Int>>, Int)>()
   for order in orders_of(brief.credits.size) {
     if not order[..titled].all(at => is_on_card[at]) { continue }
 
@@ -137,7 +138,7 @@ fn shortest_edition(brief: Brief) -> Int? {
       }
 
       length = length_of(brief, sizes, order, card) else continue
-      editions.push((order[titled..].map(at => rank_of(brief, at)), length))
+      editions.push((order[titled..].map(at => ranks[at]), length))
     }
   }
 
@@ -147,7 +148,12 @@ fn shortest_edition(brief: Brief) -> Int? {
 // Half have no departments. In the rest, each role may be listed by any of three, or by none.
 fn random_running_order(edit rng: random.Rng) -> RunningOrder {
   if rng.below(2) == 0 { return RunningOrder { departments: [] } }
-  var listed = List.filled_by(3, at => Department { heading: "Department {at}", roles: [] })
+  var listed = List.filled_by(3, at => Department {
+    heading: "Department {at}",
+    roles: [],
+    alphabetical: rng.below(2) == 0,
+  })
+
   var numbers: List<Int> = [0, 1, 2, 3]  // Nobody has the last.
   rng.shuffle(edit numbers)
   for role in numbers {
@@ -155,6 +161,25 @@ fn random_running_order(edit rng: random.Rng) -> RunningOrder {
   }
 
   RunningOrder { departments: listed }
+}
+
+// The ways that each of three words may be typed, in the order of the alphabet.
+const spellings: List<List<Text>> = [["Ek", "ek", "ÉK"], ["Eng", "e\u{301}ng"], ["Fox", "FÖX"]]
+
+fn random_word(edit rng: random.Rng) -> Text {
+  ways = spellings[rng.below(3)]
+  ways[rng.below(ways.size)]
+}
+
+fn word_rank(word: Str) -> Int {
+  spellings.find_where(ways => ways.has(word)) else panic("it's one of the words")
+}
+
+fn name_at_random(edit brief: Brief, edit rng: random.Rng) {
+  for edit credit in brief.credits {
+    credit.name = "{random_word(edit rng)} {random_word(edit rng)}"
+    if rng.below(4) == 0 { brief.surnames[credit.id] = random_word(edit rng) }
+  }
 }
 
 fn random_brief(edit rng: random.Rng) -> Brief {
@@ -184,6 +209,7 @@ fn random_brief(edit rng: random.Rng) -> Brief {
   }
 
   brief.running_order = random_running_order(edit rng)
+  name_at_random(edit brief, edit rng)
   brief
 }
 
@@ -224,13 +250,20 @@ test "a conflict is reported only if no edition exists, and what it cites is eno
 // However a role is typed, its last character says which it is.
 fn role_of(credit: Credit) -> Str { credit.role.last_bytes(1) }
 
-// Roles come as listed, and then in the order that they were first entered. So do the credits
-// within each.
-fn rank_of(brief: Brief, at: Int) -> (Int, Int, Int) {
-  role = role_of(brief.credits[at])
-  listed = brief.running_order.departments.flat_map(department => department.roles)
-  place = listed.find_where(label => label.ends_with(role)) else listed.size
-  (place, brief.credits.find_where(credit => role_of(credit) == role) else at, at)
+// Roles come as listed, and then in the order that they were first entered. Within each, credits
+// come by surname and whole name if its department is alphabetical, and then as they were entered.
+fn rank_of(brief: Brief, at: Int) -> List<Int> {
+  (credit, role) = (brief.credits[at], role_of(brief.credits[at]))
+  for number, department in brief.running_order.departments {
+    place = department.roles.find_where(label => label.ends_with(role)) else continue
+    if not department.alphabetical { return [number, place, at] }
+    words = credit.name.words().map(word => word_rank(word))
+    surname = brief.surnames.get(credit.id).map(word => word_rank(word)) else words[1]
+    return [number, place, surname, words[0], words[1], at]
+  }
+
+  first_entered = brief.credits.find_where(other => role_of(other) == role) else at
+  [brief.running_order.departments.size, first_entered, at]
 }
 
 // Of the orders that keep the terms with these cards, the one that puts the best ranks first.
@@ -338,6 +371,7 @@ fn crowded_brief(edit rng: random.Rng, count: Int) -> Brief {
   roles = 1 + rng.below(2)
   for edit credit in brief.credits { credit.role = "Role {rng.below(roles)}" }
   brief.running_order = random_running_order(edit rng)
+  name_at_random(edit brief, edit rng)
   brief
 }
 

@@ -1,12 +1,22 @@
 // Where the running order alone would put each credit, before any contract is heeded.
+import ./alphabet
 import ./brief { Brief, label_key }
 
 // For each of the brief's credits, how many come before it.
 pub fn ranks(brief: Brief) -> List<Size> {
   roles = role_ranks(brief)
-  in_order = List.filled_by(roles.size, at => Size(at)).sorted_by(at => roles[at])
+  is_alphabetical = brief.running_order.departments.flat_map(department => {
+    department.roles.map(_ => department.alphabetical)
+  })
+
+  keys = List.filled_by(roles.size, at => {
+    if is_alphabetical.get(roles[at]) != true { return (roles[at], ("", ""), Size(at)) }
+    credit = brief.credits[at]
+    (roles[at], alphabet.sort_key(credit.name, brief.surnames.get(credit.id)), Size(at))
+  })
+
   var found: List<Size> = List.filled(roles.size, 0)
-  for rank, at in in_order { found[at] = rank }
+  for rank, (_, _, at) in keys.sorted() { found[at] = rank }
   found
 }
 

@@ -63,6 +63,7 @@ pub fn new_labels_can_be_seen(before: State, after: State, reader_for: fn(Str) -
     (was, now) = (old_row.map(row => open(row, reader)), open(new_row else return true, reader))
     (was?.name == now.name or can_be_seen(now.name))
       and (was?.role == now.role or can_be_seen(now.role))
+      and (now.surname is not some(surname) or was?.surname == surname or can_be_seen(surname))
   })
 }
 

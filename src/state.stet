@@ -36,6 +36,7 @@ pub data Entry {
   contributor: Account?,
   territories: Codes?,
   proof: Proof = :waiting,
+  surname: Label? = none,  // what to sort the name by, in place of its last word
 }
 
 pub data EntryIndexes {
@@ -172,7 +173,7 @@ pub State is saved_state.Stored {
     proved require kept_credits
 
     kept_visible = tx.keeps_rule(
-      "a credit is only given a name or a role that can be seen",
+      "a credit is only given a name, a surname or a role that can be seen",
       rules.new_labels_can_be_seen(before, after, film => read_as(film)),
     )
     proved require kept_visible

@@ -125,6 +125,13 @@ test "nobody gives a credit a name or a role that can't be seen" {
   }
 }
 
+test "only its studio gives a credit a surname, which has to be seen" {
+  for (surname, allowed) in [("Lee", "nora"), ("\u{200b}", "")] {
+    expect who_may(state => enter(edit state, "a", Entry { ..anns_entry(), surname })) == allowed
+    expect who_may(state => enter(edit state, "a", Entry { ..proofed(:approved), surname })) == ""
+  }
+}
+
 test "a film has at most 10,000 credits" {
   count = each(10_000, 10_001)
   allowed =

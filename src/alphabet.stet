@@ -1,0 +1,35 @@
+// The order of names in an alphabetical department. README.md gives its limits.
+import unicode
+import ./brief { label_key }
+
+// Names sort as these keys do: by surname, and then by the whole name.
+pub fn sort_key(name: Str, surname: Str?) -> (Text, Text) {
+  whole = plain(name)
+  if surname is some(given) { return (plain(given), whole) }
+  (before, last_word) = whole.cut_last(' ')
+  (copy (last_word else before), whole)
+}
+
+// The label's words, with one space between them, and without case or accents.
+fn plain(label: Str) -> Text {
+  var letters = ""
+  for char in unicode.nfd(label_key(label)).chars {
+    if not is_accent(char) { letters.push_char(unstroked(char)) }
+  }
+
+  unicode.words(letters).join(" ")
+}
+
+// A mark that belongs to one script, such as a vowel sign in Hindi or Thai, is part of the
+// spelling.
+fn is_accent(char: Char) -> Bool { unicode.script(char) is :inherited }
+
+// Unicode doesn't split these into a letter and a mark.
+table unstroked(char: Char) -> Char {
+  'đ'  => 'd'
+  'ħ'  => 'h'
+  'ı'  => 'i'
+  'ł'  => 'l'
+  'ø'  => 'o'
+  else => char
+}
