@@ -58,7 +58,7 @@ A member whom `PRODUCERS` allows may start a film with `POST /films {title}`, an
 | `GET /territories/:code/draft` | staff | See Drafts |
 | `POST /territories/:code/releases` | producer | `{fingerprint, note?}` releases that draft, if it's still current and nobody is `awaiting_proof` |
 | `GET /territories/:code/releases` | staff | |
-| `GET /territories/:code/releases/:number` | staff | The `edition`, its `corrections` to the one before, and `is_current`: whether it meets today's credits and conditions, with the territory's settings unchanged |
+| `GET /territories/:code/releases/:number` | staff | The `edition`, its `corrections` to the one before, and `is_current`: whether it meets today's credits and conditions, with the territory's settings unchanged, and the running order has changed nothing that it shows |
 
 A credit or a condition with no `territories` applies in all of them. A producer may have 20 films. A film may have 200 coordinators, 250 territories, 10,000 credits, 10,000 conditions, and 100 releases in each territory. A name or a role is one line of up to 200 characters, at least one of which can be seen. Spaces, the characters that Unicode calls invisible, combining marks and U+2800, the braille blank, don't count as that. Any other character does, even if a font draws nothing for it.
 
@@ -110,6 +110,8 @@ An `alphabetical` department instead sorts each role's names by surname, then wh
 - Punctuation and spaces count, so O'Neill comes before Oakes. Only spaces divide words, so without a `surname`, "Jo de la Cruz" sorts by "Cruz", and "Al Day Jr." by "Jr.".
 
 With departments, each unbroken stretch of one in the roll has its heading in the row directly above it, and unlisted roles are under `others`. So a department that a contract splits is headed again, and one with nobody in the roll isn't shown. Cards have no headings. The roll then has `headings`, a list of `{text, start, frames}` that are timed like lines of size 1, and it starts with the first. Its `lines` hold only credits. Headings count against the allotted frames. None is dropped, nor the roll reordered, to save time. If contracts split a department, a `too_long` conflict also cites the `before` conditions that do it, and may cite others that move names at the same place.
+
+A release keeps the order and headings that it was made with. Changing the running order or a `surname` changes the fingerprint, and ends `is_current`, wherever it changes the order of names, who shares a card, or a heading that's shown. Departments and roles that nobody in a territory has affect neither there. Such a release can be replaced by the new draft, whose `corrections` still list only credits.
 
 ## What's proved, and what's tested
 

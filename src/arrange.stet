@@ -3,18 +3,45 @@ import ./brief { Brief, Label }
 import ./conflict { Conflict, Conflicts, Overrun }
 import ./cutting
 import ./deck { Card, Deck }
-import ./edition { Line }
+import ./departments { no_departments }
+import ./edition { Edition, Line }
 import ./needs { Link, Needs }
 import ./order { Order }
+import ./ranking
 import ./sharing
 import ./splits
 
 // Fails with `Conflicts` if it can't meet the brief.
-pub fn arrange(brief: Brief, effort: Int = sharing.usual_effort) -> List<Line> {
+pub fn arrange(brief: Brief, effort: Int = sharing.usual_effort) -> Edition {
+  claim if succeeds { edition.is_good(brief, result.lines) }
+
+  ranks = ranking.ranks(brief)
+  Edition {
+    territory: brief.territory,
+    lines: lines_by(brief, ranks, effort),
+    ranks: if brief.running_order.departments.is_empty() { none } else { ranks },
+  }
+}
+
+// Whether the running order and the surnames have moved no name since this edition was arranged. It
+// has to meet the brief. It needn't be today's draft, since a condition may have been withdrawn.
+pub fn is_still_in_order(brief: Brief, shown: Edition) -> Bool {
+  if shown.ranks is none and brief.running_order.departments.is_empty() { return true }
+  now = ranking.ranks(brief)
+  then = shown.ranks else ranking.ranks(Brief { ..brief, running_order: no_departments })
+  if now == then { return true }
+
+  // The contracts may overrule the change, or it may only move a role on cards past one in the
+  // roll.
+  draft = lines_by(brief, now) catch _ { return false }
+  draft == shown.lines or draft == (lines_by(brief, then) catch _ { return false })
+}
+
+fn lines_by(brief: Brief, ranks: [Size], effort: Int = sharing.usual_effort) -> List<Line> {
   claim if succeeds { edition.is_good(brief, result) }
 
   needs = Needs(brief)
-  ordered = order.find(brief, needs)
+  ordered = order.find(brief, needs, ranks)
   roll = ordered.sequence.filter(credit => not needs.is_on_card(credit))
   headings = headings_over(brief, roll)
   roll_frames = roll_length(brief, needs, roll, headings)

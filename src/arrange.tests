@@ -3,7 +3,9 @@ import ./samples { as_long_as, before, brief_of, min_frames, min_size, same_card
 
 // Writes each line as its name, its place, when it starts and how long it's seen.
 fn shown(brief: Brief) -> Text {
-  arrange(brief).map(line => "{line.credit.id} {line.place} {line.start}+{line.frames}").join(", ")
+  arrange(brief).lines
+    .map(line => "{line.credit.id} {line.place} {line.start}+{line.frames}")
+    .join(", ")
 }
 
 fn conflicts_in(brief: Brief, effort: Int = sharing.usual_effort) -> List<Conflict> {
@@ -12,7 +14,7 @@ fn conflicts_in(brief: Brief, effort: Int = sharing.usual_effort) -> List<Confli
 }
 
 test "a territory with no credits has an empty edition" {
-  expect arrange(brief_of("", [], Territory { frames: 1 })).is_empty()
+  expect arrange(brief_of("", [], Territory { frames: 1 })).lines.is_empty()
 }
 
 test "cards come first, and a large name takes longer to roll by" {
@@ -80,7 +82,7 @@ test "a search that's cut short says so" {
 test "three hundred names are packed onto full cards" {
   ids = List.filled_by(300, at => "{at}")
   terms = ids.map(id => (id[..], Term.on_card))
-  expect arrange(brief_of(ids.join(" "), terms, Territory { frames: 75 * 72 })).size == 300
+  expect arrange(brief_of(ids.join(" "), terms, Territory { frames: 75 * 72 })).lines.size == 300
 }
 
 fn all_on_cards(ids: Str, frames: Int, others: [(Str, Term)] = []) -> Brief {
@@ -88,7 +90,7 @@ fn all_on_cards(ids: Str, frames: Int, others: [(Str, Term)] = []) -> Brief {
 }
 
 fn cards_in(brief: Brief, effort: Int = sharing.usual_effort) -> List<Text> {
-  lines = arrange(brief, effort)
+  lines = arrange(brief, effort).lines
   lines.chunks_by(line => line.start).map(card => card.map(line => line.credit.id).join(""))
 }
 

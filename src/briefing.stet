@@ -1,5 +1,6 @@
 // Gathers a territory's brief from a film's rows, and holds an edition up against them.
 import server/private_rows { Reader }
+import ./arrange
 import ./brief { Brief, Condition, Credit }
 import ./departments { no_departments, RunningOrder }
 import ./edition { Edition, Line }
@@ -145,6 +146,19 @@ pub fn is_met_by(state: State, reader: Reader, code: Str, shown: Edition) -> Boo
 
   brief = brief_for(state, reader, code) else return false
   shown.territory == brief.territory and edition.meets(brief, shown.lines)
+}
+
+// The same, and also that it hasn't been overtaken by a change of running order or surname.
+pub fn is_current(state: State, reader: Reader, code: Str, shown: Edition) -> Bool {
+  claim if result { is_true_to_record(state, reader, code, shown) }
+  claim if shown.ranks is none and order_on_record(state, reader).departments.is_empty() {
+    result == is_true_to_record(state, reader, code, shown)
+  }
+
+  brief = brief_for(state, reader, code) else return false
+  shown.territory == brief.territory
+    and edition.meets(brief, shown.lines)
+    and arrange.is_still_in_order(brief, shown)
 }
 
 // The credits on these lines whose names are neither approved nor waived. They have to exist.

@@ -80,7 +80,7 @@ pub proof fn reads_back(sheet: CueSheet) {
 pub fn CueSheet.new(shown: Edition) -> CueSheet {
   claim if edition.is_laid_out(shown.territory, shown.lines) { result.shows(shown) }
 
-  Edition { territory, lines } = shown
+  Edition { territory, lines, .. } = shown
   frames = lines.last()?.end(territory) else 0
   roll_at = lines.find_where(line => line.place is :roll) else lines.size
   cards = cards_for(lines[..roll_at])

@@ -11,7 +11,6 @@ import ./briefing { brief_for }
 import ./conflict { Conflict }
 import ./corrections { Corrections }
 import ./cue_sheet { CueSheet }
-import ./edition { Edition }
 import ./releases
 import ./scope { Code }
 import ./state { database, open, State }
@@ -51,8 +50,7 @@ fn show(caller: SignedIn<Text>, request: Request, film: Str, code: Code) -> Draf
     doubled = twins.among(state, reader, brief.credits)
     if not doubled.is_empty() { return report(state, reader, brief, doubled) }
 
-    lines = arrange(brief) catch e { return report(state, reader, brief, e.found) }
-    draft = Edition { territory: brief.territory, lines }
+    draft = arrange(brief) catch e { return report(state, reader, brief, e.found) }
     latest = state.releases.count_under((film, code))
     :arranged(Arranged {
       fingerprint: draft.fingerprint(),

@@ -4,6 +4,7 @@
 import codec
 import json { Json }
 import sha256
+import server/store
 import ./brief { Brief, Condition, Credit, Frames, Label, Term, Territory, TypeSize }
 import ./departments { RunningOrder }
 
@@ -24,8 +25,11 @@ pub data Line is Json {
   heading: Label? = none,  // in the row of the roll that's directly above this line
 }
 
-// The lines are in reading order.
-pub data Edition is Json { territory: Territory, lines: List<Line> }
+// The lines are in reading order. `ranks` are those that they were arranged by, if the film had
+// departments. They're left out of the fingerprint, since other ranks may give the same lines.
+pub data Edition { territory: Territory, lines: List<Line>, ranks: List<Size>? = none }
+pub Edition is Json { skip ranks }
+pub Edition is store.Row
 
 // Names this very edition, so that the producer can say which draft they mean to release.
 pub fn Edition.fingerprint(self) -> Text { codec.hex(sha256.sha256(json.encode(self))) }

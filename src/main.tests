@@ -977,6 +977,90 @@ test "an alphabetical department sorts by surname, which a studio may set or cle
   })
 }
 
+fn Crew.release_in(self, code: Str, number: Int = 1) -> Reply {
+  @sam.get("{@film}/territories/{code}/releases/{number}")
+}
+
+fn Crew.is_current(self, code: Str, number: Int = 1) -> Bool {
+  @release_in(code, number).json_at("is_current") == "true"
+}
+
+test "a release keeps its headings, and is out of date just where one that's shown changes"
+    with scenarios {
+  with_server(() => {
+    crew = start_film()
+    mia = crew.enter_usual().mia
+    _ = crew.nora.patch("{crew.film}/credits/{mia}", `{"territories":["FR"]}`)
+    crew.set_order(usual_order)
+    (france, japan) = (crew.draft("FR"), crew.draft("JP"))
+    expect crew.release(france).status() == 201
+    expect crew.pat.post("{crew.film}/territories/JP/releases", approval_of(japan)).status() == 201
+    expect roll_of(crew.release_in("JP"))
+      == "[Story], Wes Poe, Sam Orr, [Additional Credits], Uma Li in 150"
+
+    with_gaffer = usual_order.replace(`"Writer"`, `"Gaffer","Writer"`)
+    crew.set_order(with_gaffer)
+    for (code, draft) in [("FR", france), ("JP", japan)] {
+      expect approval_of(crew.draft(code)) == approval_of(draft) and crew.is_current(code)
+    }
+
+    crew.set_order(with_gaffer.replace("Sound", "Audio"))
+    for _ in 0..2 {
+      expect crew.is_current("JP") and not crew.is_current("FR")
+      expect roll_of(crew.release_in("FR")) == "{usual_roll} in 162"
+      power_loss()
+      start([])
+    }
+
+    stale = crew.release(france)
+    expect stale.status() == 409 and stale.text_at("error") == "draft_changed"
+    expect crew.release(crew.draft("FR")).int_at("number") == 2 and crew.is_current("FR", 2)
+    expect crew.release_in("FR", 2).json_at("corrections")
+      == `{"added":[],"removed":[],"changed":[]}`
+  })
+}
+
+test "a surname puts a release out of date just if it moves a name" with scenarios {
+  with_server(() => {
+    crew = start_film()
+    crew.set_order(paint_order)
+    (wang, cy) = (crew.enter_waived("Wang Wei"), crew.enter_waived("Cy Webb"))
+    (draft, his) = (crew.draft("FR"), "{crew.film}/credits/{wang}")
+    expect crew.release(draft).status() == 201
+
+    expect crew.nora.patch(his, `{"surname":"Wong"}`).status() == 200
+    expect crew.is_current("FR") and approval_of(crew.draft("FR")) == approval_of(draft)
+
+    held = crew.promise(crew.sam, cy, before(wang))
+    expect crew.nora.patch(his, `{"surname":"Wang"}`).status() == 200
+    expect crew.is_current("FR") and approval_of(crew.draft("FR")) == approval_of(draft)
+
+    _ = crew.sam.delete("{crew.film}/conditions/{held}")
+    expect not crew.is_current("FR") and crew.release(draft).text_at("error") == "draft_changed"
+    expect crew.release(crew.draft("FR")).int_at("number") == 2 and crew.is_current("FR", 2)
+  })
+}
+
+test "a release stays current when a condition is withdrawn, until the running order moves a name"
+    with scenarios {
+  with_server(() => {
+    crew = start_film()
+    UsualCredits { mia, sam, .. } = crew.enter_usual()
+    crew.set_order(usual_order)
+    splitter = crew.promise(crew.sam, mia, before(sam))
+    expect crew.release(crew.draft("FR")).status() == 201
+
+    _ = crew.sam.delete("{crew.film}/conditions/{splitter}")
+    power_loss()
+    start([])
+    crew.set_order(usual_order.replace("Director", "Gaffer"))
+    expect crew.is_current("FR")
+
+    crew.set_order(usual_order.replace(`"Writer","Story Artist"`, `"Story Artist","Writer"`))
+    expect not crew.is_current("FR") and crew.release(crew.draft("FR")).status() == 201
+  })
+}
+
 // ## Whole films
 
 data Promised { credit: Text, term: Term, other: Text }
@@ -1156,6 +1240,29 @@ test "two releases that race with a new condition make one release at most" with
     if statuses.has(201) {
       expect crew.pat.get("{crew.releases()}/1").json_at("edition") == draft.json_at("edition")
     }
+  })
+}
+
+test "a release that races with a new running order is in the order that's on record"
+    with scenarios {
+  (roles, moves_a_name) =
+    each((`"Story Artist","Writer"`, true), (`"Writer","Gaffer","Story Artist"`, false))
+  with_server(() => {
+    crew = start_film()
+    _ = crew.enter_usual()
+    crew.set_order(usual_order)
+    (draft, changed) = (crew.draft("FR"), usual_order.replace(`"Writer","Story Artist"`, roles))
+
+    // Once the change is acknowledged, the producer looks for the release.
+    replies = simulate(only: [], () => tasks.map_index(2, turn => {
+      if turn == 0 { return crew.release(draft) }
+      crew.set_order(changed)
+      crew.pat.get(crew.releases())
+    }))
+
+    is_allowed = not moves_a_name or replies[1].int_at("releases.size") == 1
+    expect replies[0].status() == if is_allowed { 201 } else { 409 }
+    if is_allowed { expect crew.is_current("FR") != moves_a_name }
   })
 }
 

@@ -2,11 +2,11 @@
 // a wrong edition from getting out, so what this looks for is a conflict that isn't real, or one
 // that's badly explained. The model follows README.md, and calls none of the program's code.
 import random
-import ./arrange { arrange }
+import ./arrange { arrange, is_still_in_order }
 import ./brief { Brief, Condition, Credit, Label, Term, Territory }
 import ./conflict { Conflict }
 import ./departments { Department, RunningOrder }
-import ./edition { Line }
+import ./edition { Edition, Line }
 import ./samples { as_long_as, brief_of, random_term }
 
 // The credits' ids are their positions.
@@ -284,7 +284,7 @@ test "an edition gives no more than the terms ask, and keeps the running order w
     is_roomy = rng.below(2) == 0
     brief.territory.frames = if is_roomy { 100_000 } else { shortest }
 
-    lines = arrange(brief)
+    lines = arrange(brief).lines
     order = lines.map(line => number(line.credit.id))
     by_entry = lines.sorted_by(line => number(line.credit.id))
     card = by_entry.map(line => if line.place is :card { Int(line.start) } else { -1 })
@@ -337,6 +337,54 @@ test "in a long roll, an overrun cites enough conditions to split the department
   expect split > 400
 }
 
+// Returns none if the brief is in conflict.
+fn fingerprint_of(brief: Brief) -> Text? {
+  (arrange(brief) catch _ { return none }).fingerprint()
+}
+
+fn order_in(brief: Brief) -> List<Credit>? {
+  (arrange(brief) catch _ { return none }).credits()
+}
+
+fn is_current(brief: Brief, released: Edition) -> Bool {
+  edition.meets(brief, released.lines) and is_still_in_order(brief, released)
+}
+
+test "a release goes out of date just if a new running order or surname changes its draft" {
+  set_time_limit(120s)
+  var rng = random.new(38), outcomes = Map<(Bool, Bool), Int>()
+  for _ in 0..3_000 {
+    var brief = random_brief(edit rng)
+    brief.territory.frames = (shortest_edition(brief) else continue) + rng.below(2) * 10_000
+    released = arrange(brief)
+
+    // That alone never puts it out of date, though it may change the draft.
+    is_withdrawn = rng.below(2) == 0 and brief.conditions.pop() is not none
+    expect is_current(brief, released)
+    (was, old_order) = (fingerprint_of(brief) else continue, order_in(brief))
+
+    match rng.below(3) {
+      0 => brief.running_order = random_running_order(edit rng)
+      1 => rng.shuffle(edit brief.running_order.departments)
+      else => brief.surnames["0"] = random_word(edit rng)
+    }
+
+    now = fingerprint_of(brief)
+    outcomes.increment((is_withdrawn, is_current(brief, released)))
+    if now == released.fingerprint() {
+      expect is_current(brief, released)  // or else it could never be replaced
+    } else if not is_withdrawn {
+      expect not is_current(brief, released)
+    } else if now == was and edition.meets(brief, released.lines) {
+      expect is_current(brief, released)
+    } else if order_in(brief) != old_order {
+      expect not is_current(brief, released)
+    }
+  }
+
+  expect outcomes.size == 4 and outcomes.values().all(count => count > 100)
+}
+
 // ## Sharing cards
 
 // Most names have one of a few contracts, so that many are alike. Those name only the first few.
@@ -380,7 +428,7 @@ fn crowded_brief(edit rng: random.Rng, count: Int) -> Brief {
 fn short_of_time(edit rng: random.Rng, take brief: Brief) -> Brief? {
   :too_long(time) = conflicts_within(brief, 1)[0].reason else return none
   brief.territory.frames = 1_000_000
-  last = arrange(brief).last() else panic("the brief has credits")
+  last = arrange(brief).lines.last() else panic("the brief has credits")
   spare = last.end(brief.territory) - time.needed()
   if spare <= 0 { return none }
   brief.territory.frames = time.needed() + if rng.below(4) == 0 { 0 } else { rng.below(spare) }
@@ -406,7 +454,7 @@ fn terms_of(brief: Brief, id: Str) -> List<Text> {
 }
 
 fn expect_no_needless_sharing(brief: Brief) {
-  lines = arrange(brief)
+  lines = arrange(brief).lines
   (order, card) = (lines.map(line => number(line.credit.id)), cards_of(lines))
   (sizes, times) = (sizes_in(brief), hold_times(brief, card))
   expect lines.all(line => line.frames == times[number(line.credit.id)])

@@ -3,7 +3,6 @@ import graph { Graph }
 import ./brief { Brief }
 import ./conflict { Conflict, Conflicts, Overfull }
 import ./needs { Link, Needs, Promise }
-import ./ranking
 
 pub data Order {
   ranks: List<Size>,         // each credit's place in the running order
@@ -13,7 +12,7 @@ pub data Order {
 }
 
 // Fails with `Conflicts` if the conditions contradict each other.
-pub fn find(brief: Brief, needs: Needs) -> Order {
+pub fn find(brief: Brief, needs: Needs, ranks: [Size]) -> Order {
   count = brief.credits.size
   links = order_links(count, needs)
   before = Relation(count, links)
@@ -25,7 +24,6 @@ pub fn find(brief: Brief, needs: Needs) -> Order {
   if not found.is_empty() { fail Conflicts { found } }
 
   // Where the conditions leave it open, the running order decides.
-  ranks = ranking.ranks(brief)
   sequence =
     topological(before.graph, at => ranks[at] + if needs.is_on_card(at) { 0 } else { count })
 

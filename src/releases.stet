@@ -37,8 +37,7 @@ fn create(caller: SignedIn<Text>, request: Request, film: Str, code: Code, form:
     insider = access.reading(state, caller, film)
     insider.must_produce()
     brief = error.found(brief_for(state, insider.reader, code))
-    lines = arrange(brief) catch _ { return none }
-    some(Edition { territory: brief.territory, lines })
+    some(arrange(brief) catch _ { return none })
   })
 
   database.write(request, caller, (state, tx) => {
@@ -57,7 +56,7 @@ fn create(caller: SignedIn<Text>, request: Request, film: Str, code: Code, form:
 
 // The film may have changed since `draft` was arranged, so this checks it against the rows again.
 fn must_be_ready(state: State, reader: Reader, code: Str, draft: Edition, fingerprint: Str) {
-  if draft.fingerprint() != fingerprint or not briefing.is_met_by(state, reader, code, draft) {
+  if draft.fingerprint() != fingerprint or not briefing.is_current(state, reader, code, draft) {
     fail error.conflict("The draft has changed. Look at it again.", code: "draft_changed")
   }
 
@@ -86,7 +85,8 @@ fn list(caller: SignedIn<Text>, request: Request, film: Str, code: Code) -> Rele
   })
 }
 
-// `is_current` says whether the edition would still meet what's on record today.
+// `is_current` says whether the edition would still meet what's on record today, running order
+// included.
 data ReleaseReply is Json {
   summary: Flat<Summary>,
   is_current: Bool,
@@ -107,7 +107,7 @@ fn show(
     released = edition_of(state, reader, code, number)
     ReleaseReply {
       summary: Flat(summary_of(number, release)),
-      is_current: briefing.is_met_by(state, reader, code, released),
+      is_current: briefing.is_current(state, reader, code, released),
       corrections: corrections_to(state, reader, code, number - 1, released),
       edition: CueSheet(released),
     }

@@ -293,7 +293,7 @@ fn ready_state() -> State {
 
 fn draft_of(state: State) -> Edition {
   brief = briefing.brief_for(state, private_rows.read_as("fox"), "FR") else panic("it has FR")
-  Edition { territory: brief.territory, lines: arrange(brief) }
+  arrange(brief)
 }
 
 fn release(edit state: State, number: Int, released: Edition) {
