@@ -111,6 +111,10 @@ An `alphabetical` department instead sorts each role's names by surname, then wh
 
 With departments, each unbroken stretch of one in the roll has its heading in the row directly above it, and unlisted roles are under `others`. So a department that a contract splits is headed again, and one with nobody in the roll isn't shown. Cards have no headings. The roll then has `headings`, a list of `{text, start, frames}` that are timed like lines of size 1, and it starts with the first. Its `lines` hold only credits. Headings count against the allotted frames. None is dropped, nor the roll reordered, to save time. If contracts split a department, a `too_long` conflict also cites the `before` conditions that do it, and may cite others that move names at the same place.
 
+With departments, an arranged draft also has:
+- `unlisted_roles`: each role in that territory which no department lists, once, as first entered, so that a typing slip shows.
+- `overrides`: each `before`, `first` or `last` condition there that the running order alone would break, listed as in a conflict.
+
 A release keeps the order and headings that it was made with. Changing the running order or a `surname` changes the fingerprint, and ends `is_current`, wherever it changes the order of names, who shares a card, or a heading that's shown. Departments and roles that nobody in a territory has affect neither there. Such a release can be replaced by the new draft, whose `corrections` still list only credits.
 
 ## What's proved, and what's tested

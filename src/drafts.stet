@@ -5,6 +5,7 @@ import server/http { Request, SignedIn }
 import server/private_rows { Reader }
 import server/verbs { Verbs }
 import ./access
+import ./advice
 import ./arrange { arrange }
 import ./brief { Brief, Condition, Credit, Term }
 import ./briefing { brief_for }
@@ -23,10 +24,13 @@ pub fn add_routes(edit router: http.Router<Text>) {
 type DraftReply = arranged(Arranged) | in_conflict(InConflict)
 DraftReply is Json { tag = :member("status") }
 
+// Only a film with departments has `unlisted_roles` and `overrides`.
 data Arranged {
   fingerprint: Text,
   awaiting_proof: List<Credit>,
   corrections: Corrections?,
+  unlisted_roles: List<Text>?,
+  overrides: List<CitedCondition>?,
   edition: CueSheet,
 }
 
@@ -56,6 +60,11 @@ fn show(caller: SignedIn<Text>, request: Request, film: Str, code: Code) -> Draf
       fingerprint: draft.fingerprint(),
       awaiting_proof: briefing.awaiting_proof(state, reader, draft.lines),
       corrections: releases.corrections_to(state, reader, code, latest, draft),
+      unlisted_roles: if draft.ranks is none { none } else { advice.unlisted_roles(brief) },
+      overrides: draft.ranks.map(ranks => {
+        advice.overrides(brief, ranks)
+          .map(at => cite_condition(state, reader, brief.conditions[at]))
+      }),
       edition: CueSheet(draft),
     })
   })

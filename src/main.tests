@@ -868,11 +868,12 @@ test "each department is headed in the roll, and its heading takes time" with sc
     _ = crew.enter_usual()
     plain = crew.draft("FR")
     expect roll_of(plain) == "Mia Ek, Sam Orr, Uma Li, Wes Poe in 144"
-    expect not plain.contains("headings")
+    expect not ["headings", "unlisted_roles", "overrides"].any(field => plain.contains(field))
 
     crew.set_order(usual_order)
     headed = crew.draft("FR")
     expect roll_of(headed) == "{usual_roll} in 162"
+    expect headed.json_at("unlisted_roles") == `["Caterer"]` and headed.json_at("overrides") == "[]"
     expect headed.json_at("edition.roll.headings")
       == `[{"text":"Story","start":0,"frames":120},{"text":"Sound","start":18,"frames":120},`
         + `{"text":"Additional Credits","start":30,"frames":120}]`
@@ -897,6 +898,12 @@ test "a department that a contract splits is headed again, and an overrun cites 
     _ = crew.promise(crew.sam, wes, before(uma))
     expect roll_of(crew.draft("FR"))
       == "[Story], Wes Poe, [Sound], Mia Ek, [Story], Sam Orr, [Additional Credits], Uma Li in 168"
+    expect crew.draft("FR")
+        .json_at("overrides")
+        .replace(splitter, "C")
+        .replace(mia, "M")
+        .replace(sam, "S")
+      == `[{"id":"C","studio":"South","credit":"M","term":{"kind":"before","other":"S"}}]`
 
     crew.allot_france(167)
     expect crew.sole_conflict() == "too_long: Mia Ek of North, Sam Orr of North, before of South"
@@ -920,8 +927,10 @@ test "cards have no headings, and a department that's all on cards isn't shown" 
     expect crew.cards_within(2_400) == "Dee Fox Vi Day in 306"
     draft = crew.draft("FR")
     expect roll_of(draft) == "{usual_roll} in 306" and draft.int_at("edition.roll.start") == 144
+    expect draft.json_at("unlisted_roles") == `["Caterer","Voice"]`
 
-    _ = crew.promise(crew.sam, vi, :first)
+    lead = crew.promise(crew.sam, vi, :first)
+    expect with_studios(crew.draft("FR"), "overrides", "id") == ["{lead} of South"]
     expect crew.cards_within(2_400) == "Vi Day Dee Fox in 306"
     expect crew.cards_within(305) == "Vi DayDee Fox in 234"
   })

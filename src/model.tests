@@ -2,6 +2,7 @@
 // a wrong edition from getting out, so what this looks for is a conflict that isn't real, or one
 // that's badly explained. The model follows README.md, and calls none of the program's code.
 import random
+import ./advice
 import ./arrange { arrange, is_still_in_order }
 import ./brief { Brief, Condition, Credit, Label, Term, Territory }
 import ./conflict { Conflict }
@@ -335,6 +336,39 @@ test "in a long roll, an overrun cites enough conditions to split the department
   }
 
   expect split > 400
+}
+
+test "the producer is told of just the unlisted roles, and the terms that beat the running order" {
+  var rng = random.new(10), overridden = 0
+  for _ in 0..3_000 {
+    var brief = random_brief(edit rng)
+    brief.territory.frames = 100_000
+    draft = arrange(brief) catch _ { continue }
+    ranks = draft.ranks else continue
+
+    (everyone, is_on_card) = (List.filled_by(ranks.size, at => Int(at)), on_cards(brief))
+    by_rank = everyone.sorted_by(at => rank_of(brief, at))
+    cards = by_rank.filter(at => is_on_card[at])
+    unhindered = cards + by_rank.filter(at => not is_on_card[at])
+    broken = brief.conditions.filter(condition => {
+      at = number(condition.credit)
+      match condition.term {
+        :first => cards.first() != at
+        :last => cards.last() != at
+        :before(named) => unhindered.first_where(it => it == at or it == number(named.other)) != at
+        else => false
+      }
+    })
+
+    expect advice.overrides(brief, ranks).map(at => brief.conditions[at]) == broken
+    if not broken.is_empty() { overridden += 1 }
+
+    unlisted = everyone.filter(at => heading_for(brief, at) == brief.running_order.others)
+    by_role = unlisted.map(at => brief.credits[at]).group_by(credit => copy role_of(credit))
+    expect advice.unlisted_roles(brief) == by_role.values().map(alike => copy alike[0].role[..])
+  }
+
+  expect overridden > 100
 }
 
 // Returns none if the brief is in conflict.

@@ -1,0 +1,31 @@
+// What the producer should know of how the running order fared in a territory.
+import ./brief { Brief, label_key }
+import ./needs { Needs }
+
+// Each role that no department lists, once, as it was first entered.
+pub fn unlisted_roles(brief: Brief) -> List<Text> {
+  listed = brief.running_order.departments.flat_map(department => department.roles)
+  var known = Set.of(listed.map(role => label_key(role))), unlisted = List<Text>()
+  for role in Set.of(brief.credits.map(credit => credit.role[..])) {
+    if known.add(label_key(role)) { unlisted.push(role) }
+  }
+
+  unlisted
+}
+
+// The positions of the conditions that would be broken if the cards, and then the roll, followed
+// these ranks alone.
+pub fn overrides(brief: Brief, ranks: [Size]) -> List<Size> {
+  needs = Needs(brief)
+  places = List.filled_by(ranks.size, at => (not needs.is_on_card(at), ranks[at]))
+  on_cards = places.filter(((is_in_roll, _)) => not is_in_roll)
+  (first, last) = (on_cards.min(), on_cards.max())
+  broken = needs.promises.filter(promise => match promise.term {
+    :before(_) => places[promise.credit] > places[promise.other]
+    :first => places[promise.credit] != first
+    :last => places[promise.credit] != last
+    else => false
+  })
+
+  broken.map(promise => promise.condition)
+}
