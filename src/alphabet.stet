@@ -1,6 +1,5 @@
 // The order of names in an alphabetical department. README.md gives its limits.
 import unicode
-import ./brief { label_key }
 
 // Names sort as these keys do: by surname, and then by the whole name.
 pub fn sort_key(name: Str, surname: Str?) -> (Text, Text) {
@@ -10,11 +9,12 @@ pub fn sort_key(name: Str, surname: Str?) -> (Text, Text) {
   (copy (last_word else before), whole)
 }
 
-// The label's words, with one space between them, and without case or accents.
+// The label's words, with one space between them, and without case, accents or what can't be seen.
 fn plain(label: Str) -> Text {
   var letters = ""
-  for char in unicode.nfd(label_key(label)).chars {
-    if not is_accent(char) { letters.push_char(unstroked(char)) }
+  for char in unicode.nfd(unicode.fold_full(label)).chars {
+    if is_accent(char) or unicode.is_default_ignorable(char) { continue }
+    letters.push_char(unstroked(char))
   }
 
   unicode.words(letters).join(" ")

@@ -148,8 +148,15 @@ pub fn is_met_by(state: State, reader: Reader, code: Str, shown: Edition) -> Boo
   shown.territory == brief.territory and edition.meets(brief, shown.lines)
 }
 
-// The same, and also that it hasn't been overtaken by a change of running order or surname.
-pub fn is_current(state: State, reader: Reader, code: Str, shown: Edition) -> Bool {
+// The same, and also that it hasn't been overtaken by a change of running order or surname. If the
+// brief that it was arranged from is at hand, and is still today's, that saves sorting the names.
+pub fn is_current(
+  state: State,
+  reader: Reader,
+  code: Str,
+  shown: Edition,
+  source: Brief? = none,
+) -> Bool {
   claim if result { is_true_to_record(state, reader, code, shown) }
   claim if shown.ranks is none and order_on_record(state, reader).departments.is_empty() {
     result == is_true_to_record(state, reader, code, shown)
@@ -158,7 +165,7 @@ pub fn is_current(state: State, reader: Reader, code: Str, shown: Edition) -> Bo
   brief = brief_for(state, reader, code) else return false
   shown.territory == brief.territory
     and edition.meets(brief, shown.lines)
-    and arrange.is_still_in_order(brief, shown)
+    and (source == brief or arrange.is_still_in_order(brief, shown))
 }
 
 // The credits on these lines whose names are neither approved nor waived. They have to exist.

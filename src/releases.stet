@@ -7,7 +7,7 @@ import server/private_rows { Private, Reader }
 import server/verbs { Verbs }
 import ./access
 import ./arrange { arrange }
-import ./brief { Label }
+import ./brief { Brief, Label }
 import ./briefing { awaiting_proof, brief_for }
 import ./corrections { Corrections }
 import ./cue_sheet { CueSheet }
@@ -17,7 +17,12 @@ import ./state { database, open, Release, State }
 import ./twins
 
 pub fn add_routes(edit router: http.Router<Text>) {
-  router.write("POST /films/:film/territories/:code/releases", create)
+  // A change usually gets one second, which isn't enough to check the largest edition with
+  // headings.
+  router.with(http.Options { cpu: 10s }, group => {
+    group.write("POST /films/:film/territories/:code/releases", create)
+  })
+
   router.read("GET /films/:film/territories/:code/releases", list)
   router.read("GET /films/:film/territories/:code/releases/:number", show)
 }
@@ -37,14 +42,16 @@ fn create(caller: SignedIn<Text>, request: Request, film: Str, code: Code, form:
     insider = access.reading(state, caller, film)
     insider.must_produce()
     brief = error.found(brief_for(state, insider.reader, code))
-    some(arrange(brief) catch _ { return none })
+    arranged = arrange(brief) catch _ { return none }
+    some((arranged, brief))
   })
 
   database.write(request, caller, (state, tx) => {
     insider = access.writing(state, tx, film)
     insider.must_produce()
-    approved = draft else fail error.conflict("The draft has conflicts.", code: "in_conflict")
-    must_be_ready(state, insider.reader, code, approved, form.fingerprint)
+    (approved, source) =
+      draft else fail error.conflict("The draft has conflicts.", code: "in_conflict")
+    must_be_ready(state, insider.reader, code, approved, source, form.fingerprint)
 
     number = state.releases.count_under((film, code)) + 1
     release = Release { at: tx.now, fingerprint: form.fingerprint, note: form.note }
@@ -54,9 +61,18 @@ fn create(caller: SignedIn<Text>, request: Request, film: Str, code: Code, form:
   })
 }
 
-// The film may have changed since `draft` was arranged, so this checks it against the rows again.
-fn must_be_ready(state: State, reader: Reader, code: Str, draft: Edition, fingerprint: Str) {
-  if draft.fingerprint() != fingerprint or not briefing.is_current(state, reader, code, draft) {
+// The film may have changed since `draft` was arranged from `source`, so this checks it against the
+// rows again.
+fn must_be_ready(
+  state: State,
+  reader: Reader,
+  code: Str,
+  draft: Edition,
+  source: Brief,
+  fingerprint: Str,
+) {
+  if draft.fingerprint() != fingerprint
+      or not briefing.is_current(state, reader, code, draft, source) {
     fail error.conflict("The draft has changed. Look at it again.", code: "draft_changed")
   }
 

@@ -1,8 +1,10 @@
 // What the scripts share.
+import error
 import exec
 import io
 import json { Json }
 import settings
+import tasks
 import web
 
 pub data Joined is Json { token: Text }
@@ -38,4 +40,28 @@ pub fn get(api: web.Client, path: Url) -> json.Doc {
 
 pub fn must(holds: Bool, what: Literal) {
   if not holds { panic(what) }
+}
+
+// ## The largest film
+
+pub const credit_count = 10_000
+const writers = 50
+
+pub data Made is Json { id: Text }
+
+// Calls `write` for each credit, several at a time so that they share the disk's syncs.
+pub fn for_each_credit(write: concurrent fn(Int) -> Text fails error.Error) -> List<Text> {
+  share = credit_count / writers
+  tasks
+    .map_index(writers, writer => List.filled_by(share, at => write(writer * share + at)))
+    .flat_map(part => part)
+}
+
+// It has 200 characters, and most of them take four bytes.
+pub fn longest_label(at: Int) -> Text { "𠮷".repeat(195) + at.zero_pad(5) }
+
+pub fn release(api: web.Client, film: Str) {
+  draft = get(api, "/films/{film}/territories/FR/draft")
+  approval = json.object().put("fingerprint", draft.at("fingerprint").text())
+  _ = api.post_json<json.Tree>("/films/{film}/territories/FR/releases", approval.finish())
 }

@@ -1,28 +1,10 @@
 // Takes the largest film that the limits allow through the built server, with real sockets and
 // files: a conflict, a release, a kill, a correction, and the longest report.
-import error
 import exec
-import json { Json }
+import json
 import settings
-import tasks
 import web
-import ./harness { get, Joined, must, put, start }
-
-const credit_count = 10_000
-const writers = 50
-
-data Made is Json { id: Text }
-
-// Calls `write` for each credit, several at a time so that they share the disk's syncs.
-fn for_each_credit(write: concurrent fn(Int) -> Text fails error.Error) -> List<Text> {
-  share = credit_count / writers
-  tasks
-    .map_index(writers, writer => List.filled_by(share, at => write(writer * share + at)))
-    .flat_map(part => part)
-}
-
-// It has 200 characters, and most of them take four bytes.
-fn longest_label(at: Int) -> Text { "𠮷".repeat(195) + at.zero_pad(5) }
+import ./harness { for_each_credit, get, Joined, longest_label, Made, must, put, release, start }
 
 fn enter_credit(api: web.Client, film: Str, at: Int) -> Text {
   name = longest_label(at)
@@ -58,12 +40,6 @@ fn make_long_conflicts(api: web.Client, film: Str, ids: [Text], links: [Text]) {
     _ = promise(api, film, ids[at], json.object().put("kind", "before").put("other", ids[40]))
     _ = promise(api, film, ids[at], json.object().put("kind", "min_size").put("size", 2))
   }
-}
-
-fn release(api: web.Client, film: Str) {
-  draft = get(api, "/films/{film}/territories/FR/draft")
-  approval = json.object().put("fingerprint", draft.at("fingerprint").text())
-  _ = api.post_json<json.Tree>("/films/{film}/territories/FR/releases", approval.finish())
 }
 
 fn main() {
