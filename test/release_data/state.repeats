@@ -1,0 +1,1 @@
+†ttÈcáª·‚Q• —Ùooí§Pö±ßKû”ò%^Ç£¯õÑ
