@@ -9,7 +9,7 @@ An HTTP service that builds and releases an animated film's credits for each ter
 
 It listens on 127.0.0.1:8080 and saves in data/. Set `HOST`, `PORT` or `DATA` to change that.
 
-**Before you open it to the world, sign up the producers' accounts, and set `PRODUCERS`.** Anyone may sign up, so that contributors can proof from home, and whoever has a film can fill the machine: 40 releases of the largest take 2 GB of disk. `PRODUCERS=pat,lee` lists the accounts that may start a film, matched as at login. If it's unset anyone may, and if it's empty nobody may. A listed name that nobody has signed up goes to whoever takes it first, unless it has an `@`, and a name with a comma can't be listed. Films that exist are unaffected.
+**Before you open it to the world, sign up the producers' accounts, and set `PRODUCERS`.** Anyone may sign up, so that contributors can proof from home, and whoever has a film can fill the machine: 40 releases of the largest take 2 GB of disk, or more with headings. `PRODUCERS=pat,lee` lists the accounts that may start a film, matched as at login. If it's unset anyone may, and if it's empty nobody may. A listed name that nobody has signed up goes to whoever takes it first, unless it has an `@`, and a name with a comma can't be listed. Films that exist are unaffected.
 
 Here one person takes a film from nothing to a release:
 
@@ -122,30 +122,32 @@ A release keeps the order and headings that it was made with. Changing the runni
 The proofs take the store's library on trust, and say nothing of a request that panics, which saves nothing.
 
 **Proved of every route,** including any that's added later. Most of these are also checked at each change.
-- A release has each credit that's on record for its territory exactly once, spelled as recorded, and nobody else. It keeps every condition on record there, ends within the allotted frames, and draws no name over another.
+- A release has each credit that's on record for its territory exactly once, spelled as recorded, and nobody else. It keeps every condition on record there, ends within the allotted frames, and draws no name or heading over another.
+- If the film has departments, each unbroken stretch of one in a release's roll has that department's heading in the row above its first name, and there are no other headings. So the nearest heading above each name is its own. The order of the names is only tested.
 - Each name in a release was proofed or waived. No two in one role have the same account, or the same name unless both have accounts.
 - No film is started by an account that fails the check against `PRODUCERS`. That the check reads the setting rightly, and passes just the accounts that it names, is only tested.
 - Only the producer releases. A release takes the next number, has the fingerprint of its own edition, and is never changed or removed.
-- Only a studio's coordinators enter, change or withdraw its credits and conditions, apart from proofing. Only a name's contributor approves it, and only the producer waives that, appoints coordinators or sets a territory.
-- No credit is given a name or a role without a character that can be seen. Which characters those are is only tested.
+- Only a studio's coordinators enter, change or withdraw its credits and conditions, apart from proofing. Only a name's contributor approves it, and only the producer waives that, appoints coordinators, or sets a territory or the running order.
+- No credit is given a name, a surname or a role without a character that can be seen. Which characters those are is only tested.
 - A condition names credits that exist. Once it's in force in a territory, nobody but its own studio can end that, whichever credit they change or withdraw. Nor can another studio take either credit from the account that it has, or change its role, apart from retyping it. An entry's name isn't covered, and neither is the first account that it's given.
 
 **Proved of the functions that routes call.** That a route passes them the right things, and sends what they return, is only tested.
-- A territory's brief has its settings, and just the credits and conditions that apply there.
-- The service's check passes every edition that keeps the first rule above, follows the territory's settings and has no gap between one name and the next, and no other. That the first name starts at frame 0, and at the top of its card, is only tested. `is_current` is that check against today's rows. `awaiting_proof` has just the names that are neither proofed nor waived.
-- For an edition that passed the check, the cards and the roll have each line once, in order, with its name, role, size and times. Names are in one card exactly if they're on the screen together, and the total is when the last has gone. The JSON of that part of a reply reads back as it was written.
+- A territory's brief has its settings, the film's running order, and just the credits and conditions that apply there.
+- The service's check passes every edition that keeps the first two rules above, follows the territory's settings and has no gap between one name or heading and the next, and no other. That the first of them starts at frame 0, and at the top of its card, is only tested. `is_current` is true only if that check passes against today's rows. If the film has no departments, and had none for that release, it's just that check. `awaiting_proof` has just the names that are neither proofed nor waived.
+- For an edition that passed the check, the cards and the roll have each line once, in order, with its name, role, size and times. The roll lists each heading in order, one row above its name, and starts with its first row. Names are in one card exactly if they're on the screen together, and the total is when the last has gone. The JSON of that part of a reply reads back as it was written.
 - Each credit and condition that a report of conflicts lists has the studio that entered it. That it lists the right ones is only tested.
 - A contributor's list has all of their own credits and all the conditions on those, and nothing else. They can always proof their own name, in any spelling that a name may have, and the reply depends on no other entry or condition. That doesn't cover how long it takes.
-- Apart from those two, and the store's own rules and indexes, a film's territories, credits, conditions and releases can be read only for its producer and coordinators. `GET /films` lists only films that the caller has a part in.
+- Apart from those two, and the store's own rules and indexes, a film's territories, running order, credits, conditions and releases can be read only for its producer and coordinators. `GET /films` lists only films that the caller has a part in.
 
 **Checked at run time:** the code that arranges an edition isn't proved, so the check is run on every draft. Each change is checked for the quotas, and that no studio enters the same person twice in a role.
 
 **Only tested:**
-- The arranger, against a model that tries every edition of up to five credits, with various roles and timings. That covers that a reported conflict is real and the conditions it cites cause it, that sizes and times are the least, and the grouping by role. The model shares the arranger's rule for who gets a card, so a conflict is only real under that rule.
+- The arranger, against a model that tries every edition of up to five credits, with various roles, departments, surnames and timings. That covers that a reported conflict is real and the conditions it cites cause it, that sizes and times are the least, that names follow the running order, and `unlisted_roles` and `overrides`. The model shares the arranger's rules for who gets a card and that the roll isn't reordered, so a conflict is only real under those rules.
 - That cards are shared only as far as time demands. The model tries every cut in random editions of up to 105 names, and compares the names whose terms are alike.
-- Which spellings count as the same name or role, and the size of a report of conflicts.
+- That a new running order or surname ends `is_current` where it moves a name, and that such a release can be replaced. Also which running orders are refused, and the order of the alphabet.
+- Which spellings count as the same name, role or heading, and the size of a report of conflicts.
 - That a name with an `@` can't sign up, that whoever does sign up can be credited and appointed, and that an older account with an address can't be. The compiler checks just that only `PRODUCERS` is matched by `any_by_name`, the lookup that finds such an account.
 - That valid requests are accepted, and that a credit may leave any territory where no condition depends on it.
 - That a release has the fingerprint that the producer sent, and that different editions have different fingerprints.
 - Whole replies. Random films are released, and their JSON is judged by the table of terms above. Every route is tried for whether a contributor can tell that someone else's entry or condition exists, and for whether it keeps films apart.
-- The list of corrections, races, and crashes. test/run.stet takes a film of 10,000 credits through the built server, and test/upgrade.stet and test/addresses.stet start it on data that earlier builds saved.
+- The list of corrections, races, and crashes. test/run.stet and test/departments.stet take films of 10,000 credits through the built server, and test/upgrade.stet, test/addresses.stet and test/old_releases.stet start it on data that earlier builds saved.

@@ -101,9 +101,18 @@ pub fn own_credits(state: State, caller: SignedIn<Text>, film: Str) -> List<OwnC
 
   reader = private_rows.read_as(film)
   rows = state.credits.all_with_key(it => it.contributor, (caller.id, film)).to_list()
-  rows.map((((_, id), row)) => {
+  prove every id: Text {
+    if is_own(state, caller.id, film, id) {
+      any (key, _) in rows { key.1 == id }
+    }
+  }
+
+  found = rows.map((((_, id), row)) => {
     OwnCredit { id, entry: open(row, reader), clauses: clauses_on(state, reader, id) }
   })
+
+  prove every i in 0..rows.size { found[i].id == rows[i].0.1 }
+  found
 }
 
 fn clauses_on(state: State, reader: Reader, credit: Str) -> List<(Text, Clause)> {

@@ -23,6 +23,10 @@ spec fn Department.lists(self, key: Str) -> Bool {
 }
 
 pub fn RunningOrder.heading_of(self, department: Int) -> Label {
+  // The check and the arranger both call this, so only this claim would show a slip.
+  claim result
+    == if 0 <= department < @departments.size { @departments[department].heading } else { @others }
+
   @departments.get(department)?.heading else @others
 }
 
@@ -33,7 +37,10 @@ pub fn RunningOrder.departments_of(self, roles: [Str]) -> List<Int> {
   by_key = @departments_by_key()
   var as_typed = Map<Text, Int>()  // since a key is slow to make, and most roles recur
   var found = List<Int>()
-  for role in roles {
+  for at, role in roles {
+    invariant every typed, department in as_typed { department == @department_of(typed) }
+    invariant found.size == at and every i in 0..at { found[i] == @department_of(roles[i]) }
+
     found.push(
       as_typed.get_or_insert_by(role, () => by_key.get(label_key(role)) else @departments.size)
     )
@@ -43,8 +50,16 @@ pub fn RunningOrder.departments_of(self, roles: [Str]) -> List<Int> {
 }
 
 fn RunningOrder.departments_by_key(self) -> Map<Text, Int> {
+  claim every key: Text {
+    result.get(key) == @departments.find_where(it => it.lists(key))
+  }
+
   var by_key = Map<Text, Int>()
   for at, department in @departments {
+    invariant every key: Text {
+      by_key.get(key) == @departments[..at].find_where(it => it.lists(key))
+    }
+
     for role in department.roles { _ = by_key.get_or_insert(label_key(role), at) }
   }
 

@@ -154,6 +154,18 @@ pub spec fn is_headed(order: RunningOrder, lines: [Line]) -> Bool {
   }
 }
 
+// Rule 14 of NOTES.md, as the audience sees it: the nearest heading above a name is its own.
+pub proof fn is_under_own_heading(order: RunningOrder, lines: [Line], at: Int) {
+  require is_headed(order, lines) and not order.departments.is_empty()
+  require 0 <= at < lines.size and lines[at].place is :roll
+  claim any top in 0..=at {
+    lines[top].heading == order.heading_of(order.department_of(lines[at].credit.role))
+      and every i in top + 1..=at { lines[i].heading is none }
+  }
+
+  if not opens_a_stretch(order, lines, at) { is_under_own_heading(order, lines, at - 1) }
+}
+
 spec fn is_read_before(a: Line, b: Line) -> Bool {
   a.start < b.start or (a.start == b.start and a.row < b.row)
 }
