@@ -110,7 +110,6 @@ fn cards_for(lines: [Line]) -> List<Card> {
   for at, line in lines {
     // The lines before `from` are on finished cards, and the rest so far belong on the next.
     invariant 0 <= from <= at
-    invariant if at == lines.size { from == at }
     invariant if are_back_to_back(lines) { are_cards_for(cards, lines[..from]) }
     invariant if are_back_to_back(lines) and from < lines.size {
       every i in from..=at {

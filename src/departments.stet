@@ -56,6 +56,7 @@ fn RunningOrder.departments_by_key(self) -> Map<Text, Int> {
 
   var by_key = Map<Text, Int>()
   for at, department in @departments {
+    // The map covers just the departments so far.
     invariant every key: Text {
       by_key.get(key) == @departments[..at].find_where(it => it.lists(key))
     }
