@@ -30,7 +30,7 @@
 - An edition is approved when each name is proofed or waived and the producer releases it. The studios don't sign off.
 - All staff see all terms, whichever studio promised them.
 - A later condition leaves a release as it was, and out of date.
-- Whether a change of running order or surname has moved a name is judged under today's conditions. So a change that the contracts overrule leaves a release current, and so does one that's undone. If the draft is in conflict, any change in where the running order alone would put the names ends `is_current`.
+- Whether a change of running order or surname has moved a name is judged under today's conditions. So a change that the contracts overrule leaves a release current for as long as they do, and undoing a change makes it current again. If the draft is in conflict, any change in where the running order alone would put the names ends `is_current`.
 - A credit belongs to the studio that entered it. Any studio may put a condition on it. A studio that has promised the same credit has no hold on the entry until it does.
 - A studio is known by its exact spelling in its coordinators' appointments.
 - A credit can't be withdrawn while a condition names it, or taken out of a territory in which a condition that's on it, or names it as the `other`, applies. That includes territories which may be added later, so a credit can't go from all territories to a list while a condition depends on it in all of them.
