@@ -2,7 +2,7 @@
 
 ## Open questions for the owner
 
-- **Should withdrawing a condition end `is_current`, if it had taken a name out of the running order?** Here it doesn't, just as before there were departments. The release still meets every contract, though the new draft is in another order, and may be released. The alternative is that a film with departments is current only while its release equals its draft.
+- **How should `also` release a territory whose draft differs from the one in the path?** The ticket has it release each current draft, but the request carries one fingerprint, and rule 5 lets the producer release only a draft that they saw. Otherwise a name that's shown only in Belgium could be respelled by its contributor, and released for good, with nobody having looked. So rule 5 is kept: such a request gets 409 `draft_changed`, and that territory has to be released by itself. That leaves out any territory with its own dubbing cast, say. To include those, either `also` takes a fingerprint for each territory, which keeps the rule, or rule 5 is limited to the territory in the path.
 
 ## Rules that must always hold
 
@@ -22,6 +22,7 @@
 14. With departments, every name in the roll is under its own department's heading, and every heading has a name directly under it.
 15. Only the producer sets the running order, and only staff see it.
 16. A release that the running order or a surname has put out of date is never refused a replacement as `already_released`.
+17. A request makes all of its releases or none of them, even across a crash.
 
 ## Other rules
 
@@ -29,7 +30,9 @@
 - Only `@` itself is refused at sign-up. `ann＠example.org`, with a full-width sign, may sign up and be named, and is never matched with `ann@example.org`.
 - An edition is approved when each name is proofed or waived and the producer releases it. The studios don't sign off.
 - All staff see all terms, whichever studio promised them.
-- A later condition leaves a release as it was, and out of date.
+- A later condition leaves a release as it was, and out of date. Withdrawing one doesn't by itself end `is_current`, even if the draft is then in another order.
+- The producer has seen the draft of a territory in `also` if it puts just the same on the screen as the one whose fingerprint they sent. Its allotted frames, other settings and conditions may differ. That's asked last, and only if the request would otherwise release it, so any other refusal comes first, wherever it's listed.
+- A territory in `also` whose draft is its latest release is skipped even if a name there awaits proof again, or it has 100 releases. It isn't if someone there is now credited twice, since its draft is then in conflict.
 - Whether a change of running order or surname has moved a name is judged under today's conditions. So a change that the contracts overrule leaves a release current for as long as they do, and undoing a change makes it current again. If the draft is in conflict, any change in where the running order alone would put the names ends `is_current`.
 - A credit belongs to the studio that entered it. Any studio may put a condition on it. A studio that has promised the same credit has no hold on the entry until it does.
 - A studio is known by its exact spelling in its coordinators' appointments.
