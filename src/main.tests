@@ -497,11 +497,11 @@ test "an overrun lists its credits' studios, and an arranged draft has none" wit
     crew = start_film()
     ann = crew.enter(crew.nora, credit_form("Ann", "Painter"))
     _ = crew.promise(crew.sam, ann, :on_card)
-    crew.allot_france(71)
+    crew.allot("FR", 71)
     expect crew.sole_conflict() == "too_long: Ann of North, on_card of South"
     expect crew.draft("FR").int_at("conflicts.0.needed_frames") == 72
 
-    crew.allot_france(72)
+    crew.allot("FR", 72)
     draft = crew.draft("FR")
     expect draft.text_at("status") == "arranged" and draft.int_at("awaiting_proof.size") == 1
     expect not draft.contains("studio")
@@ -510,7 +510,7 @@ test "an overrun lists its credits' studios, and an arranged draft has none" wit
 
 // Each card's names, run together, and then how long the edition is.
 fn Crew.cards_within(self, frames: Int) -> Text {
-  @allot_france(frames)
+  @allot("FR", frames)
   draft = @draft("FR")
   cards = List.filled_by(draft.int_at("edition.cards.size"), card => {
     lines = "edition.cards.{card}.lines"
@@ -537,7 +537,7 @@ test "one frame too few costs just two people a card of their own" with scenario
     expect crew.cards_within(503) == "A B C D E FGH in 432"
     expect crew.cards_within(144) == "ABCD EFGH in 144"
 
-    crew.allot_france(143)
+    crew.allot("FR", 143)
     expect crew.draft("FR").text_at("conflicts.0.kind") == "too_long"
     expect crew.draft("FR").int_at("conflicts.0.needed_frames") == 144
   })
@@ -773,6 +773,36 @@ test "a later correction is a new release, and the first stays as it was" with s
   })
 }
 
+fn Crew.allot(self, code: Str, frames: Int) {
+  settings = json.object().put("frames", frames).finish()
+  expect @pat.put("{@film}/territories/{code}", settings).status() == 200
+}
+
+fn Crew.release_alone(self, code: Str) -> Reply {
+  @pat.post("{@film}/territories/{code}/releases", approval_of(@draft(code)))
+}
+
+// Gives a territory all the releases that it may have. The last is current.
+fn Crew.use_up_releases(self, code: Str) {
+  for number in 1..=100 {
+    @allot(code, 1_000 + number)
+    expect @release_alone(code).int_at("number") == number
+  }
+}
+
+test "a territory's 101st release is refused" with scenarios {
+  with_server(() => {
+    crew = start_film()
+    crew.use_up_releases("FR")
+    expect crew.release_alone("FR").text_at("error") == "already_released"
+
+    crew.allot("FR", 2_000)
+    refusal = crew.release_alone("FR")
+    expect refusal.status() == 409
+    expect refusal.body == `{"error":"conflict","message":"A territory may have 100 releases."}`
+  })
+}
+
 // ## The running order
 
 const usual_order = `{"departments":[{"heading":"Direction","roles":["Director"]},`
@@ -882,7 +912,7 @@ test "each department is headed in the roll, and its heading takes time" with sc
     expect crew.draft("FR").body == plain.body
 
     crew.set_order(usual_order)
-    crew.allot_france(161)
+    crew.allot("FR", 161)
     expect crew.sole_conflict() == "too_long: "
     expect crew.draft("FR").int_at("conflicts.0.needed_frames") == 162
   })
@@ -905,13 +935,13 @@ test "a department that a contract splits is headed again, and an overrun cites 
         .replace(sam, "S")
       == `[{"id":"C","studio":"South","credit":"M","term":{"kind":"before","other":"S"}}]`
 
-    crew.allot_france(167)
+    crew.allot("FR", 167)
     expect crew.sole_conflict() == "too_long: Mia Ek of North, Sam Orr of North, before of South"
     expect crew.draft("FR").int_at("conflicts.0.needed_frames") == 168
 
     // This one reorders a department, which takes no time.
     _ = crew.promise(crew.nora, crew.enter_waived("Zed", "Caterer"), before(uma))
-    crew.allot_france(173)
+    crew.allot("FR", 173)
     expect crew.draft("FR").int_at("conflicts.0.conditions.size") == 1
     expect crew.draft("FR").text_at("conflicts.0.conditions.0.id") == splitter
   })
@@ -1124,10 +1154,10 @@ test "what a release sends has each credit once, keeps each promise and fits" wi
 
       // With too little time at first, it's given just what it asks for, and so shares cards.
       var frames = if rng.below(2) == 0 { 1 } else { 5_000 }
-      crew.allot_france(frames)
+      crew.allot("FR", frames)
       if crew.draft("FR").contains("too_long") {
         frames = crew.draft("FR").int_at("conflicts.0.needed_frames")
-        crew.allot_france(frames)
+        crew.allot("FR", frames)
       }
 
       draft = crew.draft("FR")
@@ -1158,11 +1188,6 @@ test "what a release sends has each credit once, keeps each promise and fits" wi
 
     expect released >= 4
   })
-}
-
-fn Crew.allot_france(self, frames: Int) {
-  settings = json.object().put("frames", frames).finish()
-  expect @pat.put("{@film}/territories/FR", settings).status() == 200
 }
 
 // Has any of the studios enter each of six credits and some conditions, and returns their ids with

@@ -12,6 +12,7 @@ import ./briefing { awaiting_proof, brief_for }
 import ./corrections { Corrections }
 import ./cue_sheet { CueSheet }
 import ./edition { Edition }
+import ./rules
 import ./scope { Code }
 import ./state { database, open, Release, State }
 import ./twins
@@ -41,53 +42,81 @@ fn create(caller: SignedIn<Text>, request: Request, film: Str, code: Code, form:
   draft = database.read(request, state => {
     insider = access.reading(state, caller, film)
     insider.must_produce()
-    brief = error.found(brief_for(state, insider.reader, code))
-    arranged = arrange(brief) catch _ { return none }
-    some((arranged, brief))
+    draft_for(state, insider.reader, code)
   })
 
   database.write(request, caller, (state, tx) => {
     insider = access.writing(state, tx, film)
     insider.must_produce()
-    (approved, source) =
-      draft else fail error.conflict("The draft has conflicts.", code: "in_conflict")
-    must_be_ready(state, insider.reader, code, approved, source, form.fingerprint)
+    approved = draft else fail in_conflict()
+    must_be_ready(state, insider.reader, code, approved, form.fingerprint)
 
-    number = state.releases.count_under((film, code)) + 1
     release = Release { at: tx.now, fingerprint: form.fingerprint, note: form.note }
-    state.releases.insert((film, code, number), Private(film, release))
-    state.editions.insert((film, code, number), Private(film, approved))
+    number = save(edit state, film, code, release, approved.edition)
     Created(summary_of(number, release)).respond()
   })
 }
 
-// The film may have changed since `draft` was arranged from `source`, so this checks it against the
-// rows again.
-fn must_be_ready(
-  state: State,
-  reader: Reader,
-  code: Str,
-  draft: Edition,
-  source: Brief,
-  fingerprint: Str,
-) {
-  if draft.fingerprint() != fingerprint
-      or not briefing.is_current(state, reader, code, draft, source) {
-    fail error.conflict("The draft has changed. Look at it again.", code: "draft_changed")
-  }
+// An edition, and the brief that it was arranged from.
+data Draft { edition: Edition, source: Brief }
 
-  if not twins.among(state, reader, draft.credits()).is_empty() {
-    fail error.conflict("Someone is credited twice.", code: "in_conflict")
-  }
+// Returns none if the territory's conditions conflict.
+fn draft_for(state: State, reader: Reader, code: Str) -> Draft? {
+  source = error.found(brief_for(state, reader, code))
+  arranged = arrange(source) catch _ { return none }
+  Draft { edition: arranged, source }
+}
 
-  if not awaiting_proof(state, reader, draft.lines).is_empty() {
-    fail error.conflict("Some names haven't been proofed.", code: "awaiting_proof")
-  }
+fn in_conflict() -> error.Error {
+  error.conflict("The draft has conflicts.", code: "in_conflict")
+}
 
-  latest = state.releases.all().under((reader.owner, code)).reversed().limit(1).values()
-  if latest.any(row => open(row, reader).fingerprint == fingerprint) {
+fn draft_changed() -> error.Error {
+  error.conflict("The draft has changed. Look at it again.", code: "draft_changed")
+}
+
+fn must_be_ready(state: State, reader: Reader, code: Str, draft: Draft, fingerprint: Str) {
+  if draft.edition.fingerprint() != fingerprint { fail draft_changed() }
+  must_be_sound(state, reader, code, draft)
+  must_be_proofed(state, reader, draft.edition)
+  if is_latest(state, reader, code, fingerprint) {
     fail error.conflict("This draft is already the latest release.", code: "already_released")
   }
+}
+
+// The film may have changed since the draft was arranged, so this checks it against the rows again.
+fn must_be_sound(state: State, reader: Reader, code: Str, draft: Draft) {
+  if not briefing.is_current(state, reader, code, draft.edition, draft.source) {
+    fail draft_changed()
+  }
+
+  if not twins.among(state, reader, draft.edition.credits()).is_empty() {
+    fail error.conflict("Someone is credited twice.", code: "in_conflict")
+  }
+}
+
+fn must_be_proofed(state: State, reader: Reader, shown: Edition) {
+  if not awaiting_proof(state, reader, shown.lines).is_empty() {
+    fail error.conflict("Some names haven't been proofed.", code: "awaiting_proof")
+  }
+}
+
+fn is_latest(state: State, reader: Reader, code: Str, fingerprint: Str) -> Bool {
+  latest = state.releases.all().under((reader.owner, code)).reversed().limit(1).values()
+  latest.any(row => open(row, reader).fingerprint == fingerprint)
+}
+
+// Returns the release's number. The store's rules have the same quota, but they're asked only at
+// the end of the change, and don't say which territory is full.
+fn save(edit state: State, film: Str, code: Str, release: Release, shown: Edition) -> Int {
+  number = state.releases.count_under((film, code)) + 1
+  if number > rules.max_releases {
+    fail error.conflict("A territory may have {rules.max_releases} releases.")
+  }
+
+  state.releases.insert((film, code, number), Private(film, release))
+  state.editions.insert((film, code, number), Private(film, shown))
+  number
 }
 
 data ReleasesReply is Json { releases: List<Summary> }

@@ -247,6 +247,8 @@ pub fn releases_are_labeled(before: State, after: State, reader_for: fn(Str) -> 
 
 // ## Refusals
 
+pub const max_releases = 100  // in each territory
+
 // An honest request may break one of these rules, and gets 409. Put any new one here, where
 // privacy.stet proves that it never refuses a contributor.
 pub fn guard_requests(before: State, after: State, reader_for: fn(Str) -> Reader, edit tx: Tx) {
@@ -324,7 +326,7 @@ fn guard_quotas(before: State, after: State, edit tx: Tx) {
     "releases per territory",
     releases.all_changes(
       before.releases,
-      ((film, code, _), _, _) => releases.count_under((film, code)) <= 100,
+      ((film, code, _), _, _) => releases.count_under((film, code)) <= max_releases,
     ),
     message: "A territory may have 100 releases.",
   )
