@@ -36,6 +36,13 @@ pub fn Edition.fingerprint(self) -> Text { codec.hex(sha256.sha256(json.encode(s
 
 pub fn Edition.credits(self) -> List<Credit> { @lines.map(line => line.credit) }
 
+// Whether the two put just the same on the screen, whatever time their territories have to spare.
+pub fn Edition.looks_like(self, other: Edition) -> Bool {
+  @lines == other.lines
+    and (@territory.roll_row_frames == other.territory.roll_row_frames
+      or @lines.all(line => line.place is :card))
+}
+
 // The frame at which this line's heading appears, or the line itself if it has none.
 pub fn Line.top(self, territory: Territory) -> Int {
   claim result == top_of(territory, self)

@@ -631,6 +631,13 @@ test "the producer can waive the proof of a name that they've seen" with scenari
   })
 }
 
+// two_worlds can't make up a valid `also`, so it has to be shown this request.
+fn Crew.expect_no_release_by(self, contributor: TestClient) {
+  body = `{"fingerprint":"guessed","also":["JP"]}`
+  expect contributor.post(@releases(), body).status() == 404
+  expect anonymous().post(@releases(), body).status() == 401
+}
+
 test "a contributor sees their own terms, and can't tell what anyone else's are" with scenarios {
   set_time_limit(5m)
   two_worlds.run(with_server, worlds => {
@@ -647,6 +654,7 @@ test "a contributor sees their own terms, and can't tell what anyone else's are"
     own = ann.get("{crew.film}/my-credits")
     expect own.int_at("credits.size") == 1 and own.int_at("credits.0.conditions.size") == 1
     expect own.text_at("credits.0.conditions.0.term.kind") == "as_long_as"
+    crew.expect_no_release_by(ann)
   })
 }
 
@@ -661,6 +669,7 @@ test "a contributor can't tell who else is credited, even by taking their name" 
     his = crew.enter(crew.sam, `{"name":"Bob","role":"Director","contributor":"bob"}`)
     _ = crew.promise(crew.sam, his, :alone)
     expect bob.put("{crew.film}/my-credits/{his}/proof", spelled("secret star")).status() == 200
+    crew.expect_no_release_by(bob)
   })
 }
 
@@ -737,10 +746,14 @@ test "two accounts with one name may have the same role" with scenarios {
   })
 }
 
+fn Crew.waive(self, id: Str, name: Str) {
+  expect @pat.put("{@film}/credits/{id}/waiver", spelled(name)).status() == 200
+}
+
 // Enters a credit whose proof is waived, and returns its id.
 fn Crew.enter_waived(self, name: Str, role: Str = "Painter") -> Text {
   id = @enter(@nora, credit_form(name, role))
-  expect @pat.put("{@film}/credits/{id}/waiver", spelled(name)).status() == 200
+  @waive(id, name)
   id
 }
 
@@ -800,6 +813,188 @@ test "a territory's 101st release is refused" with scenarios {
     refusal = crew.release_alone("FR")
     expect refusal.status() == 409
     expect refusal.body == `{"error":"conflict","message":"A territory may have 100 releases."}`
+  })
+}
+
+// ## Several territories at once
+
+const trio: List<Text> = ["FR", "BE", "CH"]
+
+// Gives the film those three, with the same credits, and returns the ids of Mia and Wes.
+fn Crew.set_up_trio(self) -> (Text, Text) {
+  for code in trio { @allot(code, 2_400) }
+  (@enter_waived("Mia Ek", "Mixer"), @enter_waived("Wes Poe", "Writer"))
+}
+
+fn approval_with(draft: Reply, also: [Text], note: Text? = none) -> Text {
+  fingerprint = draft.text_at("fingerprint")
+  json.object().put("fingerprint", fingerprint).put("note", note).put("also", copy also).finish()
+}
+
+fn Crew.release_with(self, also: [Text], note: Text? = none) -> Reply {
+  @pat.post(@releases(), approval_with(@draft("FR"), also, note))
+}
+
+fn Crew.release_counts(self) -> List<Int> {
+  trio.map(code => @pat.get("{@film}/territories/{code}/releases").int_at("releases.size"))
+}
+
+fn Crew.rename(self, id: Str, name: Str) {
+  expect @nora.patch("{@film}/credits/{id}", spelled(name)).status() == 200
+}
+
+// A 409's error, and the territory that its message names, if it does.
+fn refusal_of(reply: Reply) -> Text {
+  expect reply.status() == 409
+  named = trio.filter(code => reply.text_at("message").contains(code))
+  ([reply.text_at("error")] + named).join(" ")
+}
+
+test "several territories are released at once, with one note and time" with scenarios {
+  with_server(() => {
+    crew = start_film()
+    _ = crew.set_up_trio()
+    reply = crew.release_with(["CH", "BE"], "Premiere")
+    expect reply.status() == 201 and reply.int_at("number") == 1
+    expect reply.json_at("also") == `[{"territory":"CH","number":1},{"territory":"BE","number":1}]`
+
+    for _ in 0..2 {
+      expect crew.release_counts() == [1, 1, 1]
+      for code in trio {
+        release = crew.release_in(code)
+        expect release.int_at("edition.frames") == 132 and crew.is_current(code)
+        expect release.text_at("note") == "Premiere"
+        expect release.text_at("released_at") == reply.text_at("released_at")
+      }
+
+      power_loss()
+      start([])
+    }
+  })
+}
+
+test "each territory gets its own next number and corrections" with scenarios {
+  with_server(() => {
+    crew = start_film()
+    (mia, _) = crew.set_up_trio()
+    alone = crew.release_alone("BE")
+    expect alone.status() == 201 and not alone.contains("also")
+
+    crew.rename(mia, "Mia Eck")
+    crew.waive(mia, "Mia Eck")
+    reply = crew.release_with(["BE", "CH"])
+    expect reply.int_at("number") == 1
+    expect reply.json_at("also") == `[{"territory":"BE","number":2},{"territory":"CH","number":1}]`
+    expect crew.release_in("BE", 2).json_at("corrections").replace(mia, "M")
+      == `{"added":[],"removed":[],"changed":[{"was":{"id":"M","name":"Mia Ek","role":"Mixer"},`
+        + `"now":{"id":"M","name":"Mia Eck","role":"Mixer"}}]}`
+    expect roll_of(crew.release_in("BE")) == "Mia Ek, Wes Poe in 132" and not crew.is_current("BE")
+  })
+}
+
+test "a territory whose draft is its latest release is skipped" with scenarios {
+  with_server(() => {
+    crew = start_film()
+    _ = crew.set_up_trio()
+    expect crew.release_alone("BE").status() == 201
+    reply = crew.release_with(["BE", "CH"])
+    expect reply.status() == 201 and reply.json_at("also") == `[{"territory":"CH","number":1}]`
+    expect crew.release_counts() == [1, 1, 1]
+  })
+}
+
+test "nothing is released along with a draft that's already released" with scenarios {
+  with_server(() => {
+    crew = start_film()
+    _ = crew.set_up_trio()
+    expect crew.release_with([]).json_at("also") == "[]"
+    expect refusal_of(crew.release_with(["BE"])) == "already_released"
+    expect crew.release_counts() == [1, 0, 0]
+  })
+}
+
+test "a conflict in one territory stops them all, and the refusal names it" with scenarios {
+  with_server(() => {
+    crew = start_film()
+    (mia, wes) = crew.set_up_trio()
+    for id in [mia, wes] { _ = crew.promise(crew.nora, id, :first, ["CH"]) }
+    expect refusal_of(crew.release_with(["BE", "CH"])) == "in_conflict CH"
+    expect crew.release_counts() == [0, 0, 0]
+
+    expect crew.release_with(["BE"]).status() == 201
+    expect crew.release_counts() == [1, 1, 0]
+  })
+}
+
+test "nothing is released along with a draft that has changed, or awaits proof" with scenarios {
+  with_server(() => {
+    crew = start_film()
+    (mia, _) = crew.set_up_trio()
+    stale = approval_with(crew.draft("FR"), ["BE"])
+    crew.rename(mia, "Mia Eck")
+    expect refusal_of(crew.pat.post(crew.releases(), stale)) == "draft_changed"
+    expect refusal_of(crew.release_with(["BE"])) == "awaiting_proof"
+    expect crew.release_counts() == [0, 0, 0]
+  })
+}
+
+test "only the producer lists other territories, which are the film's, up to 20 and each once"
+    with scenarios {
+  with_server(() => {
+    (crew, outsider) = (start_film(), sign_up("bo"))
+    _ = crew.set_up_trio()
+    many = List.filled_by(21, at => "T{at}")
+    for code in many { crew.allot(code, 2_400) }
+    for also in [["BE", "BE"], ["FR"], ["ZZ"], ["BE", "be"], many] {
+      expect crew.release_with(also).status() == 400
+    }
+
+    expect crew.release_with(["BE", "ZZ"]).text_at("error") == "unknown_territory"
+    for code in ["BE", "ZZ"] {
+      body = approval_with(crew.draft("FR"), [code])
+      expect crew.nora.post(crew.releases(), body).status() == 403
+      expect outsider.post(crew.releases(), body).status() == 404
+    }
+
+    expect crew.release_counts() == [0, 0, 0]
+    expect crew.release_with(many[..20]).int_at("also.size") == 20
+  })
+}
+
+test "a repeat gets the first reply, and releases nothing more" with scenarios {
+  with_server(() => {
+    crew = start_film()
+    _ = crew.set_up_trio()
+    pat = crew.pat.with_header("idempotency-key", "opening-night")
+    body = approval_with(crew.draft("FR"), ["BE", "CH"])
+    (first, second) = (pat.post(crew.releases(), body), pat.post(crew.releases(), body))
+    expect first.status() == 201 and second.status() == 201 and first.body == second.body
+    expect first.int_at("also.size") == 2 and crew.release_counts() == [1, 1, 1]
+  })
+}
+
+test "a territory isn't released with anything on the screen that the producer didn't see"
+    with scenarios {
+  difference = each(0..4)
+  with_server(() => {
+    (crew, ann) = (start_film(), sign_up("ann"))
+    (mia, wes) = crew.set_up_trio()
+    match difference {
+      0 => {
+        dubber = `{"name":"Ann","role":"Dubbing","contributor":"ann","territories":["BE"]}`
+        proof = "{crew.film}/my-credits/{crew.enter(crew.nora, dubber)}/proof"
+        expect ann.put(proof, spelled("Buy Ann's Book")).status() == 200
+      }
+      1 => _ = crew.nora.patch("{crew.film}/credits/{mia}", `{"territories":["FR","CH"]}`)
+      2 => _ = crew.promise(crew.sam, wes, before(mia), ["BE"])
+      else => _ = crew.pat.put("{crew.film}/territories/BE", `{"frames":2400,"roll_row_frames":1}`)
+    }
+
+    expect refusal_of(crew.release_with(["CH", "BE"])) == "draft_changed BE"
+    expect crew.release_counts() == [0, 0, 0]
+
+    expect crew.release_alone("BE").status() == 201
+    expect crew.release_with(["CH", "BE"]).json_at("also") == `[{"territory":"CH","number":1}]`
   })
 }
 

@@ -13,8 +13,9 @@ import ./corrections { Corrections }
 import ./cue_sheet { CueSheet }
 import ./edition { Edition }
 import ./rules
-import ./scope { Code }
+import ./scope { Code, Codes }
 import ./state { database, open, Release, State }
+import ./territories
 import ./twins
 
 pub fn add_routes(edit router: http.Router<Text>) {
@@ -28,9 +29,14 @@ pub fn add_routes(edit router: http.Router<Text>) {
   router.read("GET /films/:film/territories/:code/releases/:number", show)
 }
 
+type OtherCodes = List<Code>
+  where it.size <= 20 and Set.of(it).size == it.size, "must list up to 20 territories, each once"
+
 // `fingerprint` is that of the draft which the producer has looked at.
-data Form is Json { fingerprint: Text, note: Label? = none }
+data Form is Json { fingerprint: Text, note: Label? = none, also: OtherCodes? = none }
 data Summary is Json { number: Int, released_at: Moment, fingerprint: Text, note: Text? }
+data Numbered { territory: Text, number: Int }
+data CreatedReply is Json { summary: Flat<Summary>, also: List<Numbered>? }
 
 fn summary_of(number: Int, release: Release) -> Summary {
   Summary { number, released_at: release.at, fingerprint: release.fingerprint, note: release.note }
@@ -39,12 +45,17 @@ fn summary_of(number: Int, release: Release) -> Summary {
 fn create(caller: SignedIn<Text>, request: Request, film: Str, code: Code, form: Form) -> Response {
   // Arranging can be slow, so it's done before the change, which other writers have to wait for.
   // Nothing about the draft is refused until the change, so that a retry gets its first reply.
-  draft = database.read(request, state => {
+  (draft, others) = database.read(request, state => {
     insider = access.reading(state, caller, film)
     insider.must_produce()
-    draft_for(state, insider.reader, code)
+    own = draft_for(state, insider.reader, code)
+    codes = form.also else []
+    error.check(not codes.has(code), "`also` can't list the territory in the path.")
+    territories.must_exist(state, film, Codes.of(copy codes))
+    (own, codes.map(other => (other, draft_for(state, insider.reader, other))))
   })
 
+  // It's all one change, so a refusal or a crash leaves every territory as it was.
   database.write(request, caller, (state, tx) => {
     insider = access.writing(state, tx, film)
     insider.must_produce()
@@ -53,8 +64,59 @@ fn create(caller: SignedIn<Text>, request: Request, film: Str, code: Code, form:
 
     release = Release { at: tx.now, fingerprint: form.fingerprint, note: form.note }
     number = save(edit state, film, code, release, approved.edition)
-    Created(summary_of(number, release)).respond()
+    also = release_others(edit state, insider.reader, others, release, approved.edition)
+    Created(CreatedReply {
+      summary: Flat(summary_of(number, release)),
+      also: if form.also is none { none } else { also },
+    }).respond()
   })
+}
+
+// Releases these territories along with `first`, whose edition the producer has `seen`. A refusal's
+// message begins with the territory's code.
+fn release_others(
+  edit state: State,
+  reader: Reader,
+  drafts: [(Code, Draft?)],
+  first: Release,
+  seen: Edition,
+) -> List<Numbered> {
+  var released = List<Numbered>(), unseen = List<Text>()
+  for (code, arranged) in drafts {
+    draft = arranged else fail error.with_field(in_conflict(), code)
+    outcome = release_unless_latest(edit state, reader, code, draft, first) catch e {
+      fail error.with_field(e, code)
+    }
+
+    released.push(Numbered { territory: code, number: outcome else continue })
+    if not draft.edition.looks_like(seen) { unseen.push(code) }
+  }
+
+  // Rule 5 of NOTES.md. It comes last so that it takes the place of no other refusal.
+  if unseen.first() is some(code) {
+    refusal = error.conflict(
+      "This draft isn't the one that you saw. Look at it, and release it by itself.",
+      code: "draft_changed",
+    )
+    fail error.with_field(refusal, code)
+  }
+
+  released
+}
+
+// Returns the release's number, or none if the draft is already the latest release.
+fn release_unless_latest(
+  edit state: State,
+  reader: Reader,
+  code: Str,
+  draft: Draft,
+  first: Release,
+) -> Int? {
+  must_be_sound(state, reader, code, draft)
+  fingerprint = draft.edition.fingerprint()
+  if is_latest(state, reader, code, fingerprint) { return none }
+  must_be_proofed(state, reader, draft.edition)
+  save(edit state, reader.owner, code, Release { ..first, fingerprint }, draft.edition)
 }
 
 // An edition, and the brief that it was arranged from.
