@@ -998,6 +998,92 @@ test "a territory isn't released with anything on the screen that the producer d
   })
 }
 
+test "a territory that shows the same is released under its own settings and conditions"
+    with scenarios {
+  with_server(() => {
+    crew = start_film()
+    (mia, wes) = crew.set_up_trio()
+    _ = crew.promise(crew.sam, mia, before(wes), ["CH"])
+    crew.allot("BE", 131)
+    expect refusal_of(crew.release_with(["CH", "BE"])) == "in_conflict BE"
+
+    crew.allot("BE", 132)
+    expect crew.release_with(["CH", "BE"]).status() == 201
+    for code in trio {
+      (release, draft) = (crew.release_in(code), crew.draft(code))
+      expect release.json_at("edition") == draft.json_at("edition") and crew.is_current(code)
+      expect approval_of(release) == approval_of(draft)
+    }
+
+    expect crew.release_in("BE").int_at("edition.allotted_frames") == 132
+  })
+}
+
+fn Crew.enter_only_in(self, code: Str, name: Str, role: Str) -> Text {
+  form = json.object().put("name", name).put("role", role).put("territories", [code])
+  @enter(@nora, form.finish())
+}
+
+test "the refusal is that of the first territory that can't be released" with scenarios {
+  with_server(() => {
+    crew = start_film()
+    _ = crew.set_up_trio()
+    dubber = crew.enter_only_in("BE", "Bea", "Dubbing")
+    crew.allot("CH", 1)
+    expect refusal_of(crew.release_with(["BE", "CH"])) == "awaiting_proof BE"
+    expect refusal_of(crew.release_with(["CH", "BE"])) == "in_conflict CH"
+
+    // That the producer hasn't seen BE's draft matters only once nothing else is wrong.
+    crew.waive(dubber, "Bea")
+    expect refusal_of(crew.release_with(["BE", "CH"])) == "in_conflict CH"
+
+    crew.allot("CH", 2_400)
+    expect crew.nora.patch("{crew.film}/credits/{dubber}", `{"territories":["BE","CH"]}`).status()
+      == 200
+    expect refusal_of(crew.release_with(["CH", "BE"])) == "draft_changed CH"
+    expect crew.release_counts() == [0, 0, 0]
+  })
+}
+
+test "a territory with 100 releases is skipped, or refused in its turn" with scenarios {
+  with_server(() => {
+    crew = start_film()
+    _ = crew.set_up_trio()
+    crew.use_up_releases("BE")
+    expect crew.release_with(["BE"]).json_at("also") == "[]"
+
+    for code in ["FR", "BE"] { crew.allot(code, 2_000) }
+    crew.allot("CH", 1)
+    expect refusal_of(crew.release_with(["BE", "CH"])) == "conflict BE"
+    expect refusal_of(crew.release_with(["CH", "BE"])) == "in_conflict CH"
+
+    from_belgium = approval_with(crew.draft("BE"), ["FR", "CH"])
+    expect crew.pat.post("{crew.film}/territories/BE/releases", from_belgium).body
+      == crew.release_alone("BE").body
+    expect crew.release_counts() == [1, 100, 0]
+  })
+}
+
+test "a released draft is skipped if a name awaits proof again, but not if one is doubled"
+    with scenarios {
+  with_server(() => {
+    (crew, ann) = (start_film(), sign_up("ann"))
+    _ = crew.set_up_trio()
+    dubber = crew.enter_only_in("BE", "Ann", "Mixer")
+    crew.waive(dubber, "Ann")
+    expect crew.release_alone("BE").status() == 201
+
+    expect crew.nora.patch("{crew.film}/credits/{dubber}", `{"contributor":"ann"}`).status() == 200
+    expect refusal_of(crew.release_alone("BE")) == "awaiting_proof"
+    expect crew.release_with(["BE"]).json_at("also") == "[]"
+
+    expect ann.put("{crew.film}/my-credits/{dubber}/proof", spelled("Mia Ek")).status() == 200
+    crew.allot("FR", 2_000)
+    expect refusal_of(crew.release_with(["BE"])) == "in_conflict BE"
+    expect crew.release_counts() == [1, 1, 0]
+  })
+}
+
 // ## The running order
 
 const usual_order = `{"departments":[{"heading":"Direction","roles":["Director"]},`
@@ -1542,6 +1628,72 @@ test "whatever fails, an acknowledged release is kept and a retry doesn't make a
     start([])
     expect crew.pat.get(crew.releases()).int_at("releases.size") == 1
     expect crew.pat.get("{crew.releases()}/1").json_at("edition") == draft.json_at("edition")
+  })
+}
+
+test "two requests that overlap release no territory twice" with scenarios {
+  with_server(() => {
+    crew = start_film()
+    _ = crew.set_up_trio()
+    draft = crew.draft("FR")
+    replies = simulate(only: [], () => tasks.map_index(2, turn => {
+      if turn == 0 {
+        return crew.pat.post(crew.releases(), approval_with(draft, ["BE"]))
+      }
+
+      crew.pat.post("{crew.film}/territories/BE/releases", approval_with(draft, ["CH"]))
+    }))
+
+    if replies[0].int_at("also.size") == 1 {
+      expect refusal_of(replies[1]) == "already_released" and crew.release_counts() == [1, 1, 0]
+    } else {
+      expect replies[1].int_at("also.size") == 1 and crew.release_counts() == [1, 1, 1]
+    }
+  })
+}
+
+test "a condition in one territory comes after all of a request's releases, or stops them all"
+    with scenarios {
+  with_server(() => {
+    crew = start_film()
+    (mia, _) = crew.set_up_trio()
+    body = approval_with(crew.draft("FR"), ["BE", "CH"])
+
+    // Once the condition is acknowledged, the producer looks for the release.
+    replies = simulate(only: [], () => tasks.map_index(2, turn => {
+      if turn == 0 { return crew.pat.post(crew.releases(), body) }
+      _ = crew.promise(crew.sam, mia, :alone, ["CH"])
+      crew.pat.get(crew.releases())
+    }))
+
+    if replies[1].int_at("releases.size") == 1 {
+      expect replies[0].status() == 201 and crew.release_counts() == [1, 1, 1]
+      expect crew.is_current("BE") and not crew.is_current("CH")
+    } else {
+      expect refusal_of(replies[0]) == "draft_changed CH" and crew.release_counts() == [0, 0, 0]
+    }
+  })
+}
+
+test "whatever fails, a request makes all of its releases or none" with scenarios {
+  set_time_limit(5m)
+  with_server(() => {
+    crew = start_film()
+    _ = crew.set_up_trio()
+    draft = crew.draft("FR")
+    (pat, body) =
+      (crew.pat.with_header("idempotency-key", "opening-night"), approval_with(draft, ["BE", "CH"]))
+    reply = simulate(() => pat.post(crew.releases(), body))
+    counts = crew.release_counts()
+    expect counts == [1, 1, 1] or (counts == [0, 0, 0] and reply.end is not :status(201))
+
+    expect pat.post(crew.releases(), body).int_at("also.size") == 2
+    power_loss()
+    start([])
+    expect crew.release_counts() == [1, 1, 1]
+    for code in trio {
+      expect crew.release_in(code).json_at("edition") == draft.json_at("edition")
+    }
   })
 }
 
