@@ -61,9 +61,13 @@ fn main() {
   listed = Producers.from_settings()
   http_config = http.Config { max_body: 65_536, logged_params: ["film", "id"] }
 
+  // One request may release 21 editions, and the largest takes 26 MB.
+  storage = saved_state.Options { max_change_bytes: 1 << 30 }
+
   // Check the settings first, since opening the data may upgrade it, and that can't be undone.
   http_config.validate(host)
-  with settings.Given = settings.give(listed), saved_state.Store = saved_state_disk.open(database) {
+  with settings.Given = settings.give(listed),
+      saved_state.Store = saved_state_disk.open(database, storage) {
     cores.each(config.core_count(port), _ => {
       http.serve(
         host,

@@ -20,8 +20,8 @@ import ./twins
 
 pub fn add_routes(edit router: http.Router<Text>) {
   // A change usually gets one second, which isn't enough to check the largest edition with
-  // headings.
-  router.with(http.Options { cpu: 10s }, group => {
+  // headings. The time limit and the memory are for 21 of those.
+  router.with(http.Options { cpu: 10s, time_limit: 10m, memory: 6 << 30 }, group => {
     group.write("POST /films/:film/territories/:code/releases", create)
   })
 

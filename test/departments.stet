@@ -1,5 +1,6 @@
 // Takes the largest film and the longest running order that the limits allow through the built
-// server. Contracts split its departments at every name, so it has 10,000 headings.
+// server. Contracts split its departments at every name, so it has 10,000 headings. It's released
+// in one territory, and then in several more by one request.
 import exec
 import json { Json }
 import settings
@@ -42,7 +43,25 @@ fn enter_condition(api: web.Client, film: Str, ids: [Text], at: Int) -> Text {
   api.post_json<Made>("/films/{film}/conditions", condition.finish()).id
 }
 
-fn main() {
+// Releases T0, and with it T1 and so on.
+fn release_together(api: web.Client, film: Str, frames: Int, others: Size) {
+  codes = List.filled_by(others + 1, at => "T{at}")
+  for code in codes {
+    put(api, "/films/{film}/territories/{code}", json.object().put("frames", frames).finish())
+  }
+
+  fingerprint = get(api, "/films/{film}/territories/T0/draft").at("fingerprint").text()
+  approval = json.object().put("fingerprint", fingerprint).put("also", copy codes[1..]).finish()
+  request = web.Request { method: "POST", body: :json(approval), timeout: 10m }
+  reply = json.parse(api.request("/films/{film}/territories/T0/releases", request).body)
+  must(reply.at("also").items().count() == others, "a territory wasn't released")
+}
+
+// Three more are enough to pass the usual limits on a request's memory and on a change's size.
+// slow/territories.stet has all 20.
+fn main() { run(others: 3) }
+
+pub fn run(others: Size) {
   url = settings.url("URL") else panic("URL isn't set")
   var api = web.Client { site: web.site(url) }, server = start()
   token = api.post_json<Joined>("/join", `{"name":"pat","password":"a long password"}`).token
@@ -81,5 +100,16 @@ fn main() {
     headings == List.filled_by(credit_count, at => longest_label(at % 100)),
     "a heading is wrong",
   )
+
+  release_together(api, film, needed, others)
+  _ = exec.stop(server, :kill, 0s)
+  server = start()
+  for at in 0..=others {
+    kept = get(api, "/films/{film}/territories/T{at}/releases").at("releases").items().count()
+    must(kept == 1, "a release was lost")
+  }
+
+  last = get(api, "/films/{film}/territories/T{others}/releases/1")
+  must(last.at("edition").json() == released.at("edition").json(), "an edition is wrong")
   must(exec.stop(server, :term, 10s) is :exited(0), "the server didn't stop cleanly")
 }
