@@ -59,64 +59,16 @@ fn create(caller: SignedIn<Text>, request: Request, film: Str, code: Code, form:
   database.write(request, caller, (state, tx) => {
     insider = access.writing(state, tx, film)
     insider.must_produce()
-    approved = draft else fail in_conflict()
-    must_be_ready(state, insider.reader, code, approved, form.fingerprint)
+    own = approved(state, insider.reader, code, draft, form.fingerprint)
+    also = due_among(state, insider.reader, others, own.edition)
 
     release = Release { at: tx.now, fingerprint: form.fingerprint, note: form.note }
-    number = save(edit state, film, code, release, approved.edition)
-    also = release_others(edit state, insider.reader, others, release, approved.edition)
+    saved = save(edit state, insider.reader, [own] + also, release.at, release.note)
     Created(CreatedReply {
-      summary: Flat(summary_of(number, release)),
-      also: if form.also is none { none } else { also },
+      summary: Flat(summary_of(saved[0].number, release)),
+      also: if form.also is none { none } else { copy saved[1..] },
     }).respond()
   })
-}
-
-// Releases these territories along with `first`, whose edition the producer has `seen`. A refusal's
-// message begins with the territory's code.
-fn release_others(
-  edit state: State,
-  reader: Reader,
-  drafts: [(Code, Draft?)],
-  first: Release,
-  seen: Edition,
-) -> List<Numbered> {
-  var released = List<Numbered>(), unseen = List<Text>()
-  for (code, arranged) in drafts {
-    draft = arranged else fail error.with_field(in_conflict(), code)
-    outcome = release_unless_latest(edit state, reader, code, draft, first) catch e {
-      fail error.with_field(e, code)
-    }
-
-    released.push(Numbered { territory: code, number: outcome else continue })
-    if not draft.edition.looks_like(seen) { unseen.push(code) }
-  }
-
-  // Rule 5 of NOTES.md. It comes last so that it takes the place of no other refusal.
-  if unseen.first() is some(code) {
-    refusal = error.conflict(
-      "This draft isn't the one that you saw. Look at it, and release it by itself.",
-      code: "draft_changed",
-    )
-    fail error.with_field(refusal, code)
-  }
-
-  released
-}
-
-// Returns the release's number, or none if the draft is already the latest release.
-fn release_unless_latest(
-  edit state: State,
-  reader: Reader,
-  code: Str,
-  draft: Draft,
-  first: Release,
-) -> Int? {
-  must_be_sound(state, reader, code, draft)
-  fingerprint = draft.edition.fingerprint()
-  if is_latest(state, reader, code, fingerprint) { return none }
-  must_be_proofed(state, reader, draft.edition)
-  save(edit state, reader.owner, code, Release { ..first, fingerprint }, draft.edition)
 }
 
 // An edition, and the brief that it was arranged from.
@@ -129,6 +81,83 @@ fn draft_for(state: State, reader: Reader, code: Str) -> Draft? {
   Draft { edition: arranged, source }
 }
 
+// ## Deciding what to release
+
+// An edition that's ready to be released in a territory.
+data Due { code: Text, edition: read Edition, fingerprint: Text }
+
+spec fn is_sound(state: State, reader: Reader, code: Str, shown: Edition) -> Bool {
+  briefing.is_true_to_record(state, reader, code, shown)
+    and every line in shown.lines { briefing.is_proofed(state, reader, line.credit.id) }
+    and twins.are_absent(state, reader, shown.credits())
+}
+
+spec fn may_be_released(state: State, reader: Reader, due: Due) -> Bool {
+  is_sound(state, reader, due.code, due.edition) and due.fingerprint == due.edition.fingerprint()
+}
+
+// The territory in the path, whose draft has to have the fingerprint that the producer sent.
+fn approved(state: State, reader: Reader, code: Str, arranged: Draft?, fingerprint: Str) -> Due {
+  from arranged
+  claim if succeeds { may_be_released(state, reader, result) }
+  claim if succeeds { result.code == code and result.fingerprint == fingerprint }
+
+  draft = arranged else fail in_conflict()
+  if draft.edition.fingerprint() != fingerprint { fail draft_changed() }
+  must_still_stand(state, reader, code, draft)
+  must_be_proofed(state, reader, draft.edition)
+  if is_latest(state, reader, code, fingerprint) {
+    fail error.conflict("This draft is already the latest release.", code: "already_released")
+  }
+
+  must_have_room(state, reader, code)
+  Due { code, edition: draft.edition, fingerprint }
+}
+
+// Those of these territories that go out along with the edition that the producer has `seen`. A
+// refusal's message begins with the territory's code.
+fn due_among(state: State, reader: Reader, drafts: [(Code, Draft?)], seen: Edition) -> List<Due> {
+  from drafts
+  claim if succeeds {
+    every due in result { may_be_released(state, reader, due) }
+  }
+
+  claim if succeeds {
+    every due in result { due.edition.lines == seen.lines }
+  }
+
+  var found = List<Due>()
+  for (code, draft) in drafts {
+    outcome = unless_latest(state, reader, code, draft) catch e { fail error.with_field(e, code) }
+    found.push(outcome else continue)
+  }
+
+  // Rule 5 of NOTES.md. It comes last so that it takes the place of no other refusal.
+  if found.first_where(due => not due.edition.looks_like(seen)) is some(unseen) {
+    refusal = error.conflict(
+      "This draft isn't the one that you saw. Look at it, and release it by itself.",
+      code: "draft_changed",
+    )
+    fail error.with_field(refusal, unseen.code)
+  }
+
+  found
+}
+
+// Returns none if the draft is already the territory's latest release.
+fn unless_latest(state: State, reader: Reader, code: Str, arranged: Draft?) -> Due? {
+  from arranged
+  claim if succeeds and result is some(due) { may_be_released(state, reader, due) }
+
+  draft = arranged else fail in_conflict()
+  must_still_stand(state, reader, code, draft)
+  fingerprint = draft.edition.fingerprint()
+  if is_latest(state, reader, code, fingerprint) { return none }
+  must_be_proofed(state, reader, draft.edition)
+  must_have_room(state, reader, code)
+  Due { code, edition: draft.edition, fingerprint }
+}
+
 fn in_conflict() -> error.Error {
   error.conflict("The draft has conflicts.", code: "in_conflict")
 }
@@ -137,17 +166,8 @@ fn draft_changed() -> error.Error {
   error.conflict("The draft has changed. Look at it again.", code: "draft_changed")
 }
 
-fn must_be_ready(state: State, reader: Reader, code: Str, draft: Draft, fingerprint: Str) {
-  if draft.edition.fingerprint() != fingerprint { fail draft_changed() }
-  must_be_sound(state, reader, code, draft)
-  must_be_proofed(state, reader, draft.edition)
-  if is_latest(state, reader, code, fingerprint) {
-    fail error.conflict("This draft is already the latest release.", code: "already_released")
-  }
-}
-
 // The film may have changed since the draft was arranged, so this checks it against the rows again.
-fn must_be_sound(state: State, reader: Reader, code: Str, draft: Draft) {
+fn must_still_stand(state: State, reader: Reader, code: Str, draft: Draft) {
   if not briefing.is_current(state, reader, code, draft.edition, draft.source) {
     fail draft_changed()
   }
@@ -168,18 +188,96 @@ fn is_latest(state: State, reader: Reader, code: Str, fingerprint: Str) -> Bool 
   latest.any(row => open(row, reader).fingerprint == fingerprint)
 }
 
-// Returns the release's number. The store's rules have the same quota, but they're asked only at
-// the end of the change, and don't say which territory is full.
-fn save(edit state: State, film: Str, code: Str, release: Release, shown: Edition) -> Int {
-  number = state.releases.count_under((film, code)) + 1
-  if number > rules.max_releases {
+// The store's rules have the same quota, but they're asked only at the end of the change, and don't
+// say which territory is full.
+fn must_have_room(state: State, reader: Reader, code: Str) {
+  if state.releases.count_under((reader.owner, code)) >= rules.max_releases {
     fail error.conflict("A territory may have {rules.max_releases} releases.")
   }
-
-  state.releases.insert((film, code, number), Private(film, release))
-  state.editions.insert((film, code, number), Private(film, shown))
-  number
 }
+
+// ## Saving it
+
+spec fn release_count(state: State, film: Str, code: Str) -> Int {
+  state.releases.count_in(:under((film, code)))
+}
+
+spec fn is_saved_at(state: State, reader: Reader, key: (Text, Text, Int), due: Due) -> Bool {
+  key.0 == reader.owner
+    and key.1 == due.code
+    and state.releases.row(key)?.read(reader)?.fingerprint == due.fingerprint
+    and state.editions.row(key)?.read(reader) is some(shown)
+    and identical(shown, due.edition)
+}
+
+spec fn are_saved_as(state: State, reader: Reader, batch: [Due], saved: [Numbered]) -> Bool {
+  saved.size == batch.size and every i in 0..batch.size {
+    saved[i].territory == batch[i].code
+      and is_saved_at(state, reader, (reader.owner, batch[i].code, saved[i].number), batch[i])
+  }
+}
+
+// Nothing has changed but that there are new releases, each of which is one of these.
+spec fn only_adds(before: State, after: State, reader: Reader, batch: [Due]) -> Bool {
+  identical(after, State { ..before, releases: after.releases, editions: after.editions })
+    and every code: Text {
+      release_count(before, reader.owner, code) <= release_count(after, reader.owner, code)
+    }
+    and every key: (Text, Text, Int) {
+      (identical(after.releases.row(key), before.releases.row(key))
+          and identical(after.editions.row(key), before.editions.row(key)))
+        or (before.releases.row(key) is none
+          and before.editions.row(key) is none
+          and release_count(before, key.0, key.1) < key.2 <= release_count(after, key.0, key.1)
+          and any due in batch { is_saved_at(after, reader, key, due) })
+    }
+}
+
+proof fn stays_sound(before: State, after: State, reader: Reader, due: Due) {
+  require identical(after, State { ..before, releases: after.releases, editions: after.editions })
+  require is_sound(before, reader, due.code, due.edition)
+  claim is_sound(after, reader, due.code, due.edition)
+}
+
+fn save(
+  edit state: State,
+  reader: Reader,
+  batch: [Due],
+  at: Moment,
+  note: Label?,
+) -> List<Numbered> {
+  proved require every due in batch { may_be_released(state, reader, due) }
+  claim only_adds(old state, state, reader, batch)
+  claim are_saved_as(state, reader, batch, result)
+  claim every key: (Text, Text, Int) {
+    if (old state).editions.row(key) is none
+        and state.editions.row(key)?.read(reader) is some(shown) {
+      is_sound(state, reader, key.1, shown)
+    }
+  }
+
+  film = reader.owner
+  var saved = List<Numbered>()
+  for done, due in batch {
+    invariant only_adds(old state, state, reader, batch)
+    invariant are_saved_as(state, reader, batch[..done], saved)
+
+    number = state.releases.count_under((film, due.code)) + 1
+    release = Release { at, fingerprint: due.fingerprint, note }
+    state.releases.insert((film, due.code, number), Private(film, release))
+    state.editions.insert((film, due.code, number), Private(film, due.edition))
+    prove is_saved_at(state, reader, (film, due.code, number), due)
+    saved.push(Numbered { territory: due.code, number })
+  }
+
+  prove every due in batch { is_sound(state, reader, due.code, due.edition) } by {
+    stays_sound(old state, state, reader, due)
+  }
+
+  saved
+}
+
+// ## Reading releases
 
 data ReleasesReply is Json { releases: List<Summary> }
 

@@ -45,13 +45,17 @@ spec fn are_told_apart(state: State, reader: Reader, a: Credit, b: Credit) -> Bo
   }
 }
 
+pub spec fn are_absent(state: State, reader: Reader, credits: [Credit]) -> Bool {
+  every j in 0..credits.size {
+    every i in 0..j { are_told_apart(state, reader, credits[i], credits[j]) }
+  }
+}
+
 // The twins among one territory's credits. A studio can't enter one, but a contributor can make one
 // by correcting their name, since refusing that would tell them of the other entry. Stored entries
 // may also be older than today's rule for which roles are the same.
 pub fn among(state: State, reader: Reader, credits: [Credit]) -> List<Conflict> {
-  claim result.is_empty() == every j in 0..credits.size {
-    every i in 0..j { are_told_apart(state, reader, credits[i], credits[j]) }
-  }
+  claim result.is_empty() == are_absent(state, reader, credits)
 
   // The first credit with each role and name, and with each role and account.
   var firsts = Map<(Text, Text), Size>(), holders = Map<(Text, Text), Size>()
