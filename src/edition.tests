@@ -139,3 +139,16 @@ test "any change to an edition changes its fingerprint" {
 
   expect changed.fingerprint() != seen.fingerprint()
 }
+
+test "editions look alike whatever time they have to spare, but not if the roll's speed differs" {
+  usual = Edition { territory: Territory { frames: 304 }, lines: sample_lines() }
+  expect usual.looks_like(Edition { ..usual, territory: Territory { frames: 900, card_rows: 9 } })
+
+  // The roll's only name starts at the same frame at any speed, but takes longer to leave.
+  slower = Territory { frames: 304, roll_row_frames: 7 }
+  (cards, with_di) = (copy sample_lines()[..3], copy sample_lines()[..4])
+  expect Edition { ..usual, lines: cards }.looks_like(Edition { territory: slower, lines: cards })
+  short_roll = Edition { ..usual, lines: with_di }
+  expect not short_roll.looks_like(Edition { ..short_roll, territory: slower })
+  expect not short_roll.looks_like(usual)
+}
