@@ -32,6 +32,7 @@
 - All staff see all terms, whichever studio promised them.
 - A later condition leaves a release as it was, and out of date. Withdrawing one doesn't by itself end `is_current`, even if the draft is then in another order.
 - The producer has seen the draft of a territory in `also` if it puts just the same on the screen as the one whose fingerprint they sent. Its allotted frames, other settings and conditions may differ. That's asked last, and only if the request would otherwise release it, so any other refusal comes first, wherever it's listed.
+- If the film changes while a request is being answered, so that the draft of a territory in `also` is out of date, that territory gets `draft_changed`, as it would by itself.
 - A territory in `also` whose draft is its latest release is skipped even if a name there awaits proof again, or it has 100 releases. It isn't if someone there is now credited twice, since its draft is then in conflict.
 - Whether a change of running order or surname has moved a name is judged under today's conditions. So a change that the contracts overrule leaves a release current for as long as they do, and undoing a change makes it current again. If the draft is in conflict, any change in where the running order alone would put the names ends `is_current`.
 - A credit belongs to the studio that entered it. Any studio may put a condition on it. A studio that has promised the same credit has no hold on the entry until it does.

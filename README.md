@@ -56,7 +56,7 @@ A member whom `PRODUCERS` allows may start a film with `POST /films {title}`, an
 | `PUT /my-credits/:id/proof` | contributor | `{name}` approves the name, in that spelling |
 | `PUT /credits/:id/waiver` | producer | `{name}` waives the proof, for someone who can't give one |
 | `GET /territories/:code/draft` | staff | See Drafts |
-| `POST /territories/:code/releases` | producer | `{fingerprint, note?}` releases that draft, if it's still current and nobody is `awaiting_proof` |
+| `POST /territories/:code/releases` | producer | `{fingerprint, note?, also?}` releases that draft, if it's still current and nobody is `awaiting_proof`. See Several territories at once |
 | `GET /territories/:code/releases` | staff | |
 | `GET /territories/:code/releases/:number` | staff | The `edition`, its `corrections` to the one before, and `is_current`: whether it meets today's credits and conditions, with the territory's settings unchanged, and the running order has changed nothing that it shows |
 
@@ -117,6 +117,18 @@ With departments, an arranged draft also has:
 
 A release keeps the order and headings that it was made with. Changing the running order or a `surname` changes the fingerprint, and ends `is_current`, wherever it changes the order of names, who shares a card, or a heading that's shown. Departments and roles that nobody in a territory has affect neither there. Such a release can be replaced by the new draft, whose `corrections` still list only credits.
 
+## Several territories at once
+
+    {"fingerprint": "…", "note": "Mia's name corrected", "also": ["BE", "CH"]}
+
+`also` releases the drafts of up to 20 more territories along with the one in the path, all or none, even across a crash. Each is an ordinary release, with its own number, fingerprint and `corrections`, and they have the same `note` and `released_at`. One whose draft is already its latest release is skipped. The reply's `also` lists `{territory, number}` for those that were released, in the order given, and is left out if the request had none.
+
+**Each has to put just the same on the screen as the draft whose fingerprint is sent,** since the producer only releases what they saw. Its allotted frames and its conditions may differ. If its names, their order or their times do, the request gets 409 `draft_changed`, and that territory has to be released by itself. After that it's skipped.
+
+It's 400 for more than 20 codes, a code twice, the code in the path, or one that the film doesn't have (`unknown_territory`). If the territory in the path is refused, even as `already_released`, that's the reply. Otherwise the first in `also` that can't be released gives the 409 that it would get by itself, with its code in `field` and at the start of the message. Whether the producer saw them is asked last.
+
+Other writers wait while the releases are checked and saved. For 21 territories with 10,000 names of ordinary length, that's 2 s of a 3 s request. With the longest names, roles and headings, the request takes 25 s and 4.5 GB of memory. The store gives up on a change that keeps other writers waiting for 10 s, and the request then gets 503 and releases nothing. After one that saves some 250 MB or more, the next write may get 500 `unsure`. So release a film of that size when nobody else is writing, or list fewer territories.
+
 ## What's proved, and what's tested
 
 The proofs take the store's library on trust, and say nothing of a request that panics, which saves nothing.
@@ -134,6 +146,7 @@ The proofs take the store's library on trust, and say nothing of a request that 
 **Proved of the functions that routes call.** That a route passes them the right things, and sends what they return, is only tested.
 - A territory's brief has its settings, the film's running order, and just the credits and conditions that apply there.
 - The service's check passes every edition that keeps the first two rules above, follows the territory's settings and has no gap between one name or heading and the next, and no other. That the first of them starts at frame 0, and at the top of its card, is only tested. `is_current` is true only if that check passes against today's rows. If the film has no departments, and had none for that release, it's just that check. `awaiting_proof` has just the names that are neither proofed nor waived.
+- Each territory that's chosen for release from `also` has the same lines as the edition that the producer saw: the same names, roles, headings, order, sizes and times. Saving the chosen editions adds a release of each, under the number that's reported for it, and changes nothing else.
 - For an edition that passed the check, the cards and the roll have each line once, in order, with its name, role, size and times. The roll lists each heading in order, one row above its name, and starts with its first row. Names are in one card exactly if they're on the screen together, and the total is when the last has gone. The JSON of that part of a reply reads back as it was written.
 - Each credit and condition that a report of conflicts lists has the studio that entered it. That it lists the right ones is only tested.
 - A contributor's list has all of their own credits and all the conditions on those, and nothing else. They can always proof their own name, in any spelling that a name may have, and the reply depends on no other entry or condition. That doesn't cover how long it takes.
@@ -148,6 +161,7 @@ The proofs take the store's library on trust, and say nothing of a request that 
 - Which spellings count as the same name, role or heading, and the size of a report of conflicts.
 - That a name with an `@` can't sign up, that whoever does sign up can be credited and appointed, and that an older account with an address can't be. The compiler checks just that only `PRODUCERS` is matched by `any_by_name`, the lookup that finds such an account.
 - That valid requests are accepted, and that a credit may leave any territory where no condition depends on it.
-- That a release has the fingerprint that the producer sent, and that different editions have different fingerprints.
+- That the release in the path has the fingerprint that the producer sent, and that different editions have different fingerprints.
+- Which territories in `also` are chosen, skipped or refused, and in what order, that their rolls move at the speed that the producer saw, and that they share a note and a time. That a request makes all of its releases or none rests on its being one change to the store, and is tested with crashes and races.
 - Whole replies. Random films are released, and their JSON is judged by the table of terms above. Every route is tried for whether a contributor can tell that someone else's entry or condition exists, and for whether it keeps films apart.
-- The list of corrections, races, and crashes. test/run.stet and test/departments.stet take films of 10,000 credits through the built server, and test/upgrade.stet, test/addresses.stet and test/old_releases.stet start it on data that earlier builds saved.
+- The list of corrections, races, and crashes. test/run.stet and test/departments.stet take films of 10,000 credits through the built server. slow/territories.stet, which is run by hand as its first lines say, releases one in 21 territories at once. test/upgrade.stet, test/addresses.stet and test/old_releases.stet start it on data that earlier builds saved.
