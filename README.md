@@ -94,7 +94,7 @@ Cards are shared only where that was promised, or as far as time demands. No car
 
 A draft whose `status` is `arranged` has the `edition`, with each name's start, frames and size. It also has a `fingerprint`, the credits `awaiting_proof`, and its `corrections` to the latest release: the credits added, removed, or changed in name or role.
 
-A draft that's `in_conflict` has up to 20 `conflicts`, or fewer once they've cited 10,000 conditions. Each has a `message`, and lists the credits and the conditions involved, each with the `studio` that entered it. Its `kind` is `credited_twice`, if two entries have the same role and the same account, or the same role and name while either has no account. Otherwise it's `order_loop`, `not_alone`, `card_overfull`, or, once those are settled, `too_long`, whose `needed_frames` would be enough. The search for the shortest way to share cards is limited, so with dozens of them it may miss an edition that fits. The message then says so, and gives a length that no way of sharing those cards can beat. `same_card_as` settles a card by hand.
+A draft that's `in_conflict` has up to 20 `conflicts`, or fewer once they've cited 10,000 conditions. Each has a `message`, and lists the credits and the conditions involved, each with the `studio` that entered it. Its `kind` is `credited_twice`, if two entries have the same role and the same account, or the same role and name while either has no account. Otherwise it's `order_loop`, `not_alone`, `card_overfull`, or, once those are settled, `too_long`, whose `needed_frames` would be enough. The search for the shortest way to share cards is limited, so it may miss an edition that fits, as it has with 16 names on cards. The message then says so, and gives a length that no way of sharing those cards can beat. `same_card_as` settles a card by hand.
 
 ## The running order
 
@@ -131,31 +131,36 @@ Other writers wait while the releases are checked and saved. For 21 territories 
 
 ## What's proved, and what's tested
 
-The proofs take the store's library on trust, and say nothing of a request that panics, which saves nothing.
+The proofs take the libraries for storage and sign-in on trust, and say nothing of a request that panics, which saves nothing.
+
+Several rules below speak of the same name or the same role. **Which spellings count as the same is only tested.** Two that don't match are taken for different people or roles, and today that includes Turkish and Greek words that are retyped in capitals (see REVIEWS.md).
 
 **Proved of every route,** including any that's added later. Most of these are also checked at each change.
-- A release has each credit that's on record for its territory exactly once, spelled as recorded, and nobody else. It keeps every condition on record there, ends within the allotted frames, and draws no name or heading over another.
-- If the film has departments, each unbroken stretch of one in a release's roll has that department's heading in the row above its first name, and there are no other headings. So the nearest heading above each name is its own. The order of the names is only tested.
+- When it's made, a release has each credit that's on record for its territory exactly once, spelled as recorded, and no other. It keeps every condition on record there, ends within the allotted frames, and draws no name or heading over another. A condition that names a credit which the territory doesn't show asks for nothing.
+- If the film has departments, each unbroken stretch of one in a release's roll has its heading in the row above, and there are no other headings. So the nearest heading above each name is its own. That names follow the running order isn't proved.
 - Each name in a release was proofed or waived. No two in one role have the same account, or the same name unless both have accounts.
-- No film is started by an account that fails the check against `PRODUCERS`. That the check reads the setting rightly, and passes just the accounts that it names, is only tested.
+- No film is started by an account that fails the check against `PRODUCERS`. That the check passes just the accounts listed there is only tested.
 - Only the producer releases. A release takes the next number, has the fingerprint of its own edition, and is never changed or removed.
-- Only a studio's coordinators enter, change or withdraw its credits and conditions, apart from proofing. Only a name's contributor approves it, and only the producer waives that, appoints coordinators, or sets a territory or the running order.
+- Only the producer appoints coordinators, sets a territory or the running order, or waives a proof. Only the account that a credit names as its contributor approves it.
+- Apart from proofs and waivers, only a studio's coordinators enter, change or withdraw its credits and conditions. The producer may appoint anyone to any studio, including themselves.
 - No credit is given a name, a surname or a role without a character that can be seen. Which characters those are is only tested.
-- A condition names credits that exist. Once it's in force in a territory, nobody but its own studio can end that, whichever credit they change or withdraw. Nor can another studio take either credit from the account that it has, or change its role, apart from retyping it. An entry's name isn't covered, and neither is the first account that it's given.
+- A condition names credits that exist. Once it's in force in a territory, only its own studio can end that. No other studio can withdraw the credits that it names, take them out of that territory, or change their roles or their accounts. But a credit's own studio can still rename it, even to someone else's name, or give it an account if it has none.
 
 **Proved of the functions that routes call.** That a route passes them the right things, and sends what they return, is only tested.
-- A territory's brief has its settings, the film's running order, and just the credits and conditions that apply there.
-- The service's check passes every edition that keeps the first two rules above, follows the territory's settings and has no gap between one name or heading and the next, and no other. That the first of them starts at frame 0, and at the top of its card, is only tested. `is_current` is true only if that check passes against today's rows. If the film has no departments, and had none for that release, it's just that check. `awaiting_proof` has just the names that are neither proofed nor waived.
-- Each territory that's chosen for release from `also` has the same lines as the edition that the producer saw: the same names, roles, headings, order, sizes and times. Saving the chosen editions adds a release of each, under the number that's reported for it, and changes nothing else.
-- For an edition that passed the check, the cards and the roll have each line once, in order, with its name, role, size and times. The roll lists each heading in order, one row above its name, and starts with its first row. Names are in one card exactly if they're on the screen together, and the total is when the last has gone. The JSON of that part of a reply reads back as it was written.
+- A territory's edition is arranged from its own settings, the film's running order, and just the credits and conditions that apply there.
+- Every edition is put through one check. It passes just if the edition has the credits, conditions, length and headings that the first two rules above ask for, follows the territory's settings, and has no gap between one name or heading and the next. That it starts at frame 0, and each card at its top row, is only tested.
+- `is_current` is true only if the release still passes that check today. If the film has no departments, and had none for that release, it's true whenever the release does. `awaiting_proof` has just the names that are neither proofed nor waived.
+- Each territory that's released from `also` has the same names, roles, headings, order, sizes and times as the one in the path. Each release is saved under the number that's reported for it, and nothing else changes. That a request makes all of its releases or none is only tested.
+- The `edition` in a reply shows just what passed the check: each name once, in order, with its role, size and times, and each heading one row above its name. Names are in one card exactly if they're on the screen together, and the total is when the last has gone. Its JSON reads back as it was written.
 - Each credit and condition that a report of conflicts lists has the studio that entered it. That it lists the right ones is only tested.
 - A contributor's list has all of their own credits and all the conditions on those, and nothing else. They can always proof their own name, in any spelling that a name may have, and the reply depends on no other entry or condition. That doesn't cover how long it takes.
-- Apart from those two, and the store's own rules and indexes, a film's territories, running order, credits, conditions and releases can be read only for its producer and coordinators. `GET /films` lists only films that the caller has a part in.
+- Otherwise only a film's staff can read what's in its territories' settings, running order, credits, conditions and releases. That leaves out the store's own rules and indexes. That others can't learn which of those exist, or who the coordinators are, is only tested.
+- `GET /films` lists only films that the caller has a part in.
 
 **Checked at run time:** the code that arranges an edition isn't proved, so the check is run on every draft. Each change is checked for the quotas, and that no studio enters the same person twice in a role.
 
 **Only tested:**
-- The arranger, against a model that tries every edition of up to five credits, with various roles, departments, surnames and timings. That covers that a reported conflict is real and the conditions it cites cause it, that sizes and times are the least, that names follow the running order, and `unlisted_roles` and `overrides`. The model shares the arranger's rules for who gets a card and that the roll isn't reordered, so a conflict is only real under those rules.
+- The arranger, against a model that tries every edition of up to five credits, with various roles, departments, surnames and timings. That covers that a reported conflict is real and the conditions it cites cause it, that sizes and times are the least, that the roll follows the running order, and `unlisted_roles` and `overrides`. It compares the order of names on cards only where no card is shared, and REVIEWS.md has cases where shared cards are out of order. The model shares the arranger's rules for who gets a card and that the roll isn't reordered, so a conflict is only real under those rules.
 - That cards are shared only as far as time demands. The model tries every cut in random editions of up to 105 names, and compares the names whose terms are alike.
 - That a new running order or surname ends `is_current` where it moves a name, and that such a release can be replaced. Also which running orders are refused, and the order of the alphabet.
 - Which spellings count as the same name, role or heading, and the size of a report of conflicts.
