@@ -197,6 +197,45 @@ test "a name that's pasted with other spaces is still the same name" with scenar
   })
 }
 
+fn form_for(name: Str, role: Str, account: Str) -> Text {
+  json.object().put("name", name).put("role", role).put("contributor", account).finish()
+}
+
+test "a name is the same in Turkish or Greek capitals, or with another apostrophe or no space"
+    with scenarios {
+  with_server(() => {
+    crew = start_film()
+    for (status, first, second) in [
+      (409, "Aylin Demir", "AYLİN DEMİR"),
+      (409, "Νίκος Παππάς", "ΝΙΚΟΣ ΠΑΠΠΑΣ"),
+      (409, "Pat O'Neill", "Pat O’Neill"),
+      (409, "宮崎 駿", "宮崎駿"),
+      (201, "Nguyễn Văn Hùng", "Nguyễn Văn Hưng"),
+      (201, "Jo Anne Lee", "Joanne Lee"),
+    ] {
+      _ = crew.enter(crew.nora, credit_form(first, "Mixer"))
+      expect crew.sam.post("{crew.film}/credits", credit_form(second, "Mixer")).status() == status
+    }
+
+    _ = crew.enter(crew.nora, form_for("Pat O'Neill", "Writer", "nora"))
+    namesake = form_for("Pat O’Neill", "Writer", "sam")
+    expect crew.sam.post("{crew.film}/credits", namesake).status() == 201
+  })
+}
+
+test "a role is the same in Turkish capitals" with scenarios {
+  with_server(() => {
+    (crew, _) = (start_film(), sign_up("ann"))
+    id = crew.enter(crew.nora, form_for("Ann", "Işık", "ann"))
+    expect crew.sam.post("{crew.film}/credits", form_for("A. Lee", "IŞIK", "ann")).status() == 409
+
+    _ = crew.promise(crew.sam, id, min_frames(1))
+    expect crew.nora.patch("{crew.film}/credits/{id}", `{"role":"IŞIK"}`).status() == 200
+    crew.set_order(`{"departments":[{"heading":"Lighting","roles":["Işık"]}]}`)
+    expect roll_of(crew.draft("FR")) == "[Lighting], Ann in 132"
+  })
+}
+
 test "when two studios enter the same credit at once, one gets it" with scenarios {
   with_server(() => {
     Crew { film, nora, sam, .. } = start_film()

@@ -1,0 +1,1 @@
+ŒX™Þ§»ËùÆú°·uðAÍŒW-øØ²yWlÝaM
