@@ -146,7 +146,8 @@ fn shortest_edition(brief: Brief) -> Int? {
   editions.min()?.1
 }
 
-// Half have no departments. In the rest, each role may be listed by any of three, or by none.
+// Half have no departments. In the rest, each role may be listed by any of three, or by none. One
+// may be listed twice, as in an order that was saved when its spellings didn't match.
 fn random_running_order(edit rng: random.Rng) -> RunningOrder {
   if rng.below(2) == 0 { return RunningOrder { departments: [] } }
   var listed = List.filled_by(3, at => Department {
@@ -156,6 +157,7 @@ fn random_running_order(edit rng: random.Rng) -> RunningOrder {
   })
 
   var numbers: List<Int> = [0, 1, 2, 3]  // Nobody has the last.
+  if rng.below(3) == 0 { numbers.push(rng.below(4)) }
   rng.shuffle(edit numbers)
   for role in numbers {
     if edit listed.get(rng.below(4)) is some(department) { department.roles.push("rOLE  {role}") }
