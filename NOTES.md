@@ -15,7 +15,7 @@
 7. Only a studio's own coordinators can change or withdraw what it promised.
 8. Nobody shares a card that wasn't promised if there's time to cut it in two, within the limit that README.md gives.
 9. No studio can change the role that another studio's condition depends on.
-10. No release has one account twice in a role.
+10. Nobody is released twice in one role, whether by one account or in any spellings that match.
 11. Anyone who signs up can be named as a contributor, and appointed as a coordinator, by the name that they signed up with. Older accounts with an `@` are as README.md says.
 12. Nobody gets a part in a film by having signed up with someone else's email address.
 13. Every credit and condition that a conflict lists has its own studio.
@@ -38,9 +38,10 @@
 - A credit belongs to the studio that entered it. Any studio may put a condition on it. A studio that has promised the same credit has no hold on the entry until it does.
 - A studio is known by its exact spelling in its coordinators' appointments.
 - A credit can't be withdrawn while a condition names it, or taken out of a territory in which a condition that's on it, or names it as the `other`, applies. That includes territories which may be added later, so a credit can't go from all territories to a list while a condition depends on it in all of them.
-- A credit's role can't be changed, nor its contributor changed or removed, while another studio's condition is on it, or names it. The same role may be retyped, in another case or spacing.
+- A credit's role can't be changed, nor its contributor changed or removed, while another studio's condition is on it, or names it. The same role may be retyped, in any spelling that matches.
 - A studio may rename its credit, or give it a first account, under another studio's condition. Its own conditions stay with an entry that it gives to another account.
-- One person can't have the same role twice in a territory. Two entries are the same person if they have the same account, or the same name unless their accounts differ. Case is ignored in names and roles, and so are invisible characters and the kind and number of spaces between words. A studio that enters such a credit is refused. A contributor who makes one by correcting their name isn't, since that would tell them of the other entry. However two such entries came to be stored, the territory's draft is in conflict, and can't be released.
+- One person can't have the same role twice in a territory. Two entries are the same person if they have the same account, or the same name unless their accounts differ. A studio that enters such a credit is refused. A contributor who makes one by correcting their name isn't, since that would tell them of the other entry. However two such entries came to be stored, the territory's draft is in conflict, and can't be released.
+- For matching, ー, 〆 and the half-width ｰ, ﾞ and ﾟ count as Han or kana, though Unicode gives them no script.
 - A condition that contradicts others is still recorded, since its contract has been signed.
 - A condition that names a credit which a territory doesn't show asks for nothing there. That includes `same_card_as`, which then doesn't earn a card.
 - Whoever must last as long as a name on a card gets a card. Nobody gets one merely to save time. So a conflict is reported even if another choice of who gets a card would avoid it.
@@ -48,6 +49,7 @@
 - With up to 100 names on cards, later names may be packed more tightly, or out of their usual order, so that an earlier one has its own card. That search is limited, so it may miss a way that takes more than a cut.
 - There's no term for coming after someone.
 - A running order has to have `departments`, even if that's empty. A department may list no roles, and a heading may be the same as a role.
+- Two departments whose headings were saved when those didn't match stay two departments.
 - A heading is shown as the producer typed it, and a role as its studio did.
 - For `overrides`, the running order alone still puts the cards before the roll, with the same people on them, and takes no account of who shares one.
 - An entry that's stored with a name or a role that can't be seen stays readable, and a PATCH of it has to mend that.

@@ -62,6 +62,16 @@ A member whom `PRODUCERS` allows may start a film with `POST /films {title}`, an
 
 A credit or a condition with no `territories` applies in all of them. A producer may have 20 films. A film may have 200 coordinators, 250 territories, 10,000 credits, 10,000 conditions, and 100 releases in each territory. A name or a role is one line of up to 200 characters, at least one of which can be seen. Spaces, the characters that Unicode calls invisible, combining marks and U+2800, the braille blank, don't count as that. Any other character does, even if a font draws nothing for it.
 
+### Spellings that match
+
+Two names, roles or headings are the same if they differ only in these ways. Each is kept and shown as it was typed.
+- Case, the dot on i (i, ı, I and İ are one letter), and whether an accented letter is typed as one character or several.
+- Accents on Greek letters, including breathings and the diaeresis.
+- The kind of apostrophe: ' ’ ‘ or ʼ.
+- Invisible characters, the kind and number of spaces, and any space at either end or beside a Han, kana or Hangul character.
+
+**Other accents and spaces count.** So "Hùng" and "Hưng" are two people, as are "Jo Anne" and "Joanne". But so are "Zoë" and "Zoe", and unless their entries have the same account, both are released.
+
 ## Terms
 
 A term is an object such as `{"kind":"before","other":"<credit id>"}`.
@@ -100,7 +110,7 @@ A draft that's `in_conflict` has up to 20 `conflicts`, or fewer once they've cit
 
     {"departments": [{"heading": "Story", "roles": ["Writer", "Story Artist"], "alphabetical": true}], "others": "Additional Credits"}
 
-A `PUT` replaces the film's running order, for all territories. `alphabetical` defaults to false, and `others` to "Additional Credits". Headings and roles follow the rules for a role, and match as roles do. A role that nobody has yet is allowed. It gets 400 for a role or a heading that's given twice, counting `others` (`role_twice`, `heading_twice`), and for more than 100 departments or 1,000 roles (`too_many`). A film starts with no departments.
+A `PUT` replaces the film's running order, for all territories. `alphabetical` defaults to false, and `others` to "Additional Credits". Headings and roles follow the rules for a role, and match as roles do. A role that nobody has yet is allowed. It gets 400 for a role or a heading that's given twice, counting `others` (`role_twice`, `heading_twice`), and for more than 100 departments or 1,000 roles (`too_many`). A film starts with no departments. An order that was saved when fewer spellings matched stays usable, with each role where it's first listed.
 
 On the cards, and then in the roll, roles come as listed. Unlisted roles follow, in the order that they were first entered. Within a role, names keep their order of entry. Contracts win: a name that must come later waits, and each place goes to the earliest in the running order of those who may come next.
 
@@ -133,7 +143,7 @@ Other writers wait while the releases are checked and saved. For 21 territories 
 
 The proofs take the libraries for storage and sign-in on trust, and say nothing of a request that panics, which saves nothing.
 
-Several rules below speak of the same name or the same role. **Which spellings count as the same is only tested.** Two that don't match are taken for different people or roles, and today that includes Turkish and Greek words that are retyped in capitals (see REVIEWS.md).
+Several rules below speak of the same name or the same role. **Which spellings count as the same is only tested.** Two that don't match are taken for different people or roles.
 
 **Proved of every route,** including any that's added later. Most of these are also checked at each change.
 - When it's made, a release has each credit that's on record for its territory exactly once, spelled as recorded, and no other. It keeps every condition on record there, ends within the allotted frames, and draws no name or heading over another. A condition that names a credit which the territory doesn't show asks for nothing.
@@ -163,10 +173,11 @@ Several rules below speak of the same name or the same role. **Which spellings c
 - The arranger, against a model that tries every edition of up to five credits, with various roles, departments, surnames and timings. That covers that a reported conflict is real and the conditions it cites cause it, that sizes and times are the least, that the roll follows the running order, and `unlisted_roles` and `overrides`. It compares the order of names on cards only where no card is shared, and REVIEWS.md has cases where shared cards are out of order. The model shares the arranger's rules for who gets a card and that the roll isn't reordered, so a conflict is only real under those rules.
 - That cards are shared only as far as time demands. The model tries every cut in random editions of up to 105 names, and compares the names whose terms are alike.
 - That a new running order or surname ends `is_current` where it moves a name, and that such a release can be replaced. Also which running orders are refused, and the order of the alphabet.
-- Which spellings count as the same name, role or heading, and the size of a report of conflicts.
+- Which spellings count as the same name, role or heading: every letter against its capital, and drawn names in several scripts.
+- The size of a report of conflicts.
 - That a name with an `@` can't sign up, that whoever does sign up can be credited and appointed, and that an older account with an address can't be. The compiler checks just that only `PRODUCERS` is matched by `any_by_name`, the lookup that finds such an account.
 - That valid requests are accepted, and that a credit may leave any territory where no condition depends on it.
 - That the release in the path has the fingerprint that the producer sent, and that different editions have different fingerprints.
 - Which territories in `also` are chosen, skipped or refused, and in what order, that their rolls move at the speed that the producer saw, and that they share a note and a time. That a request makes all of its releases or none rests on its being one change to the store, and is tested with crashes and races.
 - Whole replies. Random films are released, and their JSON is judged by the table of terms above. Every route is tried for whether a contributor can tell that someone else's entry or condition exists, and for whether it keeps films apart.
-- The list of corrections, races, and crashes. test/run.stet and test/departments.stet take films of 10,000 credits through the built server. slow/territories.stet, which is run by hand as its first lines say, releases one in 21 territories at once. test/upgrade.stet, test/addresses.stet and test/old_releases.stet start it on data that earlier builds saved.
+- The list of corrections, races, and crashes. test/run.stet and test/departments.stet take films of 10,000 credits through the built server. slow/territories.stet, which is run by hand as its first lines say, releases one in 21 territories at once. test/upgrade.stet, test/addresses.stet, test/old_releases.stet and test/old_films.stet start it on data that earlier builds saved.

@@ -1,5 +1,6 @@
 // The order of names in an alphabetical department. README.md gives its limits.
 import unicode
+import ./brief { is_accent }
 
 // Names sort as these keys do: by surname, and then by the whole name.
 pub fn sort_key(name: Str, surname: Str?) -> (Text, Text) {
@@ -19,10 +20,6 @@ fn plain(label: Str) -> Text {
 
   unicode.words(letters).join(" ")
 }
-
-// A mark that belongs to one script, such as a vowel sign in Hindi or Thai, is part of the
-// spelling.
-fn is_accent(char: Char) -> Bool { unicode.script(char) is :inherited }
 
 // Unicode doesn't split these into a letter and a mark.
 table unstroked(char: Char) -> Char {

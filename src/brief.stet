@@ -12,11 +12,50 @@ fn is_label(text: Str) -> Bool {
     and not text.chars.any(char => char.is_unsafe_to_print())
 }
 
-// Labels with one key are the same name or role. They differ at most in case, in the kind and
-// number of spaces, and in characters that can't be seen, which pasted text often has.
+// Labels with one key are the same name, role or heading. README.md lists the ways in which they
+// may differ.
 pub fn label_key(label: Str) -> Text {
   visible = unicode.split_where(label, char => unicode.is_default_ignorable(char)).join("")
-  unicode.name_key(unicode.words(visible).join(" "))
+  var key = "", wants_space = false
+  for word in unicode.words(unicode.fold_full(unicode.nfd(visible))) {
+    (first, _) = word.decode_char(0) else panic("a word isn't empty")
+    if wants_space and needs_spaces(first) { key.push(' ') }
+
+    var letter = first  // the one that an accent would be on
+    for char in word.chars {
+      if not is_accent(char) {
+        letter = usual_form(char)
+        key.push_char(letter)
+      } else if not ignores_accent(letter, char) {
+        key.push_char(char)
+      }
+    }
+
+    wants_space = needs_spaces(letter)
+  }
+
+  key
+}
+
+// A mark that belongs to one script, such as a vowel sign in Hindi or Thai, is part of the
+// spelling.
+pub fn is_accent(char: Char) -> Bool { unicode.script(char) is :inherited }
+
+// Turkish capitals put a dot on I, and Greek ones drop their accents.
+fn ignores_accent(letter: Char, accent: Char) -> Bool {
+  (letter == 'i' and accent == '\u{307}') or unicode.script(letter) is :greek
+}
+
+table usual_form(char: Char) -> Char {
+  'ı'               => 'i'
+  '’' or '‘' or 'ʼ' => '\''
+  else              => char
+}
+
+// Unicode gives the Japanese letters that are listed here no script of their own.
+fn needs_spaces(char: Char) -> Bool {
+  unicode.script(char) is not :han | :hiragana | :katakana | :hangul
+    and char is not 'ー' | 'ｰ' | 'ﾞ' | 'ﾟ' | '〆'
 }
 
 // `Label` doesn't ask for this, since labels that are already stored have to stay readable.

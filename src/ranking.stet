@@ -2,35 +2,39 @@
 import ./alphabet
 import ./brief { Brief, label_key }
 
+// Where a role comes among the others, and whether its names are sorted.
+data Slot { number: Size, is_alphabetical: Bool = false }
+
 // For each of the brief's credits, how many come before it.
 pub fn ranks(brief: Brief) -> List<Size> {
-  roles = role_ranks(brief)
-  is_alphabetical = brief.running_order.departments.flat_map(department => {
-    department.roles.map(_ => department.alphabetical)
-  })
-
-  keys = List.filled_by(roles.size, at => {
-    if is_alphabetical.get(roles[at]) != true { return (roles[at], ("", ""), Size(at)) }
+  slots = role_slots(brief)
+  keys = List.filled_by(slots.size, at => {
+    Slot { number, is_alphabetical } = slots[at]
+    if not is_alphabetical { return (number, ("", ""), Size(at)) }
     credit = brief.credits[at]
-    (roles[at], alphabet.sort_key(credit.name, brief.surnames.get(credit.id)), Size(at))
+    (number, alphabet.sort_key(credit.name, brief.surnames.get(credit.id)), Size(at))
   })
 
-  var found: List<Size> = List.filled(roles.size, 0)
+  var found: List<Size> = List.filled(slots.size, 0)
   for rank, (_, _, at) in keys.sorted() { found[at] = rank }
   found
 }
 
-// For each credit, the place of its role. Those that are listed come first, and then the others in
+// For each credit, the slot of its role. Those that are listed come first, and then the others in
 // the order that they were first entered.
-fn role_ranks(brief: Brief) -> List<Size> {
-  var by_key = Map<Text, Size>(), as_typed = Map<Text, Size>()
+fn role_slots(brief: Brief) -> List<Slot> {
+  var by_key = Map<Text, Slot>(), as_typed = Map<Text, Slot>()
   for department in brief.running_order.departments {
-    for role in department.roles { by_key[label_key(role)] = by_key.size }
+    // An order that was saved when fewer spellings matched may list a role twice.
+    for role in department.roles {
+      slot = Slot { number: by_key.size, is_alphabetical: department.alphabetical }
+      _ = by_key.get_or_insert(label_key(role), slot)
+    }
   }
 
   brief.credits.map(credit => {
     as_typed.get_or_insert_by(credit.role, () => {
-      by_key.get_or_insert(label_key(credit.role), by_key.size)
+      by_key.get_or_insert(label_key(credit.role), Slot { number: by_key.size })
     })
   })
 }
