@@ -94,6 +94,12 @@ fn cards_in(brief: Brief, effort: Int = sharing.usual_effort) -> List<Text> {
   lines.chunks_by(line => line.start).map(card => card.map(line => line.credit.id).join(""))
 }
 
+test "names that waited for a promised card follow it in the running order" {
+  terms = [("a", same_card_as("e")), ("a", before("c")), ("d", before("b")), ("d", before("e"))]
+  brief = brief_of("a b c d e", [("b", Term.on_card), ("c", :on_card)] + terms)
+  expect cards_in(brief) == ["d", "ae", "b", "c"]
+}
+
 test "later names are packed more tightly so that an earlier one has its own card" {
   expect cards_in(all_on_cards("a b c d e", 144)) == ["a", "bcde"]
   expect cards_in(all_on_cards("a b c d e f", 216)) == ["a", "b", "cdef"]

@@ -1300,6 +1300,19 @@ test "cards follow the running order, and so does the choice of who has their ow
   })
 }
 
+test "a promised card waits for all of its names, which keep their order on it" with scenarios {
+  with_server(() => {
+    crew = start_film()
+    crew.set_order(
+      `{"departments":[{"heading":"Leads","roles":["Director","Co-Director","Producer"]}]}`
+    )
+    (ann, bob) = (crew.enter_waived("Ann", "Director"), crew.enter_waived("Bob", "Co-Director"))
+    _ = crew.promise(crew.nora, ann, same_card_as(bob))
+    _ = crew.promise(crew.nora, crew.enter_waived("Cy", "Producer"), before(ann))
+    expect crew.cards_within(2_400) == "Cy AnnBob in 144"
+  })
+}
+
 const paint_order = `{"departments":[{"heading":"Paint","roles":["Painter"],"alphabetical":true}]}`
 
 test "an alphabetical department sorts by surname, which a studio may set or clear" with scenarios {
