@@ -8,7 +8,7 @@ import ./brief { Brief, Condition, Credit, Label, Term, Territory }
 import ./conflict { Conflict }
 import ./departments { Department, RunningOrder }
 import ./edition { Edition, Line }
-import ./samples { as_long_as, brief_of, random_term }
+import ./samples { as_long_as, before, brief_of, random_term, same_card_as }
 
 // The credits' ids are their positions.
 fn number(id: Str) -> Int { id.to_int() else panic("an id is a number") }
@@ -271,9 +271,10 @@ fn rank_of(brief: Brief, at: Int) -> List<Int> {
 
 // Of the orders that keep the terms with these cards, the one that puts the best ranks first.
 fn best_order(brief: Brief, card: [Int]) -> List<Int>? {
-  titled = card.count(number => number >= 0)
+  (titled, card_count) = (card.count(number => number >= 0), Set.of(card).size)
   orders_of(card.size)
     .filter(order => order[..titled].all(at => card[at] >= 0))
+    .filter(order => order.chunks_by(at => card[at]).size == card_count)
     .filter(order => length_of(brief, sizes_in(brief), order, card) is not none)
     .min_by(order => order.map(at => rank_of(brief, at)))
 }
@@ -301,14 +302,41 @@ test "an edition gives no more than the terms ask, and keeps the running order w
     expect best_order(brief, card)?.last_items(roll.size) == roll
     expect lines.last_items(roll.size).map(line => line.heading) == headings_in(brief, roll)
 
+    if is_roomy { expect best_order(brief, card) == order }
     if is_roomy and not brief.conditions.any(condition => condition.term is :same_card_as(_)) {
       expect lines.all(line => line.row == 0)
-      expect best_order(brief, card) == order
       checked += 1
     }
   }
 
   expect checked > 400
+}
+
+test "around promised cards, each place goes to the earliest of those who may come next" {
+  set_time_limit(120s)
+  var rng = random.new(7), checked = 0
+  for _ in 0..1_500 {
+    var ids = List.filled_by(4 + rng.below(3), at => "{at}"), terms = List<(Str, Term)>()
+    for _ in 0..1 + rng.below(2) {
+      at = rng.below(ids.size)
+      terms.push((ids[at], same_card_as(ids[(at + 1 + rng.below(ids.size - 1)) % ids.size])))
+    }
+
+    for id in ids {
+      other = ids[rng.below(ids.size)]
+      terms.push((id, if other == id or rng.below(3) == 0 { :on_card } else { before(other) }))
+    }
+
+    var brief = brief_of(ids.join(" "), terms)
+    for edit credit in brief.credits { credit.role = "Role {rng.below(3)}" }
+    lines = (arrange(brief) catch _ { continue }).lines
+    by_entry = lines.sorted_by(line => number(line.credit.id))
+    card = by_entry.map(line => if line.place is :card { Int(line.start) } else { -1 })
+    expect best_order(brief, card) == lines.map(line => number(line.credit.id))
+    checked += 1
+  }
+
+  expect checked > 500
 }
 
 fn frames_needed(brief: Brief) -> Int {
@@ -328,7 +356,7 @@ test "in a long roll, an overrun cites enough conditions to split the department
     rng.shuffle(edit ids)
     brief.conditions = List.filled_by(rng.below(12), id => {
       at = 1 + rng.below(ids.size - 1)
-      Condition { id: "{id}", credit: ids[rng.below(at)], term: samples.before(ids[at]) }
+      Condition { id: "{id}", credit: ids[rng.below(at)], term: before(ids[at]) }
     })
 
     cited = conflicts_within(brief, 1)[0]
