@@ -112,7 +112,7 @@ A draft that's `in_conflict` has up to 20 `conflicts`, or fewer once they've cit
 
 A `PUT` replaces the film's running order, for all territories. `alphabetical` defaults to false, and `others` to "Additional Credits". Headings and roles follow the rules for a role, and match as roles do. A role that nobody has yet is allowed. It gets 400 for a role or a heading that's given twice, counting `others` (`role_twice`, `heading_twice`), and for more than 100 departments or 1,000 roles (`too_many`). A film starts with no departments. An order that was saved when fewer spellings matched stays usable, with each role where it's first listed.
 
-On the cards, and then in the roll, roles come as listed. Unlisted roles follow, in the order that they were first entered. Within a role, names keep their order of entry. Contracts win: a name that must come later waits, and each place goes to the earliest in the running order of those who may come next.
+On the cards, and then in the roll, roles come as listed. Unlisted roles follow, in the order that they were first entered. Within a role, names keep their order of entry. Contracts win: a name that must come later waits, and each place, within a card too, goes to the earliest in the running order of those who may come next. A name can't open a promised card until everyone on that card can be shown.
 
 An `alphabetical` department instead sorts each role's names by surname, then whole name, then entry. The surname is the name's last word, unless the credit has a `surname`, which has the rules of a name. Its studio sets that, or clears it with null, and the proof is kept. It appears with the entry, and never on screen. Sorting ignores case, accents, invisible characters and extra spaces, and it has these limits:
 - There's one order for every language, that of Unicode's code points. So Å sorts as A and Ñ as N, Æ and Þ come after Z, each script stays together, and Chinese characters don't sort by their sound. A `surname` such as "Miyazaki" puts any name where it's wanted.
@@ -170,7 +170,7 @@ Several rules below speak of the same name or the same role. **Which spellings c
 **Checked at run time:** the code that arranges an edition isn't proved, so the check is run on every draft. Each change is checked for the quotas, and that no studio enters the same person twice in a role.
 
 **Only tested:**
-- The arranger, against a model that tries every edition of up to five credits, with various roles, departments, surnames and timings. That covers that a reported conflict is real and the conditions it cites cause it, that sizes and times are the least, that the roll follows the running order, and `unlisted_roles` and `overrides`. It compares the order of names on cards only where no card is shared, and REVIEWS.md has cases where shared cards are out of order. The model shares the arranger's rules for who gets a card and that the roll isn't reordered, so a conflict is only real under those rules.
+- The arranger, against a model that tries every edition of up to five credits, with various roles, departments, surnames and timings. That covers that a reported conflict is real and the conditions it cites cause it, that sizes and times are the least, that the roll follows the running order, and `unlisted_roles` and `overrides`. It compares the order of names on cards, including promised ones, where there's time to spare. The model shares the arranger's rules for who gets a card and that the roll isn't reordered, so a conflict is only real under those rules.
 - That cards are shared only as far as time demands. The model tries every cut in random editions of up to 105 names, and compares the names whose terms are alike.
 - That a new running order or surname ends `is_current` where it moves a name, and that such a release can be replaced. Also which running orders are refused, and the order of the alphabet.
 - Which spellings count as the same name, role or heading: every letter against its capital, and drawn names in several scripts.

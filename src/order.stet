@@ -24,12 +24,29 @@ pub fn find(brief: Brief, needs: Needs, ranks: [Size]) -> Order {
   if not found.is_empty() { fail Conflicts { found } }
 
   // Where the conditions leave it open, the running order decides.
-  sequence =
-    topological(before.graph, at => ranks[at] + if needs.is_on_card(at) { 0 } else { count })
+  groups = groups_in_order(before, no_later.components, at => {
+    ranks[at] + if needs.is_on_card(at) { 0 } else { count }
+  })
 
-  groups =
-    sequence.filter(at => needs.is_on_card(at)).group_by(at => no_later.components.labels[at])
-  Order { ranks, links, sequence, groups: groups.values() }
+  sequence = groups.flat_map(group => group)
+  Order { ranks, links, sequence, groups: groups.filter(group => needs.is_on_card(group[0])) }
+}
+
+// Gives each place to the lowest rank that may come next. A group is shown whole, so it waits until
+// all of its credits can be, and then has the rank of the one that opens it.
+fn groups_in_order(
+  before: Relation,
+  groups: graph.Components,
+  rank: fn(Size) -> Int,
+) -> List<List<Size>> {
+  group_of = groups.labels
+  within = before.graph.filter_edges((from, edge) => group_of[from] == group_of[edge.target])
+  members = topological(within, rank).group_by(at => Size(group_of[at]))
+
+  edges = before.links.map(link => (Int(group_of[link.from]), Int(group_of[link.to])))
+  between = Graph.from_edges(groups.count, edges.filter(((from, to)) => from != to))
+    else panic("each credit is in a group")
+  topological(between, group => rank(members[group][0])).map(group => members[group])
 }
 
 // Returns the nodes of a graph that has no cycles, with each before its successors. Of those that
