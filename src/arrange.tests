@@ -137,3 +137,24 @@ test "only the last two share if thousands of names are a frame too long" {
   cards = cards_in(all_on_cards(numbers_to(count), count * 72 - 1))
   expect cards.size == count - 1 and cards.last() == "{count - 2}{count - 1}"
 }
+
+test "a small name doesn't move up to fill a card" {
+  large = [("W", min_size(2)), ("C", min_size(2))]
+  expect cards_in(all_on_cards("Di W C E De", 144, large)) == ["DiW", "CEDe"]
+}
+
+test "thousands of names fill their cards in order, and are told just what they need" {
+  lines = arrange(all_on_cards(numbers_to(3_500), 63_000)).lines
+  expect lines.map(line => line.credit.id).join(" ") == numbers_to(3_500)
+  expect lines.chunks_by(line => line.start).all(card => card.size == 4)
+  expect conflicts_in(all_on_cards(numbers_to(3_500), 62_999))[0].reason == :too_long(Overrun {
+    allotted: 62_999,
+    card_frames: 63_000,
+    roll_frames: 0,
+    fewest_frames: 63_000,
+  })
+}
+
+test "names move if no cutting of their order fits" {
+  expect cards_in(all_on_cards("Ann Bob Cy", 144, [("Bob", :alone)])) == ["AnnCy", "Bob"]
+}

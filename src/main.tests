@@ -1313,6 +1313,23 @@ test "a promised card waits for all of its names, which keep their order on it" 
   })
 }
 
+test "cards that are short of time keep the running order, if it can be cut to fit" with scenarios {
+  with_server(() => {
+    crew = start_film()
+    crew.set_order(`{"departments":[{"heading":"Cast","roles":["Voice"],"alphabetical":true}]}`)
+    var ids = Map<Text, Text>()
+    for name in ["Gray", "Abe", "Bell", "Cole", "Dunn", "Eng", "Fox"] {
+      ids[name] = crew.enter_waived(name, "Voice")
+      _ = crew.promise(crew.nora, ids[name], if name == "Dunn" { :alone } else { :on_card })
+    }
+
+    expect crew.cards_within(216) == "AbeBellCole Dunn EngFoxGray in 216"
+    expect crew.cards_within(288) == "Abe BellCole Dunn EngFoxGray in 288"
+    _ = crew.promise(crew.nora, ids["Dunn"], before(ids["Eng"]))
+    expect crew.cards_within(216) == "AbeBellCole Dunn EngFoxGray in 216"
+  })
+}
+
 const paint_order = `{"departments":[{"heading":"Paint","roles":["Painter"],"alphabetical":true}]}`
 
 test "an alphabetical department sorts by surname, which a studio may set or clear" with scenarios {
