@@ -8,7 +8,7 @@ import ./brief { Brief, Condition, Credit, Label, Term, Territory }
 import ./conflict { Conflict }
 import ./departments { Department, RunningOrder }
 import ./edition { Edition, Line }
-import ./samples { as_long_as, before, brief_of, random_term, same_card_as }
+import ./samples { as_long_as, before, brief_of, min_frames, min_size, random_term, same_card_as }
 
 // The credits' ids are their positions.
 fn number(id: Str) -> Int { id.to_int() else panic("an id is a number") }
@@ -491,8 +491,7 @@ fn crowded_brief(edit rng: random.Rng, count: Int) -> Brief {
 // Returns none if the terms contradict each other, or sharing saves no time.
 fn short_of_time(edit rng: random.Rng, take brief: Brief) -> Brief? {
   :too_long(time) = conflicts_within(brief, 1)[0].reason else return none
-  brief.territory.frames = 1_000_000
-  last = arrange(brief).lines.last() else panic("the brief has credits")
+  last = with_time_to_spare(brief).last() else panic("the brief has credits")
   spare = last.end(brief.territory) - time.needed()
   if spare <= 0 { return none }
   brief.territory.frames = time.needed() + if rng.below(4) == 0 { 0 } else { rng.below(spare) }
@@ -555,4 +554,106 @@ test "no shared card could be cut in two, and of names that are alike the earlie
   }
 
   expect checked > tries / 3
+}
+
+fn with_time_to_spare(take brief: Brief) -> List<Line> {
+  brief.territory.frames = 1_000_000
+  arrange(brief).lines
+}
+
+fn ids_in(lines: [Line]) -> List<Int> { lines.map(line => number(line.credit.id)) }
+
+// For each name, in this order, whether its card has more names than it would with time to spare.
+fn who_loses_out(order: [Int], card: [Int], roomy: [Int]) -> List<Bool> {
+  order.map(at => card.count(it => it == card[at]) > roomy.count(it => it == roomy[at]))
+}
+
+// Each way to cut these names into cards that keep the terms, as its length and who loses out.
+fn cuttings_of(brief: Brief, roomy: [Line]) -> List<(Int, List<Bool>)> {
+  (order, sizes) = (ids_in(roomy), sizes_in(brief))
+  var found = List<(Int, List<Bool>)>()
+  for cuts in 0..(1 << (order.size - 1)) {
+    var card = List.filled(order.size, 0), current = 0
+    for place, at in order {
+      card[at] = current
+      current += (cuts >> place) & 1
+    }
+
+    length = length_of(brief, sizes, order, card) else continue
+    found.push((length, who_loses_out(order, card, cards_of(roomy))))
+  }
+
+  found
+}
+
+test "names keep their order if any cutting of it fits, and then the earliest get their own cards" {
+  set_time_limit(5m)
+  (fewest, most, tries, most_ties) = each((2, 7, 1_500, 0), (4, 8, 1_000, 3), (9, 10, 100, 4))
+  var rng = random.new(most), checked = 0
+  for _ in 0..tries {
+    count = fewest + rng.below(most - fewest + 1)
+    var crowded = crowded_brief(edit rng, count)
+    for _ in 0..rng.below(most_ties + 1) {
+      (one, other) = (rng.below(count), rng.below(count))
+      crowded.conditions.extend([
+        Condition { id: "tie", credit: "{one}", term: as_long_as("{other}") },
+        Condition {
+          id: "time",
+          credit: "{rng.below(count)}",
+          term: min_frames(80 + rng.below(99)),
+        },
+      ])
+    }
+
+    brief = short_of_time(edit rng, crowded) else continue
+    (roomy, lines) = (with_time_to_spare(brief), arrange(brief).lines)
+    fitting = cuttings_of(brief, roomy).filter(((length, _)) => length <= brief.territory.frames)
+    best = fitting.map(((_, losers)) => losers).min() else continue
+    expect ids_in(lines) == ids_in(roomy)
+    expect who_loses_out(ids_in(lines), cards_of(lines), cards_of(roomy)) == best
+    checked += 1
+  }
+
+  expect checked > tries / 3
+}
+
+// Deals the names out onto cards in order, and allots just the time that those take. Some of the
+// names that set their card's time are tied to others that are held as long.
+fn cut_to_fit(edit rng: random.Rng, count: Int) -> Brief {
+  ids = List.filled_by(count, at => "{at}")
+  var terms = List<(Str, Term)>(), leaders = Map<Int, Int>(), total = 0, at = 0
+  card_rows = 2 + rng.below(7)
+  while at < count {
+    frames = 72 + 24 * rng.below(4)
+    terms.extend([(ids[at], :on_card), (ids[at], min_frames(frames))])
+    if leaders.get(frames) is some(other) and rng.below(4) == 0 {
+      terms.push((ids[at], as_long_as(ids[other])))
+    }
+
+    leaders[frames] = at
+    var rows = if rng.below(8) == 0 { 0 } else { rng.below(card_rows) }
+    if rows == 0 { terms.push((ids[at], :alone)) }
+    at += 1
+    while rows > 0 and at < count {
+      size = 1 + rng.below(min(rows, 3))
+      terms.extend([(ids[at], :on_card), (ids[at], min_size(size))])
+      terms.push((ids[at], min_frames(1 + rng.below(frames))))
+      rows -= size
+      at += 1
+    }
+
+    total += frames
+  }
+
+  brief_of(ids.join(" "), terms, Territory { frames: total, card_rows })
+}
+
+test "a long film that was made by cutting its order into cards is shown in that order" {
+  set_time_limit(120s)
+  (count, tries) = each((20, 200), (150, 10), (2_000, 1))
+  var rng = random.new(count)
+  for _ in 0..tries {
+    lines = arrange(cut_to_fit(edit rng, count), effort: 1_000_000).lines
+    expect ids_in(lines) == List.filled_by(count, at => Int(at))
+  }
 }
