@@ -23,6 +23,7 @@
 15. Only the producer sets the running order, and only staff see it.
 16. A release that the running order or a surname has put out of date is never refused a replacement as `already_released`.
 17. A request makes all of its releases or none of them, even across a crash.
+18. Names on cards leave the running order only as the terms or the time demand, within the limit that README.md gives.
 
 ## Other rules
 
@@ -46,7 +47,8 @@
 - A condition that names a credit which a territory doesn't show asks for nothing there. That includes `same_card_as`, which then doesn't earn a card.
 - Whoever must last as long as a name on a card gets a card. Nobody gets one merely to save time. So a conflict is reported even if another choice of who gets a card would avoid it.
 - When cards have to be shared, "earliest" means whoever would be shown first if there were time for all, so it follows the running order, and roles stay together. Within one role, that's the order of entry, or of the alphabet if its department says so.
-- With up to 100 names on cards, later names may be packed more tightly, or out of their usual order, so that an earlier one has its own card. That search is limited, so it may miss a way that takes more than a cut.
+- Later names are packed more tightly so that an earlier one has its own card. Those who were promised one card count as one name for that. Where that leaves a choice, the cards stay as near as they can to the tightest cutting, whose earlier cards are the fullest.
+- Once no cutting of the order fits, and with up to 100 names on cards, later names may also be moved so that an earlier one has its own card. That search is limited, so it may miss a way that takes more than a cut.
 - There's no term for coming after someone.
 - A running order has to have `departments`, even if that's empty. A department may list no roles, and a heading may be the same as a role.
 - Two departments whose headings were saved when those didn't match stay two departments.

@@ -92,7 +92,11 @@ A term is an object such as `{"kind":"before","other":"<credit id>"}`.
 
 Title cards come first, and then the roll. A credit gets a card only if a term asks for one, if it needs more time than the roll gives, or if it has to come before a credit on a card or last as long as one. Sizes and times are the least that the terms allow. Where they leave the order open, credits follow the running order.
 
-Cards are shared only where that was promised, or as far as time demands. No card stays shared if it could be cut in two, between any two of its names, with every term kept and the edition still fitting. Among names whose terms are alike, the earliest get their own cards first. That's exact with up to 100 names on cards. With more, the search for cuts ends after 20 million steps, where trying one takes a step for each name on a card and each order or equal time between two of them. So it tries about 1,000 cuts in a chain of 10,000 names.
+Cards are shared only where that was promised, or as far as time demands. **Names keep the order that they'd have with time to spare, whenever it can be cut into cards that keep every term and fit.** That comes before anyone's own card. Within that order, the earliest get their own cards first. Only if no such cutting fits do names move, and then among names whose terms are alike, the earliest get their own cards first. Either way, no card stays shared if it could be cut in two, between any two of its names, with every term kept and the edition still fitting.
+
+Two searches are limited, each to 20 million steps:
+- **Where `as_long_as` ties cards together,** the search for a cutting of the order. It always finds one that fits without holding a tied name for longer than it would be with time to spare. It may miss one that needs more, and then names move, or it may miss an earlier name's own card, as it has with 60 names in 30 tied pairs. Each try takes a step for each name on a card times one more than `card_rows`, and for each order or equal time between two of them. Without ties, the order and who has their own card are exact for any number of names.
+- **With more than 100 names on cards,** the search for further cuts. Trying one takes a step for each name on a card and each order or equal time between two of them, so it tries about 1,000 cuts in a chain of 10,000 names.
 
 | Territory's setting | Default | Meaning |
 |-|-|-|
@@ -104,7 +108,7 @@ Cards are shared only where that was promised, or as far as time demands. No car
 
 A draft whose `status` is `arranged` has the `edition`, with each name's start, frames and size. It also has a `fingerprint`, the credits `awaiting_proof`, and its `corrections` to the latest release: the credits added, removed, or changed in name or role.
 
-A draft that's `in_conflict` has up to 20 `conflicts`, or fewer once they've cited 10,000 conditions. Each has a `message`, and lists the credits and the conditions involved, each with the `studio` that entered it. Its `kind` is `credited_twice`, if two entries have the same role and the same account, or the same role and name while either has no account. Otherwise it's `order_loop`, `not_alone`, `card_overfull`, or, once those are settled, `too_long`, whose `needed_frames` would be enough. The search for the shortest way to share cards is limited, so it may miss an edition that fits, as it has with 16 names on cards. The message then says so, and gives a length that no way of sharing those cards can beat. `same_card_as` settles a card by hand.
+A draft that's `in_conflict` has up to 20 `conflicts`, or fewer once they've cited 10,000 conditions. Each has a `message`, and lists the credits and the conditions involved, each with the `studio` that entered it. Its `kind` is `credited_twice`, if two entries have the same role and the same account, or the same role and name while either has no account. Otherwise it's `order_loop`, `not_alone`, `card_overfull`, or, once those are settled, `too_long`, whose `needed_frames` would be enough. Where names would have to move, the search for the shortest way to share cards is limited, so it may miss an edition that fits, as it has with 16 names on cards. The message then says so, and gives a length that no way of sharing those cards can beat. `same_card_as` settles a card by hand.
 
 ## The running order
 
@@ -171,6 +175,7 @@ Several rules below speak of the same name or the same role. **Which spellings c
 
 **Only tested:**
 - The arranger, against a model that tries every edition of up to five credits, with various roles, departments, surnames and timings. That covers that a reported conflict is real and the conditions it cites cause it, that sizes and times are the least, that the roll follows the running order, and `unlisted_roles` and `overrides`. It compares the order of names on cards, including promised ones, where there's time to spare. The model shares the arranger's rules for who gets a card and that the roll isn't reordered, so a conflict is only real under those rules.
+- That cards keep their order when time is short, and who then has their own. The model tries every cutting of up to ten names, with and without ties, and films of up to 2,000 names are built from a cutting that fits.
 - That cards are shared only as far as time demands. The model tries every cut in random editions of up to 105 names, and compares the names whose terms are alike.
 - That a new running order or surname ends `is_current` where it moves a name, and that such a release can be replaced. Also which running orders are refused, and the order of the alphabet.
 - Which spellings count as the same name, role or heading: every letter against its capital, and drawn names in several scripts.

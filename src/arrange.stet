@@ -5,6 +5,7 @@ import ./cutting
 import ./deck { Card, Deck }
 import ./departments { no_departments }
 import ./edition { Edition, Line }
+import ./in_order
 import ./needs { Link, Needs }
 import ./order { Order }
 import ./ranking
@@ -47,26 +48,34 @@ fn lines_by(brief: Brief, ranks: [Size], effort: Int = sharing.usual_effort) -> 
   roll_frames = roll_length(brief, needs, roll, headings)
 
   titles = Deck(brief.territory, needs, ordered)
-  allotted = brief.territory.frames
-
-  // Nobody shares a card unless they were promised to, or time is short.
-  var card_of = titles.unshared()
-  if titles.total_frames(card_of) + roll_frames > allotted {
-    best = sharing.shortest(titles, effort)
-    if best.frames + roll_frames > allotted {
-      fewest_frames = best.fewest_frames + roll_frames
-      overrun = Overrun { allotted, card_frames: best.frames, roll_frames, fewest_frames }
-      fail Conflicts {
-        found: [too_long(needs, ordered, splits.causes(brief, ordered, roll), overrun)],
-      }
-    }
-
-    card_of = cutting.loosen(titles, best.card_of, allotted - roll_frames, effort)
+  card_of = share_cards(titles, brief.territory.frames, roll_frames, effort) catch overrun {
+    splitting = splits.causes(brief, ordered, roll)
+    fail Conflicts { found: [too_long(needs, ordered, splitting, overrun)] }
   }
 
   lines = lay_out(brief, needs, titles.cards(card_of), roll, headings)
   if not edition.meets(brief, lines) { panic("the arrangement doesn't meet its brief") }
   lines
+}
+
+// Nobody shares a card unless they were promised to, or time is short. Even then, no name moves
+// unless it has to. Fails with `Overrun` if it finds no way to fit.
+fn share_cards(titles: Deck, allotted: Int, roll_frames: Int, effort: Int) -> List<Size> {
+  room = allotted - roll_frames
+  if titles.total_frames(titles.unshared()) <= room { return titles.unshared() }
+
+  unmoved = in_order.shortest(titles, effort)
+  if unmoved.frames <= room {
+    fair = in_order.fairest(titles, unmoved.card_of, room, effort)
+    return cutting.loosen_in_order(titles, fair, room, effort)
+  }
+
+  moved = sharing.shortest(titles, effort)
+  if moved.frames <= room { return cutting.loosen(titles, moved.card_of, room, effort) }
+
+  card_frames = min(moved.frames, unmoved.frames)
+  fewest_frames = moved.fewest_frames + roll_frames
+  fail Overrun { allotted, card_frames, roll_frames, fewest_frames }
 }
 
 // For each line of the roll, the heading above it, if it begins a stretch of one department.

@@ -94,6 +94,11 @@ fn cards_in(brief: Brief, effort: Int = sharing.usual_effort) -> List<Text> {
   lines.chunks_by(line => line.start).map(card => card.map(line => line.credit.id).join(""))
 }
 
+test "where cuttings are equally fair, the tightest is changed as little as it can be" {
+  expect cards_in(all_on_cards("a b c d e f g", 144)) == ["abcd", "efg"]
+  expect cards_in(all_on_cards("a b c d e f g", 216)) == ["a", "bcd", "efg"]
+}
+
 test "names that waited for a promised card follow it in the running order" {
   terms = [("a", same_card_as("e")), ("a", before("c")), ("d", before("b")), ("d", before("e"))]
   brief = brief_of("a b c d e", [("b", Term.on_card), ("c", :on_card)] + terms)
@@ -114,12 +119,23 @@ test "the earliest names are those that would be shown first, so roles stay toge
   expect cards_in(brief) == ["a", "c", "bd"]
 }
 
-test "a name leaves the middle of a card, unless it has to come between the others" {
+test "nobody leaves the order to get a card of their own" {
   long = [("a", min_frames(120)), ("c", min_frames(120))]
-  expect cards_in(all_on_cards("a b c", 239, long)) == ["ac", "b"]
+  expect cards_in(all_on_cards("a b c", 239, long)) == ["abc"]
+}
+
+test "once names have to move, one leaves the middle of a card, unless it comes between the others" {
+  long = [("a", min_frames(120)), ("x", :alone), ("c", min_frames(120))]
+  expect cards_in(all_on_cards("a x b c", 311, long)) == ["ac", "x", "b"]
 
   chain = [("a", before("b")), ("b", before("c"))]
-  expect cards_in(all_on_cards("a b c", 239, long[..] + chain)) == ["abc"]
+  expect cards_in(all_on_cards("a x b c", 311, long[..] + chain)) == ["abc", "x"]
+}
+
+test "a tied name is held for longer if only that keeps the order" {
+  terms = [("a", as_long_as("d")), ("b", min_frames(100)), ("c", :alone)]
+  expect shown(all_on_cards("a b c d", 272, terms))
+    == "a card 0+100, b card 0+100, c card 100+72, d card 172+100"
 }
 
 fn numbers_to(count: Int) -> Text { List.filled_by(count, at => "{at}").join(" ") }

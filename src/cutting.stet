@@ -1,7 +1,7 @@
 // Spends the time that tightly packed cards leave over, so that they're shared only as far as time
 // demands. Every step keeps the terms and still fits.
 import graph { Graph, UnionFind }
-import ./deck { Deck }
+import ./deck { Deck, who_shares }
 import ./sharing
 
 // With up to this many names on cards, no cut is missed. README.md gives the limit.
@@ -9,10 +9,8 @@ const exact_names = 100
 
 // `packed` is a `card_of` whose cards take at most `frames`, and so is the result.
 pub fn loosen(deck: Deck, packed: [Size], frames: Int, effort: Int) -> List<Size> {
-  is_exact = deck.members.size <= exact_names
-  effort_left = if is_exact { none } else { some(effort) }
-  var cutter = Cutter { deck, frames, card_of: known_by_first(packed), effort_left }
-  if is_exact { cutter.give_own_cards(effort) }
+  var cutter = Cutter(deck, packed, frames, effort)
+  if deck.members.size <= exact_names { cutter.give_own_cards(effort) }
 
   // A cut can leave a later name on its own. It can also save time, by freeing cards that were tied
   // to a long one, and so make room for a cut that didn't fit before.
@@ -23,7 +21,22 @@ pub fn loosen(deck: Deck, packed: [Size], frames: Int, effort: Int) -> List<Size
   }
 }
 
+// The same for cards that keep the groups in order, which they then still do.
+pub fn loosen_in_order(deck: Deck, packed: [Size], frames: Int, effort: Int) -> List<Size> {
+  var cutter = Cutter(deck, packed, frames, effort)
+  loop {
+    if not cutter.cut_between_neighbors() { return cutter.card_of }
+  }
+}
+
 type Cutter { deck: read Deck, frames: Int, card_of: List<Size>, effort_left: Int? }
+
+fn Cutter.new(deck: Deck, packed: [Size], frames: Int, effort: Int) -> Cutter {
+  from deck
+
+  effort_left = if deck.members.size <= exact_names { none } else { some(effort) }
+  Cutter { deck, frames, card_of: known_by_first(packed), effort_left }
+}
 
 // Gives each group in turn a card of its own, if the rest can be packed into the time that's left.
 // Cuts alone would stop at A, BCD and EF, where there's time for A, B and CDEF.
@@ -45,13 +58,26 @@ fn Cutter.give_own_cards(edit self, effort: Int) {
 // Tries to cut each group off its card, by itself or with those above it. Returns whether any was.
 fn Cutter.cut_cards(edit self) -> Bool {
   var has_cut = false
-  for group, was_sharing in @who_shares() {
+  for group, was_sharing in who_shares(@card_of) {
     if not was_sharing { continue }
     card = @card_with(group)
     down_to_it = card.filter(other => other <= group)
     if card.size > 1 and @cut_off([group]) {
       has_cut = true
     } else if 1 < down_to_it.size < card.size and @cut_off(down_to_it) {
+      has_cut = true
+    }
+  }
+
+  has_cut
+}
+
+// Tries a cut above each group, where the cards are in order. Returns whether any was made.
+fn Cutter.cut_between_neighbors(edit self) -> Bool {
+  var has_cut = false
+  for group in 0..@card_of.size {
+    first = @card_of[group]
+    if first < group and @cut_off(List.filled_by(group - first, at => Size(first + at))) {
       has_cut = true
     }
   }
@@ -79,7 +105,7 @@ fn Cutter.cut_off(edit self, groups: [Size]) -> Bool {
 // In each set, the earliest groups take the cards that aren't shared, and the rest fill the places
 // on shared cards in order.
 fn Cutter.favor_earliest(edit self, alike: [List<Size>]) {
-  is_sharing = @who_shares()
+  is_sharing = who_shares(@card_of)
   var labels = List.filled_by(@card_of.size, group => Size(@card_of.size + group))
   for groups in alike {
     places = groups.filter(group => is_sharing[group]).map(group => @card_of[group])
@@ -92,13 +118,6 @@ fn Cutter.favor_earliest(edit self, alike: [List<Size>]) {
 // The groups on this one's card, from the top.
 fn Cutter.card_with(self, group: Size) -> List<Size> {
   @deck.unshared().filter(other => @card_of[other] == @card_of[group])
-}
-
-// For each group, whether its card has another.
-fn Cutter.who_shares(self) -> List<Bool> {
-  var counts = List.filled(@card_of.size, 0)
-  for card in @card_of { counts[card] += 1 }
-  @card_of.map(card => counts[card] > 1)
 }
 
 // The `card_of` that puts groups with the same label on one card. Each card is known by its first

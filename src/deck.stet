@@ -7,8 +7,9 @@ import ./order { Order }
 // Credits that have to be on one card, and the least time that it can be held.
 pub data Group { rows: Int, frames: Frames, is_alone: Bool = false }
 
-// Groups are known by their positions. The methods take a `card_of`, which gives each group's card.
-// A card is known by one of the groups on it, whose own entry is therefore its position.
+// Groups are known by their positions, which are in the order that they'd have with time to spare.
+// The methods take a `card_of`, which gives each group's card. A card is known by one of the groups
+// on it, whose own entry is therefore its position.
 pub data Deck {
   card_rows: CardRows,
   groups: List<Group>,
@@ -49,6 +50,13 @@ pub fn Deck.new(territory: Territory, needs: Needs, order: Order) -> Deck {
 
 // The `card_of` that gives each group a card of its own.
 pub fn Deck.unshared(self) -> List<Size> { List.filled_by(@groups.size, at => Size(at)) }
+
+// For each group, whether its card has another.
+pub fn who_shares(card_of: [Size]) -> List<Bool> {
+  var counts = List.filled(card_of.size, 0)
+  for card in card_of { counts[card] += 1 }
+  card_of.map(card => counts[card] > 1)
+}
 
 // How long each group is on the screen: as long as the most that's needed by any group that it
 // shares a card with or is tied to, however indirectly.

@@ -531,6 +531,20 @@ fn expect_no_needless_sharing(brief: Brief) {
     }
   }
 
+  // Order comes before anyone's own card. So while it's kept, a name can only take the card of
+  // one that's alike if there's nobody else in the way.
+  if order == ids_in(with_time_to_spare(brief)) {
+    cards = order.chunks_by(at => card[at])
+    for turn in 1..cards.size {
+      if cards[turn - 1].size == 1 or cards[turn].size > 1 { continue }
+      expect cards[turn - 1].any(
+        at => terms_of(brief, "{at}") != terms_of(brief, "{cards[turn][0]}")
+      )
+    }
+
+    return
+  }
+
   var have_to_share = Set<List<Text>>()
   for at in order.sorted_by(at => rank_of(brief, at)) {
     terms = terms_of(brief, "{at}")

@@ -1,6 +1,6 @@
-// Saves time by putting several groups on one title card. Finding the shortest way is as hard as
-// bin packing, so this is a branch-and-bound search with a limit on its work. The limit counts
-// steps and not time, so that a brief always gives the same edition.
+// Saves time by putting any groups on one title card, in any order that the terms allow. Finding
+// the shortest way is as hard as bin packing, so this is a branch-and-bound search with a limit on
+// its work. The limit counts steps and not time, so that a brief always gives the same edition.
 import ./deck { Deck }
 import ./order
 

@@ -71,6 +71,12 @@ fn spellings_now_match(film: Film) {
   must(refusal.status == 400 and refusal.text().contains("role_twice"), "a role is listed twice")
 }
 
+fn cards_are_back_in_order(film: Film) {
+  cards = film.draft("FR").at("edition").at("cards").items().map(card => names_in(card).join(" "))
+  must(cards == ["Abe Bell Cole", "Dunn", "Eng Fox Gray"], "the cards are out of order")
+  film.replace_release("FR", "e53e9e3cdf70b0ed4aa9e1c5979cbc94db6cd18a3d037a1e53458fcab5110114")
+}
+
 fn main() {
   restore(film_data)
   url = settings.url("URL") else panic("URL isn't set")
@@ -79,5 +85,6 @@ fn main() {
   api.auth = web.bearer_from_secret(copy token, url)
 
   spellings_now_match(Film(api, "Spellings"))
+  cards_are_back_in_order(Film(api, "Cards"))
   must(exec.stop(server, :term, 10s) is :exited(0), "the server didn't stop cleanly")
 }
