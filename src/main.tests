@@ -1450,6 +1450,66 @@ test "a release stays current when a condition is withdrawn, until the running o
   })
 }
 
+// ## Roles that no department lists
+
+fn Crew.roll_in(self, code: Str) -> Text { Screening(@draft(code).json_at("edition")).roll() }
+
+fn Crew.change_role(self, id: Str, role: Str) {
+  expect @nora.patch("{@film}/credits/{id}", json.object().put("role", role).finish()).status()
+    == 200
+}
+
+fn Crew.withdraw(self, id: Str) { expect @nora.delete("{@film}/credits/{id}").status() == 204 }
+
+fn Crew.enter_five(self) -> List<Text> {
+  [
+    ("Ann", "Director"),
+    ("Wes", "Writer"),
+    ("Bob", "Director"),
+    ("Uma", "Painter"),
+    ("Vic", "Painter"),
+  ].map(((name, role)) => @enter_waived(name, role))
+}
+
+test "changing one credit's role moves nobody else" with scenarios {
+  (role, roll) =
+    each(("Painter", "Bob, Wes, Ann, Uma, Vic"), ("Producer", "Bob, Ann, Wes, Uma, Vic"))
+  with_server(() => {
+    crew = start_film()
+    crew.change_role(crew.enter_five()[0], role)
+    expect crew.roll_in("FR") == roll
+
+    power_loss()
+    start([])
+    expect crew.roll_in("FR") == roll
+  })
+}
+
+test "withdrawing one credit moves nobody else" with scenarios {
+  with_server(() => {
+    crew = start_film()
+    ids = crew.enter_five()
+    for id in ids[1..3] { _ = crew.promise(crew.nora, id, :alone) }
+    crew.withdraw(ids[0])
+    expect crew.cards_within(2_400) == "Bob Wes in 276"
+  })
+}
+
+test "a role has one place in every territory, until nobody has it" with scenarios {
+  with_server(() => {
+    crew = start_film()
+    crew.allot("BE", 2_400)
+    fay = crew.enter_only_in("FR", "Fay", "Voice")
+    _ = crew.enter_waived("Mia", "Mixer")
+    bea = crew.enter_only_in("BE", "Bea", "Voice")
+    expect crew.roll_in("FR") == "Fay, Mia" and crew.roll_in("BE") == "Bea, Mia"
+
+    for id in [fay, bea] { crew.withdraw(id) }
+    _ = crew.enter_waived("Gus", "Voice")
+    expect crew.roll_in("FR") == "Mia, Gus" and crew.roll_in("BE") == "Mia, Gus"
+  })
+}
+
 // ## Whole films
 
 data Promised { credit: Text, term: Term, other: Text }
