@@ -24,6 +24,7 @@
 16. A release that the running order or a surname has put out of date is never refused a replacement as `already_released`.
 17. A request makes all of its releases or none of them, even across a crash.
 18. Names on cards leave the running order only as the terms or the time demand, within the limit that README.md gives.
+19. Data that's already saved still opens. A release that differs from today's draft can be replaced by it.
 
 ## Other rules
 
@@ -53,6 +54,8 @@
 - A running order has to have `departments`, even if that's empty. A department may list no roles, and a heading may be the same as a role.
 - Two departments whose headings were saved when those didn't match stay two departments.
 - A heading is shown as the producer typed it, and a role as its studio did.
+- A role has a place among the unlisted ones even while a department lists it, and goes back there if it's dropped from the running order.
+- With no departments, a release stays current when the draft is in another order, as it may be if the release was made under older rules.
 - For `overrides`, the running order alone still puts the cards before the roll, with the same people on them, and takes no account of who shares one.
 - An entry that's stored with a name or a role that can't be seen stays readable, and a PATCH of it has to mend that.
 - Changing a credit's name or contributor undoes its proof or waiver. Changing its role, surname or territories doesn't.

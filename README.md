@@ -116,9 +116,11 @@ A draft that's `in_conflict` has up to 20 `conflicts`, or fewer once they've cit
 
 A `PUT` replaces the film's running order, for all territories. `alphabetical` defaults to false, and `others` to "Additional Credits". Headings and roles follow the rules for a role, and match as roles do. A role that nobody has yet is allowed. It gets 400 for a role or a heading that's given twice, counting `others` (`role_twice`, `heading_twice`), and for more than 100 departments or 1,000 roles (`too_many`). A film starts with no departments. An order that was saved when fewer spellings matched stays usable, with each role where it's first listed.
 
-On the cards, and then in the roll, roles come as listed. Unlisted roles follow, in the order that they were first entered. Within a role, names keep their order of entry. Contracts win: a name that must come later waits, and each place, within a card too, goes to the earliest in the running order of those who may come next. A name can't open a promised card until everyone on that card can be shown.
+On the cards, and then in the roll, roles come as listed, and unlisted ones follow. Within a role, names keep their order of entry. Contracts win: a name that must come later waits, and each place, within a card too, goes to the earliest in the running order of those who may come next. A name can't open a promised card until everyone on that card can be shown.
 
-An `alphabetical` department instead sorts each role's names by surname, then whole name, then entry. The surname is the name's last word, unless the credit has a `surname`, which has the rules of a name. Its studio sets that, or clears it with null, and the proof is kept. It appears with the entry, and never on screen. Sorting ignores case, accents, invisible characters and extra spaces, and it has these limits:
+Unlisted roles have one order for the whole film. A role takes its place from the first credit to have it, by when that credit was entered, and keeps it while any credit in the film has the role. If two roles have their place from one credit, the older comes first. A film that was saved before this rule takes its places from its credits as they stood.
+
+An `alphabetical` department sorts each role's names by surname, then whole name, then entry. The surname is the name's last word, unless the credit has a `surname`, which has the rules of a name. Its studio sets that, or clears it with null, and the proof is kept. It appears with the entry, and never on screen. Sorting ignores case, accents, invisible characters and extra spaces, and it has these limits:
 - There's one order for every language, that of Unicode's code points. So Å sorts as A and Ñ as N, Æ and Þ come after Z, each script stays together, and Chinese characters don't sort by their sound. A `surname` such as "Miyazaki" puts any name where it's wanted.
 - The accents are the marks that scripts share, and the strokes of Đ, Ħ, Ł and Ø. Turkish ı is i, and ß is ss. A script's own marks count, such as Hindi's vowel signs and Hebrew's points. Full-width letters come after ordinary ones.
 - Punctuation and spaces count, so O'Neill comes before Oakes. Only spaces divide words, so without a `surname`, "Jo de la Cruz" sorts by "Cruz", and "Al Day Jr." by "Jr.".
@@ -126,7 +128,7 @@ An `alphabetical` department instead sorts each role's names by surname, then wh
 With departments, each unbroken stretch of one in the roll has its heading in the row directly above it, and unlisted roles are under `others`. So a department that a contract splits is headed again, and one with nobody in the roll isn't shown. Cards have no headings. The roll then has `headings`, a list of `{text, start, frames}` that are timed like lines of size 1, and it starts with the first. Its `lines` hold only credits. Headings count against the allotted frames. None is dropped, nor the roll reordered, to save time. If contracts split a department, a `too_long` conflict also cites the `before` conditions that do it, and may cite others that move names at the same place.
 
 With departments, an arranged draft also has:
-- `unlisted_roles`: each role in that territory which no department lists, once, as first entered, so that a typing slip shows.
+- `unlisted_roles`: each role in that territory which no department lists, once, in the film's order, and spelled as first entered, so that a typing slip shows.
 - `overrides`: each `before`, `first` or `last` condition there that the running order alone would break, listed as in a conflict.
 
 A release keeps the order and headings that it was made with. Changing the running order or a `surname` changes the fingerprint, and ends `is_current`, wherever it changes the order of names, who shares a card, or a heading that's shown. Departments and roles that nobody in a territory has affect neither there. Such a release can be replaced by the new draft, whose `corrections` still list only credits.
@@ -171,12 +173,13 @@ Several rules below speak of the same name or the same role. **Which spellings c
 - Otherwise only a film's staff can read what's in its territories' settings, running order, credits, conditions and releases. That leaves out the store's own rules and indexes. That others can't learn which of those exist, or who the coordinators are, is only tested.
 - `GET /films` lists only films that the caller has a part in.
 
-**Checked at run time:** the code that arranges an edition isn't proved, so the check is run on every draft. Each change is checked for the quotas, and that no studio enters the same person twice in a role.
+**Checked at run time:** the code that arranges an edition isn't proved, so the check is run on every draft. Each change is checked for the quotas, that no studio enters the same person twice in a role, and that each role keeps its place while a credit has it.
 
 **Only tested:**
 - The arranger, against a model that tries every edition of up to five credits, with various roles, departments, surnames and timings. That covers that a reported conflict is real and the conditions it cites cause it, that sizes and times are the least, that the roll follows the running order, and `unlisted_roles` and `overrides`. It compares the order of names on cards, including promised ones, where there's time to spare. The model shares the arranger's rules for who gets a card and that the roll isn't reordered, so a conflict is only real under those rules.
 - That cards keep their order when time is short, and who then has their own. The model tries every cutting of up to ten names, with and without ties, and films of up to 2,000 names are built from a cutting that fits.
 - That cards are shared only as far as time demands. The model tries every cut in random editions of up to 105 names, and compares the names whose terms are alike.
+- Which place an unlisted role takes, and that every territory follows it, against a model of random entries, changes and withdrawals.
 - That a new running order or surname ends `is_current` where it moves a name, and that such a release can be replaced. Also which running orders are refused, and the order of the alphabet.
 - Which spellings count as the same name, role or heading: every letter against its capital, and drawn names in several scripts.
 - The size of a report of conflicts.

@@ -2,11 +2,13 @@
 import ./brief { Brief, label_key }
 import ./needs { Needs }
 
-// Each role that no department lists, once, as it was first entered.
-pub fn unlisted_roles(brief: Brief) -> List<Text> {
+// Each role that no department lists, once, in the order of these ranks, and spelled as it was
+// first entered.
+pub fn unlisted_roles(brief: Brief, ranks: [Size]) -> List<Text> {
   listed = brief.running_order.departments.flat_map(department => department.roles)
   var known = Set.of(listed.map(role => label_key(role))), unlisted = List<Text>()
-  for role in Set.of(brief.credits.map(credit => credit.role[..])) {
+  by_rank = List.filled_by(ranks.size, at => Size(at)).sorted_by(at => ranks[at])
+  for role in Set.of(by_rank.map(at => brief.credits[at].role[..])) {
     if known.add(label_key(role)) { unlisted.push(role) }
   }
 

@@ -16,8 +16,12 @@ fn is_label(text: Str) -> Bool {
 // may differ.
 pub fn label_key(label: Str) -> Text {
   visible = unicode.split_where(label, char => unicode.is_default_ignorable(char)).join("")
+  key_of_words(unicode.words(unicode.fold_full(unicode.nfd(visible))))
+}
+
+fn key_of_words(words: [Str]) -> Text {
   var key = "", wants_space = false
-  for word in unicode.words(unicode.fold_full(unicode.nfd(visible))) {
+  for word in words {
     (first, _) = word.decode_char(0) else panic("a word isn't empty")
     if wants_space and needs_spaces(first) { key.push(' ') }
 
@@ -122,5 +126,6 @@ pub data Brief {
   credits: List<Credit>,
   conditions: List<Condition>,
   running_order: RunningOrder = no_departments,
+  roles: List<Text> = [],  // the keys of the credits' roles, in the film's order for unlisted ones
   surnames: Map<Text, Text> = Map(),  // by id, for the credits that were given one
 }

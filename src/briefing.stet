@@ -4,6 +4,7 @@ import ./arrange
 import ./brief { Brief, Condition, Credit }
 import ./departments { no_departments, RunningOrder }
 import ./edition { Edition, Line }
+import ./roles
 import ./scope { applies }
 import ./state { open, State }
 
@@ -102,7 +103,8 @@ pub fn brief_for(state: State, reader: Reader, code: Str) -> Brief? {
   running_order = running_order_of(state, reader)
   is_sorted = running_order.departments.any(department => department.alphabetical)
   surnames = if is_sorted { surnames_of(state, reader, credits) } else { Map<Text, Text>() }
-  Brief { territory, credits, conditions, running_order, surnames }
+  role_keys = roles.in_order(state, reader, credits)
+  Brief { territory, credits, conditions, running_order, roles: role_keys, surnames }
 }
 
 pub fn running_order_of(state: State, reader: Reader) -> RunningOrder {

@@ -9,6 +9,7 @@ import ./access
 import ./accounts { looks_like_address, no_address }
 import ./brief { can_be_seen, Label }
 import ./dependents
+import ./roles
 import ./scope { Codes }
 import ./state { Account, database, Entry, open, Proof }
 import ./territories
@@ -98,6 +99,7 @@ fn change(
       entry.proof = current.proof
     }
 
+    roles.keep_places(edit state, insider.reader, id, current.role, entry.role)
     state.credits.put((film, id), Private(film, entry))
     if dependents.are_stranded(state, insider.reader, id, current.territories, entry.territories) {
       fail still_needed()
@@ -120,6 +122,7 @@ fn withdraw(caller: SignedIn<Text>, request: Request, film: Str, id: Str) -> Res
     insider = access.writing(state, tx, film)
     current = open(error.found(state.credits.get((film, id))), insider.reader)
     insider.must_coordinate(current.studio)
+    roles.keep_places(edit state, insider.reader, id, current.role, none)
     state.credits.remove((film, id))
     if dependents.has_any(state, insider.reader, id) { fail still_needed() }
     http.empty(204)

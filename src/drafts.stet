@@ -60,7 +60,7 @@ fn show(caller: SignedIn<Text>, request: Request, film: Str, code: Code) -> Draf
       fingerprint: draft.fingerprint(),
       awaiting_proof: briefing.awaiting_proof(state, reader, draft.lines),
       corrections: releases.corrections_to(state, reader, code, latest, draft),
-      unlisted_roles: if draft.ranks is none { none } else { advice.unlisted_roles(brief) },
+      unlisted_roles: draft.ranks.map(ranks => advice.unlisted_roles(brief, ranks)),
       overrides: draft.ranks.map(ranks => {
         advice.overrides(brief, ranks)
           .map(at => cite_condition(state, reader, brief.conditions[at]))

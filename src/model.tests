@@ -395,7 +395,8 @@ test "the producer is told of just the unlisted roles, and the terms that beat t
 
     unlisted = everyone.filter(at => heading_for(brief, at) == brief.running_order.others)
     by_role = unlisted.map(at => brief.credits[at]).group_by(credit => copy role_of(credit))
-    expect advice.unlisted_roles(brief) == by_role.values().map(alike => copy alike[0].role[..])
+    expect advice.unlisted_roles(brief, ranks)
+      == by_role.values().map(alike => copy alike[0].role[..])
   }
 
   expect overridden > 100

@@ -21,7 +21,7 @@ pub fn ranks(brief: Brief) -> List<Size> {
 }
 
 // For each credit, the slot of its role. Those that are listed come first, and then the others in
-// the order that they were first entered.
+// the film's order. Any that the brief has no place for follow, as they were entered.
 fn role_slots(brief: Brief) -> List<Slot> {
   var by_key = Map<Text, Slot>(), as_typed = Map<Text, Slot>()
   for department in brief.running_order.departments {
@@ -31,6 +31,8 @@ fn role_slots(brief: Brief) -> List<Slot> {
       _ = by_key.get_or_insert(label_key(role), slot)
     }
   }
+
+  for key in brief.roles { _ = by_key.get_or_insert(key, Slot { number: by_key.size }) }
 
   brief.credits.map(credit => {
     as_typed.get_or_insert_by(credit.role, () => {

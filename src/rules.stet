@@ -7,6 +7,7 @@ import ./brief { can_be_seen, label_key }
 import ./briefing
 import ./dependents
 import ./producers
+import ./roles
 import ./state { Entry, open, State }
 import ./twins
 
@@ -100,6 +101,29 @@ fn is_proofing(state: State, film: Str, member: Str, was: Entry, now: Entry?) ->
       and entry == Entry { ..was, name: entry.name, proof: :approved }
     :waived => state.is_producer(film, member) and entry == Entry { ..was, proof: :waived }
   }
+}
+
+// ## Roles
+
+fn roles_keep_places(before: State, after: State, reader_for: fn(Str) -> Reader) -> Bool {
+  after.credits.all_changes(before.credits, ((film, _), old_row, new_row) => {
+    reader = reader_for(film)
+    was = old_row.map(row => open(row, reader).role)
+    now = new_row.map(row => open(row, reader).role)
+    was == now or [was, now].all(role => keeps_place(before, after, reader, role else return true))
+  })
+    and after.role_places.all_changes(before.role_places, ((film, _, _), old_row, new_row) => {
+      reader = reader_for(film)
+      [old_row, new_row].all(row => {
+        keeps_place(before, after, reader, open(row else return true, reader).role)
+      })
+    })
+}
+
+fn keeps_place(before: State, after: State, reader: Reader, role: Str) -> Bool {
+  key = label_key(role)
+  (was, now) = (roles.place_of(before, reader, key), roles.place_of(after, reader, key))
+  if roles.holder_count(after, reader, key) == 0 { now is none } else { was is none or was == now }
 }
 
 // ## Conditions
@@ -249,13 +273,18 @@ pub fn releases_are_labeled(before: State, after: State, reader_for: fn(Str) -> 
 
 pub const max_releases = 100  // in each territory
 
-// An honest request may break one of these rules, and gets 409. Put any new one here, where
-// privacy.stet proves that it never refuses a contributor.
+// These rules aren't proved of every route. An honest request may break one that has a message, and
+// gets 409. Put any new one here, where privacy.stet proves that it never refuses a contributor.
 pub fn guard_requests(before: State, after: State, reader_for: fn(Str) -> Reader, edit tx: Tx) {
   tx.guard_rule(
     "no studio credits someone twice for one role in one territory",
     studios_enter_no_twins(before, after, tx.user_id, reader_for),
     message: "That person already has this role in one of these territories.",
+  )
+
+  tx.guard_rule(
+    "a role keeps its place for just as long as a credit has it",
+    roles_keep_places(before, after, reader_for),
   )
 
   guard_quotas(before, after, edit tx)
@@ -280,6 +309,7 @@ fn guard_quotas(before: State, after: State, edit tx: Tx) {
     conditions,
     releases,
     running_orders: _,
+    role_places: _,
     editions: _,
   } = after
 

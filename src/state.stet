@@ -41,6 +41,7 @@ pub data Entry {
 
 pub data EntryIndexes {
   contributor: store.Index<(Text, Text)>,  // by member and film
+  role: store.Index<(Text, Text)>,
   role_and_name: store.Index<(Text, Text, Text)>,
   role_and_member: store.Index<(Text, Text, Text)>,
 }
@@ -49,11 +50,22 @@ pub EntryIndexes is store.Indexes<(Text, Text), Private<Entry>> {
   fn add_keys(edit self, key: (Text, Text), stored: Private<Entry>) {
     entry = stored.read_for_index(@contributor)
     (film, role) = (key.0, label_key(entry.role))
+    @role.add((film, role))
     @role_and_name.add((film, role, label_key(entry.name)))
     if entry.contributor is some(account) {
       @contributor.add((account.id, film))
       @role_and_member.add((film, role, account.id))
     }
+  }
+}
+
+// A role whose place among the others is stored. roles.stet says which are.
+pub data PlacedRole { role: Label }
+pub data PlacedRoleIndexes { role: store.Index<(Text, Text)> }
+
+pub PlacedRoleIndexes is store.Indexes<(Text, Text, Int), Private<PlacedRole>> {
+  fn add_keys(edit self, key: (Text, Text, Int), stored: Private<PlacedRole>) {
+    @role.add((key.0, label_key(stored.read_for_index(@role).role)))
   }
 }
 
@@ -82,6 +94,13 @@ pub type State {
     store.Table(),
   pub conditions: store.Table<(Text, Text), Private<Clause>, store.InMemory, ClauseIndexes> =
     store.Table(),
+
+  // By film, and then by the two parts of a `roles.Place`.
+  pub role_places: store.Table<(
+    Text,
+    Text,
+    Int,
+  ), Private<PlacedRole>, store.InMemory, PlacedRoleIndexes> = store.Table(),
 
   // These two are by film, territory and number. Editions are large and kept for good.
   pub releases: store.Table<(Text, Text, Int), Private<Release>> = store.Table(),
@@ -131,6 +150,7 @@ pub State is saved_state.Stored {
       running_orders: _,
       credits: _,
       conditions: _,
+      role_places: _,
       releases: _,
       editions: _,
     } = after

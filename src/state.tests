@@ -14,7 +14,8 @@ fn film_by(producer: Str) -> Film { Film { title: "Moon Fox", producer } }
 fn seat(studio: Str) -> Seat { Seat { account: "someone", studio } }
 
 // Pat produces the film "fox". Nora coordinates for North, and Sam for South. North has
-// entered Ann as "a" and Di as "d", and South has promised Di a card alone.
+// entered Ann as "a" and Di as "d", and South has promised Di a card alone. Both are Directors, and
+// that role's place is stored.
 fn sample_state() -> State {
   var state = State {}
   state.films.put("fox", film_by("pat"))
@@ -24,7 +25,12 @@ fn sample_state() -> State {
   enter(edit state, "a", anns_entry())
   enter(edit state, "d", entry_for("Di"))
   promise(edit state, "solo", "South", :alone)
+  place(edit state, "a", "Director")
   state
+}
+
+fn place(edit state: State, credit: Str, role: Label) {
+  state.role_places.put(("fox", credit, 0), Private("fox", PlacedRole { role }))
 }
 
 fn is_allowed(user_id: Str, make_edit: fn(edit State)) -> Bool {
@@ -130,6 +136,26 @@ test "only its studio gives a credit a surname, which has to be seen" {
     expect who_may(state => enter(edit state, "a", Entry { ..anns_entry(), surname })) == allowed
     expect who_may(state => enter(edit state, "a", Entry { ..proofed(:approved), surname })) == ""
   }
+}
+
+test "a role keeps its place for just as long as a credit has it" {
+  var before = sample_state()
+  for id in ["m", "n"] {
+    enter(edit before, id, Entry { ..entry_for(id), role: "Mixer" })
+  }
+
+  is_stored = each(false, true)
+  if is_stored { place(edit before, "m", "MIXER") }
+
+  expect is_allowed_from(before, "nora", state => state.credits.remove(("fox", "m"))) == is_stored
+  moved = Entry { ..anns_entry(), role: "Mixer" }
+  expect is_allowed_from(before, "nora", state => enter(edit state, "a", moved)) == is_stored
+  expect is_allowed_from(before, "nora", state => {
+    for id in ["m", "n"] { state.credits.remove(("fox", id)) }
+  }) != is_stored
+
+  expect not is_allowed_from(before, "nora", state => place(edit state, "b", "Mixer"))
+  expect not is_allowed_from(before, "nora", state => place(edit state, "b", "Gaffer"))
 }
 
 test "a film has at most 10,000 credits" {
@@ -363,6 +389,7 @@ test "no space or invisible character lets someone be entered or released twice"
   entry = Entry { ..entry_for("Di Lu"), role: "Key Animator", proof: :waived }
   var alone = ready_state()
   enter(edit alone, "d", entry)
+  place(edit alone, "d", entry.role)
 
   copies = lookalikes("Di", "Lu").map(name => Entry { ..entry, name })
     + lookalikes("Key", "Animator").map(role => Entry { ..entry, role })

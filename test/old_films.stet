@@ -77,6 +77,13 @@ fn cards_are_back_in_order(film: Film) {
   film.replace_release("FR", "e53e9e3cdf70b0ed4aa9e1c5979cbc94db6cd18a3d037a1e53458fcab5110114")
 }
 
+fn roles_have_one_order(film: Film) {
+  must(film.roll("FR") == "Fay, Mia" and film.roll("BE") == "Bea, Mia", "territories disagree")
+  film.withdraw("Fay")
+  must(film.roll("BE") == "Bea, Mia", "a role has lost its place")
+  film.replace_release("BE", "83e475b48369948f4ff820841722da8a55d9cb3470abb22ba430df7e6adeae7c")
+}
+
 fn main() {
   restore(film_data)
   url = settings.url("URL") else panic("URL isn't set")
@@ -86,5 +93,6 @@ fn main() {
 
   spellings_now_match(Film(api, "Spellings"))
   cards_are_back_in_order(Film(api, "Cards"))
+  roles_have_one_order(Film(api, "Roles"))
   must(exec.stop(server, :term, 10s) is :exited(0), "the server didn't stop cleanly")
 }
