@@ -660,6 +660,28 @@ test "a name or a role can't be invisible, whoever types it" with scenarios {
   })
 }
 
+test "a name, a role or a heading may have a direction mark, which is kept and can't be seen"
+    with scenarios {
+  with_server(() => {
+    (crew, david) = (start_film(), sign_up("david"))
+    Crew { film, nora, sam, .. } = crew
+    proof = "{film}/my-credits/{crew.enter(nora, form_for("David", "Mixer", "david"))}/proof"
+    expect david.put(proof, spelled("דוד לוי\u{200f}")).status() == 200
+    expect crew.roll_in("FR") == "דוד לוי\u{200f}"
+    expect sam.post("{film}/credits", credit_form("דוד לוי", "Mixer")).status() == 409
+
+    _ = crew.enter(nora, credit_form("Ann", "Mixer\u{200e}"))
+    crew.set_order(`{"departments":[{"heading":"صوت\u061c","roles":["Mixer"]}]}`)
+    expect crew.roll_in("FR") == "[صوت\u{61c}], דוד לוי\u{200f}, Ann"
+
+    blank = david.put(proof, spelled("\u{200f}"))
+    expect blank.status() == 400 and blank.text_at("error") == "invisible"
+    overridden = david.put(proof, spelled("Ann\u{202e}"))
+    expect overridden.status() == 400
+      and overridden.text_at("message").contains("control characters")
+  })
+}
+
 test "the producer can waive the proof of a name that they've seen" with scenarios {
   with_server(() => {
     crew = start_film()
