@@ -682,6 +682,57 @@ test "a name, a role or a heading may have a direction mark, which is kept and c
   })
 }
 
+// The replies to sending a text as each field that goes on the screen or sorts what does, and as
+// each of the others.
+fn Crew.send_as_each_field(self, credit: Str, text: Str) -> (List<Reply>, List<Reply>) {
+  (path, quoted) = ("{@film}/credits/{credit}", json.quote(text))
+  fields = ["name", "surname", "role"].map(field => json.object().put(field, text).finish())
+  orders = [`"Sound"`, `"Mixer"`].map(label => usual_order.replace(label, quoted))
+    + [usual_order.replace("]}]", `]}],"others":` + quoted)]
+  labels = fields.map(body => @nora.patch(path, body))
+    + orders.map(body => @pat.put(@order_path(), body))
+    + [
+      @nora.put("{@film}/my-credits/{credit}/proof", spelled(text)),
+      @pat.put("{path}/waiver", spelled(text)),
+    ]
+
+  others: List<Reply> = [
+    @pat.post("/films", json.object().put("title", text).finish()),
+    @pat.put("{@film}/coordinators/sam", json.object().put("studio", text).finish()),
+    @pat.post(@releases(), approval_with(@draft("FR"), [], text)),
+  ]
+
+  (labels, others)
+}
+
+test "a refusal blames control characters just if they're the cause, and labels may have three"
+    with scenarios {
+  with_server(() => {
+    crew = start_film()
+    id = crew.enter(crew.nora, form_for("Ann", "Mixer", "nora"))
+    for code in samples.controls() {
+      text = "A{Char.of(u32(code)) else panic("it's a character")}nn"
+      (labels, others) = crew.send_as_each_field(id, text)
+      is_mark = code is 0x200e | 0x200f | 0x61c
+      if is_mark {
+        expect labels.all(reply => reply.status() == 200 and reply.contains(text))
+      }
+
+      for reply in if is_mark { others } else { labels + others } {
+        expect reply.status() == 400 and reply.text_at("message").contains("control characters")
+      }
+    }
+
+    for text in ["", " ", "é".repeat(201)] {
+      (labels, others) = crew.send_as_each_field(id, text)
+      for reply in labels + others {
+        expect reply.status() == 400
+          and reply.text_at("message").ends_with("must be one line of 1 to 200 characters")
+      }
+    }
+  })
+}
+
 test "the producer can waive the proof of a name that they've seen" with scenarios {
   with_server(() => {
     crew = start_film()

@@ -64,3 +64,14 @@ pub fn invisibles() -> List<Text> { chars_that_are("Default_Ignorable_Code_Point
 
 // All that README.md says can't be seen, apart from spaces.
 pub fn blanks() -> List<Text> { invisibles() + chars_in_category("M") + ["\u{2800}"] }
+
+// The code points of the controls, the separators of lines and paragraphs, and all that changes the
+// direction of text.
+pub fn controls() -> List<Int> {
+  bounds = (unicode.category_ranges("Cc") else panic("Unicode has that category"))
+    + (unicode.property_ranges("Bidi_Control") else panic("Unicode has that property"))
+    + [0x2028, 0x2029]
+  bounds.chunks(2)
+    .list()
+    .flat_map(range => List.filled_by(range[1] - range[0] + 1, at => range[0] + at))
+}
