@@ -57,6 +57,7 @@
 - A role has a place among the unlisted ones even while a department lists it, and goes back there if it's dropped from the running order.
 - With no departments, a release stays current when the draft is in another order, as it may be if the release was made under older rules.
 - For `overrides`, the running order alone still puts the cards before the roll, with the same people on them, and takes no account of who shares one.
+- A title, a studio and a release's note can't have a direction mark.
 - An entry that's stored with a name or a role that can't be seen stays readable, and a PATCH of it has to mend that.
 - Changing a credit's name or contributor undoes its proof or waiver. Changing its role, surname or territories doesn't.
 - A `surname` needn't be part of the name, and stays when the name is changed or corrected. Its contributor sees it, and can't set it. Another studio's condition doesn't hold it.

@@ -60,7 +60,7 @@ A member whom `PRODUCERS` allows may start a film with `POST /films {title}`, an
 | `GET /territories/:code/releases` | staff | |
 | `GET /territories/:code/releases/:number` | staff | The `edition`, its `corrections` to the one before, and `is_current`: whether it meets today's credits and conditions, with the territory's settings unchanged, and the running order has changed nothing that it shows |
 
-A credit or a condition with no `territories` applies in all of them. A producer may have 20 films. A film may have 200 coordinators, 250 territories, 10,000 credits, 10,000 conditions, and 100 releases in each territory. A name or a role is one line of up to 200 characters, at least one of which can be seen. Spaces, the characters that Unicode calls invisible, combining marks and U+2800, the braille blank, don't count as that. Any other character does, even if a font draws nothing for it.
+A credit or a condition with no `territories` applies in all of them. A producer may have 20 films. A film may have 200 coordinators, 250 territories, 10,000 credits, 10,000 conditions, and 100 releases in each territory. A name or a role is one line of up to 200 characters, at least one of which can be seen. Spaces, the characters that Unicode calls invisible, combining marks and U+2800, the braille blank, don't count as that. Any other character does, even if a font draws nothing for it. Control characters are refused, including those that change the direction of text, and the message says so. But a name, a surname, a role or a heading may have the direction marks U+200E, U+200F and U+061C, which are kept as typed, and are invisible characters for every other rule.
 
 ### Spellings that match
 
@@ -182,7 +182,7 @@ Several rules below speak of the same name or the same role. **Which spellings c
 - Which place an unlisted role takes, and that every territory follows it, against a model of random entries, changes and withdrawals.
 - That a new running order or surname ends `is_current` where it moves a name, and that such a release can be replaced. Also which running orders are refused, and the order of the alphabet.
 - Which spellings count as the same name, role or heading: every letter against its capital, and drawn names in several scripts.
-- The size of a report of conflicts.
+- Which control characters each field refuses, and the size of a report of conflicts.
 - That a name with an `@` can't sign up, that whoever does sign up can be credited and appointed, and that an older account with an address can't be. The compiler checks just that only `PRODUCERS` is matched by `any_by_name`, the lookup that finds such an account.
 - That valid requests are accepted, and that a credit may leave any territory where no condition depends on it.
 - That the release in the path has the fingerprint that the producer sent, and that different editions have different fingerprints.

@@ -4,13 +4,24 @@ import unicode
 import ./departments { no_departments, RunningOrder }
 
 // Text that goes on the screen or in a list, such as a name or a role.
-pub type Label = Text where is_label(it), "must be one line of 1 to 200 characters"
+pub type Label = Printable where is_label(it), "must be one line of 1 to 200 characters"
+type Printable = Text where is_printable(it), "must be one line, with no control characters"
+
+// What a request may give as a title, a studio or a note.
+pub type UnmarkedLabel = Label
+  where not it.chars.any(char => is_direction_mark(char)),
+    "must be one line, with no control characters"
 
 fn is_label(text: Str) -> Bool {
-  text.char_count() <= 200
-    and not unicode.trim(text).is_empty()
-    and not text.chars.any(char => char.is_unsafe_to_print())
+  text.char_count() <= 200 and not unicode.trim(text).is_empty()
 }
+
+fn is_printable(text: Str) -> Bool {
+  not text.chars.any(char => char.is_unsafe_to_print() and not is_direction_mark(char))
+}
+
+// Hebrew and Arabic text often has these. Unlike an override, they can't reverse a word's letters.
+fn is_direction_mark(char: Char) -> Bool { char is '\u{200e}' | '\u{200f}' | '\u{61c}' }
 
 // Labels with one key are the same name, role or heading. README.md lists the ways in which they
 // may differ.

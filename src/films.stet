@@ -5,7 +5,7 @@ import server/http { Created, Request, Response, SignedIn }
 import server/verbs { Verbs }
 import ./access
 import ./accounts { looks_like_address, no_address }
-import ./brief { Label }
+import ./brief { UnmarkedLabel }
 import ./state { database, Film, Seat }
 
 pub fn add_routes(edit router: http.Router<Text>) {
@@ -16,7 +16,7 @@ pub fn add_routes(edit router: http.Router<Text>) {
   router.write("DELETE /films/:film/coordinators/:account", dismiss)
 }
 
-data NewFilm is Json { title: Label }
+data NewFilm is Json { title: UnmarkedLabel }
 data FilmReply is Json { id: Text, title: Text }
 data FilmsReply is Json { films: List<FilmReply> }
 
@@ -37,7 +37,7 @@ fn list(caller: SignedIn<Text>, request: Request) -> FilmsReply {
   })
 }
 
-data Appointment is Json { studio: Label }
+data Appointment is Json { studio: UnmarkedLabel }
 data CoordinatorReply is Json { account: Text, studio: Text }
 data CoordinatorsReply is Json { coordinators: List<CoordinatorReply> }
 

@@ -7,7 +7,7 @@ import server/private_rows { Private, Reader }
 import server/verbs { Verbs }
 import ./access
 import ./arrange { arrange }
-import ./brief { Brief, Label }
+import ./brief { Brief, Label, UnmarkedLabel }
 import ./briefing { awaiting_proof, brief_for }
 import ./corrections { Corrections }
 import ./cue_sheet { CueSheet }
@@ -33,7 +33,7 @@ type OtherCodes = List<Code>
   where it.size <= 20 and Set.of(it).size == it.size, "must list up to 20 territories, each once"
 
 // `fingerprint` is that of the draft which the producer has looked at.
-data Form is Json { fingerprint: Text, note: Label? = none, also: OtherCodes? = none }
+data Form is Json { fingerprint: Text, note: UnmarkedLabel? = none, also: OtherCodes? = none }
 data Summary is Json { number: Int, released_at: Moment, fingerprint: Text, note: Text? }
 data Numbered { territory: Text, number: Int }
 data CreatedReply is Json { summary: Flat<Summary>, also: List<Numbered>? }
