@@ -2,7 +2,7 @@
 
 ## Open questions for the owner
 
-- **How should `also` release a territory whose draft differs from the one in the path?** The ticket has it release each current draft, but the request carries one fingerprint, and rule 5 lets the producer release only a draft that they saw. Otherwise a name that's shown only in Belgium could be respelled by its contributor, and released for good, with nobody having looked. So rule 5 is kept: such a request gets 409 `draft_changed`, and that territory has to be released by itself. That leaves out any territory with its own dubbing cast, say. To include those, either `also` takes a fingerprint for each territory, which keeps the rule, or rule 5 is limited to the territory in the path.
+None.
 
 ## Rules that must always hold
 
@@ -32,7 +32,7 @@
 - Only `@` itself is refused at sign-up. `ann＠example.org`, with a full-width sign, may sign up and be named, and is never matched with `ann@example.org`.
 - An edition is approved when each name is proofed or waived and the producer releases it. The studios don't sign off.
 - All staff see all terms, whichever studio promised them.
-- A later condition leaves a release as it was, and out of date. Withdrawing one doesn't by itself end `is_current`, even if the draft is then in another order.
+- A later condition leaves a release as it was. It's then out of date, unless it already meets the condition. Withdrawing one doesn't by itself end `is_current`, even if the draft is then in another order.
 - The producer has seen the draft of a territory in `also` if it puts just the same on the screen as the one whose fingerprint they sent. Its allotted frames, other settings and conditions may differ. That's asked last, and only if the request would otherwise release it, so any other refusal comes first, wherever it's listed.
 - If the film changes while a request is being answered, so that the draft of a territory in `also` is out of date, that territory gets `draft_changed`, as it would by itself.
 - A territory in `also` whose draft is its latest release is skipped even if a name there awaits proof again, or it has 100 releases. It isn't if someone there is now credited twice, since its draft is then in conflict.
