@@ -163,7 +163,7 @@ Several rules below speak of the same name or the same role. **Which spellings c
 - A condition names credits that exist. Once it's in force in a territory, only its own studio can end that. No other studio can withdraw the credits that it names, take them out of that territory, or change their roles or their accounts. But a credit's own studio can still rename it, even to someone else's name, or give it an account if it has none.
 
 **Proved of the functions that routes call.** That a route passes them the right things, and sends what they return, is only tested.
-- A territory's edition is arranged from its own settings, the film's running order, and just the credits and conditions that apply there.
+- A territory's edition is arranged from its own settings, the film's running order, and just the credits and conditions that apply there. The order of unlisted roles comes from the whole film, and is only tested.
 - Every edition is put through one check. It passes just if the edition has the credits, conditions, length and headings that the first two rules above ask for, follows the territory's settings, and has no gap between one name or heading and the next. That it starts at frame 0, and each card at its top row, is only tested.
 - `is_current` is true only if the release still passes that check today. If the film has no departments, and had none for that release, it's true whenever the release does. `awaiting_proof` has just the names that are neither proofed nor waived.
 - Each territory that's released from `also` has the same names, roles, headings, order, sizes and times as the one in the path. Each release is saved under the number that's reported for it, and nothing else changes. That a request makes all of its releases or none is only tested.

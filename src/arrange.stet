@@ -27,7 +27,6 @@ pub fn arrange(brief: Brief, effort: Int = sharing.usual_effort) -> Edition {
 // Whether the running order and the surnames have moved no name since this edition was arranged. It
 // has to meet the brief. It needn't be today's draft, since a condition may have been withdrawn.
 pub fn is_still_in_order(brief: Brief, shown: Edition) -> Bool {
-  if shown.ranks is none and brief.running_order.departments.is_empty() { return true }
   now = ranking.ranks(brief)
   then = shown.ranks else ranking.ranks(Brief { ..brief, running_order: no_departments })
   if now == then { return true }
@@ -64,9 +63,9 @@ fn share_cards(titles: Deck, allotted: Int, roll_frames: Int, effort: Int) -> Li
   room = allotted - roll_frames
   if titles.total_frames(titles.unshared()) <= room { return titles.unshared() }
 
-  unmoved = in_order.shortest(titles, effort)
+  unmoved = in_order.shortest(titles, effort / 2)
   if unmoved.frames <= room {
-    fair = in_order.fairest(titles, unmoved.card_of, room, effort)
+    fair = in_order.fairest(titles, unmoved.card_of, room, effort / 2)
     return cutting.loosen_in_order(titles, fair, room, effort)
   }
 

@@ -97,14 +97,24 @@ pub fn brief_for(state: State, reader: Reader, code: Str) -> Brief? {
     has_just_its_conditions(state, reader, code, brief.conditions)
   }
 
+  with_sorting(state, reader, try terms_for(state, reader, code))
+}
+
+// The brief without what only sorts its names, which the check of an edition has no use for.
+fn terms_for(state: State, reader: Reader, code: Str) -> Brief? {
   territory = open(try state.territories.get((reader.owner, code)), reader)
   credits = credits_in(state, reader, code)
   conditions = conditions_in(state, reader, code)
-  running_order = running_order_of(state, reader)
-  is_sorted = running_order.departments.any(department => department.alphabetical)
-  surnames = if is_sorted { surnames_of(state, reader, credits) } else { Map<Text, Text>() }
-  role_keys = roles.in_order(state, reader, credits)
-  Brief { territory, credits, conditions, running_order, roles: role_keys, surnames }
+  Brief { territory, credits, conditions, running_order: running_order_of(state, reader) }
+}
+
+fn with_sorting(state: State, reader: Reader, take brief: Brief) -> Brief {
+  brief.roles = roles.in_order(state, reader, brief.credits)
+  if brief.running_order.departments.any(department => department.alphabetical) {
+    brief.surnames = surnames_of(state, reader, brief.credits)
+  }
+
+  brief
 }
 
 pub fn running_order_of(state: State, reader: Reader) -> RunningOrder {
@@ -146,8 +156,8 @@ fn conditions_in(state: State, reader: Reader, code: Str) -> List<Condition> {
 pub fn is_met_by(state: State, reader: Reader, code: Str, shown: Edition) -> Bool {
   claim result == is_true_to_record(state, reader, code, shown)
 
-  brief = brief_for(state, reader, code) else return false
-  shown.territory == brief.territory and edition.meets(brief, shown.lines)
+  terms = terms_for(state, reader, code) else return false
+  shown.territory == terms.territory and edition.meets(terms, shown.lines)
 }
 
 // The same, and also that it hasn't been overtaken by a change of running order or surname. If the
@@ -164,10 +174,11 @@ pub fn is_current(
     result == is_true_to_record(state, reader, code, shown)
   }
 
-  brief = brief_for(state, reader, code) else return false
-  shown.territory == brief.territory
-    and edition.meets(brief, shown.lines)
-    and (source == brief or arrange.is_still_in_order(brief, shown))
+  terms = terms_for(state, reader, code) else return false
+  if shown.territory != terms.territory or not edition.meets(terms, shown.lines) { return false }
+  if shown.ranks is none and terms.running_order.departments.is_empty() { return true }
+  brief = with_sorting(state, reader, terms)
+  source == brief or arrange.is_still_in_order(brief, shown)
 }
 
 // The credits on these lines whose names are neither approved nor waived. They have to exist.
