@@ -55,7 +55,7 @@ None.
 - Two departments whose headings were saved when those didn't match stay two departments.
 - A heading is shown as the producer typed it, and a role as its studio did.
 - A role has a place among the unlisted ones even while a department lists it, and goes back there if it's dropped from the running order.
-- With no departments, a release stays current when the draft is in another order, as it may be if the release was made under older rules.
+- A release that was made under older rules for ordering cards stays current, though the draft may differ. So does one whose unlisted roles are now in another order, if the film has no departments and had none then.
 - For `overrides`, the running order alone still puts the cards before the roll, with the same people on them, and takes no account of who shares one.
 - A title, a studio and a release's note can't have a direction mark.
 - An entry that's stored with a name or a role that can't be seen stays readable, and a PATCH of it has to mend that.

@@ -94,8 +94,8 @@ Title cards come first, and then the roll. A credit gets a card only if a term a
 
 Cards are shared only where that was promised, or as far as time demands. **Names keep the order that they'd have with time to spare, whenever it can be cut into cards that keep every term and fit.** That comes before anyone's own card. Within that order, the earliest get their own cards first. Only if no such cutting fits do names move, and then among names whose terms are alike, the earliest get their own cards first. Either way, no card stays shared if it could be cut in two, between any two of its names, with every term kept and the edition still fitting.
 
-Two searches are limited, each to 20 million steps:
-- **Where `as_long_as` ties cards together,** the search for a cutting of the order. It always finds one that fits without holding a tied name for longer than it would be with time to spare. It may miss one that needs more, and then names move, or it may miss an earlier name's own card, as it has with 60 names in 30 tied pairs. Each try takes a step for each name on a card times one more than `card_rows`, and for each order or equal time between two of them. Without ties, the order and who has their own card are exact for any number of names.
+Two of the searches for that are limited, each to 20 million steps:
+- **Where `as_long_as` ties cards together,** the search for a cutting of the order. The order is always kept if some cutting fits without holding a tied name for longer than it would be with time to spare. The search may miss a cutting that needs more, and then names move, or the draft is `too_long`. It may also miss an earlier name's own card, as it has with 60 names in 30 tied pairs. Each try takes `card_rows` + 1 steps for each name on a card, and one for each order or equal time between two of them. Without ties, the order and who has their own card are exact for any number of names.
 - **With more than 100 names on cards,** the search for further cuts. Trying one takes a step for each name on a card and each order or equal time between two of them, so it tries about 1,000 cuts in a chain of 10,000 names.
 
 | Territory's setting | Default | Meaning |
