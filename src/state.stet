@@ -48,6 +48,13 @@ pub data EntryIndexes {
 
 pub EntryIndexes is store.Indexes<(Text, Text), Private<Entry>> {
   fn add_keys(edit self, key: (Text, Text), stored: Private<Entry>) {
+    // This spares the proofs in access.stet a long search through the other keys.
+    spec member = stored.read(read_as(stored.owner))?.contributor?.id
+    claim every pair: (Text, Text) {
+      @contributor.has(pair)
+        == ((old @contributor).has(pair) or (member == pair.0 and key.0 == pair.1))
+    }
+
     entry = stored.read_for_index(@contributor)
     (film, role) = (key.0, label_key(entry.role))
     @role.add((film, role))
