@@ -161,7 +161,7 @@ pub spec fn is_headed(order: RunningOrder, lines: [Line]) -> Bool {
   }
 }
 
-// Rule 14 of NOTES.md, as the audience sees it: the nearest heading above a name is its own.
+// Rule 10 of NOTES.md, as the audience sees it: the nearest heading above a name is its own.
 pub proof fn is_under_own_heading(order: RunningOrder, lines: [Line], at: Int) {
   require is_headed(order, lines) and not order.departments.is_empty()
   require 0 <= at < lines.size and lines[at].place is :roll
