@@ -10,39 +10,13 @@ import ./audience { Screening }
 import ./brief { Term }
 import ./departments { Department, RunningOrder }
 import ./samples { as_long_as, before, min_frames, random_term, same_card_as }
+import ./scenes/helpers {
+  approval_of, approval_with, condition, credit_form, Crew, form_for, log_in, paint_order,
+  random_scope, roll_of, send_login, sign_up, spelled, start_film, usual_order, usual_roll,
+  UsualCredits, with_studios,
+}
 
 fn with_server(scene: fn()) { scenarios.run(main, scene) }
-
-fn sign_up(name: Str) -> TestClient {
-  as_user(name).with_login(anonymous().post("/join", "name={name}&password={name}+password", :form))
-}
-
-fn log_in(name: Str) -> TestClient {
-  as_user(name)
-    .with_login(anonymous().post("/login", "name={name}&password={name}+password", :form))
-}
-
-fn send_login(path: Str, name: Str) -> Reply {
-  anonymous().post(path, json.object().put("name", name).put("password", "a long secret").finish())
-}
-
-// A film with a producer, two studios and two territories.
-type Crew { film: Text, pat: TestClient, nora: TestClient, sam: TestClient }
-
-fn start_film() -> Crew {
-  (pat, nora, sam) = (sign_up("pat"), sign_up("nora"), sign_up("sam"))
-  film = "/films/{pat.post("/films", `{"title":"Moon Fox"}`).text_at("id")}"
-  crew = Crew { film, pat, nora, sam }
-  crew.set_up()
-  crew
-}
-
-fn Crew.set_up(self) {
-  expect @pat.put("{@film}/coordinators/nora", `{"studio":"North"}`).status() == 200
-  expect @pat.put("{@film}/coordinators/sam", `{"studio":"South"}`).status() == 200
-  expect @pat.put("{@film}/territories/FR", `{"frames":1000}`).status() == 200
-  expect @pat.put("{@film}/territories/JP", `{"frames":500}`).status() == 200
-}
 
 // ## Films
 
@@ -121,15 +95,6 @@ test "the producer sets each territory's running time" with scenarios {
 
 // ## Credits
 
-fn credit_form(name: Str, role: Str) -> Text {
-  json.object().put("name", name).put("role", role).finish()
-}
-
-// Returns the credit's id.
-fn Crew.enter(self, by: TestClient, body: Str) -> Text {
-  by.post("{@film}/credits", body).text_at("id")
-}
-
 test "a studio's coordinators enter, change and withdraw its credits" with scenarios {
   with_server(() => {
     crew = start_film()
@@ -197,10 +162,6 @@ test "a name that's pasted with other spaces is still the same name" with scenar
   })
 }
 
-fn form_for(name: Str, role: Str, account: Str) -> Text {
-  json.object().put("name", name).put("role", role).put("contributor", account).finish()
-}
-
 test "a name is the same in Turkish or Greek capitals, or with another apostrophe or no space"
     with scenarios {
   with_server(() => {
@@ -248,15 +209,6 @@ test "when two studios enter the same credit at once, one gets it" with scenario
 }
 
 // ## Conditions
-
-fn condition(credit: Str, term: Term, codes: List<Text>? = none) -> Text {
-  json.object().put("credit", credit).put("term", term).put("territories", codes).finish()
-}
-
-// Returns the condition's id.
-fn Crew.promise(self, by: TestClient, credit: Str, term: Term, codes: List<Text>? = none) -> Text {
-  by.post("{@film}/conditions", condition(credit, term, codes)).text_at("id")
-}
 
 test "a condition has to be about real credits, in a territory that shows its credit"
     with scenarios {
@@ -437,8 +389,6 @@ test "whoever can sign up can be credited and appointed by that name" with scena
 
 // ## Drafts
 
-fn Crew.draft(self, code: Str) -> Reply { @pat.get("{@film}/territories/{code}/draft") }
-
 test "each territory gets the credits and conditions that apply to it" with scenarios {
   with_server(() => {
     crew = start_film()
@@ -486,29 +436,6 @@ test "a conflict names its people and studios, and goes when a condition is with
   })
 }
 
-// The `field` and the studio of each item in one of a conflict's lists.
-fn with_studios(draft: Reply, list: Str, field: Str) -> List<Text> {
-  List.filled_by(draft.int_at("{list}.size"), at => {
-    "{draft.text_at("{list}.{at}.{field}")} of {draft.text_at("{list}.{at}.studio")}"
-  })
-}
-
-// France's one conflict: its kind, its credits and its conditions.
-fn Crew.sole_conflict(self) -> Text {
-  draft = @draft("FR")
-  expect draft.int_at("conflicts.size") == 1
-  cited = with_studios(draft, "conflicts.0.credits", "name")
-    + with_studios(draft, "conflicts.0.conditions", "term.kind")
-  "{draft.text_at("conflicts.0.kind")}: {cited.join(", ")}"
-}
-
-// Returns a coordinator for a third studio.
-fn Crew.add_west(self) -> TestClient {
-  wes = sign_up("wes")
-  expect @pat.put("{@film}/coordinators/wes", `{"studio":"West"}`).status() == 200
-  wes
-}
-
 test "a doubled credit is listed with the studio of each entry" with scenarios {
   with_server(() => {
     (crew, ann) = (start_film(), sign_up("ann"))
@@ -545,18 +472,6 @@ test "an overrun lists its credits' studios, and an arranged draft has none" wit
     expect draft.text_at("status") == "arranged" and draft.int_at("awaiting_proof.size") == 1
     expect not draft.contains("studio")
   })
-}
-
-// Each card's names, run together, and then how long the edition is.
-fn Crew.cards_within(self, frames: Int) -> Text {
-  @allot("FR", frames)
-  draft = @draft("FR")
-  cards = List.filled_by(draft.int_at("edition.cards.size"), card => {
-    lines = "edition.cards.{card}.lines"
-    List.filled_by(draft.int_at("{lines}.size"), at => draft.text_at("{lines}.{at}.name")).join("")
-  })
-
-  "{cards.join(" ")} in {draft.int_at("edition.frames")}"
 }
 
 // Promises each name a card, and returns the credits' ids.
@@ -603,8 +518,6 @@ test "a card isn't cut between names that were promised the same one" with scena
 }
 
 // ## Proofing
-
-fn spelled(name: Str) -> Text { json.object().put("name", name).finish() }
 
 test "a contributor corrects and approves their name, until a coordinator changes it"
     with scenarios {
@@ -787,13 +700,6 @@ test "a contributor can't tell who else is credited, even by taking their name" 
 
 // ## Releases
 
-fn approval_of(draft: Reply) -> Text {
-  json.object().put("fingerprint", draft.text_at("fingerprint")).finish()
-}
-
-fn Crew.releases(self) -> Text { "{@film}/territories/FR/releases" }
-fn Crew.release(self, draft: Reply) -> Reply { @pat.post(@releases(), approval_of(draft)) }
-
 test "the producer releases the draft that they saw, once its names are proofed" with scenarios {
   with_server(() => {
     (crew, ann) = (start_film(), sign_up("ann"))
@@ -858,17 +764,6 @@ test "two accounts with one name may have the same role" with scenarios {
   })
 }
 
-fn Crew.waive(self, id: Str, name: Str) {
-  expect @pat.put("{@film}/credits/{id}/waiver", spelled(name)).status() == 200
-}
-
-// Enters a credit whose proof is waived, and returns its id.
-fn Crew.enter_waived(self, name: Str, role: Str = "Painter") -> Text {
-  id = @enter(@nora, credit_form(name, role))
-  @waive(id, name)
-  id
-}
-
 test "a later correction is a new release, and the first stays as it was" with scenarios {
   with_server(() => {
     (crew, ann) = (start_film(), sign_up("ann"))
@@ -898,23 +793,6 @@ test "a later correction is a new release, and the first stays as it was" with s
   })
 }
 
-fn Crew.allot(self, code: Str, frames: Int) {
-  settings = json.object().put("frames", frames).finish()
-  expect @pat.put("{@film}/territories/{code}", settings).status() == 200
-}
-
-fn Crew.release_alone(self, code: Str) -> Reply {
-  @pat.post("{@film}/territories/{code}/releases", approval_of(@draft(code)))
-}
-
-// Gives a territory all the releases that it may have. The last is current.
-fn Crew.use_up_releases(self, code: Str) {
-  for number in 1..=100 {
-    @allot(code, 1_000 + number)
-    expect @release_alone(code).int_at("number") == number
-  }
-}
-
 test "a territory's 101st release is refused" with scenarios {
   with_server(() => {
     crew = start_film()
@@ -938,21 +816,8 @@ fn Crew.set_up_trio(self) -> (Text, Text) {
   (@enter_waived("Mia Ek", "Mixer"), @enter_waived("Wes Poe", "Writer"))
 }
 
-fn approval_with(draft: Reply, also: [Text], note: Text? = none) -> Text {
-  fingerprint = draft.text_at("fingerprint")
-  json.object().put("fingerprint", fingerprint).put("note", note).put("also", copy also).finish()
-}
-
-fn Crew.release_with(self, also: [Text], note: Text? = none) -> Reply {
-  @pat.post(@releases(), approval_with(@draft("FR"), also, note))
-}
-
 fn Crew.release_counts(self) -> List<Int> {
   trio.map(code => @pat.get("{@film}/territories/{code}/releases").int_at("releases.size"))
-}
-
-fn Crew.rename(self, id: Str, name: Str) {
-  expect @nora.patch("{@film}/credits/{id}", spelled(name)).status() == 200
 }
 
 // A 409's error, and the territory that its message names, if it does.
@@ -1131,11 +996,6 @@ test "a territory that shows the same is released under its own settings and con
   })
 }
 
-fn Crew.enter_only_in(self, code: Str, name: Str, role: Str) -> Text {
-  form = json.object().put("name", name).put("role", role).put("territories", [code])
-  @enter(@nora, form.finish())
-}
-
 test "the refusal is that of the first territory that can't be released" with scenarios {
   with_server(() => {
     crew = start_film()
@@ -1198,12 +1058,6 @@ test "a released draft is skipped if a name awaits proof again, but not if one i
 
 // ## The running order
 
-const usual_order = `{"departments":[{"heading":"Direction","roles":["Director"]},`
-  + `{"heading":"Story","roles":["Writer","Story Artist"]},{"heading":"Sound","roles":["Mixer"]}]}`
-
-fn Crew.order_path(self) -> Text { "{@film}/running-order" }
-fn Crew.set_order(self, body: Str) { expect @pat.put(@order_path(), body).status() == 200 }
-
 test "the producer sets the running order, and only staff see it" with scenarios {
   with_server(() => {
     (crew, ann, oz) = (start_film(), sign_up("ann"), sign_up("oz"))
@@ -1260,30 +1114,6 @@ test "a running order is refused if it repeats itself, can't be seen or is too l
     expect crew.pat.get(crew.order_path()).body == saved
   })
 }
-
-type UsualCredits { mia: Text, sam: Text, uma: Text, wes: Text }
-
-fn Crew.enter_usual(self) -> UsualCredits {
-  for code in ["FR", "JP"] {
-    _ = @pat.put("{@film}/territories/{code}", `{"frames":2400}`)
-  }
-
-  UsualCredits {
-    mia: @enter_waived("Mia Ek", "Mixer"),
-    sam: @enter_waived("Sam Orr", "story artist"),
-    uma: @enter_waived("Uma Li", "Caterer"),
-    wes: @enter_waived("Wes Poe", "Writer"),
-  }
-}
-
-// The roll of a draft or a release, and then how long the edition is.
-fn roll_of(reply: Reply) -> Text {
-  (screening, frames) = (Screening(reply.json_at("edition")), reply.int_at("edition.frames"))
-  screening.expect_to_fit(reply.int_at("edition.allotted_frames"), card_rows: 4)
-  "{screening.roll()} in {frames}"
-}
-
-const usual_roll = "[Story], Wes Poe, Sam Orr, [Sound], Mia Ek, [Additional Credits], Uma Li"
 
 test "each department is headed in the roll, and its heading takes time" with scenarios {
   with_server(() => {
@@ -1403,8 +1233,6 @@ test "cards that are short of time keep the running order, if it can be cut to f
   })
 }
 
-const paint_order = `{"departments":[{"heading":"Paint","roles":["Painter"],"alphabetical":true}]}`
-
 test "an alphabetical department sorts by surname, which a studio may set or clear" with scenarios {
   with_server(() => {
     (crew, wang) = (start_film(), sign_up("wang"))
@@ -1437,14 +1265,6 @@ test "an alphabetical department sorts by surname, which a studio may set or cle
     expect roll_of(crew.draft("FR"))
       == "[Paint], Ana Émond, Bo eng, Cy Webb, Wang Wei, Al Young, Zoë Young in 162"
   })
-}
-
-fn Crew.release_in(self, code: Str, number: Int = 1) -> Reply {
-  @sam.get("{@film}/territories/{code}/releases/{number}")
-}
-
-fn Crew.is_current(self, code: Str, number: Int = 1) -> Bool {
-  @release_in(code, number).json_at("is_current") == "true"
 }
 
 test "a release keeps its headings, and is out of date just where one that's shown changes"
@@ -1524,15 +1344,6 @@ test "a release stays current when a condition is withdrawn, until the running o
 }
 
 // ## Roles that no department lists
-
-fn Crew.roll_in(self, code: Str) -> Text { Screening(@draft(code).json_at("edition")).roll() }
-
-fn Crew.change_role(self, id: Str, role: Str) {
-  expect @nora.patch("{@film}/credits/{id}", json.object().put("role", role).finish()).status()
-    == 200
-}
-
-fn Crew.withdraw(self, id: Str) { expect @nora.delete("{@film}/credits/{id}").status() == 204 }
 
 fn Crew.enter_five(self) -> List<Text> {
   [
@@ -1665,14 +1476,6 @@ data Promised { credit: Text, term: Term, other: Text }
 
 // What was entered for one territory.
 data Ledger { credits: List<(Text, Text, Text)> = [], promises: List<Promised> = [] }
-
-fn random_scope(edit rng: random.Rng) -> List<Text>? {
-  match rng.below(6) {
-    0 => ["FR"]
-    1 => ["JP"]
-    else => none
-  }
-}
 
 // Enters eight credits and some conditions, and returns what applies in France.
 fn Crew.fill_at_random(self, edit rng: random.Rng) -> Ledger {
