@@ -11,9 +11,8 @@ import ./brief { Term }
 import ./departments { Department, RunningOrder }
 import ./samples { as_long_as, before, min_frames, random_term, same_card_as }
 import ./scenes/helpers {
-  approval_of, approval_with, condition, credit_form, Crew, form_for, log_in, paint_order,
-  random_scope, roll_of, send_login, sign_up, spelled, start_film, usual_order, usual_roll,
-  UsualCredits, with_studios,
+  approval_of, condition, credit_form, Crew, log_in, paint_order, random_scope, roll_of, send_login,
+  sign_up, spelled, start_film, usual_order, usual_roll, UsualCredits, with_studios,
 }
 
 fn with_server(scene: fn()) { scenarios.run(main, scene) }
@@ -99,10 +98,10 @@ test "a studio's coordinators enter, change and withdraw its credits" with scena
   with_server(() => {
     crew = start_film()
     Crew { film, pat, nora, sam } = crew
-    ann = crew.enter(nora, `{"name":"Ann","role":"Director","territories":["FR"]}`)
-    _ = crew.enter(sam, `{"name":"Bo","role":"Painter"}`)
+    ann = crew.enter(nora, credit_form("Ann", "Director", territories: ["FR"]))
+    _ = crew.enter(sam, credit_form("Bo", "Painter"))
 
-    expect pat.post("{film}/credits", `{"name":"Cy","role":"Painter"}`).status() == 403
+    expect pat.post("{film}/credits", credit_form("Cy", "Painter")).status() == 403
     expect sam.patch("{film}/credits/{ann}", `{"role":"Runner"}`).text_at("error") == "other_studio"
     expect sam.delete("{film}/credits/{ann}").status() == 403
 
@@ -120,9 +119,12 @@ test "a studio's coordinators enter, change and withdraw its credits" with scena
 test "a credit can't name an account or a territory that doesn't exist" with scenarios {
   with_server(() => {
     Crew { film, nora, .. } = start_film()
-    for field in [`"contributor":"nobody"`, `"territories":["FR","DE"]`, `"territories":[]`] {
-      expect nora.post("{film}/credits", `{"name":"Ann","role":"Director",` + field + "}").status()
-        == 400
+    for form in [
+      credit_form("Ann", "Director", contributor: "nobody"),
+      credit_form("Ann", "Director", territories: ["FR", "DE"]),
+      credit_form("Ann", "Director", territories: []),
+    ] {
+      expect nora.post("{film}/credits", form).status() == 400
     }
   })
 }
@@ -131,16 +133,14 @@ test "one person can't be entered twice for a role, but a namesake can" with sce
   with_server(() => {
     crew = start_film()
     _ = (sign_up("wei1"), sign_up("wei2"))
-    _ = crew.enter(
-      crew.nora,
-      `{"name":"Wei","role":"Painter","contributor":"wei1","territories":["FR"]}`,
-    )
+    in_france = credit_form("Wei", "Painter", contributor: "wei1", territories: ["FR"])
+    _ = crew.enter(crew.nora, in_france)
     for (status, body) in [
-      (409, `{"name":"WEI ","role":"painter"}`),
-      (409, `{"name":"W. Zhang","role":"Painter","contributor":"wei1"}`),
-      (201, `{"name":"Wei","role":"Writer"}`),
-      (201, `{"name":"ウェイ","role":"Painter","contributor":"wei1","territories":["JP"]}`),
-      (201, `{"name":"Wei","role":"Painter","contributor":"wei2"}`),
+      (409, credit_form("WEI ", "painter")),
+      (409, credit_form("W. Zhang", "Painter", contributor: "wei1")),
+      (201, credit_form("Wei", "Writer")),
+      (201, credit_form("ウェイ", "Painter", contributor: "wei1", territories: ["JP"])),
+      (201, credit_form("Wei", "Painter", contributor: "wei2")),
     ] {
       expect crew.sam.post("{crew.film}/credits", body).status() == status
     }
@@ -178,8 +178,8 @@ test "a name is the same in Turkish or Greek capitals, or with another apostroph
       expect crew.sam.post("{crew.film}/credits", credit_form(second, "Mixer")).status() == status
     }
 
-    _ = crew.enter(crew.nora, form_for("Pat O'Neill", "Writer", "nora"))
-    namesake = form_for("Pat O’Neill", "Writer", "sam")
+    _ = crew.enter(crew.nora, credit_form("Pat O'Neill", "Writer", contributor: "nora"))
+    namesake = credit_form("Pat O’Neill", "Writer", contributor: "sam")
     expect crew.sam.post("{crew.film}/credits", namesake).status() == 201
   })
 }
@@ -187,8 +187,9 @@ test "a name is the same in Turkish or Greek capitals, or with another apostroph
 test "a role is the same in Turkish capitals" with scenarios {
   with_server(() => {
     (crew, _) = (start_film(), sign_up("ann"))
-    id = crew.enter(crew.nora, form_for("Ann", "Işık", "ann"))
-    expect crew.sam.post("{crew.film}/credits", form_for("A. Lee", "IŞIK", "ann")).status() == 409
+    id = crew.enter(crew.nora, credit_form("Ann", "Işık", contributor: "ann"))
+    again = credit_form("A. Lee", "IŞIK", contributor: "ann")
+    expect crew.sam.post("{crew.film}/credits", again).status() == 409
 
     _ = crew.promise(crew.sam, id, min_frames(1))
     expect crew.nora.patch("{crew.film}/credits/{id}", `{"role":"IŞIK"}`).status() == 200
@@ -201,7 +202,7 @@ test "when two studios enter the same credit at once, one gets it" with scenario
   with_server(() => {
     Crew { film, nora, sam, .. } = start_film()
     statuses = simulate(only: [], () => tasks.map([nora, sam], coordinator => {
-      coordinator.post("{film}/credits", `{"name":"Ann","role":"Director"}`).status()
+      coordinator.post("{film}/credits", credit_form("Ann", "Director")).status()
     }))
 
     expect statuses.sorted() == [201, 409]
@@ -214,7 +215,7 @@ test "a condition has to be about real credits, in a territory that shows its cr
     with scenarios {
   with_server(() => {
     crew = start_film()
-    ann = crew.enter(crew.nora, `{"name":"Ann","role":"Director","territories":["FR"]}`)
+    ann = crew.enter(crew.nora, credit_form("Ann", "Director", territories: ["FR"]))
     for body in [
       condition("nobody", :alone),
       condition(ann, before("nobody")),
@@ -232,8 +233,8 @@ test "one studio can't undo another's condition, even by way of its own credit" 
   with_server(() => {
     crew = start_film()
     Crew { film, pat, nora, sam } = crew
-    ann = crew.enter(nora, `{"name":"Ann","role":"Director"}`)
-    bo = crew.enter(nora, `{"name":"Bo","role":"Director"}`)
+    ann = crew.enter(nora, credit_form("Ann", "Director"))
+    bo = crew.enter(nora, credit_form("Bo", "Director"))
     id = crew.promise(sam, ann, before(bo), ["JP"])
     expect pat.get("{film}/conditions").text_at("conditions.0.term.other") == bo
 
@@ -252,8 +253,8 @@ test "one studio can't undo another's condition, even by way of its own credit" 
 test "a credit can't leave a territory where another studio's condition names it" with scenarios {
   with_server(() => {
     crew = start_film()
-    ann = crew.enter(crew.nora, `{"name":"Ann","role":"Director"}`)
-    bob = crew.enter(crew.sam, `{"name":"Bob","role":"Director"}`)
+    ann = crew.enter(crew.nora, credit_form("Ann", "Director"))
+    bob = crew.enter(crew.sam, credit_form("Bob", "Director"))
     _ = crew.promise(crew.nora, ann, same_card_as(bob), ["FR"])
 
     refused = crew.sam.patch("{crew.film}/credits/{bob}", `{"territories":["JP"]}`)
@@ -267,7 +268,7 @@ test "a studio can't hand someone else the terms that another studio promised" w
   with_server(() => {
     (crew, ann, bob) = (start_film(), sign_up("ann"), sign_up("bob"))
     Crew { film, nora, sam, .. } = crew
-    id = crew.enter(nora, `{"name":"Ann","role":"Director","contributor":"ann"}`)
+    id = crew.enter(nora, credit_form("Ann", "Director", contributor: "ann"))
     term = crew.promise(sam, id, min_frames(333))
 
     handover = `{"name":"Bob","contributor":"bob"}`
@@ -287,8 +288,8 @@ test "a studio can't take away the role that another studio promised" with scena
   with_server(() => {
     crew = start_film()
     Crew { film, nora, sam, .. } = crew
-    ann = crew.enter(nora, `{"name":"Ann","role":"Director"}`)
-    (hers, demotion) = ("{film}/credits/{ann}", `{"name":"Anne","role":"Caterer"}`)
+    ann = crew.enter(nora, credit_form("Ann", "Director"))
+    (hers, demotion) = ("{film}/credits/{ann}", credit_form("Anne", "Caterer"))
     solo = crew.promise(sam, ann, :alone)
     credits = nora.get("{film}/credits").body
     expect nora.patch(hers, demotion).status() == 409
@@ -296,7 +297,7 @@ test "a studio can't take away the role that another studio promised" with scena
     expect nora.patch(hers, `{"role":"director"}`).text_at("role") == "director"
 
     expect sam.delete("{film}/conditions/{solo}").status() == 204
-    ahead = crew.promise(sam, crew.enter(sam, `{"name":"Bo","role":"Writer"}`), before(ann))
+    ahead = crew.promise(sam, crew.enter(sam, credit_form("Bo", "Writer")), before(ann))
     expect nora.patch(hers, `{"role":"Caterer"}`).status() == 409
 
     expect sam.delete("{film}/conditions/{ahead}").status() == 204
@@ -341,14 +342,12 @@ test "a sign-up's name is refused as a bad name, whatever else is wrong" with sc
 
 // Credits an account by this name and appoints it, and sees that `member` gets both parts.
 fn Crew.expect_to_reach(self, member: TestClient, name: Str) {
-  form = json.object().put("name", "Ann").put("role", "Painter").put("contributor", name)
-  credit = @nora.post("{@film}/credits", form.finish())
+  credit = @nora.post("{@film}/credits", credit_form("Ann", "Painter", contributor: name))
   expect credit.status() == 201
   proof = "{@film}/my-credits/{credit.text_at("id")}/proof"
   expect member.put(proof, spelled("Ann Lee")).status() == 200
 
-  seat = "{@film}/coordinators/{name.percent_encode()}"
-  expect @pat.put(seat, `{"studio":"West"}`).status() == 200
+  @appoint(name, "West")
   expect member.get("{@film}/coordinators").status() == 200
 }
 
@@ -392,9 +391,9 @@ test "whoever can sign up can be credited and appointed by that name" with scena
 test "each territory gets the credits and conditions that apply to it" with scenarios {
   with_server(() => {
     crew = start_film()
-    ann = crew.enter(crew.nora, `{"name":"Ann","role":"Director"}`)
-    bo = crew.enter(crew.sam, `{"name":"Bo","role":"Director"}`)
-    _ = crew.enter(crew.sam, `{"name":"Cy","role":"Dubbing","territories":["JP"]}`)
+    ann = crew.enter(crew.nora, credit_form("Ann", "Director"))
+    bo = crew.enter(crew.sam, credit_form("Bo", "Director"))
+    _ = crew.enter(crew.sam, credit_form("Cy", "Dubbing", territories: ["JP"]))
     _ = crew.promise(crew.nora, ann, :alone)
     _ = crew.promise(crew.sam, bo, before(ann), ["JP"])
 
@@ -416,8 +415,8 @@ test "a conflict names its people and studios, and goes when a condition is with
     with scenarios {
   with_server(() => {
     crew = start_film()
-    ann = crew.enter(crew.nora, `{"name":"Ann","role":"Director"}`)
-    bo = crew.enter(crew.sam, `{"name":"Bo","role":"Director"}`)
+    ann = crew.enter(crew.nora, credit_form("Ann", "Director"))
+    bo = crew.enter(crew.sam, credit_form("Bo", "Director"))
     _ = crew.promise(crew.nora, ann, :first)
     rival = crew.promise(crew.sam, bo, :first, ["FR"])
 
@@ -440,7 +439,7 @@ test "a doubled credit is listed with the studio of each entry" with scenarios {
   with_server(() => {
     (crew, ann) = (start_film(), sign_up("ann"))
     _ = crew.enter(crew.nora, credit_form("Ann Lee", "Painter"))
-    hers = crew.enter(crew.sam, `{"name":"A. Lee","role":"Painter","contributor":"ann"}`)
+    hers = crew.enter(crew.sam, credit_form("A. Lee", "Painter", contributor: "ann"))
     expect ann.put("{crew.film}/my-credits/{hers}/proof", spelled("Ann Lee")).status() == 200
     expect crew.sole_conflict() == "credited_twice: Ann Lee of North, Ann Lee of South"
   })
@@ -524,7 +523,7 @@ test "a contributor corrects and approves their name, until a coordinator change
   with_server(() => {
     (crew, ann) = (start_film(), sign_up("ann"))
     Crew { film, nora, .. } = crew
-    id = crew.enter(nora, `{"name":"An","role":"Director","contributor":"ann"}`)
+    id = crew.enter(nora, credit_form("An", "Director", contributor: "ann"))
     expect ann.get("/films").text_at("films.0.title") == "Moon Fox"
     expect ann.get("{film}/my-credits").text_at("credits.0.proof") == "waiting"
 
@@ -543,7 +542,7 @@ test "a name or a role can't be invisible, whoever types it" with scenarios {
   with_server(() => {
     (crew, ann) = (start_film(), sign_up("ann"))
     Crew { film, nora, .. } = crew
-    id = crew.enter(nora, `{"name":"Ann","role":"Director","contributor":"ann"}`)
+    id = crew.enter(nora, credit_form("Ann", "Director", contributor: "ann"))
     for blank in [
       "\u{200b}",
       "\u{3164}",
@@ -578,14 +577,15 @@ test "a name, a role or a heading may have a direction mark, which is kept and c
   with_server(() => {
     (crew, david) = (start_film(), sign_up("david"))
     Crew { film, nora, sam, .. } = crew
-    proof = "{film}/my-credits/{crew.enter(nora, form_for("David", "Mixer", "david"))}/proof"
+    id = crew.enter(nora, credit_form("David", "Mixer", contributor: "david"))
+    proof = "{film}/my-credits/{id}/proof"
     expect david.put(proof, spelled("דוד לוי\u{200f}")).status() == 200
-    expect crew.roll_in("FR") == "דוד לוי\u{200f}"
+    expect roll_of(crew.draft("FR")) == "דוד לוי\u{200f} in 126"
     expect sam.post("{film}/credits", credit_form("דוד לוי", "Mixer")).status() == 409
 
     _ = crew.enter(nora, credit_form("Ann", "Mixer\u{200e}"))
     crew.set_order(`{"departments":[{"heading":"صوت\u061c","roles":["Mixer"]}]}`)
-    expect crew.roll_in("FR") == "[صوت\u{61c}], דוד לוי\u{200f}, Ann"
+    expect roll_of(crew.draft("FR")) == "[صوت\u{61c}], דוד לוי\u{200f}, Ann in 138"
 
     blank = david.put(proof, spelled("\u{200f}"))
     expect blank.status() == 400 and blank.text_at("error") == "invisible"
@@ -612,7 +612,7 @@ fn Crew.send_as_each_field(self, credit: Str, text: Str) -> (List<Reply>, List<R
   others: List<Reply> = [
     @pat.post("/films", json.object().put("title", text).finish()),
     @pat.put("{@film}/coordinators/sam", json.object().put("studio", text).finish()),
-    @pat.post(@releases(), approval_with(@draft("FR"), [], text)),
+    @release("FR", also: [], note: text),
   ]
 
   (labels, others)
@@ -622,7 +622,7 @@ test "a refusal blames control characters just if they're the cause, and labels 
     with scenarios {
   with_server(() => {
     crew = start_film()
-    id = crew.enter(crew.nora, form_for("Ann", "Mixer", "nora"))
+    id = crew.enter(crew.nora, credit_form("Ann", "Mixer", contributor: "nora"))
     for code in samples.controls() {
       text = "A{Char.of(u32(code)) else panic("it's a character")}nn"
       (labels, others) = crew.send_as_each_field(id, text)
@@ -649,7 +649,7 @@ test "a refusal blames control characters just if they're the cause, and labels 
 test "the producer can waive the proof of a name that they've seen" with scenarios {
   with_server(() => {
     crew = start_film()
-    waiver = "{crew.film}/credits/{crew.enter(crew.nora, `{"name":"Bo","role":"Painter"}`)}/waiver"
+    waiver = "{crew.film}/credits/{crew.enter(crew.nora, credit_form("Bo", "Painter"))}/waiver"
     expect crew.nora.put(waiver, spelled("Bo")).status() == 403
     expect crew.pat.put(waiver, spelled("Beau")).text_at("error") == "name_changed"
     expect crew.pat.put(waiver, spelled("Bo")).text_at("proof") == "waived"
@@ -659,16 +659,16 @@ test "the producer can waive the proof of a name that they've seen" with scenari
 // two_worlds can't make up a valid `also`, so it has to be shown this request.
 fn Crew.expect_no_release_by(self, contributor: TestClient) {
   body = `{"fingerprint":"guessed","also":["JP"]}`
-  expect contributor.post(@releases(), body).status() == 404
-  expect anonymous().post(@releases(), body).status() == 401
+  expect contributor.post(@releases_path("FR"), body).status() == 404
+  expect anonymous().post(@releases_path("FR"), body).status() == 401
 }
 
 test "a contributor sees their own terms, and can't tell what anyone else's are" with scenarios {
   set_time_limit(5m)
   two_worlds.run(with_server, worlds => {
     (crew, ann) = (start_film(), sign_up("ann"))
-    hers = crew.enter(crew.nora, `{"name":"Ann","role":"Director","contributor":"ann"}`)
-    his = crew.enter(crew.sam, `{"name":"Bo","role":"Director"}`)
+    hers = crew.enter(crew.nora, credit_form("Ann", "Director", contributor: "ann"))
+    his = crew.enter(crew.sam, credit_form("Bo", "Director"))
     _ = crew.promise(crew.nora, hers, as_long_as(his))
 
     _ = worlds.secretly(owner: crew.sam, outsiders: [ann, anonymous()], () => {
@@ -688,10 +688,10 @@ test "a contributor can't tell who else is credited, even by taking their name" 
   two_worlds.run(with_server, worlds => {
     (crew, bob) = (start_film(), sign_up("bob"))
     _ = worlds.secretly(owner: crew.nora, outsiders: [bob, anonymous()], () => {
-      crew.nora.post("{crew.film}/credits", `{"name":"Secret Star","role":"Director"}`)
+      crew.nora.post("{crew.film}/credits", credit_form("Secret Star", "Director"))
     })
 
-    his = crew.enter(crew.sam, `{"name":"Bob","role":"Director","contributor":"bob"}`)
+    his = crew.enter(crew.sam, credit_form("Bob", "Director", contributor: "bob"))
     _ = crew.promise(crew.sam, his, :alone)
     expect bob.put("{crew.film}/my-credits/{his}/proof", spelled("secret star")).status() == 200
     crew.expect_no_release_by(bob)
@@ -703,24 +703,24 @@ test "a contributor can't tell who else is credited, even by taking their name" 
 test "the producer releases the draft that they saw, once its names are proofed" with scenarios {
   with_server(() => {
     (crew, ann) = (start_film(), sign_up("ann"))
-    id = crew.enter(crew.nora, `{"name":"An","role":"Director","contributor":"ann"}`)
-    _ = crew.enter(crew.nora, `{"name":"Cy","role":"Dubbing","territories":["JP"]}`)
+    id = crew.enter(crew.nora, credit_form("An", "Director", contributor: "ann"))
+    _ = crew.enter(crew.nora, credit_form("Cy", "Dubbing", territories: ["JP"]))
     misspelled = crew.draft("FR")
     expect misspelled.text_at("awaiting_proof.0.id") == id
-    expect crew.release(misspelled).text_at("error") == "awaiting_proof"
+    expect crew.release("FR", seen: misspelled).text_at("error") == "awaiting_proof"
 
     _ = ann.put("{crew.film}/my-credits/{id}/proof", spelled("Ann"))
-    expect crew.release(misspelled).text_at("error") == "draft_changed"
+    expect crew.release("FR", seen: misspelled).text_at("error") == "draft_changed"
 
     draft = crew.draft("FR")
-    expect crew.nora.post(crew.releases(), approval_of(draft)).status() == 403
-    expect crew.release(draft).int_at("number") == 1
-    expect crew.release(draft).text_at("error") == "already_released"
-    expect crew.sam.get("{crew.releases()}/1").json_at("edition") == draft.json_at("edition")
+    expect crew.nora.post(crew.releases_path("FR"), approval_of(draft)).status() == 403
+    expect crew.release("FR", seen: draft).int_at("number") == 1
+    expect crew.release("FR", seen: draft).text_at("error") == "already_released"
+    expect crew.read_release("FR").json_at("edition") == draft.json_at("edition")
 
     _ = crew.promise(crew.sam, id, min_frames(1_001))
-    expect crew.release(draft).text_at("error") == "in_conflict"
-    expect crew.sam.get("{crew.releases()}/1").json_at("is_current") == "false"
+    expect crew.release("FR", seen: draft).text_at("error") == "in_conflict"
+    expect crew.read_release("FR").json_at("is_current") == "false"
   })
 }
 
@@ -730,8 +730,8 @@ test "a correction that doubles a credit holds up the release, until a studio se
   with_server(() => {
     (crew, bob, _) = (start_film(), sign_up("bob"), sign_up("star"))
     Crew { film, pat, nora, sam } = crew
-    star = crew.enter(nora, `{"name":"Star","role":"Director","contributor":"star"}`)
-    his = crew.enter(sam, `{"name":"star","role":"director","contributor":"bob"}`)
+    star = crew.enter(nora, credit_form("Star", "Director", contributor: "star"))
+    his = crew.enter(sam, credit_form("star", "director", contributor: "bob"))
     as_namesakes = crew.draft("FR")
 
     // These lines are the same as before, so only the accounts show that they may be one person.
@@ -739,7 +739,7 @@ test "a correction that doubles a credit holds up the release, until a studio se
     expect nora.patch("{film}/credits/{star}", `{"contributor":null}`).status() == 200
     expect bob.put("{film}/my-credits/{his}/proof", spelled("star")).status() == 200
     expect pat.put("{film}/credits/{star}/waiver", spelled("Star")).status() == 200
-    expect crew.release(as_namesakes).text_at("error") == "in_conflict"
+    expect crew.release("FR", seen: as_namesakes).text_at("error") == "in_conflict"
 
     doubled = crew.draft("FR")
     expect doubled.text_at("conflicts.0.kind") == "credited_twice"
@@ -748,7 +748,7 @@ test "a correction that doubles a credit holds up the release, until a studio se
 
     expect nora.patch("{film}/credits/{star}", remedy).status() == 200
     _ = pat.put("{film}/credits/{star}/waiver", spelled("Star"))
-    expect crew.release(crew.draft("FR")).status() == 201
+    expect crew.release("FR").status() == 201
   })
 }
 
@@ -756,8 +756,7 @@ test "two accounts with one name may have the same role" with scenarios {
   with_server(() => {
     crew = start_film()
     for account in ["nora", "sam"] {
-      form = json.object().put("name", "Ann Lee").put("role", "Painter").put("contributor", account)
-      _ = crew.enter(crew.nora, form.finish())
+      _ = crew.enter(crew.nora, credit_form("Ann Lee", "Painter", contributor: account))
     }
 
     expect crew.draft("FR").text_at("status") == "arranged"
@@ -767,20 +766,20 @@ test "two accounts with one name may have the same role" with scenarios {
 test "a later correction is a new release, and the first stays as it was" with scenarios {
   with_server(() => {
     (crew, ann) = (start_film(), sign_up("ann"))
-    id = crew.enter(crew.nora, `{"name":"Ann Lee","role":"Director","contributor":"ann"}`)
+    id = crew.enter(crew.nora, credit_form("Ann Lee", "Director", contributor: "ann"))
     _ = ann.put("{crew.film}/my-credits/{id}/proof", spelled("Ann Lee"))
     (bo, _) = (crew.enter_waived("Bo"), crew.enter_waived("Cy"))
-    _ = crew.release(crew.draft("FR"))
-    first = crew.pat.get("{crew.releases()}/1")
+    _ = crew.release("FR")
+    first = crew.read_release("FR")
     expect first.json_at("is_current") == "true" and not first.contains("corrections")
 
     _ = ann.put("{crew.film}/my-credits/{id}/proof", spelled("Ann Li"))
     _ = crew.nora.delete("{crew.film}/credits/{bo}")
     di = crew.enter_waived("Di")
     draft = crew.draft("FR")
-    expect crew.release(draft).int_at("number") == 2
+    expect crew.release("FR", seen: draft).int_at("number") == 2
 
-    second = crew.pat.get("{crew.releases()}/2")
+    second = crew.read_release("FR", 2)
     expect second.json_at("corrections") == draft.json_at("corrections")
     expect second.json_at("corrections").replace(id, "A").replace(bo, "B").replace(di, "D")
       == `{"added":[{"id":"D","name":"Di","role":"Painter"}],`
@@ -788,8 +787,17 @@ test "a later correction is a new release, and the first stays as it was" with s
         + `"changed":[{"was":{"id":"A","name":"Ann Lee","role":"Director"},`
         + `"now":{"id":"A","name":"Ann Li","role":"Director"}}]}`
 
-    expect crew.pat.get("{crew.releases()}/1").body
+    expect crew.pat.get("{crew.releases_path("FR")}/1").body
       == first.body.replace(`"is_current":true`, `"is_current":false`)
+  })
+}
+
+test "a release's note may be null" with scenarios {
+  with_server(() => {
+    crew = start_film()
+    body = approval_of(crew.draft("FR")).replace("}", `,"note":null}`)
+    reply = crew.pat.post(crew.releases_path("FR"), body)
+    expect reply.status() == 201 and not reply.contains("note")
   })
 }
 
@@ -797,10 +805,10 @@ test "a territory's 101st release is refused" with scenarios {
   with_server(() => {
     crew = start_film()
     crew.use_up_releases("FR")
-    expect crew.release_alone("FR").text_at("error") == "already_released"
+    expect crew.release("FR").text_at("error") == "already_released"
 
     crew.allot("FR", 2_000)
-    refusal = crew.release_alone("FR")
+    refusal = crew.release("FR")
     expect refusal.status() == 409
     expect refusal.body == `{"error":"conflict","message":"A territory may have 100 releases."}`
   })
@@ -817,7 +825,7 @@ fn Crew.set_up_trio(self) -> (Text, Text) {
 }
 
 fn Crew.release_counts(self) -> List<Int> {
-  trio.map(code => @pat.get("{@film}/territories/{code}/releases").int_at("releases.size"))
+  trio.map(code => @pat.get(@releases_path(code)).int_at("releases.size"))
 }
 
 // A 409's error, and the territory that its message names, if it does.
@@ -831,14 +839,14 @@ test "several territories are released at once, with one note and time" with sce
   with_server(() => {
     crew = start_film()
     _ = crew.set_up_trio()
-    reply = crew.release_with(["CH", "BE"], "Premiere")
+    reply = crew.release("FR", also: ["CH", "BE"], note: "Premiere")
     expect reply.status() == 201 and reply.int_at("number") == 1
     expect reply.json_at("also") == `[{"territory":"CH","number":1},{"territory":"BE","number":1}]`
 
     for _ in 0..2 {
       expect crew.release_counts() == [1, 1, 1]
       for code in trio {
-        release = crew.release_in(code)
+        release = crew.read_release(code)
         expect release.int_at("edition.frames") == 132 and crew.is_current(code)
         expect release.text_at("note") == "Premiere"
         expect release.text_at("released_at") == reply.text_at("released_at")
@@ -854,18 +862,19 @@ test "each territory gets its own next number and corrections" with scenarios {
   with_server(() => {
     crew = start_film()
     (mia, _) = crew.set_up_trio()
-    alone = crew.release_alone("BE")
+    alone = crew.release("BE")
     expect alone.status() == 201 and not alone.contains("also")
 
     crew.rename(mia, "Mia Eck")
     crew.waive(mia, "Mia Eck")
-    reply = crew.release_with(["BE", "CH"])
+    reply = crew.release("FR", also: ["BE", "CH"])
     expect reply.int_at("number") == 1
     expect reply.json_at("also") == `[{"territory":"BE","number":2},{"territory":"CH","number":1}]`
-    expect crew.release_in("BE", 2).json_at("corrections").replace(mia, "M")
+    expect crew.read_release("BE", 2).json_at("corrections").replace(mia, "M")
       == `{"added":[],"removed":[],"changed":[{"was":{"id":"M","name":"Mia Ek","role":"Mixer"},`
         + `"now":{"id":"M","name":"Mia Eck","role":"Mixer"}}]}`
-    expect roll_of(crew.release_in("BE")) == "Mia Ek, Wes Poe in 132" and not crew.is_current("BE")
+    expect roll_of(crew.read_release("BE")) == "Mia Ek, Wes Poe in 132"
+      and not crew.is_current("BE")
   })
 }
 
@@ -873,8 +882,8 @@ test "a territory whose draft is its latest release is skipped" with scenarios {
   with_server(() => {
     crew = start_film()
     _ = crew.set_up_trio()
-    expect crew.release_alone("BE").status() == 201
-    reply = crew.release_with(["BE", "CH"])
+    expect crew.release("BE").status() == 201
+    reply = crew.release("FR", also: ["BE", "CH"])
     expect reply.status() == 201 and reply.json_at("also") == `[{"territory":"CH","number":1}]`
     expect crew.release_counts() == [1, 1, 1]
   })
@@ -884,8 +893,8 @@ test "nothing is released along with a draft that's already released" with scena
   with_server(() => {
     crew = start_film()
     _ = crew.set_up_trio()
-    expect crew.release_with([]).json_at("also") == "[]"
-    expect refusal_of(crew.release_with(["BE"])) == "already_released"
+    expect crew.release("FR", also: []).json_at("also") == "[]"
+    expect refusal_of(crew.release("FR", also: ["BE"])) == "already_released"
     expect crew.release_counts() == [1, 0, 0]
   })
 }
@@ -895,10 +904,10 @@ test "a conflict in one territory stops them all, and the refusal names it" with
     crew = start_film()
     (mia, wes) = crew.set_up_trio()
     for id in [mia, wes] { _ = crew.promise(crew.nora, id, :first, ["CH"]) }
-    expect refusal_of(crew.release_with(["BE", "CH"])) == "in_conflict CH"
+    expect refusal_of(crew.release("FR", also: ["BE", "CH"])) == "in_conflict CH"
     expect crew.release_counts() == [0, 0, 0]
 
-    expect crew.release_with(["BE"]).status() == 201
+    expect crew.release("FR", also: ["BE"]).status() == 201
     expect crew.release_counts() == [1, 1, 0]
   })
 }
@@ -907,10 +916,10 @@ test "nothing is released along with a draft that has changed, or awaits proof" 
   with_server(() => {
     crew = start_film()
     (mia, _) = crew.set_up_trio()
-    stale = approval_with(crew.draft("FR"), ["BE"])
+    stale = crew.draft("FR")
     crew.rename(mia, "Mia Eck")
-    expect refusal_of(crew.pat.post(crew.releases(), stale)) == "draft_changed"
-    expect refusal_of(crew.release_with(["BE"])) == "awaiting_proof"
+    expect refusal_of(crew.release("FR", seen: stale, also: ["BE"])) == "draft_changed"
+    expect refusal_of(crew.release("FR", also: ["BE"])) == "awaiting_proof"
     expect crew.release_counts() == [0, 0, 0]
   })
 }
@@ -922,19 +931,19 @@ test "only the producer lists other territories, which are the film's, up to 20 
     _ = crew.set_up_trio()
     many = List.filled_by(21, at => "T{at}")
     for code in many { crew.allot(code, 2_400) }
-    for also in [["BE", "BE"], ["FR"], ["ZZ"], ["BE", "be"], many] {
-      expect crew.release_with(also).status() == 400
+    for others in [["BE", "BE"], ["FR"], ["ZZ"], ["BE", "be"], many] {
+      expect crew.release("FR", also: others).status() == 400
     }
 
-    expect crew.release_with(["BE", "ZZ"]).text_at("error") == "unknown_territory"
+    expect crew.release("FR", also: ["BE", "ZZ"]).text_at("error") == "unknown_territory"
     for code in ["BE", "ZZ"] {
-      body = approval_with(crew.draft("FR"), [code])
-      expect crew.nora.post(crew.releases(), body).status() == 403
-      expect outsider.post(crew.releases(), body).status() == 404
+      body = approval_of(crew.draft("FR"), also: [code])
+      expect crew.nora.post(crew.releases_path("FR"), body).status() == 403
+      expect outsider.post(crew.releases_path("FR"), body).status() == 404
     }
 
     expect crew.release_counts() == [0, 0, 0]
-    expect crew.release_with(many[..20]).int_at("also.size") == 20
+    expect crew.release("FR", also: many[..20]).int_at("also.size") == 20
   })
 }
 
@@ -943,8 +952,9 @@ test "a repeat gets the first reply, and releases nothing more" with scenarios {
     crew = start_film()
     _ = crew.set_up_trio()
     pat = crew.pat.with_header("idempotency-key", "opening-night")
-    body = approval_with(crew.draft("FR"), ["BE", "CH"])
-    (first, second) = (pat.post(crew.releases(), body), pat.post(crew.releases(), body))
+    body = approval_of(crew.draft("FR"), also: ["BE", "CH"])
+    (first, second) =
+      (pat.post(crew.releases_path("FR"), body), pat.post(crew.releases_path("FR"), body))
     expect first.status() == 201 and second.status() == 201 and first.body == second.body
     expect first.int_at("also.size") == 2 and crew.release_counts() == [1, 1, 1]
   })
@@ -958,7 +968,7 @@ test "a territory isn't released with anything on the screen that the producer d
     (mia, wes) = crew.set_up_trio()
     match difference {
       0 => {
-        dubber = `{"name":"Ann","role":"Dubbing","contributor":"ann","territories":["BE"]}`
+        dubber = credit_form("Ann", "Dubbing", contributor: "ann", territories: ["BE"])
         proof = "{crew.film}/my-credits/{crew.enter(crew.nora, dubber)}/proof"
         expect ann.put(proof, spelled("Buy Ann's Book")).status() == 200
       }
@@ -967,11 +977,12 @@ test "a territory isn't released with anything on the screen that the producer d
       else => _ = crew.pat.put("{crew.film}/territories/BE", `{"frames":2400,"roll_row_frames":1}`)
     }
 
-    expect refusal_of(crew.release_with(["CH", "BE"])) == "draft_changed BE"
+    expect refusal_of(crew.release("FR", also: ["CH", "BE"])) == "draft_changed BE"
     expect crew.release_counts() == [0, 0, 0]
 
-    expect crew.release_alone("BE").status() == 201
-    expect crew.release_with(["CH", "BE"]).json_at("also") == `[{"territory":"CH","number":1}]`
+    expect crew.release("BE").status() == 201
+    expect crew.release("FR", also: ["CH", "BE"]).json_at("also")
+      == `[{"territory":"CH","number":1}]`
   })
 }
 
@@ -982,17 +993,17 @@ test "a territory that shows the same is released under its own settings and con
     (mia, wes) = crew.set_up_trio()
     _ = crew.promise(crew.sam, mia, before(wes), ["CH"])
     crew.allot("BE", 131)
-    expect refusal_of(crew.release_with(["CH", "BE"])) == "in_conflict BE"
+    expect refusal_of(crew.release("FR", also: ["CH", "BE"])) == "in_conflict BE"
 
     crew.allot("BE", 132)
-    expect crew.release_with(["CH", "BE"]).status() == 201
+    expect crew.release("FR", also: ["CH", "BE"]).status() == 201
     for code in trio {
-      (release, draft) = (crew.release_in(code), crew.draft(code))
+      (release, draft) = (crew.read_release(code), crew.draft(code))
       expect release.json_at("edition") == draft.json_at("edition") and crew.is_current(code)
       expect approval_of(release) == approval_of(draft)
     }
 
-    expect crew.release_in("BE").int_at("edition.allotted_frames") == 132
+    expect crew.read_release("BE").int_at("edition.allotted_frames") == 132
   })
 }
 
@@ -1000,19 +1011,19 @@ test "the refusal is that of the first territory that can't be released" with sc
   with_server(() => {
     crew = start_film()
     _ = crew.set_up_trio()
-    dubber = crew.enter_only_in("BE", "Bea", "Dubbing")
+    dubber = crew.enter(crew.nora, credit_form("Bea", "Dubbing", territories: ["BE"]))
     crew.allot("CH", 1)
-    expect refusal_of(crew.release_with(["BE", "CH"])) == "awaiting_proof BE"
-    expect refusal_of(crew.release_with(["CH", "BE"])) == "in_conflict CH"
+    expect refusal_of(crew.release("FR", also: ["BE", "CH"])) == "awaiting_proof BE"
+    expect refusal_of(crew.release("FR", also: ["CH", "BE"])) == "in_conflict CH"
 
     // That the producer hasn't seen BE's draft matters only once nothing else is wrong.
     crew.waive(dubber, "Bea")
-    expect refusal_of(crew.release_with(["BE", "CH"])) == "in_conflict CH"
+    expect refusal_of(crew.release("FR", also: ["BE", "CH"])) == "in_conflict CH"
 
     crew.allot("CH", 2_400)
     expect crew.nora.patch("{crew.film}/credits/{dubber}", `{"territories":["BE","CH"]}`).status()
       == 200
-    expect refusal_of(crew.release_with(["CH", "BE"])) == "draft_changed CH"
+    expect refusal_of(crew.release("FR", also: ["CH", "BE"])) == "draft_changed CH"
     expect crew.release_counts() == [0, 0, 0]
   })
 }
@@ -1022,16 +1033,14 @@ test "a territory with 100 releases is skipped, or refused in its turn" with sce
     crew = start_film()
     _ = crew.set_up_trio()
     crew.use_up_releases("BE")
-    expect crew.release_with(["BE"]).json_at("also") == "[]"
+    expect crew.release("FR", also: ["BE"]).json_at("also") == "[]"
 
     for code in ["FR", "BE"] { crew.allot(code, 2_000) }
     crew.allot("CH", 1)
-    expect refusal_of(crew.release_with(["BE", "CH"])) == "conflict BE"
-    expect refusal_of(crew.release_with(["CH", "BE"])) == "in_conflict CH"
+    expect refusal_of(crew.release("FR", also: ["BE", "CH"])) == "conflict BE"
+    expect refusal_of(crew.release("FR", also: ["CH", "BE"])) == "in_conflict CH"
 
-    from_belgium = approval_with(crew.draft("BE"), ["FR", "CH"])
-    expect crew.pat.post("{crew.film}/territories/BE/releases", from_belgium).body
-      == crew.release_alone("BE").body
+    expect crew.release("BE", also: ["FR", "CH"]).body == crew.release("BE").body
     expect crew.release_counts() == [1, 100, 0]
   })
 }
@@ -1041,17 +1050,17 @@ test "a released draft is skipped if a name awaits proof again, but not if one i
   with_server(() => {
     (crew, ann) = (start_film(), sign_up("ann"))
     _ = crew.set_up_trio()
-    dubber = crew.enter_only_in("BE", "Ann", "Mixer")
+    dubber = crew.enter(crew.nora, credit_form("Ann", "Mixer", territories: ["BE"]))
     crew.waive(dubber, "Ann")
-    expect crew.release_alone("BE").status() == 201
+    expect crew.release("BE").status() == 201
 
     expect crew.nora.patch("{crew.film}/credits/{dubber}", `{"contributor":"ann"}`).status() == 200
-    expect refusal_of(crew.release_alone("BE")) == "awaiting_proof"
-    expect crew.release_with(["BE"]).json_at("also") == "[]"
+    expect refusal_of(crew.release("BE")) == "awaiting_proof"
+    expect crew.release("FR", also: ["BE"]).json_at("also") == "[]"
 
     expect ann.put("{crew.film}/my-credits/{dubber}/proof", spelled("Mia Ek")).status() == 200
     crew.allot("FR", 2_000)
-    expect refusal_of(crew.release_with(["BE"])) == "in_conflict BE"
+    expect refusal_of(crew.release("FR", also: ["BE"])) == "in_conflict BE"
     expect crew.release_counts() == [1, 1, 0]
   })
 }
@@ -1061,7 +1070,7 @@ test "a released draft is skipped if a name awaits proof again, but not if one i
 test "the producer sets the running order, and only staff see it" with scenarios {
   with_server(() => {
     (crew, ann, oz) = (start_film(), sign_up("ann"), sign_up("oz"))
-    _ = crew.enter(crew.nora, `{"name":"Ann","role":"Director","contributor":"ann"}`)
+    _ = crew.enter(crew.nora, credit_form("Ann", "Director", contributor: "ann"))
     path = crew.order_path()
     expect crew.nora.get(path).body == `{"departments":[],"others":"Additional Credits"}`
 
@@ -1239,10 +1248,7 @@ test "an alphabetical department sorts by surname, which a studio may set or cle
     Crew { film, nora, sam, .. } = crew
     crew.set_order(paint_order)
     _ = crew.enter_waived("Zoë Young")
-    id = crew.enter(
-      nora,
-      `{"name":"Wang Wei","surname":"Wang","role":"Painter","contributor":"wang"}`,
-    )
+    id = crew.enter(nora, credit_form("Wang Wei", "Painter", contributor: "wang", surname: "Wang"))
     for name in ["Bo eng", "Cy Webb", "Ana Émond", "Al Young"] { _ = crew.enter_waived(name) }
     expect wang.put("{film}/my-credits/{id}/proof", spelled("Wang Wei")).text_at("surname")
       == "Wang"
@@ -1275,9 +1281,9 @@ test "a release keeps its headings, and is out of date just where one that's sho
     _ = crew.nora.patch("{crew.film}/credits/{mia}", `{"territories":["FR"]}`)
     crew.set_order(usual_order)
     (france, japan) = (crew.draft("FR"), crew.draft("JP"))
-    expect crew.release(france).status() == 201
-    expect crew.pat.post("{crew.film}/territories/JP/releases", approval_of(japan)).status() == 201
-    expect roll_of(crew.release_in("JP"))
+    expect crew.release("FR", seen: france).status() == 201
+    expect crew.release("JP", seen: japan).status() == 201
+    expect roll_of(crew.read_release("JP"))
       == "[Story], Wes Poe, Sam Orr, [Additional Credits], Uma Li in 150"
 
     with_gaffer = usual_order.replace(`"Writer"`, `"Gaffer","Writer"`)
@@ -1289,15 +1295,15 @@ test "a release keeps its headings, and is out of date just where one that's sho
     crew.set_order(with_gaffer.replace("Sound", "Audio"))
     for _ in 0..2 {
       expect crew.is_current("JP") and not crew.is_current("FR")
-      expect roll_of(crew.release_in("FR")) == "{usual_roll} in 162"
+      expect roll_of(crew.read_release("FR")) == "{usual_roll} in 162"
       power_loss()
       start([])
     }
 
-    stale = crew.release(france)
+    stale = crew.release("FR", seen: france)
     expect stale.status() == 409 and stale.text_at("error") == "draft_changed"
-    expect crew.release(crew.draft("FR")).int_at("number") == 2 and crew.is_current("FR", 2)
-    expect crew.release_in("FR", 2).json_at("corrections")
+    expect crew.release("FR").int_at("number") == 2 and crew.is_current("FR", 2)
+    expect crew.read_release("FR", 2).json_at("corrections")
       == `{"added":[],"removed":[],"changed":[]}`
   })
 }
@@ -1308,7 +1314,7 @@ test "a surname puts a release out of date just if it moves a name" with scenari
     crew.set_order(paint_order)
     (wang, cy) = (crew.enter_waived("Wang Wei"), crew.enter_waived("Cy Webb"))
     (draft, his) = (crew.draft("FR"), "{crew.film}/credits/{wang}")
-    expect crew.release(draft).status() == 201
+    expect crew.release("FR", seen: draft).status() == 201
 
     expect crew.nora.patch(his, `{"surname":"Wong"}`).status() == 200
     expect crew.is_current("FR") and approval_of(crew.draft("FR")) == approval_of(draft)
@@ -1318,8 +1324,9 @@ test "a surname puts a release out of date just if it moves a name" with scenari
     expect crew.is_current("FR") and approval_of(crew.draft("FR")) == approval_of(draft)
 
     _ = crew.sam.delete("{crew.film}/conditions/{held}")
-    expect not crew.is_current("FR") and crew.release(draft).text_at("error") == "draft_changed"
-    expect crew.release(crew.draft("FR")).int_at("number") == 2 and crew.is_current("FR", 2)
+    expect not crew.is_current("FR")
+      and crew.release("FR", seen: draft).text_at("error") == "draft_changed"
+    expect crew.release("FR").int_at("number") == 2 and crew.is_current("FR", 2)
   })
 }
 
@@ -1330,7 +1337,7 @@ test "a release stays current when a condition is withdrawn, until the running o
     UsualCredits { mia, sam, .. } = crew.enter_usual()
     crew.set_order(usual_order)
     splitter = crew.promise(crew.sam, mia, before(sam))
-    expect crew.release(crew.draft("FR")).status() == 201
+    expect crew.release("FR").status() == 201
 
     _ = crew.sam.delete("{crew.film}/conditions/{splitter}")
     power_loss()
@@ -1339,7 +1346,7 @@ test "a release stays current when a condition is withdrawn, until the running o
     expect crew.is_current("FR")
 
     crew.set_order(usual_order.replace(`"Writer","Story Artist"`, `"Story Artist","Writer"`))
-    expect not crew.is_current("FR") and crew.release(crew.draft("FR")).status() == 201
+    expect not crew.is_current("FR") and crew.release("FR").status() == 201
   })
 }
 
@@ -1356,16 +1363,18 @@ fn Crew.enter_five(self) -> List<Text> {
 }
 
 test "changing one credit's role moves nobody else" with scenarios {
-  (role, roll) =
-    each(("Painter", "Bob, Wes, Ann, Uma, Vic"), ("Producer", "Bob, Ann, Wes, Uma, Vic"))
+  (role, roll) = each(
+    ("Painter", "Bob, Wes, Ann, Uma, Vic in 150"),
+    ("Producer", "Bob, Ann, Wes, Uma, Vic in 150"),
+  )
   with_server(() => {
     crew = start_film()
     crew.change_role(crew.enter_five()[0], role)
-    expect crew.roll_in("FR") == roll
+    expect roll_of(crew.draft("FR")) == roll
 
     power_loss()
     start([])
-    expect crew.roll_in("FR") == roll
+    expect roll_of(crew.draft("FR")) == roll
   })
 }
 
@@ -1383,14 +1392,15 @@ test "a role has one place in every territory, until nobody has it" with scenari
   with_server(() => {
     crew = start_film()
     crew.allot("BE", 2_400)
-    fay = crew.enter_only_in("FR", "Fay", "Voice")
+    fay = crew.enter(crew.nora, credit_form("Fay", "Voice", territories: ["FR"]))
     _ = crew.enter_waived("Mia", "Mixer")
-    bea = crew.enter_only_in("BE", "Bea", "Voice")
-    expect crew.roll_in("FR") == "Fay, Mia" and crew.roll_in("BE") == "Bea, Mia"
+    bea = crew.enter(crew.nora, credit_form("Bea", "Voice", territories: ["BE"]))
+    expect roll_of(crew.draft("FR")) == "Fay, Mia in 132"
+    expect roll_of(crew.draft("BE")) == "Bea, Mia in 132"
 
     for id in [fay, bea] { crew.withdraw(id) }
     _ = crew.enter_waived("Gus", "Voice")
-    expect crew.roll_in("FR") == "Mia, Gus" and crew.roll_in("BE") == "Mia, Gus"
+    for code in ["FR", "BE"] { expect roll_of(crew.draft(code)) == "Mia, Gus in 132" }
   })
 }
 
@@ -1404,6 +1414,8 @@ data History { credits: List<Billed> = [], roles: List<(Int, Int)> = [] }
 fn Crew.change_at_random(self, edit history: History, step: Int, edit rng: random.Rng) {
   (role, codes) = (rng.below(4), random_scope(edit rng))
   typed = "{if rng.below(2) == 0 { "Işık" } else { "IŞIK" }} {role}"
+
+  // Unlike `credit_form`, this sends null for all territories, which a PATCH needs.
   form = json.object().put("role", typed).put("territories", codes)
   var name = step
   if rng.below(6) >= history.credits.size {
@@ -1442,7 +1454,8 @@ test "whatever is entered, changed or withdrawn, each role keeps its place in ev
           )
         })
 
-        expect crew.roll_in(code).trim_prefix("[Additional Credits], ")
+        (roll, _) = roll_of(crew.draft(code)).cut_text(" in ")
+        expect roll.trim_prefix("[Additional Credits], ")
           == shown.map(credit => "{credit.name}").join(", ")
         if has_departments {
           unlisted = json.decode<List<Text>>(crew.draft(code).json_at("unlisted_roles"))
@@ -1466,7 +1479,7 @@ test "when two studios change and withdraw a role's first credits at once, it ke
       crew.nora.patch("{crew.film}/credits/{ann}", `{"role":"Writer"}`).status()
     }))
 
-    expect statuses == [204, 200] and crew.roll_in("FR") == "Dee, Ann, Wes"
+    expect statuses == [204, 200] and roll_of(crew.draft("FR")) == "Dee, Ann, Wes in 138"
   })
 }
 
@@ -1482,9 +1495,8 @@ fn Crew.fill_at_random(self, edit rng: random.Rng) -> Ledger {
   var france = Ledger {}, entered = List<(Text, List<Text>?)>()
   for at in 0..8 {
     (name, role, codes) = ("Name {at}", "Role {rng.below(3)}", random_scope(edit rng))
-    form = json.object().put("name", name).put("role", role).put("territories", codes)
-    id = @enter(@nora, form.finish())
-    _ = @pat.put("{@film}/credits/{id}/waiver", spelled(name))
+    id = @enter(@nora, credit_form(name, role, territories: codes))
+    @waive(id, name)
     if codes?.has("FR") else true { france.credits.push((id, name, role)) }
     entered.push((id, codes))
   }
@@ -1509,8 +1521,7 @@ test "what a release sends has each credit once, keeps each promise and fits" wi
   with_server(() => {
     var rng = random.new(seed), crew = start_film(), released = 0
     for _ in 0..8 {
-      crew.film = "/films/{crew.pat.post("/films", `{"title":"Sequel"}`).text_at("id")}"
-      crew.set_up()
+      crew.move_to_new_film("Sequel")
       ledger = crew.fill_at_random(edit rng)
       if has_departments { crew.set_order(two_departments) }
 
@@ -1528,8 +1539,8 @@ test "what a release sends has each credit once, keeps each promise and fits" wi
         continue
       }
 
-      expect crew.release(draft).status() == 201
-      release = crew.sam.get("{crew.releases()}/1")
+      expect crew.release("FR", seen: draft).status() == 201
+      release = crew.read_release("FR")
       expect release.json_at("edition") == draft.json_at("edition")
       expect release.json_at("is_current") == "true"
 
@@ -1558,9 +1569,8 @@ fn Crew.quarrel_at_random(self, studios: [(Str, TestClient)], edit rng: random.R
   var ids = List<Text>(), entered = List<Text>()
   for at in 0..6 {
     (studio, by) = studios[rng.below(studios.size)]
-    var form = json.object().put("name", "Name {at}").put("role", "Painter")
-    if at == 5 { form = form.put("contributor", "pat") }
-    ids.push(@enter(by, form.put("territories", random_scope(edit rng)).finish()))
+    contributor: Str? = if at == 5 { "pat" } else { none }
+    ids.push(@enter(by, credit_form("Name {at}", "Painter", contributor, random_scope(edit rng))))
     entered.push("{ids[at]} of {studio}")
   }
 
@@ -1589,13 +1599,12 @@ test "all that a conflict of any kind lists has the studio that entered it" with
       ("West", crew.add_west()),
     ]
     for _ in 0..19 {
-      crew.film = "/films/{crew.pat.post("/films", `{"title":"Sequel"}`).text_at("id")}"
-      crew.set_up()
-      _ = crew.pat.put("{crew.film}/coordinators/wes", `{"studio":"West"}`)
+      crew.move_to_new_film("Sequel")
+      crew.appoint("wes", "West")
       entered = crew.quarrel_at_random(studios, edit rng)
 
       // A studio keeps its entries when their coordinator moves to another.
-      expect crew.pat.put("{crew.film}/coordinators/nora", `{"studio":"South"}`).status() == 200
+      crew.appoint("nora", "South")
       _ = crew.pat.put("{crew.film}/territories/FR", `{"frames":1,"card_rows":2}`)
       for draft in [crew.draft("FR"), crew.draft("JP")] {
         if draft.text_at("status") == "arranged" { continue }
@@ -1625,16 +1634,16 @@ test "two releases that race with a new condition make one release at most" with
         return crew.sam.post("{crew.film}/conditions", condition(id, :alone))
       }
 
-      crew.release(draft)
+      crew.release("FR", seen: draft)
     }))
 
     statuses = replies[1..].map(reply => reply.status()).sorted()
     expect replies[0].status() == 201 and (statuses == [201, 409] or statuses == [409, 409])
-    expect crew.pat.get(crew.releases()).int_at("releases.size")
+    expect crew.pat.get(crew.releases_path("FR")).int_at("releases.size")
       == statuses.count(status => status == 201)
 
     if statuses.has(201) {
-      expect crew.pat.get("{crew.releases()}/1").json_at("edition") == draft.json_at("edition")
+      expect crew.read_release("FR").json_at("edition") == draft.json_at("edition")
     }
   })
 }
@@ -1651,9 +1660,9 @@ test "a release that races with a new running order is in the order that's on re
 
     // Once the change is acknowledged, the producer looks for the release.
     replies = simulate(only: [], () => tasks.map_index(2, turn => {
-      if turn == 0 { return crew.release(draft) }
+      if turn == 0 { return crew.release("FR", seen: draft) }
       crew.set_order(changed)
-      crew.pat.get(crew.releases())
+      crew.pat.get(crew.releases_path("FR"))
     }))
 
     is_allowed = not moves_a_name or replies[1].int_at("releases.size") == 1
@@ -1701,14 +1710,14 @@ test "whatever fails, an acknowledged release is kept and a retry doesn't make a
     _ = crew.enter_waived("Bo")
     draft = crew.draft("FR")
     pat = crew.pat.with_header("idempotency-key", "opening-night")
-    reply = simulate(() => pat.post(crew.releases(), approval_of(draft)))
-    if reply.end is :status(201) { expect crew.pat.get("{crew.releases()}/1").status() == 200 }
+    reply = simulate(() => pat.post(crew.releases_path("FR"), approval_of(draft)))
+    if reply.end is :status(201) { expect crew.read_release("FR").status() == 200 }
 
-    expect pat.post(crew.releases(), approval_of(draft)).int_at("number") == 1
+    expect pat.post(crew.releases_path("FR"), approval_of(draft)).int_at("number") == 1
     power_loss()
     start([])
-    expect crew.pat.get(crew.releases()).int_at("releases.size") == 1
-    expect crew.pat.get("{crew.releases()}/1").json_at("edition") == draft.json_at("edition")
+    expect crew.pat.get(crew.releases_path("FR")).int_at("releases.size") == 1
+    expect crew.read_release("FR").json_at("edition") == draft.json_at("edition")
   })
 }
 
@@ -1718,11 +1727,9 @@ test "two requests that overlap release no territory twice" with scenarios {
     _ = crew.set_up_trio()
     draft = crew.draft("FR")
     replies = simulate(only: [], () => tasks.map_index(2, turn => {
-      if turn == 0 {
-        return crew.pat.post(crew.releases(), approval_with(draft, ["BE"]))
-      }
+      if turn == 0 { return crew.release("FR", seen: draft, also: ["BE"]) }
 
-      crew.pat.post("{crew.film}/territories/BE/releases", approval_with(draft, ["CH"]))
+      crew.release("BE", seen: draft, also: ["CH"])
     }))
 
     if replies[0].int_at("also.size") == 1 {
@@ -1738,13 +1745,13 @@ test "a condition in one territory comes after all of a request's releases, or s
   with_server(() => {
     crew = start_film()
     (mia, _) = crew.set_up_trio()
-    body = approval_with(crew.draft("FR"), ["BE", "CH"])
+    body = approval_of(crew.draft("FR"), also: ["BE", "CH"])
 
     // Once the condition is acknowledged, the producer looks for the release.
     replies = simulate(only: [], () => tasks.map_index(2, turn => {
-      if turn == 0 { return crew.pat.post(crew.releases(), body) }
+      if turn == 0 { return crew.pat.post(crew.releases_path("FR"), body) }
       _ = crew.promise(crew.sam, mia, :alone, ["CH"])
-      crew.pat.get(crew.releases())
+      crew.pat.get(crew.releases_path("FR"))
     }))
 
     if replies[1].int_at("releases.size") == 1 {
@@ -1762,18 +1769,20 @@ test "whatever fails, a request makes all of its releases or none" with scenario
     crew = start_film()
     _ = crew.set_up_trio()
     draft = crew.draft("FR")
-    (pat, body) =
-      (crew.pat.with_header("idempotency-key", "opening-night"), approval_with(draft, ["BE", "CH"]))
-    reply = simulate(() => pat.post(crew.releases(), body))
+    (pat, body) = (
+      crew.pat.with_header("idempotency-key", "opening-night"),
+      approval_of(draft, also: ["BE", "CH"]),
+    )
+    reply = simulate(() => pat.post(crew.releases_path("FR"), body))
     counts = crew.release_counts()
     expect counts == [1, 1, 1] or (counts == [0, 0, 0] and reply.end is not :status(201))
 
-    expect pat.post(crew.releases(), body).int_at("also.size") == 2
+    expect pat.post(crew.releases_path("FR"), body).int_at("also.size") == 2
     power_loss()
     start([])
     expect crew.release_counts() == [1, 1, 1]
     for code in trio {
-      expect crew.release_in(code).json_at("edition") == draft.json_at("edition")
+      expect crew.read_release(code).json_at("edition") == draft.json_at("edition")
     }
   })
 }
@@ -1794,12 +1803,9 @@ fn set_up_customer(name: Str) -> Customer {
 
   direction = Department { heading: "Led by {name}", roles: ["Director"] }
   _ = producer.put("{film}/running-order", json.encode(RunningOrder { departments: [direction] }))
-  credit = json.object()
-    .put("name", "Ms {name}")
-    .put("role", "Director")
-    .put("contributor", "{name}-artist")
-  id = coordinator.post("{film}/credits", credit.finish()).text_at("id")
-  other = coordinator.post("{film}/credits", `{"name":"Bo","role":"Painter"}`).text_at("id")
+  credit = credit_form("Ms {name}", "Director", contributor: "{name}-artist")
+  id = coordinator.post("{film}/credits", credit).text_at("id")
+  other = coordinator.post("{film}/credits", credit_form("Bo", "Painter")).text_at("id")
   _ = coordinator.post("{film}/conditions", condition(id, before(other), ["FR", "JP"]))
   _ = contributor.put("{film}/my-credits/{id}/proof", spelled("Ms {name}"))
   _ = producer.put("{film}/credits/{other}/waiver", spelled("Bo"))

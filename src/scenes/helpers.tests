@@ -23,53 +23,65 @@ pub fn send_login(path: Str, name: Str) -> Reply {
 
 // ## Bodies of requests
 
-pub fn credit_form(name: Str, role: Str) -> Text {
-  json.object().put("name", name).put("role", role).finish()
+// A field that's none is left out, so a PATCH leaves it as it was.
+pub fn credit_form(
+  name: Str,
+  role: Str,
+  contributor: Str? = none,
+  territories: List<Text>? = none,
+  surname: Str? = none,
+) -> Text {
+  var form = json.object().put("name", name).put("role", role)
+  if contributor is some(account) { form = form.put("contributor", account) }
+  if territories is some(codes) { form = form.put("territories", codes) }
+  if surname is some(given) { form = form.put("surname", given) }
+  form.finish()
 }
 
-pub fn form_for(name: Str, role: Str, account: Str) -> Text {
-  json.object().put("name", name).put("role", role).put("contributor", account).finish()
-}
-
+// For a proof, a waiver or a PATCH of the name.
 pub fn spelled(name: Str) -> Text { json.object().put("name", name).finish() }
 
 pub fn condition(credit: Str, term: Term, codes: List<Text>? = none) -> Text {
   json.object().put("credit", credit).put("term", term).put("territories", codes).finish()
 }
 
-pub fn approval_of(draft: Reply) -> Text {
-  json.object().put("fingerprint", draft.text_at("fingerprint")).finish()
-}
-
-pub fn approval_with(draft: Reply, also: [Text], note: Text? = none) -> Text {
-  fingerprint = draft.text_at("fingerprint")
-  json.object().put("fingerprint", fingerprint).put("note", note).put("also", copy also).finish()
+// Asks for this draft to be released.
+pub fn approval_of(draft: Reply, also: List<Text>? = none, note: Str? = none) -> Text {
+  var form = json.object().put("fingerprint", draft.text_at("fingerprint"))
+  if also is some(codes) { form = form.put("also", codes) }
+  if note is some(text) { form = form.put("note", text) }
+  form.finish()
 }
 
 // ## A film and its staff
 
-// A film with a producer, two studios and two territories.
+// A film with the territories FR and JP. Pat produces it, Nora coordinates for North, and Sam for
+// South. `film` is its path.
 pub data Crew { film: Text, pat: TestClient, nora: TestClient, sam: TestClient }
 
 pub fn start_film() -> Crew {
-  (pat, nora, sam) = (sign_up("pat"), sign_up("nora"), sign_up("sam"))
-  film = "/films/{pat.post("/films", `{"title":"Moon Fox"}`).text_at("id")}"
-  crew = Crew { film, pat, nora, sam }
-  crew.set_up()
+  var crew = Crew { film: "", pat: sign_up("pat"), nora: sign_up("nora"), sam: sign_up("sam") }
+  crew.move_to_new_film("Moon Fox")
   crew
 }
 
-pub fn Crew.set_up(self) {
-  expect @pat.put("{@film}/coordinators/nora", `{"studio":"North"}`).status() == 200
-  expect @pat.put("{@film}/coordinators/sam", `{"studio":"South"}`).status() == 200
-  expect @pat.put("{@film}/territories/FR", `{"frames":1000}`).status() == 200
-  expect @pat.put("{@film}/territories/JP", `{"frames":500}`).status() == 200
+pub fn Crew.move_to_new_film(edit self, title: Str) {
+  @film = "/films/{@pat.post("/films", json.object().put("title", title).finish()).text_at("id")}"
+  @appoint("nora", "North")
+  @appoint("sam", "South")
+  @allot("FR", 1_000)
+  @allot("JP", 500)
+}
+
+pub fn Crew.appoint(self, account: Str, studio: Str) {
+  seat = "{@film}/coordinators/{account.percent_encode()}"
+  expect @pat.put(seat, json.object().put("studio", studio).finish()).status() == 200
 }
 
 // Returns a coordinator for a third studio.
 pub fn Crew.add_west(self) -> TestClient {
   wes = sign_up("wes")
-  expect @pat.put("{@film}/coordinators/wes", `{"studio":"West"}`).status() == 200
+  @appoint("wes", "West")
   wes
 }
 
@@ -83,11 +95,6 @@ pub fn Crew.allot(self, code: Str, frames: Int) {
 // Returns the credit's id.
 pub fn Crew.enter(self, by: TestClient, body: Str) -> Text {
   by.post("{@film}/credits", body).text_at("id")
-}
-
-pub fn Crew.enter_only_in(self, code: Str, name: Str, role: Str) -> Text {
-  form = json.object().put("name", name).put("role", role).put("territories", [code])
-  @enter(@nora, form.finish())
 }
 
 // Enters a credit whose proof is waived, and returns its id.
@@ -146,9 +153,7 @@ pub fn Crew.set_order(self, body: Str) { expect @pat.put(@order_path(), body).st
 pub data UsualCredits { mia: Text, sam: Text, uma: Text, wes: Text }
 
 pub fn Crew.enter_usual(self) -> UsualCredits {
-  for code in ["FR", "JP"] {
-    _ = @pat.put("{@film}/territories/{code}", `{"frames":2400}`)
-  }
+  for code in ["FR", "JP"] { @allot(code, 2_400) }
 
   UsualCredits {
     mia: @enter_waived("Mia Ek", "Mixer"),
@@ -170,8 +175,6 @@ pub fn roll_of(reply: Reply) -> Text {
   screening.expect_to_fit(reply.int_at("edition.allotted_frames"), card_rows: 4)
   "{screening.roll()} in {frames}"
 }
-
-pub fn Crew.roll_in(self, code: Str) -> Text { Screening(@draft(code).json_at("edition")).roll() }
 
 // Each card's names, run together, and then how long the edition is.
 pub fn Crew.cards_within(self, frames: Int) -> Text {
@@ -203,30 +206,31 @@ pub fn Crew.sole_conflict(self) -> Text {
 
 // ## Releases
 
-pub fn Crew.releases(self) -> Text { "{@film}/territories/FR/releases" }
+pub fn Crew.releases_path(self, code: Str) -> Text { "{@film}/territories/{code}/releases" }
 
-pub fn Crew.release(self, draft: Reply) -> Reply { @pat.post(@releases(), approval_of(draft)) }
-
-pub fn Crew.release_alone(self, code: Str) -> Reply {
-  @pat.post("{@film}/territories/{code}/releases", approval_of(@draft(code)))
+// The producer asks to release the draft that they've `seen`, or else looks at today's first.
+pub fn Crew.release(
+  self,
+  code: Str,
+  seen: Reply? = none,
+  also: List<Text>? = none,
+  note: Str? = none,
+) -> Reply {
+  @pat.post(@releases_path(code), approval_of(seen else @draft(code), also, note))
 }
 
-pub fn Crew.release_with(self, also: [Text], note: Text? = none) -> Reply {
-  @pat.post(@releases(), approval_with(@draft("FR"), also, note))
-}
-
-pub fn Crew.release_in(self, code: Str, number: Int = 1) -> Reply {
-  @sam.get("{@film}/territories/{code}/releases/{number}")
+pub fn Crew.read_release(self, code: Str, number: Int = 1) -> Reply {
+  @sam.get("{@releases_path(code)}/{number}")
 }
 
 pub fn Crew.is_current(self, code: Str, number: Int = 1) -> Bool {
-  @release_in(code, number).json_at("is_current") == "true"
+  @read_release(code, number).json_at("is_current") == "true"
 }
 
 // Gives a territory all the releases that it may have. The last is current.
 pub fn Crew.use_up_releases(self, code: Str) {
   for number in 1..=100 {
     @allot(code, 1_000 + number)
-    expect @release_alone(code).int_at("number") == number
+    expect @release(code).int_at("number") == number
   }
 }
