@@ -1,151 +1,24 @@
-// These tests run the real server on a simulated network, disk and clock.
+// The scenes here and in scenes/ run the real server on a simulated network, disk and clock. Each
+// file there has one subject, and scenes/helpers.tests has what they share.
 import json
 import random
 import tasks
 import server/access_test { Customer }
 import server/request_search
-import server/scenarios { Reply, TestClient, anonymous, as_user, power_loss, start }
+import server/scenarios { anonymous, power_loss, Reply, start, TestClient }
 import server/two_worlds
 import ./audience { Screening }
 import ./brief { Term }
 import ./departments { Department, RunningOrder }
 import ./samples { as_long_as, before, min_frames, random_term, same_card_as }
 import ./scenes/helpers {
-  approval_of, condition, credit_form, Crew, log_in, paint_order, random_scope, roll_of, send_login,
-  sign_up, spelled, start_film, usual_order, usual_roll, UsualCredits, with_studios,
+  approval_of, condition, credit_form, Crew, log_in, paint_order, random_scope, roll_of, sign_up,
+  spelled, start_film, usual_order, usual_roll, UsualCredits, with_studios,
 }
 
-fn with_server(scene: fn()) { scenarios.run(main, scene) }
-
-// ## Films
-
-test "a member can start a film, and a stranger can't" with scenarios {
-  with_server(() => {
-    pat = sign_up("pat")
-    expect pat.post("/films", `{"title":"Moon Fox"}`).text_at("title") == "Moon Fox"
-    expect pat.post("/films", `{"title":" "}`).status() == 400
-    expect anonymous().post("/films", `{"title":"Moon Fox"}`).status() == 401
-  })
-}
-
-fn status_of_new_film(by: TestClient) -> Int { by.post("/films", `{"title":"Sequel"}`).status() }
-
-test "only the accounts in PRODUCERS may start a film, and films that exist go on" with scenarios {
-  with_server(() => {
-    (pat, lee, nora) = (sign_up("pat"), sign_up("lee"), sign_up("nora"))
-    hers = "/films/{nora.post("/films", `{"title":"Moon Fox"}`).text_at("id")}"
-
-    start(["PRODUCERS=pat,lee"])
-    expect [pat, lee, nora].map(member => status_of_new_film(member)) == [201, 201, 403]
-    expect nora.get("/films").int_at("films.size") == 1
-    expect nora.put("{hers}/territories/FR", `{"frames":1000}`).status() == 200
-    expect status_of_new_film(sign_up("ann")) == 403
-
-    start(["PRODUCERS=,"])
-    expect status_of_new_film(pat) == 403
-
-    start(["PRODUCERS="])  // This unsets it. test/no_producers.stet tries an empty value.
-    expect status_of_new_film(nora) == 201
-  })
-}
-
-test "a name in PRODUCERS stands for just the account that it logs in to" with scenarios {
-  typed =
-    each("PAT", " pat ", "pa", "pat2", "ｐａｔ", "ZOE\u{308}", "zoe", "Lee@North.example", " ")
-  with_server(() => {
-    start(["PRODUCERS=nobody,{typed},"])
-    for name in ["pat", "pat2", "Zoë", "lee"] {
-      member = as_user(name).with_login(send_login("/join", name))
-      login = send_login("/login", typed)
-      is_listed = login.status() == 200 and login.text_at("name") == name
-      expect status_of_new_film(member) == if is_listed { 201 } else { 403 }
-      expect member.post("/films", `{"title":" "}`).status() == if is_listed { 400 } else { 403 }
-    }
-  })
-}
-
-test "the producer appoints and dismisses coordinators" with scenarios {
-  with_server(() => {
-    Crew { film, pat, nora, sam } = start_film()
-    expect nora.get("/films").text_at("films.0.title") == "Moon Fox"
-    expect nora.get("{film}/coordinators").int_at("coordinators.size") == 2
-    expect nora.put("{film}/coordinators/nora", `{"studio":"South"}`).status() == 403
-    expect nora.delete("{film}/coordinators/sam").status() == 403
-    expect pat.put("{film}/coordinators/nobody", `{"studio":"West"}`).status() == 404
-
-    expect pat.delete("{film}/coordinators/sam").status() == 204
-    expect sam.get("{film}/coordinators").status() == 404
-    expect sam.get("/films").int_at("films.size") == 0
-  })
-}
-
-test "the producer sets each territory's running time" with scenarios {
-  with_server(() => {
-    Crew { film, pat, nora, .. } = start_film()
-    expect pat.put("{film}/territories/JP", `{"frames":600,"card_rows":2}`).status() == 200
-    expect pat.put("{film}/territories/JP", `{"frames":0}`).status() == 400
-    expect pat.put("{film}/territories/jp", `{"frames":700}`).status() == 404
-    expect nora.put("{film}/territories/JP", `{"frames":700}`).status() == 403
-
-    expect nora.get("{film}/territories").json_at("territories.JP")
-      == `{"frames":600,"min_card_frames":72,"card_rows":2,"roll_row_frames":6,"roll_screen_frames":120}`
-  })
-}
+pub fn with_server(scene: fn()) { scenarios.run(main, scene) }
 
 // ## Credits
-
-test "a studio's coordinators enter, change and withdraw its credits" with scenarios {
-  with_server(() => {
-    crew = start_film()
-    Crew { film, pat, nora, sam } = crew
-    ann = crew.enter(nora, credit_form("Ann", "Director", territories: ["FR"]))
-    _ = crew.enter(sam, credit_form("Bo", "Painter"))
-
-    expect pat.post("{film}/credits", credit_form("Cy", "Painter")).status() == 403
-    expect sam.patch("{film}/credits/{ann}", `{"role":"Runner"}`).text_at("error") == "other_studio"
-    expect sam.delete("{film}/credits/{ann}").status() == 403
-
-    changed = nora.patch("{film}/credits/{ann}", `{"role":"Writer","territories":null}`)
-    expect changed.text_at("name") == "Ann" and changed.text_at("role") == "Writer"
-    expect not changed.contains("territories")
-
-    next = pat.get("{film}/credits?limit=1").text_at("next")
-    expect pat.get("{film}/credits?from={next}").text_at("credits.0.studio") == "South"
-    expect nora.delete("{film}/credits/{ann}").status() == 204
-    expect pat.get("{film}/credits").int_at("credits.size") == 1
-  })
-}
-
-test "a credit can't name an account or a territory that doesn't exist" with scenarios {
-  with_server(() => {
-    Crew { film, nora, .. } = start_film()
-    for form in [
-      credit_form("Ann", "Director", contributor: "nobody"),
-      credit_form("Ann", "Director", territories: ["FR", "DE"]),
-      credit_form("Ann", "Director", territories: []),
-    ] {
-      expect nora.post("{film}/credits", form).status() == 400
-    }
-  })
-}
-
-test "one person can't be entered twice for a role, but a namesake can" with scenarios {
-  with_server(() => {
-    crew = start_film()
-    _ = (sign_up("wei1"), sign_up("wei2"))
-    in_france = credit_form("Wei", "Painter", contributor: "wei1", territories: ["FR"])
-    _ = crew.enter(crew.nora, in_france)
-    for (status, body) in [
-      (409, credit_form("WEI ", "painter")),
-      (409, credit_form("W. Zhang", "Painter", contributor: "wei1")),
-      (201, credit_form("Wei", "Writer")),
-      (201, credit_form("ウェイ", "Painter", contributor: "wei1", territories: ["JP"])),
-      (201, credit_form("Wei", "Painter", contributor: "wei2")),
-    ] {
-      expect crew.sam.post("{crew.film}/credits", body).status() == status
-    }
-  })
-}
 
 test "a name that's pasted with other spaces is still the same name" with scenarios {
   with_server(() => {
@@ -195,194 +68,6 @@ test "a role is the same in Turkish capitals" with scenarios {
     expect crew.nora.patch("{crew.film}/credits/{id}", `{"role":"IŞIK"}`).status() == 200
     crew.set_order(`{"departments":[{"heading":"Lighting","roles":["Işık"]}]}`)
     expect roll_of(crew.draft("FR")) == "[Lighting], Ann in 132"
-  })
-}
-
-test "when two studios enter the same credit at once, one gets it" with scenarios {
-  with_server(() => {
-    Crew { film, nora, sam, .. } = start_film()
-    statuses = simulate(only: [], () => tasks.map([nora, sam], coordinator => {
-      coordinator.post("{film}/credits", credit_form("Ann", "Director")).status()
-    }))
-
-    expect statuses.sorted() == [201, 409]
-  })
-}
-
-// ## Conditions
-
-test "a condition has to be about real credits, in a territory that shows its credit"
-    with scenarios {
-  with_server(() => {
-    crew = start_film()
-    ann = crew.enter(crew.nora, credit_form("Ann", "Director", territories: ["FR"]))
-    for body in [
-      condition("nobody", :alone),
-      condition(ann, before("nobody")),
-      condition(ann, before(ann)),
-      condition(ann, :alone, ["JP"]),
-      condition(ann, :alone, ["DE"]),
-      condition(ann, :alone).replace("alone", "lonely"),
-    ] {
-      expect crew.nora.post("{crew.film}/conditions", body).status() == 400
-    }
-  })
-}
-
-test "one studio can't undo another's condition, even by way of its own credit" with scenarios {
-  with_server(() => {
-    crew = start_film()
-    Crew { film, pat, nora, sam } = crew
-    ann = crew.enter(nora, credit_form("Ann", "Director"))
-    bo = crew.enter(nora, credit_form("Bo", "Director"))
-    id = crew.promise(sam, ann, before(bo), ["JP"])
-    expect pat.get("{film}/conditions").text_at("conditions.0.term.other") == bo
-
-    expect nora.delete("{film}/conditions/{id}").status() == 403
-    expect pat.delete("{film}/conditions/{id}").status() == 403
-    expect nora.delete("{film}/credits/{ann}").status() == 409
-    expect nora.delete("{film}/credits/{bo}").status() == 409
-    expect nora.patch("{film}/credits/{ann}", `{"territories":["FR"]}`).status() == 409
-    expect nora.patch("{film}/credits/{ann}", `{"territories":["JP"]}`).status() == 200
-
-    expect sam.delete("{film}/conditions/{id}").status() == 204
-    expect nora.delete("{film}/credits/{ann}").status() == 204
-  })
-}
-
-test "a credit can't leave a territory where another studio's condition names it" with scenarios {
-  with_server(() => {
-    crew = start_film()
-    ann = crew.enter(crew.nora, credit_form("Ann", "Director"))
-    bob = crew.enter(crew.sam, credit_form("Bob", "Director"))
-    _ = crew.promise(crew.nora, ann, same_card_as(bob), ["FR"])
-
-    refused = crew.sam.patch("{crew.film}/credits/{bob}", `{"territories":["JP"]}`)
-    expect refused.status() == 409 and refused.text_at("error") == "conflict"
-    expect crew.sam.patch("{crew.film}/credits/{bob}", `{"territories":["FR"]}`).status() == 200
-    expect crew.draft("FR").int_at("edition.cards.0.lines.size") == 2
-  })
-}
-
-test "a studio can't hand someone else the terms that another studio promised" with scenarios {
-  with_server(() => {
-    (crew, ann, bob) = (start_film(), sign_up("ann"), sign_up("bob"))
-    Crew { film, nora, sam, .. } = crew
-    id = crew.enter(nora, credit_form("Ann", "Director", contributor: "ann"))
-    term = crew.promise(sam, id, min_frames(333))
-
-    handover = `{"name":"Bob","contributor":"bob"}`
-    for body in [handover, `{"contributor":null}`] {
-      expect nora.patch("{film}/credits/{id}", body).status() == 409
-    }
-
-    expect bob.get("{film}/my-credits").status() == 404
-    expect ann.get("{film}/my-credits").text_at("credits.0.conditions.0.id") == term
-
-    expect sam.delete("{film}/conditions/{term}").status() == 204
-    expect nora.patch("{film}/credits/{id}", handover).status() == 200
-  })
-}
-
-test "a studio can't take away the role that another studio promised" with scenarios {
-  with_server(() => {
-    crew = start_film()
-    Crew { film, nora, sam, .. } = crew
-    ann = crew.enter(nora, credit_form("Ann", "Director"))
-    (hers, demotion) = ("{film}/credits/{ann}", credit_form("Anne", "Caterer"))
-    solo = crew.promise(sam, ann, :alone)
-    credits = nora.get("{film}/credits").body
-    expect nora.patch(hers, demotion).status() == 409
-    expect nora.get("{film}/credits").body == credits
-    expect nora.patch(hers, `{"role":"director"}`).text_at("role") == "director"
-
-    expect sam.delete("{film}/conditions/{solo}").status() == 204
-    ahead = crew.promise(sam, crew.enter(sam, credit_form("Bo", "Writer")), before(ann))
-    expect nora.patch(hers, `{"role":"Caterer"}`).status() == 409
-
-    expect sam.delete("{film}/conditions/{ahead}").status() == 204
-    _ = crew.promise(nora, ann, :alone)
-    expect nora.patch(hers, `{"role":"Caterer"}`).text_at("role") == "Caterer"
-  })
-}
-
-// ## Accounts' names
-
-test "nobody can sign up with an @ in their name" with scenarios {
-  with_server(() => {
-    nobody = send_login("/login", "nobody")
-    for name in ["ann@example.org", "ann@north", "ann@", "@ann"] {
-      as_form = "name={name.percent_encode()}&password=a+long+secret"
-      for refusal in [send_login("/join", name), anonymous().post("/join", as_form, :form)] {
-        expect refusal.status() == 400 and refusal.text_at("error") == "bad_name"
-        expect refusal.text_at("message").contains("a name without an @")
-      }
-
-      login = send_login("/login", name)
-      expect login.status() == 401 and login.body == nobody.body
-    }
-  })
-}
-
-test "a sign-up's name is refused as a bad name, whatever else is wrong" with scenarios {
-  with_server(() => {
-    for body in [
-      `{"name":"ann@north"}`,
-      `{"name":"ann@north","password":"short"}`,
-      `{"name":"ann","name":"ann@north","password":"a long secret"}`,
-      `{"name":"ann\u0000@north","password":"a long secret"}`,
-      `{"password":"a long secret"}`,
-      "not JSON",
-    ] {
-      refusal = anonymous().post("/join", body)
-      expect refusal.status() == 400 and refusal.text_at("error") == "bad_name"
-    }
-  })
-}
-
-// Credits an account by this name and appoints it, and sees that `member` gets both parts.
-fn Crew.expect_to_reach(self, member: TestClient, name: Str) {
-  credit = @nora.post("{@film}/credits", credit_form("Ann", "Painter", contributor: name))
-  expect credit.status() == 201
-  proof = "{@film}/my-credits/{credit.text_at("id")}/proof"
-  expect member.put(proof, spelled("Ann Lee")).status() == 200
-
-  @appoint(name, "West")
-  expect member.get("{@film}/coordinators").status() == 200
-}
-
-test "a name may have spaces, accents, punctuation or any script" with scenarios {
-  with_server(() => {
-    crew = start_film()
-    for name in ["Ann Lee", "Zoë", "李明", "a.lee", "o'neil", "ann+x"] {
-      crew.expect_to_reach(as_user(name).with_login(send_login("/join", name)), name)
-    }
-  })
-}
-
-// Every printable ASCII character but the capitals, and some that a path or a lookup might change.
-fn name_pieces() -> List<Text> {
-  ascii = List.filled_by(95, at => "{Char(u8(32 + at))}").filter(it => it == it.lower_ascii())
-  ascii + ["..", "%2F", "%40", "É", "o\u{308}", "İ", "ß", "Σ", "\u{a0}", "＠", "\u{ff0f}", "😀"]
-}
-
-test "whoever can sign up can be credited and appointed by that name" with scenarios {
-  (prefix, suffix) = (each("", "ann"), each("", "north.example"))
-  with_server(() => {
-    crew = start_film()
-    var joined = 0
-    for piece in name_pieces() {
-      name = "{prefix}{piece}{suffix}"
-      reply = send_login("/join", name)
-      if reply.status() == 200 {
-        crew.expect_to_reach(as_user("member {joined}").with_login(reply), name)
-        joined += 1
-      } else {
-        expect reply.status() == 400 and reply.text_at("error") == "bad_name"
-      }
-    }
-
-    expect joined >= 70
   })
 }
 
@@ -749,17 +434,6 @@ test "a correction that doubles a credit holds up the release, until a studio se
     expect nora.patch("{film}/credits/{star}", remedy).status() == 200
     _ = pat.put("{film}/credits/{star}/waiver", spelled("Star"))
     expect crew.release("FR").status() == 201
-  })
-}
-
-test "two accounts with one name may have the same role" with scenarios {
-  with_server(() => {
-    crew = start_film()
-    for account in ["nora", "sam"] {
-      _ = crew.enter(crew.nora, credit_form("Ann Lee", "Painter", contributor: account))
-    }
-
-    expect crew.draft("FR").text_at("status") == "arranged"
   })
 }
 
@@ -1668,37 +1342,6 @@ test "a release that races with a new running order is in the order that's on re
     is_allowed = not moves_a_name or replies[1].int_at("releases.size") == 1
     expect replies[0].status() == if is_allowed { 201 } else { 409 }
     if is_allowed { expect crew.is_current("FR") != moves_a_name }
-  })
-}
-
-test "a role that's changed as another studio puts a condition on it gets one answer"
-    with scenarios {
-  with_server(() => {
-    crew = start_film()
-    id = crew.enter_waived("Bo")
-    statuses = simulate(only: [], () => tasks.map_index(2, turn => {
-      if turn == 0 {
-        return crew.nora.patch("{crew.film}/credits/{id}", `{"role":"Caterer"}`).status()
-      }
-
-      crew.sam.post("{crew.film}/conditions", condition(id, :alone)).status()
-    }))
-
-    role = crew.draft("FR").text_at("edition.cards.0.lines.0.role")
-    expect statuses == [if role == "Painter" { 409 } else { 200 }, 201]
-  })
-}
-
-test "a credit isn't withdrawn while another studio puts a condition on it" with scenarios {
-  with_server(() => {
-    crew = start_film()
-    id = crew.enter_waived("Bo")
-    statuses = simulate(only: [], () => tasks.map_index(2, turn => {
-      if turn == 0 { return crew.nora.delete("{crew.film}/credits/{id}").status() }
-      crew.sam.post("{crew.film}/conditions", condition(id, :alone)).status()
-    }))
-
-    expect statuses == [204, 400] or statuses == [409, 201]
   })
 }
 
