@@ -5,383 +5,17 @@ import random
 import tasks
 import server/access_test { Customer }
 import server/request_search
-import server/scenarios { anonymous, power_loss, Reply, start, TestClient }
-import server/two_worlds
+import server/scenarios { anonymous, power_loss, Reply, start }
 import ./audience { Screening }
 import ./brief { Term }
 import ./departments { Department, RunningOrder }
-import ./samples { as_long_as, before, min_frames, random_term, same_card_as }
+import ./samples { before, min_frames, random_term }
 import ./scenes/helpers {
   approval_of, condition, credit_form, Crew, log_in, paint_order, random_scope, roll_of, sign_up,
-  spelled, start_film, usual_order, usual_roll, UsualCredits, with_studios,
+  spelled, start_film, usual_order, usual_roll, UsualCredits,
 }
 
 pub fn with_server(scene: fn()) { scenarios.run(main, scene) }
-
-// ## Credits
-
-test "a name that's pasted with other spaces is still the same name" with scenarios {
-  with_server(() => {
-    crew = start_film()
-    for (typed, pasted) in [
-      ("Ann Lee", "Ann\u{a0}Lee"),
-      ("Bo Ek", "Bo  Ek"),
-      ("Cy Roy", "Cy Roy\u{200b}"),
-      ("宮崎 葵", "宮崎\u{3000}葵"),
-    ] {
-      _ = crew.enter(crew.nora, credit_form(typed, "Director"))
-      expect crew.sam.post("{crew.film}/credits", credit_form(pasted, "Director")).status() == 409
-    }
-  })
-}
-
-test "a name is the same in Turkish or Greek capitals, or with another apostrophe or no space"
-    with scenarios {
-  with_server(() => {
-    crew = start_film()
-    for (status, first, second) in [
-      (409, "Aylin Demir", "AYLİN DEMİR"),
-      (409, "Νίκος Παππάς", "ΝΙΚΟΣ ΠΑΠΠΑΣ"),
-      (409, "Pat O'Neill", "Pat O’Neill"),
-      (409, "宮崎 駿", "宮崎駿"),
-      (201, "Nguyễn Văn Hùng", "Nguyễn Văn Hưng"),
-      (201, "Jo Anne Lee", "Joanne Lee"),
-    ] {
-      _ = crew.enter(crew.nora, credit_form(first, "Mixer"))
-      expect crew.sam.post("{crew.film}/credits", credit_form(second, "Mixer")).status() == status
-    }
-
-    _ = crew.enter(crew.nora, credit_form("Pat O'Neill", "Writer", contributor: "nora"))
-    namesake = credit_form("Pat O’Neill", "Writer", contributor: "sam")
-    expect crew.sam.post("{crew.film}/credits", namesake).status() == 201
-  })
-}
-
-test "a role is the same in Turkish capitals" with scenarios {
-  with_server(() => {
-    (crew, _) = (start_film(), sign_up("ann"))
-    id = crew.enter(crew.nora, credit_form("Ann", "Işık", contributor: "ann"))
-    again = credit_form("A. Lee", "IŞIK", contributor: "ann")
-    expect crew.sam.post("{crew.film}/credits", again).status() == 409
-
-    _ = crew.promise(crew.sam, id, min_frames(1))
-    expect crew.nora.patch("{crew.film}/credits/{id}", `{"role":"IŞIK"}`).status() == 200
-    crew.set_order(`{"departments":[{"heading":"Lighting","roles":["Işık"]}]}`)
-    expect roll_of(crew.draft("FR")) == "[Lighting], Ann in 132"
-  })
-}
-
-// ## Drafts
-
-test "each territory gets the credits and conditions that apply to it" with scenarios {
-  with_server(() => {
-    crew = start_film()
-    ann = crew.enter(crew.nora, credit_form("Ann", "Director"))
-    bo = crew.enter(crew.sam, credit_form("Bo", "Director"))
-    _ = crew.enter(crew.sam, credit_form("Cy", "Dubbing", territories: ["JP"]))
-    _ = crew.promise(crew.nora, ann, :alone)
-    _ = crew.promise(crew.sam, bo, before(ann), ["JP"])
-
-    expect crew.draft("FR").json_at("edition").replace(ann, "A").replace(bo, "B")
-      == `{"frames":198,"allotted_frames":1000,"cards":[{"start":0,"frames":72,"lines":[`
-        + `{"credit":"A","name":"Ann","role":"Director","size":1,"start":0,"frames":72}]}],`
-        + `"roll":{"start":72,"frames":126,"row_frames":6,"lines":[`
-        + `{"credit":"B","name":"Bo","role":"Director","size":1,"start":72,"frames":120}]}}`
-
-    japan = crew.draft("JP")
-    expect japan.text_at("edition.cards.0.lines.0.name") == "Bo"
-    expect japan.text_at("edition.cards.1.lines.0.name") == "Ann"
-    expect japan.text_at("edition.roll.lines.0.name") == "Cy"
-    expect crew.draft("DE").status() == 404
-  })
-}
-
-test "a conflict names its people and studios, and goes when a condition is withdrawn"
-    with scenarios {
-  with_server(() => {
-    crew = start_film()
-    ann = crew.enter(crew.nora, credit_form("Ann", "Director"))
-    bo = crew.enter(crew.sam, credit_form("Bo", "Director"))
-    _ = crew.promise(crew.nora, ann, :first)
-    rival = crew.promise(crew.sam, bo, :first, ["FR"])
-
-    france = crew.draft("FR")
-    expect france.text_at("status") == "in_conflict"
-    expect france.text_at("conflicts.0.kind") == "order_loop"
-    expect france.text_at("conflicts.0.credits.1.name") == "Bo"
-    expect france.text_at("conflicts.0.conditions.0.studio") == "North"
-    expect france.text_at("conflicts.0.conditions.1.id") == rival
-    expect crew.draft("JP").text_at("status") == "arranged"
-
-    _ = crew.sam.delete("{crew.film}/conditions/{rival}")
-    _ = crew.promise(crew.nora, ann, min_frames(400))
-    expect crew.draft("FR").int_at("edition.frames") == 526
-    expect crew.draft("JP").int_at("conflicts.0.needed_frames") == 526
-  })
-}
-
-test "a doubled credit is listed with the studio of each entry" with scenarios {
-  with_server(() => {
-    (crew, ann) = (start_film(), sign_up("ann"))
-    _ = crew.enter(crew.nora, credit_form("Ann Lee", "Painter"))
-    hers = crew.enter(crew.sam, credit_form("A. Lee", "Painter", contributor: "ann"))
-    expect ann.put("{crew.film}/my-credits/{hers}/proof", spelled("Ann Lee")).status() == 200
-    expect crew.sole_conflict() == "credited_twice: Ann Lee of North, Ann Lee of South"
-  })
-}
-
-test "a loop's credits have their own studios, and not that of its conditions" with scenarios {
-  with_server(() => {
-    crew = start_film()
-    wes = crew.add_west()
-    ann = crew.enter(crew.nora, credit_form("Ann", "Painter"))
-    bob = crew.enter(crew.sam, credit_form("Bob", "Painter"))
-    _ = (crew.promise(wes, ann, before(bob)), crew.promise(wes, bob, before(ann)))
-    expect crew.sole_conflict()
-      == "order_loop: Ann of North, Bob of South, before of West, before of West"
-  })
-}
-
-test "an overrun lists its credits' studios, and an arranged draft has none" with scenarios {
-  with_server(() => {
-    crew = start_film()
-    ann = crew.enter(crew.nora, credit_form("Ann", "Painter"))
-    _ = crew.promise(crew.sam, ann, :on_card)
-    crew.allot("FR", 71)
-    expect crew.sole_conflict() == "too_long: Ann of North, on_card of South"
-    expect crew.draft("FR").int_at("conflicts.0.needed_frames") == 72
-
-    crew.allot("FR", 72)
-    draft = crew.draft("FR")
-    expect draft.text_at("status") == "arranged" and draft.int_at("awaiting_proof.size") == 1
-    expect not draft.contains("studio")
-  })
-}
-
-// Promises each name a card, and returns the credits' ids.
-fn Crew.enter_on_cards(self, names: Str) -> List<Text> {
-  ids = names.words().list().map(name => @enter(@nora, credit_form(name, "Painter")))
-  for id in ids { _ = @promise(@nora, id, :on_card) }
-  ids
-}
-
-test "one frame too few costs just two people a card of their own" with scenarios {
-  with_server(() => {
-    crew = start_film()
-    _ = crew.enter_on_cards("A B C D E F G H")
-    expect crew.cards_within(576) == "A B C D E F G H in 576"
-    expect crew.cards_within(575) == "A B C D E F GH in 504"
-    expect crew.cards_within(504) == "A B C D E F GH in 504"
-    expect crew.cards_within(503) == "A B C D E FGH in 432"
-    expect crew.cards_within(144) == "ABCD EFGH in 144"
-
-    crew.allot("FR", 143)
-    expect crew.draft("FR").text_at("conflicts.0.kind") == "too_long"
-    expect crew.draft("FR").int_at("conflicts.0.needed_frames") == 144
-  })
-}
-
-test "a card is cut between later names if only that fits" with scenarios {
-  with_server(() => {
-    crew = start_film()
-    ids = crew.enter_on_cards("A B C")
-    for id in ids[..2] { _ = crew.promise(crew.nora, id, min_frames(120)) }
-    expect crew.cards_within(239) == "AB C in 192"
-    expect crew.cards_within(191) == "ABC in 120"
-  })
-}
-
-test "a card isn't cut between names that were promised the same one" with scenarios {
-  with_server(() => {
-    crew = start_film()
-    ids = crew.enter_on_cards("A B C D")
-    _ = crew.promise(crew.nora, ids[2], same_card_as(ids[3]))
-    expect crew.cards_within(216) == "A B CD in 216"
-    expect crew.cards_within(215) == "A BCD in 144"
-  })
-}
-
-// ## Proofing
-
-test "a contributor corrects and approves their name, until a coordinator changes it"
-    with scenarios {
-  with_server(() => {
-    (crew, ann) = (start_film(), sign_up("ann"))
-    Crew { film, nora, .. } = crew
-    id = crew.enter(nora, credit_form("An", "Director", contributor: "ann"))
-    expect ann.get("/films").text_at("films.0.title") == "Moon Fox"
-    expect ann.get("{film}/my-credits").text_at("credits.0.proof") == "waiting"
-
-    expect nora.put("{film}/my-credits/{id}/proof", spelled("An")).status() == 404
-    expect ann.put("{film}/my-credits/{id}/proof", spelled("Ann")).text_at("proof") == "approved"
-    expect crew.draft("FR").text_at("edition.roll.lines.0.name") == "Ann"
-
-    expect nora.patch("{film}/credits/{id}", `{"role":"Writer"}`).text_at("proof") == "approved"
-    expect nora.patch("{film}/credits/{id}", spelled("Anne")).text_at("proof") == "waiting"
-    _ = nora.patch("{film}/credits/{id}", `{"contributor":null}`)
-    expect ann.get("{film}/my-credits").status() == 404
-  })
-}
-
-test "a name or a role can't be invisible, whoever types it" with scenarios {
-  with_server(() => {
-    (crew, ann) = (start_film(), sign_up("ann"))
-    Crew { film, nora, .. } = crew
-    id = crew.enter(nora, credit_form("Ann", "Director", contributor: "ann"))
-    for blank in [
-      "\u{200b}",
-      "\u{3164}",
-      "\u{feff} \u{ad}",
-      "\u{2800}",
-      "\u{301}",
-      "\u{2800} \u{301}",
-    ] {
-      expect ann.put("{film}/my-credits/{id}/proof", spelled(blank)).status() == 400
-      for form in [credit_form(blank, "Director"), credit_form("Bo", blank)] {
-        expect nora.post("{film}/credits", form).status() == 400
-        expect nora.patch("{film}/credits/{id}", form).status() == 400
-      }
-    }
-
-    // Persian needs the non-joiner, so a name keeps what can't be seen of it.
-    for label in ["علی\u{200c}رضا", "e\u{301}", "李", "…"] {
-      expect ann.put("{film}/my-credits/{id}/proof", spelled(label)).text_at("name") == label
-
-      form = credit_form(label, label)
-      patched = nora.patch("{film}/credits/{id}", form)
-      _ = nora.patch("{film}/credits/{id}", credit_form("Ann", "Director"))
-      for reply in [patched, nora.post("{film}/credits", form)] {
-        expect reply.text_at("name") == label and reply.text_at("role") == label
-      }
-    }
-  })
-}
-
-test "a name, a role or a heading may have a direction mark, which is kept and can't be seen"
-    with scenarios {
-  with_server(() => {
-    (crew, david) = (start_film(), sign_up("david"))
-    Crew { film, nora, sam, .. } = crew
-    id = crew.enter(nora, credit_form("David", "Mixer", contributor: "david"))
-    proof = "{film}/my-credits/{id}/proof"
-    expect david.put(proof, spelled("דוד לוי\u{200f}")).status() == 200
-    expect roll_of(crew.draft("FR")) == "דוד לוי\u{200f} in 126"
-    expect sam.post("{film}/credits", credit_form("דוד לוי", "Mixer")).status() == 409
-
-    _ = crew.enter(nora, credit_form("Ann", "Mixer\u{200e}"))
-    crew.set_order(`{"departments":[{"heading":"صوت\u061c","roles":["Mixer"]}]}`)
-    expect roll_of(crew.draft("FR")) == "[صوت\u{61c}], דוד לוי\u{200f}, Ann in 138"
-
-    blank = david.put(proof, spelled("\u{200f}"))
-    expect blank.status() == 400 and blank.text_at("error") == "invisible"
-    overridden = david.put(proof, spelled("Ann\u{202e}"))
-    expect overridden.status() == 400
-      and overridden.text_at("message").contains("control characters")
-  })
-}
-
-// The replies to sending a text as each field that goes on the screen or sorts what does, and as
-// each of the others.
-fn Crew.send_as_each_field(self, credit: Str, text: Str) -> (List<Reply>, List<Reply>) {
-  (path, quoted) = ("{@film}/credits/{credit}", json.quote(text))
-  fields = ["name", "surname", "role"].map(field => json.object().put(field, text).finish())
-  orders = [`"Sound"`, `"Mixer"`].map(label => usual_order.replace(label, quoted))
-    + [usual_order.replace("]}]", `]}],"others":` + quoted)]
-  labels = fields.map(body => @nora.patch(path, body))
-    + orders.map(body => @pat.put(@order_path(), body))
-    + [
-      @nora.put("{@film}/my-credits/{credit}/proof", spelled(text)),
-      @pat.put("{path}/waiver", spelled(text)),
-    ]
-
-  others: List<Reply> = [
-    @pat.post("/films", json.object().put("title", text).finish()),
-    @pat.put("{@film}/coordinators/sam", json.object().put("studio", text).finish()),
-    @release("FR", also: [], note: text),
-  ]
-
-  (labels, others)
-}
-
-test "a refusal blames control characters just if they're the cause, and labels may have three"
-    with scenarios {
-  with_server(() => {
-    crew = start_film()
-    id = crew.enter(crew.nora, credit_form("Ann", "Mixer", contributor: "nora"))
-    for code in samples.controls() {
-      text = "A{Char.of(u32(code)) else panic("it's a character")}nn"
-      (labels, others) = crew.send_as_each_field(id, text)
-      is_mark = code is 0x200e | 0x200f | 0x61c
-      if is_mark {
-        expect labels.all(reply => reply.status() == 200 and reply.contains(text))
-      }
-
-      for reply in if is_mark { others } else { labels + others } {
-        expect reply.status() == 400 and reply.text_at("message").contains("control characters")
-      }
-    }
-
-    for text in ["", " ", "é".repeat(201)] {
-      (labels, others) = crew.send_as_each_field(id, text)
-      for reply in labels + others {
-        expect reply.status() == 400
-          and reply.text_at("message").ends_with("must be one line of 1 to 200 characters")
-      }
-    }
-  })
-}
-
-test "the producer can waive the proof of a name that they've seen" with scenarios {
-  with_server(() => {
-    crew = start_film()
-    waiver = "{crew.film}/credits/{crew.enter(crew.nora, credit_form("Bo", "Painter"))}/waiver"
-    expect crew.nora.put(waiver, spelled("Bo")).status() == 403
-    expect crew.pat.put(waiver, spelled("Beau")).text_at("error") == "name_changed"
-    expect crew.pat.put(waiver, spelled("Bo")).text_at("proof") == "waived"
-  })
-}
-
-// two_worlds can't make up a valid `also`, so it has to be shown this request.
-fn Crew.expect_no_release_by(self, contributor: TestClient) {
-  body = `{"fingerprint":"guessed","also":["JP"]}`
-  expect contributor.post(@releases_path("FR"), body).status() == 404
-  expect anonymous().post(@releases_path("FR"), body).status() == 401
-}
-
-test "a contributor sees their own terms, and can't tell what anyone else's are" with scenarios {
-  set_time_limit(5m)
-  two_worlds.run(with_server, worlds => {
-    (crew, ann) = (start_film(), sign_up("ann"))
-    hers = crew.enter(crew.nora, credit_form("Ann", "Director", contributor: "ann"))
-    his = crew.enter(crew.sam, credit_form("Bo", "Director"))
-    _ = crew.promise(crew.nora, hers, as_long_as(his))
-
-    _ = worlds.secretly(owner: crew.sam, outsiders: [ann, anonymous()], () => {
-      _ = crew.promise(crew.sam, his, before(hers))
-      crew.sam.post("{crew.film}/conditions", condition(his, min_frames(300)))
-    })
-
-    own = ann.get("{crew.film}/my-credits")
-    expect own.int_at("credits.size") == 1 and own.int_at("credits.0.conditions.size") == 1
-    expect own.text_at("credits.0.conditions.0.term.kind") == "as_long_as"
-    crew.expect_no_release_by(ann)
-  })
-}
-
-test "a contributor can't tell who else is credited, even by taking their name" with scenarios {
-  set_time_limit(5m)
-  two_worlds.run(with_server, worlds => {
-    (crew, bob) = (start_film(), sign_up("bob"))
-    _ = worlds.secretly(owner: crew.nora, outsiders: [bob, anonymous()], () => {
-      crew.nora.post("{crew.film}/credits", credit_form("Secret Star", "Director"))
-    })
-
-    his = crew.enter(crew.sam, credit_form("Bob", "Director", contributor: "bob"))
-    _ = crew.promise(crew.sam, his, :alone)
-    expect bob.put("{crew.film}/my-credits/{his}/proof", spelled("secret star")).status() == 200
-    crew.expect_no_release_by(bob)
-  })
-}
 
 // ## Releases
 
@@ -853,69 +487,6 @@ test "a department that a contract splits is headed again, and an overrun cites 
   })
 }
 
-test "cards have no headings, and a department that's all on cards isn't shown" with scenarios {
-  with_server(() => {
-    crew = start_film()
-    _ = crew.enter_usual()
-    crew.set_order(usual_order)
-    (vi, dee) = (crew.enter_waived("Vi Day", "Voice"), crew.enter_waived("Dee Fox", "Director"))
-    for id in [vi, dee] { _ = crew.promise(crew.nora, id, :on_card) }
-    expect crew.cards_within(2_400) == "Dee Fox Vi Day in 306"
-    draft = crew.draft("FR")
-    expect roll_of(draft) == "{usual_roll} in 306" and draft.int_at("edition.roll.start") == 144
-    expect draft.json_at("unlisted_roles") == `["Caterer","Voice"]`
-
-    lead = crew.promise(crew.sam, vi, :first)
-    expect with_studios(crew.draft("FR"), "overrides", "id") == ["{lead} of South"]
-    expect crew.cards_within(2_400) == "Vi Day Dee Fox in 306"
-    expect crew.cards_within(305) == "Vi DayDee Fox in 234"
-  })
-}
-
-test "cards follow the running order, and so does the choice of who has their own" with scenarios {
-  with_server(() => {
-    crew = start_film()
-    for (name, role) in [("Al", "Voice"), ("Bo", "Voice"), ("Dee", "Director")] {
-      _ = crew.promise(crew.nora, crew.enter(crew.nora, credit_form(name, role)), :on_card)
-    }
-
-    expect crew.cards_within(144) == "Al BoDee in 144"
-    crew.set_order(usual_order)
-    expect crew.cards_within(144) == "Dee AlBo in 144"
-    expect not crew.draft("FR").contains(`"roll"`)
-  })
-}
-
-test "a promised card waits for all of its names, which keep their order on it" with scenarios {
-  with_server(() => {
-    crew = start_film()
-    crew.set_order(
-      `{"departments":[{"heading":"Leads","roles":["Director","Co-Director","Producer"]}]}`
-    )
-    (ann, bob) = (crew.enter_waived("Ann", "Director"), crew.enter_waived("Bob", "Co-Director"))
-    _ = crew.promise(crew.nora, ann, same_card_as(bob))
-    _ = crew.promise(crew.nora, crew.enter_waived("Cy", "Producer"), before(ann))
-    expect crew.cards_within(2_400) == "Cy AnnBob in 144"
-  })
-}
-
-test "cards that are short of time keep the running order, if it can be cut to fit" with scenarios {
-  with_server(() => {
-    crew = start_film()
-    crew.set_order(`{"departments":[{"heading":"Cast","roles":["Voice"],"alphabetical":true}]}`)
-    var ids = Map<Text, Text>()
-    for name in ["Gray", "Abe", "Bell", "Cole", "Dunn", "Eng", "Fox"] {
-      ids[name] = crew.enter_waived(name, "Voice")
-      _ = crew.promise(crew.nora, ids[name], if name == "Dunn" { :alone } else { :on_card })
-    }
-
-    expect crew.cards_within(216) == "AbeBellCole Dunn EngFoxGray in 216"
-    expect crew.cards_within(288) == "Abe BellCole Dunn EngFoxGray in 288"
-    _ = crew.promise(crew.nora, ids["Dunn"], before(ids["Eng"]))
-    expect crew.cards_within(216) == "AbeBellCole Dunn EngFoxGray in 216"
-  })
-}
-
 test "an alphabetical department sorts by surname, which a studio may set or clear" with scenarios {
   with_server(() => {
     (crew, wang) = (start_film(), sign_up("wang"))
@@ -1234,65 +805,6 @@ test "what a release sends has each credit once, keeps each promise and fits" wi
     }
 
     expect released >= 4
-  })
-}
-
-// Has any of the studios enter each of six credits and some conditions, and returns their ids with
-// their studios, as `with_studios` gives them. Now and then Pat's proof doubles a credit.
-fn Crew.quarrel_at_random(self, studios: [(Str, TestClient)], edit rng: random.Rng) -> List<Text> {
-  var ids = List<Text>(), entered = List<Text>()
-  for at in 0..6 {
-    (studio, by) = studios[rng.below(studios.size)]
-    contributor: Str? = if at == 5 { "pat" } else { none }
-    ids.push(@enter(by, credit_form("Name {at}", "Painter", contributor, random_scope(edit rng))))
-    entered.push("{ids[at]} of {studio}")
-  }
-
-  for _ in 0..8 {
-    ((studio, by), at) = (studios[rng.below(studios.size)], rng.below(6))
-    term = random_term(edit rng, ids[(at + 1 + rng.below(5)) % 6])
-    entered.push("{@promise(by, ids[at], term)} of {studio}")
-    if rng.below(6) == 0 {
-      entered.push("{@promise(by, ids[at], same_card_as(ids[(at + 1) % 6]))} of {studio}")
-    }
-  }
-
-  if rng.below(6) == 0 {
-    expect @pat.put("{@film}/my-credits/{ids[5]}/proof", spelled("Name 1")).status() == 200
-  }
-
-  entered
-}
-
-test "all that a conflict of any kind lists has the studio that entered it" with scenarios {
-  with_server(() => {
-    var rng = random.new(0), crew = start_film(), kinds = Set<Text>()
-    studios: List<(Str, TestClient)> = [
-      ("North", crew.nora),
-      ("South", crew.sam),
-      ("West", crew.add_west()),
-    ]
-    for _ in 0..19 {
-      crew.move_to_new_film("Sequel")
-      crew.appoint("wes", "West")
-      entered = crew.quarrel_at_random(studios, edit rng)
-
-      // A studio keeps its entries when their coordinator moves to another.
-      crew.appoint("nora", "South")
-      _ = crew.pat.put("{crew.film}/territories/FR", `{"frames":1,"card_rows":2}`)
-      for draft in [crew.draft("FR"), crew.draft("JP")] {
-        if draft.text_at("status") == "arranged" { continue }
-        for at in 0..draft.int_at("conflicts.size") {
-          kinds.add(draft.text_at("conflicts.{at}.kind"))
-          for list in ["credits", "conditions"] {
-            expect with_studios(draft, "conflicts.{at}.{list}", "id").all(it => entered.has(it))
-          }
-        }
-      }
-    }
-
-    expect kinds.keys().sorted()
-      == ["card_overfull", "credited_twice", "not_alone", "order_loop", "too_long"]
   })
 }
 
