@@ -1,18 +1,15 @@
 // The scenes here and in scenes/ run the real server on a simulated network, disk and clock. Each
 // file there has one subject, and scenes/helpers.tests has what they share.
 import json
-import random
 import tasks
 import server/access_test { Customer }
 import server/request_search
-import server/scenarios { anonymous, power_loss, Reply, start }
-import ./audience { Screening }
-import ./brief { Term }
+import server/scenarios { power_loss, Reply, start }
 import ./departments { Department, RunningOrder }
-import ./samples { before, min_frames, random_term }
+import ./samples { before, min_frames }
 import ./scenes/helpers {
-  approval_of, condition, credit_form, Crew, log_in, paint_order, random_scope, roll_of, sign_up,
-  spelled, start_film, usual_order, usual_roll, UsualCredits,
+  approval_of, condition, credit_form, Crew, log_in, paint_order, roll_of, sign_up, spelled,
+  start_film, usual_order, usual_roll, UsualCredits,
 }
 
 pub fn with_server(scene: fn()) { scenarios.run(main, scene) }
@@ -375,149 +372,6 @@ test "a released draft is skipped if a name awaits proof again, but not if one i
 
 // ## The running order
 
-test "the producer sets the running order, and only staff see it" with scenarios {
-  with_server(() => {
-    (crew, ann, oz) = (start_film(), sign_up("ann"), sign_up("oz"))
-    _ = crew.enter(crew.nora, credit_form("Ann", "Director", contributor: "ann"))
-    path = crew.order_path()
-    expect crew.nora.get(path).body == `{"departments":[],"others":"Additional Credits"}`
-
-    saved = crew.pat.put(path, usual_order)
-    expect saved.status() == 200 and saved.text_at("departments.1.roles.1") == "Story Artist"
-    for body in [`{"departments":[]}`, "not JSON"] {
-      expect [crew.nora, ann, oz].map(member => member.put(path, body).status()) == [403, 404, 404]
-    }
-
-    expect [ann, oz, anonymous()].map(member => member.get(path).status()) == [404, 404, 401]
-    expect crew.nora.get(path).body == saved.body
-
-    crew.set_order(`{"departments":[],"others":"Crew"}`)
-    expect crew.sam.get(path).body == `{"departments":[],"others":"Crew"}`
-  })
-}
-
-// The roles are dealt out among the departments.
-fn order_with(department_count: Int, role_count: Int) -> Text {
-  var listed = List.filled_by(department_count, at => Department { heading: "{at}", roles: [] })
-  for at in 0..role_count { listed[at % department_count].roles.push("Role {at}") }
-  json.encode(RunningOrder { departments: listed })
-}
-
-test "a running order is refused if it repeats itself, can't be seen or is too long"
-    with scenarios {
-  with_server(() => {
-    crew = start_film()
-    crew.set_order(order_with(100, 1_000))
-    saved = crew.pat.get(crew.order_path()).body
-    for (code, body) in [
-      ("role_twice", usual_order.replace("Writer", "MIXER")),
-      ("role_twice", usual_order.replace("Writer", "story\u{a0} artist\u{200b}")),
-      ("heading_twice", usual_order.replace(`"Story"`, `"sound"`)),
-      ("heading_twice", usual_order.replace("Sound", "Additional Credits")),
-      ("heading_twice", usual_order.replace("]}]", `]}],"others":"SOUND"`)),
-      ("invisible", usual_order.replace("Sound", "\u{200b}")),
-      ("invisible", usual_order.replace("Mixer", "\u{2800}")),
-      ("invisible", usual_order.replace("]}]", `]}],"others":"\u0301"`)),
-      ("too_many", order_with(101, 101)),
-      ("too_many", order_with(100, 1_001)),
-      ("bad_request", usual_order.replace("Sound", "é".repeat(201))),
-      ("bad_request", usual_order.replace("Mixer", `Two\nlines`)),
-      ("bad_request", `{"others":"Crew"}`),
-    ] {
-      refusal = crew.pat.put(crew.order_path(), body)
-      expect refusal.status() == 400 and refusal.text_at("error") == code
-    }
-
-    expect crew.pat.get(crew.order_path()).body == saved
-  })
-}
-
-test "each department is headed in the roll, and its heading takes time" with scenarios {
-  with_server(() => {
-    crew = start_film()
-    _ = crew.enter_usual()
-    plain = crew.draft("FR")
-    expect roll_of(plain) == "Mia Ek, Sam Orr, Uma Li, Wes Poe in 144"
-    expect not ["headings", "unlisted_roles", "overrides"].any(field => plain.contains(field))
-
-    crew.set_order(usual_order)
-    headed = crew.draft("FR")
-    expect roll_of(headed) == "{usual_roll} in 162"
-    expect headed.json_at("unlisted_roles") == `["Caterer"]` and headed.json_at("overrides") == "[]"
-    expect headed.json_at("edition.roll.headings")
-      == `[{"text":"Story","start":0,"frames":120},{"text":"Sound","start":18,"frames":120},`
-        + `{"text":"Additional Credits","start":30,"frames":120}]`
-
-    crew.set_order(`{"departments":[]}`)
-    expect crew.draft("FR").body == plain.body
-
-    crew.set_order(usual_order)
-    crew.allot("FR", 161)
-    expect crew.sole_conflict() == "too_long: "
-    expect crew.draft("FR").int_at("conflicts.0.needed_frames") == 162
-  })
-}
-
-test "a department that a contract splits is headed again, and an overrun cites that contract"
-    with scenarios {
-  with_server(() => {
-    crew = start_film()
-    UsualCredits { mia, sam, uma, wes } = crew.enter_usual()
-    crew.set_order(usual_order)
-    splitter = crew.promise(crew.sam, mia, before(sam))
-    _ = crew.promise(crew.sam, wes, before(uma))
-    expect roll_of(crew.draft("FR"))
-      == "[Story], Wes Poe, [Sound], Mia Ek, [Story], Sam Orr, [Additional Credits], Uma Li in 168"
-    expect crew.draft("FR")
-        .json_at("overrides")
-        .replace(splitter, "C")
-        .replace(mia, "M")
-        .replace(sam, "S")
-      == `[{"id":"C","studio":"South","credit":"M","term":{"kind":"before","other":"S"}}]`
-
-    crew.allot("FR", 167)
-    expect crew.sole_conflict() == "too_long: Mia Ek of North, Sam Orr of North, before of South"
-    expect crew.draft("FR").int_at("conflicts.0.needed_frames") == 168
-
-    // This one reorders a department, which takes no time.
-    _ = crew.promise(crew.nora, crew.enter_waived("Zed", "Caterer"), before(uma))
-    crew.allot("FR", 173)
-    expect crew.draft("FR").int_at("conflicts.0.conditions.size") == 1
-    expect crew.draft("FR").text_at("conflicts.0.conditions.0.id") == splitter
-  })
-}
-
-test "an alphabetical department sorts by surname, which a studio may set or clear" with scenarios {
-  with_server(() => {
-    (crew, wang) = (start_film(), sign_up("wang"))
-    Crew { film, nora, sam, .. } = crew
-    crew.set_order(paint_order)
-    _ = crew.enter_waived("Zoë Young")
-    id = crew.enter(nora, credit_form("Wang Wei", "Painter", contributor: "wang", surname: "Wang"))
-    for name in ["Bo eng", "Cy Webb", "Ana Émond", "Al Young"] { _ = crew.enter_waived(name) }
-    expect wang.put("{film}/my-credits/{id}/proof", spelled("Wang Wei")).text_at("surname")
-      == "Wang"
-
-    his = "{film}/credits/{id}"
-    expect nora.patch(his, `{"role":"painter"}`).text_at("surname") == "Wang"
-    expect sam.get("{film}/credits").text_at("credits.1.surname") == "Wang"
-    expect wang.get("{film}/my-credits").text_at("credits.0.surname") == "Wang"
-    expect not crew.draft("FR").contains("surname")
-    expect roll_of(crew.draft("FR"))
-      == "[Paint], Ana Émond, Bo eng, Wang Wei, Cy Webb, Al Young, Zoë Young in 162"
-
-    expect sam.patch(his, `{"surname":null}`).status() == 403
-    for surname in ["", "\u{200b}", "é".repeat(201)] {
-      expect nora.patch(his, json.object().put("surname", surname).finish()).status() == 400
-    }
-
-    cleared = nora.patch(his, `{"surname":null}`)
-    expect cleared.text_at("proof") == "approved" and not cleared.contains("surname")
-    expect roll_of(crew.draft("FR"))
-      == "[Paint], Ana Émond, Bo eng, Cy Webb, Wang Wei, Al Young, Zoë Young in 162"
-  })
-}
-
 test "a release keeps its headings, and is out of date just where one that's shown changes"
     with scenarios {
   with_server(() => {
@@ -592,219 +446,6 @@ test "a release stays current when a condition is withdrawn, until the running o
 
     crew.set_order(usual_order.replace(`"Writer","Story Artist"`, `"Story Artist","Writer"`))
     expect not crew.is_current("FR") and crew.release("FR").status() == 201
-  })
-}
-
-// ## Roles that no department lists
-
-fn Crew.enter_five(self) -> List<Text> {
-  [
-    ("Ann", "Director"),
-    ("Wes", "Writer"),
-    ("Bob", "Director"),
-    ("Uma", "Painter"),
-    ("Vic", "Painter"),
-  ].map(((name, role)) => @enter_waived(name, role))
-}
-
-test "changing one credit's role moves nobody else" with scenarios {
-  (role, roll) = each(
-    ("Painter", "Bob, Wes, Ann, Uma, Vic in 150"),
-    ("Producer", "Bob, Ann, Wes, Uma, Vic in 150"),
-  )
-  with_server(() => {
-    crew = start_film()
-    crew.change_role(crew.enter_five()[0], role)
-    expect roll_of(crew.draft("FR")) == roll
-
-    power_loss()
-    start([])
-    expect roll_of(crew.draft("FR")) == roll
-  })
-}
-
-test "withdrawing one credit moves nobody else" with scenarios {
-  with_server(() => {
-    crew = start_film()
-    ids = crew.enter_five()
-    for id in ids[1..3] { _ = crew.promise(crew.nora, id, :alone) }
-    crew.withdraw(ids[0])
-    expect crew.cards_within(2_400) == "Bob Wes in 276"
-  })
-}
-
-test "a role has one place in every territory, until nobody has it" with scenarios {
-  with_server(() => {
-    crew = start_film()
-    crew.allot("BE", 2_400)
-    fay = crew.enter(crew.nora, credit_form("Fay", "Voice", territories: ["FR"]))
-    _ = crew.enter_waived("Mia", "Mixer")
-    bea = crew.enter(crew.nora, credit_form("Bea", "Voice", territories: ["BE"]))
-    expect roll_of(crew.draft("FR")) == "Fay, Mia in 132"
-    expect roll_of(crew.draft("BE")) == "Bea, Mia in 132"
-
-    for id in [fay, bea] { crew.withdraw(id) }
-    _ = crew.enter_waived("Gus", "Voice")
-    for code in ["FR", "BE"] { expect roll_of(crew.draft(code)) == "Mia, Gus in 132" }
-  })
-}
-
-// A credit's name is the number of the step that entered it.
-data Billed { id: Text, name: Int, role: Int, codes: List<Text>? }
-
-// A film's credits, and its roles from the oldest on, each with the first credit to have had it.
-data History { credits: List<Billed> = [], roles: List<(Int, Int)> = [] }
-
-// Enters, changes or withdraws a credit.
-fn Crew.change_at_random(self, edit history: History, step: Int, edit rng: random.Rng) {
-  (role, codes) = (rng.below(4), random_scope(edit rng))
-  typed = "{if rng.below(2) == 0 { "Işık" } else { "IŞIK" }} {role}"
-
-  // Unlike `credit_form`, this sends null for all territories, which a PATCH needs.
-  form = json.object().put("role", typed).put("territories", codes)
-  var name = step
-  if rng.below(6) >= history.credits.size {
-    id = @enter(@nora, form.put("name", "{name}").finish())
-    history.credits.push(Billed { id, name, role, codes })
-  } else if rng.below(3) == 0 {
-    @withdraw(history.credits.remove(rng.below(history.credits.size)).id)
-  } else {
-    edit credit = history.credits[rng.below(history.credits.size)]
-    expect @nora.patch("{@film}/credits/{credit.id}", form.finish()).status() == 200
-    credit = Billed { ..credit, role, codes }
-    name = credit.name
-  }
-
-  if not history.roles.any(((known, _)) => known == role) { history.roles.push((role, name)) }
-  held = history.credits.map(credit => credit.role)
-  history.roles.retain(((known, _)) => held.has(known))
-}
-
-test "whatever is entered, changed or withdrawn, each role keeps its place in every territory"
-    with scenarios {
-  seed = each(0..6)
-  with_server(() => {
-    var rng = random.new(seed), history = History {}
-    (crew, has_departments) = (start_film(), seed % 2 == 1)
-    if has_departments { crew.set_order(usual_order) }
-    for step in 0..80 {
-      crew.change_at_random(edit history, step, edit rng)
-      if step % 30 == 29 { start([]) }
-
-      roles = history.roles.sorted_by(((_, first)) => first).map(((role, _)) => role)
-      for code in ["FR", "JP"] {
-        shown = roles.flat_map(role => {
-          history.credits.filter(
-            credit => credit.role == role and (credit.codes?.has(code) else true)
-          )
-        })
-
-        (roll, _) = roll_of(crew.draft(code)).cut_text(" in ")
-        expect roll.trim_prefix("[Additional Credits], ")
-          == shown.map(credit => "{credit.name}").join(", ")
-        if has_departments {
-          unlisted = json.decode<List<Text>>(crew.draft(code).json_at("unlisted_roles"))
-          expect unlisted.map(role => copy role.last_bytes(1))
-            == Set.of(shown.map(credit => "{credit.role}")).keys()
-        }
-      }
-    }
-  })
-}
-
-test "when two studios change and withdraw a role's first credits at once, it keeps its place"
-    with scenarios {
-  with_server(() => {
-    crew = start_film()
-    ann = crew.enter(crew.nora, credit_form("Ann", "Director"))
-    bob = crew.enter(crew.sam, credit_form("Bob", "Director"))
-    _ = (crew.enter_waived("Wes", "Writer"), crew.enter_waived("Dee", "Director"))
-    statuses = simulate(only: [], () => tasks.map_index(2, turn => {
-      if turn == 0 { return crew.sam.delete("{crew.film}/credits/{bob}").status() }
-      crew.nora.patch("{crew.film}/credits/{ann}", `{"role":"Writer"}`).status()
-    }))
-
-    expect statuses == [204, 200] and roll_of(crew.draft("FR")) == "Dee, Ann, Wes in 138"
-  })
-}
-
-// ## Whole films
-
-data Promised { credit: Text, term: Term, other: Text }
-
-// What was entered for one territory.
-data Ledger { credits: List<(Text, Text, Text)> = [], promises: List<Promised> = [] }
-
-// Enters eight credits and some conditions, and returns what applies in France.
-fn Crew.fill_at_random(self, edit rng: random.Rng) -> Ledger {
-  var france = Ledger {}, entered = List<(Text, List<Text>?)>()
-  for at in 0..8 {
-    (name, role, codes) = ("Name {at}", "Role {rng.below(3)}", random_scope(edit rng))
-    id = @enter(@nora, credit_form(name, role, territories: codes))
-    @waive(id, name)
-    if codes?.has("FR") else true { france.credits.push((id, name, role)) }
-    entered.push((id, codes))
-  }
-
-  for _ in 0..4 + rng.below(6) {
-    at = rng.below(8)
-    ((credit, shown_in), (other, _)) = (entered[at], entered[(at + 1 + rng.below(7)) % 8])
-    term = random_term(edit rng, other)
-    codes = if shown_in is none { random_scope(edit rng) } else { none }
-    _ = @promise(@sam, credit, term, codes)
-    if codes?.has("FR") else true { france.promises.push(Promised { credit, term, other }) }
-  }
-
-  france
-}
-
-const two_departments = `{"departments":[{"heading":"Two","roles":["role 2"]},`
-  + `{"heading":"Zero","roles":["Role 9","ROLE 0"]}],"others":"One"}`
-
-test "what a release sends has each credit once, keeps each promise and fits" with scenarios {
-  (seed, has_departments) = (each(0..6), each(false, true))
-  with_server(() => {
-    var rng = random.new(seed), crew = start_film(), released = 0
-    for _ in 0..8 {
-      crew.move_to_new_film("Sequel")
-      ledger = crew.fill_at_random(edit rng)
-      if has_departments { crew.set_order(two_departments) }
-
-      // With too little time at first, it's given just what it asks for, and so shares cards.
-      var frames = if rng.below(2) == 0 { 1 } else { 5_000 }
-      crew.allot("FR", frames)
-      if crew.draft("FR").contains("too_long") {
-        frames = crew.draft("FR").int_at("conflicts.0.needed_frames")
-        crew.allot("FR", frames)
-      }
-
-      draft = crew.draft("FR")
-      if draft.text_at("status") == "in_conflict" {
-        expect not draft.contains("too_long")
-        continue
-      }
-
-      expect crew.release("FR", seen: draft).status() == 201
-      release = crew.read_release("FR")
-      expect release.json_at("edition") == draft.json_at("edition")
-      expect release.json_at("is_current") == "true"
-
-      screening = Screening(release.json_at("edition"))
-      expect screening.credits() == ledger.credits
-      screening.expect_to_fit(frames, card_rows: 4)
-      screening.expect_headings(role => {
-        if not has_departments { return none }
-        some(if role == "Role 0" { "Zero" } else if role == "Role 1" { "One" } else { "Two" })
-      })
-
-      for Promised { credit, term, other } in ledger.promises {
-        expect screening.honors(credit, term, other)
-      }
-
-      released += 1
-    }
-
-    expect released >= 4
   })
 }
 
