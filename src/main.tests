@@ -3,12 +3,16 @@
 import json
 import server/access_test { Customer }
 import server/request_search
-import server/scenarios
+import server/scenarios { anonymous }
 import ./departments { Department, RunningOrder }
 import ./samples { before }
 import ./scenes/helpers { approval_of, condition, credit_form, log_in, sign_up, spelled }
 
 pub fn with_server(scene: fn()) { scenarios.run(main, scene) }
+
+test "anyone may ask whether the server is up" with scenarios {
+  with_server(() => { expect anonymous().get("/healthz").status() == 200 })
+}
 
 // ## Every route
 

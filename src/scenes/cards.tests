@@ -1,7 +1,7 @@
 // The order of the title cards, and who shares one when time is short.
 import server/scenarios
 import /src/main { with_server }
-import /src/samples { before, min_frames, same_card_as }
+import /src/samples { as_long_as, before, min_frames, same_card_as }
 import ./helpers { credit_form, Crew, roll_of, start_film, usual_order, usual_roll, with_studios }
 
 // Promises each name a card, and returns the credits' ids.
@@ -80,6 +80,24 @@ test "a card isn't cut between names that were promised the same one" with scena
     _ = crew.promise(crew.nora, ids[2], same_card_as(ids[3]))
     expect crew.cards_within(216) == "A B CD in 216"
     expect crew.cards_within(215) == "A BCD in 144"
+  })
+}
+
+test "names that last as long as others keep their order as they come to share" with scenarios {
+  with_server(() => {
+    crew = start_film()
+    ids = ["A", "B", "C", "D"].map(name => crew.enter(crew.nora, credit_form(name, "Painter")))
+    for at, term in [min_frames(200), :on_card, as_long_as(ids[0]), as_long_as(ids[1])] {
+      _ = crew.promise(crew.nora, ids[at], term)
+    }
+
+    expect crew.cards_within(544) == "A B C D in 544"
+    expect crew.cards_within(543) == "A BCD in 400"
+    expect crew.cards_within(399) == "ABCD in 200"
+
+    crew.allot("FR", 199)
+    expect crew.draft("FR").text_at("conflicts.0.kind") == "too_long"
+    expect crew.draft("FR").int_at("conflicts.0.needed_frames") == 200
   })
 }
 

@@ -1,6 +1,7 @@
 // Recording conditions, and the hold that they give one studio on another's credits.
 import tasks
 import server/scenarios
+import /src/brief { Term }
 import /src/main { with_server }
 import /src/samples { before, min_frames, same_card_as }
 import ./helpers { condition, credit_form, Crew, sign_up, start_film }
@@ -20,6 +21,25 @@ test "a condition has to be about real credits, in a territory that shows its cr
     ] {
       expect crew.nora.post("{crew.film}/conditions", body).status() == 400
     }
+  })
+}
+
+test "conditions are listed a page at a time, of 1 to 1,000" with scenarios {
+  with_server(() => {
+    crew = start_film()
+    (nora, path) = (crew.nora, "{crew.film}/conditions")
+    ann = crew.enter(nora, credit_form("Ann", "Director"))
+    ids = [Term.on_card, :alone, :first].map(term => crew.promise(nora, ann, term))
+
+    page = nora.get("{path}?limit=2")
+    expect page.int_at("conditions.size") == 2
+    expect page.text_at("conditions.0.id") == ids[0] and page.text_at("conditions.1.id") == ids[1]
+
+    rest = nora.get("{path}?limit=2&from={page.text_at("next")}")
+    expect rest.int_at("conditions.size") == 1 and rest.text_at("conditions.0.id") == ids[2]
+    expect not rest.body.contains(`"next"`)
+    expect [0, 1_000, 1_001].map(limit => nora.get("{path}?limit={limit}").status())
+      == [400, 200, 400]
   })
 }
 

@@ -26,6 +26,23 @@ test "a studio's coordinators enter, change and withdraw its credits" with scena
   })
 }
 
+test "a dismissed coordinator's entries stay with their studio, by its exact spelling"
+    with scenarios {
+  with_server(() => {
+    crew = start_film()
+    Crew { film, pat, nora, sam } = crew
+    hers = "{film}/credits/{crew.enter(nora, credit_form("Ann", "Director"))}"
+    expect pat.delete("{film}/coordinators/nora").status() == 204
+
+    crew.appoint("sam", "north")
+    refusal = sam.patch(hers, `{"role":"Writer"}`)
+    expect refusal.status() == 403 and refusal.text_at("error") == "other_studio"
+
+    crew.appoint("sam", "North")
+    expect sam.patch(hers, `{"role":"Writer"}`).status() == 200
+  })
+}
+
 test "a credit can't name an account or a territory that doesn't exist" with scenarios {
   with_server(() => {
     Crew { film, nora, .. } = start_film()

@@ -1,5 +1,5 @@
-// The helpers that scenes of more than one subject use. A helper for just one subject is at the top
-// of that subject's file.
+// The helpers that any scene may use. One that only suits a single subject is at the top of that
+// subject's file.
 import json
 import random
 import server/scenarios { Reply, TestClient, anonymous, as_user }

@@ -3,7 +3,7 @@ import server/scenarios { anonymous, TestClient }
 import server/two_worlds
 import /src/main { with_server }
 import /src/samples { as_long_as, before, min_frames }
-import ./helpers { condition, credit_form, Crew, sign_up, spelled, start_film }
+import ./helpers { condition, credit_form, Crew, roll_of, sign_up, spelled, start_film }
 
 // two_worlds can't make up a valid `also`, so it has to be shown this request.
 fn Crew.expect_no_release_by(self, contributor: TestClient) {
@@ -39,6 +39,31 @@ test "the producer can waive the proof of a name that they've seen" with scenari
     expect crew.nora.put(waiver, spelled("Bo")).status() == 403
     expect crew.pat.put(waiver, spelled("Beau")).text_at("error") == "name_changed"
     expect crew.pat.put(waiver, spelled("Bo")).text_at("proof") == "waived"
+  })
+}
+
+test "a waiver doesn't undo an approval, or stop a correction after the release" with scenarios {
+  with_server(() => {
+    (crew, ann, bob) = (start_film(), sign_up("ann"), sign_up("bob"))
+    Crew { film, nora, .. } = crew
+    crew.allot("FR", 2_400)
+    hers = crew.enter(nora, credit_form("Ann", "Painter", contributor: "ann"))
+    his = crew.enter(nora, credit_form("Bob", "Painter", contributor: "bob"))
+    expect ann.put("{film}/my-credits/{hers}/proof", spelled("Ann")).status() == 200
+    crew.waive(hers, "Ann")
+    crew.waive(his, "Bob")
+    listed = nora.get("{film}/credits")
+    expect listed.text_at("credits.0.proof") == "approved"
+    expect listed.text_at("credits.1.proof") == "waived"
+
+    expect crew.release("FR").status() == 201
+    expect bob.put("{film}/my-credits/{his}/proof", spelled("Rob")).text_at("proof") == "approved"
+    draft = crew.draft("FR")
+    expect draft.json_at("awaiting_proof") == "[]"
+    expect draft.json_at("corrections").replace(his, "B")
+      == `{"added":[],"removed":[],"changed":[{"was":{"id":"B","name":"Bob","role":"Painter"},`
+        + `"now":{"id":"B","name":"Rob","role":"Painter"}}]}`
+    expect roll_of(crew.read_release("FR")) == "Ann, Bob in 132" and not crew.is_current("FR")
   })
 }
 

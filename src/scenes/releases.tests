@@ -257,3 +257,19 @@ test "whatever fails, an acknowledged release is kept and a retry doesn't make a
     expect crew.read_release("FR").json_at("edition") == draft.json_at("edition")
   })
 }
+
+test "a retry gets `already_done` once its caller has been dismissed from any film" with scenarios {
+  with_server(() => {
+    (crew, oz) = (start_film(), sign_up("oz"))
+    pat = crew.pat.with_header("idempotency-key", "opening-night")
+    (path, body) = (crew.releases_path("FR"), approval_of(crew.draft("FR")))
+    first = pat.post(path, body)
+    expect first.status() == 201 and pat.post(path, body).body == first.body
+
+    seat = "/films/{oz.post("/films", `{"title":"Owl"}`).text_at("id")}/coordinators/pat"
+    expect oz.put(seat, `{"studio":"West"}`).status() == 200 and oz.delete(seat).status() == 204
+    retry = pat.post(path, body)
+    expect retry.status() == 409 and retry.text_at("error") == "already_done"
+    expect crew.pat.get(path).int_at("releases.size") == 1
+  })
+}

@@ -153,3 +153,22 @@ test "an alphabetical department sorts by surname, which a studio may set or cle
       == "[Paint], Ana Émond, Bo eng, Cy Webb, Wang Wei, Al Young, Zoë Young in 162"
   })
 }
+
+test "a surname stays when its contributor corrects their name" with scenarios {
+  with_server(() => {
+    (crew, ann) = (start_film(), sign_up("ann"))
+    Crew { film, nora, .. } = crew
+    crew.allot("FR", 2_400)
+    crew.set_order(
+      `{"departments":[{"heading":"Music","roles":[]},`
+        + `{"heading":"Editor","roles":["Editor"],"alphabetical":true}]}`
+    )
+    _ = crew.enter(nora, credit_form("Cy Cole", "Editor"))
+    id = crew.enter(nora, credit_form("Ann de Baer", "Editor", contributor: "ann", surname: "Baer"))
+    expect ann.put("{film}/my-credits/{id}/proof", spelled("Ann Young")).status() == 200
+    expect roll_of(crew.draft("FR")) == "[Editor], Ann Young, Cy Cole in 138"
+
+    expect nora.patch("{film}/credits/{id}", `{"surname":null}`).status() == 200
+    expect roll_of(crew.draft("FR")) == "[Editor], Cy Cole, Ann Young in 138"
+  })
+}

@@ -89,6 +89,22 @@ test "a role has one place in every territory, until nobody has it" with scenari
   })
 }
 
+test "a listed role keeps its place among the others, and goes back to it" with scenarios {
+  with_server(() => {
+    crew = start_film()
+    crew.allot("FR", 2_400)
+    crew.set_order(`{"departments":[{"heading":"Story","roles":["Writer"]}]}`)
+    ids = [("Ann", "Director"), ("Wes", "Writer"), ("Uma", "Painter"), ("Zed", "Writer")].map(
+      ((name, role)) => crew.enter(crew.nora, credit_form(name, role))
+    )
+    crew.withdraw(ids[1])
+    expect roll_of(crew.draft("FR")) == "[Story], Zed, [Additional Credits], Ann, Uma in 150"
+
+    crew.set_order(`{"departments":[]}`)
+    expect roll_of(crew.draft("FR")) == "Ann, Zed, Uma in 138"
+  })
+}
+
 test "whatever is entered, changed or withdrawn, each role keeps its place in every territory"
     with scenarios {
   seed = each(0..6)
