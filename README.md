@@ -188,4 +188,4 @@ Several rules below speak of the same name or the same role. **Which spellings c
 - That the release in the path has the fingerprint that the producer sent, and that different editions have different fingerprints.
 - Which territories in `also` are chosen, skipped or refused, and in what order, that their rolls move at the speed that the producer saw, and that they share a note and a time. That a request makes all of its releases or none rests on its being one change to the store, and is tested with crashes and races.
 - Whole replies. Random films are released, and their JSON is judged by the table of terms above. Every route is tried for whether a contributor can tell that someone else's entry or condition exists, and for whether it keeps films apart.
-- The list of corrections, races, and crashes. test/run.stet and test/departments.stet take films of 10,000 credits through the built server. slow/territories.stet, which is run by hand as its first lines say, releases one in 21 territories at once. test/upgrade.stet, test/addresses.stet, test/old_releases.stet and test/old_films.stet start it on data that earlier builds saved.
+- The list of corrections, races, and crashes. test/largest_film_on_cards.stet and test/largest_film_with_headings.stet take films of 10,000 credits through the built server. slow/territories.stet, which is run by hand as its first lines say, releases one in 21 territories at once. The scripts test/saved_*.stet start it on data that earlier builds saved.

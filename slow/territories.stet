@@ -4,6 +4,6 @@
 //     stet build && stet build slow/territories.stet --dev -o tmp/slow
 //     top=$PWD && cd "$(mktemp -d)"
 //     PROGRAM=$top/tmp/main PORT=8090 URL=http://127.0.0.1:8090 $top/tmp/slow
-import /test/departments
+import /test/largest_film_with_headings
 
-fn main() { departments.run(others: 20) }
+fn main() { largest_film_with_headings.run(others: 20) }

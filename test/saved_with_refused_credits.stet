@@ -1,4 +1,4 @@
-// Starts the built server on entries that today's rules wouldn't let anyone make. old_data/ was
+// Starts the built server on entries that today's rules wouldn't let anyone make. Its data was
 // saved by the build of commit 010dd45. Pat produces its one film, and coordinates for North.
 // - Ann's account has proofed "Ann Lee" as "Key Animator", and "A. Lee" as the same words with a
 //   no-break space, in all territories.
@@ -10,7 +10,7 @@ import settings
 import web
 import ./harness { get, Joined, must, restore, start }
 
-const old_data = embed "old_data/"
+const saved = embed "data/saved_with_refused_credits/"
 
 fn release_status(api: web.Client, film: Str, fingerprint: Str) -> Int {
   approval = json.object().put("fingerprint", fingerprint).finish()
@@ -22,7 +22,7 @@ fn release_status(api: web.Client, film: Str, fingerprint: Str) -> Int {
 const doubled_draft = "2e461732204329b4482d000e6df4fe84a8451cd8f49d1a3b60ace09daf7605cf"
 
 fn try_old_data(withdrawn: Int) {
-  restore(old_data)
+  restore(saved)
   url = settings.url("URL") else panic("URL isn't set")
   var api = web.Client { site: web.site(url) }, server = start()
   token = api.post_json<Joined>("/login", `{"name":"pat","password":"pat password"}`).token

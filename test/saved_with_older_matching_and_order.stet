@@ -1,5 +1,5 @@
 // Starts the built server on films that were released under older rules for matching and order.
-// film_data/ was saved by the build of commit 5ec41df. Pat produces its films, and coordinates for
+// Its data was saved by the build of commit 5ec41df. Pat produces its films, and coordinates for
 // North. Each territory has one release.
 // - "Spellings" has two Mixers, Pat O'Neill and Pat O’Neill. It lists "Işık" under Lighting, "IŞIK"
 //   under Effects, and then Mixer under Sound, which is alphabetical. Ann's role is "IŞIK".
@@ -13,7 +13,7 @@ import sha256
 import web
 import ./harness { get, Joined, must, restore, start }
 
-const film_data = embed "film_data/"
+const saved = embed "data/saved_with_older_matching_and_order/"
 
 type Film { api: read web.Client, id: Text }
 
@@ -85,7 +85,7 @@ fn roles_have_one_order(film: Film) {
 }
 
 fn main() {
-  restore(film_data)
+  restore(saved)
   url = settings.url("URL") else panic("URL isn't set")
   var api = web.Client { site: web.site(url) }, server = start()
   token = api.post_json<Joined>("/login", `{"name":"pat","password":"pat password"}`).token

@@ -1,4 +1,4 @@
-// Starts the built server on releases from before there were running orders. release_data/ was
+// Starts the built server on releases from before there were running orders. Its data was
 // saved by the build of commit 1beb7c6. Pat produces its one film, and each territory has a
 // release.
 // - FR, DE and IT have a roll of Mia Ek, Sam Orr, Uma Li and Wes Poe.
@@ -12,7 +12,7 @@ import sha256
 import web
 import ./harness { get, Joined, must, put, release, restore, start }
 
-const release_data = embed "release_data/"
+const saved = embed "data/saved_before_running_orders/"
 const codes: List<Text> = ["FR", "DE", "IT", "JP"]
 
 const usual_order = `{"departments":[{"heading":"Direction","roles":["Director"]},`
@@ -40,7 +40,7 @@ fn where_current(api: web.Client, film: Str) -> Text {
 }
 
 fn main() {
-  restore(release_data)
+  restore(saved)
   url = settings.url("URL") else panic("URL isn't set")
   var api = web.Client { site: web.site(url) }, server = start()
   token = api.post_json<Joined>("/login", `{"name":"pat","password":"pat password"}`).token

@@ -1,5 +1,5 @@
 // Starts the built server on accounts with an @ in their names, which nobody can sign up today.
-// address_data/ was saved by the build of commit 4108cd4. The account ann@example.org produces its
+// Its data was saved by the build of commit 4108cd4. The account ann@example.org produces its
 // one film, with Nora for North and Sam for South.
 // - FR has 72 frames, North's credit for Ann, South's `on_card` for her, and one release.
 // - JP has North's credit for the account @bob.
@@ -10,7 +10,7 @@ import settings
 import web
 import ./harness { get, Joined, must, put, restore, start }
 
-const address_data = embed "address_data/"
+const saved = embed "data/saved_with_email_accounts/"
 
 fn anonymous() -> web.Client {
   web.Client { site: web.site(settings.url("URL") else panic("URL isn't set")) }
@@ -116,7 +116,7 @@ fn france_is_as_it_was(crew: Crew) {
 }
 
 fn try_address_data(listed: Setting) {
-  restore(address_data)
+  restore(saved)
   server = start([exec.EnvVar { name: "PRODUCERS", value: listed }])
   ann = sign_in("/login", "ann@example.org")
   film = get(ann, "/films").at("films").item(0).at("id").text()
