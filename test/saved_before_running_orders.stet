@@ -6,11 +6,8 @@
 // - IT has since promised Uma a card alone.
 // - JP has just Dee Fox, on a card.
 import codec
-import exec
-import settings
 import sha256
-import web
-import ./harness { get, Joined, must, put, release, restore, start }
+import ./harness { Film, find_film, get, log_in, must, put, with_server }
 
 const saved = embed "data/saved_before_running_orders/"
 const codes: List<Text> = ["FR", "DE", "IT", "JP"]
@@ -22,43 +19,37 @@ const usual_order = `{"departments":[{"heading":"Direction","roles":["Director"]
 const old_digest = "30c9b8909384a176dfa64d2f7ba7d002d363be81d7b4d84511302b7bd823dc24"
 
 // Covers every byte of each draft and release, so their fingerprints, editions and `is_current`.
-fn digest_of_replies(api: web.Client, film: Str) -> Text {
+fn digest_of_replies(film: Film) -> Text {
   var replies = List<u8>()
   for code in codes {
-    territory: Url = "/films/{film}/territories/{code}"
-    replies += api.request("{territory}/draft", web.Request {}).body
-    replies += api.request("{territory}/releases/1", web.Request {}).body
+    replies += film.api.get("{film.territory(code)}/draft").body
+    replies += film.api.get("{film.territory(code)}/releases/1").body
   }
 
   codec.hex(sha256.sha256(replies))
 }
 
-fn where_current(api: web.Client, film: Str) -> Text {
-  codes
-    .filter(code => get(api, "/films/{film}/territories/{code}/releases/1").at("is_current").bool())
-    .join(" ")
+fn where_current(film: Film) -> Text {
+  codes.filter(code => film.read_release(code, 1).at("is_current").bool()).join(" ")
 }
 
 fn main() {
-  restore(saved)
-  url = settings.url("URL") else panic("URL isn't set")
-  var api = web.Client { site: web.site(url) }, server = start()
-  token = api.post_json<Joined>("/login", `{"name":"pat","password":"pat password"}`).token
-  api.auth = web.bearer_from_secret(copy token, url)
-  film = get(api, "/films").at("films").item(0).at("id").text()
-  order: Url = "/films/{film}/running-order"
+  with_server(saved, _ => {
+    pat = log_in("pat", "pat password")
+    film = find_film(pat)
+    order: Url = "{film.path}/running-order"
 
-  must(get(api, order).at("departments").items().count() == 0, "an old film has departments")
-  must(digest_of_replies(api, film) == old_digest, "a draft or a release has changed")
-  must(where_current(api, film) == "FR DE JP", "the wrong releases are current")
+    must(get(pat, order).at("departments").items().count() == 0, "an old film has departments")
+    must(digest_of_replies(film) == old_digest, "a draft or a release has changed")
+    must(where_current(film) == "FR DE JP", "the wrong releases are current")
 
-  put(api, order, usual_order)
-  must(where_current(api, film) == "JP", "headings didn't put just the rolls out of date")
-  put(api, order, `{"departments":[]}`)
-  must(digest_of_replies(api, film) == old_digest, "taking the departments away left a trace")
+    put(pat, order, usual_order)
+    must(where_current(film) == "JP", "headings didn't put just the rolls out of date")
+    put(pat, order, `{"departments":[]}`)
+    must(digest_of_replies(film) == old_digest, "taking the departments away left a trace")
 
-  put(api, order, usual_order)
-  release(api, film)
-  must(get(api, "/films/{film}/territories/FR/releases/2").at("is_current").bool(), "it's stale")
-  must(exec.stop(server, :term, 10s) is :exited(0), "the server didn't stop cleanly")
+    put(pat, order, usual_order)
+    _ = film.release("FR")
+    must(film.read_release("FR", 2).at("is_current").bool(), "it's stale")
+  })
 }

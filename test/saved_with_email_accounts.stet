@@ -3,38 +3,21 @@
 // one film, with Nora for North and Sam for South.
 // - FR has 72 frames, North's credit for Ann, South's `on_card` for her, and one release.
 // - JP has North's credit for the account @bob.
-import exec
-import io
 import json
-import settings
 import web
-import ./harness { get, Joined, must, put, restore, start }
+import ./harness {
+  anonymous, Film, find_film, get, log_in, login_of, must, put, send, sign_up, with_server,
+}
 
 const saved = embed "data/saved_with_email_accounts/"
 
-fn anonymous() -> web.Client {
-  web.Client { site: web.site(settings.url("URL") else panic("URL isn't set")) }
-}
-
-fn login_of(name: Str) -> Text {
-  json.object().put("name", name).put("password", "a long secret").finish()
-}
-
-fn sign_in(path: Url, name: Str) -> web.Client {
-  var api = anonymous()
-  token = api.post_json<Joined>(path, login_of(name)).token
-  api.auth = web.bearer_from_secret(copy token, settings.url("URL") else panic("URL isn't set"))
-  api
-}
-
 // Returns the reply's status, a space, and its body.
 fn call(api: web.Client, method: Str, path: Url, body: Str) -> Text {
-  :response(reply) =
-    api.send(path, web.Request { method, body: :json(body) }) else panic("it got no reply")
+  reply = send(api, method, path, body)
   "{reply.status} {reply.text()}"
 }
 
-type Crew { film: Text, ann: web.Client, nora: web.Client, sam: web.Client }
+type Crew { film: Url, ann: web.Client, nora: web.Client, sam: web.Client }
 
 // The replies to entering a credit for an account, giving it one that exists, and appointing it.
 fn Crew.try_naming(
@@ -43,21 +26,18 @@ fn Crew.try_naming(
   coordinator: web.Client,
   producer: web.Client,
 ) -> List<Text> {
-  id = get(@nora, "/films/{@film}/credits").at("credits").item(0).at("id").text()
+  id = get(@nora, "{@film}/credits").at("credits").item(0).at("id").text()
   form = json.object().put("name", "Ann").put("role", "Writer").put("contributor", account)
   patch = json.object().put("contributor", account)
   [
-    call(coordinator, "POST", "/films/{@film}/credits", form.finish()),
-    call(coordinator, "PATCH", "/films/{@film}/credits/{id}", patch.finish()),
-    call(producer, "PUT", "/films/{@film}/coordinators/{account}", `{"studio":"West"}`),
+    call(coordinator, "POST", "{@film}/credits", form.finish()),
+    call(coordinator, "PATCH", "{@film}/credits/{id}", patch.finish()),
+    call(producer, "PUT", "{@film}/coordinators/{account}", `{"studio":"West"}`),
   ]
 }
 
 fn Crew.parts(self) -> List<json.Tree> {
-  [
-    get(@ann, "/films/{@film}/credits").root().tree(),
-    get(@ann, "/films/{@film}/coordinators").root().tree(),
-  ]
+  [get(@ann, "{@film}/credits").root().tree(), get(@ann, "{@film}/coordinators").root().tree()]
 }
 
 const no_address =
@@ -70,7 +50,7 @@ fn bad_contributor(why: Str) -> Text {
 }
 
 fn an_address_gets_no_part(crew: Crew) {
-  (before, outsider) = (crew.parts(), sign_in("/join", "oz"))
+  (before, outsider) = (crew.parts(), sign_up("oz"))
   for name in ["ann@example.org", "ANN@example.org", "zed@example.org", "@zed"] {
     refusals = crew.try_naming(name, crew.nora, crew.ann)
     must(refusals[..2].all(reply => reply == bad_contributor(no_address)), "Nora isn't told why")
@@ -93,13 +73,13 @@ fn an_address_gets_no_part(crew: Crew) {
 
 fn old_accounts_go_on(crew: Crew) {
   Crew { film, ann, nora, .. } = crew
-  put(ann, "/films/{film}/territories/DE", `{"frames":1000}`)
+  put(ann, "{film}/territories/DE", `{"frames":1000}`)
   must(call(ann, "POST", "/films", `{"title":"Sequel"}`).starts_with("201"), "Ann isn't listed")
 
-  bob = sign_in("/login", "@bob")
+  bob = log_in("@bob")
   must(call(bob, "POST", "/films", `{"title":"Sequel"}`).starts_with("403"), "Bob is listed")
-  his = get(bob, "/films/{film}/my-credits").at("credits").item(0).at("id").text()
-  put(bob, "/films/{film}/my-credits/{his}/proof", `{"name":"Bob"}`)
+  his = get(bob, "{film}/my-credits").at("credits").item(0).at("id").text()
+  put(bob, "{film}/my-credits/{his}/proof", `{"name":"Bob"}`)
   statuses = crew.try_naming("@bob", nora, ann).map(reply => copy reply[..3])
   must(statuses == ["201", "200", "200"], "Bob can't be named")
 }
@@ -107,29 +87,27 @@ fn old_accounts_go_on(crew: Crew) {
 // This is what the old build called France's draft.
 const old_fingerprint = "47b9c3a97fe9a1507212745b1c552be4ae2e3db22d070f8837d3f56995e4521a"
 
-fn france_is_as_it_was(crew: Crew) {
-  france: Url = "/films/{crew.film}/territories/FR"
-  (draft, release) = (get(crew.ann, "{france}/draft"), get(crew.ann, "{france}/releases/1"))
+fn france_is_as_it_was(film: Film) {
+  (draft, release) = (film.draft("FR"), film.read_release("FR", 1))
   must(draft.at("fingerprint").text() == old_fingerprint, "the draft has a new fingerprint")
   must(release.at("fingerprint").text() == old_fingerprint, "the release has a new fingerprint")
   must(release.at("edition").tree() == draft.at("edition").tree(), "the edition has changed")
 }
 
-fn try_address_data(listed: Setting) {
-  restore(saved)
-  server = start([exec.EnvVar { name: "PRODUCERS", value: listed }])
-  ann = sign_in("/login", "ann@example.org")
-  film = get(ann, "/films").at("films").item(0).at("id").text()
-  crew = Crew { film, ann, nora: sign_in("/login", "nora"), sam: sign_in("/login", "sam") }
+fn try_with_producers(listed: Setting) {
+  with_server(saved, producers: listed, _ => {
+    ann = log_in("ann@example.org")
+    film = find_film(ann)
+    france_is_as_it_was(film)
 
-  france_is_as_it_was(crew)
-  old_accounts_go_on(crew)
-  an_address_gets_no_part(crew)
-  must(exec.stop(server, :term, 10s) is :exited(0), "the server didn't stop cleanly")
-  io.remove_tree("data")
+    path = copy film.path
+    crew = Crew { film: path, ann, nora: log_in("nora"), sam: log_in("sam") }
+    old_accounts_go_on(crew)
+    an_address_gets_no_part(crew)
+  })
 }
 
 fn main() {
-  try_address_data("ann@example.org")
-  try_address_data("Ann@Example.org")  // A name in PRODUCERS is matched as at login.
+  try_with_producers("ann@example.org")
+  try_with_producers("Ann@Example.org")  // A name in PRODUCERS is matched as at login.
 }
