@@ -1,19 +1,19 @@
 // Turns a brief into an edition: title cards, and then the roll.
 import ./brief { Brief, Label }
 import ./conflict { Conflict, Conflicts, Overrun }
-import ./cutting
+import ./loosening
 import ./deck { Card, Deck }
 import ./departments { no_departments }
 import ./edition { Edition, Line }
-import ./in_order
+import ./cutting
 import ./needs { Link, Needs }
 import ./order { Order }
 import ./ranking
-import ./sharing
+import ./packing
 import ./splits
 
 // Fails with `Conflicts` if it can't meet the brief.
-pub fn arrange(brief: Brief, effort: Int = sharing.usual_effort) -> Edition {
+pub fn arrange(brief: Brief, effort: Int = packing.usual_effort) -> Edition {
   claim if succeeds { edition.is_good(brief, result.lines) }
 
   ranks = ranking.ranks(brief)
@@ -37,7 +37,7 @@ pub fn is_still_in_order(brief: Brief, shown: Edition) -> Bool {
   draft == shown.lines or draft == (lines_by(brief, then) catch _ { return false })
 }
 
-fn lines_by(brief: Brief, ranks: [Size], effort: Int = sharing.usual_effort) -> List<Line> {
+fn lines_by(brief: Brief, ranks: [Size], effort: Int = packing.usual_effort) -> List<Line> {
   claim if succeeds { edition.is_good(brief, result) }
 
   needs = Needs(brief)
@@ -63,14 +63,14 @@ fn share_cards(titles: Deck, allotted: Int, roll_frames: Int, effort: Int) -> Li
   room = allotted - roll_frames
   if titles.total_frames(titles.unshared()) <= room { return titles.unshared() }
 
-  unmoved = in_order.shortest(titles, effort / 2)
+  unmoved = cutting.shortest(titles, effort / 2)
   if unmoved.frames <= room {
-    fair = in_order.fairest(titles, unmoved.card_of, room, effort / 2)
-    return cutting.loosen_in_order(titles, fair, room, effort)
+    fair = cutting.fairest(titles, unmoved.card_of, room, effort / 2)
+    return loosening.loosen_in_order(titles, fair, room, effort)
   }
 
-  moved = sharing.shortest(titles, effort)
-  if moved.frames <= room { return cutting.loosen(titles, moved.card_of, room, effort) }
+  moved = packing.shortest(titles, effort)
+  if moved.frames <= room { return loosening.loosen(titles, moved.card_of, room, effort) }
 
   card_frames = min(moved.frames, unmoved.frames)
   fewest_frames = moved.fewest_frames + roll_frames

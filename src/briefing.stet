@@ -109,7 +109,7 @@ fn terms_for(state: State, reader: Reader, code: Str) -> Brief? {
 }
 
 fn with_sorting(state: State, reader: Reader, take brief: Brief) -> Brief {
-  brief.roles = roles.in_order(state, reader, brief.credits)
+  brief.roles = roles.keys_by_place(state, reader, brief.credits)
   if brief.running_order.departments.any(department => department.alphabetical) {
     brief.surnames = surnames_of(state, reader, brief.credits)
   }

@@ -25,7 +25,7 @@ pub fn holder_count(state: State, reader: Reader, key: Str) -> Int {
 }
 
 // The keys of these credits' roles, by their places. The credits have to be on record.
-pub fn in_order(state: State, reader: Reader, credits: [Credit]) -> List<Text> {
+pub fn keys_by_place(state: State, reader: Reader, credits: [Credit]) -> List<Text> {
   as_typed = Set.of(credits.map(credit => credit.role[..]))
   keys = Set.of(as_typed.map(role => label_key(role)))
   keys
