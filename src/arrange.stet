@@ -9,7 +9,7 @@ import ./cutting
 import ./needs { Link, Needs }
 import ./order { Order }
 import ./ranking
-import ./packing
+import ./packing { Packing }
 import ./splits
 
 // Fails with `Conflicts` if it can't meet the brief.
@@ -69,12 +69,11 @@ fn share_cards(titles: Deck, allotted: Int, roll_frames: Int, effort: Int) -> Li
     return loosening.loosen_in_order(titles, fair, room, effort)
   }
 
-  moved = packing.shortest(titles, effort)
+  Packing { best: moved, fewest_frames } = packing.pack(titles, effort)
   if moved.frames <= room { return loosening.loosen(titles, moved.card_of, room, effort) }
 
   card_frames = min(moved.frames, unmoved.frames)
-  fewest_frames = moved.fewest_frames + roll_frames
-  fail Overrun { allotted, card_frames, roll_frames, fewest_frames }
+  fail Overrun { allotted, card_frames, roll_frames, fewest_frames: fewest_frames + roll_frames }
 }
 
 // For each line of the roll, the heading above it, if it begins a stretch of one department.

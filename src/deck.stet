@@ -20,6 +20,13 @@ pub data Deck {
 
 pub data Card { credits: List<Size>, frames: Frames }
 
+// One way to share the cards, and how long they then take.
+pub data Sharing { card_of: List<Size>, frames: Int }
+
+// For each group, the number of its set, and whether that has another. Groups that are tied,
+// however indirectly, are in one set.
+pub data TiedSets { set_of: List<Size>, is_tied: List<Bool> }
+
 pub fn Deck.new(territory: Territory, needs: Needs, order: Order) -> Deck {
   var group_of = Map<Size, Size>(), groups = List<Group>()
   for at, credits in order.groups {
@@ -78,6 +85,21 @@ pub fn Deck.total_frames(self, card_of: [Size]) -> Int {
   }
 
   total
+}
+
+pub fn Deck.shared_as(self, card_of: [Size]) -> Sharing {
+  Sharing { card_of, frames: @total_frames(card_of) }
+}
+
+// The effort that a search spends on trying one `card_of`: a pass over the deck, and some
+// allocation.
+pub fn Deck.effort_per_try(self) -> Int { @groups.size + @links.size + @ties.size + 50 }
+
+pub fn Deck.tied_sets(self) -> TiedSets {
+  var tied = UnionFind()
+  for (a, b) in @ties { _ = tied.union(a, b) }
+  set_of = tied.labels(@groups.size)
+  TiedSets { is_tied: who_shares(set_of), set_of }
 }
 
 // Has an edge from each card to those that have to follow it.

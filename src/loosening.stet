@@ -1,7 +1,6 @@
 // Spends the time that tightly packed cards leave over, so that they're shared only as far as time
 // demands. Every step keeps the terms and still fits.
-import graph { Graph, UnionFind }
-import ./deck { Deck, who_shares }
+import ./deck { Deck, TiedSets, who_shares }
 import ./packing
 
 // With up to this many names on cards, no cut is missed. README.md gives the limit.
@@ -46,7 +45,7 @@ fn Cutter.give_own_cards(edit self, effort: Int) {
     reserved.groups[group].is_alone = true
     if @card_with(group).size == 1 or @cut_off([group]) { continue }
 
-    repacked = packing.shortest(reserved, effort / @card_of.size)
+    repacked = packing.pack(reserved, effort / @card_of.size).best
     if repacked.frames <= @frames {
       @card_of = known_by_first(repacked.card_of)
     } else {
@@ -90,7 +89,7 @@ fn Cutter.cut_between_neighbors(edit self) -> Bool {
 fn Cutter.cut_off(edit self, groups: [Size]) -> Bool {
   if @effort_left is some(left) {
     if left <= 0 { return false }
-    @effort_left = left - packing.effort_per_try(@deck)
+    @effort_left = left - @deck.effort_per_try()
   }
 
   var labels = copy @card_of
@@ -130,19 +129,12 @@ fn known_by_first(labels: [Size]) -> List<Size> {
 
 // Sorts the groups into sets, within which any two could trade places and change no time or term.
 fn alike_groups(deck: Deck) -> List<List<Size>> {
-  var tied = UnionFind(), is_tied = List.filled(deck.groups.size, false)
-  for (a, b) in deck.ties {
-    if tied.union(a, b) {
-      is_tied[a] = true
-      is_tied[b] = true
-    }
-  }
-
+  TiedSets { set_of, is_tied } = deck.tied_sets()
   later = deck.card_graph(deck.unshared())
-  (earlier, ties) = (later.reversed(), tied.labels(deck.groups.size))
+  earlier = later.reversed()
   deck.unshared()
     .group_by(at => {
-      tie = if is_tied[at] { some(ties[at]) } else { none }
+      tie = if is_tied[at] { some(set_of[at]) } else { none }
       (deck.groups[at], tie, earlier.successors(at).sorted(), later.successors(at).sorted())
     })
     .values()

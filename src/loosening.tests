@@ -15,7 +15,7 @@ test "no cut is missed for lack of effort, with up to 100 names" {
 
 test "with more names the effort may run out, and the earliest still have the cards to themselves" {
   (deck, packed) = packed_deck(101)
-  cards = deck.cards(loosen(deck, packed, 100 * 72, effort: packing.effort_per_try(deck)))
+  cards = deck.cards(loosen(deck, packed, 100 * 72, effort: deck.effort_per_try()))
   expect cards.map(card => Int(card.credits.size)) == [1, 1, 3] + List.filled(24, 4)
 }
 

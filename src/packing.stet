@@ -1,17 +1,17 @@
 // Saves time by putting any groups on one title card, in any order that the terms allow. Finding
 // the shortest way is as hard as bin packing, so this is a branch-and-bound search with a limit on
 // its work. The limit counts steps and not time, so that a brief always gives the same edition.
-import ./deck { Deck }
+import ./deck { Deck, Sharing }
 import ./order
 
 // This takes about a tenth of a second.
 pub const usual_effort = 20_000_000
 
-// `frames` is how long the cards take. No way of sharing them takes less than `fewest_frames`,
-// which is the same unless the search ran out of effort.
-pub data Sharing { card_of: List<Size>, frames: Int, fewest_frames: Int }
+// No way of sharing the cards takes less than `fewest_frames`, which is how long the `best` takes
+// unless the search ran out of effort.
+pub data Packing { best: Sharing, fewest_frames: Int }
 
-pub fn shortest(deck: Deck, effort: Int) -> Sharing {
+pub fn pack(deck: Deck, effort: Int) -> Packing {
   card_of = deck.unshared()
   hold_times = deck.hold_times(card_of)
 
@@ -20,24 +20,23 @@ pub fn shortest(deck: Deck, effort: Int) -> Sharing {
   turns = order
     .topological(deck.card_graph(card_of), at => -hold_times[at])
     .filter(at => not deck.groups[at].is_alone)
-  best = Sharing { card_of, frames: hold_times.sum(), fewest_frames: lower_bound(deck, hold_times) }
+  (best, floor) = (deck.shared_as(card_of), lower_bound(deck, hold_times))
   rows = deck.groups.map(group => group.rows)
 
-  var search = Search { deck, turns, card_of, rows, best, effort_left: effort }
+  var packer = Packer { deck, turns, card_of, rows, best, floor, effort_left: effort }
 
   // Plain backtracking would spend all of its effort on the last few turns. So each pass allows
   // one more detour from the cheapest choice, at any turn, until a pass has missed nothing.
   var detours = 0
-  while search.has_missed_some and not search.has_given_up {
-    search.has_missed_some = false
-    search.place(0, detours)
+  while packer.has_missed_some and not packer.has_given_up {
+    packer.has_missed_some = false
+    packer.place(0, detours)
     detours += 1
   }
 
-  if search.has_given_up {
-    search.best
-  } else {
-    Sharing { ..search.best, fewest_frames: search.best.frames }
+  Packing {
+    fewest_frames: if packer.has_given_up { floor } else { packer.best.frames },
+    best: packer.best,
   }
 }
 
@@ -55,18 +54,19 @@ fn lower_bound(deck: Deck, hold_times: [Int]) -> Int {
 }
 
 // A group that hasn't had its turn has a card of its own, so `card_of` is always a whole answer.
-type Search {
+type Packer {
   deck: read Deck,
   turns: List<Size>,
   card_of: List<Size>,
   rows: List<Int>,  // in use on each card
   best: Sharing,
+  floor: Int,  // the `lower_bound`, at which it can stop
   effort_left: Int,
   has_missed_some: Bool = true,
   has_given_up: Bool = false,
 }
 
-fn Search.place(edit self, turn: Size, detours: Int) {
+fn Packer.place(edit self, turn: Size, detours: Int) {
   group = @turns.get(turn) else return
   var choices = List<(Int, Size)>()
   for card in @cards_open_to(turn) + [group] {
@@ -77,7 +77,7 @@ fn Search.place(edit self, turn: Size, detours: Int) {
   }
 
   for rank, (committed, card) in choices.sorted_by(choice => choice.0) {
-    if committed >= @best.frames or @best.frames == @best.fewest_frames or @has_given_up { return }
+    if committed >= @best.frames or @best.frames == @floor or @has_given_up { return }
     if rank > 0 and detours == 0 {
       @has_missed_some = true
       return
@@ -95,7 +95,7 @@ fn Search.place(edit self, turn: Size, detours: Int) {
 }
 
 // The cards of earlier turns that have room for this turn's group, and aren't too early for it.
-fn Search.cards_open_to(self, turn: Size) -> List<Size> {
+fn Packer.cards_open_to(self, turn: Size) -> List<Size> {
   group = @turns[turn]
   earlier = @deck.card_graph(@card_of).reversed()
 
@@ -115,20 +115,15 @@ fn Search.cards_open_to(self, turn: Size) -> List<Size> {
 
 // Keeps the current answer if it's the best so far. Returns the frames that its cards take without
 // those that may yet be shared, which later turns can only add to.
-fn Search.measure(edit self, turn: Size) -> Int {
+fn Packer.measure(edit self, turn: Size) -> Int {
   hold_times = @deck.hold_times(@card_of)
   frames = @deck.total_frames(@card_of)
-  if frames < @best.frames { @best = Sharing { ..@best, card_of: @card_of, frames } }
+  if frames < @best.frames { @best = Sharing { card_of: @card_of, frames } }
   frames - @turns[turn + 1..].sum(group => Int(hold_times[group]))
 }
 
-// Trying one way of sharing takes a pass over the deck and some allocation.
-pub fn effort_per_try(deck: Deck) -> Int {
-  deck.groups.size + deck.links.size + deck.ties.size + 50
-}
-
-fn Search.spend(edit self) -> Bool {
-  @effort_left -= effort_per_try(@deck)
+fn Packer.spend(edit self) -> Bool {
+  @effort_left -= @deck.effort_per_try()
   if @effort_left < 0 { @has_given_up = true }
   not @has_given_up
 }
