@@ -1,19 +1,17 @@
 // Turns a brief into an edition: title cards, and then the roll.
 import ./brief { Brief, Label }
 import ./conflict { Conflict, Conflicts, Overrun }
-import ./loosening
 import ./deck { Card, Deck }
 import ./departments { no_departments }
 import ./edition { Edition, Line }
-import ./cutting
 import ./needs { Link, Needs }
 import ./order { Order }
 import ./ranking
-import ./packing { Packing }
+import ./sharing { share_cards }
 import ./splits
 
 // Fails with `Conflicts` if it can't meet the brief.
-pub fn arrange(brief: Brief, effort: Int = packing.usual_effort) -> Edition {
+pub fn arrange(brief: Brief, effort: Int = sharing.usual_effort) -> Edition {
   claim if succeeds { edition.is_good(brief, result.lines) }
 
   ranks = ranking.ranks(brief)
@@ -37,7 +35,7 @@ pub fn is_still_in_order(brief: Brief, shown: Edition) -> Bool {
   draft == shown.lines or draft == (lines_by(brief, then) catch _ { return false })
 }
 
-fn lines_by(brief: Brief, ranks: [Size], effort: Int = packing.usual_effort) -> List<Line> {
+fn lines_by(brief: Brief, ranks: [Size], effort: Int = sharing.usual_effort) -> List<Line> {
   claim if succeeds { edition.is_good(brief, result) }
 
   needs = Needs(brief)
@@ -55,25 +53,6 @@ fn lines_by(brief: Brief, ranks: [Size], effort: Int = packing.usual_effort) -> 
   lines = lay_out(brief, needs, titles.cards(card_of), roll, headings)
   if not edition.meets(brief, lines) { panic("the arrangement doesn't meet its brief") }
   lines
-}
-
-// Nobody shares a card unless they were promised to, or time is short. Even then, no name moves
-// unless it has to. Fails with `Overrun` if it finds no way to fit.
-fn share_cards(titles: Deck, allotted: Int, roll_frames: Int, effort: Int) -> List<Size> {
-  room = allotted - roll_frames
-  if titles.total_frames(titles.unshared()) <= room { return titles.unshared() }
-
-  unmoved = cutting.shortest(titles, effort / 2)
-  if unmoved.frames <= room {
-    fair = cutting.fairest(titles, unmoved.card_of, room, effort / 2)
-    return loosening.loosen_in_order(titles, fair, room, effort)
-  }
-
-  Packing { best: moved, fewest_frames } = packing.pack(titles, effort)
-  if moved.frames <= room { return loosening.loosen(titles, moved.card_of, room, effort) }
-
-  card_frames = min(moved.frames, unmoved.frames)
-  fail Overrun { allotted, card_frames, roll_frames, fewest_frames: fewest_frames + roll_frames }
 }
 
 // For each line of the roll, the heading above it, if it begins a stretch of one department.

@@ -8,7 +8,7 @@ fn shown(brief: Brief) -> Text {
     .join(", ")
 }
 
-fn conflicts_in(brief: Brief, effort: Int = packing.usual_effort) -> List<Conflict> {
+fn conflicts_in(brief: Brief, effort: Int = sharing.usual_effort) -> List<Conflict> {
   _ = arrange(brief, effort) catch e { return e.found }
   []
 }
@@ -89,7 +89,7 @@ fn all_on_cards(ids: Str, frames: Int, others: [(Str, Term)] = []) -> Brief {
   brief_of(ids, ids.words().map(id => (id, Term.on_card)) + others, Territory { frames })
 }
 
-fn cards_in(brief: Brief, effort: Int = packing.usual_effort) -> List<Text> {
+fn cards_in(brief: Brief, effort: Int = sharing.usual_effort) -> List<Text> {
   lines = arrange(brief, effort).lines
   lines.chunks_by(line => line.start).map(card => card.map(line => line.credit.id).join(""))
 }

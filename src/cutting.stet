@@ -2,6 +2,7 @@
 // each one's time depends only on its own names, so the best cutting is found outright. Ties make
 // it a branch-and-bound search for how long each tied set is held, with a limit on its work.
 import ./deck { Deck, Sharing, TiedSets, who_shares }
+import ./divider { Divider }
 
 // The cutting that takes the least time. This doesn't depend on the time allotted, so what a
 // conflict says is needed will be enough.
@@ -14,6 +15,25 @@ pub fn shortest(deck: Deck, effort: Int) -> Sharing {
 pub fn fairest(deck: Deck, fitting: [Size], frames: Int, effort: Int) -> List<Size> {
   best_for(deck, :fairest_within(frames), fitting, effort).card_of
 }
+
+// Cuts between neighbors until no more cuts fit in `frames`. One cut can make room for another, by
+// freeing cards that were tied to a long one.
+pub fn cut_further(deck: Deck, fitting: [Size], frames: Int, effort: Int) -> List<Size> {
+  var cards = Divider(deck, fitting, frames, effort)
+  loop {
+    var has_cut = false
+    for group in 0..fitting.size {
+      first = cards.card_of[group]
+      if first < group and cards.split_off(List.filled_by(group - first, at => Size(first + at))) {
+        has_cut = true
+      }
+    }
+
+    if not has_cut { return cards.card_of }
+  }
+}
+
+// ## The best cutting for a goal
 
 type Goal = shortest | fairest_within(Int)
 

@@ -1,11 +1,8 @@
 // Saves time by putting any groups on one title card, in any order that the terms allow. Finding
 // the shortest way is as hard as bin packing, so this is a branch-and-bound search with a limit on
-// its work. The limit counts steps and not time, so that a brief always gives the same edition.
+// its work.
 import ./deck { Deck, Sharing }
 import ./order
-
-// This takes about a tenth of a second.
-pub const usual_effort = 20_000_000
 
 // No way of sharing the cards takes less than `fewest_frames`, which is how long the `best` takes
 // unless the search ran out of effort.
@@ -20,7 +17,7 @@ pub fn pack(deck: Deck, effort: Int) -> Packing {
   turns = order
     .topological(deck.card_graph(card_of), at => -hold_times[at])
     .filter(at => not deck.groups[at].is_alone)
-  (best, floor) = (deck.shared_as(card_of), lower_bound(deck, hold_times))
+  (best, floor) = (Sharing { card_of, frames: hold_times.sum() }, lower_bound(deck, hold_times))
   rows = deck.groups.map(group => group.rows)
 
   var packer = Packer { deck, turns, card_of, rows, best, floor, effort_left: effort }
