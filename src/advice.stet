@@ -1,6 +1,7 @@
 // What the producer should know of how the running order fared in a territory.
-import ./brief { Brief, label_key }
+import ./brief { Brief }
 import ./needs { Needs }
+import ./text_rules { label_key }
 
 // Each role that no department lists, once, in the order of these ranks, and spelled as it was
 // first entered.

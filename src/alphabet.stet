@@ -1,6 +1,6 @@
 // The order of names in an alphabetical department. README.md gives its limits.
 import unicode
-import ./brief { is_accent }
+import ./text_rules { is_accent }
 
 // Names sort as these keys do: by surname, and then by the whole name.
 pub fn sort_key(name: Str, surname: Str?) -> (Text, Text) {

@@ -1,5 +1,5 @@
 // Turns a brief into an edition: title cards, and then the roll.
-import ./brief { Brief, Label }
+import ./brief { Brief }
 import ./conflict { Conflict, Conflicts, Overrun }
 import ./deck { Card, Deck }
 import ./departments { no_departments }
@@ -9,6 +9,7 @@ import ./order { Order }
 import ./ranking
 import ./sharing { share_cards }
 import ./splits
+import ./text_rules { Label }
 
 // Fails with `Conflicts` if it can't meet the brief.
 pub fn arrange(brief: Brief, effort: Int = sharing.usual_effort) -> Edition {

@@ -7,12 +7,12 @@ import server/saved_state { Tx }
 import server/verbs { Verbs }
 import ./access
 import ./accounts { looks_like_address, no_address }
-import ./brief { can_be_seen, Label }
 import ./dependents
 import ./roles
 import ./scope { Codes }
 import ./state { Account, database, Entry, open, Proof }
 import ./territories
+import ./text_rules { can_be_seen, Label }
 
 pub fn add_routes(edit router: http.Router<Text>) {
   router.read("GET /films/:film/credits", list)

@@ -1,6 +1,6 @@
 // The producer's running order: which roles belong to which department, and in what order.
 import json { Json }
-import ./brief { Label, label_key }
+import ./text_rules { Label, label_key }
 
 pub data Department { heading: Label, roles: List<Label>, alphabetical: Bool = false }
 

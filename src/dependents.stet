@@ -2,9 +2,9 @@
 // studio could undo another's promise by taking that credit away: wholly, from a territory, from
 // its contributor, or from its role.
 import server/private_rows { Reader }
-import ./brief { label_key }
 import ./scope { applies, Codes }
 import ./state { Clause, Entry, open, State }
+import ./text_rules { label_key }
 
 spec fn is_shown(state: State, reader: Reader, credit: Str, code: Str) -> Bool {
   state.entry(reader, credit) is some(entry) and applies(entry.territories, code)

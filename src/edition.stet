@@ -5,8 +5,9 @@ import codec
 import json { Json }
 import sha256
 import server/store
-import ./brief { Brief, Condition, Credit, Frames, Label, Term, Territory, TypeSize }
+import ./brief { Brief, Condition, Credit, Frames, Term, Territory, TypeSize }
 import ./departments { RunningOrder }
+import ./text_rules { Label }
 
 pub type Frame = Int where 0 <= it <= 1_000_000
 pub type Row = Int where 0 <= it < 100

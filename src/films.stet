@@ -5,8 +5,8 @@ import server/http { Created, Request, Response, SignedIn }
 import server/verbs { Verbs }
 import ./access
 import ./accounts { looks_like_address, no_address }
-import ./brief { UnmarkedLabel }
 import ./state { database, Film, Seat }
+import ./text_rules { UnmarkedLabel }
 
 pub fn add_routes(edit router: http.Router<Text>) {
   router.write("POST /films", create)

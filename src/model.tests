@@ -4,11 +4,12 @@
 import random
 import ./advice
 import ./arrange { arrange, is_still_in_order }
-import ./brief { Brief, Condition, Credit, Label, Term, Territory }
+import ./brief { Brief, Condition, Credit, Term, Territory }
 import ./conflict { Conflict }
 import ./departments { Department, RunningOrder }
 import ./edition { Edition, Line }
 import ./samples { as_long_as, before, brief_of, min_frames, min_size, random_term, same_card_as }
+import ./text_rules { Label }
 
 // The credits' ids are their positions.
 fn number(id: Str) -> Int { id.to_int() else panic("an id is a number") }

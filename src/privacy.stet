@@ -4,11 +4,11 @@
 import error
 import server/private_rows { read_as }
 import server/saved_state { Tx }
-import ./brief { Label }
 import ./credits { CreditReply }
 import ./proofing
 import ./rules
 import ./state { State }
+import ./text_rules { Label }
 
 type Outcome = replied(CreditReply) | refused(error.Error)
 

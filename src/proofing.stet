@@ -7,10 +7,10 @@ import server/private_rows { Private }
 import server/saved_state { Tx }
 import server/verbs { Verbs }
 import ./access
-import ./brief { Label }
 import ./conditions { ConditionReply }
 import ./credits { CreditReply }
 import ./state { database, Entry, open, State }
+import ./text_rules { Label }
 
 pub fn add_routes(edit router: http.Router<Text>) {
   // At the limits, one account may have all of a film's credits and conditions.

@@ -1,6 +1,7 @@
 // Where the running order alone would put each credit, before any contract is heeded.
 import ./alphabet
-import ./brief { Brief, label_key }
+import ./brief { Brief }
+import ./text_rules { label_key }
 
 // Where a role comes among the others, and whether its names are sorted.
 data Slot { number: Size, is_alphabetical: Bool = false }

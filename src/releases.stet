@@ -7,7 +7,7 @@ import server/private_rows { Private, Reader }
 import server/verbs { Verbs }
 import ./access
 import ./arrange { arrange }
-import ./brief { Brief, Label, UnmarkedLabel }
+import ./brief { Brief }
 import ./briefing { awaiting_proof, brief_for }
 import ./corrections { Corrections }
 import ./cue_sheet { CueSheet }
@@ -16,6 +16,7 @@ import ./rules
 import ./scope { Code, Codes }
 import ./state { database, open, Release, State }
 import ./territories
+import ./text_rules { Label, UnmarkedLabel }
 import ./twins
 
 pub fn add_routes(edit router: http.Router<Text>) {

@@ -2,8 +2,9 @@
 // credit to have it. That's its earliest credit, until one leaves the role or is moved into it, so
 // only then is the place stored. Films that were saved before there were places need no upgrade.
 import server/private_rows { Private, Reader }
-import ./brief { Credit, Label, label_key }
+import ./brief { Credit }
 import ./state { PlacedRole, State }
+import ./text_rules { Label, label_key }
 
 // The id of the credit that a role has its place from, and a number that's lower for the older of
 // two such roles. Ids sort in the order of entry.

@@ -3,12 +3,12 @@
 // route that called them couldn't supply it.
 import server/private_rows { Reader }
 import server/saved_state { Tx }
-import ./brief { can_be_seen, label_key }
 import ./briefing
 import ./dependents
 import ./producers
 import ./roles
 import ./state { Entry, open, State }
+import ./text_rules { can_be_seen, label_key }
 import ./twins
 
 // ## Films

@@ -4,10 +4,10 @@ import server/http { Request, Response, SignedIn }
 import server/private_rows { Private }
 import server/verbs { Verbs }
 import ./access
-import ./brief { can_be_seen, Label, label_key }
 import ./briefing
 import ./departments { RunningOrder }
 import ./state { database }
+import ./text_rules { can_be_seen, Label, label_key }
 
 pub fn add_routes(edit router: http.Router<Text>) {
   router.read("GET /films/:film/running-order", show)

@@ -2,8 +2,9 @@
 import random
 import unicode
 import ./brief {
-  Brief, Condition, Credit, Frames, Label, MinFrames, MinSize, Other, Term, Territory, TypeSize,
+  Brief, Condition, Credit, Frames, MinFrames, MinSize, Other, Term, Territory, TypeSize,
 }
+import ./text_rules { Label }
 
 pub const roomy = Territory { frames: 10_000 }
 

@@ -2,11 +2,12 @@
 import server/private_rows { Private, read_as, Reader }
 import server/saved_state { Tx }
 import server/store
-import ./brief { Label, label_key, Term, Territory }
+import ./brief { Term, Territory }
 import ./departments { RunningOrder }
 import ./edition { Edition }
 import ./rules
 import ./scope { Codes }
+import ./text_rules { Label, label_key }
 
 pub data Film { title: Label, producer: Text }
 pub data FilmIndexes { producer: store.Index<Text> }

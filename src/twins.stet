@@ -2,10 +2,11 @@
 // each promise the same credit. The second has to put its conditions on the first one's entry, or
 // the name would be shown twice.
 import server/private_rows { Reader }
-import ./brief { Credit, label_key }
+import ./brief { Credit }
 import ./conflict { Conflict }
 import ./scope
 import ./state { Entry, open, State }
+import ./text_rules { label_key }
 
 pub fn has_twin(state: State, reader: Reader, id: Str, entry: Entry) -> Bool {
   (film, role, name) = (reader.owner, label_key(entry.role), label_key(entry.name))
