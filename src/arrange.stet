@@ -6,16 +6,16 @@ import ./departments { no_departments }
 import ./edition { Edition, Line }
 import ./needs { Link, Needs }
 import ./order { Order }
-import ./ranking
+import ./ranking { Sorting }
 import ./sharing { share_cards }
 import ./splits
 import ./text_rules { Label }
 
 // Fails with `Conflicts` if it can't meet the brief.
-pub fn arrange(brief: Brief, effort: Int = sharing.usual_effort) -> Edition {
+pub fn arrange(brief: Brief, sorting: Sorting, effort: Int = sharing.usual_effort) -> Edition {
   claim if succeeds { edition.is_good(brief, result.lines) }
 
-  ranks = ranking.ranks(brief)
+  ranks = ranking.ranks(brief, sorting)
   Edition {
     territory: brief.territory,
     lines: lines_by(brief, ranks, effort),
@@ -25,9 +25,9 @@ pub fn arrange(brief: Brief, effort: Int = sharing.usual_effort) -> Edition {
 
 // Whether the running order and the surnames have moved no name since this edition was arranged. It
 // has to meet the brief. It needn't be today's draft, since a condition may have been withdrawn.
-pub fn is_still_in_order(brief: Brief, shown: Edition) -> Bool {
-  now = ranking.ranks(brief)
-  then = shown.ranks else ranking.ranks(Brief { ..brief, running_order: no_departments })
+pub fn is_still_in_order(brief: Brief, sorting: Sorting, shown: Edition) -> Bool {
+  now = ranking.ranks(brief, sorting)
+  then = shown.ranks else ranking.ranks(Brief { ..brief, running_order: no_departments }, sorting)
   if now == then { return true }
 
   // The contracts may overrule the change, or it may only move a role on cards past one in the

@@ -1,20 +1,22 @@
 import ./brief { Term, Territory }
-import ./samples { as_long_as, before, brief_of, min_frames, min_size, same_card_as }
+import ./samples { as_entered, as_long_as, before, brief_of, min_frames, min_size, same_card_as }
+
+fn lines_of(brief: Brief, effort: Int = sharing.usual_effort) -> List<Line> {
+  arrange(brief, as_entered(brief), effort).lines
+}
 
 // Writes each line as its name, its place, when it starts and how long it's seen.
 fn shown(brief: Brief) -> Text {
-  arrange(brief).lines
-    .map(line => "{line.credit.id} {line.place} {line.start}+{line.frames}")
-    .join(", ")
+  lines_of(brief).map(line => "{line.credit.id} {line.place} {line.start}+{line.frames}").join(", ")
 }
 
 fn conflicts_in(brief: Brief, effort: Int = sharing.usual_effort) -> List<Conflict> {
-  _ = arrange(brief, effort) catch e { return e.found }
+  _ = lines_of(brief, effort) catch e { return e.found }
   []
 }
 
 test "a territory with no credits has an empty edition" {
-  expect arrange(brief_of("", [], Territory { frames: 1 })).lines.is_empty()
+  expect lines_of(brief_of("", [], Territory { frames: 1 })).is_empty()
 }
 
 test "cards come first, and a large name takes longer to roll by" {
@@ -82,7 +84,7 @@ test "a search that's cut short says so" {
 test "three hundred names are packed onto full cards" {
   ids = List.filled_by(300, at => "{at}")
   terms = ids.map(id => (id[..], Term.on_card))
-  expect arrange(brief_of(ids.join(" "), terms, Territory { frames: 75 * 72 })).lines.size == 300
+  expect lines_of(brief_of(ids.join(" "), terms, Territory { frames: 75 * 72 })).size == 300
 }
 
 fn all_on_cards(ids: Str, frames: Int, others: [(Str, Term)] = []) -> Brief {
@@ -90,7 +92,7 @@ fn all_on_cards(ids: Str, frames: Int, others: [(Str, Term)] = []) -> Brief {
 }
 
 fn cards_in(brief: Brief, effort: Int = sharing.usual_effort) -> List<Text> {
-  lines = arrange(brief, effort).lines
+  lines = lines_of(brief, effort)
   lines.chunks_by(line => line.start).map(card => card.map(line => line.credit.id).join(""))
 }
 
@@ -160,7 +162,7 @@ test "a small name doesn't move up to fill a card" {
 }
 
 test "thousands of names fill their cards in order, and are told just what they need" {
-  lines = arrange(all_on_cards(numbers_to(3_500), 63_000)).lines
+  lines = lines_of(all_on_cards(numbers_to(3_500), 63_000))
   expect lines.map(line => line.credit.id).join(" ") == numbers_to(3_500)
   expect lines.chunks_by(line => line.start).all(card => card.size == 4)
   expect conflicts_in(all_on_cards(numbers_to(3_500), 62_999))[0].reason == :too_long(Overrun {

@@ -57,6 +57,4 @@ pub data Brief {
   credits: List<Credit>,
   conditions: List<Condition>,
   running_order: RunningOrder = no_departments,
-  roles: List<Text> = [],  // the keys of the credits' roles, in the film's order for unlisted ones
-  surnames: Map<Text, Text> = Map(),  // by id, for the credits that were given one
 }

@@ -4,6 +4,7 @@ import ./arrange
 import ./brief { Brief, Condition, Credit }
 import ./departments { no_departments, RunningOrder }
 import ./edition { Edition, Line }
+import ./ranking { Sorting }
 import ./roles
 import ./scope { applies }
 import ./state { open, State }
@@ -97,24 +98,19 @@ pub fn brief_for(state: State, reader: Reader, code: Str) -> Brief? {
     has_just_its_conditions(state, reader, code, brief.conditions)
   }
 
-  with_sorting(state, reader, try terms_for(state, reader, code))
-}
-
-// The brief without what only sorts its names, which the check of an edition has no use for.
-fn terms_for(state: State, reader: Reader, code: Str) -> Brief? {
   territory = open(try state.territories.get((reader.owner, code)), reader)
   credits = credits_in(state, reader, code)
   conditions = conditions_in(state, reader, code)
   Brief { territory, credits, conditions, running_order: running_order_of(state, reader) }
 }
 
-fn with_sorting(state: State, reader: Reader, take brief: Brief) -> Brief {
-  brief.roles = roles.keys_by_place(state, reader, brief.credits)
-  if brief.running_order.departments.any(department => department.alphabetical) {
-    brief.surnames = surnames_of(state, reader, brief.credits)
+// The brief has to be from this state. Surnames are only gathered if a department sorts by them.
+pub fn sorting_for(state: State, reader: Reader, brief: Brief) -> Sorting {
+  is_alphabetical = brief.running_order.departments.any(department => department.alphabetical)
+  Sorting {
+    roles: roles.keys_by_place(state, reader, brief.credits),
+    surnames: if is_alphabetical { surnames_of(state, reader, brief.credits) } else { Map() },
   }
-
-  brief
 }
 
 pub fn running_order_of(state: State, reader: Reader) -> RunningOrder {
@@ -152,33 +148,61 @@ fn conditions_in(state: State, reader: Reader, code: Str) -> List<Condition> {
   })
 }
 
+// ## Holding an edition up against it
+
 // Whether this edition meets everything that's on record for the territory.
 pub fn is_met_by(state: State, reader: Reader, code: Str, shown: Edition) -> Bool {
   claim result == is_true_to_record(state, reader, code, shown)
 
-  terms = terms_for(state, reader, code) else return false
-  shown.territory == terms.territory and edition.meets(terms, shown.lines)
+  brief_met_by(state, reader, code, shown) is not none
 }
 
-// The same, and also that it hasn't been overtaken by a change of running order or surname. If the
-// brief that it was arranged from is at hand, and is still today's, that saves sorting the names.
-pub fn is_current(
-  state: State,
-  reader: Reader,
-  code: Str,
-  shown: Edition,
-  source: Brief? = none,
-) -> Bool {
+// Today's brief, if this edition meets it.
+fn brief_met_by(state: State, reader: Reader, code: Str, shown: Edition) -> Brief? {
+  claim (result is not none) == is_true_to_record(state, reader, code, shown)
+  claim if result is some(brief) {
+    identical(brief.running_order, order_on_record(state, reader))
+  }
+
+  brief = try brief_for(state, reader, code)
+  if shown.territory != brief.territory or not edition.meets(brief, shown.lines) { return none }
+  brief
+}
+
+// An edition's order is only judged if the film has departments, or had when it was arranged.
+fn is_order_judged(brief: Brief, shown: Edition) -> Bool {
+  shown.ranks is not none or not brief.running_order.departments.is_empty()
+}
+
+// Whether this edition meets the record, and hasn't been overtaken by a change of running order or
+// surname.
+pub fn is_current(state: State, reader: Reader, code: Str, shown: Edition) -> Bool {
   claim if result { is_true_to_record(state, reader, code, shown) }
   claim if shown.ranks is none and order_on_record(state, reader).departments.is_empty() {
     result == is_true_to_record(state, reader, code, shown)
   }
 
-  terms = terms_for(state, reader, code) else return false
-  if shown.territory != terms.territory or not edition.meets(terms, shown.lines) { return false }
-  if shown.ranks is none and terms.running_order.departments.is_empty() { return true }
-  brief = with_sorting(state, reader, terms)
-  source == brief or arrange.is_still_in_order(brief, shown)
+  brief = brief_met_by(state, reader, code, shown) else return false
+  not is_order_judged(brief, shown)
+    or arrange.is_still_in_order(brief, sorting_for(state, reader, brief), shown)
+}
+
+// An edition, and what it was arranged from.
+pub data Draft { edition: Edition, brief: Brief, sorting: Sorting }
+
+// Gives the answer of `is_current`, but sooner, since other writers wait for it. If nothing has
+// changed since the draft was arranged, the names needn't be sorted again.
+pub fn is_draft_current(state: State, reader: Reader, code: Str, draft: Draft) -> Bool {
+  claim if result { is_true_to_record(state, reader, code, draft.edition) }
+  claim if draft.edition.ranks is none and order_on_record(state, reader).departments.is_empty() {
+    result == is_true_to_record(state, reader, code, draft.edition)
+  }
+
+  brief = brief_met_by(state, reader, code, draft.edition) else return false
+  if not is_order_judged(brief, draft.edition) { return true }
+  sorting = sorting_for(state, reader, brief)
+  is_unchanged = brief == draft.brief and sorting == draft.sorting
+  is_unchanged or arrange.is_still_in_order(brief, sorting, draft.edition)
 }
 
 // The credits on these lines whose names are neither approved nor waived. They have to exist.

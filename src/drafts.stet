@@ -8,7 +8,7 @@ import ./access
 import ./advice
 import ./arrange { arrange }
 import ./brief { Brief, Condition, Credit, Term }
-import ./briefing { brief_for }
+import ./briefing { brief_for, sorting_for }
 import ./conflict { Conflict }
 import ./corrections { Corrections }
 import ./cue_sheet { CueSheet }
@@ -54,7 +54,8 @@ fn show(caller: SignedIn<Text>, request: Request, film: Str, code: Code) -> Draf
     doubled = twins.among(state, reader, brief.credits)
     if not doubled.is_empty() { return report(state, reader, brief, doubled) }
 
-    draft = arrange(brief) catch e { return report(state, reader, brief, e.found) }
+    sorting = sorting_for(state, reader, brief)
+    draft = arrange(brief, sorting) catch e { return report(state, reader, brief, e.found) }
     latest = state.releases.count_under((film, code))
     :arranged(Arranged {
       fingerprint: draft.fingerprint(),

@@ -8,11 +8,28 @@ import ./brief { Brief, Condition, Credit, Term, Territory }
 import ./conflict { Conflict }
 import ./departments { Department, RunningOrder }
 import ./edition { Edition, Line }
+import ./ranking { Sorting }
 import ./samples { as_long_as, before, brief_of, min_frames, min_size, random_term, same_card_as }
 import ./text_rules { Label }
 
+// All that the arranger is given.
+data Sample { brief: Brief, sorting: Sorting }
+
+fn Sample.arranged(self) -> Edition { arrange(@brief, @sorting) }
+
 // The credits' ids are their positions.
 fn number(id: Str) -> Int { id.to_int() else panic("an id is a number") }
+
+fn ids_in(lines: [Line]) -> List<Int> { lines.map(line => number(line.credit.id)) }
+
+// Each credit's card is numbered by the frame at which it starts, and the roll is -1.
+fn cards_of(lines: [Line]) -> List<Int> {
+  by_entry = lines.sorted_by(line => number(line.credit.id))
+  by_entry.map(line => if line.place is :card { Int(line.start) } else { -1 })
+}
+
+// However a role is typed, its last character says which it is.
+fn role_of(credit: Credit) -> Str { credit.role.last_bytes(1) }
 
 // Raises each credit to what its conditions ask for, until nothing changes.
 fn least(brief: Brief, take levels: List<Int>, raise: fn(edit List<Int>, Int, Term)) -> List<Int> {
@@ -113,6 +130,30 @@ fn length_of(brief: Brief, sizes: [Int], order: [Int], card: [Int]) -> Int? {
   total
 }
 
+// The ways that each of three words may be typed, in the order of the alphabet.
+const spellings: List<List<Text>> = [["Ek", "ek", "ÉK"], ["Eng", "e\u{301}ng"], ["Fox", "FÖX"]]
+
+fn word_rank(word: Str) -> Int {
+  spellings.find_where(ways => ways.has(word)) else panic("it's one of the words")
+}
+
+// Roles come as listed, and then in the film's order. Within each, credits
+// come by surname and whole name if its department is alphabetical, and then as they were entered.
+fn rank_of(sample: Sample, at: Int) -> List<Int> {
+  Sample { brief, sorting } = sample
+  (credit, role) = (brief.credits[at], role_of(brief.credits[at]))
+  for number, department in brief.running_order.departments {
+    place = department.roles.find_where(label => label.ends_with(role)) else continue
+    if not department.alphabetical { return [number, place, at] }
+    words = credit.name.words().map(word => word_rank(word))
+    surname = sorting.surnames.get(credit.id).map(word => word_rank(word)) else words[1]
+    return [number, place, surname, words[0], words[1], at]
+  }
+
+  in_film = sorting.roles.find_where(key => key.ends_with(role)) else panic("it has a place")
+  [brief.running_order.departments.size, in_film, at]
+}
+
 fn orders_of(count: Int) -> List<List<Int>> {
   if count == 0 { return [[]] }
   orders_of(count - 1).flat_map(order => {
@@ -123,10 +164,11 @@ fn orders_of(count: Int) -> List<List<Int>> {
 // The length of the shortest edition, or none if there's no edition of any length. The roll isn't
 // reordered to save time, so of the rolls that keep the terms, only that with the best ranks
 // counts.
-fn shortest_edition(brief: Brief) -> Int? {
+fn shortest_edition(sample: Sample) -> Int? {
+  brief = sample.brief
   (is_on_card, sizes) = (on_cards(brief), sizes_in(brief))
   titled = is_on_card.count(is_on => is_on)
-  ranks = List.filled_by(sizes.size, at => rank_of(brief, at))
+  ranks = List.filled_by(sizes.size, at => rank_of(sample, at))
   var editions = List<(List<List<Int>>, Int)>()
   for order in orders_of(brief.credits.size) {
     if not order[..titled].all(at => is_on_card[at]) { continue }
@@ -167,26 +209,28 @@ fn random_running_order(edit rng: random.Rng) -> RunningOrder {
   RunningOrder { departments: listed }
 }
 
-// The ways that each of three words may be typed, in the order of the alphabet.
-const spellings: List<List<Text>> = [["Ek", "ek", "ÉK"], ["Eng", "e\u{301}ng"], ["Fox", "FÖX"]]
-
 fn random_word(edit rng: random.Rng) -> Text {
   ways = spellings[rng.below(3)]
   ways[rng.below(ways.size)]
 }
 
-fn word_rank(word: Str) -> Int {
-  spellings.find_where(ways => ways.has(word)) else panic("it's one of the words")
+// A film's credits come and go, so its roles may be in any order, whichever was entered first.
+fn with_roles_shuffled(take brief: Brief, edit rng: random.Rng) -> Sample {
+  var roles = Set.of(brief.credits.map(credit => "role {role_of(credit)}")).keys()
+  rng.shuffle(edit roles)
+  Sample { brief, sorting: Sorting { roles, surnames: Map() } }
 }
 
-fn name_at_random(edit brief: Brief, edit rng: random.Rng) {
-  for edit credit in brief.credits {
+fn named_at_random(take sample: Sample, edit rng: random.Rng) -> Sample {
+  for edit credit in sample.brief.credits {
     credit.name = "{random_word(edit rng)} {random_word(edit rng)}"
-    if rng.below(4) == 0 { brief.surnames[credit.id] = random_word(edit rng) }
+    if rng.below(4) == 0 { sample.sorting.surnames[credit.id] = random_word(edit rng) }
   }
+
+  sample
 }
 
-fn random_brief(edit rng: random.Rng) -> Brief {
+fn random_sample(edit rng: random.Rng) -> Sample {
   count = 2 + rng.below(4)
   ids = List.filled_by(count, at => "{at}")
   var terms = List<(Str, Term)>()
@@ -213,98 +257,79 @@ fn random_brief(edit rng: random.Rng) -> Brief {
   }
 
   brief.running_order = random_running_order(edit rng)
-  name_at_random(edit brief, edit rng)
-  brief
+  named_at_random(with_roles_shuffled(brief, edit rng), edit rng)
 }
 
-fn conflicts_within(take brief: Brief, frames: Int) -> List<Conflict> {
-  brief.territory.frames = frames
-  _ = arrange(brief) catch e { return e.found }
+fn conflicts_within(take sample: Sample, frames: Int) -> List<Conflict> {
+  sample.brief.territory.frames = frames
+  _ = sample.arranged() catch e { return e.found }
   []
 }
 
-fn with_just(brief: Brief, cited: Conflict) -> Brief {
-  Brief { ..brief, conditions: cited.conditions.map(at => brief.conditions[at]) }
+fn with_just(sample: Sample, cited: Conflict) -> Sample {
+  conditions = cited.conditions.map(at => sample.brief.conditions[at])
+  Sample { ..sample, brief: Brief { ..sample.brief, conditions } }
 }
 
 test "a conflict is reported only if no edition exists, and what it cites is enough to cause it" {
   set_time_limit(120s)
   var rng = random.new(2027), contradictory = 0
   for _ in 0..4_000 {
-    brief = random_brief(edit rng)
-    if shortest_edition(brief) is some(frames) {
-      expect conflicts_within(brief, frames).is_empty()
+    sample = random_sample(edit rng)
+    if shortest_edition(sample) is some(frames) {
+      expect conflicts_within(sample, frames).is_empty()
       if frames == 1 { continue }  // No territory allots less.
-      [found] = conflicts_within(brief, frames - 1) else panic("it's a frame too long")
+      [found] = conflicts_within(sample, frames - 1) else panic("it's a frame too long")
       expect found.reason is :too_long(time)
         and time.needed() == frames
         and time.fewest_frames == frames
-      expect shortest_edition(with_just(brief, found)) == frames
+      expect shortest_edition(with_just(sample, found)) == frames
     } else {
       contradictory += 1
-      found = conflicts_within(brief, 100_000)
+      found = conflicts_within(sample, 100_000)
       expect not found.is_empty()
-      for cited in found { expect shortest_edition(with_just(brief, cited)) is none }
+      for cited in found { expect shortest_edition(with_just(sample, cited)) is none }
     }
   }
 
   expect 800 < contradictory < 3_200
 }
 
-// However a role is typed, its last character says which it is.
-fn role_of(credit: Credit) -> Str { credit.role.last_bytes(1) }
-
-// Roles come as listed, and then in the order that they were first entered. Within each, credits
-// come by surname and whole name if its department is alphabetical, and then as they were entered.
-fn rank_of(brief: Brief, at: Int) -> List<Int> {
-  (credit, role) = (brief.credits[at], role_of(brief.credits[at]))
-  for number, department in brief.running_order.departments {
-    place = department.roles.find_where(label => label.ends_with(role)) else continue
-    if not department.alphabetical { return [number, place, at] }
-    words = credit.name.words().map(word => word_rank(word))
-    surname = brief.surnames.get(credit.id).map(word => word_rank(word)) else words[1]
-    return [number, place, surname, words[0], words[1], at]
-  }
-
-  first_entered = brief.credits.find_where(other => role_of(other) == role) else at
-  [brief.running_order.departments.size, first_entered, at]
-}
-
 // Of the orders that keep the terms with these cards, the one that puts the best ranks first.
-fn best_order(brief: Brief, card: [Int]) -> List<Int>? {
+fn best_order(sample: Sample, card: [Int]) -> List<Int>? {
   (titled, card_count) = (card.count(number => number >= 0), Set.of(card).size)
   orders_of(card.size)
     .filter(order => order[..titled].all(at => card[at] >= 0))
     .filter(order => order.chunks_by(at => card[at]).size == card_count)
-    .filter(order => length_of(brief, sizes_in(brief), order, card) is not none)
-    .min_by(order => order.map(at => rank_of(brief, at)))
+    .filter(order => length_of(sample.brief, sizes_in(sample.brief), order, card) is not none)
+    .min_by(order => order.map(at => rank_of(sample, at)))
 }
 
 test "an edition gives no more than the terms ask, and keeps the running order where they allow" {
   set_time_limit(120s)
   var rng = random.new(1928), checked = 0
   for _ in 0..3_000 {
-    var brief = random_brief(edit rng)
-    shortest = shortest_edition(brief) else continue
+    var sample = random_sample(edit rng)
+    shortest = shortest_edition(sample) else continue
     is_roomy = rng.below(2) == 0
-    brief.territory.frames = if is_roomy { 100_000 } else { shortest }
+    sample.brief.territory.frames = if is_roomy { 100_000 } else { shortest }
 
-    lines = arrange(brief).lines
-    order = lines.map(line => number(line.credit.id))
+    lines = sample.arranged().lines
+    (order, card) = (ids_in(lines), cards_of(lines))
     by_entry = lines.sorted_by(line => number(line.credit.id))
-    card = by_entry.map(line => if line.place is :card { Int(line.start) } else { -1 })
-    expect card.map(start => start >= 0) == on_cards(brief)
-    expect by_entry.map(line => Int(line.size)) == sizes_in(brief)
-    for at, frames in hold_times(brief, card) {
+    expect card.map(start => start >= 0) == on_cards(sample.brief)
+    expect by_entry.map(line => Int(line.size)) == sizes_in(sample.brief)
+    for at, frames in hold_times(sample.brief, card) {
       if card[at] >= 0 { expect by_entry[at].frames == frames }
     }
 
     roll = order.filter(at => card[at] < 0)
-    expect best_order(brief, card)?.last_items(roll.size) == roll
-    expect lines.last_items(roll.size).map(line => line.heading) == headings_in(brief, roll)
+    expect best_order(sample, card)?.last_items(roll.size) == roll
+    expect lines.last_items(roll.size).map(line => line.heading) == headings_in(sample.brief, roll)
 
-    if is_roomy { expect best_order(brief, card) == order }
-    if is_roomy and not brief.conditions.any(condition => condition.term is :same_card_as(_)) {
+    if is_roomy { expect best_order(sample, card) == order }
+    if is_roomy
+        and not sample.brief.conditions.any(condition => condition.term is :same_card_as(_)) {
       expect lines.all(line => line.row == 0)
       checked += 1
     }
@@ -330,18 +355,17 @@ test "around promised cards, each place goes to the earliest of those who may co
 
     var brief = brief_of(ids.join(" "), terms)
     for edit credit in brief.credits { credit.role = "Role {rng.below(3)}" }
-    lines = (arrange(brief) catch _ { continue }).lines
-    by_entry = lines.sorted_by(line => number(line.credit.id))
-    card = by_entry.map(line => if line.place is :card { Int(line.start) } else { -1 })
-    expect best_order(brief, card) == lines.map(line => number(line.credit.id))
+    sample = with_roles_shuffled(brief, edit rng)
+    lines = (sample.arranged() catch _ { continue }).lines
+    expect best_order(sample, cards_of(lines)) == ids_in(lines)
     checked += 1
   }
 
   expect checked > 500
 }
 
-fn frames_needed(brief: Brief) -> Int {
-  :too_long(time) = conflicts_within(brief, 1)[0].reason else panic("its terms don't loop")
+fn frames_needed(sample: Sample) -> Int {
+  :too_long(time) = conflicts_within(sample, 1)[0].reason else panic("its terms don't loop")
   time.needed()
 }
 
@@ -352,17 +376,18 @@ test "in a long roll, an overrun cites enough conditions to split the department
     var brief = brief_of(ids.join(" "), [])
     for edit credit in brief.credits { credit.role = "Role {rng.below(5)}" }
     brief.running_order = random_running_order(edit rng)
-    unhindered = frames_needed(brief)
+    var sample = with_roles_shuffled(brief, edit rng)
+    unhindered = frames_needed(sample)
 
     rng.shuffle(edit ids)
-    brief.conditions = List.filled_by(rng.below(12), id => {
+    sample.brief.conditions = List.filled_by(rng.below(12), id => {
       at = 1 + rng.below(ids.size - 1)
       Condition { id: "{id}", credit: ids[rng.below(at)], term: before(ids[at]) }
     })
 
-    cited = conflicts_within(brief, 1)[0]
-    expect frames_needed(with_just(brief, cited)) == frames_needed(brief)
-    expect cited.conditions.is_empty() == (frames_needed(brief) == unhindered)
+    cited = conflicts_within(sample, 1)[0]
+    expect frames_needed(with_just(sample, cited)) == frames_needed(sample)
+    expect cited.conditions.is_empty() == (frames_needed(sample) == unhindered)
     if not cited.conditions.is_empty() { split += 1 }
   }
 
@@ -372,13 +397,14 @@ test "in a long roll, an overrun cites enough conditions to split the department
 test "the producer is told of just the unlisted roles, and the terms that beat the running order" {
   var rng = random.new(10), overridden = 0
   for _ in 0..3_000 {
-    var brief = random_brief(edit rng)
-    brief.territory.frames = 100_000
-    draft = arrange(brief) catch _ { continue }
+    var sample = random_sample(edit rng)
+    sample.brief.territory.frames = 100_000
+    draft = sample.arranged() catch _ { continue }
     ranks = draft.ranks else continue
+    brief = sample.brief
 
     (everyone, is_on_card) = (List.filled_by(ranks.size, at => Int(at)), on_cards(brief))
-    by_rank = everyone.sorted_by(at => rank_of(brief, at))
+    by_rank = everyone.sorted_by(at => rank_of(sample, at))
     cards = by_rank.filter(at => is_on_card[at])
     unhindered = cards + by_rank.filter(at => not is_on_card[at])
     broken = brief.conditions.filter(condition => {
@@ -394,7 +420,7 @@ test "the producer is told of just the unlisted roles, and the terms that beat t
     expect advice.overrides(brief, ranks).map(at => brief.conditions[at]) == broken
     if not broken.is_empty() { overridden += 1 }
 
-    unlisted = everyone.filter(at => heading_for(brief, at) == brief.running_order.others)
+    unlisted = by_rank.filter(at => heading_for(brief, at) == brief.running_order.others)
     by_role = unlisted.map(at => brief.credits[at]).group_by(credit => copy role_of(credit))
     expect advice.unlisted_roles(brief, ranks)
       == by_role.values().map(alike => copy alike[0].role[..])
@@ -404,47 +430,48 @@ test "the producer is told of just the unlisted roles, and the terms that beat t
 }
 
 // Returns none if the brief is in conflict.
-fn fingerprint_of(brief: Brief) -> Text? {
-  (arrange(brief) catch _ { return none }).fingerprint()
+fn fingerprint_of(sample: Sample) -> Text? {
+  (sample.arranged() catch _ { return none }).fingerprint()
 }
 
-fn order_in(brief: Brief) -> List<Credit>? {
-  (arrange(brief) catch _ { return none }).credits()
+fn order_in(sample: Sample) -> List<Credit>? {
+  (sample.arranged() catch _ { return none }).credits()
 }
 
-fn is_current(brief: Brief, released: Edition) -> Bool {
-  edition.meets(brief, released.lines) and is_still_in_order(brief, released)
+fn is_current(sample: Sample, released: Edition) -> Bool {
+  edition.meets(sample.brief, released.lines)
+    and is_still_in_order(sample.brief, sample.sorting, released)
 }
 
 test "a release goes out of date just if a new running order or surname changes its draft" {
   set_time_limit(120s)
   var rng = random.new(38), outcomes = Map<(Bool, Bool), Int>()
   for _ in 0..3_000 {
-    var brief = random_brief(edit rng)
-    brief.territory.frames = (shortest_edition(brief) else continue) + rng.below(2) * 10_000
-    released = arrange(brief)
+    var sample = random_sample(edit rng)
+    sample.brief.territory.frames = (shortest_edition(sample) else continue) + rng.below(2) * 10_000
+    released = sample.arranged()
 
     // That alone never puts it out of date, though it may change the draft.
-    is_withdrawn = rng.below(2) == 0 and brief.conditions.pop() is not none
-    expect is_current(brief, released)
-    (was, old_order) = (fingerprint_of(brief) else continue, order_in(brief))
+    is_withdrawn = rng.below(2) == 0 and sample.brief.conditions.pop() is not none
+    expect is_current(sample, released)
+    (was, old_order) = (fingerprint_of(sample) else continue, order_in(sample))
 
     match rng.below(3) {
-      0 => brief.running_order = random_running_order(edit rng)
-      1 => rng.shuffle(edit brief.running_order.departments)
-      else => brief.surnames["0"] = random_word(edit rng)
+      0 => sample.brief.running_order = random_running_order(edit rng)
+      1 => rng.shuffle(edit sample.brief.running_order.departments)
+      else => sample.sorting.surnames["0"] = random_word(edit rng)
     }
 
-    now = fingerprint_of(brief)
-    outcomes.increment((is_withdrawn, is_current(brief, released)))
+    now = fingerprint_of(sample)
+    outcomes.increment((is_withdrawn, is_current(sample, released)))
     if now == released.fingerprint() {
-      expect is_current(brief, released)  // or else it could never be replaced
+      expect is_current(sample, released)  // or else it could never be replaced
     } else if not is_withdrawn {
-      expect not is_current(brief, released)
-    } else if now == was and edition.meets(brief, released.lines) {
-      expect is_current(brief, released)
-    } else if order_in(brief) != old_order {
-      expect not is_current(brief, released)
+      expect not is_current(sample, released)
+    } else if now == was and edition.meets(sample.brief, released.lines) {
+      expect is_current(sample, released)
+    } else if order_in(sample) != old_order {
+      expect not is_current(sample, released)
     }
   }
 
@@ -454,7 +481,7 @@ test "a release goes out of date just if a new running order or surname changes 
 // ## Sharing cards
 
 // Most names have one of a few contracts, so that many are alike. Those name only the first few.
-fn crowded_brief(edit rng: random.Rng, count: Int) -> Brief {
+fn crowded_sample(edit rng: random.Rng, count: Int) -> Sample {
   (ids, named) = (List.filled_by(count, at => "{at}"), 1 + rng.below(min(count - 1, 4)))
   contracts = List.filled_by(1 + rng.below(4), _ => {
     List
@@ -485,24 +512,24 @@ fn crowded_brief(edit rng: random.Rng, count: Int) -> Brief {
   roles = 1 + rng.below(2)
   for edit credit in brief.credits { credit.role = "Role {rng.below(roles)}" }
   brief.running_order = random_running_order(edit rng)
-  name_at_random(edit brief, edit rng)
-  brief
+  named_at_random(with_roles_shuffled(brief, edit rng), edit rng)
+}
+
+fn with_time_to_spare(take sample: Sample) -> List<Line> {
+  sample.brief.territory.frames = 1_000_000
+  sample.arranged().lines
 }
 
 // Allots anything from the least that fits to a frame less than a card for each name would take.
 // Returns none if the terms contradict each other, or sharing saves no time.
-fn short_of_time(edit rng: random.Rng, take brief: Brief) -> Brief? {
-  :too_long(time) = conflicts_within(brief, 1)[0].reason else return none
-  last = with_time_to_spare(brief).last() else panic("the brief has credits")
-  spare = last.end(brief.territory) - time.needed()
+fn short_of_time(edit rng: random.Rng, take sample: Sample) -> Sample? {
+  :too_long(time) = conflicts_within(sample, 1)[0].reason else return none
+  last = with_time_to_spare(sample).last() else panic("the brief has credits")
+  spare = last.end(sample.brief.territory) - time.needed()
   if spare <= 0 { return none }
-  brief.territory.frames = time.needed() + if rng.below(4) == 0 { 0 } else { rng.below(spare) }
-  brief
-}
-
-// Each credit's card is numbered by the frame at which it starts.
-fn cards_of(lines: [Line]) -> List<Int> {
-  lines.sorted_by(line => number(line.credit.id)).map(line => Int(line.start))
+  sample.brief.territory.frames = time.needed()
+    + if rng.below(4) == 0 { 0 } else { rng.below(spare) }
+  sample
 }
 
 fn has_own_card(card: [Int], at: Int) -> Bool { card.count(other => other == card[at]) == 1 }
@@ -518,9 +545,9 @@ fn terms_of(brief: Brief, id: Str) -> List<Text> {
     .sorted()
 }
 
-fn expect_no_needless_sharing(brief: Brief) {
-  lines = arrange(brief).lines
-  (order, card) = (lines.map(line => number(line.credit.id)), cards_of(lines))
+fn expect_no_needless_sharing(sample: Sample) {
+  (brief, lines) = (sample.brief, sample.arranged().lines)
+  (order, card) = (ids_in(lines), cards_of(lines))
   (sizes, times) = (sizes_in(brief), hold_times(brief, card))
   expect lines.all(line => line.frames == times[number(line.credit.id)])
 
@@ -535,7 +562,7 @@ fn expect_no_needless_sharing(brief: Brief) {
 
   // Order comes before anyone's own card. So while it's kept, a name can only take the card of
   // one that's alike if there's nobody else in the way.
-  if order == ids_in(with_time_to_spare(brief)) {
+  if order == ids_in(with_time_to_spare(sample)) {
     cards = order.chunks_by(at => card[at])
     for turn in 1..cards.size {
       if cards[turn - 1].size == 1 or cards[turn].size > 1 { continue }
@@ -548,7 +575,7 @@ fn expect_no_needless_sharing(brief: Brief) {
   }
 
   var have_to_share = Set<List<Text>>()
-  for at in order.sorted_by(at => rank_of(brief, at)) {
+  for at in order.sorted_by(at => rank_of(sample, at)) {
     terms = terms_of(brief, "{at}")
     if has_own_card(card, at) {
       expect not have_to_share.has(terms)
@@ -564,20 +591,13 @@ test "no shared card could be cut in two, and of names that are alike the earlie
   var rng = random.new(most), checked = 0
   for _ in 0..tries {
     count = fewest + rng.below(most - fewest + 1)
-    crowded = crowded_brief(edit rng, count)
+    crowded = crowded_sample(edit rng, count)
     expect_no_needless_sharing(short_of_time(edit rng, crowded) else continue)
     checked += 1
   }
 
   expect checked > tries / 3
 }
-
-fn with_time_to_spare(take brief: Brief) -> List<Line> {
-  brief.territory.frames = 1_000_000
-  arrange(brief).lines
-}
-
-fn ids_in(lines: [Line]) -> List<Int> { lines.map(line => number(line.credit.id)) }
 
 // For each name, in this order, whether its card has more names than it would with time to spare.
 fn who_loses_out(order: [Int], card: [Int], roomy: [Int]) -> List<Bool> {
@@ -608,10 +628,10 @@ test "names keep their order if any cutting of it fits, and then the earliest ge
   var rng = random.new(most), checked = 0
   for _ in 0..tries {
     count = fewest + rng.below(most - fewest + 1)
-    var crowded = crowded_brief(edit rng, count)
+    var crowded = crowded_sample(edit rng, count)
     for _ in 0..rng.below(most_ties + 1) {
       (one, other) = (rng.below(count), rng.below(count))
-      crowded.conditions.extend([
+      crowded.brief.conditions.extend([
         Condition { id: "tie", credit: "{one}", term: as_long_as("{other}") },
         Condition {
           id: "time",
@@ -621,8 +641,9 @@ test "names keep their order if any cutting of it fits, and then the earliest ge
       ])
     }
 
-    brief = short_of_time(edit rng, crowded) else continue
-    (roomy, lines) = (with_time_to_spare(brief), arrange(brief).lines)
+    sample = short_of_time(edit rng, crowded) else continue
+    (roomy, lines) = (with_time_to_spare(sample), sample.arranged().lines)
+    brief = sample.brief
     fitting = cuttings_of(brief, roomy).filter(((length, _)) => length <= brief.territory.frames)
     best = fitting.map(((_, losers)) => losers).min() else continue
     expect ids_in(lines) == ids_in(roomy)
@@ -669,7 +690,8 @@ test "a long film that was made by cutting its order into cards is shown in that
   (count, tries) = each((20, 200), (150, 10), (2_000, 1))
   var rng = random.new(count)
   for _ in 0..tries {
-    lines = arrange(cut_to_fit(edit rng, count), effort: 1_000_000).lines
+    brief = cut_to_fit(edit rng, count)
+    lines = arrange(brief, samples.as_entered(brief), effort: 1_000_000).lines
     expect ids_in(lines) == List.filled_by(count, at => Int(at))
   }
 }

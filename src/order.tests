@@ -1,8 +1,10 @@
 import ./brief { Term }
 import ./ranking
-import ./samples { as_large_as, brief_of, min_size, same_card_as }
+import ./samples { as_entered, as_large_as, brief_of, min_size, same_card_as }
 
-fn order_of(brief: Brief) -> Order { find(brief, Needs(brief), ranking.ranks(brief)) }
+fn order_of(brief: Brief) -> Order {
+  find(brief, Needs(brief), ranking.ranks(brief, as_entered(brief)))
+}
 
 fn conflicts_in(terms: [(Str, Term)]) -> List<Conflict> {
   _ = order_of(brief_of("a b c d", terms)) catch e { return e.found }

@@ -7,8 +7,7 @@ import server/private_rows { Private, Reader }
 import server/verbs { Verbs }
 import ./access
 import ./arrange { arrange }
-import ./brief { Brief }
-import ./briefing { awaiting_proof, brief_for }
+import ./briefing { awaiting_proof, brief_for, Draft, sorting_for }
 import ./corrections { Corrections }
 import ./cue_sheet { CueSheet }
 import ./edition { Edition }
@@ -72,14 +71,12 @@ fn create(caller: SignedIn<Text>, request: Request, film: Str, code: Code, form:
   })
 }
 
-// An edition, and the brief that it was arranged from.
-data Draft { edition: Edition, source: Brief }
-
 // Returns none if the territory's conditions conflict.
 fn draft_for(state: State, reader: Reader, code: Str) -> Draft? {
-  source = error.found(brief_for(state, reader, code))
-  arranged = arrange(source) catch _ { return none }
-  Draft { edition: arranged, source }
+  brief = error.found(brief_for(state, reader, code))
+  sorting = sorting_for(state, reader, brief)
+  arranged = arrange(brief, sorting) catch _ { return none }
+  Draft { edition: arranged, brief, sorting }
 }
 
 // ## Deciding what to release
@@ -169,9 +166,7 @@ fn draft_changed() -> error.Error {
 
 // The film may have changed since the draft was arranged, so this checks it against the rows again.
 fn must_still_stand(state: State, reader: Reader, code: Str, draft: Draft) {
-  if not briefing.is_current(state, reader, code, draft.edition, draft.source) {
-    fail draft_changed()
-  }
+  if not briefing.is_draft_current(state, reader, code, draft) { fail draft_changed() }
 
   if not twins.among(state, reader, draft.edition.credits()).is_empty() {
     fail error.conflict("Someone is credited twice.", code: "in_conflict")

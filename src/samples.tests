@@ -4,7 +4,8 @@ import unicode
 import ./brief {
   Brief, Condition, Credit, Frames, MinFrames, MinSize, Other, Term, Territory, TypeSize,
 }
-import ./text_rules { Label }
+import ./ranking { Sorting }
+import ./text_rules { Label, label_key }
 
 pub const roomy = Territory { frames: 10_000 }
 
@@ -15,6 +16,12 @@ pub fn brief_of(ids: Str, terms: [(Str, Term)], territory: Territory = roomy) ->
   var conditions = List<Condition>()
   for at, (id, term) in terms { conditions.push(Condition { id: "{at}", credit: id, term }) }
   Brief { territory, credits: ids.words().map(id => credit(id)), conditions }
+}
+
+// As in a film whose credits were entered in this order, with no surnames, and never changed.
+pub fn as_entered(brief: Brief) -> Sorting {
+  roles = Set.of(brief.credits.map(entered => label_key(entered.role)))
+  Sorting { roles: roles.keys(), surnames: Map() }
 }
 
 pub fn before(other: Str) -> Term { :before(Other { other }) }

@@ -318,8 +318,9 @@ fn ready_state() -> State {
 }
 
 fn draft_of(state: State) -> Edition {
-  brief = briefing.brief_for(state, private_rows.read_as("fox"), "FR") else panic("it has FR")
-  arrange(brief)
+  reader = private_rows.read_as("fox")
+  brief = briefing.brief_for(state, reader, "FR") else panic("it has FR")
+  arrange(brief, briefing.sorting_for(state, reader, brief))
 }
 
 fn release(edit state: State, number: Int, released: Edition) {
