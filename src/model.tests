@@ -137,8 +137,8 @@ fn word_rank(word: Str) -> Int {
   spellings.find_where(ways => ways.has(word)) else panic("it's one of the words")
 }
 
-// Roles come as listed, and then in the film's order. Within each, credits
-// come by surname and whole name if its department is alphabetical, and then as they were entered.
+// Roles come as listed, and then in the film's order. Within each, credits come by surname and
+// whole name if its department is alphabetical, and then as they were entered.
 fn rank_of(sample: Sample, at: Int) -> List<Int> {
   Sample { brief, sorting } = sample
   (credit, role) = (brief.credits[at], role_of(brief.credits[at]))

@@ -42,6 +42,10 @@ fn summary_of(number: Int, release: Release) -> Summary {
   Summary { number, released_at: release.at, fingerprint: release.fingerprint, note: release.note }
 }
 
+fn summary_at(state: State, reader: Reader, code: Str, number: Int) -> Summary? {
+  summary_of(number, open(try state.releases.get((reader.owner, code, number)), reader))
+}
+
 fn create(caller: SignedIn<Text>, request: Request, film: Str, code: Code, form: Form) -> Response {
   // Arranging can be slow, so it's done before the change, which other writers have to wait for.
   // Nothing about the draft is refused until the change, so that a retry gets its first reply.
@@ -62,10 +66,10 @@ fn create(caller: SignedIn<Text>, request: Request, film: Str, code: Code, form:
     own = approved(state, insider.reader, code, draft, form.fingerprint)
     also = due_among(state, insider.reader, others, own.edition)
 
-    release = Release { at: tx.now, fingerprint: form.fingerprint, note: form.note }
-    saved = save(edit state, insider.reader, [own] + also, release.at, release.note)
+    saved = save(edit state, insider.reader, [own] + also, tx.now, form.note)
+    summary = summary_at(state, insider.reader, code, saved[0].number) else panic("it was saved")
     Created(CreatedReply {
-      summary: Flat(summary_of(saved[0].number, release)),
+      summary: Flat(summary),
       also: if form.also is none { none } else { copy saved[1..] },
     }).respond()
   })
@@ -94,7 +98,8 @@ spec fn may_be_released(state: State, reader: Reader, due: Due) -> Bool {
   is_sound(state, reader, due.code, due.edition) and due.fingerprint == due.edition.fingerprint()
 }
 
-// The territory in the path, whose draft has to have the fingerprint that the producer sent.
+// The territory in the path. Its draft has to be the one that the producer saw, which is asked
+// before anything about its names, and it's refused where another territory would be skipped.
 fn approved(state: State, reader: Reader, code: Str, arranged: Draft?, fingerprint: Str) -> Due {
   from arranged
   claim if succeeds { may_be_released(state, reader, result) }
@@ -102,14 +107,11 @@ fn approved(state: State, reader: Reader, code: Str, arranged: Draft?, fingerpri
 
   draft = arranged else fail in_conflict()
   if draft.edition.fingerprint() != fingerprint { fail draft_changed() }
-  must_still_stand(state, reader, code, draft)
-  must_be_proofed(state, reader, draft.edition)
-  if is_latest(state, reader, code, fingerprint) {
-    fail error.conflict("This draft is already the latest release.", code: "already_released")
-  }
+  if unless_latest(state, reader, code, draft, fingerprint) is some(due) { return due }
 
-  must_have_room(state, reader, code)
-  Due { code, edition: draft.edition, fingerprint }
+  // A name can await proof again without changing the draft. That's the refusal to act on.
+  must_be_proofed(state, reader, draft.edition)
+  fail error.conflict("This draft is already the latest release.", code: "already_released")
 }
 
 // Those of these territories that go out along with the edition that the producer has `seen`. A
@@ -125,8 +127,12 @@ fn due_among(state: State, reader: Reader, drafts: [(Code, Draft?)], seen: Editi
   }
 
   var found = List<Due>()
-  for (code, draft) in drafts {
-    outcome = unless_latest(state, reader, code, draft) catch e { fail error.with_field(e, code) }
+  for (code, arranged) in drafts {
+    draft = arranged else fail error.with_field(in_conflict(), code)
+    outcome = unless_latest(state, reader, code, draft, draft.edition.fingerprint()) catch e {
+      fail error.with_field(e, code)
+    }
+
     found.push(outcome else continue)
   }
 
@@ -142,14 +148,15 @@ fn due_among(state: State, reader: Reader, drafts: [(Code, Draft?)], seen: Editi
   found
 }
 
-// Returns none if the draft is already the territory's latest release.
-fn unless_latest(state: State, reader: Reader, code: Str, arranged: Draft?) -> Due? {
-  from arranged
+// The checks that every territory gets. Returns none if the draft is already its latest release.
+// Nothing is then released there, so it needs neither proofs nor room.
+fn unless_latest(state: State, reader: Reader, code: Str, draft: Draft, fingerprint: Str) -> Due? {
+  from draft
+  proved require fingerprint == draft.edition.fingerprint()
   claim if succeeds and result is some(due) { may_be_released(state, reader, due) }
+  claim if succeeds and result is some(due) { due.code == code and due.fingerprint == fingerprint }
 
-  draft = arranged else fail in_conflict()
   must_still_stand(state, reader, code, draft)
-  fingerprint = draft.edition.fingerprint()
   if is_latest(state, reader, code, fingerprint) { return none }
   must_be_proofed(state, reader, draft.edition)
   must_have_room(state, reader, code)
@@ -295,10 +302,10 @@ fn show(
 ) -> ReleaseReply {
   database.read(request, state => {
     reader = access.reading(state, caller, film).reader
-    release = open(error.found(state.releases.get((film, code, number))), reader)
+    summary = error.found(summary_at(state, reader, code, number))
     released = edition_of(state, reader, code, number)
     ReleaseReply {
-      summary: Flat(summary_of(number, release)),
+      summary: Flat(summary),
       is_current: briefing.is_current(state, reader, code, released),
       corrections: corrections_to(state, reader, code, number - 1, released),
       edition: CueSheet(released),

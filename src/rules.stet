@@ -352,12 +352,12 @@ fn guard_quotas(before: State, after: State, edit tx: Tx) {
     message: "A film may have 10,000 conditions.",
   )
 
+  // This has no message, since `releases.must_have_room` refuses an honest request first.
   tx.guard_rule(
     "releases per territory",
     releases.all_changes(
       before.releases,
       ((film, code, _), _, _) => releases.count_under((film, code)) <= max_releases,
     ),
-    message: "A territory may have 100 releases.",
   )
 }
