@@ -13,23 +13,25 @@ pub fn must(holds: Bool, what: Literal) {
 
 pub type Server { child: exec.Child, variables: List<exec.EnvVar> }
 
-// Runs a script against a server that starts on the `saved` files, and has to stop cleanly.
-pub fn with_server<E>(
-  saved: [(Str, [u8])] = [],
-  producers: Setting? = none,
-  script: fn(edit Server) fails E,
-) {
-  for (name, contents) in saved {
-    io.make_folders("data")
-    io.save("data/{name}", contents)
-  }
-
+// Runs a script against the server, which then has to stop cleanly.
+pub fn with_server<E>(producers: Setting? = none, script: fn(edit Server) fails E) {
   var variables = List<exec.EnvVar>()
   if producers is some(value) { variables.push(exec.EnvVar { name: "PRODUCERS", value }) }
 
   var server = Server { child: start(variables), variables }
   script(edit server)
   must(exec.stop(server.child, :term, 10s) is :exited(0), "the server didn't stop cleanly")
+}
+
+// The same, for a server that starts on a copy of these files.
+pub fn with_saved_data<E>(
+  saved: [(Str, [u8])],
+  producers: Setting? = none,
+  script: fn(edit Server) fails E,
+) {
+  io.make_folders("data")
+  for (name, contents) in saved { io.save("data/{name}", contents) }
+  with_server(producers, script)
   io.remove_tree("data")
 }
 

@@ -7,7 +7,7 @@
 // - JP has just Dee Fox, on a card.
 import codec
 import sha256
-import ./harness { Film, find_film, get, log_in, must, put, with_server }
+import ./harness { Film, find_film, get, log_in, must, put, with_saved_data }
 
 const saved = embed "data/saved_before_running_orders/"
 const codes: List<Text> = ["FR", "DE", "IT", "JP"]
@@ -34,7 +34,7 @@ fn where_current(film: Film) -> Text {
 }
 
 fn main() {
-  with_server(saved, _ => {
+  with_saved_data(saved, _ => {
     pat = log_in("pat", "pat password")
     film = find_film(pat)
     order: Url = "{film.path}/running-order"

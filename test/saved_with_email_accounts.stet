@@ -6,7 +6,7 @@
 import json
 import web
 import ./harness {
-  anonymous, Film, find_film, get, log_in, login_of, must, put, send, sign_up, with_server,
+  anonymous, Film, find_film, get, log_in, login_of, must, put, send, sign_up, with_saved_data,
 }
 
 const saved = embed "data/saved_with_email_accounts/"
@@ -95,7 +95,7 @@ fn france_is_as_it_was(film: Film) {
 }
 
 fn try_with_producers(listed: Setting) {
-  with_server(saved, producers: listed, _ => {
+  with_saved_data(saved, producers: listed, _ => {
     ann = log_in("ann@example.org")
     film = find_film(ann)
     france_is_as_it_was(film)

@@ -8,7 +8,7 @@
 import codec
 import json
 import sha256
-import ./harness { delete, Film, find_film, get, log_in, must, send, with_server }
+import ./harness { delete, Film, find_film, get, log_in, must, send, with_saved_data }
 
 const saved = embed "data/saved_with_older_matching_and_order/"
 
@@ -75,7 +75,7 @@ fn roles_have_one_order(film: Film) {
 }
 
 fn main() {
-  with_server(saved, _ => {
+  with_saved_data(saved, _ => {
     pat = log_in("pat", "pat password")
     spellings_now_match(find_film(pat, "Spellings"))
     cards_are_back_in_order(find_film(pat, "Cards"))

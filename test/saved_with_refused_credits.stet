@@ -3,7 +3,7 @@
 // - Ann's account has proofed "Ann Lee" as "Key Animator", and "A. Lee" as the same words with a
 //   no-break space, in all territories.
 // - JP also has an entry whose name is U+2800, and whose role is U+0301.
-import ./harness { delete, Film, find_film, get, log_in, must, with_server }
+import ./harness { delete, Film, find_film, get, log_in, must, with_saved_data }
 
 const saved = embed "data/saved_with_refused_credits/"
 
@@ -33,7 +33,7 @@ fn a_twin_has_to_be_withdrawn(film: Film, withdrawn: Int) {
 
 fn main() {
   for withdrawn in 0..2 {
-    with_server(saved, _ => {
+    with_saved_data(saved, _ => {
       pat = log_in("pat", "pat password")
       film = find_film(pat)
       blank_labels_are_kept(film)
