@@ -31,12 +31,11 @@
 - A credit belongs to the studio that entered it. Any studio may put a condition on it. A studio that has promised the same credit has no hold on the entry until it does.
 - A condition that contradicts others is still recorded, since its contract has been signed.
 - A credit can't be withdrawn while a condition names it, or taken out of a territory in which a condition that's on it, or names it as the `other`, applies. That includes territories which may be added later, so a credit can't go from all territories to a list while a condition depends on it in all of them.
-- Another studio's condition on a credit, or one that names it, holds the credit's role and its contributor. It doesn't hold its `surname`, and the same role may be retyped in any spelling that matches.
+- Another studio's condition on a credit, or one that names it, holds the credit's role, and its contributor if it has one. It doesn't hold its `surname`, and the same role may be retyped in any spelling that matches.
 - A studio's own conditions stay with an entry that it gives to another account.
 - A studio is refused an entry that would make a draft `credited_twice`. A contributor who causes that by correcting their name isn't, since that would tell them of the other entry.
 - For matching, ー, 〆 and the half-width ｰ, ﾞ and ﾟ count as Han or kana, though Unicode gives them no script.
 - A title, a studio and a release's note can't have a direction mark.
-- An entry that's stored with a name or a role that can't be seen stays readable, and a PATCH of it has to mend that.
 
 ### Proofing
 - Changing a credit's name or contributor undoes its proof or waiver. Changing its role or territories doesn't.
@@ -53,7 +52,6 @@
 
 ### The running order
 - A running order has to have `departments`, even if that's empty. A department may list no roles, and a heading may be the same as a role.
-- Two departments whose headings were saved when those didn't match stay two departments.
 - A role has a place among the unlisted ones even while a department lists it, and goes back there if it's dropped from the running order.
 - For `overrides`, the running order alone still puts the cards before the roll, with the same people on them, and takes no account of who shares one.
 
@@ -61,7 +59,6 @@
 - The studios don't sign off on an edition.
 - Withdrawing a condition doesn't by itself end `is_current`, even if the draft is then in another order.
 - Whether a change of running order or surname has moved a name is judged under today's conditions. So a change that the contracts overrule leaves a release current for as long as they do, and undoing a change makes it current again. If the draft is in conflict, any change in where the running order alone would put the names ends `is_current`.
-- A release that was made under older rules for ordering cards stays current, though the draft may differ. So does one whose unlisted roles are now in another order, if the film has no departments and had none then.
 - A territory in `also` may have other settings than the one in the path, so long as they change nothing on the screen.
 - If the film changes while a request is being answered, so that the draft of a territory in `also` is out of date, that territory gets `draft_changed`, as it would by itself.
 - A territory in `also` whose draft is its latest release is skipped even if a name there awaits proof again, or it has 100 releases. It isn't if someone there is now credited twice, since its draft is then in conflict.
